@@ -23,6 +23,11 @@ pub fn Amount.is_everything(self) -> Bool { self is :of_holding(part) and part.i
 
 // The part of the whole property that's meant, if the giver holds `held`.
 pub fn Amount.given(self, held: Fraction) -> Fraction {
+  claim match self {
+    :of_property(part) => result == part
+    :of_holding(part) => result.equals(part.top() * held.top(), part.bottom() * held.bottom())
+  }
+
   match self {
     :of_property(part) => part
     :of_holding(part) => part.times(held)
@@ -64,6 +69,9 @@ pub fn Split.portions(self, amount: Fraction) -> List<(Person, Fraction)> {
 
 // Where a deed is found in the registry's books.
 pub data Entry { reference: Text, date: time.Date, note: Text = "" }
+
+// The date as a count of days, which is how the rules compare dates.
+pub fn Entry.day(self) -> Int { @date.day_number() }
 
 // The deed that the chain starts from. It grants the whole property, and is taken on trust.
 pub data Title { entry: Entry, owners: Split }

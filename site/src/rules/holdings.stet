@@ -89,10 +89,18 @@ pub spec fn net_weight(person: Int, giver: Int, split: Split) -> Int {
     - if person == giver { split.total_weight.value() } else { 0 }
 }
 
+pub spec fn only_giver_loses(before: Holdings, after: Holdings, giver: Int) -> Bool {
+  every person: Person {
+    person == giver
+      or after.parts_of(person) * before.all_parts() >= before.parts_of(person) * after.all_parts()
+  }
+}
+
 // Returns the holdings after a conveyance, or none if the giver holds less than `amount`.
 pub fn Holdings.after(self, giver: Person, amount: Fraction, split: Split) -> Holdings? {
   claim (result is not none) == @covers(giver, amount)
   claim if result is some(after) { is_moved(self, after, giver, amount, split) }
+  claim if result is some(after) { only_giver_loses(self, after, giver) }
 
   // Each unit of weight is worth this many of today's parts. Cutting every part into its
   // denominator makes that a whole number.

@@ -1,0 +1,97 @@
+// The chain of title: every deed in order of date, with what it did to the holdings.
+import ./deed { Deed, Person, Title, weight_among }
+import ./fraction { Fraction }
+import ./holdings { Holdings }
+
+pub data Step {
+  deed: Deed,
+  held: Fraction,    // What the giver held just before.
+  amount: Fraction,  // What the deed would convey, as a part of the whole property.
+  is_applied: Bool,  // A deed that isn't applied is a break.
+  after: Holdings,
+}
+
+pub spec fn Step.follows(self, before: Holdings) -> Bool {
+  @held.equals(before.parts_of(@deed.giver), before.all_parts())
+    and identical(@amount, @deed.amount.given(@held))
+    and @is_applied == (@amount.top() > 0 and before.covers(@deed.giver, @amount))
+    and if @is_applied {
+      holdings.is_moved(before, @after, @deed.giver, @amount, @deed.split)
+    } else {
+      identical(@after, before)
+    }
+}
+
+fn take_step(before: Holdings, deed: Deed) -> Step {
+  claim result.follows(before) and identical(result.deed, deed)
+
+  // Whatever a deed says, it takes nothing from anyone but its giver.
+  claim holdings.only_giver_loses(before, result.after, deed.giver)
+
+  held = before.share(deed.giver)
+  amount = deed.amount.given(held)
+
+  // "All that they hold" comes to zero if the giver holds nothing, and that's a break too.
+  if not amount.is_zero() and before.after(deed.giver, amount, deed.split) is some(after) {
+    return Step { deed, held, amount, is_applied: true, after }
+  }
+
+  Step { deed, held, amount, is_applied: false, after: before }
+}
+
+pub type Chain {
+  pub readonly title: Title,
+  pub readonly opening: Holdings,
+  pub readonly steps: List<Step>,
+}
+  claim every i, step in @steps {
+    step.follows(if i == 0 { @opening } else { @steps[i - 1].after })
+  }
+  claim every i in 1..@steps.size { @steps[i - 1].day() <= @steps[i].day() }
+
+pub fn Step.day(self) -> Int { @deed.entry.day() }
+
+// Deeds of the same day are taken in the order that they're given in.
+pub fn Chain.new(title: Title, deeds: [Deed]) -> Chain {
+  claim is_permutation(result.steps.map(step => step.deed), deeds)
+  claim result.opening.all_parts() == title.owners.total_weight.value()
+  claim every person: Person {
+    result.opening.parts_of(person) == weight_among(title.owners.receivers, person)
+  }
+
+  opening = Holdings(title.owners)
+  in_order = deeds.sorted_by(deed => deed.entry.day())
+  var steps = List<Step>()
+  for at, deed in in_order {
+    invariant steps.size == at and every i, step in steps {
+      identical(step.deed, in_order[i])
+        and step.follows(if i == 0 { opening } else { steps[i - 1].after })
+    }
+
+    step = if at == 0 { take_step(opening, deed) } else { take_step(steps[at - 1].after, deed) }
+    steps.push(step)
+  }
+
+  Chain { title, opening, steps }
+}
+
+// The holdings once the first `count` deeds have been taken.
+pub fn Chain.after(self, count: Size) -> read Holdings {
+  require count <= @steps.size
+
+  if count == 0 { @opening } else { @steps[count - 1].after }
+}
+
+// How many deeds have been taken by the end of `day`, or none if that's before the title.
+pub fn Chain.count_on(self, day: Int) -> Size? {
+  claim (result is none) == (day < @title.entry.day())
+  claim if result is some(count) {
+    count <= @steps.size and every i, step in @steps { (i < count) == (step.day() <= day) }
+  }
+
+  if day < @title.entry.day() { return none }
+  @steps.partition_point(step => step.day() <= day)
+}
+
+pub fn Chain.first_day(self) -> Int { @title.entry.day() }
+pub fn Chain.last_day(self) -> Int { @steps.last()?.day() else @first_day() }
