@@ -58,9 +58,7 @@ pub spec fn weight_among(receivers: [Receiver], person: Int) -> Int {
   receivers.sum(receiver => if receiver.person == person { receiver.weight.value() } else { 0 })
 }
 
-pub fn Split.includes(self, person: Person) -> Bool {
-  @receivers.any(receiver => receiver.person == person)
-}
+pub fn Split.people(self) -> List<Person> { @receivers.map(receiver => receiver.person) }
 
 // What each receiver gets out of `amount`.
 pub fn Split.portions(self, amount: Fraction) -> List<(Person, Fraction)> {

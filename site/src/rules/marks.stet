@@ -1,0 +1,58 @@
+// People who are marked by breaks. A break is known by its position in the chain.
+import ./deed { Person }
+
+pub type Marks { by_person: Map<Person, List<Size>> = Map() }
+
+pub fn Marks.new() -> Marks {
+  claim every person: Person { result.of(person).is_empty() }
+
+  Marks {}
+}
+
+pub fn Marks.of(self, person: Person) -> List<Size> { @by_person.get(person) else [] }
+
+pub fn Marks.people(self) -> Set<Person> { Set.of(@by_person.keys()) }
+
+pub fn Marks.add(edit self, people: [Person], breaks: [Size]) {
+  claim every person: Person {
+    is_union(@of(person), (old self).of(person), if people.has(person) { breaks } else { [] })
+  }
+
+  if breaks.is_empty() { return }
+  for at, person in people {
+    invariant every anyone: Person {
+      is_union(
+        @of(anyone),
+        (old self).of(anyone),
+        if people[..at].has(anyone) { breaks } else { [] },
+      )
+    }
+
+    @by_person[person] = union(@of(person), breaks)
+  }
+}
+
+pub fn Marks.clear(edit self, person: Person) {
+  claim @of(person).is_empty()
+  claim every other: Person { other == person or @of(other) == (old self).of(other) }
+
+  _ = @by_person.swap_remove(person)
+}
+
+pub spec fn is_union(both: [Size], a: [Size], b: [Size]) -> Bool {
+  both.is_empty() == (a.is_empty() and b.is_empty())
+    and every item: Size { both.has(item) == (a.has(item) or b.has(item)) }
+}
+
+pub fn union(a: [Size], b: [Size]) -> List<Size> {
+  claim is_union(result, a, b)
+
+  var both: List<Size> = a
+  for at, item in b {
+    invariant is_union(both, a, b[..at])
+
+    if not both.has(item) { both.push(item) }
+  }
+
+  both
+}
