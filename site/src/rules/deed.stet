@@ -12,6 +12,7 @@ pub table Kind | label: Str {
   inheritance  | "Inheritance"
   exchange     | "Exchange"
   auction      | "Auction"
+  transfer     | "Transfer"
 }
 
 // A deed conveys either a stated part of the whole property, or a part of whatever its giver holds.
