@@ -1,0 +1,220 @@
+// Reads a pasted record, which has a line for each deed.
+import big { Nat }
+import csv
+import ../rules/deed { Deed, Entry, Person, Receiver, Split, Title }
+import ../rules/fraction { Fraction }
+import ./cells { Unreadable }
+
+pub data Record {
+  property: Text,
+  place: Text,
+  hectares: Fraction?,
+  names: List<Text>,  // Each person's name, as it was first spelled.
+  title: Title,
+  deeds: List<Deed>,
+}
+
+pub data Problem { line: Size, reason: Text }
+
+// A skipped line would show up later as a false break, so a record is read whole or not at all.
+pub type Reading = read(Record) | refused(List<Problem>)
+
+pub const columns = "record; date; kind; from; to; share; note"
+
+const padding = ascii_set(" \t;,|")
+
+pub fn read_record(text: Str) -> Reading {
+  var reader = Reader {}
+  lines = (text.strip_prefix("\u{feff}") else text).lines()
+
+  // The headings go first, since a deed in hectares needs the area wherever that's written.
+  var rows = List<(Size, Text)>()
+  for at, line in lines {
+    is_heading = reader.read_heading(line) catch e {
+      reader.problems.push(Problem { line: at + 1, reason: e.reason })
+      true
+    }
+
+    if not is_heading and not is_ignored(line) { rows.push((at + 1, line)) }
+  }
+
+  for (number, line) in rows {
+    reader.read_row(number, cells_of(line)) catch e {
+      reader.problems.push(Problem { line: number, reason: e.reason })
+    }
+  }
+
+  reader.finish()
+}
+
+fn is_ignored(line: Str) -> Bool {
+  row = cells_of(line)
+  line.trim().starts_with("#")
+    or row.all(cell => cell.is_empty())
+    or (row.size > 1 and cells.plain(row[1]) is "date" | "data")
+}
+
+// Cuts a line as a spreadsheet would have joined it. Commas are the last resort, since they also
+// come between receivers.
+fn cells_of(line: Str) -> List<Text> {
+  separator: csv.Separator = if line.has('\t') {
+    '\t'
+  } else if line.has(';') {
+    ';'
+  } else if line.has('|') {
+    '|'
+  } else {
+    ','
+  }
+
+  // A line that was typed by hand may have quotes that aren't CSV's.
+  row = (csv.rows(line, separator).first() else []) catch _ {
+    line.split(separator).map(cell => Text(cell))
+  }
+
+  row.map(cell => cells.tidy(cell))
+}
+
+type Reader {
+  property: Text = "Unnamed property",
+  place: Text = "",
+  hectares: Fraction? = none,
+  names: List<Text> = [],
+  people: Map<Text, Person> = Map(),
+  lines_by_reference: Map<Text, Size> = Map(),
+  title: Title? = none,
+  deeds: List<(Size, Deed)> = [],
+  problems: List<Problem> = [],
+}
+
+// Returns false if the line isn't a heading.
+fn Reader.read_heading(edit self, line: Str) -> Bool {
+  (label, some(value)) = line.cut(':') else return false
+
+  // A spreadsheet pads a short row with separators.
+  words = cells.tidy(value.trim_chars(padding))
+  match cells.plain(label) {
+    "property" | "imovel" => if not words.is_empty() { @property = words }
+    "place" | "local" => @place = words
+    "area" => @hectares = cells.hectares(words)
+    else => return false
+  }
+
+  true
+}
+
+fn Reader.read_row(edit self, line: Size, row: [Text]) {
+  [reference, date, kind, from, to, ..] = row
+    else fail Unreadable { reason: "This line needs more cells, in the order {columns}." }
+
+  share = row.get(5) else ""
+  note = row[min(6, row.size)..].filter(cell => not cell.is_empty()).join("; ")
+  entry = Entry { reference: @unused_reference(reference, line), date: cells.date(date), note }
+  if cells.is_title(kind) { return @read_title(entry, from, to, share) }
+
+  deed_kind = cells.kind(kind)
+  giver = @person(cells.giver(from))
+  split = @split(to)
+  if split.people().has(giver) {
+    fail Unreadable {
+      reason: "{@names[giver]} is both the giver and a receiver. Convey only the part that changes hands.",
+    }
+  }
+
+  is_estate = share.is_empty() and deed_kind == :inheritance
+  amount = cells.amount(if is_estate { "all" } else { share }, @hectares)
+  @deeds.push((line, Deed { entry, kind: deed_kind, giver, split, amount }))
+}
+
+fn Reader.read_title(edit self, entry: Entry, from: Str, to: Str, share: Str) {
+  if @title is some(first) {
+    fail Unreadable { reason: "There can be only one title, and that's {first.entry.reference}." }
+  }
+
+  if from is not "" | "-" | "–" | "—" {
+    fail Unreadable {
+      reason: "A title has no giver. Leave that cell empty, and name any earlier owner in the note.",
+    }
+  }
+
+  if not share.is_empty() and not cells.amount(share, @hectares).given(fraction.one()).is_one() {
+    fail Unreadable { reason: "A title has to be for the whole property." }
+  }
+
+  @title = Title { entry, owners: @split(to) }
+}
+
+// A reference that comes twice is most likely a line that was pasted twice.
+fn Reader.unused_reference(edit self, written: Str, line: Size) -> Text {
+  reference = if written.is_empty() { "Line {line}" } else { Text(written) }
+  first = @lines_by_reference.get_or_insert(cells.plain(reference), line)
+  if first != line {
+    fail Unreadable {
+      reason: "{reference} is already on line {first}. If it has two givers, write {reference}a and {reference}b.",
+    }
+  }
+
+  reference
+}
+
+fn Reader.person(edit self, name: Str) -> Person {
+  person = @people.get_or_insert(cells.plain(name), @names.size)
+  if person == @names.size { @names.push(name) }
+  person
+}
+
+fn Reader.split(edit self, cell: Str) -> Split {
+  portions = cells.receivers(cell)
+  common = common_denominator(portions.map(it => it.1))
+  var receivers = List<Receiver>()
+  for (name, portion) in portions {
+    person = @person(name)
+    if receivers.any(it => it.person == person) {
+      fail Unreadable {
+        reason: "{name} is listed twice. Write the name once, with its portion in brackets.",
+      }
+    }
+
+    receivers.push(Receiver { person, weight: portion.times(common).numerator })
+  }
+
+  Split(receivers)
+}
+
+// The least whole number that gives a whole number when it's multiplied by any of these.
+fn common_denominator(portions: [Fraction]) -> Fraction {
+  var common = fraction.one()
+  for portion in portions {
+    common = common.times(Fraction(portion.times(common).denominator, Nat.from_u64(1)))
+  }
+
+  common
+}
+
+fn Reader.finish(self) -> Reading {
+  if not @problems.is_empty() {
+    return :refused(@problems.sorted_by(problem => problem.line))
+  }
+
+  title = @title else return :refused([
+    Problem {
+      line: @deeds.first()?.0 else 1,
+      reason: "Begin with who first held the whole property, as in “T-1; 14/03/1921; title; ; Ana Prado”.",
+    },
+  ])
+
+  too_early = @deeds.filter(it => it.1.entry.date < title.entry.date).map(it => Problem {
+    line: it.0,
+    reason: "This deed is dated before the title, {title.entry.reference}.",
+  })
+
+  if not too_early.is_empty() { return :refused(too_early) }
+  :read(Record {
+    property: @property,
+    place: @place,
+    hectares: @hectares,
+    names: @names,
+    title,
+    deeds: @deeds.map(it => it.1),
+  })
+}

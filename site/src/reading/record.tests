@@ -1,0 +1,92 @@
+import ../rules/fraction { ratio }
+
+const title = "T-1; 01/01/1900; title; ; Ana\n"
+
+fn accepted(text: Str) -> Record {
+  :read(record) = read_record(text) else panic("it was refused: {problems(text)}")
+  record
+}
+
+fn problems(text: Str) -> List<Text> {
+  :refused(found) = read_record(text) else return []
+  found.map(problem => "{problem.line}: {problem.reason}")
+}
+
+test "a record has headings, a title and deeds" {
+  record = accepted("""
+    Imóvel: Sítio Alto
+    Place: Ouro Fino, MG
+    # A remark; which is left out
+    {columns}
+
+    T-1; 01/01/1900; title; ; José (2/3), Ana
+    R-2; 02/01/1900; sale; JOSE; Ana (1/2), Rui (1/3), Eva; 20 ha; Paid: 3 "contos"; in cash
+    Area: 80 ha
+    """)
+
+  expect (record.property, record.place) == ("Sítio Alto", "Ouro Fino, MG")
+  expect record.names == ["José", "Ana", "Rui", "Eva"]
+  expect record.title.owners.portions(fraction.one()) == [(0, ratio(2, 3)), (1, ratio(1, 3))]
+  [sale] = record.deeds else panic("there's one deed")
+  expect (sale.giver, sale.amount) == (0, :of_property(ratio(1, 4)))
+  expect sale.split.portions(fraction.one())
+    == [(1, ratio(1, 2)), (2, ratio(1, 3)), (3, ratio(1, 6))]
+  expect sale.entry.note == `Paid: 3 "contos"; in cash`
+}
+
+test "a spreadsheet's rows can be pasted" {
+  line = each(
+    "R-2\t1/2/1950\tvenda\tAna\tRui, Eva\t1/2\t\r\n\t\t\t",
+    "R-2 | 1/2/1950 | venda | Ana | Rui, Eva | 1/2",
+    `R-2,1/2/1950,venda,Ana,"Rui, Eva",50%`,
+    `"R-2";"1/2/1950";"venda";"Ana";"Rui, Eva";"0,5"`,
+  )
+
+  expect accepted("\u{feff}{title}{line}")
+    == accepted("{title}R-2; 01/02/1950; sale; Ana; Rui, Eva; 1/2")
+}
+
+test "only an inheritance can leave out its share" {
+  expect accepted("{title}; 1/1/1950; herança; Ana; Rui").deeds[0].amount.is_everything()
+  expect problems("{title}; 1/1/1950; sale; Ana; Rui").size == 1
+}
+
+test "every bad line is reported, with its number" {
+  expect problems("""
+    {title}R-2; 30/02/1950; sale; Ana; Rui; 1/2
+    R-3; 1/1/1950; sale; Ana; Rui, ana; 1/2
+    r-3; 1/1/1950; sale; Ana; Rui; 1/2
+    R-4; 1/1/1950; sale; Ana; Rui, RUI; 1/2
+    Ana sold it
+    T-2; 1/1/1950; title; ; Rui
+    Area: large
+    """)
+    == [
+      "2: “30/02/1950” isn't a date. Write the day first, as in 31/12/1950.",
+      "3: Ana is both the giver and a receiver. Convey only the part that changes hands.",
+      "4: r-3 is already on line 3. If it has two givers, write r-3a and r-3b.",
+      "5: RUI is listed twice. Write the name once, with its portion in brackets.",
+      "6: This line needs more cells, in the order {columns}.",
+      "7: There can be only one title, and that's T-1.",
+      "8: “large” isn't an area. Write it in hectares, as in 480 ha.",
+    ]
+}
+
+test "the title comes first, and is for the whole property" {
+  expect problems("")[0].starts_with("1: Begin with who first held")
+  expect problems("\nR-2; 1/1/1950; sale; Ana; Rui; 1")[0]
+    .starts_with("2: Begin with who first held")
+  expect problems("{title}R-2; 31/12/1899; sale; Ana; Rui; 1")
+    == ["2: This deed is dated before the title, T-1."]
+  expect problems("T-1; 1/1/1900; title; ; Ana; 1/2")
+    == ["1: A title has to be for the whole property."]
+  expect problems("T-1; 1/1/1900; title; Rui; Ana")[0].starts_with("1: A title has no giver.")
+  expect problems("T-1; 1/1/1900; title; —; Ana; 100%").is_empty()
+}
+
+test "no text makes the reader panic" (anything: Text, cell: Text, position: u8) {
+  _ = read_record(anything)
+  var row: List<Text> = ["R-2", "1/1/1950", "sale", "Ana", "Rui", "1/2"]
+  row[position % 6] = cell
+  _ = read_record("Area: 9 ha\n{title}{row.join(";")}")
+}
