@@ -1,0 +1,12 @@
+import ./history { History }
+import ./samples { Sample }
+
+pub fn history_of(text: Str) -> History {
+  history.read_history(text) else panic("the record couldn't be read")
+}
+
+pub fn farm() -> History { history_of(Sample.santa_eulalia.text) }
+
+pub fn person_named(history: History, name: Str) -> Size {
+  history.names.find_where(it => it == name) else panic("nobody is called {name}")
+}

@@ -1,0 +1,54 @@
+import ./helpers { farm, history_of }
+import ./samples { Sample }
+
+fn last_owners(history: History) -> List<Text> {
+  history.owners_after(history.last_number()).map(owner => {
+    "{owner.name} {owner.share.text()}{if owner.is_contested { " contested" } else { "" }}"
+  })
+}
+
+fn troubles(history: History) -> List<Text> {
+  history.events.filter(event => event.verdict != :sound).map(event => {
+    causes = event.causes.map(cause => " {history.events[cause].entry.reference}").join("")
+    "{event.entry.reference} {event.verdict.name}{causes}"
+  })
+}
+
+// The answers in these tests were worked out by hand from the records.
+test "Santa Eulália has one break, and four deeds that depend on it" {
+  expect last_owners(farm()) == [
+    "Marta Siqueira 211/576",
+    "Helena Prado 5/24 contested",
+    "Yumi Nakamura 19/96",
+    "Inês Siqueira 19/192",
+    "Hiro Nakamura 19/288",
+    "Pietro Bellini 1/16",
+  ]
+
+  expect troubles(farm()) == [
+    "R-7 broken", "R-13 stranded R-7", "R-14 doubtful R-7", "R-16 stranded R-7",
+    "R-18 doubtful R-7",
+  ]
+}
+
+test "Três Irmãs is unbroken, and ends with one owner" {
+  history = history_of(Sample.tres_irmas.text)
+  expect last_owners(history) == ["Cecília Leal 1"]
+  expect troubles(history).is_empty()
+}
+
+test "Engenho Velho has three separate breaks" {
+  history = history_of(Sample.engenho_velho.text)
+  expect last_owners(history) == [
+    "Graça Wanderley 7/24",
+    "Cooperativa do Una 5/18",
+    "Luiz Cavalcanti 1/6",
+    "Beatriz Lins 1/6",
+    "Heitor Wanderley 7/72 contested",
+  ]
+
+  expect troubles(history) == [
+    "R-4 broken", "R-7 broken", "R-8 stranded R-4", "R-11 stranded R-7", "R-13 doubtful R-7",
+    "R-16 broken",
+  ]
+}
