@@ -1,0 +1,15 @@
+main {
+  display: grid;
+  gap: 0.75rem;
+  grid-template: auto minmax(0, 1fr) / minmax(0, 1fr) 23rem;
+  height: 100dvh;
+  min-height: 36rem;
+  padding: 0.9rem 1rem 1rem;
+}
+
+.book { display: flex; flex-direction: column; min-height: 0 }
+aside { overflow-y: auto; padding: 0.9rem 0.6rem }
+
+@media (max-width: 900px) {
+  main { grid-template: none / minmax(0, 1fr); height: auto; padding: 0.75rem 0.5rem }
+}

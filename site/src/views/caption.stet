@@ -1,0 +1,53 @@
+// The deed at the cursor, in words.
+import icons { Icon }
+import ../dates
+import ../desk
+import ../history { Event, Verdict }
+import ../wording
+
+pub view Caption() {
+  <section class="caption" aria-label="Deed at the cursor">
+    <div class="words" aria-live="polite">
+      if desk.current is some(number) {
+        <Description event={desk.opened.events[number]}/>
+      } else {
+        <p class="note">"Nothing has been recorded yet on this day."</p>
+      }
+    </div>
+    <Stepper label="Previous deed" to={desk.previous_event}>
+      <Icon name={icons.chevron_left}/>
+    </Stepper>
+    <Stepper label="Next deed" to={desk.next_event}><Icon name={icons.chevron_right}/></Stepper>
+  </section>
+}
+
+view Stepper(label: Str, to: Size?, children: view()) {
+  <button
+    class="icon"
+    aria-label={label}
+    disabled={to is none}
+    on.click={if to is some(number) { desk.go_to_event(number) }}
+  >
+    children()
+  </button>
+}
+
+view Description(event: Event) {
+  <h3>
+    <span>"{event.entry.reference} · {event.kind} · {dates.written(event.entry.date)}"</span>
+    if event.verdict != :sound { <VerdictBadge verdict={event.verdict}/> }
+    if not event.entry.note.is_empty() { <span class="note">{event.entry.note}</span> }
+  </h3>
+  <p class="summary">{wording.summary(desk.opened, event)}</p>
+  if event.verdict != :sound {
+    <p class="trouble" class.is-break={not event.verdict.is_applied}>
+      {wording.trouble(desk.opened, event)}
+    </p>
+  }
+}
+
+pub view VerdictBadge(verdict: Verdict) {
+  <span class="badge" class.danger={not verdict.is_applied} class.warning={verdict == :doubtful}>
+    {verdict.label}
+  </span>
+}

@@ -1,0 +1,70 @@
+// The list of who owns the property on the cursor's day.
+import ../dates
+import ../desk
+import ../history { Owner }
+import ../rules/fraction { Fraction }
+import ./dye { dye }
+
+pub view Owners() {
+  <section class="owners" aria-label="Owners">
+    <DayPicker/>
+    if desk.current is some(number) {
+      owners = desk.opened.owners_after(number)
+      <ul>
+        for owner in owners { <OwnerRow owner={owner}/> }
+      </ul>
+      <p class="total">
+        <span>"{owners.size.with_noun("owner", "owners")}, together"</span>
+        <span class="fraction">
+          {fraction.total(owners.map(owner => owner.share)).text()}" whole"
+        </span>
+      </p>
+    } else {
+      <p class="nothing">
+        "The record begins on {dates.written(desk.opened.chain.title.entry.date)}."
+      </p>
+    }
+  </section>
+}
+
+view DayPicker() {
+  live date = dates.date_of(desk.day)
+
+  <header>
+    <hgroup>
+      <p class="eyebrow">
+        if desk.current != desk.latest and desk.current is some(number) {
+          "Owners after {desk.opened.events[number].entry.reference}, on"
+        } else {
+          "Owners at the end of"
+        }
+      </p>
+      <h2>{dates.written(@date)}</h2>
+    </hgroup>
+    <input
+      type="date"
+      aria-label="Day"
+      value={@date}
+      on.change={desk.go_to_day(value.day_number())}
+    />
+  </header>
+}
+
+view OwnerRow(owner: Owner) {
+  <li class="dye-{dye(owner.person)}">
+    <div class="owner">
+      <span class="name">
+        {owner.name}
+        if owner.is_contested { " " <span class="badge warning">"contested"</span> }
+      </span>
+      <span class="fraction">{owner.share.text()}</span>
+      <span class="bar"><span style.width="{owner.share.to_float() * 100.0}%"></span></span>
+      <small>{measures(owner.share)}</small>
+    </div>
+  </li>
+}
+
+fn measures(share: Fraction) -> Text {
+  area = desk.opened.hectares else return share.percent()
+  "{share.percent()} · {share.times(area).decimal()} ha"
+}

@@ -1,0 +1,63 @@
+// The sentences in which the page explains a deed.
+import ./history { Event, History }
+
+// "A", "A and B" or "A, B and C".
+pub fn listed(items: [Text]) -> Text {
+  if items.size < 2 { return items.join("") }
+  "{items[..items.size - 1].join(", ")} and {items[items.size - 1]}"
+}
+
+pub fn references(history: History, numbers: [Size]) -> Text {
+  listed(numbers.map(number => history.events[number].entry.reference))
+}
+
+// What the deed says that it conveys.
+pub fn stated(event: Event) -> Text {
+  match event.stated {
+    :of_property(part) => if part.is_one() { "the whole" } else { part.text() }
+    :of_holding(part) => if part.is_one() {
+      "all their share"
+    } else {
+      "{part.text()} of their share"
+    }
+  }
+}
+
+pub fn summary(history: History, event: Event) -> Text {
+  shows_gains = event.verdict.is_applied and event.split.receivers.size > 1
+  receivers = listed(event.gains().map(((person, gain)) => {
+    if shows_gains { "{history.names[person]} ({gain.text()})" } else { history.names[person] }
+  }))
+
+  giver = event.giver else return "The whole property is recorded for {receivers}."
+  verb = if event.verdict.is_applied { "conveys" } else { "would convey" }
+  worth = if event.verdict.is_applied and event.stated.is_relative() {
+    ", {event.amount.text()},"
+  } else {
+    ""
+  }
+
+  "{history.names[giver]} {verb} {stated(event)}{worth} to {receivers}."
+}
+
+// Why a deed is a break, or is flagged. It's empty for one that's sound.
+pub fn trouble(history: History, event: Event) -> Text {
+  causes = "{if event.causes.size == 1 { "break" } else { "breaks" }} at {references(history, event.causes)}"
+  match event.verdict {
+    :sound => ""
+    :broken => shortfall(history, event)
+    :stranded => "{shortfall(history, event)} It depends on the {causes}."
+    :doubtful =>
+      "It's applied, but it depends on the {causes}, and mending the record there could change it."
+  }
+}
+
+fn shortfall(history: History, event: Event) -> Text {
+  giver = history.names[event.giver else panic("the title is never a break")]
+  if event.held.is_zero() {
+    return "{giver} held nothing, so the deed is left unapplied."
+  }
+
+  excess = event.amount.minus(event.held) else panic("a break conveys more than was held")
+  "{giver} held only {event.held.text()}, which is {excess.text()} short, so the deed is left unapplied."
+}
