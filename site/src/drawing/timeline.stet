@@ -1,0 +1,171 @@
+// Where days and deeds fall across the picture.
+//
+// Time runs evenly between events, and each event also gets a slot of its own, so that two deeds of
+// one day are never on top of each other. Zooming widens the slots until there's room for a label,
+// and stretches the time between them.
+import time
+import ../dates
+
+// A place in the history. Several events can share a day, so it may name one of them.
+pub type Spot = on_day(Int) | on_event(Size)
+
+// `left` is the part of the whole length that's out of sight on the left.
+pub data Viewport { zoom: F64 = 1.0, left: F64 = 0.0 }
+
+const lead = 16.0
+const closed_slot = 14.0
+const open_slot = 72.0
+const widest_day = 4.0
+const widest_bend = 72.0
+
+pub type Timeline {
+  days: List<Int>,  // Each event's day, in order.
+  pub readonly width: F64,
+  pub readonly viewport: Viewport,
+  pub readonly max_zoom: F64,
+  per_day: F64,
+  slot: F64,
+  length: F64,
+}
+
+// A viewport that's out of bounds is brought back within them.
+pub fn Timeline.new(days: [Int], width: F64, viewport: Viewport) -> Timeline {
+  require not days.is_empty()
+
+  // The tail, after the last deed, has room for the present owners' names.
+  tail = min(160.0, width * 0.24)
+  room = max(width - lead - tail, 1.0)
+  (count, span) = (F64(days.size), F64(days[days.size - 1] - days[0]))
+  first_slot = if span == 0.0 { room / (count + 1.0) } else { min(closed_slot, room * 0.4 / count) }
+  first_per_day = (room - first_slot * count) / max(span, 1.0)
+  max_zoom = max(1.0, max(widest_day / first_per_day, open_slot / first_slot))
+
+  zoom = viewport.zoom.clamp(1.0, max_zoom)
+  slot = min(first_slot * zoom, max(first_slot, open_slot))
+  per_day = first_per_day * zoom
+  length = max(width, lead + span * per_day + count * slot + tail)
+  left = if zoom == 1.0 { 0.0 } else { viewport.left.clamp(0.0, 1.0 - width / length) }
+  Timeline { days, width, viewport: Viewport { zoom, left }, max_zoom, per_day, slot, length }
+}
+
+fn Timeline.x_at(self, days_in: F64, slots: F64) -> F64 {
+  lead + days_in * @per_day + slots * @slot - @viewport.left * @length
+}
+
+pub fn Timeline.end_x(self) -> F64 { (1.0 - @viewport.left) * @length }
+
+// The part of the whole length that's in sight.
+pub fn Timeline.shown_part(self) -> F64 { @width / @length }
+
+// Where an event has taken effect, which is the right side of its slot.
+pub fn Timeline.event_x(self, number: Size) -> F64 {
+  @x_at(F64(@days[number] - @days[0]), F64(number + 1))
+}
+
+// Where the ribbons begin to bend toward an event. They borrow some of any quiet time before it.
+pub fn Timeline.bend_x(self, number: Size) -> F64 {
+  x = @event_x(number)
+  if number == 0 { return x }
+  x - min((x - @event_x(number - 1)) * 0.62, widest_bend)
+}
+
+// Where the holdings that an event left begin to change.
+pub fn Timeline.rest_end_x(self, number: Size) -> F64 {
+  if number + 1 < @days.size { @bend_x(number + 1) } else { @end_x() }
+}
+
+// A day before the title or long after the last deed is kept just inside the picture's ends.
+pub fn Timeline.x_of(self, spot: Spot) -> F64 {
+  match spot {
+    :on_event(number) => @event_x(number)
+    :on_day(day) => {
+      x = @x_at(F64(day - @days[0]), F64(@days.partition_point(it => it <= day)))
+      x.clamp(@x_at(0.0, 0.0) - lead / 2.0, max(@end_x() - lead / 2.0, @x_at(0.0, 0.0)))
+    }
+  }
+}
+
+// Splits the distance to `x` into the days and the slots that it takes to get there.
+fn Timeline.locate(self, x: F64) -> (F64, F64) {
+  for number, day in @days {
+    start = @event_x(number) - @slot
+    days_in = F64(day - @days[0])
+    if x < start { return (days_in - (start - x) / @per_day, F64(number)) }
+    if x <= start + @slot { return (days_in, F64(number) + (x - start) / @slot) }
+  }
+
+  ((x - @x_at(0.0, F64(@days.size))) / @per_day, F64(@days.size))
+}
+
+// What's drawn at `x`. Anything beyond the ends counts as the first or the last event.
+pub fn Timeline.spot_at(self, x: F64) -> Spot {
+  (days_in, slots) = @locate(x)
+  number = Size(slots.ceil().to_int_clamped(1, @days.size) - 1)
+  day = @days[0] + days_in.round().to_int_clamped(0, @days[@days.size - 1] - @days[0])
+  if day <= @days[number] or number + 1 == @days.size { return :on_event(number) }
+  if day == @days[number + 1] { :on_day(day - 1) } else { :on_day(day) }
+}
+
+fn Timeline.at_zoom(self, zoom: F64) -> Timeline { Timeline(@days, @width, Viewport { zoom }) }
+
+// The viewport after sliding the picture `dx` pixels to the right.
+pub fn Timeline.panned(self, dx: F64) -> Viewport {
+  Timeline(@days, @width, Viewport { ..@viewport, left: @viewport.left - dx / @length }).viewport
+}
+
+// The viewport after zooming by `factor`, with what's at `x` staying there.
+pub fn Timeline.zoomed(self, factor: F64, x: F64) -> Viewport {
+  (days_in, slots) = @locate(x)
+  next = @at_zoom(@viewport.zoom * factor)
+  next.panned(x - next.x_at(days_in, slots))
+}
+
+// A viewport in which the events from `first` to `last` are in the middle, and further apart.
+pub fn Timeline.opened_at(self, first: Size, last: Size) -> Viewport {
+  var next = @at_zoom(@viewport.zoom * 2.0)
+  while next.viewport.zoom < @max_zoom
+      and next.event_x(last) - next.event_x(first) < @width * 0.45 {
+    next = @at_zoom(next.viewport.zoom * 1.2)
+  }
+
+  next.panned((@width - next.event_x(first) - next.event_x(last)) / 2.0)
+}
+
+// A viewport in which `spot` can be seen, which is this one if it already can.
+pub fn Timeline.showing(self, spot: Spot) -> Viewport {
+  x = @x_of(spot)
+  if lead <= x <= @width - lead { @viewport } else { @panned(@width / 2.0 - x) }
+}
+
+pub data Tick { key day: Int, x: F64, label: Text }
+
+const tick_spacing = 58.0
+
+const month_steps: List<Int> = [
+  1, 3, 6, 12, 24, 60, 120, 240, 600, 1200, 2400, 6000, 12_000, 60_000,
+]
+
+// The years, or the months, that are in sight.
+pub fn Timeline.ticks(self) -> List<Tick> {
+  step =
+    month_steps.first_where(months => F64(months) * 30.0 * @per_day >= tick_spacing) else return []
+  (first, last) = (dates.date_of(@day_at(0.0)), dates.date_of(@day_at(@width)))
+  var ticks = List<Tick>()
+  for index in (first.year * 12 + first.month - 1) / step
+      ..=(last.year * 12 + last.month - 1) / step {
+    date = time.Date.of(index * step / 12, index * step % 12 + 1, 1) else continue
+    day = date.day_number()
+    x = @x_at(F64(day - @days[0]), F64(@days.partition_point(it => it < day)))
+    label = if step < 12 { "{dates.month_name(date)} {date.year}" } else { "{date.year}" }
+    if 0.0 <= x <= @width { ticks.push(Tick { day, x, label }) }
+  }
+
+  ticks
+}
+
+fn Timeline.day_at(self, x: F64) -> Int {
+  match @spot_at(x) {
+    :on_day(day) => day
+    :on_event(number) => @days[number]
+  }
+}
