@@ -13,6 +13,7 @@
   --break: light-dark(#b3261e, #ff8a7a);
   --doubt: light-dark(#8a5a00, #f0b94d);
   --sound: light-dark(#1f6b4f, #7fd1ac);
+  --secondary: light-dark(#e7dec9, #2f2b25);
 }
 
 body { background: var(--desk); color: var(--ink) }

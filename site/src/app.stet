@@ -1,5 +1,6 @@
 // A property's deeds, drawn as ribbons of ownership.
 import ./views/caption { Caption }
+import ./views/chart { Chart }
 import ./views/masthead { Masthead }
 import ./views/owners { Owners }
 
@@ -7,6 +8,7 @@ view Page() {
   <main>
     <Masthead/>
     <div class="sheet book">
+      <Chart/>
       <Caption/>
     </div>
     <aside class="sheet">

@@ -1,21 +1,10 @@
-import test_tabs { css, open_tab }
+import test_tabs { css }
+import ./page_helpers { open_page, owners, pick_day }
 
 with test_tabs
 
-fn owners(tab: test_tabs.BrowserTab) -> List<Text> {
-  shares = tab.texts(css(".owner .fraction"))
-  var rows = List<Text>()
-  for at, name in tab.texts(css(".owner .name")) { rows.push("{name} {shares[at]}") }
-  rows
-}
-
-fn pick_day(tab: test_tabs.BrowserTab, day: Str) {
-  tab.type("Day", day)
-  tab.press("enter")
-}
-
 test "the page opens on the latest owners of an invented farm" {
-  tab = open_tab("/")
+  tab = open_page()
   expect tab.texts(css("h1")) == ["Fazenda Santa Eulália"]
   expect tab.texts(css(".facts")) == ["Garça, São Paulo · 480 ha · 22 deeds, 1921–2021"]
   expect tab.texts(css(".owners h2")) == ["18 Jun 2021"]
@@ -25,7 +14,7 @@ test "the page opens on the latest owners of an invented farm" {
 }
 
 test "the owners change on the very day of a deed" {
-  tab = open_tab("/")
+  tab = open_page()
   pick_day(tab, "1938-05-01")
   expect owners(tab) == ["Joaquim Prado 3/4", "Giuseppe Bellini 1/4"]
   pick_day(tab, "1938-05-02")
@@ -43,7 +32,7 @@ test "the owners change on the very day of a deed" {
 }
 
 test "a day before the title has no owners, and the next deed is the title" {
-  tab = open_tab("/")
+  tab = open_page()
   pick_day(tab, "1921-03-13")
   expect owners(tab).is_empty() and tab.is_visible("The record begins on 14 Mar 1921.")
   expect tab.is_disabled("Previous deed")
@@ -53,7 +42,7 @@ test "a day before the title has no owners, and the next deed is the title" {
 }
 
 test "stepping visits each deed of a day" {
-  tab = open_tab("/")
+  tab = open_page()
   pick_day(tab, "1975-10-01")
   tab.click("Previous deed")
   expect tab.has_text(css(".caption h3"), "R-10 · Sale · 22 Sep 1975")
@@ -65,7 +54,7 @@ test "stepping visits each deed of a day" {
 }
 
 test "a break, and each kind of deed that depends on it, is explained" {
-  tab = open_tab("/")
+  tab = open_page()
   pick_day(tab, "1964-08-17")
   expect tab.texts(css(".summary, .trouble")) == [
     "Antônio Prado would convey 1/4 to Osvaldo Teixeira.",
@@ -83,7 +72,7 @@ test "a break, and each kind of deed that depends on it, is explained" {
 }
 
 test "a shorter history can be opened while the cursor is on a late deed" {
-  tab = open_tab("/")
+  tab = open_page()
   tab.click("Previous deed")
   tab.click("Histories")
   tab.click(css(".choice span", text: "Sítio das Três Irmãs"))

@@ -1,17 +1,16 @@
 // What's on the clerk's desk: the history that's open, and the day that she's looking at.
+import ./drawing/timeline { Spot }
 import ./history { History }
 import ./samples { Sample }
 
 pub var sample = Sample.santa_eulalia
 pub live opened = history.read_history(@sample.text) else panic("every sample can be read")
 
-// Where the cursor has been put. Several events can share a day, so it may name one of them.
-type Cursor = at_end | on_day(Int) | on_event(Size)
-
-var cursor = Cursor.at_end
+// Until it's moved, the cursor is on the last event.
+var moved_to: Spot? = none
+pub live cursor = @moved_to else Spot.on_event(@opened.last_number())
 
 pub live day = match @cursor {
-  :at_end => @opened.chain.last_day()
   :on_day(chosen) => chosen
   :on_event(number) => @opened.events[number].entry.day()
 }
@@ -23,12 +22,11 @@ pub live latest = @opened.latest_on(@day)
 pub live current: Size? = if @cursor is :on_event(number) { number } else { @latest }
 
 pub fn open_sample(chosen: Sample) {
-  @cursor = :at_end
+  @moved_to = none
   @sample = chosen
 }
 
-pub fn go_to_day(chosen: Int) { @cursor = :on_day(chosen) }
-pub fn go_to_event(number: Size) { @cursor = :on_event(number) }
+pub fn move_cursor(spot: Spot) { @moved_to = spot }
 
 pub live next_event: Size? = match @current {
   none => 0

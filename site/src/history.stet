@@ -31,6 +31,12 @@ pub data Event {
 // What each receiver gets, if the event is applied.
 pub fn Event.gains(self) -> List<(Person, Fraction)> { @split.portions(@amount) }
 
+// Everyone that the event names, with the giver first.
+pub fn Event.people(self) -> List<Person> {
+  giver = @giver else return @split.people()
+  [giver] + @split.people()
+}
+
 pub type History {
   pub readonly property: Text,
   pub readonly place: Text,

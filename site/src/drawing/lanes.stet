@@ -1,6 +1,7 @@
 // Where each owner's ribbon lies from top to bottom, after each event.
 import ../history { Event, History }
 import ../rules/deed { Person }
+import ./stacking { Wish }
 
 pub data Span { top: F64, height: F64 }
 
@@ -23,7 +24,7 @@ pub data Column {
 // `thickness` is that of the whole property.
 pub data Layout { thickness: F64, columns: List<Column> }
 
-const widest_gap = 18.0
+const widest_gap = 15.0
 
 pub fn lay_out(history: History, height: F64) -> Layout {
   ranks = ranks_of(history)
@@ -31,25 +32,56 @@ pub fn lay_out(history: History, height: F64) -> Layout {
     event => history.after(event.number).owners().sorted_by(person => ranks[person])
   )
   most_rows = F64(rows.map(people => people.size).max() else 1)
-  gap = min(widest_gap, height * 0.38 / most_rows)
-  thickness = height - gap * most_rows
+  gap = min(widest_gap, height * 0.36 / (most_rows + 1.0))
+  thickness = min(height * 0.7, height - gap * (most_rows + 1.0))
 
   var columns = List<Column>()
   for event in history.events {
+    before = columns.last()?.lanes else Map<Person, Span>()
     people = rows[event.number]
-    var top = (height - thickness - gap * F64(people.size - 1)) / 2.0, lanes = Map<Person, Span>()
-    for person in people {
-      span = Span { top, height: history.after(event.number).share(person).to_float() * thickness }
-      lanes[person] = span
-      top = span.bottom() + gap
+    held = history.after(event.number)
+    wishes = people.map(person => {
+      size = held.share(person).to_float() * thickness
+      wish(person, size, event, before, ranks, thickness)
+        else Wish { middle: height / 2.0, height: size, weight: 1.0 }
+    })
+
+    var lanes = Map<Person, Span>()
+    for at, top in stacking.stack(wishes, gap, height) {
+      lanes[people[at]] = Span { top, height: wishes[at].height }
     }
 
-    before = columns.last()?.lanes else Map<Person, Span>()
     column = connect(before, lanes, event, ranks, thickness)
     columns.push(column)
   }
 
   Layout { thickness, columns }
+}
+
+// A bystander's ribbon would much rather run straight on. A giver or a receiver keeps the edge
+// that's away from the other, and a newcomer peels off the bottom of the giver's ribbon.
+fn wish(
+  person: Person,
+  size: F64,
+  event: Event,
+  before: Map<Person, Span>,
+  ranks: [Int],
+  thickness: F64,
+) -> Wish? {
+  giver = try event.giver
+  lane = before.get(person) else {
+    middle = (try before.get(giver)).bottom() - event.amount.to_float() * thickness / 2.0
+    return Wish { middle, height: size, weight: 1.0 }
+  }
+
+  other = if person == giver { event.split.receivers[0].person } else { giver }
+  middle = if ranks[person] < ranks[other] {
+    lane.top + size / 2.0
+  } else {
+    lane.bottom() - size / 2.0
+  }
+
+  Wish { middle, height: size, weight: if event.people().has(person) { 4.0 } else { 200.0 } }
 }
 
 // Gives everyone one place in the order for good, so that ribbons never swap sides. A newcomer goes

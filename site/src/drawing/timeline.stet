@@ -62,12 +62,13 @@ pub fn Timeline.event_x(self, number: Size) -> F64 {
   @x_at(F64(@days[number] - @days[0]), F64(number + 1))
 }
 
-// Where the ribbons begin to bend toward an event. They borrow some of any quiet time before it.
-pub fn Timeline.bend_x(self, number: Size) -> F64 {
-  x = @event_x(number)
-  if number == 0 { return x }
-  x - min((x - @event_x(number - 1)) * 0.62, widest_bend)
+// The ribbons bend on the way to an event, and borrow some of any quiet time before it.
+pub fn Timeline.bend_width(self, number: Size) -> F64 {
+  if not 0 < number < @days.size { return 0.0 }
+  min((@event_x(number) - @event_x(number - 1)) * 0.62, widest_bend)
 }
+
+pub fn Timeline.bend_x(self, number: Size) -> F64 { @event_x(number) - @bend_width(number) }
 
 // Where the holdings that an event left begin to change.
 pub fn Timeline.rest_end_x(self, number: Size) -> F64 {
@@ -139,7 +140,8 @@ pub fn Timeline.showing(self, spot: Spot) -> Viewport {
 
 pub data Tick { key day: Int, x: F64, label: Text }
 
-const tick_spacing = 58.0
+const year_spacing = 44.0
+const month_spacing = 64.0
 
 const month_steps: List<Int> = [
   1, 3, 6, 12, 24, 60, 120, 240, 600, 1200, 2400, 6000, 12_000, 60_000,
@@ -147,8 +149,10 @@ const month_steps: List<Int> = [
 
 // The years, or the months, that are in sight.
 pub fn Timeline.ticks(self) -> List<Tick> {
-  step =
-    month_steps.first_where(months => F64(months) * 30.0 * @per_day >= tick_spacing) else return []
+  step = month_steps.first_where(
+    months => F64(months) * 30.0 * @per_day
+      >= if months < 12 { month_spacing } else { year_spacing }
+  ) else return []
   (first, last) = (dates.date_of(@day_at(0.0)), dates.date_of(@day_at(@width)))
   var ticks = List<Tick>()
   for index in (first.year * 12 + first.month - 1) / step
@@ -157,7 +161,7 @@ pub fn Timeline.ticks(self) -> List<Tick> {
     day = date.day_number()
     x = @x_at(F64(day - @days[0]), F64(@days.partition_point(it => it < day)))
     label = if step < 12 { "{dates.month_name(date)} {date.year}" } else { "{date.year}" }
-    if 0.0 <= x <= @width { ticks.push(Tick { day, x, label }) }
+    if lead <= x <= @width - lead { ticks.push(Tick { day, x, label }) }
   }
 
   ticks

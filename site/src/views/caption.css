@@ -1,4 +1,4 @@
-.caption { border-top: 1px solid var(--rule); display: flex; gap: 0.4rem; padding: 0.7rem 1rem }
+.caption { align-items: start; border-top: 1px solid var(--rule); display: flex; gap: 0.4rem; padding: 0.7rem 1rem }
 
 /* The height is fixed, so that the ribbons above don't jump as the cursor moves. */
 .words { flex: 1; height: 5rem; min-width: 0; overflow-y: auto }

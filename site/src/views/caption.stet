@@ -26,7 +26,7 @@ view Stepper(label: Str, to: Size?, children: view()) {
     class="icon"
     aria-label={label}
     disabled={to is none}
-    on.click={if to is some(number) { desk.go_to_event(number) }}
+    on.click={if to is some(number) { desk.move_cursor(:on_event(number)) }}
   >
     children()
   </button>

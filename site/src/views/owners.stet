@@ -3,7 +3,7 @@ import ../dates
 import ../desk
 import ../history { Owner }
 import ../rules/fraction { Fraction }
-import ./dye { dye }
+import ../stage
 
 pub view Owners() {
   <section class="owners" aria-label="Owners">
@@ -45,13 +45,13 @@ view DayPicker() {
       type="date"
       aria-label="Day"
       value={@date}
-      on.change={desk.go_to_day(value.day_number())}
+      on.change={desk.move_cursor(:on_day(value.day_number()))}
     />
   </header>
 }
 
 view OwnerRow(owner: Owner) {
-  <li class="dye-{dye(owner.person)}">
+  <li class="dye-{stage.dyes[owner.person]}">
     <div class="owner">
       <span class="name">
         {owner.name}

@@ -1,0 +1,114 @@
+// Finds room on the ribbons for their owners' names and shares.
+import ../history { History }
+import ./lanes { Layout, Span }
+import ./shapes { Stretch }
+import ./timeline { Timeline }
+
+// A label has its share after the name, or under it, or stands upright in a narrow ribbon.
+pub type Form = one_line | two_lines | upright
+
+pub data Label { x: F64, y: F64, form: Form, name: Text, share: Text }
+
+// These suit the size of the labels in ribbons.css.
+const letter_width = 6.4
+const line_height = 14.0
+const margin = 5.0
+
+// A part of a ribbon in which a level line can run anywhere from `top` to `bottom`.
+data Room { left: F64, right: F64, top: F64, bottom: F64 }
+
+// Labels the widest part of a stretch that's in sight. A present owner is also named at the end.
+pub fn labels(stretch: Stretch, history: History, layout: Layout, line: Timeline) -> List<Label> {
+  var rooms = List<Room>(), chosen = List<Room>()
+  for number in stretch.first..=stretch.last {
+    room = room_on(layout.columns[number].lanes[stretch.person], number, line)
+    if room.right <= room.left { continue }
+    if number == history.last_number() {
+      chosen.push(Room { ..room, left: max(room.left, line.event_x(number) + 3.0) })
+    } else {
+      join(edit rooms, room)
+    }
+  }
+
+  if rooms.max_by(room => room.width().to_int_clamped(0, 100_000)) is some(widest)
+      and (chosen.is_empty() or widest.width() > 220.0) {
+    chosen.push(widest)
+  }
+
+  name = history.names[stretch.person]
+  share = history.after(stretch.first).share(stretch.person).text()
+  chosen.filter_map(room => fullest_label(room, name, short_name(name, history.names), share))
+}
+
+fn Room.width(self) -> F64 { @right - @left }
+
+fn fullest_label(room: Room, name: Str, short: Str, share: Str) -> Label? {
+  choices: List<(Form, Text, Text)> = [
+    (:one_line, name, share),
+    (:two_lines, name, share),
+    (:one_line, short, share),
+    (:two_lines, short, share),
+    (:upright, name, share),
+    (:one_line, short, ""),
+    (:upright, short, ""),
+  ]
+
+  choices
+    .map(it => Label {
+      x: room.left + margin,
+      y: (room.top + room.bottom) / 2.0,
+      form: it.0,
+      name: it.1,
+      share: it.2,
+    })
+    .first_where(label => label.fits(room))
+}
+
+fn Label.fits(self, room: Room) -> Bool {
+  (across, down) = (room.width() - margin, room.bottom - room.top)
+  whole = length("{@name} {@share}".trim())
+  match @form {
+    :one_line => whole <= across
+    :two_lines => max(length(@name), length(@share)) <= across and 2.0 * line_height <= down
+    :upright => line_height <= across and whole <= down
+  }
+}
+
+fn length(text: Str) -> F64 { F64(text.char_count()) * letter_width }
+
+// The first name, if it's nobody else's.
+fn short_name(name: Str, names: [Text]) -> Text {
+  first = name.cut(' ').0
+  if names.count(other => other.cut(' ').0 == first) == 1 { first } else { name }
+}
+
+// A ribbon may shift at someone else's deed. One room lasts while a line of text still fits.
+fn join(edit rooms: List<Room>, next: Room) {
+  if rooms.last() is some(last) {
+    both = Room {
+      ..last,
+      right: next.right,
+      top: max(last.top, next.top),
+      bottom: min(last.bottom, next.bottom),
+    }
+
+    if both.bottom - both.top >= min(line_height * 1.5, next.bottom - next.top) - 2.0 {
+      rooms[rooms.size - 1] = both
+      return
+    }
+  }
+
+  rooms.push(next)
+}
+
+// A bend begins and ends gently, so a label can reach a little way into the next one.
+fn room_on(lane: Span, number: Size, line: Timeline) -> Room {
+  (left, right) = (line.event_x(number), line.rest_end_x(number))
+  reach = line.bend_width(number + 1) * 0.3
+  Room {
+    left: max(left - line.bend_width(number) * 0.2, 0.0),
+    right: min(right + reach, line.width),
+    top: lane.top,
+    bottom: lane.bottom(),
+  }
+}

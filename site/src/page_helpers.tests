@@ -1,0 +1,36 @@
+import test_tabs { BrowserTab, css }
+
+pub fn open_page() -> BrowserTab {
+  tab = test_tabs.open_blank_tab()
+  tab.resize(1440, 860)
+  tab.visit("/")
+  test_tabs.wait(100ms)
+  tab
+}
+
+pub fn owners(tab: BrowserTab) -> List<Text> {
+  shares = tab.texts(css(".owner .fraction"))
+  var rows = List<Text>()
+  for at, name in tab.texts(css(".owner .name")) { rows.push("{name} {shares[at]}") }
+  rows
+}
+
+pub fn pick_day(tab: BrowserTab, day: Str) {
+  tab.type("Day", day)
+  tab.press("enter")
+}
+
+// The stretch of a ribbon that begins at an event.
+pub fn ribbon(name: Str, from: Int) -> Text {
+  css(`.ribbon[data-owner="` + name + `"][data-from="` + "{from}" + `"]`)
+}
+
+// How thick a strip is at its left end, where its outline begins at the top and ends at the bottom.
+pub fn thickness(tab: BrowserTab, target: Str) -> F64 {
+  var path = tab.attribute(target, "d") else panic("it has no outline")
+  for command in ["M", "C", "H", "V", "Z"] { path = path.replace(command, ";{command}") }
+  heights = path.split(';')
+    .filter(piece => piece.size > 1 and piece[0] != 'H')
+    .filter_map(piece => piece[1..].words().list().last()?.to_float())
+  heights[heights.size - 1] - heights[0]
+}

@@ -1,0 +1,29 @@
+import test_tabs { css }
+import ../page_helpers { open_page, ribbon, thickness }
+
+with test_tabs
+
+test "ribbons are drawn as thick as their shares" {
+  tab = open_page()
+  whole = thickness(tab, ribbon("Joaquim Prado", 0))
+  expect whole > 300.0
+  for (name, from, share) in [
+    ("Marco Bellini", 5, 0.125),
+    ("Jorge Prado", 13, 5.0 / 48.0),
+    ("Hiro Nakamura", 20, 19.0 / 288.0),
+  ] {
+    expect (thickness(tab, ribbon(name, from)) - whole * share).abs() < 0.2
+  }
+}
+
+test "the present owners are named at the end of their ribbons" {
+  labels = open_page().texts(css(".label"))
+  for label in [
+    "Joaquim Prado 1",
+    "Clara Prado 1/3",
+    "Marta Siqueira 211/576",
+    "Pietro Bellini 1/16",
+  ] {
+    expect labels.has(label)
+  }
+}
