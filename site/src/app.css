@@ -8,6 +8,8 @@ main {
 }
 
 .book { display: flex; flex-direction: column; min-height: 0 }
+.toolbar { align-items: center; border-bottom: 1px solid var(--rule); display: flex; flex-wrap: wrap; gap: 0 1rem; min-height: 2.6rem; padding: 0 0.5rem 0 1rem }
+.hint { color: var(--faint-ink); flex: 1; font-size: 0.85rem; margin: 0 }
 aside { overflow-y: auto; padding: 0.9rem 0.6rem }
 
 @media (max-width: 900px) {

@@ -1,5 +1,5 @@
 // What's on the clerk's desk: the history that's open, and the day that she's looking at.
-import ./drawing/timeline { Spot }
+import ./drawing/timeline { Spot, Viewport }
 import ./history { History }
 import ./samples { Sample }
 
@@ -21,8 +21,13 @@ pub live latest = @opened.latest_on(@day)
 // The event that the page is describing.
 pub live current: Size? = if @cursor is :on_event(number) { number } else { @latest }
 
+pub var viewport = Viewport {}
+
+pub fn look_through(next: Viewport) { @viewport = next }
+
 pub fn open_sample(chosen: Sample) {
   @moved_to = none
+  @viewport = Viewport {}
   @sample = chosen
 }
 

@@ -1,10 +1,11 @@
 // The picture's size and zoom, and where they put everything.
 import page
+import extra/gestures { Motion }
 import ./desk
 import ./drawing/dyeing
 import ./drawing/lanes
 import ./drawing/shapes
-import ./drawing/timeline { Timeline, Viewport }
+import ./drawing/timeline { Spot, Timeline, Viewport }
 
 pub var width = 1000.0
 pub var height = 480.0
@@ -14,7 +15,8 @@ pub live layout = lanes.lay_out(desk.opened, @height)
 pub live stretches = shapes.stretches(desk.opened, @layout)
 
 live days = desk.opened.events.map(event => event.entry.day())
-pub live line = Timeline(@days, @width, Viewport {})
+pub live line = Timeline(@days, @width, desk.viewport)
+pub live ticks = @line.ticks()
 
 task measure {
   await page.watch_rect("#stage", found => {
@@ -22,4 +24,66 @@ task measure {
       (@width, @height) = (rect.width, rect.height)
     }
   })
+}
+
+// Moves the cursor, and the picture too if the cursor would be out of sight.
+pub fn visit(spot: Spot) {
+  desk.move_cursor(spot)
+  glide(@line.showing(spot))
+}
+
+// Moves the cursor to a point of the picture.
+pub fn point_at(x: F64) { desk.move_cursor(@line.spot_at(x.clamp(0.0, @width))) }
+
+// Pans and zooms with a drag, a pinch or the wheel.
+pub fn follow(motion: Motion) {
+  glide.stop()
+  desk.look_through(@line.panned(motion.dx))
+  if motion.scale != 1.0 { desk.look_through(@line.zoomed(motion.scale, motion.x)) }
+}
+
+// The arrows pan, plus and minus zoom, and 0 shows everything.
+pub fn follow_key(event: KeyEvent) {
+  motion = gestures.key(event, @width, @height) else return
+  event.prevent_default()
+  if motion.scale == 1.0 { follow(motion) } else { zoom_by(motion.scale) }
+}
+
+// Zooms about the cursor if it's in sight, and otherwise about the middle.
+pub fn zoom_by(factor: F64) {
+  cursor_x = @line.x_of(desk.cursor)
+  x = if 0.0 <= cursor_x <= @width { cursor_x } else { @width / 2.0 }
+  glide.stop()
+  desk.look_through(@line.zoomed(factor, x))
+}
+
+pub fn open_crowd(first: Size, last: Size) {
+  desk.move_cursor(:on_event(last))
+  glide(@line.opened_at(first, last))
+}
+
+const glide_ms = 380.0
+
+// Eases to another viewport, so that the eye can follow where the ribbons went.
+action glide(to: Viewport) {
+  restart if running
+
+  from = @line.viewport
+  if from != to and not Window.matches_media("(prefers-reduced-motion: reduce)") {
+    start = await Window.next_frame()
+    loop {
+      progress = (await Window.next_frame() - start) / glide_ms
+      if progress >= 1.0 { break }
+      desk.look_through(@line.between(from, to, progress * progress * (3.0 - 2.0 * progress)))
+    }
+  }
+
+  desk.look_through(to)
+}
+
+// A glide is for one history's picture.
+task end_glide {
+  restart on @days
+
+  glide.stop()
 }

@@ -1,4 +1,5 @@
 // The sentences in which the page explains a deed.
+import ./dates
 import ./history { Event, History }
 
 // "A", "A and B" or "A, B and C".
@@ -9,6 +10,16 @@ pub fn listed(items: [Text]) -> Text {
 
 pub fn references(history: History, numbers: [Size]) -> Text {
   listed(numbers.map(number => history.events[number].entry.reference))
+}
+
+pub fn heading(event: Event) -> Text {
+  "{event.entry.reference} · {event.kind} · {dates.written(event.entry.date)}"
+}
+
+// "1975" or "1921–2021", for events that are in order.
+pub fn years(events: [Event]) -> Text {
+  (first, last) = (events[0].entry.date.year, events[events.size - 1].entry.date.year)
+  if first == last { "{first}" } else { "{first}–{last}" }
 }
 
 // What the deed says that it conveys.

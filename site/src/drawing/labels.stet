@@ -106,7 +106,7 @@ fn room_on(lane: Span, number: Size, line: Timeline) -> Room {
   (left, right) = (line.event_x(number), line.rest_end_x(number))
   reach = line.bend_width(number + 1) * 0.3
   Room {
-    left: max(left - line.bend_width(number) * 0.2, 0.0),
+    left: max(left - min(line.bend_width(number) * 0.2, 2.0), 0.0),
     right: min(right + reach, line.width),
     top: lane.top,
     bottom: lane.bottom(),

@@ -14,9 +14,9 @@ pub data Viewport { zoom: F64 = 1.0, left: F64 = 0.0 }
 
 const lead = 16.0
 const closed_slot = 14.0
-const open_slot = 72.0
+const open_slot = 96.0
 const widest_day = 4.0
-const widest_bend = 72.0
+const widest_bend = 110.0
 
 pub type Timeline {
   days: List<Int>,  // Each event's day, in order.
@@ -136,6 +136,15 @@ pub fn Timeline.opened_at(self, first: Size, last: Size) -> Viewport {
 pub fn Timeline.showing(self, spot: Spot) -> Viewport {
   x = @x_of(spot)
   if lead <= x <= @width - lead { @viewport } else { @panned(@width / 2.0 - x) }
+}
+
+// A viewport part of the way from one to another. Whatever is in the middle of `to` goes straight
+// there from wherever it is in `from`.
+pub fn Timeline.between(self, from: Viewport, to: Viewport, progress: F64) -> Viewport {
+  (days_in, slots) = Timeline(@days, @width, to).locate(@width / 2.0)
+  start_x = Timeline(@days, @width, from).x_at(days_in, slots)
+  next = @at_zoom(from.zoom * (to.zoom / from.zoom).pow(progress))
+  next.panned(start_x + (@width / 2.0 - start_x) * progress - next.x_at(days_in, slots))
 }
 
 pub data Tick { key day: Int, x: F64, label: Text }

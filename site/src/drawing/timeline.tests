@@ -41,10 +41,10 @@ test "beyond the ends are the first and last events" {
 
 test "zooming keeps what's under the pointer, and opens a crowded year" {
   before = at(Viewport {})
-  after = at(before.zoomed(6.0, before.event_x(3)))
+  after = at(before.zoomed(8.0, before.event_x(3)))
   expect is_near(after.event_x(3), before.event_x(3))
   expect is_near(before.event_x(4) - before.event_x(3), 14.0)
-  expect is_near(after.event_x(4) - after.event_x(3), 72.0)
+  expect is_near(after.event_x(4) - after.event_x(3), 96.0)
   expect after.zoomed(0.01, 700.0) == Viewport {}
 }
 

@@ -1,8 +1,8 @@
 // The deed at the cursor, in words.
 import icons { Icon }
-import ../dates
 import ../desk
 import ../history { Event, Verdict }
+import ../stage
 import ../wording
 
 pub view Caption() {
@@ -26,7 +26,7 @@ view Stepper(label: Str, to: Size?, children: view()) {
     class="icon"
     aria-label={label}
     disabled={to is none}
-    on.click={if to is some(number) { desk.move_cursor(:on_event(number)) }}
+    on.click={if to is some(number) { stage.visit(:on_event(number)) }}
   >
     children()
   </button>
@@ -34,7 +34,7 @@ view Stepper(label: Str, to: Size?, children: view()) {
 
 view Description(event: Event) {
   <h3>
-    <span>"{event.entry.reference} · {event.kind} · {dates.written(event.entry.date)}"</span>
+    <span>{wording.heading(event)}</span>
     if event.verdict != :sound { <VerdictBadge verdict={event.verdict}/> }
     if not event.entry.note.is_empty() { <span class="note">{event.entry.note}</span> }
   </h3>

@@ -1,30 +1,64 @@
-// The picture: a ruler of years, and the ribbons under it.
-import ../dates
+// The picture: a ruler of years, the ribbons, and a pin for each deed.
+import extra/gestures
 import ../desk
 import ../stage
+import ./pin_row { PinRow }
 import ./ribbons { Ribbons }
+import ./ruler { Ruler }
 
 pub view Chart() {
-  live ticks = stage.line.ticks()
-  live cursor_x = stage.line.x_of(desk.cursor)
+  <div
+    class="chart"
+    on.wheel={
+      event.prevent_default()
+      stage.follow(wheel_motion(event))
+    }
+  >
+    <Ruler/>
+    <Surface/>
+    <PinRow/>
+  </div>
+}
 
-  <div class="chart">
-    <div class="ruler">
-      for tick in @ticks {
-        <span class="tick" style.left="{tick.x}px">{tick.label}</span>
+// The wheel zooms, and a sideways swipe on a trackpad pans.
+fn wheel_motion(event: PointerEvent) -> gestures.Motion {
+  gestures.wheel(event, always_zooms: event.dy.abs() > event.dx.abs() and not event.shift)
+}
+
+view Surface() {
+  var pointers = gestures.Pointers.new()
+  live cursor_x = stage.line.x_of(desk.cursor)
+  live is_zoomed = stage.line.viewport.zoom > 1.0
+
+  fn drag(event: PointerEvent) {
+    motion = @pointers.move(event) else return
+
+    // While the whole history is in sight there's nothing to pan, so a drag moves the cursor.
+    if @is_zoomed or motion.pointer_count > 1 {
+      stage.follow(motion)
+    } else {
+      stage.point_at(motion.x)
+    }
+  }
+
+  <div
+    id="stage"
+    class.is-zoomed={@is_zoomed}
+    tabindex="0"
+    role="group"
+    aria-label="Ribbons. Plus and minus zoom, and the arrows pan."
+    on.pointerdown={if event.button == 0 { @pointers.press(event) }}
+    on.pointermove={drag(event)}
+    on.pointerup={if @pointers.lift(event) { stage.point_at(event.x) }}
+    on.pointercancel={@pointers.cancel(event)}
+    on.keydown={stage.follow_key(event)}
+  >
+    <svg role="img" aria-label="Ribbons of ownership, each as thick as its owner's share">
+      for tick in stage.ticks {
+        <line class="grid" x1={tick.x} x2={tick.x} y2={stage.height}/>
       }
-      <span class="handle" style.left="{@cursor_x}px">
-        {dates.written(dates.date_of(desk.day))}
-      </span>
-    </div>
-    <div id="stage">
-      <svg role="img" aria-label="Ribbons of ownership, each as thick as its owner's share">
-        for tick in @ticks {
-          <line class="grid" x1={tick.x} x2={tick.x} y2={stage.height}/>
-        }
-        <Ribbons/>
-        <line class="cursor" x1={@cursor_x} x2={@cursor_x} y2={stage.height}/>
-      </svg>
-    </div>
+      <Ribbons/>
+      <line class="cursor" x1={@cursor_x} x2={@cursor_x} y2={stage.height}/>
+    </svg>
   </div>
 }

@@ -4,6 +4,7 @@ import widgets/menus
 import ../desk
 import ../history { History }
 import ../samples { Sample }
+import ../wording
 
 pub view Masthead() {
   <header>
@@ -19,11 +20,10 @@ pub view Masthead() {
 }
 
 fn facts(history: History) -> Text {
-  (first, last) = (history.events[0], history.events[history.last_number()])
   facts: List<Text> = [
     history.place,
     history.hectares.map(area => "{area.decimal()} ha") else "",
-    "{history.events.size.with_noun("deed", "deeds")}, {first.entry.date.year}–{last.entry.date.year}",
+    "{history.events.size.with_noun("deed", "deeds")}, {wording.years(history.events)}",
   ]
 
   facts.filter(fact => not fact.is_empty()).join(" · ")

@@ -45,7 +45,7 @@ view DayPicker() {
       type="date"
       aria-label="Day"
       value={@date}
-      on.change={desk.move_cursor(:on_day(value.day_number()))}
+      on.change={stage.visit(:on_day(value.day_number()))}
     />
   </header>
 }

@@ -1,0 +1,46 @@
+// The row of pins under the ribbons. Deeds that are too close to tell apart share one.
+import ./timeline { Timeline }
+
+// A pin for the events from `first` to `last`. `room` is how wide its label may be.
+pub data Pin { key first: Size, last: Size, x: F64, width: F64, room: F64 }
+
+pub fn Pin.count(self) -> Int { @last - @first + 1 }
+
+const least_gap = 24.0
+
+// A long run of close deeds is cut into crowds of about this width, so there's a place to aim at.
+const widest_crowd = 90.0
+
+// Returns the pins that are in sight.
+pub fn pins(count: Size, line: Timeline) -> List<Pin> {
+  var found = List<Pin>(), first: Size = 0
+  for last in 0..count {
+    (left, right) = (line.event_x(first), line.event_x(last))
+    gap_after = if last + 1 < count { line.event_x(last + 1) - right } else { line.width }
+    if gap_after < least_gap
+        and (right - left < widest_crowd or is_last_of_run(last + 1, count, line)) {
+      continue
+    }
+
+    gap_before = if first > 0 { left - line.event_x(first - 1) } else { line.width }
+    if right >= 0.0 and left <= line.width {
+      margin = min(gap_before, gap_after)
+      found.push(Pin {
+        first,
+        last,
+        x: (left + right) / 2.0,
+        width: right - left + min(margin - 1.0, 20.0),
+        room: right - left + margin,
+      })
+    }
+
+    first = last + 1
+  }
+
+  found
+}
+
+// Such an event stays with its crowd, since it has no room for a pin of its own.
+fn is_last_of_run(number: Size, count: Size, line: Timeline) -> Bool {
+  number + 1 == count or line.event_x(number + 1) - line.event_x(number) >= least_gap
+}
