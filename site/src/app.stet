@@ -1,5 +1,6 @@
 // A property's deeds, drawn as ribbons of ownership.
 import widgets/tooltips
+import ./views/breaks { Breaks }
 import ./views/caption { Caption }
 import ./views/chart { Chart }
 import ./views/masthead { Masthead }
@@ -19,6 +20,7 @@ view Page() {
     </div>
     <aside class="sheet">
       <Owners/>
+      <Breaks/>
     </aside>
     <tooltips.Tooltips/>
   </main>

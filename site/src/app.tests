@@ -1,5 +1,5 @@
 import test_tabs { css }
-import ./page_helpers { open_page, owners, pick_day }
+import ./page_helpers { open_history, open_page, owners, pick_day }
 
 with test_tabs
 
@@ -74,8 +74,7 @@ test "a break, and each kind of deed that depends on it, is explained" {
 test "a shorter history can be opened while the cursor is on a late deed" {
   tab = open_page()
   tab.click("Previous deed")
-  tab.click("Histories")
-  tab.click(css(".choice span", text: "Sítio das Três Irmãs"))
+  open_history(tab, "Sítio das Três Irmãs")
   expect owners(tab) == ["Cecília Leal 1"]
   expect tab.is_disabled("Next deed")
 }

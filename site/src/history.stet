@@ -5,6 +5,7 @@ import ./rules/deed { Amount, Entry, Person, Split }
 import ./rules/doubts { Finding }
 import ./rules/fraction { Fraction }
 import ./rules/holdings { Holdings }
+import ./rules/paper { Claims }
 
 pub table Verdict | label: Str       | is_applied: Bool | is_flagged: Bool {
   sound           | "Sound"          | true             | false
@@ -24,8 +25,9 @@ pub data Event {
   held: Fraction,  // What the giver held just before.
   amount: Fraction,
   verdict: Verdict,
-  causes: List<Size>,  // The numbers of the breaks that it depends on.
-  contested: Set<Person>,
+  causes: List<Size>,      // The numbers of the breaks that it depends on.
+  contested: Set<Person>,  // Those whose share is contested after it.
+  claims: Claims,          // What's owned on paper only after it.
 }
 
 // What each receiver gets, if the event is applied.
@@ -50,7 +52,8 @@ pub fn History.new(record: Record) -> History {
   chain = Chain(record.title, record.deeds)
   var events: List<Event> = [opening_event(record.title)]
   for at, finding in doubts.examine(chain.steps) {
-    events.push(deed_event(at + 1, chain.steps[at], finding))
+    claims = paper.after(events[at].claims, chain.steps[at])
+    events.push(deed_event(at + 1, chain.steps[at], finding, claims))
   }
 
   History {
@@ -82,10 +85,11 @@ fn opening_event(title: deed.Title) -> Event {
     verdict: :sound,
     causes: [],
     contested: Set(),
+    claims: Map(),
   }
 }
 
-fn deed_event(number: Size, step: Step, finding: Finding) -> Event {
+fn deed_event(number: Size, step: Step, finding: Finding, claims: Claims) -> Event {
   claim result.verdict.is_applied == step.is_applied
   claim result.verdict.is_flagged == finding.is_flagged()
 
@@ -101,6 +105,7 @@ fn deed_event(number: Size, step: Step, finding: Finding) -> Event {
     verdict: verdict(step.is_applied, finding.is_flagged()),
     causes: finding.causes.map(cause => Size(cause + 1)).sorted(),
     contested: finding.contested,
+    claims,
   }
 }
 
@@ -118,6 +123,16 @@ pub fn History.after(self, number: Size) -> read Holdings { @chain.after(number)
 pub fn History.latest_on(self, day: Int) -> Size? { @chain.count_on(day) }
 
 pub fn History.last_number(self) -> Size { @chain.steps.size }
+
+// The breaks that don't come of an earlier one.
+pub fn History.first_breaks(self) -> List<Event> {
+  @events.filter(event => event.verdict == :broken)
+}
+
+// The later deeds that depend on a break.
+pub fn History.dependents(self, number: Size) -> List<Event> {
+  @events.filter(event => event.causes.has(number))
+}
 
 pub data Owner { key person: Person, name: Text, share: Fraction, is_contested: Bool }
 

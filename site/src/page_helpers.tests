@@ -34,3 +34,8 @@ pub fn thickness(tab: BrowserTab, target: Str) -> F64 {
     .filter_map(piece => piece[1..].words().list().last()?.to_float())
   heights[heights.size - 1] - heights[0]
 }
+
+pub fn open_history(tab: BrowserTab, name: Str) {
+  tab.click("Histories")
+  tab.click(css(".choice span", text: name))
+}

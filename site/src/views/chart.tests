@@ -1,11 +1,11 @@
 import test_tabs { BrowserTab, css, wait }
-import ../page_helpers { open_page, owners }
+import ../page_helpers { open_history, open_page, owners }
 
 with test_tabs
 
 const stage_area = css("#stage")
 const crowd = "Open up 5 deeds of 1975"
-const sale_of_1964 = "R-7 · Sale · 17 Aug 1964"
+const sale_of_1964 = css(`.pin[aria-label^="R-7 "]`)
 
 // How far across the picture an element's middle is.
 fn x_of(tab: BrowserTab, target: Str) -> F64 {
@@ -85,8 +85,7 @@ test "the keys step the cursor and zoom, and the picture follows the cursor" {
 test "another history opens at its full length, even during a zoom" {
   tab = open_page()
   tab.click(crowd)
-  tab.click("Histories")
-  tab.click(css(".choice span", text: "Engenho Velho do Una"))
+  open_history(tab, "Engenho Velho do Una")
   wait(1s)
   expect tab.is_disabled("All years") and day(tab) == "3 Mar 2010"
 }

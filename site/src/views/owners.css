@@ -26,3 +26,6 @@ li { margin: 0 }
 
 .total { border-top: 3px double var(--rule); display: flex; justify-content: space-between; margin: 0.4rem 0.5rem 0; padding-top: 0.5rem }
 .nothing { color: var(--faint-ink); padding: 0.5rem }
+
+.paper { margin: 0.8rem 0.5rem 0.2rem }
+.claims li { color: var(--break); display: flex; font-style: italic; gap: 0.75rem; justify-content: space-between; padding: 0.1rem 0.5rem }

@@ -3,6 +3,7 @@ import ../dates
 import ../desk
 import ../history { Owner }
 import ../rules/fraction { Fraction }
+import ../rules/paper { Claims }
 import ../stage
 
 pub view Owners() {
@@ -19,6 +20,7 @@ pub view Owners() {
           {fraction.total(owners.map(owner => owner.share)).text()}" whole"
         </span>
       </p>
+      <PaperClaims claims={desk.opened.events[number].claims}/>
     } else {
       <p class="nothing">
         "The record begins on {dates.written(desk.opened.chain.title.entry.date)}."
@@ -62,6 +64,18 @@ view OwnerRow(owner: Owner) {
       <small>{measures(owner.share)}</small>
     </div>
   </li>
+}
+
+view PaperClaims(claims: Claims) {
+  if claims.is_empty() { return }
+  <p class="eyebrow paper">"On paper only, and not counted"</p>
+  <ul class="claims">
+    for person, owed in claims key person {
+      <li>
+        <span>"{desk.opened.names[person]} "</span><span class="fraction">{owed.text()}</span>
+      </li>
+    }
+  </ul>
 }
 
 fn measures(share: Fraction) -> Text {

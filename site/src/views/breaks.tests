@@ -1,0 +1,38 @@
+import test_tabs { css }
+import ../page_helpers { open_history, open_page, pick_day }
+
+with test_tabs
+
+test "a break is listed with the deeds that depend on it, and each leads to its deed" {
+  tab = open_page()
+  expect tab.texts(css(".breaks h2")) == ["The chain breaks in 1 place"]
+  expect tab.texts(css(".dependents button")) == ["R-13", "R-14", "R-16", "R-18"]
+  expect tab.texts(css(".dependents .is-break")) == ["R-13", "R-16"]
+  tab.click("R-16")
+  expect tab.texts(css(".summary")) == ["Wilson Teixeira would convey 1/8 to Agro Vale Verde."]
+}
+
+test "each break has its own dependents" {
+  tab = open_page()
+  open_history(tab, "Engenho Velho do Una")
+  expect tab.texts(css(".breaks .link, .dependents button")) == [
+    "R-4 · Sale · 4 Dec 1928",
+    "R-8",
+    "R-7 · Inheritance · 21 May 1953",
+    "R-11",
+    "R-13",
+    "R-16 · Sale · 9 Sep 2003",
+  ]
+
+  open_history(tab, "Sítio das Três Irmãs")
+  expect tab.texts(css(".breaks h2")) == ["The chain is unbroken"]
+}
+
+test "claims on paper are listed apart from the owners, for the cursor's day" {
+  tab = open_page()
+  expect tab.texts(css(".claims li")) == ["Nair Teixeira 1/8", "Agro Vale Verde 1/8"]
+  pick_day(tab, "1964-08-17")
+  expect tab.texts(css(".claims li")) == ["Osvaldo Teixeira 1/4"]
+  pick_day(tab, "1964-08-16")
+  expect tab.count(css(".claims li")) == 0
+}
