@@ -16,6 +16,7 @@
   --secondary: light-dark(#e7dec9, #2f2b25);
 }
 
+h2, h3 { font-family: var(--font-heading) }
 body { background: var(--desk); color: var(--ink) }
 
 /* Each person has one of these dyes. None is red or amber, which are kept for breaks and doubts. */

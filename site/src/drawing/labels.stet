@@ -21,7 +21,8 @@ data Room { left: F64, right: F64, top: F64, bottom: F64 }
 pub fn labels(stretch: Stretch, history: History, layout: Layout, line: Timeline) -> List<Label> {
   var rooms = List<Room>(), chosen = List<Room>()
   for number in stretch.first..=stretch.last {
-    room = room_on(layout.columns[number].lanes[stretch.person], number, line)
+    lane = layout.columns[number].place(stretch.person) else panic("a stretch has no gaps")
+    room = room_on(lane, number, line)
     if room.right <= room.left { continue }
     if number == history.last_number() {
       chosen.push(Room { ..room, left: max(room.left, line.event_x(number) + 3.0) })
@@ -36,8 +37,9 @@ pub fn labels(stretch: Stretch, history: History, layout: Layout, line: Timeline
   }
 
   name = history.names[stretch.person]
-  share = history.after(stretch.first).share(stretch.person).text()
-  chosen.filter_map(room => fullest_label(room, name, short_name(name, history.names), share))
+  chosen.filter_map(
+    room => fullest_label(room, name, short_name(name, history.names), stretch.share)
+  )
 }
 
 fn Room.width(self) -> F64 { @right - @left }
@@ -104,9 +106,12 @@ fn join(edit rooms: List<Room>, next: Room) {
 // A bend begins and ends gently, so a label can reach a little way into the next one.
 fn room_on(lane: Span, number: Size, line: Timeline) -> Room {
   (left, right) = (line.event_x(number), line.rest_end_x(number))
-  reach = line.bend_width(number + 1) * 0.3
+  reach = line.bend_width(number + 1) * 0.4
+
+  // A dashed line may begin with a cross.
+  inset = if lane.height == 0.0 { 8.0 } else { -min(line.bend_width(number) * 0.2, 2.0) }
   Room {
-    left: max(left - min(line.bend_width(number) * 0.2, 2.0), 0.0),
+    left: max(left + inset, 0.0),
     right: min(right + reach, line.width),
     top: lane.top,
     bottom: lane.bottom(),

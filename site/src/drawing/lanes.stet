@@ -1,6 +1,7 @@
 // Where each owner's ribbon lies from top to bottom, after each event.
 import ../history { Event, History }
 import ../rules/deed { Person }
+import ../rules/holdings { Holdings }
 import ./stacking { Wish }
 
 pub data Span { top: F64, height: F64 }
@@ -16,10 +17,14 @@ pub data Flow { giver: Person, receiver: Person, bend: Bend }
 
 // One event's part of the picture.
 pub data Column {
-  lanes: Map<Person, Span>,  // Each ribbon, once the event has taken effect.
-  kept: Map<Person, Bend>,   // What each owner carries across the event.
-  flows: List<Flow>,
+  lanes: Map<Person, Span> = Map(),  // Each ribbon, once the event has taken effect.
+  kept: Map<Person, Bend> = Map(),   // What each owner carries across the event.
+  flows: List<Flow> = [],
+  // A line of no thickness, for each person who owns on paper only.
+  ghosts: Map<Person, Span> = Map(),
 }
+
+pub fn Column.place(self, person: Person) -> Span? { @lanes.get(person) else @ghosts.get(person) }
 
 // `thickness` is that of the whole property.
 pub data Layout { thickness: F64, columns: List<Column> }
@@ -28,60 +33,70 @@ const widest_gap = 15.0
 
 pub fn lay_out(history: History, height: F64) -> Layout {
   ranks = ranks_of(history)
-  rows = history.events.map(
-    event => history.after(event.number).owners().sorted_by(person => ranks[person])
-  )
-  most_rows = F64(rows.map(people => people.size).max() else 1)
-  gap = min(widest_gap, height * 0.36 / (most_rows + 1.0))
-  thickness = min(height * 0.7, height - gap * (most_rows + 1.0))
+  rows =
+    history.events.map(event => people_drawn(history, event).sorted_by(person => ranks[person]))
+  gap_count = F64(rows.map(people => people.size).max() else 1) + 1.0
+  gap = min(widest_gap, height * 0.36 / gap_count)
+  frame = Frame { height, gap, thickness: min(height * 0.7, height - gap * gap_count), ranks }
 
   var columns = List<Column>()
   for event in history.events {
-    before = columns.last()?.lanes else Map<Person, Span>()
-    people = rows[event.number]
-    held = history.after(event.number)
-    wishes = people.map(person => {
-      size = held.share(person).to_float() * thickness
-      wish(person, size, event, before, ranks, thickness)
-        else Wish { middle: height / 2.0, height: size, weight: 1.0 }
-    })
-
-    var lanes = Map<Person, Span>()
-    for at, top in stacking.stack(wishes, gap, height) {
-      lanes[people[at]] = Span { top, height: wishes[at].height }
-    }
-
-    column = connect(before, lanes, event, ranks, thickness)
+    before = columns.last() else Column {}
+    var column = frame.stack(rows[event.number], history.after(event.number), event, before)
+    frame.connect(edit column, before, event)
     columns.push(column)
   }
 
-  Layout { thickness, columns }
+  Layout { thickness: frame.thickness, columns }
 }
 
-// A bystander's ribbon would much rather run straight on. A giver or a receiver keeps the edge
+fn people_drawn(history: History, event: Event) -> List<Person> {
+  held = history.after(event.number)
+  held.owners() + event.claims.keys().filter(person => not held.has_share(person))
+}
+
+// What every column has in common.
+type Frame { height: F64, gap: F64, thickness: F64, ranks: List<Int> }
+
+fn Frame.stack(self, people: [Person], held: Holdings, event: Event, before: Column) -> Column {
+  wishes = people.map(person => {
+    size = held.share(person).to_float() * @thickness
+    @wish(person, size, event, before)
+      else Wish { middle: @height / 2.0, height: size, weight: 1.0 }
+  })
+
+  var column = Column {}
+  for at, top in stacking.stack(wishes, @gap, @height) {
+    edit places = if held.has_share(people[at]) { column.lanes } else { column.ghosts }
+    places[people[at]] = Span { top, height: wishes[at].height }
+  }
+
+  column
+}
+
+// A bystander's ribbon would much rather run straight on, and a dashed line, which has no room for
+// a label otherwise, even more so. A giver or a receiver keeps the edge
 // that's away from the other, and a newcomer peels off the bottom of the giver's ribbon.
-fn wish(
-  person: Person,
-  size: F64,
-  event: Event,
-  before: Map<Person, Span>,
-  ranks: [Int],
-  thickness: F64,
-) -> Wish? {
+fn Frame.wish(self, person: Person, size: F64, event: Event, before: Column) -> Wish? {
   giver = try event.giver
-  lane = before.get(person) else {
-    middle = (try before.get(giver)).bottom() - event.amount.to_float() * thickness / 2.0
-    return Wish { middle, height: size, weight: 1.0 }
+  lane = before.place(person) else {
+    leaving = if event.verdict.is_applied { event.amount.to_float() * @thickness } else { 0.0 }
+    return Wish {
+      middle: (try before.place(giver)).bottom() - leaving / 2.0,
+      height: size,
+      weight: 1.0,
+    }
   }
 
   other = if person == giver { event.split.receivers[0].person } else { giver }
-  middle = if ranks[person] < ranks[other] {
+  middle = if @ranks[person] < @ranks[other] {
     lane.top + size / 2.0
   } else {
     lane.bottom() - size / 2.0
   }
 
-  Wish { middle, height: size, weight: if event.people().has(person) { 4.0 } else { 200.0 } }
+  weight = if event.people().has(person) { 4.0 } else if size > 0.0 { 200.0 } else { 20_000.0 }
+  Wish { middle, height: size, weight }
 }
 
 // Gives everyone one place in the order for good, so that ribbons never swap sides. A newcomer goes
@@ -104,39 +119,34 @@ fn ranks_of(history: History) -> List<Int> {
   ranks
 }
 
-fn connect(
-  before: Map<Person, Span>,
-  lanes: Map<Person, Span>,
-  event: Event,
-  ranks: [Int],
-  thickness: F64,
-) -> Column {
-  var column = Column { lanes, kept: Map(), flows: [] }
-  for person, from in before {
-    if lanes.get(person) is some(to) { column.kept[person] = Bend { from, to } }
+fn Frame.connect(self, edit column: Column, before: Column, event: Event) {
+  for person, from in before.lanes {
+    if column.lanes.get(person) is some(to) { column.kept[person] = Bend { from, to } }
   }
 
-  giver = event.giver else return column
-  if not event.verdict.is_applied { return column }
+  if event.verdict.is_applied and event.giver is some(giver) {
+    @add_flows(edit column, giver, before.lanes[giver], event)
+  }
+}
 
-  // The giver's ribbon is sliced in the order of the lanes, so that the slices don't cross.
-  var slices = event.gains().map(((person, gain)) => (person, gain.to_float() * thickness))
-  if lanes.get(giver) is some(left) { slices.push((giver, left.height)) }
-  var top = before[giver].top
-  for (person, height) in slices.sorted_by(slice => ranks[slice.0]) {
+// The giver's ribbon is sliced in the order of the lanes, so that the slices don't cross.
+fn Frame.add_flows(self, edit column: Column, giver: Person, source: Span, event: Event) {
+  var slices = event.gains().map(((person, gain)) => (person, gain.to_float() * @thickness))
+  if column.lanes.get(giver) is some(left) { slices.push((giver, left.height)) }
+  var top = source.top
+  for (person, height) in slices.sorted_by(slice => @ranks[slice.0]) {
     from = Span { top, height }
     top += height
     if person == giver {
-      column.kept[giver] = Bend { from, to: lanes[giver] }
+      column.kept[giver] = Bend { from, to: column.lanes[giver] }
       continue
     }
 
-    (arriving, staying) = divide(lanes[person], height, is_from_above: ranks[giver] < ranks[person])
+    (arriving, staying) =
+      divide(column.lanes[person], height, is_from_above: @ranks[giver] < @ranks[person])
     column.flows.push(Flow { giver, receiver: person, bend: Bend { from, to: arriving } })
     if edit column.kept.get(person) is some(bend) { bend.to = staying }
   }
-
-  column
 }
 
 // Divides a receiver's lane between what arrives, on the giver's side, and what they already held.

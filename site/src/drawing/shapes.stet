@@ -1,32 +1,45 @@
 // The outlines of the ribbons that are in sight, as SVG paths.
-import ../history { History }
+import ../history { Event, History }
 import ../rules/deed { Person }
-import ./lanes { Bend, Layout, Span }
+import ./lanes { Bend, Column, Layout, Span }
 import ./timeline { Timeline }
+
+pub type Standing = held | contested | on_paper
 
 // One stretch of a ribbon, through which its owner's share stays the same. It runs from the event
 // `first` until the one after `last`.
-pub data Stretch { person: Person, first: Size, last: Size, is_contested: Bool }
+pub data Stretch { person: Person, first: Size, last: Size, standing: Standing, share: Text }
 
 pub fn stretches(history: History, layout: Layout) -> List<Stretch> {
   var found = List<Stretch>(), latest = Map<Person, Size>()
   for event in history.events {
-    for person, _ in layout.columns[event.number].lanes {
-      is_contested = event.contested.has(person)
-      is_changed =
-        event.verdict.is_applied and (event.giver == person or event.split.people().has(person))
-      if not is_changed
-          and latest.get(person) is some(at)
-          and found[at].is_contested == is_contested {
+    column = layout.columns[event.number]
+    involved = event.people()
+    for person in column.lanes.keys() + column.ghosts.keys() {
+      standing = standing_of(person, event, column)
+      is_changed = involved.has(person) and (event.verdict.is_applied or standing == :on_paper)
+      if not is_changed and latest.get(person) is some(at) and found[at].standing == standing {
         found[at].last = event.number
-      } else {
-        latest[person] = found.size
-        found.push(Stretch { person, first: event.number, last: event.number, is_contested })
+        continue
       }
+
+      share = if standing == :on_paper {
+        event.claims[person].text()
+      } else {
+        history.after(event.number).share(person).text()
+      }
+
+      latest[person] = found.size
+      found.push(Stretch { person, first: event.number, last: event.number, standing, share })
     }
   }
 
   found
+}
+
+fn standing_of(person: Person, event: Event, column: Column) -> Standing {
+  if column.ghosts.has(person) { return :on_paper }
+  if event.contested.has(person) { :contested } else { :held }
 }
 
 pub fn Stretch.is_in_sight(self, line: Timeline) -> Bool {

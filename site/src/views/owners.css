@@ -6,22 +6,14 @@ input { width: auto }
 ul { list-style: none; margin: 0; padding: 0 }
 li { margin: 0 }
 
-.owner {
-  align-items: center;
-  border-radius: var(--radius);
-  display: grid;
-  gap: 0.1rem 0.75rem;
-  grid-template-columns: minmax(0, 1fr) fit-content(55%);
-  padding: 0.4rem 0.5rem;
-  text-align: start;
-  width: 100%;
-}
+.owner { border-radius: var(--radius); display: grid; gap: 0.1rem; grid-template-columns: minmax(0, 1fr); justify-content: stretch; padding: 0.35rem 0.5rem; text-align: start; white-space: normal; width: 100% }
+.line { align-items: center; display: flex; gap: 0.75rem; justify-content: space-between }
 
 .name { font-weight: 500; overflow-wrap: anywhere }
 .name .badge { margin-inline-start: 0.2rem }
 .owner .fraction, .owner small { text-align: end }
-.owner small { color: var(--faint-ink); font-variant-numeric: tabular-nums; min-width: 9.5rem }
-.bar { background: color-mix(in srgb, var(--rule) 45%, transparent); border-radius: 4px; height: 7px }
+.owner small { color: var(--faint-ink); font-variant-numeric: tabular-nums }
+.bar { flex: 0 0 48%; background: color-mix(in srgb, var(--rule) 45%, transparent); border-radius: 4px; height: 7px }
 .bar span { background: var(--dye); border-radius: 4px; display: block; height: 100%; min-width: 2px; transition: width 0.2s }
 
 .total { border-top: 3px double var(--rule); display: flex; justify-content: space-between; margin: 0.4rem 0.5rem 0; padding-top: 0.5rem }

@@ -55,13 +55,17 @@ view DayPicker() {
 view OwnerRow(owner: Owner) {
   <li class="dye-{stage.dyes[owner.person]}">
     <div class="owner">
-      <span class="name">
-        {owner.name}
-        if owner.is_contested { " " <span class="badge warning">"contested"</span> }
+      <span class="line">
+        <span class="name">
+          {owner.name}
+          if owner.is_contested { " " <span class="badge warning">"contested"</span> }
+        </span>
+        <span class="fraction">{owner.share.text()}</span>
       </span>
-      <span class="fraction">{owner.share.text()}</span>
-      <span class="bar"><span style.width="{owner.share.to_float() * 100.0}%"></span></span>
-      <small>{measures(owner.share)}</small>
+      <span class="line measures">
+        <span class="bar"><span style.width="{owner.share.to_float() * 100.0}%"></span></span>
+        <small>{measures(owner.share)}</small>
+      </span>
     </div>
   </li>
 }
@@ -72,7 +76,10 @@ view PaperClaims(claims: Claims) {
   <ul class="claims">
     for person, owed in claims key person {
       <li>
-        <span>"{desk.opened.names[person]} "</span><span class="fraction">{owed.text()}</span>
+        <span>"{desk.opened.names[person]} "</span>
+        <span class="fraction">
+          if owed == :unsized { "size unknown" } else { {owed.text()} }
+        </span>
       </li>
     }
   </ul>

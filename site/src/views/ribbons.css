@@ -17,3 +17,4 @@ stop { stop-color: var(--dye) }
 
 .share { font-weight: 700 }
 .upright { text-anchor: middle }
+.label.on-paper { fill: var(--break); font-style: italic; stroke: var(--paper); stroke-width: 7px }

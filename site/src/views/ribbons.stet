@@ -4,8 +4,8 @@ import ../desk
 import ../drawing/labels { Label }
 import ../drawing/lanes { Flow }
 import ../drawing/shapes { Stretch }
-import ../rules/deed { Person }
 import ../stage
+import ./paper_trail { PaperTrail }
 
 pub view Ribbons() {
   live in_sight = stage.stretches.filter(stretch => stretch.is_in_sight(stage.line))
@@ -22,7 +22,9 @@ pub view Ribbons() {
     </pattern>
   </defs>
   <g>
-    for stretch in @in_sight key (stretch.person, stretch.first) { <Ribbon stretch={stretch}/> }
+    for stretch in @in_sight key (stretch.person, stretch.first) {
+      if stretch.standing != :on_paper { <Ribbon stretch={stretch}/> }
+    }
   </g>
   <g>
     for number, column in stage.layout.columns key number {
@@ -30,17 +32,22 @@ pub view Ribbons() {
       for flow in column.flows key flow.receiver { <Conveyance flow={flow} number={number}/> }
     }
   </g>
+  <PaperTrail in_sight={@in_sight}/>
   <g class="labels">
     for stretch in @in_sight key (stretch.person, stretch.first) {
       for at, label in labels.labels(stretch, desk.opened, stage.layout, stage.line) key at {
-        <Name label={label} person={stretch.person}/>
+        <Name label={label} stretch={stretch}/>
       }
     }
   </g>
 }
 
-view Name(label: Label, person: Person) {
-  <text class="label {label.form.name} dye-{stage.dyes[person]}" transform={placement(label)}>
+view Name(label: Label, stretch: Stretch) {
+  <text
+    class="label {label.form.name} dye-{stage.dyes[stretch.person]}"
+    class.on-paper={stretch.standing == :on_paper}
+    transform={placement(label)}
+  >
     if label.form == :two_lines {
       <tspan y="-7">"{label.name} "</tspan>
       <tspan class="share" x="0" y="7">{label.share}</tspan>
@@ -65,7 +72,7 @@ view Ribbon(stretch: Stretch) {
     data-owner={markup.attribute_text(desk.opened.names[stretch.person])}
     data-from="{stretch.first}"
   />
-  if stretch.is_contested {
+  if stretch.standing == :contested {
     <path class="stripes" d={@outline} fill="url(#contested)"/>
   }
 }

@@ -27,3 +27,17 @@ test "the present owners are named at the end of their ribbons" {
     expect labels.has(label)
   }
 }
+
+test "a break is crossed out above its pin, and only the share that its giver kept is striped" {
+  tab = open_page()
+  expect (tab.count(css(".tear")), tab.count(css(".tear.follows"))) == (3, 2)
+  tear = tab.bounding_box(css(".tear:not(.follows)"))
+  pin = tab.bounding_box(css(`.pin[aria-label^="R-7 "]`))
+  expect (tear.x + tear.width / 2.0 - pin.x - pin.width / 2.0).abs() < 1.0
+
+  stripes = tab.bounding_boxes(css(".ribbon + .stripes"))
+  kept = [("Antônio Prado", 6), ("Helena Prado", 13), ("Jorge Prado", 13), ("Helena Prado", 17)]
+  expect stripes == kept.map(((name, from)) => tab.bounding_box(ribbon(name, from)))
+  expect tab.count(css(`.ribbon[data-owner="Osvaldo Teixeira"]`)) == 0
+  expect tab.texts(css(".label.on-paper")).has("Osvaldo 1/4")
+}
