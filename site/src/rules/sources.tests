@@ -1,0 +1,59 @@
+import ./deed { Deed }
+import ./fraction { ratio }
+import ./helpers { Sketch, Someone, chain_of, conveys, everything, part, sketched }
+
+fn behind(deeds: [Deed], person: Person) -> List<Size> {
+  deeds_behind(chain_of(deeds).steps, deeds.size, person)
+}
+
+test "a merged share goes back along both of its branches, and no other" {
+  deeds = [
+    conveys(0, everything, [2, 3]),
+    conveys(1, everything, [4]),
+    conveys(2, everything, [4]),
+    conveys(3, part(1, 8), [0]),
+  ]
+  expect behind(deeds, 4) == [2, 1, 0]
+  expect behind(deeds, 0) == [3, 0]
+  expect behind(deeds, 1).is_empty()
+}
+
+test "a sale that made the share smaller counts, but not one after it was passed on" {
+  expect behind(
+    [conveys(0, part(1, 8), [1]), conveys(0, part(1, 8), [2]), conveys(0, part(1, 8), [3])],
+    2,
+  ) == [1, 0]
+}
+
+test "a share that was sold off isn't behind one that's bought later" {
+  deeds = [conveys(0, part(1, 4), [2]), conveys(2, everything, [3]), conveys(1, part(1, 4), [2])]
+  expect behind(deeds, 2) == [2]
+}
+
+test "a part of a merged share comes from its sources in proportion" {
+  chain = chain_of([conveys(0, part(1, 4), [1]), conveys(1, part(3, 8), [2])])
+  traced = passages(chain, 2, 2)
+  expect traced[1].brought.map((person, amount) => (person, amount)) == [(1, ratio(1, 8))]
+  expect (traced[0].carried[0], traced[0].carried[1]) == (ratio(1, 8), ratio(1, 4))
+}
+
+test "all of a share is found at every step, in hands that held it" (
+  sketches: List<Sketch>,
+  person: Someone,
+) {
+  chain = chain_of(sketched(sketches))
+  share = chain.after(sketches.size).share(person)
+  listed = deeds_behind(chain.steps, sketches.size, person)
+  traced = passages(chain, sketches.size, person)
+  for count, passage in traced {
+    expect fraction.total(passage.carried.values()) == share
+    expect passage.carried.all(
+      (holder, amount) => not amount.exceeds(chain.after(count).share(holder))
+    )
+    if count == 0 { continue }
+    step = chain.steps[count - 1]
+    is_involved =
+      not passage.brought.is_empty() or (step.is_applied and passage.carried.has(step.deed.giver))
+    expect listed.has(count - 1) == is_involved
+  }
+}
