@@ -1,14 +1,17 @@
 // A property's deeds, drawn as ribbons of ownership.
+import widgets/toasts
 import widgets/tooltips
+import ./desk
 import ./views/breaks { Breaks }
 import ./views/caption { Caption }
 import ./views/chart { Chart }
 import ./views/masthead { Masthead }
 import ./views/owners { Owners }
+import ./views/trace_panel { TracePanel }
 import ./views/zoom_buttons { ZoomButtons }
 
 view Page() {
-  <main>
+  <main on.keydown.escape={desk.end_trace()}>
     <Masthead/>
     <div class="sheet book">
       <div class="toolbar">
@@ -20,8 +23,9 @@ view Page() {
     </div>
     <aside class="sheet">
       <Owners/>
-      <Breaks/>
+      if desk.traced is some(traced) { <TracePanel traced={traced}/> } else { <Breaks/> }
     </aside>
     <tooltips.Tooltips/>
+    <toasts.ToastList/>
   </main>
 }

@@ -1,7 +1,9 @@
 // What's on the clerk's desk: the history that's open, and the day that she's looking at.
 import ./drawing/timeline { Spot, Viewport }
 import ./history { History }
+import ./rules/deed { Person }
 import ./samples { Sample }
+import ./tracing { Trace }
 
 pub var sample = Sample.santa_eulalia
 pub live opened = history.read_history(@sample.text) else panic("every sample can be read")
@@ -25,7 +27,19 @@ pub var viewport = Viewport {}
 
 pub fn look_through(next: Viewport) { @viewport = next }
 
+// A trace stays with the day that it was asked for, so that the cursor can visit its deeds.
+pub var traced: Trace? = none
+
+// Traces what a person holds at the cursor.
+pub fn start_trace(person: Person) {
+  number = @current else return
+  if @opened.after(number).has_share(person) { @traced = Trace(@opened, person, number, @day) }
+}
+
+pub fn end_trace() { @traced = none }
+
 pub fn open_sample(chosen: Sample) {
+  @traced = none
   @moved_to = none
   @viewport = Viewport {}
   @sample = chosen

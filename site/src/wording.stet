@@ -8,8 +8,10 @@ pub fn listed(items: [Text]) -> Text {
   "{items[..items.size - 1].join(", ")} and {items[items.size - 1]}"
 }
 
-pub fn references(history: History, numbers: [Size]) -> Text {
-  listed(numbers.map(number => history.events[number].entry.reference))
+// "break at R-7" or "breaks at R-4 and R-7".
+pub fn breaks_at(history: History, numbers: [Size]) -> Text {
+  references = listed(numbers.map(number => history.events[number].entry.reference))
+  "{if numbers.size == 1 { "break" } else { "breaks" }} at {references}"
 }
 
 pub fn heading(event: Event) -> Text {
@@ -53,7 +55,7 @@ pub fn summary(history: History, event: Event) -> Text {
 
 // Why a deed is a break, or is flagged. It's empty for one that's sound.
 pub fn trouble(history: History, event: Event) -> Text {
-  causes = "{if event.causes.size == 1 { "break" } else { "breaks" }} at {references(history, event.causes)}"
+  causes = breaks_at(history, event.causes)
   match event.verdict {
     :sound => ""
     :broken => shortfall(history, event)

@@ -21,3 +21,13 @@ li { margin: 0 }
 
 .paper { margin: 0.8rem 0.5rem 0.2rem }
 .claims li { color: var(--break); display: flex; font-style: italic; gap: 0.75rem; justify-content: space-between; padding: 0.1rem 0.5rem }
+
+.owner { cursor: pointer }
+.owner:hover, .owner[aria-pressed="true"] { background: color-mix(in srgb, var(--dye) 24%, transparent) }
+
+/* Beside a trace the list keeps one height, so that the trace stays still as the cursor moves. */
+@media (min-width: 901px) {
+  .is-brief { flex: none; height: min(19rem, 42%); overflow-y: auto }
+  .is-brief .measures { display: none }
+  .is-brief .owner { padding-block: 0.2rem }
+}

@@ -7,7 +7,7 @@ import ../rules/paper { Claims }
 import ../stage
 
 pub view Owners() {
-  <section class="owners" aria-label="Owners">
+  <section class="owners" class.is-brief={desk.traced is not none} aria-label="Owners">
     <DayPicker/>
     if desk.current is some(number) {
       owners = desk.opened.owners_after(number)
@@ -54,7 +54,12 @@ view DayPicker() {
 
 view OwnerRow(owner: Owner) {
   <li class="dye-{stage.dyes[owner.person]}">
-    <div class="owner">
+    <button
+      class="plain owner"
+      aria-label="Trace {owner.name}, {owner.share.text()}{if owner.is_contested { ", contested" } else { "" }}"
+      aria-pressed={desk.traced?.person == owner.person}
+      on.click={desk.start_trace(owner.person)}
+    >
       <span class="line">
         <span class="name">
           {owner.name}
@@ -66,7 +71,7 @@ view OwnerRow(owner: Owner) {
         <span class="bar"><span style.width="{owner.share.to_float() * 100.0}%"></span></span>
         <small>{measures(owner.share)}</small>
       </span>
-    </div>
+    </button>
   </li>
 }
 

@@ -1,0 +1,95 @@
+// One owner's share on one day, with every deed that it depends on.
+import ./dates
+import ./history { Event, History }
+import ./rules/deed { Person }
+import ./rules/fraction { Fraction }
+import ./rules/sources { Passage }
+import ./wording
+
+pub data Trace {
+  person: Person,
+  day: Int,
+  share: Fraction,
+  passages: List<Passage>,  // One for each event, from the title to the day.
+  links: List<Event>,       // From the latest back to the title.
+}
+
+// Traces what a person holds after an event, which has to be something.
+pub fn Trace.new(history: History, person: Person, number: Size, day: Int) -> Trace {
+  passages = sources.passages(history.chain, number, person)
+  var numbers = Set<Size>.of([0])
+  for position in sources.deeds_behind(history.chain.steps, number, person) {
+    numbers.add(position + 1)
+    for cause in history.events[position + 1].causes { numbers.add(cause) }
+  }
+
+  // A break matters too if its giver was holding some of this share at the time.
+  for event in history.events[..=number] {
+    if not event.verdict.is_applied
+        and event.giver is some(giver)
+        and passages[event.number].carried.has(giver) {
+      numbers.add(event.number)
+    }
+  }
+
+  Trace {
+    person,
+    day,
+    share: history.after(number).share(person),
+    passages,
+    links: history.events.filter(event => numbers.has(event.number)).reversed(),
+  }
+}
+
+pub fn Trace.includes(self, number: Size) -> Bool { @links.any(event => event.number == number) }
+
+// Whether a person held any of the share from the event `first` to the event `last`.
+pub fn Trace.passes_through(self, person: Person, first: Size, last: Size) -> Bool {
+  first < @passages.size
+    and @passages[first..min(last + 1, @passages.size)].any(it => it.carried.has(person))
+}
+
+pub fn Trace.breaks(self) -> List<Size> {
+  @links.filter(event => not event.verdict.is_applied).map(event => event.number).reversed()
+}
+
+pub fn Trace.heading(self, history: History) -> Text {
+  "{history.names[@person]}’s {if @share.is_one() { "whole property" } else { @share.text() }}"
+}
+
+pub fn Trace.conclusion(self, history: History) -> Text {
+  start =
+    "On {dates.written(dates.date_of(@day))} it depends on {@links.size.with_noun("deed", "deeds")}"
+  if @breaks().is_empty() { return "{start}, with no break." }
+  "{start}, including the {wording.breaks_at(history, @breaks())}."
+}
+
+// Who passed the share to whom in one of the links.
+pub fn Trace.parties(self, history: History, event: Event) -> Text {
+  brought = @passages[event.number].brought.keys()
+  receivers = wording.listed(
+    (if brought.is_empty() { event.split.people() } else { brought }).map(it => history.names[it])
+  )
+  giver = event.giver else return receivers
+  "{history.names[giver]} → {receivers}"
+}
+
+// What one of the links has to do with the share.
+pub fn Trace.role(self, event: Event) -> Text {
+  if not event.verdict.is_applied { return "Left unapplied" }
+  brought = fraction.total(@passages[event.number].brought.values())
+  if brought.is_zero() { return "Took {event.amount.text()} from the holding" }
+  if brought == @share { "Brought all of it" } else { "Brought {brought.text()}" }
+}
+
+// The trace as plain text, from the title on, to paste into a new deed or a letter.
+pub fn Trace.report(self, history: History) -> Text {
+  var lines: List<Text> = ["{history.property}: {@heading(history)}", @conclusion(history), ""]
+  for event in reverse @links {
+    lines.push(
+      "{wording.heading(event)}. {wording.summary(history, event)} {wording.trouble(history, event)}".trim()
+    )
+  }
+
+  lines.join("\n")
+}

@@ -1,0 +1,50 @@
+import ./helpers { farm, history_of, person_named }
+import ./samples { Sample }
+
+fn latest(history: History, name: Str) -> Trace {
+  Trace(history, person_named(history, name), history.last_number(), history.chain.last_day())
+}
+
+fn roles(trace: Trace) -> List<Text> {
+  trace.links.map(event => "{event.entry.reference} {trace.role(event)}")
+}
+
+test "a short line of descent" {
+  expect roles(latest(farm(), "Pietro Bellini")) == [
+    "R-20 Brought all of it",
+    "R-12 Took 1/16 from the holding",
+    "R-6 Brought all of it",
+    "R-2 Brought all of it",
+    "T-1 Brought all of it",
+  ]
+}
+
+// Helena has all of Antônio's 5/24, of which 1/12 came by way of his mother.
+test "a contested share includes the break that contests it" {
+  expect roles(latest(farm(), "Helena Prado")) == [
+    "R-18 Brought 5/48",
+    "R-14 Brought all of it",
+    "R-7 Left unapplied",
+    "R-5 Brought 1/12",
+    "R-4 Took 1/8 from the holding",
+    "R-3 Brought all of it",
+    "R-2 Took 1/4 from the holding",
+    "T-1 Brought all of it",
+  ]
+}
+
+test "a share from an estate that was owed more includes the break that kept it short" {
+  history = history_of(Sample.engenho_velho.text)
+  expect latest(history, "Beatriz Lins").conclusion(history)
+    == "On 3 Mar 2010 it depends on 5 deeds, including the break at R-7."
+  expect latest(history, "Graça Wanderley").breaks().is_empty()
+}
+
+test "a share that's contested is never traced as having no break" {
+  history = history_of(each(Sample.all).text)
+  for event in history.events {
+    for person in event.contested {
+      expect not Trace(history, person, event.number, event.entry.day()).breaks().is_empty()
+    }
+  }
+}

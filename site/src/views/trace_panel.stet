@@ -1,0 +1,67 @@
+// The deeds that a traced share depends on, from the latest back to the title.
+import icons { Icon }
+import widgets/toasts
+import ../desk
+import ../history { Event }
+import ../stage
+import ../tracing { Trace }
+import ../wording
+
+pub view TracePanel(traced: Trace) {
+  <section class="trace" aria-label="Trace">
+    <header>
+      <h2>{traced.heading(desk.opened)}</h2>
+      <button
+        class="ghost icon small"
+        aria-label="Copy the trace"
+        data-tip="Copy as text"
+        on.click={copy_text(traced.report(desk.opened))}
+      >
+        <Icon name={icons.clipboard_copy}/>
+      </button>
+      <button
+        class="ghost icon small"
+        aria-label="Close the trace"
+        data-tip="Close"
+        on.click={desk.end_trace()}
+      >
+        <Icon name={icons.x}/>
+      </button>
+    </header>
+    <p class="conclusion" class.has-break={not traced.breaks().is_empty()} role="status">
+      {traced.conclusion(desk.opened)}
+    </p>
+    <ol key={(traced.person, traced.day)}>
+      for event in traced.links { <Link traced={traced} event={event}/> }
+    </ol>
+  </section>
+}
+
+view Link(traced: Trace, event: Event) {
+  live brings = not traced.passages[event.number].brought.is_empty()
+
+  <li class="is-{event.verdict.name}" class.brings={@brings}>
+    <button
+      class="plain"
+      aria-current={desk.current == event.number}
+      on.click={stage.visit(:on_event(event.number))}
+    >
+      <span class="deed">{wording.heading(event)}</span>
+      <span class="parties">{traced.parties(desk.opened, event)}</span>
+      <span class="role">
+        {traced.role(event)}
+        if event.verdict.is_flagged { " · flagged" }
+      </span>
+    </button>
+  </li>
+}
+
+action copy_text(text: Text) {
+  skip if running
+
+  if await Clipboard.write(text) {
+    toasts.show("The trace is copied.", kind: :success)
+  } else {
+    toasts.show("This browser wouldn't copy it.", kind: :error)
+  }
+}
