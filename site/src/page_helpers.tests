@@ -21,8 +21,8 @@ pub fn pick_day(tab: BrowserTab, day: Str) {
 }
 
 // The stretch of a ribbon that begins at an event.
-pub fn ribbon(name: Str, from: Int) -> Text {
-  css(`.ribbon[data-owner="` + name + `"][data-from="` + "{from}" + `"]`)
+pub fn ribbon(name: Str, from: Int, layer: Str = "all") -> Text {
+  css(".{layer} .ribbon[data-owner=\"{name}\"][data-from=\"{from}\"]")
 }
 
 // How thick a strip is at its left end, where its outline begins at the top and ends at the bottom.

@@ -6,6 +6,7 @@ import ./drawing/dyeing
 import ./drawing/lanes
 import ./drawing/shapes
 import ./drawing/timeline { Spot, Timeline, Viewport }
+import ./rules/deed { Person }
 
 pub var width = 1000.0
 pub var height = 480.0
@@ -34,6 +35,21 @@ pub fn visit(spot: Spot) {
 
 // Moves the cursor to a point of the picture.
 pub fn point_at(x: F64) { desk.move_cursor(@line.spot_at(x.clamp(0.0, @width))) }
+
+// A part of a person's ribbon, from the event `first` until the one after `last`.
+pub data Hold { person: Person, first: Size, last: Size }
+
+// Traces a ribbon from the day at `x`. A ribbon bends a little before its deed's day, so the cursor
+// is kept to the time in which the share was really held.
+pub fn trace_at(hold: Hold, x: F64) {
+  point_at(x)
+  number = desk.current else 0
+  if not hold.first <= number <= hold.last {
+    desk.move_cursor(:on_event(number.clamp(hold.first, hold.last)))
+  }
+
+  desk.start_trace(hold.person)
+}
 
 // Pans and zooms with a drag, a pinch or the wheel.
 pub fn follow(motion: Motion) {

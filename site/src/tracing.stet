@@ -79,7 +79,7 @@ pub fn Trace.role(self, event: Event) -> Text {
   if not event.verdict.is_applied { return "Left unapplied" }
   brought = fraction.total(@passages[event.number].brought.values())
   if brought.is_zero() { return "Took {event.amount.text()} from the holding" }
-  if brought == @share { "Brought all of it" } else { "Brought {brought.text()}" }
+  if brought == @share { "Accounts for all of it" } else { "Accounts for {brought.text()}" }
 }
 
 // The trace as plain text, from the title on, to paste into a new deed or a letter.

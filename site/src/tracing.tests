@@ -11,25 +11,25 @@ fn roles(trace: Trace) -> List<Text> {
 
 test "a short line of descent" {
   expect roles(latest(farm(), "Pietro Bellini")) == [
-    "R-20 Brought all of it",
+    "R-20 Accounts for all of it",
     "R-12 Took 1/16 from the holding",
-    "R-6 Brought all of it",
-    "R-2 Brought all of it",
-    "T-1 Brought all of it",
+    "R-6 Accounts for all of it",
+    "R-2 Accounts for all of it",
+    "T-1 Accounts for all of it",
   ]
 }
 
 // Helena has all of Antônio's 5/24, of which 1/12 came by way of his mother.
 test "a contested share includes the break that contests it" {
   expect roles(latest(farm(), "Helena Prado")) == [
-    "R-18 Brought 5/48",
-    "R-14 Brought all of it",
+    "R-18 Accounts for 5/48",
+    "R-14 Accounts for all of it",
     "R-7 Left unapplied",
-    "R-5 Brought 1/12",
+    "R-5 Accounts for 1/12",
     "R-4 Took 1/8 from the holding",
-    "R-3 Brought all of it",
+    "R-3 Accounts for all of it",
     "R-2 Took 1/4 from the holding",
-    "T-1 Brought all of it",
+    "T-1 Accounts for all of it",
   ]
 }
 

@@ -26,8 +26,8 @@ pub data Column {
 
 pub fn Column.place(self, person: Person) -> Span? { @lanes.get(person) else @ghosts.get(person) }
 
-// `thickness` is that of the whole property.
-pub data Layout { thickness: F64, columns: List<Column> }
+// `thickness` is that of the whole property, and `ranks` has each person's place from the top.
+pub data Layout { thickness: F64, ranks: List<Int>, columns: List<Column> }
 
 const widest_gap = 15.0
 
@@ -43,11 +43,17 @@ pub fn lay_out(history: History, height: F64) -> Layout {
   for event in history.events {
     before = columns.last() else Column {}
     var column = frame.stack(rows[event.number], history.after(event.number), event, before)
-    frame.connect(edit column, before, event)
+    gains = if event.verdict.is_applied { event.gains() } else { [] }
+    column.connect(
+      before,
+      event.giver,
+      gains.map(it => (it.0, it.1.to_float() * frame.thickness)),
+      ranks,
+    )
     columns.push(column)
   }
 
-  Layout { thickness: frame.thickness, columns }
+  Layout { thickness: frame.thickness, ranks, columns }
 }
 
 fn people_drawn(history: History, event: Event) -> List<Person> {
@@ -119,33 +125,40 @@ fn ranks_of(history: History) -> List<Int> {
   ranks
 }
 
-fn Frame.connect(self, edit column: Column, before: Column, event: Event) {
+// Joins a column's lanes to those before it. `gains` are the thicknesses that leave the giver.
+pub fn Column.connect(
+  edit self,
+  before: Column,
+  giver: Person?,
+  gains: [(Person, F64)],
+  ranks: [Int],
+) {
   for person, from in before.lanes {
-    if column.lanes.get(person) is some(to) { column.kept[person] = Bend { from, to } }
+    if @lanes.get(person) is some(to) { @kept[person] = Bend { from, to } }
   }
 
-  if event.verdict.is_applied and event.giver is some(giver) {
-    @add_flows(edit column, giver, before.lanes[giver], event)
+  if giver is some(person) and not gains.is_empty() {
+    @add_flows(person, before.lanes[person], gains, ranks)
   }
 }
 
 // The giver's ribbon is sliced in the order of the lanes, so that the slices don't cross.
-fn Frame.add_flows(self, edit column: Column, giver: Person, source: Span, event: Event) {
-  var slices = event.gains().map(((person, gain)) => (person, gain.to_float() * @thickness))
-  if column.lanes.get(giver) is some(left) { slices.push((giver, left.height)) }
+fn Column.add_flows(edit self, giver: Person, source: Span, gains: [(Person, F64)], ranks: [Int]) {
+  var slices: List<(Person, F64)> = gains
+  if @lanes.get(giver) is some(left) { slices.push((giver, left.height)) }
   var top = source.top
-  for (person, height) in slices.sorted_by(slice => @ranks[slice.0]) {
+  for (person, height) in slices.sorted_by(slice => ranks[slice.0]) {
     from = Span { top, height }
     top += height
     if person == giver {
-      column.kept[giver] = Bend { from, to: column.lanes[giver] }
+      @kept[giver] = Bend { from, to: @lanes[giver] }
       continue
     }
 
     (arriving, staying) =
-      divide(column.lanes[person], height, is_from_above: @ranks[giver] < @ranks[person])
-    column.flows.push(Flow { giver, receiver: person, bend: Bend { from, to: arriving } })
-    if edit column.kept.get(person) is some(bend) { bend.to = staying }
+      divide(@lanes[person], height, is_from_above: ranks[giver] < ranks[person])
+    @flows.push(Flow { giver, receiver: person, bend: Bend { from, to: arriving } })
+    if edit @kept.get(person) is some(bend) { bend.to = staying }
   }
 }
 

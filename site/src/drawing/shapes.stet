@@ -12,8 +12,8 @@ pub data Stretch { person: Person, first: Size, last: Size, standing: Standing, 
 
 pub fn stretches(history: History, layout: Layout) -> List<Stretch> {
   var found = List<Stretch>(), latest = Map<Person, Size>()
-  for event in history.events {
-    column = layout.columns[event.number]
+  for number, column in layout.columns {
+    event = history.events[number]
     involved = event.people()
     for person in column.lanes.keys() + column.ghosts.keys() {
       standing = standing_of(person, event, column)

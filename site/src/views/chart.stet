@@ -1,7 +1,7 @@
 // The picture: a ruler of years, the ribbons, and a pin for each deed.
 import extra/gestures
 import ../desk
-import ../stage
+import ../stage { Hold }
 import ./pin_row { PinRow }
 import ./ribbons { Ribbons }
 import ./ruler { Ruler }
@@ -27,6 +27,7 @@ fn wheel_motion(event: PointerEvent) -> gestures.Motion {
 
 view Surface() {
   var pointers = gestures.Pointers.new()
+  var pressed: Hold? = none
   live cursor_x = stage.line.x_of(desk.cursor)
   live is_zoomed = stage.line.viewport.zoom > 1.0
 
@@ -41,6 +42,14 @@ view Surface() {
     }
   }
 
+  fn lift(event: PointerEvent) {
+    if @pointers.lift(event) {
+      if @pressed is some(hold) { stage.trace_at(hold, event.x) } else { stage.point_at(event.x) }
+    }
+
+    @pressed = none
+  }
+
   <div
     id="stage"
     class.is-zoomed={@is_zoomed}
@@ -49,15 +58,18 @@ view Surface() {
     aria-label="Ribbons. Plus and minus zoom, and the arrows pan."
     on.pointerdown={if event.button == 0 { @pointers.press(event) }}
     on.pointermove={drag(event)}
-    on.pointerup={if @pointers.lift(event) { stage.point_at(event.x) }}
-    on.pointercancel={@pointers.cancel(event)}
+    on.pointerup={lift(event)}
+    on.pointercancel={
+      @pointers.cancel(event)
+      @pressed = none
+    }
     on.keydown={stage.follow_key(event)}
   >
     <svg role="img" aria-label="Ribbons of ownership, each as thick as its owner's share">
       for tick in stage.ticks {
         <line class="grid" x1={tick.x} x2={tick.x} y2={stage.height}/>
       }
-      <Ribbons/>
+      <Ribbons on.press={@pressed = value}/>
       <line class="cursor" x1={@cursor_x} x2={@cursor_x} y2={stage.height}/>
     </svg>
   </div>

@@ -6,7 +6,7 @@ input { width: auto }
 ul { list-style: none; margin: 0; padding: 0 }
 li { margin: 0 }
 
-.owner { border-radius: var(--radius); display: grid; gap: 0.1rem; grid-template-columns: minmax(0, 1fr); justify-content: stretch; padding: 0.35rem 0.5rem; text-align: start; white-space: normal; width: 100% }
+.owner { border-radius: var(--radius); display: grid; gap: 0; line-height: 1.3; grid-template-columns: minmax(0, 1fr); justify-content: stretch; padding: 0.3rem 0.5rem; text-align: start; white-space: normal; width: 100% }
 .line { align-items: center; display: flex; gap: 0.75rem; justify-content: space-between }
 
 .name { font-weight: 500; overflow-wrap: anywhere }
@@ -27,7 +27,5 @@ li { margin: 0 }
 
 /* Beside a trace the list keeps one height, so that the trace stays still as the cursor moves. */
 @media (min-width: 901px) {
-  .is-brief { flex: none; height: min(19rem, 42%); overflow-y: auto }
-  .is-brief .measures { display: none }
-  .is-brief .owner { padding-block: 0.2rem }
+  .is-brief { flex: none; height: min(22rem, 46%); overflow-y: auto }
 }

@@ -67,7 +67,7 @@ view OwnerRow(owner: Owner) {
         </span>
         <span class="fraction">{owner.share.text()}</span>
       </span>
-      <span class="line measures">
+      <span class="line">
         <span class="bar"><span style.width="{owner.share.to_float() * 100.0}%"></span></span>
         <small>{measures(owner.share)}</small>
       </span>

@@ -14,3 +14,4 @@
 
 /* This shows which part of the history is in sight, as a scroll bar would. */
 .shown { background: var(--faint-ink); border-radius: 2px; bottom: 0; height: 3px; min-width: 8px; position: absolute }
+.is-faded { opacity: 0.3 }

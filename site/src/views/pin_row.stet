@@ -29,6 +29,9 @@ view PinButton(pin: Pin) {
     class.has-break={@has_break}
     class.has-flag={@events.any(event => event.verdict.is_flagged)}
     class.is-current={desk.current is some(number) and pin.first <= number <= pin.last}
+    class.is-faded={
+      desk.traced is some(traced) and not @events.any(event => traced.includes(event.number))
+    }
     style.left="{pin.x}px"
     style.width="{pin.width}px"
     aria-label={@name}

@@ -1,9 +1,14 @@
-/* The thin stroke covers the seams between shapes, and keeps the smallest share visible. */
-.ribbon { fill: var(--dye); stroke: var(--dye); stroke-width: 0.7 }
-.flow-strip { stroke-width: 0.7 }
-stop { stop-color: var(--dye) }
 .stripe { fill: #8a5a00; opacity: 0.33 }
-.stripes, .labels { pointer-events: none }
+.labels, .thread { pointer-events: none }
+.all, .label { transition: opacity 0.25s }
+.all.is-faded, .trail.is-faded { opacity: 0.2 }
+
+/* A trace unrolls backward, as it's read. */
+@media (prefers-reduced-motion: no-preference) {
+  .thread { animation: unroll 0.7s ease-out }
+}
+
+@keyframes unroll { from { clip-path: inset(0 0 0 100%) } to { clip-path: inset(0) } }
 
 .label {
   dominant-baseline: central;
@@ -18,3 +23,5 @@ stop { stop-color: var(--dye) }
 .share { font-weight: 700 }
 .upright { text-anchor: middle }
 .label.on-paper { fill: var(--break); font-style: italic; stroke: var(--paper); stroke-width: 7px }
+.over-trace .label:not(.on-paper) { fill: var(--ink); stroke: var(--paper); stroke-opacity: 0.55; stroke-width: 2.5px }
+.over-trace .label.is-faded { fill-opacity: 0.45 }

@@ -1,13 +1,14 @@
 // The ribbons themselves.
-import markup
 import ../desk
 import ../drawing/labels { Label }
-import ../drawing/lanes { Flow }
 import ../drawing/shapes { Stretch }
-import ../stage
+import ../drawing/threads
+import ../stage { Hold }
+import ../tracing { Trace }
+import ./bands { Bands }
 import ./paper_trail { PaperTrail }
 
-pub view Ribbons() {
+pub view Ribbons(on.press: Hold) {
   live in_sight = stage.stretches.filter(stretch => stretch.is_in_sight(stage.line))
 
   <defs>
@@ -21,19 +22,16 @@ pub view Ribbons() {
       <rect class="stripe" width="2.2" height="7"/>
     </pattern>
   </defs>
-  <g>
-    for stretch in @in_sight key (stretch.person, stretch.first) {
-      if stretch.standing != :on_paper { <Ribbon stretch={stretch}/> }
-    }
+  <g class="all" class.is-faded={desk.traced is not none}>
+    <Bands name="all" layout={stage.layout} stretches={@in_sight} on.press={on.press(value)}/>
   </g>
-  <g>
-    for number, column in stage.layout.columns key number {
-      if not shapes.is_bend_in_sight(number, stage.line) { continue }
-      for flow in column.flows key flow.receiver { <Conveyance flow={flow} number={number}/> }
-    }
+  if desk.traced is some(traced) {
+    <Thread traced={traced} key={(traced.person, traced.day)}/>
+  }
+  <g class="trail" class.is-faded={desk.traced is some(traced) and traced.breaks().is_empty()}>
+    <PaperTrail in_sight={@in_sight}/>
   </g>
-  <PaperTrail in_sight={@in_sight}/>
-  <g class="labels">
+  <g class="labels" class.over-trace={desk.traced is not none}>
     for stretch in @in_sight key (stretch.person, stretch.first) {
       for at, label in labels.labels(stretch, desk.opened, stage.layout, stage.line) key at {
         <Name label={label} stretch={stretch}/>
@@ -42,10 +40,29 @@ pub view Ribbons() {
   </g>
 }
 
+// The traced share, in full color inside the faded ribbons that it passed through.
+view Thread(traced: Trace) {
+  live layout = threads.lay_out(traced, desk.opened, stage.layout)
+  live stretches = shapes.stretches(desk.opened, @layout)
+
+  <g class="thread">
+    <Bands
+      name="thread"
+      layout={@layout}
+      stretches={@stretches.filter(it => it.is_in_sight(stage.line))}
+      on.press={}
+    />
+  </g>
+}
+
 view Name(label: Label, stretch: Stretch) {
   <text
     class="label {label.form.name} dye-{stage.dyes[stretch.person]}"
     class.on-paper={stretch.standing == :on_paper}
+    class.is-faded={
+      desk.traced is some(traced)
+        and not traced.passes_through(stretch.person, stretch.first, stretch.last)
+    }
     transform={placement(label)}
   >
     if label.form == :two_lines {
@@ -61,38 +78,4 @@ view Name(label: Label, stretch: Stretch) {
 fn placement(label: Label) -> Text {
   if label.form == :upright { return "translate({label.x + 7.0} {label.y}) rotate(-90)" }
   "translate({label.x} {label.y})"
-}
-
-view Ribbon(stretch: Stretch) {
-  live outline = stretch.outline(stage.layout, stage.line)
-
-  <path
-    class="ribbon dye-{stage.dyes[stretch.person]}"
-    d={@outline}
-    data-owner={markup.attribute_text(desk.opened.names[stretch.person])}
-    data-from="{stretch.first}"
-  />
-  if stretch.standing == :contested {
-    <path class="stripes" d={@outline} fill="url(#contested)"/>
-  }
-}
-
-// A share fades from its giver's dye to its receiver's as it changes hands.
-view Conveyance(flow: Flow, number: Size) {
-  live outline = shapes.bend_outline(flow.bend, number, stage.line)
-
-  <linearGradient id="flow-{number}-{flow.receiver}">
-    <stop class="dye-{stage.dyes[flow.giver]}" offset="0.1"/>
-    <stop class="dye-{stage.dyes[flow.receiver]}" offset="0.9"/>
-  </linearGradient>
-  <path
-    class="flow-strip"
-    d={@outline}
-    fill="url(#flow-{number}-{flow.receiver})"
-    stroke="url(#flow-{number}-{flow.receiver})"
-  />
-  if desk.opened.events[number].verdict == :doubtful
-      and desk.opened.events[number].contested.has(flow.receiver) {
-    <path class="stripes" d={@outline} fill="url(#contested)"/>
-  }
 }

@@ -1,5 +1,5 @@
-import test_tabs { css }
-import ../page_helpers { open_page, ribbon, thickness }
+import test_tabs { css, wait }
+import ../page_helpers { open_page, owners, ribbon, thickness }
 
 with test_tabs
 
@@ -40,4 +40,40 @@ test "a break is crossed out above its pin, and only the share that its giver ke
   expect stripes == kept.map(((name, from)) => tab.bounding_box(ribbon(name, from)))
   expect tab.count(css(`.ribbon[data-owner="Osvaldo Teixeira"]`)) == 0
   expect tab.texts(css(".label.on-paper")).has("Osvaldo 1/4")
+}
+
+test "clicking a ribbon traces its owner's share on that day" {
+  tab = open_page()
+  tab.click(ribbon("Kenji Nakamura", 10))
+  expect tab.texts(css(".trace h2")) == ["Kenji Nakamura’s 19/72"]
+  expect owners(tab).has("Kenji Nakamura 19/72")
+  expect tab.texts(css(".pin:not(.is-faded) .tag"))
+    == ["T-1", "R-2", "R-3", "R-4", "R-5", "R-6", "1975"]
+}
+
+test "a share is drawn back through the ribbons that held it, at its own thickness" {
+  tab = open_page()
+  whole = thickness(tab, ribbon("Joaquim Prado", 0))
+  tab.click("Trace Pietro Bellini, 1/16")
+  wait(1s)
+  threads = [
+    ("Joaquim Prado", 0), ("Giuseppe Bellini", 1), ("Rosa Bellini", 5), ("Rosa Bellini", 11),
+    ("Pietro Bellini", 19),
+  ]
+  expect tab.count(css(".thread .ribbon")) == threads.size
+  for (name, from) in threads {
+    expect (thickness(tab, ribbon(name, from, layer: "thread")) - whole / 16.0).abs() < 0.2
+  }
+}
+
+test "a drag that starts on a ribbon traces nothing, and nor does the next click beside one" {
+  tab = open_page()
+  tab.hover(ribbon("Kenji Nakamura", 10))
+  tab.pointer_down()
+  tab.point_at(css("#stage"), 300.0, 5.0)
+  tab.pointer_up()
+  tab.point_at(css("#stage"), 600.0, 3.0)
+  tab.pointer_down()
+  tab.pointer_up()
+  expect tab.count(css(".trace")) == 0
 }

@@ -1,0 +1,69 @@
+// The colored shapes of a layout: its ribbons, and the shares that pass between them.
+import markup
+import ../desk
+import ../drawing/lanes { Flow, Layout }
+import ../drawing/shapes { Stretch }
+import ../stage { Hold }
+
+// `name` keeps one layout's gradients apart from another's.
+pub view Bands(name: Literal, layout: Layout, stretches: [Stretch], on.press: Hold) {
+  for stretch in stretches key (stretch.person, stretch.first) {
+    if stretch.standing == :on_paper { continue }
+    <Ribbon
+      stretch={stretch}
+      outline={stretch.outline(layout, stage.line)}
+      on.press={on.press(Hold { person: stretch.person, first: stretch.first, last: stretch.last })}
+    />
+  }
+  for number, column in layout.columns key number {
+    if not shapes.is_bend_in_sight(number, stage.line) { continue }
+    for flow in column.flows key flow.receiver {
+      <Passing
+        name={name}
+        flow={flow}
+        number={number}
+        on.press={on.press(Hold { person: flow.receiver, first: number, last: number })}
+      />
+    }
+  }
+}
+
+view Ribbon(stretch: Stretch, outline: Str, on.press) {
+  live owner = desk.opened.names[stretch.person]
+
+  <path
+    class="ribbon dye-{stage.dyes[stretch.person]}"
+    d={outline}
+    data-owner={markup.attribute_text(@owner)}
+    data-from="{stretch.first}"
+    on.pointerdown={on.press()}
+  >
+    <title>{@owner}</title>
+  </path>
+  if stretch.standing == :contested { <path class="stripes" d={outline} fill="url(#contested)"/> }
+}
+
+// A share fades from its giver's dye to its receiver's as it changes hands.
+view Passing(name: Literal, flow: Flow, number: Size, on.press) {
+  live reference = desk.opened.events[number].entry.reference
+  live outline = shapes.bend_outline(flow.bend, number, stage.line)
+
+  <linearGradient id="{name}-{number}-{flow.receiver}">
+    <stop class="dye-{stage.dyes[flow.giver]}" offset="0.1"/>
+    <stop class="dye-{stage.dyes[flow.receiver]}" offset="0.9"/>
+  </linearGradient>
+  <path
+    class="passing"
+    d={@outline}
+    fill="url(#{name}-{number}-{flow.receiver})"
+    stroke="url(#{name}-{number}-{flow.receiver})"
+    on.pointerdown={on.press()}
+  >
+    <title>
+      "{@reference}: {desk.opened.names[flow.giver]} → {desk.opened.names[flow.receiver]}"
+    </title>
+  </path>
+  if desk.opened.events[number - 1].contested.has(flow.giver) {
+    <path class="stripes" d={@outline} fill="url(#contested)"/>
+  }
+}
