@@ -1,12 +1,34 @@
 // What's on the clerk's desk: the history that's open, and the day that she's looking at.
+import page
 import ./drawing/timeline { Spot, Viewport }
 import ./history { History }
+import ./reading/record
 import ./rules/deed { Person }
 import ./samples { Sample }
+import ./shelf { Kept }
 import ./tracing { Trace }
 
-pub var sample = Sample.santa_eulalia
-pub live opened = history.read_history(@sample.text) else panic("every sample can be read")
+// The desk has its own copy of a kept record, so another tab can't change it under the cursor.
+pub type Source = sample(Sample) | own(Kept)
+
+pub var source = first_source()
+
+pub live text: Text = match @source {
+  :sample(sample) => sample.text
+  :own(kept) => kept.text
+}
+
+pub live opened = history.read_history(@text) else panic("only a readable record is opened")
+
+fn first_source() -> Source {
+  if shelf.last_opened() is some(kept) and is_readable(kept.text) {
+    :own(kept)
+  } else {
+    :sample(:santa_eulalia)
+  }
+}
+
+pub fn is_readable(record_text: Str) -> Bool { record.read_record(record_text) is :read(_) }
 
 // Until it's moved, the cursor is on the last event.
 var moved_to: Spot? = none
@@ -38,11 +60,25 @@ pub fn start_trace(person: Person) {
 
 pub fn end_trace() { @traced = none }
 
-pub fn open_sample(chosen: Sample) {
+pub fn open(chosen: Source) {
+  require if chosen is :own(kept) { is_readable(kept.text) }
+
   @traced = none
   @moved_to = none
   @viewport = Viewport {}
-  @sample = chosen
+  @source = chosen
+  shelf.note_opened(@own_id)
+}
+
+// An invented history has no id, so a change to one is kept as a new record.
+pub live own_id: Text? = if @source is :own(kept) { kept.id } else { none }
+
+// Keeps a record and opens it, if it can be read.
+pub fn save(record_text: Str, replacing: Text?) {
+  :read(found) = record.read_record(record_text) else return
+  kept = Kept { id: replacing else page.uuid(), property: found.property, text: record_text }
+  shelf.keep(kept)
+  open(:own(kept))
 }
 
 pub fn move_cursor(spot: Spot) { @moved_to = spot }

@@ -39,3 +39,9 @@ pub fn open_history(tab: BrowserTab, name: Str) {
   tab.click("Histories")
   tab.click(css(".choice span", text: name))
 }
+
+pub fn paste_record(tab: BrowserTab, text: Str) {
+  tab.click("Paste deeds")
+  tab.paste("Record", text)
+  tab.click("Draw the ribbons")
+}

@@ -5,5 +5,3 @@ hgroup p { margin: 0 }
 h1 { font-size: 1.9rem; line-height: 1.2; margin: 0; overflow-wrap: anywhere }
 .facts { color: var(--faint-ink) }
 .actions { display: flex; flex-wrap: wrap; gap: 0.5rem }
-.choice { display: grid; padding: 0.2rem 0 }
-.choice small { color: var(--faint-ink) }

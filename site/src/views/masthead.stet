@@ -1,10 +1,10 @@
 // The top of the page: which property is open, and what can be opened in its place.
 import icons { Icon }
-import widgets/menus
 import ../desk
 import ../history { History }
-import ../samples { Sample }
 import ../wording
+import ./editor
+import ./history_menu { HistoryMenu }
 
 pub view Masthead() {
   <header>
@@ -15,6 +15,10 @@ pub view Masthead() {
     </hgroup>
     <div class="actions">
       <HistoryMenu/>
+      <button on.click={editor.edit_open_record()}><Icon name={icons.pencil}/>"Edit"</button>
+      <button class="primary" on.click={editor.begin_record("")}>
+        <Icon name={icons.clipboard_paste}/>"Paste deeds"
+      </button>
     </div>
   </header>
 }
@@ -27,15 +31,4 @@ fn facts(history: History) -> Text {
   ]
 
   facts.filter(fact => not fact.is_empty()).join(" · ")
-}
-
-view HistoryMenu() {
-  <menus.Menu>
-    view label() { <Icon name={icons.book_open}/>"Histories" }
-    for sample in Sample.all {
-      <menus.RadioItem checked={desk.sample == sample} on.click={desk.open_sample(sample)}>
-        <span class="choice"><span>{sample.label}</span><small>{sample.summary}</small></span>
-      </menus.RadioItem>
-    }
-  </menus.Menu>
 }

@@ -1,0 +1,126 @@
+import test_tabs { css, wait }
+import ../page_helpers { open_history, open_page, owners, paste_record }
+import ../samples { Sample }
+
+with test_tabs
+
+const plot = """
+  Property: Chácara
+  T-1; 01/01/1950; title; ; Ana
+  R-2; 01/01/1980; gift; Ana; Rui (2/3), Eva; 1/2
+  """
+
+const plot_owners: List<Text> = ["Ana 1/2", "Rui 1/3", "Eva 1/6"]
+
+test "a pasted record is drawn, and is still there after a reload" {
+  tab = open_page()
+  tab.click("Trace Marta Siqueira, 211/576")
+  paste_record(tab, plot)
+  expect owners(tab) == plot_owners and tab.count(css(".trace")) == 0
+  tab.reload()
+  expect tab.texts(css("h1")) == ["Chácara"] and owners(tab) == plot_owners
+}
+
+test "a record can be pasted straight onto the page" {
+  tab = open_page()
+  tab.paste(css("h1"), plot)
+  expect tab.texts(css(".verdict p")) == ["Read 2 deeds, naming 3 people.", "Ana · Eva · Rui"]
+}
+
+test "a record with a bad line isn't drawn until that's corrected" {
+  tab = open_page()
+  tab.click("Paste deeds")
+  expect tab.is_disabled("Draw the ribbons") and tab.count(css(".problem")) == 0
+  tab.paste("Record", plot.replace("01/01/1980", "1980"))
+  expect tab.texts(css(".problem"))
+    == ["Line 3: “1980” isn't a date. Write the day first, as in 31/12/1950."]
+  expect tab.is_disabled("Draw the ribbons")
+  tab.type("Record", "")
+  tab.click("Start from the example")
+  tab.click("Draw the ribbons")
+  expect owners(tab) == ["Eva Prado 1/2", "Rui Prado 1/4", "Davi Lima 1/4"]
+}
+
+test "closing the editor asks before it throws away what was pasted" {
+  tab = open_page()
+  tab.click("Edit")
+  tab.click("Cancel")
+  expect tab.count(css("dialog")) == 0
+  tab.click("Paste deeds")
+  tab.paste("Record", plot)
+  tab.press_in("Draw the ribbons", "escape")
+  tab.click("Keep editing")
+  expect tab.value("Record") == plot
+  tab.click("Cancel")
+  tab.click("Throw away")
+  expect tab.count(css("dialog")) == 0 and tab.texts(css("h1")) == ["Fazenda Santa Eulália"]
+}
+
+test "mending the break clears its flags, and leaves the invented history as it was" {
+  tab = open_page()
+  tab.click("Edit")
+  tab.press_in("Record", "ctrl+a")
+  tab.paste(
+    "Record",
+    Sample.santa_eulalia.text
+      .replace("Osvaldo Teixeira; 1/4", "Osvaldo Teixeira; 1/6")
+      .replace("Verde; 1/8", "Verde; all"),
+  )
+  tab.click("Draw the ribbons")
+  expect tab.texts(css(".breaks h2")) == ["The chain is unbroken"]
+  expect owners(tab).has("Helena Prado 1/24") and owners(tab).has("Agro Vale Verde 1/12")
+  tab.click("Histories")
+  tab.click(css(".choice small", text: Sample.santa_eulalia.summary))
+  expect tab.texts(css(".breaks h2")) == ["The chain breaks in 1 place"]
+}
+
+test "editing a kept record replaces it, and removing it can be undone" {
+  tab = open_page()
+  paste_record(tab, plot)
+  tab.click("Edit")
+  tab.type("Record", plot.replace("Chácara", "Quinta"))
+  tab.click("Draw the ribbons")
+  tab.click("Histories")
+  expect tab.texts(css(".choice span"))[3..] == ["Quinta"]
+  tab.click("Remove this record")
+  expect tab.texts(css("h1")) == ["Fazenda Santa Eulália"]
+  tab.click("Undo")
+  tab.reload()
+  expect tab.texts(css("h1")) == ["Quinta"]
+}
+
+test "two tabs each keep their own record, and neither is changed under its cursor" {
+  (first, second) = (open_page(), open_page())
+  paste_record(first, plot)
+  paste_record(second, plot.replace("Chácara", "Quinta").replace("1/2", "1/4"))
+  expect owners(first) == plot_owners
+  open_history(first, "Quinta")
+  expect owners(first)[0] == "Ana 3/4"
+  open_history(second, "Chácara")
+  expect owners(second) == plot_owners
+}
+
+test "a file in Latin-1 is opened, and the record can be downloaded" {
+  tab = open_page()
+  tab.add_file("plot.csv", "text/csv", plot.chars.map(letter => u8(Int(letter))))
+  tab.click("Paste deeds")
+  tab.type(css("input[type=file]"), "plot.csv")
+  wait(1s)
+  tab.click("Draw the ribbons")
+  tab.click("Histories")
+  tab.click("Download this record")
+  expect tab.downloads().map(file => (file.name, file.text())) == [("Chácara.txt", plot)]
+}
+
+test "a kept record that can't be read is opened for correcting" {
+  tab = open_page()
+  tab.store(
+    :local,
+    "records",
+    `{"records":[{"id":"a","property":"Odd","text":"nonsense"}],"last_opened":"a"}`,
+  )
+  tab.reload()
+  expect tab.texts(css("h1")) == ["Fazenda Santa Eulália"]
+  open_history(tab, "Odd")
+  expect tab.value("Record") == "nonsense"
+}
