@@ -1,0 +1,36 @@
+import test_tabs { css, wait }
+import ../page_helpers { open_history, open_page, owners, ribbon }
+
+with test_tabs
+
+test "the table lists each deed with its finding, and a row moves the cursor" {
+  tab = open_page()
+  tab.click("Deeds")
+  rows = tab.texts(css("tbody tr:has(.date)"))
+  expect rows[1] == "R-2 19 Nov 1929 Sale Joaquim Prado Giuseppe Bellini 1/4 Sound"
+  expect rows[5]
+    == "R-6 11 Feb 1958 Inheritance Giuseppe Bellini Rosa Bellini, Marco Bellini all = 1/4 Sound"
+  expect rows[6] == "R-7 17 Aug 1964 Sale Antônio Prado Osvaldo Teixeira 1/4 Break"
+  tab.click("R-2")
+  expect owners(tab) == ["Joaquim Prado 3/4", "Giuseppe Bellini 1/4"]
+}
+
+test "a search finds a family's deeds, and is forgotten with its history" {
+  tab = open_page()
+  tab.click("Deeds")
+  tab.type(css(".deeds input[type=search]"), "teixeira")
+  wait(1s)
+  expect tab.texts(css("tbody .badge")) == ["Break", "Break, flagged", "Break, flagged"]
+  open_history(tab, "Sítio das Três Irmãs")
+  expect tab.texts(css("tbody .row-link"))[0] == "T-1"
+}
+
+test "the ribbons fit a window that was resized while the table was showing" {
+  tab = open_page()
+  tab.click("Deeds")
+  tab.resize(1100, 700)
+  tab.click("Ribbons")
+  wait(1s)
+  (frame, last) = (tab.bounding_box(css("#stage")), tab.bounding_box(ribbon("Marta Siqueira", 21)))
+  expect (last.x + last.width - frame.x - frame.width).abs() < 1.0
+}
