@@ -124,6 +124,8 @@ pub fn History.latest_on(self, day: Int) -> Size? { @chain.count_on(day) }
 
 pub fn History.last_number(self) -> Size { @chain.steps.size }
 
+pub fn History.last_event(self) -> read Event { @events[@last_number()] }
+
 // The breaks that don't come of an earlier one.
 pub fn History.first_breaks(self) -> List<Event> {
   @events.filter(event => event.verdict == :broken)

@@ -1,6 +1,7 @@
 // The sentences in which the page explains a deed.
 import ./dates
 import ./history { Event, History }
+import ./rules/deed { Person }
 
 // "A", "A and B" or "A, B and C".
 pub fn listed(items: [Text]) -> Text {
@@ -51,6 +52,11 @@ pub fn summary(history: History, event: Event) -> Text {
   }
 
   "{history.names[giver]} {verb} {stated(event)}{worth} to {receivers}."
+}
+
+pub fn holding(history: History, number: Size, person: Person) -> Text {
+  share = history.after(number).share(person)
+  "{history.names[person]} holds {if share.is_zero() { "nothing" } else { share.text() }}"
 }
 
 // Why a deed is a break, or is flagged. It's empty for one that's sound.

@@ -5,8 +5,11 @@ import ../history { History }
 import ../wording
 import ./editor
 import ./history_menu { HistoryMenu }
+import ./new_deed { NewDeed }
 
 pub view Masthead() {
+  var is_drafting = false
+
   <header>
     <hgroup>
       <p class="eyebrow">"Chain of Ownership Ribbon"</p>
@@ -16,11 +19,13 @@ pub view Masthead() {
     <div class="actions">
       <HistoryMenu/>
       <button on.click={editor.edit_open_record()}><Icon name={icons.pencil}/>"Edit"</button>
+      <button on.click={@is_drafting = true}><Icon name={icons.feather}/>"New deed"</button>
       <button class="primary" on.click={editor.begin_record("")}>
         <Icon name={icons.clipboard_paste}/>"Paste deeds"
       </button>
     </div>
   </header>
+  if @is_drafting { <NewDeed on.close={@is_drafting = false}/> }
 }
 
 fn facts(history: History) -> Text {

@@ -1,0 +1,48 @@
+// Tries a new deed at the end of a record, before it's prepared.
+import csv
+import time
+import ./dates
+import ./history { History }
+import ./reading/cells
+import ./reading/record
+import ./rules/deed { Kind }
+
+pub data Draft { date: time.Date, kind: Kind, giver: Text, receivers: Text, share: Text }
+
+// `text` is the record with the deed added, and the deed is the last event of `history`.
+pub type Trial = unreadable(Text) | tried(text: Text, history: History)
+
+pub fn try_out(draft: Draft, text: Str, before: History) -> Trial {
+  // A backdated deed could take a share that a recorded one goes on to convey.
+  last = before.last_event().entry
+  if draft.date < last.date {
+    return :unreadable(
+      "A new deed can't be dated before the last one, of {dates.written(last.date)}."
+    )
+  }
+
+  var longer = if text.ends_with("\n") { Text(text) } else { "{text}\n" }
+  row: List<Text> = [
+    unused_reference(before),
+    "{draft.date}",
+    draft.kind.name,
+    draft.giver,
+    cells.tidy(draft.receivers),
+    cells.tidy(draft.share),
+  ]
+
+  csv.add_exact_row(edit longer, row, ';', line_ending: :lf)
+  match record.read_record(longer) {
+    :refused(problems) => :unreadable(problems[0].reason)
+    :read(found) => :tried(longer, History(found))
+  }
+}
+
+fn unused_reference(history: History) -> Text {
+  var number = 1
+  while history.events.any(event => cells.plain(event.entry.reference) == "draft {number}") {
+    number += 1
+  }
+
+  "Draft {number}"
+}

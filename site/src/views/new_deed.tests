@@ -1,0 +1,56 @@
+import test_tabs { BrowserTab, css }
+import ../page_helpers { open_page, owners }
+
+with test_tabs
+
+fn outcome(tab: BrowserTab) -> List<Text> { tab.texts(css(".outcome p")) }
+
+test "a sound deed is added to the record, and another can follow it" {
+  tab = open_page()
+  tab.click("Trace Pietro Bellini, 1/16")
+  tab.click("New deed")
+  expect tab.is_disabled("Add to the record")
+  tab.type("Receivers", `hiro nakamura, Ana "Nina"; Paz`)
+  expect outcome(tab) == [
+    "This deed would be sound.",
+    `Afterward, Pietro Bellini holds nothing, Hiro Nakamura holds 7/72 and Ana "Nina"; Paz holds 1/32.`,
+  ]
+
+  tab.click("Add to the record")
+  expect owners(tab).has("Hiro Nakamura 7/72")
+    and tab.has_text(css(".caption h3"), "Draft 1 · Sale")
+  tab.click("New deed")
+  tab.type("Receivers", "Rui")
+  tab.press("enter")
+  expect owners(tab)[0] == "Rui 211/576" and tab.has_text(css(".caption h3"), "Draft 2")
+  tab.click("Histories")
+  expect tab.count(css(".choice")) == 4
+}
+
+test "a deed for too much can't be added, and a contested one is flagged" {
+  tab = open_page()
+  tab.click("New deed")
+  tab.type("Giver", "Helena Prado, who holds 5/24")
+  tab.type("Receivers", "Rui")
+  tab.type("Share", "101 ha")
+  expect outcome(tab) == [
+    "This deed would be a break. Helena Prado held only 5/24, which is 1/480 short, so the deed is left unapplied.",
+  ]
+
+  tab.press("enter")
+  expect tab.is_disabled("Add to the record")
+  tab.type("Share", "100 ha")
+  expect outcome(tab)[0] == "This deed would be flagged, since it depends on the break at R-7."
+}
+
+test "a backdated or unreadable deed says what's wrong, and Cancel changes nothing" {
+  tab = open_page()
+  tab.click("New deed")
+  tab.type("Receivers", "Marta Siqueira")
+  expect outcome(tab)[0].starts_with("Marta Siqueira is both the giver and a receiver.")
+  tab.type("Receivers", "Rui")
+  tab.type("Date", "2021-06-17")
+  expect outcome(tab) == ["A new deed can't be dated before the last one, of 18 Jun 2021."]
+  tab.click("Cancel")
+  expect owners(tab)[0] == "Marta Siqueira 211/576"
+}
