@@ -13,7 +13,8 @@
   --break: light-dark(#b3261e, #ff8a7a);
   --doubt: light-dark(#8a5a00, #f0b94d);
   --sound: light-dark(#1f6b4f, #7fd1ac);
-  --secondary: light-dark(#e7dec9, #2f2b25);
+  --muted-foreground: var(--faint-ink);
+  --secondary: light-dark(#e9e1ce, #2f2b25);
 }
 
 h2, h3 { font-family: var(--font-heading) }

@@ -1,5 +1,5 @@
-import test_tabs { css }
-import ./page_helpers { open_history, open_page, owners, pick_day }
+import test_tabs { css, wait }
+import ./page_helpers { open_history, open_page, owners, paste_record, pick_day }
 
 with test_tabs
 
@@ -77,4 +77,47 @@ test "a shorter history can be opened while the cursor is on a late deed" {
   open_history(tab, "Sítio das Três Irmãs")
   expect owners(tab) == ["Cecília Leal 1"]
   expect tab.is_disabled("Next deed")
+}
+
+test "the page fits a phone" {
+  tab = open_page()
+  tab.resize(360, 740)
+  wait(1s)
+  expect not tab.overflows_horizontally(css("html"))
+  tab.click("Trace Marta Siqueira, 211/576")
+  tab.click("Deeds")
+  expect not tab.overflows_horizontally(css("html"))
+}
+
+test "a title with no deeds can be drawn, zoomed and traced" {
+  tab = open_page()
+  paste_record(tab, "T-1; 1/1/2000; title; ; Ana")
+  expect tab.texts(css(".facts")) == ["1 deed, 2000"] and owners(tab) == ["Ana 1"]
+  tab.scroll_by(css("#stage"), 0.0, -900.0)
+  tab.click(css(".ribbon"))
+  expect tab.texts(css(".trace h2, .conclusion"))
+    == ["Ana’s whole property", "On 1 Jan 2000 it depends on 1 deed, with no break."]
+}
+
+test "the furthest dates and the largest shares can be drawn" {
+  tab = open_page()
+  huge = "9".repeat(99)
+  paste_record(tab, """
+    T-1; 1/1/0001; title; ; Ana
+    R-2; 1/1/0001; gift; Ana; Rui; 1/{huge}
+    R-3; 1/1/5000; sale; Rui; Eva; {huge}/1
+    R-4; 31/12/9999; sale; Eva; Ana; {huge}/1 of share
+    """)
+
+  expect owners(tab)[1] == "Rui contested 1/{huge}"
+  tab.click("Trace Rui, 1/{huge}, contested")
+  for _ in 0..4 { tab.click("Zoom in") }
+  pick_day(tab, "0001-01-01")
+  wait(1s)
+  expect not tab.overflows_horizontally(css("html"))
+}
+
+test "nothing that's pressed at random breaks the page" {
+  set_time_limit(120s)
+  open_page().run_random_steps(80)
 }

@@ -1,5 +1,5 @@
 // The picture's size and zoom, and where they put everything.
-import page
+import browser
 import extra/gestures { Motion }
 import ./desk
 import ./drawing/dyeing
@@ -19,12 +19,15 @@ live days = desk.opened.events.map(event => event.entry.day())
 pub live line = Timeline(@days, @width, desk.viewport)
 pub live ticks = @line.ticks()
 
-task measure {
-  await page.watch_rect("#stage", found => {
-    if found is some(rect) and rect.width > 0.0 and rect.height > 0.0 {
-      (@width, @height) = (rect.width, rect.height)
-    }
-  })
+// Follows the size of the element that the ribbons are drawn in, for as long as that's there.
+pub fn measure(element: HTMLElement) {
+  note_size(element)
+  ResizeObserver(_ => note_size(element)).observe(element)
+}
+
+fn note_size(element: HTMLElement) {
+  box = element.get_bounding_client_rect()
+  if box.width > 0.0 and box.height > 0.0 { (@width, @height) = (box.width, box.height) }
 }
 
 // Moves the cursor, and the picture too if the cursor would be out of sight.

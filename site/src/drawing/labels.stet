@@ -12,6 +12,7 @@ pub data Label { x: F64, y: F64, form: Form, name: Text, share: Text }
 // These suit the size of the labels in ribbons.css.
 const letter_width = 6.4
 const line_height = 14.0
+const least_pitch = 11.5
 const margin = 5.0
 
 // A part of a ribbon in which a level line can run anywhere from `top` to `bottom`.
@@ -19,6 +20,10 @@ data Room { left: F64, right: F64, top: F64, bottom: F64 }
 
 // Labels the widest part of a stretch that's in sight. A present owner is also named at the end.
 pub fn labels(stretch: Stretch, history: History, layout: Layout, line: Timeline) -> List<Label> {
+  // A label may spill into the gaps beside a thin ribbon, but not onto its neighbor's.
+  first_lane = layout.columns[stretch.first].place(stretch.person) else return []
+  if first_lane.height + layout.gap < least_pitch { return [] }
+
   var rooms = List<Room>(), chosen = List<Room>()
   for number in stretch.first..=stretch.last {
     lane = layout.columns[number].place(stretch.person) else panic("a stretch has no gaps")

@@ -27,7 +27,7 @@ pub data Column {
 pub fn Column.place(self, person: Person) -> Span? { @lanes.get(person) else @ghosts.get(person) }
 
 // `thickness` is that of the whole property, and `ranks` has each person's place from the top.
-pub data Layout { thickness: F64, ranks: List<Int>, columns: List<Column> }
+pub data Layout { thickness: F64, gap: F64, ranks: List<Int>, columns: List<Column> }
 
 const widest_gap = 15.0
 
@@ -36,7 +36,7 @@ pub fn lay_out(history: History, height: F64) -> Layout {
   rows =
     history.events.map(event => people_drawn(history, event).sorted_by(person => ranks[person]))
   gap_count = F64(rows.map(people => people.size).max() else 1) + 1.0
-  gap = min(widest_gap, height * 0.36 / gap_count)
+  gap = min(widest_gap, height * 0.44 / gap_count)
   frame = Frame { height, gap, thickness: min(height * 0.7, height - gap * gap_count), ranks }
 
   var columns = List<Column>()
@@ -53,7 +53,7 @@ pub fn lay_out(history: History, height: F64) -> Layout {
     columns.push(column)
   }
 
-  Layout { thickness: frame.thickness, ranks, columns }
+  Layout { thickness: frame.thickness, gap, ranks, columns }
 }
 
 fn people_drawn(history: History, event: Event) -> List<Person> {

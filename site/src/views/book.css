@@ -12,5 +12,5 @@
 .dashes { border-top: 2px dashed var(--break); width: 22px }
 
 @media (max-width: 900px) {
-  .legend { flex-basis: 100%; gap: 0.2rem 0.7rem; order: 1; padding: 0.4rem 0 }
+  .legend { flex-basis: 100%; font-size: 0.72rem; gap: 0.2rem 0.45rem; order: 1; padding: 0.4rem 0 }
 }

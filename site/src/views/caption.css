@@ -5,6 +5,7 @@
 h3 { align-items: baseline; display: flex; flex-wrap: wrap; font-size: 1.08rem; gap: 0 0.6rem; margin: 0 0 0.15rem }
 p { margin: 0 }
 .note { color: var(--faint-ink); font-size: 1rem; font-style: italic; font-weight: 400 }
+.badge { font-family: var(--font-sans) }
 .trouble { color: var(--doubt) }
 .trouble.is-break { color: var(--break) }
 

@@ -1,4 +1,5 @@
 // The picture: a ruler of years, the ribbons, and a pin for each deed.
+import browser
 import extra/gestures
 import ../desk
 import ../stage { Hold }
@@ -56,6 +57,7 @@ view Surface() {
     tabindex="0"
     role="group"
     aria-label="Ribbons. Plus and minus zoom, and the arrows pan."
+    on.mount={stage.measure(element)}
     on.pointerdown={if event.button == 0 { @pointers.press(event) }}
     on.pointermove={drag(event)}
     on.pointerup={lift(event)}

@@ -5,10 +5,10 @@
 
 .head { background: var(--paper); border: 2px solid var(--tone); border-radius: 1rem; color: var(--tone); display: grid; flex: none; font-size: 0.68rem; font-weight: 700; height: 12px; line-height: 1; margin: 4px 0; place-content: center; width: 12px }
 .has-flag .head, .has-break .head, .head.crowd { height: 20px; margin: 0; width: 20px }
-.head.crowd { cursor: zoom-in; width: 100% }
+.head.crowd { cursor: zoom-in; white-space: nowrap; width: 100% }
 
 /* A break that's the first of its line is solid, and one that follows from it is hollow. */
-.has-break:not(.has-flag) .head { background: var(--tone); color: var(--paper) }
+.has-break:not(.has-flag) .head:not(.crowd) { background: var(--tone); color: var(--paper) }
 .is-current .head, .pin:hover .head { outline: 2px solid var(--ink); outline-offset: 1px }
 .tag { color: var(--tone); font-size: 0.7rem; margin-top: 2px; white-space: nowrap }
 

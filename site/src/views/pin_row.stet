@@ -46,7 +46,7 @@ view PinButton(pin: Pin) {
   >
     <span class="head" class.crowd={pin.count() > 1}>
       if pin.count() > 1 {
-        "{pin.count()}"
+        "{pin.count()}{if pin.width > 62.0 { " deeds" } else { "" }}"
       } else if @has_break {
         "✕"
       } else if @events[0].verdict.is_flagged {
