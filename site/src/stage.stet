@@ -3,6 +3,7 @@ import browser
 import extra/gestures { Motion }
 import ./desk
 import ./drawing/dyeing
+import ./drawing/labels
 import ./drawing/lanes
 import ./drawing/shapes
 import ./drawing/timeline { Spot, Timeline, Viewport }
@@ -12,6 +13,7 @@ pub var width = 1000.0
 pub var height = 480.0
 
 pub live dyes = dyeing.dyes(desk.opened)
+pub live short_names = labels.short_names(desk.opened.names)
 pub live layout = lanes.lay_out(desk.opened, @height)
 pub live stretches = shapes.stretches(desk.opened, @layout)
 

@@ -19,13 +19,19 @@ const margin = 5.0
 data Room { left: F64, right: F64, top: F64, bottom: F64 }
 
 // Labels the widest part of a stretch that's in sight. A present owner is also named at the end.
-pub fn labels(stretch: Stretch, history: History, layout: Layout, line: Timeline) -> List<Label> {
+pub fn labels(
+  stretch: Stretch,
+  short: Str,
+  history: History,
+  layout: Layout,
+  line: Timeline,
+) -> List<Label> {
   // A label may spill into the gaps beside a thin ribbon, but not onto its neighbor's.
   first_lane = layout.columns[stretch.first].place(stretch.person) else return []
   if first_lane.height + layout.gap < least_pitch { return [] }
 
   var rooms = List<Room>(), chosen = List<Room>()
-  for number in stretch.first..=stretch.last {
+  for number in stretch.numbers_in_sight(line) {
     lane = layout.columns[number].place(stretch.person) else panic("a stretch has no gaps")
     room = room_on(lane, number, line)
     if room.right <= room.left { continue }
@@ -42,9 +48,7 @@ pub fn labels(stretch: Stretch, history: History, layout: Layout, line: Timeline
   }
 
   name = history.names[stretch.person]
-  chosen.filter_map(
-    room => fullest_label(room, name, short_name(name, history.names), stretch.share)
-  )
+  chosen.filter_map(room => fullest_label(room, name, short, stretch.share))
 }
 
 fn Room.width(self) -> F64 { @right - @left }
@@ -83,10 +87,11 @@ fn Label.fits(self, room: Room) -> Bool {
 
 fn length(text: Str) -> F64 { F64(text.char_count()) * letter_width }
 
-// The first name, if it's nobody else's.
-fn short_name(name: Str, names: [Text]) -> Text {
-  first = name.cut(' ').0
-  if names.count(other => other.cut(' ').0 == first) == 1 { first } else { name }
+// Each person's first name, or their whole name if someone else has that first name too.
+pub fn short_names(names: [Text]) -> List<Text> {
+  var counts = Map<Text, Int>()
+  for name in names { counts.get_or_insert(name.cut(' ').0, 0) += 1 }
+  names.map(name => if counts[name.cut(' ').0] == 1 { Text(name.cut(' ').0) } else { name })
 }
 
 // A ribbon may shift at someone else's deed. One room lasts while a line of text still fits.

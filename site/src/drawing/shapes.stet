@@ -46,13 +46,22 @@ pub fn Stretch.is_in_sight(self, line: Timeline) -> Bool {
   line.bend_x(@first) <= line.width and line.rest_end_x(@last) >= 0.0
 }
 
+pub fn Stretch.numbers_in_sight(self, line: Timeline) -> List<Size> {
+  var numbers = List<Size>()
+  for number in @first..=@last {
+    if line.bend_x(number) <= line.width and line.rest_end_x(number) >= 0.0 { numbers.push(number) }
+  }
+
+  numbers
+}
+
 // Where a strip crosses an upright line.
 pub data Post { x: F64, span: Span }
 
 // A stretch begins with whatever its owner carried across its first event.
 pub fn Stretch.outline(self, layout: Layout, line: Timeline) -> Text {
   var posts = List<Post>()
-  for number in @first..=@last {
+  for number in @numbers_in_sight(line) {
     column = layout.columns[number]
     if column.kept.get(@person) is some(bend) { posts += bend_posts(bend, number, line) }
     posts += rest_posts(column.lanes[@person], number, line)
@@ -110,4 +119,4 @@ pub fn curve(points: [(F64, F64)]) -> Text {
   path
 }
 
-fn rounded(pixels: F64) -> Text { pixels.to_fixed(1) }
+fn rounded(pixels: F64) -> F64 { (pixels * 10.0).round() / 10.0 }

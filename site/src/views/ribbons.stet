@@ -33,7 +33,8 @@ pub view Ribbons(on.press: Hold) {
   </g>
   <g class="labels" class.over-trace={desk.traced is not none}>
     for stretch in @in_sight key (stretch.person, stretch.first) {
-      for at, label in labels.labels(stretch, desk.opened, stage.layout, stage.line) key at {
+      short = stage.short_names[stretch.person]
+      for at, label in labels.labels(stretch, short, desk.opened, stage.layout, stage.line) key at {
         <Name label={label} stretch={stretch}/>
       }
     }
