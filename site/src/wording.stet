@@ -1,4 +1,5 @@
 // The sentences in which the page explains a deed.
+import ./clues
 import ./dates
 import ./history { Event, History }
 import ./rules/deed { Person }
@@ -64,7 +65,7 @@ pub fn trouble(history: History, event: Event) -> Text {
   causes = breaks_at(history, event.causes)
   match event.verdict {
     :sound => ""
-    :broken => shortfall(history, event)
+    :broken => "{shortfall(history, event)} {clues.clue(history, event) else ""}".trim()
     :stranded => "{shortfall(history, event)} It depends on the {causes}."
     :doubtful =>
       "It's applied, but it depends on the {causes}, and mending the record there could change it."

@@ -24,8 +24,13 @@ test "each break has its own dependents" {
     "R-16 · Sale · 9 Sep 2003",
   ]
 
+  tab.click("3 breaks, 3 later deeds flagged")
+  expect tab.texts(css(".trouble")) == [
+    "Inácio Wanderley held nothing, so the deed is left unapplied. Their share had already gone by R-3.",
+  ]
+
   open_history(tab, "Sítio das Três Irmãs")
-  expect tab.texts(css(".breaks h2")) == ["The chain is unbroken"]
+  expect tab.texts(css(".standing, .breaks h2")) == ["Unbroken", "The chain is unbroken"]
 }
 
 test "claims on paper are listed apart from the owners, for the cursor's day" {

@@ -3,6 +3,7 @@ hgroup { align-items: baseline; flex: 1 1 20rem; display: flex; flex-wrap: wrap;
 hgroup p { margin: 0 }
 .eyebrow { flex-basis: 100% }
 h1 { font-size: 1.9rem; line-height: 1.2; margin: 0; overflow-wrap: anywhere }
+.standing { height: auto; min-height: 0 }
 .facts { color: var(--faint-ink) }
 .actions { display: flex; flex-wrap: wrap; gap: 0.5rem }
 

@@ -2,6 +2,7 @@
 import icons { Icon }
 import ../desk
 import ../history { History }
+import ../stage
 import ../wording
 import ./editor
 import ./history_menu { HistoryMenu }
@@ -15,6 +16,7 @@ pub view Masthead() {
       <p class="eyebrow">"Chain of Ownership Ribbon"</p>
       <h1>{desk.opened.property}</h1>
       <p class="facts">{facts(desk.opened)}</p>
+      <Standing/>
     </hgroup>
     <div class="actions">
       <HistoryMenu/>
@@ -26,6 +28,27 @@ pub view Masthead() {
     </div>
   </header>
   if @is_drafting { <NewDeed on.close={@is_drafting = false}/> }
+}
+
+// With many owners the list of breaks is out of sight, so this says at once whether there are any.
+view Standing() {
+  live breaks = desk.opened.first_breaks()
+  live flagged = desk.opened.events.count(event => event.verdict.is_flagged)
+
+  if @breaks.first() is some(first) {
+    <button
+      class="badge danger standing"
+      data-tip="Go to the first break"
+      on.click={stage.visit(:on_event(first.number))}
+    >
+      "{@breaks.size.with_noun("break", "breaks")}"
+      if @flagged > 0 {
+        ", {@flagged.with_noun("later deed", "later deeds")} flagged"
+      }
+    </button>
+  } else {
+    <span class="badge success standing">"Unbroken"</span>
+  }
 }
 
 fn facts(history: History) -> Text {

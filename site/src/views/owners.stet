@@ -63,7 +63,15 @@ view OwnerRow(owner: Owner) {
       <span class="line">
         <span class="name">
           {owner.name}
-          if owner.is_contested { " " <span class="badge warning">"contested"</span> }
+          if owner.is_contested {
+            " "
+            <span
+              class="badge warning"
+              data-tip="A break would have taken some or all of this share."
+            >
+              "contested"
+            </span>
+          }
         </span>
         <span class="fraction">{owner.share.text()}</span>
       </span>
