@@ -134,6 +134,9 @@ fn listed(cell: Str) -> List<Text> {
   items.map(it => tidy(it)).filter(it => not it.is_empty())
 }
 
+// "Rui e Eva" is two people, but "Costa e Silva" is one, so only the clerk can tell.
+pub fn may_be_two_people(name: Str) -> Bool { name.contains(" e ") or name.contains(" and ") }
+
 pub fn giver(cell: Str) -> Text {
   [name] = listed(cell) else fail Unreadable {
     reason: "A deed needs exactly one giver. If several convey together, give each a line.",

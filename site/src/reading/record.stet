@@ -49,9 +49,14 @@ pub fn read_record(text: Str) -> Reading {
 
 fn is_ignored(line: Str) -> Bool {
   row = cells_of(line)
-  line.trim().starts_with("#")
+  is_remark(line.trim())
     or row.all(cell => cell.is_empty())
     or (row.size > 1 and cells.plain(row[1]) is "date" | "data")
+}
+
+// A reference such as #12 doesn't make its line a remark.
+fn is_remark(line: Str) -> Bool {
+  line.starts_with("#") and not (line.size > 1 and line[1].is_digit())
 }
 
 // Cuts a line as a spreadsheet would have joined it. Commas are the last resort, since they also

@@ -46,6 +46,8 @@ test "a spreadsheet's rows can be pasted" {
     == accepted("{title}R-2; 01/02/1950; sale; Ana; Rui, Eva; 1/2")
 }
 
+expect accepted("{title}#2; 1/1/1950; sale; Ana; Rui; 1/2").deeds.size == 1
+
 test "only an inheritance can leave out its share" {
   expect accepted("{title}; 1/1/1950; herança; Ana; Rui").deeds[0].amount.is_everything()
   expect problems("{title}; 1/1/1950; sale; Ana; Rui").size == 1

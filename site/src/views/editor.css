@@ -5,8 +5,9 @@ h2 { font-size: 1.4rem }
 .verdict p { margin: 0 0 0.2rem; overflow-wrap: anywhere }
 .ready { color: var(--sound); font-weight: 600 }
 .names { color: var(--faint-ink) }
+.caution { color: var(--doubt) }
 .problem { color: var(--break) }
-footer { display: flex; flex-wrap: wrap; gap: 0.5rem }
+footer { background: var(--popover); bottom: -1.5rem; padding-block: 0.5rem 1.5rem; margin-bottom: -1.5rem; position: sticky; display: flex; flex-wrap: wrap; gap: 0.5rem }
 .cancel { margin-inline-start: auto }
 
 @media (max-width: 900px) {

@@ -122,6 +122,11 @@ view Verdict(reading: Reading, problems: [Problem]) {
       <p class="ready">
         "Read {(found.deeds.size + 1).with_noun("deed", "deeds")}, naming {found.names.size.with_noun("person", "people")}."
       </p>
+      for name in found.names.filter(it => cells.may_be_two_people(it)) {
+        <p class="caution">
+          "“{name}” is read as one person. If it's two, put a comma between them."
+        </p>
+      }
       <p class="names">{found.names.sorted_by(name => cells.plain(name)).join(" · ")}</p>
     }
     for problem in problems key problem.line {

@@ -27,6 +27,13 @@ test "a record can be pasted straight onto the page" {
   expect tab.texts(css(".verdict p")) == ["Read 2 deeds, naming 3 people.", "Ana · Eva · Rui"]
 }
 
+test "two names that are joined by a word are pointed out" {
+  tab = open_page()
+  tab.paste(css("h1"), plot.replace("Rui (2/3), Eva", "Rui e Eva"))
+  expect tab.texts(css(".caution"))
+    == ["“Rui e Eva” is read as one person. If it's two, put a comma between them."]
+}
+
 test "a record with a bad line isn't drawn until that's corrected" {
   tab = open_page()
   tab.click("Paste deeds")
