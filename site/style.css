@@ -14,6 +14,7 @@
   --doubt: light-dark(#8a5a00, #f0b94d);
   --sound: light-dark(#1f6b4f, #7fd1ac);
   --muted-foreground: var(--faint-ink);
+  --input: light-dark(#7d7364, #857c6d);
   --primary-text: light-dark(#17493d, #7fd1ac);
   --secondary: light-dark(#e9e1ce, #2f2b25);
 }

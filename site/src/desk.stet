@@ -76,7 +76,13 @@ pub live own_id: Text? = if @source is :own(kept) { kept.id } else { none }
 // Keeps a record and opens it, if it can be read.
 pub fn save(record_text: Str, replacing: Text?) {
   :read(found) = record.read_record(record_text) else return
-  kept = Kept { id: replacing else page.uuid(), property: found.property, text: record_text }
+  kept = Kept {
+    id: replacing else page.uuid(),
+    property: found.property,
+    text: record_text,
+    saved: Clock.now(),
+  }
+
   shelf.keep(kept)
   open(:own(kept))
 }

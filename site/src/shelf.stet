@@ -2,7 +2,7 @@
 import json { Json }
 import storage
 
-pub data Kept { key id: Text, property: Text, text: Text }
+pub data Kept { key id: Text, property: Text, text: Text, saved: Moment }
 Kept is Json
 
 data Shelf { records: List<Kept> = [], last_opened: Text? = none }

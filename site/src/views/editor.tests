@@ -18,6 +18,7 @@ test "a pasted record is drawn, and is still there after a reload" {
   paste_record(tab, plot)
   expect owners(tab) == plot_owners and tab.count(css(".trace")) == 0
   tab.reload()
+  expect tab.texts(css("main > header .eyebrow")) == ["Chain of Ownership Ribbon"]
   expect tab.texts(css("h1")) == ["Chácara"] and owners(tab) == plot_owners
 }
 
@@ -124,7 +125,7 @@ test "a kept record that can't be read is opened for correcting" {
   tab.store(
     :local,
     "records",
-    `{"records":[{"id":"a","property":"Odd","text":"nonsense"}],"last_opened":"a"}`,
+    `{"records":[{"id":"a","property":"Odd","text":"nonsense","saved":"2027-01-01T00:00:00Z"}],"last_opened":"a"}`,
   )
   tab.reload()
   expect tab.texts(css("h1")) == ["Fazenda Santa Eulália"]

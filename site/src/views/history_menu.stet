@@ -1,6 +1,7 @@
 // The menu of invented histories and of the clerk's own records.
 import browser
 import icons { Icon }
+import locale
 import widgets/menus
 import widgets/toasts
 import ../desk
@@ -22,7 +23,7 @@ pub view HistoryMenu() {
     if not shelf.records.is_empty() { <hr/> }
     for kept in shelf.records {
       <menus.RadioItem checked={desk.own_id == kept.id} on.click={open_kept(kept)}>
-        <Choice name={kept.property} detail="Yours, kept in this browser"/>
+        <Choice name={kept.property} detail="Yours, saved {locale.date_time(kept.saved)}"/>
       </menus.RadioItem>
     }
     <hr/>

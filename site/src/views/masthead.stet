@@ -13,7 +13,9 @@ pub view Masthead() {
 
   <header>
     <hgroup>
-      <p class="eyebrow">"Chain of Ownership Ribbon"</p>
+      <p class="eyebrow">
+        "Chain of Ownership Ribbon" if desk.source is :sample(_) { " · an invented history" }
+      </p>
       <h1>{desk.opened.property}</h1>
       <p class="facts">{facts(desk.opened)}</p>
       <Standing/>

@@ -27,5 +27,5 @@ li { margin: 0 }
 
 /* Beside a trace the list keeps one height, so that the trace stays still as the cursor moves. */
 @media (min-width: 901px) {
-  .is-brief { flex: none; height: min(22rem, 46%); overflow-y: auto }
+  .is-brief { flex: none; height: min(23.6rem, 48%); overflow-y: auto }
 }
