@@ -13,10 +13,7 @@
   --break: light-dark(#b3261e, #ff8a7a);
   --doubt: light-dark(#8a5a00, #f0b94d);
   --sound: light-dark(#1f6b4f, #7fd1ac);
-  --muted-foreground: var(--faint-ink);
-  --input: light-dark(#7d7364, #857c6d);
-  --primary-text: light-dark(#17493d, #7fd1ac);
-  --secondary: light-dark(#e9e1ce, #2f2b25);
+  --secondary: light-dark(#f3eddf, #2f2b25);
 }
 
 h2, h3 { font-family: var(--font-heading) }
@@ -37,4 +34,10 @@ body { background: var(--desk); color: var(--ink) }
 
 .sheet { background: var(--paper); border: 1px solid var(--rule); border-radius: 0.75rem }
 .fraction { font-variant-numeric: tabular-nums; font-weight: 600; overflow-wrap: anywhere }
-.eyebrow { color: var(--faint-ink); font: 600 0.72rem var(--font-sans); letter-spacing: 0.07em; text-transform: uppercase }
+
+.eyebrow {
+  color: var(--faint-ink);
+  font: 600 0.72rem var(--font-sans);
+  letter-spacing: 0.07em;
+  text-transform: uppercase;
+}

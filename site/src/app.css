@@ -7,7 +7,13 @@ main {
   padding: 0.8rem 1rem 0.5rem;
 }
 
-.hint { color: var(--faint-ink); font-size: 0.85rem; grid-column: 1 / -1; margin: -0.25rem 0.25rem 0 }
+.hint {
+  color: var(--faint-ink);
+  font-size: 0.85rem;
+  grid-column: 1 / -1;
+  margin: -0.25rem 0.25rem 0;
+}
+
 aside { display: flex; flex-direction: column; overflow-y: auto; padding: 0.9rem 0.6rem }
 
 @media (max-width: 900px) {

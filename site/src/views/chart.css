@@ -1,4 +1,12 @@
-.chart { display: flex; flex: 1; flex-direction: column; min-height: 0; overflow: clip; position: relative; user-select: none }
+.chart {
+  display: flex;
+  flex: 1;
+  flex-direction: column;
+  min-height: 0;
+  overflow: clip;
+  position: relative;
+  user-select: none;
+}
 
 #stage { flex: 1; min-height: 0; outline-offset: -2px; position: relative; touch-action: pan-y }
 #stage.is-zoomed { cursor: grab }

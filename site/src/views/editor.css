@@ -1,4 +1,10 @@
-.editor { --code-max-height: 46vh; --code-min-height: 46vh; max-width: none; width: min(76rem, calc(100vw - 1.5rem)) }
+.editor {
+  --code-max-height: 46vh;
+  --code-min-height: 46vh;
+  max-width: none;
+  width: min(76rem, calc(100vw - 1.5rem));
+}
+
 h2 { font-size: 1.4rem }
 .parts { display: grid; gap: 1.25rem; grid-template-columns: minmax(0, 1fr) 19rem }
 .verdict { height: 7rem; margin-top: 0.6rem; overflow-y: auto }
@@ -7,7 +13,18 @@ h2 { font-size: 1.4rem }
 .names { color: var(--faint-ink) }
 .caution { color: var(--doubt) }
 .problem { color: var(--break) }
-footer { background: var(--popover); bottom: -1.5rem; padding-block: 0.5rem 1.5rem; margin-bottom: -1.5rem; position: sticky; display: flex; flex-wrap: wrap; gap: 0.5rem }
+
+footer {
+  background: var(--popover);
+  bottom: -1.5rem;
+  display: flex;
+  flex-wrap: wrap;
+  gap: 0.5rem;
+  margin-bottom: -1.5rem;
+  padding-block: 0.5rem 1.5rem;
+  position: sticky;
+}
+
 .cancel { margin-inline-start: auto }
 
 @media (max-width: 900px) {

@@ -1,4 +1,12 @@
-header { align-items: end; display: flex; flex-wrap: wrap; gap: 0.5rem; justify-content: space-between; padding: 0 0.5rem 0.6rem }
+header {
+  align-items: end;
+  display: flex;
+  flex-wrap: wrap;
+  gap: 0.5rem;
+  justify-content: space-between;
+  padding: 0 0.5rem 0.6rem;
+}
+
 h2 { font-size: 1.55rem; margin: 0 }
 hgroup { gap: 0 }
 hgroup p { margin: 0 }
@@ -6,24 +14,68 @@ input { width: auto }
 ul { list-style: none; margin: 0; padding: 0 }
 li { margin: 0 }
 
-.owner { border-radius: var(--radius); display: grid; gap: 0; line-height: 1.3; grid-template-columns: minmax(0, 1fr); justify-content: stretch; padding: 0.3rem 0.5rem; text-align: start; white-space: normal; width: 100% }
+.owner {
+  border-radius: var(--radius);
+  display: grid;
+  gap: 0;
+  grid-template-columns: minmax(0, 1fr);
+  justify-content: stretch;
+  line-height: 1.3;
+  padding: 0.3rem 0.5rem;
+  text-align: start;
+  white-space: normal;
+  width: 100%;
+}
+
 .line { align-items: center; display: flex; gap: 0.75rem; justify-content: space-between }
 
 .name { font-weight: 500; overflow-wrap: anywhere }
 .name .badge { margin-inline-start: 0.2rem }
 .owner .fraction, .owner small { text-align: end }
 .owner small { color: var(--faint-ink); font-variant-numeric: tabular-nums }
-.bar { flex: 0 0 48%; background: color-mix(in srgb, var(--rule) 45%, transparent); border-radius: 4px; height: 7px }
-.bar span { background: var(--dye); border-radius: 4px; display: block; height: 100%; min-width: 2px; transition: width 0.2s }
 
-.total { border-top: 3px double var(--rule); display: flex; justify-content: space-between; margin: 0.4rem 0.5rem 0; padding-top: 0.5rem }
+.bar {
+  background: color-mix(in srgb, var(--rule) 45%, transparent);
+  border-radius: 4px;
+  flex: 0 0 48%;
+  height: 7px;
+}
+
+.bar span {
+  background: var(--dye);
+  border-radius: 4px;
+  display: block;
+  height: 100%;
+  min-width: 2px;
+  transition: width 0.2s;
+}
+
+.total {
+  border-top: 3px double var(--rule);
+  display: flex;
+  justify-content: space-between;
+  margin: 0.4rem 0.5rem 0;
+  padding-top: 0.5rem;
+}
+
 .nothing { color: var(--faint-ink); padding: 0.5rem }
 
 .paper { margin: 0.8rem 0.5rem 0.2rem }
-.claims li { color: var(--break); display: flex; font-style: italic; gap: 0.75rem; justify-content: space-between; padding: 0.1rem 0.5rem }
+
+.claims li {
+  color: var(--break);
+  display: flex;
+  font-style: italic;
+  gap: 0.75rem;
+  justify-content: space-between;
+  padding: 0.1rem 0.5rem;
+}
 
 .owner { cursor: pointer }
-.owner:hover, .owner[aria-pressed="true"] { background: color-mix(in srgb, var(--dye) 24%, transparent) }
+
+.owner:hover, .owner[aria-pressed="true"] {
+  background: color-mix(in srgb, var(--dye) 24%, transparent);
+}
 
 /* Beside a trace the list keeps one height, so that the trace stays still as the cursor moves. */
 @media (min-width: 901px) {

@@ -22,6 +22,19 @@
 
 .share { font-weight: 700 }
 .upright { text-anchor: middle }
-.label.on-paper { fill: var(--break); font-style: italic; stroke: var(--paper); stroke-width: 5.5px }
-.over-trace .label:not(.on-paper) { fill: var(--ink); stroke: var(--paper); stroke-opacity: 0.55; stroke-width: 2.5px }
+
+.label.on-paper {
+  fill: var(--break);
+  font-style: italic;
+  stroke: var(--paper);
+  stroke-width: 5.5px;
+}
+
+.over-trace .label:not(.on-paper) {
+  fill: var(--ink);
+  stroke: var(--paper);
+  stroke-opacity: 0.55;
+  stroke-width: 2.5px;
+}
+
 .over-trace .label.is-faded { fill-opacity: 0.45 }
