@@ -1,0 +1,60 @@
+import ../reading/record { Record }
+import ../rules/helpers { Sketch, chain_of, sketched }
+import ./ghosts
+import ./labels
+import ./shapes
+import ./timeline { Timeline, Viewport }
+
+fn generated_history(sketches: [Sketch]) -> History {
+  History(Record {
+    property: "",
+    place: "",
+    hectares: none,
+    names: ["Ana", "Rui", "Eva", "Ivo", "Lia"],
+    title: chain_of([]).title,
+    deeds: sketched(sketches),
+  })
+}
+
+test "any share of any history is drawn inside its holders' ribbons, at its own thickness" (
+  sketches: List<Sketch>,
+) {
+  history = generated_history(sketches)
+  whole = lanes.lay_out(history, 400.0)
+  for owner in history.owners_after(history.last_number()) {
+    threads = lay_out(Trace(history, owner.person, history.last_number(), 1), history, whole)
+    for number, column in threads.columns {
+      expect (
+        column.lanes.values().sum(span => span.height) - owner.share.to_float() * whole.thickness
+      ).abs() < 0.001
+      for person, span in column.lanes {
+        lane = whole.columns[number].lanes[person]
+        expect lane.top <= span.top and span.bottom() <= lane.bottom() + 0.001
+      }
+    }
+  }
+}
+
+test "any history can be outlined and labeled, with a cross for each break" (
+  sketches: List<Sketch>,
+) {
+  history = generated_history(sketches)
+  whole = lanes.lay_out(history, 400.0)
+  line = Timeline(history.events.map(event => event.entry.day()), 900.0, Viewport {})
+  for event in history.events {
+    expect (ghosts.tear(event, whole, line) is none) == event.verdict.is_applied
+  }
+
+  for stretch in shapes.stretches(history, whole) {
+    _ = labels.labels(stretch, "A", history, whole, line)
+    if stretch.standing == :on_paper {
+      expect not ghosts.claim_line(stretch, whole, line).is_empty()
+      continue
+    }
+
+    expect not stretch.outline(whole, line).is_empty()
+    for number in stretch.first..=stretch.last {
+      expect stretch.share == history.after(number).share(stretch.person).text()
+    }
+  }
+}
