@@ -2,7 +2,12 @@ import ./helpers { farm, history_of, person_named }
 import ./samples { Sample }
 
 fn latest(history: History, name: Str) -> Trace {
-  Trace(history, person_named(history, name), history.last_number(), history.chain.last_day())
+  Trace(
+    history,
+    person_named(history, name),
+    history.last_number(),
+    history.last_event().entry.day(),
+  )
 }
 
 fn roles(trace: Trace) -> List<Text> {

@@ -92,6 +92,3 @@ pub fn Chain.count_on(self, day: Int) -> Size? {
   if day < @title.entry.day() { return none }
   @steps.partition_point(step => step.day() <= day)
 }
-
-pub fn Chain.first_day(self) -> Int { @title.entry.day() }
-pub fn Chain.last_day(self) -> Int { @steps.last()?.day() else @first_day() }

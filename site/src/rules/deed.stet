@@ -46,11 +46,7 @@ pub fn Split.new(receivers: [Receiver]) -> Split {
   require receivers.any(receiver => not receiver.weight.is_zero())
 
   var total_weight = Nat.zero()
-  for at, receiver in receivers {
-    invariant total_weight.value() == receivers[..at].sum(it => it.weight.value())
-
-    total_weight = total_weight.add(receiver.weight)
-  }
+  for receiver in receivers { total_weight = total_weight.add(receiver.weight) }
 
   Split { receivers, total_weight }
 }

@@ -49,6 +49,8 @@ pub fn examine(steps: [Step]) -> List<Finding> {
   var doubts = Doubts { promised: Marks(), contested: Marks() }, findings = List<Finding>()
   for at in 0..steps.size {
     invariant findings.size == at and doubts.agrees_with(steps, at)
+
+    // Each finding so far is flagged exactly as the claims above say.
     invariant every earlier, finding in findings { causes_agree(finding.causes, steps, earlier) }
 
     causes = doubts.note(steps, at)

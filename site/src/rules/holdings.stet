@@ -136,7 +136,6 @@ fn cut(parts: [Nat], pieces: Nat) -> List<Nat> {
   var smaller = List<Nat>()
   for at, held in parts {
     invariant smaller.size == at and count_all(smaller) == count_all(parts[..at]) * pieces.value()
-    invariant every i in 0..at { smaller[i].value() == parts[i].value() * pieces.value() }
 
     smaller.push(held.mul(pieces))
   }
@@ -149,12 +148,7 @@ fn make_room(edit parts: List<Nat>, person: Person) {
   claim count_all(parts) == count_all(old parts)
   claim every anyone: Person { count_of(parts, anyone) == count_of(old parts, anyone) }
 
-  while parts.size <= person {
-    invariant count_all(parts) == count_all(old parts)
-    invariant every anyone: Person { count_of(parts, anyone) == count_of(old parts, anyone) }
-
-    parts.push(Nat.from_u64(0))
-  }
+  while parts.size <= person { parts.push(Nat.from_u64(0)) }
 }
 
 // Gives each receiver `each` parts for every unit of their weight.

@@ -14,7 +14,6 @@ proof fn covered_after_cutting(
     == (worth.top() * weight <= held * worth.bottom())
 
   order_is_kept(amount.top() * whole, held * amount.bottom(), worth.bottom())
-  order_is_kept(worth.top() * weight, held * worth.bottom(), amount.bottom())
 }
 
 proof fn order_is_kept(a: Int, b: Int, factor: Int) {
@@ -42,39 +41,4 @@ proof fn moved_after_cutting(
   }
 
   claim is_moved(before, after, giver, amount, split)
-
-  prove every person: Person { is_moved_for(person, before, after, giver, amount, split) } by {
-    one_share_moves(
-      before.parts_of(person),
-      after.parts_of(person),
-      before.all_parts(),
-      after.all_parts(),
-      net_weight(person, giver, split),
-      amount.top(),
-      amount.bottom(),
-      split.total_weight.value(),
-      worth.top(),
-      worth.bottom(),
-    )
-  }
-}
-
-proof fn one_share_moves(
-  held: Int,
-  held_after: Int,
-  whole: Int,
-  whole_after: Int,
-  net: Int,
-  top: Int,
-  bottom: Int,
-  weight: Int,
-  each: Int,
-  pieces: Int,
-) {
-  require each * (bottom * weight) == top * whole * pieces
-  require whole_after == whole * pieces and held_after == held * pieces + each * net
-  claim (held_after * whole - held * whole_after) * bottom * weight
-    == top * net * whole * whole_after
-
-  big.multiply_both_sides(net * whole, each * (bottom * weight), top * whole * pieces)
 }

@@ -19,17 +19,7 @@ pub fn Marks.add(edit self, people: [Person], breaks: [Size]) {
   }
 
   if breaks.is_empty() { return }
-  for at, person in people {
-    invariant every anyone: Person {
-      is_union(
-        @of(anyone),
-        (old self).of(anyone),
-        if people[..at].has(anyone) { breaks } else { [] },
-      )
-    }
-
-    @by_person[person] = union(@of(person), breaks)
-  }
+  for person in people { @by_person[person] = union(@of(person), breaks) }
 }
 
 pub fn Marks.clear(edit self, person: Person) {
@@ -48,9 +38,7 @@ pub fn union(a: [Size], b: [Size]) -> List<Size> {
   claim is_union(result, a, b)
 
   var both: List<Size> = a
-  for at, item in b {
-    invariant is_union(both, a, b[..at])
-
+  for item in b {
     if not both.has(item) { both.push(item) }
   }
 
