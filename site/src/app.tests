@@ -122,3 +122,12 @@ test "nothing that's pressed at random breaks the page" {
   set_time_limit(120s)
   open_page().run_random_steps(80)
 }
+
+test "each owner's bar is as long as their share" {
+  tab = open_page()
+  track = tab.bounding_boxes(css(".bar"))[0].width
+  bars = tab.bounding_boxes(css(".bar span"))
+  for at, parts in [211.0, 120.0, 114.0, 57.0, 38.0, 36.0] {
+    expect (bars[at].width - track * parts / 576.0).abs() < 0.5
+  }
+}

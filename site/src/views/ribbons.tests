@@ -1,5 +1,5 @@
 import test_tabs { css, wait }
-import ../page_helpers { open_page, owners, ribbon, thickness }
+import ../page_helpers { open_page, owners, paste_record, ribbon, thickness }
 
 with test_tabs
 
@@ -76,4 +76,18 @@ test "a drag that starts on a ribbon traces nothing, and nor does the next click
   tab.pointer_down()
   tab.pointer_up()
   expect tab.count(css(".trace")) == 0
+}
+
+test "the pins mark the breaks and the flagged deeds" {
+  tab = open_page()
+  expect tab.texts(css(".pin.has-break .tag")) == ["R-7", "R-13", "R-16"]
+  expect tab.texts(css(".pin.has-flag .tag")) == ["R-13", "R-14", "R-16", "R-18"]
+}
+
+test "clicking a share as it changes hands traces its receiver, from the deed's own day" {
+  tab = open_page()
+  paste_record(tab, "T; 1/1/1900; title; ; Ana\nR; 1/1/2000; sale; Ana; Rui; 1/4")
+  tab.click(css(".all .passing"))
+  expect tab.texts(css(".trace h2, .conclusion"))
+    == ["Rui’s 1/4", "On 1 Jan 2000 it depends on 2 deeds, with no break."]
 }
