@@ -1,7 +1,8 @@
 // The row of pins under the ribbons. Deeds that are too close to tell apart share one.
 import ./timeline { Timeline }
 
-// A pin for the events from `first` to `last`. `room` is how wide its label may be.
+// A pin for the events from `first` to `last`. `room` is how wide its label may be, without
+// meeting a neighbor's or the picture's edge.
 pub data Pin { key first: Size, last: Size, x: F64, width: F64, room: F64 }
 
 pub fn Pin.count(self) -> Int { @last - @first + 1 }
@@ -30,7 +31,7 @@ pub fn pins(count: Size, line: Timeline) -> List<Pin> {
         last,
         x: (left + right) / 2.0,
         width: right - left + min(margin - 1.0, 20.0),
-        room: right - left + margin,
+        room: min(right - left + margin, min(left + right, 2.0 * line.width - left - right)),
       })
     }
 

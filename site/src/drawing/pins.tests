@@ -6,6 +6,7 @@ test "every event has exactly one pin, and pins don't overlap" (gaps: List<u8>) 
   var next = 0, right = 0.0
   for pin in pins(days.size, Timeline(days, 600.0, Viewport {})) {
     expect pin.first == next and pin.x - pin.width / 2.0 >= right
+    expect pin.x - pin.room / 2.0 >= 0.0
     (next, right) = (pin.last + 1, pin.x + pin.width / 2.0)
   }
 

@@ -15,7 +15,9 @@ pub view Owners() {
         for owner in owners { <OwnerRow owner={owner}/> }
       </ul>
       <p class="total">
-        <span>"{owners.size.with_noun("owner", "owners")}, together"</span>
+        <span>
+          if owners.size == 1 { "Sole owner" } else { "{owners.size} owners, together" }
+        </span>
         <span class="fraction">
           {fraction.total(owners.map(owner => owner.share)).text()}" whole"
         </span>
