@@ -91,7 +91,7 @@ fn opening_event(title: deed.Title) -> Event {
 
 fn deed_event(number: Size, step: Step, finding: Finding, claims: Claims) -> Event {
   claim result.verdict.is_applied == step.is_applied
-  claim result.verdict.is_flagged == finding.is_flagged()
+  claim result.verdict.is_flagged == (finding.causes.size > 0)
 
   Event {
     number,

@@ -13,7 +13,7 @@ pub data Step {
 
 pub spec fn Step.follows(self, before: Holdings) -> Bool {
   @held.equals(before.parts_of(@deed.giver), before.all_parts())
-    and identical(@amount, @deed.amount.given(@held))
+    and @deed.amount.comes_to(@amount, @held)
     and @is_applied == (@amount.top() > 0 and before.covers(@deed.giver, @amount))
     and if @is_applied {
       holdings.is_moved(before, @after, @deed.giver, @amount, @deed.split)
@@ -47,9 +47,9 @@ pub type Chain {
   claim every i, step in @steps {
     step.follows(if i == 0 { @opening } else { @steps[i - 1].after })
   }
-  claim every i in 1..@steps.size { @steps[i - 1].day() <= @steps[i].day() }
+  claim every i in 1..@steps.size { day_of(@steps[i - 1].deed) <= day_of(@steps[i].deed) }
 
-pub fn Step.day(self) -> Int { @deed.entry.day() }
+pub spec fn day_of(deed: Deed) -> Int { deed.entry.date.day_number() }
 
 // Deeds of the same day are taken in the order that they're given in.
 pub fn Chain.new(title: Title, deeds: [Deed]) -> Chain {
@@ -84,11 +84,11 @@ pub fn Chain.after(self, count: Size) -> read Holdings {
 
 // How many deeds have been taken by the end of `day`, or none if that's before the title.
 pub fn Chain.count_on(self, day: Int) -> Size? {
-  claim (result is none) == (day < @title.entry.day())
+  claim (result is none) == (day < @title.entry.date.day_number())
   claim if result is some(count) {
-    count <= @steps.size and every i, step in @steps { (i < count) == (step.day() <= day) }
+    count <= @steps.size and every i, step in @steps { (i < count) == (day_of(step.deed) <= day) }
   }
 
   if day < @title.entry.day() { return none }
-  @steps.partition_point(step => step.day() <= day)
+  @steps.partition_point(step => step.deed.entry.day() <= day)
 }

@@ -19,15 +19,39 @@ pub table Kind | label: Str {
 // An estate, which passes on everything, is `:of_holding(one())`.
 pub type Amount = of_property(Fraction) | of_holding(Fraction)
 
-pub fn Amount.is_relative(self) -> Bool { self is :of_holding(_) }
-pub fn Amount.is_everything(self) -> Bool { self is :of_holding(part) and part.is_one() }
+// Claims use these two, and never the code's versions below, so that a slip there is refused.
+pub spec fn Amount.is_stated(self) -> Bool { self is :of_property(_) }
+
+pub spec fn Amount.is_all(self) -> Bool {
+  match self {
+    :of_property(_) => false
+    :of_holding(part) => part.top() == part.bottom()
+  }
+}
+
+pub fn Amount.is_relative(self) -> Bool {
+  claim result != @is_stated()
+
+  self is :of_holding(_)
+}
+
+pub fn Amount.is_everything(self) -> Bool {
+  claim result == @is_all()
+
+  self is :of_holding(part) and part.is_one()
+}
+
+// Says that `meant` is what this comes to, for a giver who holds `held`.
+pub spec fn Amount.comes_to(self, meant: Fraction, held: Fraction) -> Bool {
+  match self {
+    :of_property(part) => identical(meant, part)
+    :of_holding(part) => meant.equals(part.top() * held.top(), part.bottom() * held.bottom())
+  }
+}
 
 // The part of the whole property that's meant, if the giver holds `held`.
 pub fn Amount.given(self, held: Fraction) -> Fraction {
-  claim match self {
-    :of_property(part) => result == part
-    :of_holding(part) => result.equals(part.top() * held.top(), part.bottom() * held.bottom())
-  }
+  claim @comes_to(result, held)
 
   match self {
     :of_property(part) => part
@@ -55,7 +79,17 @@ pub spec fn weight_among(receivers: [Receiver], person: Int) -> Int {
   receivers.sum(receiver => if receiver.person == person { receiver.weight.value() } else { 0 })
 }
 
-pub fn Split.people(self) -> List<Person> { @receivers.map(receiver => receiver.person) }
+pub spec fn Split.gives_to(self, person: Int) -> Bool {
+  any receiver in @receivers { receiver.person == person }
+}
+
+pub fn Split.people(self) -> List<Person> {
+  claim result.size == @receivers.size
+  claim every i, receiver in @receivers { result[i] == receiver.person }
+  claim every person: Person { result.has(person) == @gives_to(person) }
+
+  @receivers.map(receiver => receiver.person)
+}
 
 // What each receiver gets out of `amount`.
 pub fn Split.portions(self, amount: Fraction) -> List<(Person, Fraction)> {

@@ -15,7 +15,11 @@ pub data Finding {
   contested: Set<Person>,  // Those whose share is contested after it.
 }
 
-pub fn Finding.is_flagged(self) -> Bool { not @causes.is_empty() }
+pub fn Finding.is_flagged(self) -> Bool {
+  claim result == (@causes.size > 0)
+
+  not @causes.is_empty()
+}
 
 // Returns a finding for each step.
 pub fn examine(steps: [Step]) -> List<Finding> {
@@ -26,22 +30,22 @@ pub fn examine(steps: [Step]) -> List<Finding> {
 
   // Whoever was to receive from a break can't rely on that share without being flagged.
   claim every later, finding in result {
-    if needs_promise(steps[later]) and awaits_share(steps, later, steps[later].deed.giver) {
-      finding.is_flagged()
+    if leans_on_promise(steps[later]) and awaits_share(steps, later, steps[later].deed.giver) {
+      finding.causes.size > 0
     }
   }
 
   // Nor can a break's giver, or anyone after them, pass on the share that was kept.
   claim every later, finding in result {
     if steps[later].is_applied and holds_kept_share(steps, later, steps[later].deed.giver) {
-      finding.is_flagged()
+      finding.causes.size > 0
     }
   }
 
   // And no other deed is flagged.
   claim every later, finding in result {
-    if finding.is_flagged() {
-      (needs_promise(steps[later]) and awaits_share(steps, later, steps[later].deed.giver))
+    if finding.causes.size > 0 {
+      (leans_on_promise(steps[later]) and awaits_share(steps, later, steps[later].deed.giver))
         or (steps[later].is_applied and holds_kept_share(steps, later, steps[later].deed.giver))
     }
   }
@@ -61,7 +65,9 @@ pub fn examine(steps: [Step]) -> List<Finding> {
 }
 
 // A stated share that the giver holds anyway doesn't need what they were promised.
-fn needs_promise(step: Step) -> Bool { not step.is_applied or step.deed.amount.is_relative() }
+spec fn leans_on_promise(step: Step) -> Bool {
+  not (step.is_applied and step.deed.amount.is_stated())
+}
 
 spec fn are_breaks_before(causes: [Size], steps: [Step], count: Int) -> Bool {
   every cause in causes {
@@ -74,11 +80,11 @@ spec fn are_breaks_before(causes: [Size], steps: [Step], count: Int) -> Bool {
 spec fn awaits_share(steps: [Step], count: Int, person: Person) -> Bool {
   if not 0 < count <= steps.size { return false }
   step = steps[count - 1]
-  (giver, is_receiver) = (step.deed.giver, step.deed.split.people().has(person))
+  (giver, is_receiver) = (step.deed.giver, step.deed.split.gives_to(person))
   if not step.is_applied { return is_receiver or awaits_share(steps, count - 1, person) }
-  (is_receiver and step.deed.amount.is_relative() and awaits_share(steps, count - 1, giver))
+  (is_receiver and not step.deed.amount.is_stated() and awaits_share(steps, count - 1, giver))
     or (awaits_share(steps, count - 1, person)
-      and not (person == giver and step.deed.amount.is_everything()))
+      and not (person == giver and step.deed.amount.is_all()))
 }
 
 // After `count` deeds, a person holds a kept share if they held something when their own deed
@@ -86,15 +92,14 @@ spec fn awaits_share(steps: [Step], count: Int, person: Person) -> Bool {
 spec fn holds_kept_share(steps: [Step], count: Int, person: Person) -> Bool {
   if not 0 < count <= steps.size { return false }
   step = steps[count - 1]
-  (giver, is_receiver) = (step.deed.giver, step.deed.split.people().has(person))
+  (giver, is_receiver) = (step.deed.giver, step.deed.split.gives_to(person))
   if not step.is_applied {
-    return (person == giver and not step.held.is_zero())
-      or holds_kept_share(steps, count - 1, person)
+    return (person == giver and step.held.top() > 0) or holds_kept_share(steps, count - 1, person)
   }
 
   (is_receiver and holds_kept_share(steps, count - 1, giver))
     or (holds_kept_share(steps, count - 1, person)
-      and (person != giver or step.after.has_share(giver)))
+      and (person != giver or step.after.parts_of(giver) > 0))
 }
 
 type Doubts { promised: Marks, contested: Marks }
@@ -107,7 +112,8 @@ fn Doubts.note(edit self, steps: [Step], at: Size) -> List<Size> {
 
   step = steps[at]
   (giver, receivers) = (step.deed.giver, step.deed.split.people())
-  promised = if needs_promise(step) { @promised.of(giver) } else { [] }
+  needs_promise = not step.is_applied or step.deed.amount.is_relative()
+  promised = if needs_promise { @promised.of(giver) } else { [] }
   if not step.is_applied {
     // A break that comes of earlier ones passes the blame back to them.
     blamed: List<Size> = if promised.is_empty() { [at] } else { promised }

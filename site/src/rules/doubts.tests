@@ -1,4 +1,5 @@
-import ./deed { Deed }
+import ./deed { Amount, Deed }
+import ./fraction { ratio }
 import ./helpers { Sketch, chain_of, conveys, everything, part, sketched }
 
 fn causes(deeds: [Deed]) -> List<List<Size>> { examine(chain_of(deeds).steps).map(it => it.causes) }
@@ -29,6 +30,13 @@ test "a receiver can still sell what they hold by other deeds" {
 test "heirs inherit the promise along with the share" {
   deeds = [oversold(1), conveys(1, everything, [2]), conveys(2, part(3, 4), [3])]
   expect causes(deeds) == [[], [0], [0]]
+}
+
+test "conveying a part of a share doesn't use up the promise, but conveying all of it does" {
+  half = Amount.of_holding(ratio(1, 2))
+  expect causes([oversold(1), conveys(1, half, [2]), conveys(1, everything, [3])]) == [[], [0], [0]]
+  expect causes([oversold(1), conveys(1, everything, [2]), conveys(1, everything, [3])])
+    == [[], [0], []]
 }
 
 test "two breaks by one giver are each their own, and a later deed depends on both" {

@@ -3,10 +3,10 @@ part of doubts
 
 spec fn Doubts.agrees_with(self, steps: [Step], count: Int) -> Bool {
   every person: Person {
-    @promised.of(person).is_empty() != awaits_share(steps, count, person)
-      and @contested.of(person).is_empty() != holds_kept_share(steps, count, person)
-      and are_breaks_before(@promised.of(person), steps, count)
-      and are_breaks_before(@contested.of(person), steps, count)
+    @promised.on(person).is_empty() != awaits_share(steps, count, person)
+      and @contested.on(person).is_empty() != holds_kept_share(steps, count, person)
+      and are_breaks_before(@promised.on(person), steps, count)
+      and are_breaks_before(@contested.on(person), steps, count)
   }
 }
 
@@ -14,6 +14,6 @@ spec fn causes_agree(causes: [Size], steps: [Step], at: Int) -> Bool {
   0 <= at < steps.size
     and are_breaks_before(causes, steps, at)
     and causes.is_empty()
-      != ((needs_promise(steps[at]) and awaits_share(steps, at, steps[at].deed.giver))
+      != ((leans_on_promise(steps[at]) and awaits_share(steps, at, steps[at].deed.giver))
         or (steps[at].is_applied and holds_kept_share(steps, at, steps[at].deed.giver)))
 }

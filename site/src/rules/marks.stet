@@ -4,18 +4,27 @@ import ./deed { Person }
 pub type Marks { by_person: Map<Person, List<Size>> = Map() }
 
 pub fn Marks.new() -> Marks {
-  claim every person: Person { result.of(person).is_empty() }
+  claim every person: Person { result.on(person).is_empty() }
 
   Marks {}
 }
 
-pub fn Marks.of(self, person: Person) -> List<Size> { @by_person.get(person) else [] }
+// The breaks that mark a person, for claims.
+pub spec fn Marks.on(self, person: Person) -> [Size] {
+  if @by_person.has(person) { @by_person[person] } else { [] }
+}
+
+pub fn Marks.of(self, person: Person) -> List<Size> {
+  claim result == @on(person)
+
+  @by_person.get(person) else []
+}
 
 pub fn Marks.people(self) -> Set<Person> { Set.of(@by_person.keys()) }
 
 pub fn Marks.add(edit self, people: [Person], breaks: [Size]) {
   claim every person: Person {
-    is_union(@of(person), (old self).of(person), if people.has(person) { breaks } else { [] })
+    is_union(@on(person), (old self).on(person), if people.has(person) { breaks } else { [] })
   }
 
   if breaks.is_empty() { return }
@@ -23,8 +32,8 @@ pub fn Marks.add(edit self, people: [Person], breaks: [Size]) {
 }
 
 pub fn Marks.clear(edit self, person: Person) {
-  claim @of(person).is_empty()
-  claim every other: Person { other == person or @of(other) == (old self).of(other) }
+  claim @on(person).is_empty()
+  claim every other: Person { other == person or @on(other) == (old self).on(other) }
 
   _ = @by_person.swap_remove(person)
 }

@@ -11,8 +11,8 @@ spec fn rests_on(steps: [Step], count: Int, person: Person, position: Int) -> Bo
   if not 0 < count <= steps.size { return false }
   step = steps[count - 1]
   if not step.is_applied { return rests_on(steps, count - 1, person, position) }
-  is_receiver = step.deed.split.people().has(person)
-  step.after.has_share(person)
+  is_receiver = step.deed.split.gives_to(person)
+  step.after.parts_of(person) > 0
     and ((position == count - 1 and (is_receiver or person == step.deed.giver))
       or rests_on(steps, count - 1, person, position)
       or (is_receiver and rests_on(steps, count - 1, step.deed.giver, position)))
