@@ -6,6 +6,9 @@
 // change.
 import ./chain { Step }
 import ./deed { Person }
+import ./dependence {
+  awaits_from, awaits_share, depends_on, holds_kept_share, is_in_doubt, kept_from,
+}
 import ./marks { Marks }
 
 part doubts_lemmas
@@ -21,41 +24,33 @@ pub fn Finding.is_flagged(self) -> Bool {
   not @causes.is_empty()
 }
 
+pub spec fn Finding.is_right(self, steps: [Step], at: Int) -> Bool {
+  // A deed is flagged exactly when it depends on a break,
+  (@causes.size > 0) == is_in_doubt(steps, at)
+    // and names every break that it depends on, and no other.
+    and (every cause: Size { @causes.has(cause) == depends_on(steps, at, cause) })
+    // Those who hold a share that a break's giver kept are contested, and nobody else is.
+    and every person: Person {
+      @contested.has(person) == holds_kept_share(steps, at + 1, person)
+    }
+}
+
 // Returns a finding for each step.
 pub fn examine(steps: [Step]) -> List<Finding> {
   claim result.size == steps.size
+  claim every at, finding in result { finding.is_right(steps, at) }
 
   // No deed is flagged without an earlier break to blame.
-  claim every at, finding in result { are_breaks_before(finding.causes, steps, at) }
-
-  // Whoever was to receive from a break can't rely on that share without being flagged.
-  claim every later, finding in result {
-    if leans_on_promise(steps[later]) and awaits_share(steps, later, steps[later].deed.giver) {
-      finding.causes.size > 0
-    }
-  }
-
-  // Nor can a break's giver, or anyone after them, pass on the share that was kept.
-  claim every later, finding in result {
-    if steps[later].is_applied and holds_kept_share(steps, later, steps[later].deed.giver) {
-      finding.causes.size > 0
-    }
-  }
-
-  // And no other deed is flagged.
-  claim every later, finding in result {
-    if finding.causes.size > 0 {
-      (leans_on_promise(steps[later]) and awaits_share(steps, later, steps[later].deed.giver))
-        or (steps[later].is_applied and holds_kept_share(steps, later, steps[later].deed.giver))
-    }
+  claim every at, finding in result {
+    every cause in finding.causes { cause < at and not steps[cause].is_applied }
   }
 
   var doubts = Doubts { promised: Marks(), contested: Marks() }, findings = List<Finding>()
   for at in 0..steps.size {
-    invariant findings.size == at and doubts.agrees_with(steps, at)
-
-    // Each finding so far is flagged exactly as the claims above say.
-    invariant every earlier, finding in findings { causes_agree(finding.causes, steps, earlier) }
+    invariant findings.size == at
+      and doubts.agrees_with(steps, at)
+      and doubts.blames_rightly(steps, at)
+    invariant every earlier, finding in findings { finding.is_right(steps, earlier) }
 
     causes = doubts.note(steps, at)
     findings.push(Finding { causes, contested: doubts.contested.people() })
@@ -64,51 +59,16 @@ pub fn examine(steps: [Step]) -> List<Finding> {
   findings
 }
 
-// A stated share that the giver holds anyway doesn't need what they were promised.
-spec fn leans_on_promise(step: Step) -> Bool {
-  not (step.is_applied and step.deed.amount.is_stated())
-}
-
-spec fn are_breaks_before(causes: [Size], steps: [Step], count: Int) -> Bool {
-  every cause in causes {
-    cause < count and cause < steps.size and not steps[cause].is_applied
-  }
-}
-
-// After `count` deeds, a person awaits a share if they were to receive from a break, or have come
-// into the estate of someone who awaited one. That lasts until they convey all that they hold.
-spec fn awaits_share(steps: [Step], count: Int, person: Person) -> Bool {
-  if not 0 < count <= steps.size { return false }
-  step = steps[count - 1]
-  (giver, is_receiver) = (step.deed.giver, step.deed.split.gives_to(person))
-  if not step.is_applied { return is_receiver or awaits_share(steps, count - 1, person) }
-  (is_receiver and not step.deed.amount.is_stated() and awaits_share(steps, count - 1, giver))
-    or (awaits_share(steps, count - 1, person)
-      and not (person == giver and step.deed.amount.is_all()))
-}
-
-// After `count` deeds, a person holds a kept share if they held something when their own deed
-// broke, or have received from someone who held one. That lasts until they hold nothing.
-spec fn holds_kept_share(steps: [Step], count: Int, person: Person) -> Bool {
-  if not 0 < count <= steps.size { return false }
-  step = steps[count - 1]
-  (giver, is_receiver) = (step.deed.giver, step.deed.split.gives_to(person))
-  if not step.is_applied {
-    return (person == giver and step.held.top() > 0) or holds_kept_share(steps, count - 1, person)
-  }
-
-  (is_receiver and holds_kept_share(steps, count - 1, giver))
-    or (holds_kept_share(steps, count - 1, person)
-      and (person != giver or step.after.parts_of(giver) > 0))
-}
-
 type Doubts { promised: Marks, contested: Marks }
 
 // Takes in the step at `at`, and returns the breaks that it depends on.
 fn Doubts.note(edit self, steps: [Step], at: Size) -> List<Size> {
   require at < steps.size
-  proved require @agrees_with(steps, at)
-  claim @agrees_with(steps, at + 1) and causes_agree(result, steps, at)
+  proved require @agrees_with(steps, at) and @blames_rightly(steps, at)
+  claim @agrees_with(steps, at + 1)
+  claim @blames_rightly(steps, at + 1)
+  claim (result.size > 0) == is_in_doubt(steps, at)
+  claim every cause: Size { result.has(cause) == depends_on(steps, at, cause) }
 
   step = steps[at]
   (giver, receivers) = (step.deed.giver, step.deed.split.people())

@@ -43,6 +43,11 @@ test "two breaks by one giver are each their own, and a later deed depends on bo
   expect causes([oversold(2), oversold(3), conveys(0, part(1, 4), [4])]) == [[], [], [0, 1]]
 }
 
+test "a deed names both the break whose share was kept and the one whose share never came" {
+  deeds = [conveys(1, part(3, 4), [2]), oversold(1), conveys(1, everything, [3])]
+  expect causes(deeds).map(it => it.sorted()) == [[], [], [0, 1]]
+}
+
 test "a doubt leaves with the share, and doesn't touch one that's bought later" {
   deeds = [
     oversold(2),

@@ -2,6 +2,7 @@
 import ./deed { Person }
 
 pub type Marks { by_person: Map<Person, List<Size>> = Map() }
+  claim every _, breaks in @by_person { breaks.size > 0 }
 
 pub fn Marks.new() -> Marks {
   claim every person: Person { result.on(person).is_empty() }
@@ -20,7 +21,11 @@ pub fn Marks.of(self, person: Person) -> List<Size> {
   @by_person.get(person) else []
 }
 
-pub fn Marks.people(self) -> Set<Person> { Set.of(@by_person.keys()) }
+pub fn Marks.people(self) -> Set<Person> {
+  claim every person: Person { result.has(person) == (@on(person).size > 0) }
+
+  Set.of(@by_person.keys())
+}
 
 pub fn Marks.add(edit self, people: [Person], breaks: [Size]) {
   claim every person: Person {

@@ -1,0 +1,98 @@
+// What it means to depend on a break, as definitions for claims. None of this runs, and it shares
+// nothing with the code in doubts.stet that it judges. A break is known by its position.
+import ./chain { Step }
+import ./deed { Person }
+
+// Whether the deed at `at` depends on some break.
+pub spec fn is_in_doubt(steps: [Step], at: Int) -> Bool {
+  if not 0 <= at < steps.size { return false }
+  step = steps[at]
+  (leans_on_promise(step) and awaits_share(steps, at, step.deed.giver))
+    or (step.is_applied and holds_kept_share(steps, at, step.deed.giver))
+}
+
+// Whether it depends on the break at `cause`.
+pub spec fn depends_on(steps: [Step], at: Int, cause: Int) -> Bool {
+  claim if result { cause < at and is_first_break(steps, cause) }
+
+  if not 0 <= at < steps.size { return false }
+  step = steps[at]
+  (leans_on_promise(step) and awaits_from(steps, at, step.deed.giver, cause))
+    or (step.is_applied and kept_from(steps, at, step.deed.giver, cause))
+}
+
+// A break that doesn't come of an earlier one.
+pub spec fn is_first_break(steps: [Step], at: Int) -> Bool {
+  0 <= at < steps.size
+    and not steps[at].is_applied
+    and not awaits_share(steps, at, steps[at].deed.giver)
+}
+
+// A stated share that the giver holds anyway doesn't need what they were promised.
+pub spec fn leans_on_promise(step: Step) -> Bool {
+  not (step.is_applied and step.deed.amount.is_stated())
+}
+
+// After `count` deeds, a person awaits a share if they were to receive from a break, or have come
+// into the estate of someone who awaited one. That lasts until they convey all that they hold.
+pub spec fn awaits_share(steps: [Step], count: Int, person: Person) -> Bool {
+  if not 0 < count <= steps.size { return false }
+  step = steps[count - 1]
+  (giver, is_receiver) = (step.deed.giver, step.deed.split.gives_to(person))
+  if not step.is_applied { return is_receiver or awaits_share(steps, count - 1, person) }
+  (is_receiver and not step.deed.amount.is_stated() and awaits_share(steps, count - 1, giver))
+    or (awaits_share(steps, count - 1, person)
+      and not (person == giver and step.deed.amount.is_all()))
+}
+
+// After `count` deeds, a person holds a kept share if they held something when their own deed
+// broke, or have received from someone who held one. That lasts until they hold nothing.
+pub spec fn holds_kept_share(steps: [Step], count: Int, person: Person) -> Bool {
+  if not 0 < count <= steps.size { return false }
+  step = steps[count - 1]
+  (giver, is_receiver) = (step.deed.giver, step.deed.split.gives_to(person))
+  if not step.is_applied {
+    return (person == giver and step.held.top() > 0) or holds_kept_share(steps, count - 1, person)
+  }
+
+  (is_receiver and holds_kept_share(steps, count - 1, giver))
+    or (holds_kept_share(steps, count - 1, person)
+      and (person != giver or step.after.parts_of(giver) > 0))
+}
+
+// The next two follow one break as the last two follow any. A break that comes of earlier ones
+// passes the blame back to them.
+pub spec fn awaits_from(steps: [Step], count: Int, person: Person, cause: Int) -> Bool {
+  claim if result { cause < count and is_first_break(steps, cause) }
+
+  if not 0 < count <= steps.size { return false }
+  step = steps[count - 1]
+  (giver, is_receiver) = (step.deed.giver, step.deed.split.gives_to(person))
+  is_passed_on = awaits_from(steps, count - 1, giver, cause)
+  if not step.is_applied {
+    return (is_receiver and (is_passed_on or (cause == count - 1 and is_first_break(steps, cause))))
+      or awaits_from(steps, count - 1, person, cause)
+  }
+
+  (is_receiver and not step.deed.amount.is_stated() and is_passed_on)
+    or (awaits_from(steps, count - 1, person, cause)
+      and not (person == giver and step.deed.amount.is_all()))
+}
+
+pub spec fn kept_from(steps: [Step], count: Int, person: Person, cause: Int) -> Bool {
+  claim if result { cause < count and is_first_break(steps, cause) }
+
+  if not 0 < count <= steps.size { return false }
+  step = steps[count - 1]
+  (giver, is_receiver) = (step.deed.giver, step.deed.split.gives_to(person))
+  if not step.is_applied {
+    is_blamed = awaits_from(steps, count - 1, giver, cause)
+      or (cause == count - 1 and is_first_break(steps, cause))
+    return (person == giver and step.held.top() > 0 and is_blamed)
+      or kept_from(steps, count - 1, person, cause)
+  }
+
+  (is_receiver and kept_from(steps, count - 1, giver, cause))
+    or (kept_from(steps, count - 1, person, cause)
+      and (person != giver or step.after.parts_of(giver) > 0))
+}
