@@ -44,6 +44,10 @@ pub type Chain {
   pub readonly opening: Holdings,
   pub readonly steps: List<Step>,
 }
+  claim @opening.all_parts() == @title.owners.total_weight.value()
+  claim every person: Person {
+    @opening.parts_of(person) == weight_among(@title.owners.receivers, person)
+  }
   claim every i, step in @steps {
     step.follows(if i == 0 { @opening } else { @steps[i - 1].after })
   }
@@ -51,13 +55,16 @@ pub type Chain {
 
 pub spec fn day_of(deed: Deed) -> Int { deed.entry.date.day_number() }
 
-// Deeds of the same day are taken in the order that they're given in.
+// The chain takes each of the deeds once, and those of one day in the order that they're given in.
+pub spec fn Chain.is_of(self, title: Title, deeds: [Deed]) -> Bool {
+  taken = @steps.map(step => step.deed)
+  identical(@title, title)
+    and is_permutation(taken, deeds)
+    and keeps_ties(taken, deeds, (a, b) => day_of(a) < day_of(b))
+}
+
 pub fn Chain.new(title: Title, deeds: [Deed]) -> Chain {
-  claim is_permutation(result.steps.map(step => step.deed), deeds)
-  claim result.opening.all_parts() == title.owners.total_weight.value()
-  claim every person: Person {
-    result.opening.parts_of(person) == weight_among(title.owners.receivers, person)
-  }
+  claim result.is_of(title, deeds)
 
   opening = Holdings(title.owners)
   in_order = deeds.sorted_by(deed => deed.entry.day())
@@ -78,6 +85,10 @@ pub fn Chain.new(title: Title, deeds: [Deed]) -> Chain {
 // The holdings once the first `count` deeds have been taken.
 pub fn Chain.after(self, count: Size) -> read Holdings {
   require count <= @steps.size
+  claim if count == 0 { identical(result, @opening) }
+  claim every at, step in @steps {
+    if at + 1 == count { identical(result, step.after) }
+  }
 
   if count == 0 { @opening } else { @steps[count - 1].after }
 }

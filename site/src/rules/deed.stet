@@ -65,14 +65,29 @@ pub data Receiver { person: Person, weight: Nat }
 pub type Split { pub readonly receivers: List<Receiver>, pub readonly total_weight: Nat }
   claim @total_weight.value() == @receivers.sum(receiver => receiver.weight.value())
   claim @total_weight.value() > 0
+  // Each receiver gets something, and is listed once.
+  claim every receiver in @receivers { receiver.weight.value() > 0 }
+  claim every later, receiver in @receivers {
+    every earlier in 0..later { @receivers[earlier].person != receiver.person }
+  }
 
 pub fn Split.new(receivers: [Receiver]) -> Split {
-  require receivers.any(receiver => not receiver.weight.is_zero())
+  require not receivers.is_empty() and receivers.all(receiver => not receiver.weight.is_zero())
+  require are_different_people(receivers)
+  claim identical(result.receivers, receivers)
 
   var total_weight = Nat.zero()
   for receiver in receivers { total_weight = total_weight.add(receiver.weight) }
 
   Split { receivers, total_weight }
+}
+
+fn are_different_people(receivers: [Receiver]) -> Bool {
+  for at, receiver in receivers {
+    if receivers[..at].any(earlier => earlier.person == receiver.person) { return false }
+  }
+
+  true
 }
 
 pub spec fn weight_among(receivers: [Receiver], person: Int) -> Int {
@@ -93,6 +108,17 @@ pub fn Split.people(self) -> List<Person> {
 
 // What each receiver gets out of `amount`.
 pub fn Split.portions(self, amount: Fraction) -> List<(Person, Fraction)> {
+  claim result.size == @receivers.size
+  claim every i, receiver in @receivers { result[i].0 == receiver.person }
+
+  // These are the very weights by which Holdings.after moves the shares.
+  claim every (person, portion) in result {
+    portion.equals(
+      amount.top() * weight_among(@receivers, person),
+      amount.bottom() * @total_weight.value(),
+    )
+  }
+
   @receivers.map(it => (it.person, amount.times(Fraction(it.weight, @total_weight))))
 }
 

@@ -39,12 +39,22 @@ fn exact_quotient(number: Nat, divisor: Nat) -> Nat? {
 
 pub fn ratio(numerator: u64, denominator: u64) -> Fraction {
   require denominator > 0
+  claim result.equals(numerator, denominator)
 
   Fraction(Nat.from_u64(numerator), Nat.from_u64(denominator))
 }
 
-pub fn zero() -> Fraction { ratio(0, 1) }
-pub fn one() -> Fraction { ratio(1, 1) }
+pub fn zero() -> Fraction {
+  claim result.top() == 0
+
+  ratio(0, 1)
+}
+
+pub fn one() -> Fraction {
+  claim result.top() == result.bottom()
+
+  ratio(1, 1)
+}
 
 pub fn Fraction.is_zero(self) -> Bool {
   claim result == (@top() == 0)
