@@ -10,3 +10,6 @@ pub fn farm() -> History { history_of(Sample.santa_eulalia.text) }
 pub fn person_named(history: History, name: Str) -> Size {
   history.names.find_where(it => it == name) else panic("nobody is called {name}")
 }
+
+// Ana and Bia start with a half each.
+pub fn halves_then(deeds: Str) -> History { history_of("T-1; 1/1/1930; title; ; Ana, Bia\n{deeds}") }

@@ -1,7 +1,8 @@
 // A record once it has been examined, in the form that the page draws from.
 import ./reading/record { Record }
 import ./rules/chain { Chain, Step }
-import ./rules/deed { Amount, Entry, Person, Split }
+import ./rules/deed { Amount, Entry, Person, Split, Title }
+import ./rules/dependence { depends_on, holds_kept_share, is_first_break, is_in_doubt }
 import ./rules/doubts { Finding }
 import ./rules/fraction { Fraction }
 import ./rules/holdings { Holdings }
@@ -47,13 +48,60 @@ pub type History {
   pub readonly chain: Chain,
   pub readonly events: List<Event>,
 }
+  claim @events.size == @chain.steps.size + 1
+  claim every number, event in @events {
+    event.number == number
+      and if number == 0 {
+        event.is_title(@chain.title)
+      } else {
+        event.is_step(@chain.steps, number - 1)
+      }
+  }
+
+pub spec fn Event.is_title(self, title: Title) -> Bool {
+  identical(@entry, title.entry)
+    and identical(@split, title.owners)
+    and @giver is none
+    and @amount.top() == @amount.bottom()
+    and @verdict == :sound
+    and @causes.is_empty()
+    and @contested.is_empty()
+}
+
+// The event tells just what the chain and rule 3 say of the step at `at`.
+pub spec fn Event.is_step(self, steps: [Step], at: Int) -> Bool {
+  if not 0 <= at < steps.size { return false }
+  step = steps[at]
+  identical(@entry, step.deed.entry)
+    and @giver == some(step.deed.giver)
+    and identical(@split, step.deed.split)
+    and identical(@stated, step.deed.amount)
+    and identical(@held, step.held)
+    and identical(@amount, step.amount)
+    and @verdict.says(step.is_applied, is_in_doubt(steps, at))
+    and (every cause: Size { @causes.has(cause) == depends_on(steps, at, cause - 1) })
+    and every person: Person {
+      @contested.has(person) == holds_kept_share(steps, at + 1, person)
+    }
+}
+
+// The page goes by a verdict's name in some places and by its columns in others.
+pub spec fn Verdict.says(self, is_applied: Bool, is_flagged: Bool) -> Bool {
+  @is_applied == is_applied
+    and @is_flagged == is_flagged
+    and (self is :sound | :doubtful) == is_applied
+    and (self is :stranded | :doubtful) == is_flagged
+}
 
 pub fn History.new(record: Record) -> History {
+  claim result.chain.is_of(record.title, record.deeds)
+  claim result.names == record.names and identical(result.hectares, record.hectares)
+
   chain = Chain(record.title, record.deeds)
   var events: List<Event> = [opening_event(record.title)]
   for at, finding in doubts.examine(chain.steps) {
     claims = paper.after(events[at].claims, chain.steps[at])
-    events.push(deed_event(at + 1, chain.steps[at], finding, claims))
+    events.push(deed_event(chain.steps, at, finding, claims))
   }
 
   History {
@@ -71,7 +119,7 @@ pub fn read_history(text: Str) -> History? {
   History(found)
 }
 
-fn opening_event(title: deed.Title) -> Event {
+fn opening_event(title: Title) -> Event {
   whole = fraction.one()
   Event {
     number: 0,
@@ -89,12 +137,14 @@ fn opening_event(title: deed.Title) -> Event {
   }
 }
 
-fn deed_event(number: Size, step: Step, finding: Finding, claims: Claims) -> Event {
-  claim result.verdict.is_applied == step.is_applied
-  claim result.verdict.is_flagged == (finding.causes.size > 0)
+fn deed_event(steps: [Step], at: Size, finding: Finding, claims: Claims) -> Event {
+  require at < steps.size
+  proved require finding.is_right(steps, at)
+  claim result.number == at + 1 and result.is_step(steps, at)
 
+  step = steps[at]
   Event {
-    number,
+    number: at + 1,
     entry: step.deed.entry,
     kind: step.deed.kind.label,
     giver: step.deed.giver,
@@ -117,22 +167,57 @@ table verdict(is_applied: Bool, is_flagged: Bool) -> Verdict {
 }
 
 // The holdings just after an event.
-pub fn History.after(self, number: Size) -> read Holdings { @chain.after(number) }
+pub fn History.after(self, number: Size) -> read Holdings {
+  claim identical(result, @chain.holdings_after(number))
+
+  @chain.after(number)
+}
 
 // The number of the last event on or before a day, or none if that's before the title.
-pub fn History.latest_on(self, day: Int) -> Size? { @chain.count_on(day) }
+pub fn History.latest_on(self, day: Int) -> Size? {
+  claim (result is none) == (day < @events[0].entry.date.day_number())
+  claim if result is some(latest) {
+    latest < @events.size and every number, event in @events {
+      (number <= latest) == (event.entry.date.day_number() <= day)
+    }
+  }
 
-pub fn History.last_number(self) -> Size { @chain.steps.size }
+  @chain.count_on(day)
+}
+
+pub fn History.last_number(self) -> Size {
+  claim result == @events.size - 1
+
+  @chain.steps.size
+}
 
 pub fn History.last_event(self) -> read Event { @events[@last_number()] }
 
 // The breaks that don't come of an earlier one.
 pub fn History.first_breaks(self) -> List<Event> {
-  @events.filter(event => event.verdict == :broken)
+  claim identical(result, @events.filter(event => is_first_break(@chain.steps, event.number - 1)))
+
+  // The page calls the chain unbroken if there are none, so that has to mean no break of any kind.
+  claim result.is_empty() == every step in @chain.steps { step.is_applied }
+
+  found = @events.filter(event => event.verdict == :broken)
+  prove if found.is_empty() {
+    every step in @chain.steps { step.is_applied }
+  } by {
+    prove every at in 0..@chain.steps.size { @events[at + 1].verdict != :broken }
+    dependence.unbroken_without_first_break(@chain.steps, @chain.steps.size)
+  }
+
+  found
 }
 
 // The later deeds that depend on a break.
 pub fn History.dependents(self, number: Size) -> List<Event> {
+  claim identical(
+    result,
+    @events.filter(event => depends_on(@chain.steps, event.number - 1, number - 1)),
+  )
+
   @events.filter(event => event.causes.has(number))
 }
 
@@ -140,14 +225,45 @@ pub data Owner { key person: Person, name: Text, share: Fraction, is_contested: 
 
 // The owners just after an event, from the largest share to the smallest.
 pub fn History.owners_after(self, number: Size) -> List<Owner> {
-  held = @after(number)
-  var owners = held.owners().map(person => Owner {
-    person,
-    name: @names[person],
-    share: held.share(person),
-    is_contested: @events[number].contested.has(person),
-  })
+  spec truth = @chain.holdings_after(number)
 
-  owners.sort_with((a, b) => a.share.exceeds(b.share))
+  // Everyone who holds something is listed once, and nobody else is.
+  claim every person: Person {
+    (any owner in result { owner.person == person }) == (truth.parts_of(person) > 0)
+  }
+
+  claim every later, owner in result {
+    every earlier in 0..later { result[earlier].person != owner.person }
+  }
+
+  claim every owner in result {
+    @names.get(owner.person) == owner.name
+      and owner.share.equals(truth.parts_of(owner.person), truth.all_parts())
+      and owner.is_contested == holds_kept_share(@chain.steps, number, owner.person)
+  }
+
+  // No share is lost between the chain and the list.
+  claim result.sum(owner => truth.parts_of(owner.person)) == truth.all_parts()
+
+  claim every at in 1..result.size {
+    truth.parts_of(result[at - 1].person) >= truth.parts_of(result[at].person)
+  }
+
+  held = @after(number)
+  people = held.owners_by_share()
+  var owners = List<Owner>()
+  for at, person in people {
+    invariant owners.size == at and every i, owner in owners { owner.person == people[i] }
+    invariant owners.sum(owner => truth.parts_of(owner.person))
+      == people[..at].sum(it => truth.parts_of(it))
+
+    owners.push(Owner {
+      person,
+      name: @names[person],
+      share: held.share(person),
+      is_contested: @events[number].contested.has(person),
+    })
+  }
+
   owners
 }

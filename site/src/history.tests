@@ -1,4 +1,4 @@
-import ./helpers { farm, history_of }
+import ./helpers { farm, halves_then, history_of }
 import ./samples { Sample }
 
 fn last_owners(history: History) -> List<Text> {
@@ -51,4 +51,28 @@ test "Engenho Velho has three separate breaks" {
     "R-4 broken", "R-7 broken", "R-8 stranded R-4", "R-11 stranded R-7", "R-13 doubtful R-7",
     "R-16 broken",
   ]
+}
+
+test "someone who awaits a share is still flagged after giving half of theirs away" {
+  history = halves_then("""
+    R-2; 1/1/1940; sale; Ana; Bia; 3/4
+    R-3; 1/1/1950; gift; Bia; Rui; 1/2 of share
+    R-4; 1/1/1960; sale; Bia; Eva; all
+    """)
+
+  expect troubles(history) == ["R-2 broken", "R-3 doubtful R-2", "R-4 doubtful R-2"]
+
+  // Equal shares are listed as their owners were first named.
+  expect last_owners(history) == ["Ana 1/2 contested", "Rui 1/4", "Eva 1/4"]
+}
+
+test "a deed that depends on two breaks names both, in order, and is listed under each" {
+  history = halves_then("""
+    R-2; 1/1/1940; sale; Bia; Rui; 3/4
+    R-3; 1/1/1950; sale; Ana; Bia; 3/4
+    R-4; 1/1/1960; sale; Bia; Eva; all
+    """)
+
+  expect troubles(history) == ["R-2 broken", "R-3 broken", "R-4 doubtful R-2 R-3"]
+  expect history.dependents(each(1, 2)).map(event => event.entry.reference) == ["R-4"]
 }

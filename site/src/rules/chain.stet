@@ -83,12 +83,13 @@ pub fn Chain.new(title: Title, deeds: [Deed]) -> Chain {
 }
 
 // The holdings once the first `count` deeds have been taken.
+pub spec fn Chain.holdings_after(self, count: Int) -> Holdings {
+  if 0 < count <= @steps.size { @steps[count - 1].after } else { @opening }
+}
+
 pub fn Chain.after(self, count: Size) -> read Holdings {
   require count <= @steps.size
-  claim if count == 0 { identical(result, @opening) }
-  claim every at, step in @steps {
-    if at + 1 == count { identical(result, step.after) }
-  }
+  claim identical(result, @holdings_after(count))
 
   if count == 0 { @opening } else { @steps[count - 1].after }
 }

@@ -96,3 +96,13 @@ pub spec fn kept_from(steps: [Step], count: Int, person: Person, cause: Int) -> 
     or (kept_from(steps, count - 1, person, cause)
       and (person != giver or step.after.parts_of(giver) > 0))
 }
+
+// The earliest break has nothing to come of, so a chain with no first break has no break at all.
+pub proof fn unbroken_without_first_break(steps: [Step], count: Int) {
+  require 0 <= count <= steps.size
+  require every at in 0..count { not is_first_break(steps, at) }
+  claim every at in 0..count { steps[at].is_applied }
+  claim every person: Person { not awaits_share(steps, count, person) }
+
+  if count > 0 { unbroken_without_first_break(steps, count - 1) }
+}

@@ -49,12 +49,34 @@ pub fn Holdings.has_share(self, person: Person) -> Bool {
 // Everyone who holds something.
 pub fn Holdings.owners(self) -> List<Person> {
   claim every person: Person { result.has(person) == (@parts_of(person) > 0) }
+  claim every later, person in result {
+    every earlier in 0..later { result[earlier] < person }
+  }
+
+  claim result.sum(person => @parts_of(person)) == @all_parts()
 
   var owners = List<Person>()
   for person in 0..@parts.size {
+    invariant owners.sum(owner => @parts_of(owner)) == count_all(@parts[..person])
+
     if @has_share(person) { owners.push(person) }
   }
 
+  owners
+}
+
+// The same people, from the largest share to the smallest.
+pub fn Holdings.owners_by_share(self) -> List<Person> {
+  claim every person: Person { result.has(person) == (@parts_of(person) > 0) }
+  claim every later, person in result {
+    every earlier in 0..later { result[earlier] != person }
+  }
+
+  claim result.sum(person => @parts_of(person)) == @all_parts()
+  claim every at in 1..result.size { @parts_of(result[at - 1]) >= @parts_of(result[at]) }
+
+  var owners = @owners()
+  owners.sort_with((a, b) => @parts[a].compare(@parts[b]) > 0)
   owners
 }
 
