@@ -12,4 +12,6 @@ pub fn person_named(history: History, name: Str) -> Size {
 }
 
 // Ana and Bia start with a half each.
-pub fn halves_then(deeds: Str) -> History { history_of("T-1; 1/1/1930; title; ; Ana, Bia\n{deeds}") }
+pub fn halves_then(deeds: Str) -> History {
+  history_of("T-1; 1/1/1930; title; ; Ana, Bia\n{deeds}")
+}

@@ -3,42 +3,68 @@ import ./dates
 import ./history { Event, History }
 import ./rules/deed { Person }
 import ./rules/fraction { Fraction }
-import ./rules/sources { Passage }
+import ./rules/sources { Passage, brings_in, is_traced }
 import ./wording
 
-pub data Trace {
-  person: Person,
-  day: Int,
-  share: Fraction,
-  passages: List<Passage>,  // One for each event, from the title to the day.
-  links: List<Event>,       // From the latest back to the title.
+pub type Trace {
+  pub readonly person: Person,
+  pub readonly day: Int,
+  pub readonly share: Fraction,
+  pub readonly passages: List<Passage>,  // One for each event, from the title to the day.
+  pub readonly links: List<Event>,       // From the latest back to the title.
 }
 
 // Traces what a person holds after an event, which has to be something.
 pub fn Trace.new(history: History, person: Person, number: Size, day: Int) -> Trace {
-  passages = sources.passages(history.chain, number, person)
-  var numbers = Set<Size>.of([0])
-  for position in sources.deeds_behind(history.chain.steps, number, person) {
-    numbers.add(position + 1)
-    for cause in history.events[position + 1].causes { numbers.add(cause) }
-  }
+  spec steps = history.chain.steps
+  spec truth = history.chain.holdings_after(number)
+  claim result.person == person and result.day == day
+  claim result.share.equals(truth.parts_of(person), truth.all_parts())
+  claim identical(
+    result.links,
+    history.events
+      .filter(event => event.number == 0 or is_traced(steps, number, person, event.number - 1))
+      .reversed(),
+  )
 
-  // A break matters too if its giver was holding some of this share at the time.
-  for event in history.events[..=number] {
-    if not event.verdict.is_applied
-        and event.giver is some(giver)
-        and passages[event.number].carried.has(giver) {
-      numbers.add(event.number)
-    }
-  }
-
+  numbers = numbers_behind(history, person, number)
   Trace {
     person,
     day,
     share: history.after(number).share(person),
-    passages,
+    passages: sources.passages(history.chain, number, person),
     links: history.events.filter(event => numbers.has(event.number)).reversed(),
   }
+}
+
+fn numbers_behind(history: History, person: Person, count: Size) -> Set<Size> {
+  claim every number: Size {
+    result.has(number) == (number == 0 or is_traced(history.chain.steps, count, person, number - 1))
+  }
+
+  behind = sources.deeds_behind(history.chain.steps, count, person)
+  var numbers = Set<Size>.of([0])
+  for at, position in behind {
+    invariant every number: Size {
+      numbers.has(number)
+        == (number == 0
+          or any done in behind[..at] { brings_in(history.chain.steps, done, number - 1) })
+    }
+
+    add_with_causes(edit numbers, history.events[position + 1])
+  }
+
+  numbers
+}
+
+fn add_with_causes(edit numbers: Set<Size>, event: Event) {
+  claim every number: Size {
+    numbers.has(number)
+      == ((old numbers).has(number) or number == event.number or event.causes.has(number))
+  }
+
+  numbers.add(event.number)
+  for cause in event.causes { numbers.add(cause) }
 }
 
 pub fn Trace.includes(self, number: Size) -> Bool { @links.any(event => event.number == number) }

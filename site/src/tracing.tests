@@ -1,4 +1,4 @@
-import ./helpers { farm, history_of, person_named }
+import ./helpers { farm, halves_then, history_of, person_named }
 import ./samples { Sample }
 
 fn latest(history: History, name: Str) -> Trace {
@@ -43,6 +43,16 @@ test "a share from an estate that was owed more includes the break that kept it 
   expect latest(history, "Beatriz Lins").conclusion(history)
     == "On 3 Mar 2010 it depends on 5 deeds, including the break at R-7."
   expect latest(history, "Graça Wanderley").breaks().is_empty()
+}
+
+test "a break that comes of an earlier one brings that one into the trace" {
+  history = halves_then("""
+    R-2; 1/1/1940; sale; Bia; Ana; 3/4
+    R-3; 1/1/1950; sale; Ana; Rui; 3/4
+    """)
+
+  expect latest(history, "Ana").conclusion(history)
+    == "On 1 Jan 1950 it depends on 3 deeds, including the breaks at R-2 and R-3."
 }
 
 test "a share that's contested is never traced as having no break" {

@@ -1,21 +1,38 @@
 // Traces a share back to the title.
 import ./chain { Chain, Step }
 import ./deed { Person }
+import ./dependence { depends_on }
 import ./fraction { Fraction }
 
 // After `count` deeds, a person's share rests on the deeds that added to it or took from it since
-// they last held nothing, and on whatever their givers' shares rested on at the time.
-spec fn rests_on(steps: [Step], count: Int, person: Person, position: Int) -> Bool {
+// they last held nothing, on any break by which they signed it away in that time, and on whatever
+// their givers' shares rested on when they gave.
+pub spec fn rests_on(steps: [Step], count: Int, person: Person, position: Int) -> Bool {
   claim if result { 0 <= position < count }
 
   if not 0 < count <= steps.size { return false }
   step = steps[count - 1]
-  if not step.is_applied { return rests_on(steps, count - 1, person, position) }
+  if not step.is_applied {
+    return (position == count - 1 and person == step.deed.giver and step.after.parts_of(person) > 0)
+      or rests_on(steps, count - 1, person, position)
+  }
+
   is_receiver = step.deed.split.gives_to(person)
   step.after.parts_of(person) > 0
     and ((position == count - 1 and (is_receiver or person == step.deed.giver))
       or rests_on(steps, count - 1, person, position)
       or (is_receiver and rests_on(steps, count - 1, step.deed.giver, position)))
+}
+
+// A trace lists the deeds that a share rests on, and the breaks that those depend on.
+pub spec fn is_traced(steps: [Step], count: Int, person: Person, position: Int) -> Bool {
+  any behind in 0..count {
+    rests_on(steps, count, person, behind) and brings_in(steps, behind, position)
+  }
+}
+
+pub spec fn brings_in(steps: [Step], behind: Int, position: Int) -> Bool {
+  position == behind or depends_on(steps, behind, position)
 }
 
 // Returns the positions of the deeds that a person's share rests on, from the latest back.
@@ -54,7 +71,10 @@ fn step_back(steps: [Step], at: Size, holders: [Person]) -> (List<Person>, Bool)
   }
 
   step = steps[at]
-  if not step.is_applied { return (holders, false) }
+  if not step.is_applied {
+    return (holders, holders.has(step.deed.giver) and step.after.has_share(step.deed.giver))
+  }
+
   receivers = step.deed.split.people()
   var earlier = holders.filter(holder => step.after.has_share(holder))
   is_received = earlier.any(holder => receivers.has(holder))

@@ -30,6 +30,18 @@ test "a share that was sold off isn't behind one that's bought later" {
   expect behind(deeds, 2) == [2]
 }
 
+test "a break is behind the share that its giver kept, but not one from before or after" {
+  deeds = [
+    conveys(0, part(1, 8), [2]),
+    conveys(0, part(3, 4), [4]),
+    conveys(0, everything, [3]),
+    conveys(1, part(1, 8), [0]),
+  ]
+  expect behind(deeds, 3) == [2, 1, 0]
+  expect behind(deeds, 2) == [0]
+  expect behind(deeds, 0) == [3]
+}
+
 test "a part of a merged share comes from its sources in proportion" {
   chain = chain_of([conveys(0, part(1, 4), [1]), conveys(1, part(3, 8), [2])])
   traced = passages(chain, 2, 2)
@@ -52,8 +64,7 @@ test "all of a share is found at every step, in hands that held it" (
     )
     if count == 0 { continue }
     step = chain.steps[count - 1]
-    is_involved =
-      not passage.brought.is_empty() or (step.is_applied and passage.carried.has(step.deed.giver))
+    is_involved = not passage.brought.is_empty() or passage.carried.has(step.deed.giver)
     expect listed.has(count - 1) == is_involved
   }
 }
