@@ -1,4 +1,6 @@
 import ./history { History }
+import ./reading/record { Record }
+import ./rules/helpers { Sketch, chain_of, sketched }
 import ./samples { Sample }
 
 pub fn history_of(text: Str) -> History {
@@ -14,4 +16,15 @@ pub fn person_named(history: History, name: Str) -> Size {
 // Ana and Bia start with a half each.
 pub fn halves_then(deeds: Str) -> History {
   history_of("T-1; 1/1/1930; title; ; Ana, Bia\n{deeds}")
+}
+
+pub fn generated_history(sketches: [Sketch]) -> History {
+  History(Record {
+    property: "",
+    place: "",
+    hectares: none,
+    names: ["Ana", "Rui", "Eva", "Ivo", "Lia"],
+    title: chain_of([]).title,
+    deeds: sketched(sketches),
+  })
 }

@@ -79,6 +79,7 @@ pub spec fn Event.is_step(self, steps: [Step], at: Int) -> Bool {
     and identical(@held, step.held)
     and identical(@amount, step.amount)
     and @verdict.says(step.is_applied, is_in_doubt(steps, at))
+    and (@causes.size > 0) == is_in_doubt(steps, at)
     and (every cause: Size { @causes.has(cause) == depends_on(steps, at, cause - 1) })
     and every person: Person {
       @contested.has(person) == holds_kept_share(steps, at + 1, person)

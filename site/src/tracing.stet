@@ -2,9 +2,13 @@
 import ./dates
 import ./history { Event, History }
 import ./rules/deed { Person }
+import ./rules/dependence { holds_kept_share, kept_from }
 import ./rules/fraction { Fraction }
+import ./rules/safety
 import ./rules/sources { Passage, brings_in, is_traced }
 import ./wording
+
+part tracing_lemmas
 
 pub type Trace {
   pub readonly person: Person,
@@ -16,6 +20,7 @@ pub type Trace {
 
 // Traces what a person holds after an event, which has to be something.
 pub fn Trace.new(history: History, person: Person, number: Size, day: Int) -> Trace {
+  require number < history.events.size
   spec steps = history.chain.steps
   spec truth = history.chain.holdings_after(number)
   claim result.person == person and result.day == day
@@ -27,13 +32,31 @@ pub fn Trace.new(history: History, person: Person, number: Size, day: Int) -> Tr
       .reversed(),
   )
 
+  // A contested share, or one that came by a flagged deed, is never said to have no break.
+  claim if history.events[number].contested.has(person) { not result.is_unbroken() }
+  claim if any link in result.links { link.verdict != :sound } { not result.is_unbroken() }
+
+  // Each break that a new deed for a stated part of this share would be flagged for is listed.
+  claim every cause: Size {
+    if kept_from(steps, number, person, cause) {
+      any link in result.links { link.number == cause + 1 }
+    }
+  }
+
   numbers = numbers_behind(history, person, number)
+  links = history.events.filter(event => numbers.has(event.number)).reversed()
+  proof links_are_events(history, numbers, links)
+  prove every at in 0..steps.size {
+    if is_traced(steps, number, person, at) { numbers.has(at + 1) }
+  }
+
+  proof no_doubt_is_hidden(history, person, number, links)
   Trace {
     person,
     day,
     share: history.after(number).share(person),
     passages: sources.passages(history.chain, number, person),
-    links: history.events.filter(event => numbers.has(event.number)).reversed(),
+    links,
   }
 }
 
@@ -75,7 +98,17 @@ pub fn Trace.passes_through(self, person: Person, first: Size, last: Size) -> Bo
     and @passages[first..min(last + 1, @passages.size)].any(it => it.carried.has(person))
 }
 
+pub spec fn Trace.is_unbroken(self) -> Bool {
+  every link in @links { link.verdict.is_applied }
+}
+
 pub fn Trace.breaks(self) -> List<Size> {
+  claim result.is_empty() == @is_unbroken()
+  claim every number: Size {
+    result.has(number)
+      == any link in @links { link.number == number and not link.verdict.is_applied }
+  }
+
   @links.filter(event => not event.verdict.is_applied).map(event => event.number).reversed()
 }
 
@@ -84,10 +117,22 @@ pub fn Trace.heading(self, history: History) -> Text {
 }
 
 pub fn Trace.conclusion(self, history: History) -> Text {
-  start =
-    "On {dates.written(dates.date_of(@day))} it depends on {@links.size.with_noun("deed", "deeds")}"
-  if @breaks().is_empty() { return "{start}, with no break." }
-  "{start}, including the {wording.breaks_at(history, @breaks())}."
+  claim result.ends_with("{@standing(history)}.")
+
+  deeds = @links.size.with_noun("deed", "deeds")
+  "On {dates.written(dates.date_of(@day))} it depends on {deeds}, {@standing(history)}."
+}
+
+// The words that the clerk relies on before a new deed.
+fn Trace.standing(self, history: History) -> Text {
+  claim if @is_unbroken() {
+    result == "with no break"
+  } else {
+    result.starts_with("including the ")
+  }
+
+  if @breaks().is_empty() { return "with no break" }
+  "including the {wording.breaks_at(history, @breaks())}"
 }
 
 // Who passed the share to whom in one of the links.

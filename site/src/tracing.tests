@@ -1,4 +1,5 @@
-import ./helpers { farm, halves_then, history_of, person_named }
+import ./helpers { farm, generated_history, halves_then, history_of, person_named }
+import ./rules/helpers as sketching { Sketch }
 import ./samples { Sample }
 
 fn latest(history: History, name: Str) -> Trace {
@@ -60,6 +61,21 @@ test "a share that's contested is never traced as having no break" {
   for event in history.events {
     for person in event.contested {
       expect not Trace(history, person, event.number, event.entry.day()).breaks().is_empty()
+    }
+  }
+}
+
+test "in any history, a trace lists each break that it speaks of, and no contested share is clear" (
+  sketches: List<Sketch>,
+) {
+  history = generated_history(sketches)
+  for event in history.events {
+    for owner in history.owners_after(event.number) {
+      trace = Trace(history, owner.person, event.number, event.entry.day())
+      is_clear = trace.conclusion(history).contains("no break")
+      expect is_clear == trace.links.all(link => link.verdict == :sound)
+      expect not (is_clear and owner.is_contested)
+      expect trace.links.all(link => link.causes.all(cause => trace.includes(cause)))
     }
   }
 }

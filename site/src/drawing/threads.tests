@@ -1,20 +1,9 @@
-import ../reading/record { Record }
-import ../rules/helpers { Sketch, chain_of, sketched }
+import ../helpers { generated_history }
+import ../rules/helpers as sketching { Sketch }
 import ./ghosts
 import ./labels
 import ./shapes
 import ./timeline { Timeline, Viewport }
-
-fn generated_history(sketches: [Sketch]) -> History {
-  History(Record {
-    property: "",
-    place: "",
-    hectares: none,
-    names: ["Ana", "Rui", "Eva", "Ivo", "Lia"],
-    title: chain_of([]).title,
-    deeds: sketched(sketches),
-  })
-}
 
 test "any share of any history is drawn inside its holders' ribbons, at its own thickness" (
   sketches: List<Sketch>,
