@@ -2,7 +2,6 @@
 import big { Nat }
 import text_search
 import time
-import unicode
 import ../rules/deed { Amount, Kind }
 import ../rules/fraction { Fraction, ratio }
 
@@ -12,9 +11,16 @@ pub data Unreadable { reason: Text }
 // This keeps a runaway number from freezing the page, and is far more than any deed needs.
 const max_digits = 100
 
-// Puts single spaces between words, where a paste may have runs of them or no-break spaces.
+// Puts single spaces between words. A paste from a PDF or a web page may have runs of them, spaces
+// of other widths, and some with no width at all.
 pub fn tidy(text: Str) -> Text {
-  unicode.trim(text).replace("\u{a0}", " ").words().list().join(" ")
+  var spaced = ""
+  for letter in text.chars {
+    if letter is '\u{200b}' | '\u{feff}' { continue }
+    if letter.is_space() { spaced.push(' ') } else { spaced.push_char(letter) }
+  }
+
+  spaced.words().list().join(" ")
 }
 
 // Old books are loose about capitals and accents, so words and names are compared without them.
@@ -52,7 +58,7 @@ pub fn kind(cell: Str) -> Kind {
   }
 }
 
-fn whole_number(digits: Str) -> Nat? { Nat.parse_decimal(digits.trim(), max_digits: max_digits) }
+fn whole_number(digits: Str) -> Nat? { Nat.parse_decimal(digits, max_digits: max_digits) }
 
 // Reads 12, 12.5 or 12,5 exactly.
 fn decimal(text: Str) -> Fraction? {
@@ -70,9 +76,9 @@ fn proportion(text: Str) -> Fraction? {
     return if bare.exceeds(fraction.one()) { none } else { bare }
   }
 
-  denominator = try whole_number(bottom)
+  denominator = try whole_number(bottom.trim())
   if denominator.is_zero() { return none }
-  Fraction(try whole_number(top), denominator)
+  Fraction(try whole_number(top.trim()), denominator)
 }
 
 // Reads an area such as "121,5 ha".

@@ -2,6 +2,7 @@ fn portions(cell: Str) -> List<Text> { receivers(cell).map(it => "{it.0} {it.1.t
 
 expect plain("  JOSÉ\u{a0} da  Conceição ") == "jose da conceicao"
 expect plain("Jose\u{301}") == "jose"
+expect plain("\u{feff}Ana\u{202f} Prado\u{200b} \u{2009}Filha") == "ana prado filha"
 expect kind("Doação") == :gift
 expect kind("Compra e Venda") == :sale
 expect kind("mortgage") fails Unreadable { .. }
@@ -42,6 +43,7 @@ test "a share that's empty, negative or unclear is refused" {
     "%",
     "1.2.3%",
     "1 5%",
+    ". 5",
     "1.200 ha",
     "0 ha",
   )

@@ -1,0 +1,135 @@
+// Writes generated deeds in each of the ways that a clerk might, and expects to read them back.
+import time
+import ../rules/deed { Amount, Kind }
+import ../rules/fraction { Fraction, ratio }
+import ./record
+
+// Each row is one person. The last two differ by a letter, so they're two people.
+const spellings: List<List<Text>> = [
+  ["José Conceição", "JOSE CONCEICAO", "jose\u{301}  conceição"],
+  ["Ana Prado", " ana\u{a0}prado ", "Ana \u{2009}Prado"],
+  ["Ana Prado Filha", "ANA PRADO FILHA", "Ana\u{202f} Prado\u{200b} Filha"],
+  ["Luiz Sá", "luiz sa", "LUIZ   SÁ"],
+  ["Luis Sá", "luis sa", "LUIS   SÁ"],
+]
+
+type Choice = u8
+type Day = Int where -25_000 <= it <= 25_000
+type Percent = Int where 1 <= it <= 150
+type Weight = u64 where 1 <= it <= 12
+
+// How a deed is put into words. Each number chooses among the ways to write that cell.
+data Style { names: Choice, date: Choice, share: Choice, separator: Choice, is_portuguese: Bool }
+
+data Line {
+  day: Day,
+  kind: Kind,
+  giver: Choice,
+  first_weight: Weight,
+  other_weights: (Weight?, Weight?),
+  percent: Percent,
+  is_of_holding: Bool,
+  style: Style,
+}
+
+fn pick(ways: [Text], choice: Int) -> Text { ways[choice % ways.size] }
+
+fn Line.amount(self) -> Amount {
+  part = ratio(u64(@percent), 100)
+  if @is_of_holding { :of_holding(part) } else { :of_property(part) }
+}
+
+// The receivers are the people who come after the giver.
+fn Line.portions(self) -> List<(Int, Fraction)> {
+  weights: List<u64> = [u64(@first_weight)]
+    + [@other_weights.0, @other_weights.1].filter_map(it => it.map(weight => u64(weight)))
+  List.filled_by(
+    weights.size,
+    at => ((Int(@giver) + at + 1) % spellings.size, ratio(weights[at], weights.sum())),
+  )
+}
+
+table in_portuguese(kind: Kind) -> Str {
+  :sale        => "Compra e venda"
+  :gift        => "Doação"
+  :inheritance => "Formal de partilha"
+  :exchange    => "permuta"
+  :auction     => "ARREMATAÇÃO"
+  :transfer    => "Cessão"
+}
+
+fn Line.date_cell(self) -> Text {
+  date = time.Date.from_day_number(@day)
+  pick(
+    [
+      "{date}",
+      "{date.day}/{date.month}/{date.year}",
+      "{date.day.zero_pad(2)}.{date.month.zero_pad(2)}.{date.year}",
+    ],
+    @style.date,
+  )
+}
+
+// The last receiver's portion is left for the reader to work out.
+fn Line.receivers_cell(self) -> Text {
+  portions = @portions()
+  List
+    .filled_by(portions.size, at => {
+      name = pick(spellings[portions[at].0], Int(@style.names) + at)
+      if at == portions.size - 1 { name } else { "{name} ({portions[at].1.text()})" }
+    })
+    .join(", ")
+}
+
+// The property has 250 hectares.
+fn Line.share_cell(self) -> Text {
+  point = if @style.is_portuguese { "," } else { "." }
+  var ways: List<Text> = ["{@percent}%", "{@percent * 3}/300", "{@percent}{point}00 %"]
+  if @percent <= 100 {
+    ways.push("{@percent / 100}{point}{(@percent % 100).zero_pad(2)}")
+  }
+
+  if not @is_of_holding {
+    ways.push("{@percent * 25 / 10}{point}{@percent * 25 % 10} ha")
+  }
+
+  ending = if not @is_of_holding {
+    ""
+  } else if @style.is_portuguese {
+    " do quinhão"
+  } else {
+    " of share"
+  }
+
+  "{pick(ways, @style.share)}{ending}"
+}
+
+fn Line.text(self, reference: Str) -> Text {
+  cells: List<Text> = [
+    reference,
+    @date_cell(),
+    if @style.is_portuguese { in_portuguese(@kind) } else { @kind.label },
+    pick(spellings[@giver % spellings.size], @style.names),
+    @receivers_cell(),
+    @share_cell(),
+  ]
+
+  separator = pick(["; ", "\t", " | ", ","], @style.separator)
+  cells.map(cell => if separator == "," { "\"{cell}\"" } else { cell }).join(separator)
+}
+
+test "deeds are read as they were meant, however they're written" (lines: List<Line>) {
+  everyone = spellings.map(ways => ways[0])
+  var text = "Area: 250 ha\nT; 1/1/1900; title; ; {everyone.join(", ")}\n"
+  for at, line in lines { text.add("{line.text("R-{at}")}\n") }
+
+  :read(found) = record.read_record(text) else panic("it was refused: {text}")
+  expect found.names == everyone and found.deeds.size == lines.size
+  for at, line in lines {
+    deed = found.deeds[at]
+    expect (deed.entry.reference, deed.entry.date.day_number()) == ("R-{at}", line.day)
+    expect (deed.kind, deed.giver, deed.amount)
+      == (line.kind, line.giver % spellings.size, line.amount())
+    expect deed.split.portions(fraction.one()).map(it => (Int(it.0), it.1)) == line.portions()
+  }
+}
