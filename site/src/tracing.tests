@@ -1,5 +1,5 @@
 import ./helpers { farm, generated_history, halves_then, history_of, person_named }
-import ./rules/helpers as sketching { Sketch }
+import ./rules/helpers as sketching { FewSketches }
 import ./samples { Sample }
 
 fn latest(history: History, name: Str) -> Trace {
@@ -66,7 +66,7 @@ test "a share that's contested is never traced as having no break" {
 }
 
 test "in any history, a trace lists each break that it speaks of, and no contested share is clear" (
-  sketches: List<Sketch>,
+  sketches: FewSketches,
 ) {
   history = generated_history(sketches)
   for event in history.events {

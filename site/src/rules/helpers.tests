@@ -32,6 +32,9 @@ pub type Someone = Size where it < cast_size
 pub type Offer = all | half_of_theirs | twelfth | sixth | quarter | half
 pub data Sketch { giver: Someone, offer: Offer, first: Someone, second: Someone? }
 
+// This is for tests that do much with each deed.
+pub type FewSketches = List<Sketch> where it.size <= 16
+
 pub fn sketched(sketches: [Sketch]) -> List<Deed> {
   sketches.map(sketch => {
     amount = match sketch.offer {

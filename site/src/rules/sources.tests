@@ -1,6 +1,8 @@
 import ./deed { Deed }
 import ./fraction { ratio }
-import ./helpers { Sketch, Someone, chain_of, conveys, everything, part, sketched }
+import ./helpers {
+  FewSketches, Sketch, Someone, cast_size, chain_of, conveys, everything, part, sketched,
+}
 
 fn behind(deeds: [Deed], person: Person) -> List<Size> {
   deeds_behind(chain_of(deeds).steps, deeds.size, person)
@@ -66,5 +68,40 @@ test "all of a share is found at every step, in hands that held it" (
     step = chain.steps[count - 1]
     is_involved = not passage.brought.is_empty() or passage.carried.has(step.deed.giver)
     expect listed.has(count - 1) == is_involved
+  }
+}
+
+// Dyes what one deed conveys, and lets the dye run forward through the later deeds.
+fn dyed_by(chain: Chain, position: Size) -> List<Fraction> {
+  var dyed = List.filled(cast_size, fraction.zero())
+  for at, step in chain.steps {
+    if at < position or not step.is_applied { continue }
+    giver = step.deed.giver
+    moved = if at == position {
+      step.amount
+    } else {
+      dyed[giver].times(step.amount).divided_by(step.held)
+    }
+
+    dyed[giver] = dyed[giver].minus(moved) else fraction.zero()
+    for receiver in step.deed.split.receivers {
+      portion = Fraction(receiver.weight, step.deed.split.total_weight)
+      dyed[receiver.person] = dyed[receiver.person].plus(moved.times(portion))
+    }
+  }
+
+  dyed
+}
+
+test "what a deed accounts for, traced back, is what reaches the owner going forward" (
+  sketches: FewSketches,
+) {
+  chain = chain_of(sketched(sketches))
+  for person in 0..cast_size {
+    traced = passages(chain, sketches.size, person)
+    for position, step in chain.steps {
+      expected = if step.is_applied { dyed_by(chain, position)[person] } else { fraction.zero() }
+      expect fraction.total(traced[position + 1].brought.values()) == expected
+    }
   }
 }
