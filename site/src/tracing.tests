@@ -79,3 +79,21 @@ test "in any history, a trace lists each break that it speaks of, and no contest
     }
   }
 }
+
+test "a copied trace says what's wrong with each deed, and names every break" {
+  history = halves_then("""
+    R-2; 1/1/1940; sale; Bia; Rui; 3/4
+    R-3; 1/1/1950; sale; Ana; Bia; 2/3
+    R-4; 1/1/1960; sale; Bia; Eva; 1/3 of share
+    """)
+
+  expect latest(history, "Eva").report(history) == """
+    Unnamed property: Eva’s 1/6
+    On 1 Jan 1960 it depends on 4 deeds, including the breaks at R-2 and R-3.
+
+    T-1 · Title · 1 Jan 1930. The whole property is recorded for Ana (1/2) and Bia (1/2).
+    R-2 · Sale · 1 Jan 1940. Bia would convey 3/4 to Rui. Bia held only 1/2, which is 1/4 short, so the deed is left unapplied.
+    R-3 · Sale · 1 Jan 1950. Ana would convey 2/3 to Bia. Ana held only 1/2, which is 1/6 short, so the deed is left unapplied.
+    R-4 · Sale · 1 Jan 1960. Bia conveys 1/3 of their share, 1/6, to Eva. It's applied, but it depends on the breaks at R-2 and R-3, and mending the record there could change it.
+    """
+}

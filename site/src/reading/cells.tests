@@ -7,6 +7,14 @@ expect kind("Doação") == :gift
 expect kind("Compra e Venda") == :sale
 expect kind("mortgage") fails Unreadable { .. }
 
+test "every word for a kind of deed is known" {
+  expect kind(each("sale", "venda", "compra")) == :sale
+  expect kind(each("gift", "donation")) == :gift
+  expect kind(each("inheritance", "herança", "partilha", "inventário")) == :inheritance
+  expect kind(each("transfer", "adjudicação", "dação em pagamento")) == :transfer
+  expect is_title(each("Title", "título", "abertura"))
+}
+
 test "a date has its day first, unless it begins with the year" {
   expect "{date(each("03/04/1950", "3.4.1950", "3-4-1950", "1950-04-03"))}" == "1950-04-03"
 }
@@ -24,7 +32,15 @@ test "a share of the property is read exactly" {
 
 test "a share can be a part of what the giver holds" {
   expect amount(each("all", "Tudo", "100% of share"), none) == :of_holding(fraction.one())
-  expect amount(each("1/2 of her share", "50% do quinhão"), none) == :of_holding(ratio(1, 2))
+  half = each(
+    "1/2 of her share",
+    "1/2 of his share",
+    "1/2 of their share",
+    "50% do quinhão",
+    "1/2 da parte",
+    "0,5 da sua parte",
+  )
+  expect amount(half, none) == :of_holding(ratio(1, 2))
 }
 
 // It's for the chain to mark this as a break, and not for the reader to refuse it.

@@ -48,6 +48,11 @@ test "a deed names both the break whose share was kept and the one whose share n
   expect causes(deeds).map(it => it.sorted()) == [[], [], [0, 1]]
 }
 
+test "a break that reaches a deed by two ways is named once" {
+  deeds = [oversold(2), conveys(0, everything, [2]), conveys(2, everything, [3])]
+  expect causes(deeds) == [[], [0], [0]]
+}
+
 test "a doubt leaves with the share, and doesn't touch one that's bought later" {
   deeds = [
     oversold(2),

@@ -25,6 +25,16 @@ test "a claim goes with a part of a real share, but not with a stated one" {
   expect claims_after([promised, conveys(1, part(1, 2), [2])]) == ["1: 3/4"]
 }
 
+test "a break for a part of a share passes on that part of the claim" {
+  half = deed.Amount.of_holding(ratio(1, 2))
+  expect claims_after([oversold, conveys(2, half, [3])]) == ["2: 3/8", "3: 3/8"]
+}
+
+test "a claim of unknown size stays so when a stated share of it is sold" {
+  deeds = [conveys(4, everything, [2]), conveys(2, part(1, 4), [3])]
+  expect claims_after(deeds) == ["2: ?", "3: 1/4"]
+}
+
 test "a stranger's estate is a claim of unknown size" {
   expect claims_after([conveys(4, everything, [2]), conveys(2, everything, [3])]) == ["3: ?"]
 }
