@@ -45,3 +45,11 @@ pub fn paste_record(tab: BrowserTab, text: Str) {
   tab.paste("Record", text)
   tab.click("Draw the ribbons")
 }
+
+// R-4 depends on two breaks, since Bia kept the share of R-2 and never got that of R-3.
+pub const twice_broken = """
+  T-1; 1/1/1930; title; ; Ana, Bia
+  R-2; 1/1/1940; sale; Bia; Rui; 3/4
+  R-3; 1/1/1950; sale; Ana; Bia; 3/4
+  R-4; 1/1/1960; sale; Bia; Eva; all
+  """

@@ -1,5 +1,5 @@
 import test_tabs { css }
-import ../page_helpers { open_history, open_page, pick_day }
+import ../page_helpers { open_history, open_page, paste_record, pick_day, twice_broken }
 
 with test_tabs
 
@@ -40,4 +40,19 @@ test "claims on paper are listed apart from the owners, for the cursor's day" {
   expect tab.texts(css(".claims li")) == ["Osvaldo Teixeira 1/4"]
   pick_day(tab, "1964-08-16")
   expect tab.count(css(".claims li")) == 0
+}
+
+test "a deed that depends on two breaks is listed under both, and is shown as flagged" {
+  tab = open_page()
+  paste_record(tab, twice_broken)
+  expect tab.texts(css(".breaks .link, .dependents button"))
+    == ["R-2 · Sale · 1 Jan 1940", "R-4", "R-3 · Sale · 1 Jan 1950", "R-4"]
+  expect tab.texts(css(".standing, .caption .badge"))
+    == ["2 breaks, 1 later deed flagged", "Flagged"]
+}
+
+test "a claim to a stranger's estate has no size" {
+  tab = open_page()
+  paste_record(tab, "T; 1/1/1900; title; ; Ana\nR; 1/1/1950; inheritance; Ivo; Rui")
+  expect tab.texts(css(".claims li")) == ["Rui size unknown"]
 }

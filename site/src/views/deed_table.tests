@@ -1,4 +1,5 @@
 import test_tabs { css, wait }
+import ../helpers
 import ../page_helpers { open_history, open_page, owners, ribbon }
 
 with test_tabs
@@ -13,6 +14,12 @@ test "the table lists each deed with its finding, and a row moves the cursor" {
   expect rows[6] == "R-7 17 Aug 1964 Sale Antônio Prado Osvaldo Teixeira 1/4 Break"
   tab.click("R-2")
   expect owners(tab) == ["Joaquim Prado 3/4", "Giuseppe Bellini 1/4"]
+}
+
+test "each deed's row has its finding, for the table to filter and sort by" {
+  history = helpers.farm()
+  expect [1, 6, 12, 13].map(number => row_of(history, history.events[number]).finding)
+    == ["Sound", "Break", "Break, flagged", "Flagged"]
 }
 
 test "a search finds a family's deeds, and is forgotten with its history" {

@@ -97,6 +97,24 @@ test "editing a kept record replaces it, and removing it can be undone" {
   expect tab.texts(css("h1")) == ["Quinta"]
 }
 
+test "editing or removing one record leaves the others as they were" {
+  set_time_limit(120s)
+  tab = open_page()
+  paste_record(tab, plot)
+  paste_record(tab, plot.replace("Chácara", "Quinta"))
+  tab.click("Edit")
+  tab.type("Record", plot.replace("Chácara", "Roça"))
+  tab.click("Draw the ribbons")
+  tab.click("Histories")
+  expect tab.texts(css(".choice span"))[3..] == ["Chácara", "Roça"]
+  tab.click("Remove this record")
+  open_history(tab, "Chácara")
+  tab.click("Undo")
+  tab.reload()
+  tab.click("Histories")
+  expect tab.texts(css(".choice span"))[3..] == ["Chácara", "Roça"]
+}
+
 test "two tabs each keep their own record, and neither is changed under its cursor" {
   (first, second) = (open_page(), open_page())
   paste_record(first, plot)

@@ -1,5 +1,5 @@
 import test_tabs { BrowserTab, css }
-import ../page_helpers { open_page, owners }
+import ../page_helpers { open_page, owners, paste_record, pick_day, twice_broken }
 
 with test_tabs
 
@@ -53,4 +53,17 @@ test "a backdated or unreadable deed says what's wrong, and Cancel changes nothi
   expect outcome(tab) == ["A new deed can't be dated before the last one, of 18 Jun 2021."]
   tab.click("Cancel")
   expect owners(tab)[0] == "Marta Siqueira 211/576"
+}
+
+test "a new deed is from today's owners wherever the cursor is, and names all its breaks" {
+  tab = open_page()
+  paste_record(tab, twice_broken)
+  pick_day(tab, "1935-01-01")
+  tab.click("New deed")
+  tab.type("Giver", "Eva, who holds 1/2")
+  tab.type("Receivers", "Ivo")
+  expect outcome(tab)[0]
+    == "This deed would be flagged, since it depends on the breaks at R-2 and R-3."
+  tab.type("Share", "1/2")
+  expect outcome(tab)[0] == "This deed would be flagged, since it depends on the break at R-2."
 }

@@ -1,5 +1,5 @@
 import test_tabs { css }
-import ../page_helpers { open_history, open_page, owners, pick_day }
+import ../page_helpers { open_history, open_page, owners, paste_record, pick_day, twice_broken }
 
 with test_tabs
 
@@ -47,4 +47,28 @@ test "opening another history ends the trace" {
   tab.click("Trace Marta Siqueira, 211/576")
   open_history(tab, "Sítio das Três Irmãs")
   expect tab.count(css(".trace")) == 0
+}
+
+test "a trace that has breaks is marked, and so are its flagged deeds" {
+  tab = open_page()
+  tab.click("Trace Pietro Bellini, 1/16")
+  expect tab.count(css(".conclusion.has-break")) == 0
+  paste_record(tab, twice_broken)
+  tab.click("Trace Eva, 1/2, contested")
+  expect tab.texts(css(".conclusion.has-break"))
+    == ["On 1 Jan 1960 it depends on 4 deeds, including the breaks at R-2 and R-3."]
+  expect tab.texts(css(".trace .role")) == [
+    "Accounts for all of it · flagged",
+    "Left unapplied",
+    "Left unapplied",
+    "Accounts for all of it",
+  ]
+}
+
+test "between two deeds of one day, a trace is of the share that's listed" {
+  tab = open_page()
+  pick_day(tab, "1975-09-22")
+  tab.click("Previous deed")
+  tab.click("Trace Kenji Nakamura, 5/72")
+  expect tab.texts(css(".trace h2")) == ["Kenji Nakamura’s 5/72"]
 }
