@@ -205,7 +205,6 @@ pub fn History.first_breaks(self) -> List<Event> {
   prove if found.is_empty() {
     every step in @chain.steps { step.is_applied }
   } by {
-    prove every at in 0..@chain.steps.size { @events[at + 1].verdict != :broken }
     dependence.unbroken_without_first_break(@chain.steps, @chain.steps.size)
   }
 

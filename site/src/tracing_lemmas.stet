@@ -50,8 +50,6 @@ proof fn no_doubt_is_hidden(history: History, person: Person, count: Size, links
     if is_traced(steps, count, person, at) and not steps[at].is_applied {
       any link in links { not link.verdict.is_applied }
     }
-  } by {
-    prove history.events[at + 1].is_step(steps, at)
   }
 
   if history.events[count].contested.has(person) {
@@ -69,7 +67,8 @@ proof fn no_doubt_is_hidden(history: History, person: Person, count: Size, links
     prove event.is_step(steps, at) and event.causes.has(event.causes[0])
     prove dependence.depends_on(steps, at, event.causes[0] - 1)
     prove sources.rests_on(steps, count, person, at)
-    prove brings_in(steps, at, event.causes[0] - 1)
+
+    // A flagged deed that's applied is only traced if the share rests on it, so its break is too.
     prove is_traced(steps, count, person, event.causes[0] - 1)
   }
 }

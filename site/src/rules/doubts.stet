@@ -50,6 +50,8 @@ pub fn examine(steps: [Step]) -> List<Finding> {
     invariant findings.size == at
       and doubts.agrees_with(steps, at)
       and doubts.blames_rightly(steps, at)
+
+    // Doubts that agree with the rule before a deed give the right finding for it.
     invariant every earlier, finding in findings { finding.is_right(steps, earlier) }
 
     causes = doubts.note(steps, at)

@@ -52,8 +52,6 @@ proof fn holders_go_on_holding(step: Step, before: Holdings, person: Person) {
 
   if step.is_applied {
     (giver, split) = (step.deed.giver, step.deed.split)
-    prove weight_among(split.receivers, person) >= 0
-    prove if split.gives_to(person) { weight_among(split.receivers, person) > 0 }
     prove holdings.is_moved_for(person, before, step.after, giver, step.amount, split)
     something_is_left(
       before.parts_of(person),
