@@ -45,9 +45,15 @@ giver holds. Receivers share equally, apart from a portion in brackets.
      flagged.
    - *The share was kept.* A break's giver still holds what they signed away. That holding is
      **contested**, and every deed that passes any of it on is applied but flagged.
+
+   A flag names every break that the deed depends on. A break that comes of earlier ones passes the
+   blame back to them.
 4. A share depends on the deeds that added to it or took from it since its owner last held nothing,
-   and on whatever their givers' shares depended on. Its trace also lists the title, and the breaks
-   that touch those deeds.
+   on any break by which they signed it away in that time, and on whatever their givers' shares
+   depended on. Its trace lists those, the title, and every break that one of them is flagged for.
+5. A share that's contested, or that depends on a flagged deed, is never traced "with no break".
+   Those words are about what the owner holds. If they also await a share, a new deed for "all" or a
+   part "of share" is still flagged, as rule 3 says.
 
 Where the brief was silent, these were decided.
 
@@ -56,6 +62,7 @@ Where the brief was silent, these were decided.
 - A deed has one giver. People who sell together get a line each, and each line is judged alone.
 - Names are the same person if they differ only in capitals, accents or spacing. Two people with one
   name have to be told apart, as by "Filho".
+- If a heading comes twice, the later one counts. So every share in hectares is of the last area.
 - A record with a line that can't be read isn't drawn, since a skipped deed would cause false breaks.
 - When part of a merged holding is traced, it's put down to each source in proportion.
 - What a break would have conveyed is shown as owned "on paper only", and is never counted.
@@ -64,25 +71,43 @@ Where the brief was silent, these were decided.
 
 ## What's proved, and what's only tested
 
-These are proved for every list of deeds, in site/src/rules. The proofs are about calls that return,
-and rest on Stet's big integers.
+These are proved for every record, from the deeds that the reader found to the lists that the views
+are given. The proofs are about calls that return, and rest on Stet's big integers, dates and sorts.
 
 - The holdings total exactly one whole after every deed, and nobody's is negative.
-- Every deed is taken once, in order of date. A day's holdings follow just the deeds up to that day.
+- Every deed is taken once, in order of date, and those of one day in the order that they were read.
+  A day's holdings follow just the deeds up to that day.
 - A deed is applied exactly when it conveys something and its giver holds that much. The giver then
   loses just that, each receiver gains just their portion, and nobody else's share changes. A break
   changes nothing.
-- A deed is flagged exactly when rule 3 says, and whatever it's blamed on is an earlier break.
-- The applied deeds that are found behind a share are exactly those of rule 4.
+- A deed is flagged exactly when rule 3 says. It names every break that it depends on, and no other.
+- The list of owners has everyone who holds something, once each, from the largest share down. Each
+  has their exact share, and is marked as contested exactly when rule 3 says.
+- The list of breaks has those that don't come of an earlier one, each with just the deeds that
+  depend on it. It's empty only if every deed was applied.
+- A trace lists exactly the deeds of rule 4, from the latest back. Its conclusion ends "with no
+  break" if none of them is a break, and otherwise goes on "including the".
+- Rule 5 holds, and every break that contests a share is in its trace.
+
+The claims take rule 3 from rules/dependence.stet, and rule 4 from the top of rules/sources.stet.
+Those definitions never run, and call none of the code that they judge. No proof can show that they
+say what the rules above do, so tests also have answers that were worked out by hand.
+
+That a deed's receivers are different people who each get something is checked at run time, once by
+the reader and again when the split is made.
 
 These are only tested.
 
-- Reading the text, including turning portions into weights and telling who is who.
-- That deeds of one day keep their order, and that fractions are in lowest terms.
-- Which break a flag names, which owners are shown as contested, and the claims on paper.
-- Adding the title and the breaks to a trace, and how much of a share came by each deed.
-- All that the page shows, draws and saves. Page tests read back its figures and the ribbons'
-  thicknesses, and compare them with answers that were worked out by hand.
+- Reading the text, including turning portions into weights and telling who is who. Generated deeds
+  are written in many forms, and have to be read as they were meant.
+- That fractions are in lowest terms, and how they're written, rounded and added up for display.
+- That a flag names each break once and in order, and the order of owners whose shares are equal.
+- The claims on paper.
+- How much of a share came by each deed, which is compared with a model that runs forward.
+- Adding a new deed to a record. On generated histories, one for an owner's stated share has to be
+  sound unless that's contested, and to change nothing before it.
+- Which day and which owner the page asks about, the rest of its wording, and all that it shows,
+  draws and saves. Page tests read back its figures, its flags and the ribbons' thicknesses.
 
 Generated histories also compare the chain with a plain list of fractions, and check that the first
 deed which mending a break would change is flagged, or is a break itself.
@@ -96,7 +121,8 @@ and one of 1,000 took eight seconds to open and was too dense to read.
 |-|-|
 | rules/ | Fractions, holdings, the chain, flags and sources, with their claims |
 | reading/ | From pasted text to deeds |
-| history, tracing, drafting, clues, wording | What the page says about a record |
+| history, tracing | The owners, breaks and traces that the page lists, with their claims |
+| drafting, clues, wording | What else the page says about a record |
 | drawing/ | The picture's geometry, as plain functions |
 | desk, stage, shelf | The state: what's open, how it's zoomed, and what's saved |
 | views/ | The markup and its styles |
