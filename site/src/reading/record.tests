@@ -48,6 +48,11 @@ test "a spreadsheet's rows can be pasted" {
 
 expect accepted("{title}#2; 1/1/1950; sale; Ana; Rui; 1/2").deeds.size == 1
 
+test "of two areas the later counts, even for a deed that's above it" {
+  record = accepted("Area: 60 ha\n{title}R-2; 1/1/1950; sale; Ana; Rui; 20 ha\nArea: 80 ha")
+  expect record.deeds[0].amount == :of_property(ratio(1, 4))
+}
+
 test "only an inheritance can leave out its share" {
   expect accepted("{title}; 1/1/1950; herança; Ana; Rui").deeds[0].amount.is_everything()
   expect problems("{title}; 1/1/1950; sale; Ana; Rui").size == 1
