@@ -2,10 +2,11 @@
 import page
 import ./drawing/timeline { Spot, Viewport }
 import ./history { History }
+import ./keeping { Kept }
 import ./reading/record
 import ./rules/deed { Person }
 import ./samples { Sample }
-import ./shelf { Kept }
+import ./shelf
 import ./tracing { Trace }
 
 // The desk has its own copy of a kept record, so another tab can't change it under the cursor.
@@ -67,24 +68,18 @@ pub fn open(chosen: Source) {
   @moved_to = none
   @viewport = Viewport {}
   @source = chosen
-  shelf.note_opened(@own_id)
+  shelf.note_opened(@own?.id)
 }
 
-// An invented history has no id, so a change to one is kept as a new record.
-pub live own_id: Text? = if @source is :own(kept) { kept.id } else { none }
+// An invented history isn't the clerk's own, so a change to one is kept as a new record.
+pub live own: Kept? = if @source is :own(kept) { kept } else { none }
 
 // Keeps a record and opens it, if it can be read.
-pub fn save(record_text: Str, replacing: Text?) {
+pub fn save(record_text: Str, replacing: Kept?) {
   :read(found) = record.read_record(record_text) else return
-  kept = Kept {
-    id: replacing else page.uuid(),
-    property: found.property,
-    text: record_text,
-    saved: Clock.now(),
-  }
+  fresh = Kept { id: page.uuid(), property: found.property, text: record_text, saved: Clock.now() }
 
-  shelf.keep(kept)
-  open(:own(kept))
+  open(:own(shelf.keep(fresh, replacing)))
 }
 
 pub fn move_cursor(spot: Spot) { @moved_to = spot }

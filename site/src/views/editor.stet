@@ -5,12 +5,13 @@ import extra/code_view { CodeField, Mark }
 import widgets/dialog
 import widgets/toasts
 import ../desk
+import ../keeping { Kept }
 import ../reading/cells
 import ../reading/record { Problem, Reading }
 import ./format_guide { FormatGuide }
 
 // `original` is the text that would be left if the changes were thrown away.
-data Session { heading: Text, original: Text, replacing: Text? }
+data Session { heading: Text, original: Text, replacing: Kept? }
 
 var session: Session? = none
 var draft = ""
@@ -20,12 +21,12 @@ pub fn begin_record(pasted: Str) {
   @draft = pasted
 }
 
-pub fn edit_record(text: Str, id: Text?) {
-  @session = Session { heading: "Edit the record", original: text, replacing: id }
+pub fn edit_record(text: Str, kept: Kept?) {
+  @session = Session { heading: "Edit the record", original: text, replacing: kept }
   @draft = text
 }
 
-pub fn edit_open_record() { edit_record(desk.text, desk.own_id) }
+pub fn edit_open_record() { edit_record(desk.text, desk.own) }
 
 // Text that's pasted onto the page itself is taken to be a record.
 pub fn take_paste(event: TextEvent) {

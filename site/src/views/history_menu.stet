@@ -5,8 +5,9 @@ import locale
 import widgets/menus
 import widgets/toasts
 import ../desk
+import ../keeping { Kept }
 import ../samples { Sample }
-import ../shelf { Kept }
+import ../shelf
 import ./editor
 
 pub view HistoryMenu() {
@@ -22,7 +23,7 @@ pub view HistoryMenu() {
     }
     if not shelf.records.is_empty() { <hr/> }
     for kept in shelf.records {
-      <menus.RadioItem checked={desk.own_id == kept.id} on.click={open_kept(kept)}>
+      <menus.RadioItem checked={desk.own?.id == kept.id} on.click={open_kept(kept)}>
         <Choice name={kept.property} detail="Yours, saved {locale.date_time(kept.saved)}"/>
       </menus.RadioItem>
     }
@@ -45,7 +46,7 @@ fn open_kept(kept: Kept) {
   if desk.is_readable(kept.text) {
     desk.open(:own(kept))
   } else {
-    editor.edit_record(kept.text, kept.id)
+    editor.edit_record(kept.text, kept)
   }
 }
 
@@ -55,6 +56,6 @@ action remove(kept: Kept) {
   shelf.remove(kept.id)
   desk.open(:sample(:santa_eulalia))
   if await toasts.show_with_button("{kept.property} is removed.", "Undo") {
-    desk.save(kept.text, kept.id)
+    desk.save(kept.text, kept)
   }
 }

@@ -36,7 +36,7 @@ pub view NewDeed(on.close) {
   }
 
   fn add() {
-    desk.save(@accepted else return, desk.own_id)
+    desk.save(@accepted else return, desk.own)
     on.close()
   }
 

@@ -1,0 +1,27 @@
+// What a save may do to the clerk's records. Several tabs share them, and each may be out of date.
+import json { Json }
+
+pub data Kept { key id: Text, property: Text, text: Text, saved: Moment }
+Kept is Json
+
+pub data Shelf { records: List<Kept> = [], last_opened: Text? = none }
+Shelf is Json
+
+// Keeps a record, and returns it as it's kept. `seen` is the one that the clerk changed to make it.
+pub fn Shelf.keep(edit self, fresh: Kept, seen: Kept?) -> Kept {
+  claim result.text == fresh.text and any kept in @records { identical(kept, result) }
+
+  // A save never erases anything but the very text that the clerk was changing.
+  claim every earlier in old @records {
+    (earlier.id == seen?.id and earlier.text == seen?.text)
+      or any kept in @records { identical(kept, earlier) }
+  }
+
+  if @records.find_where(it => it.id == seen?.id) is some(at) {
+    @records[at] = Kept { ..fresh, id: @records[at].id }
+    return @records[at]
+  }
+
+  @records.push(fresh)
+  fresh
+}
