@@ -67,7 +67,8 @@ Where the brief was silent, these were decided.
 - When part of a merged holding is traced, it's put down to each source in proportion.
 - What a break would have conveyed is shown as owned "on paper only", and is never counted.
 - Each deed has some width of its own, so the years aren't evenly spaced.
-- If two tabs edit one record, the later save wins.
+- Edit, New deed and Remove begin from a record's latest save, in whichever tab that was made. If two
+  tabs change it at the same time, both versions are kept, and the page says so.
 
 ## What's proved, and what's only tested
 

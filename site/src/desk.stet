@@ -1,5 +1,6 @@
 // What's on the clerk's desk: the history that's open, and the day that she's looking at.
 import page
+import widgets/toasts
 import ./drawing/timeline { Spot, Viewport }
 import ./history { History }
 import ./keeping { Kept }
@@ -79,7 +80,25 @@ pub fn save(record_text: Str, replacing: Kept?) {
   :read(found) = record.read_record(record_text) else return
   fresh = Kept { id: page.uuid(), property: found.property, text: record_text, saved: Clock.now() }
 
-  open(:own(shelf.keep(fresh, replacing)))
+  kept = shelf.keep(fresh, replacing)
+  open(:own(kept))
+  if replacing is some(seen) and seen.id != kept.id and shelf.find(seen.id) is not none {
+    toasts.show(
+      "Another tab changed this record meanwhile, so both versions are kept.",
+      kind: :warning,
+      duration: 0s,
+    )
+  }
+}
+
+// Opens what another tab has since saved of this record, so that a change begins from that.
+pub fn catch_up() {
+  mine = @own else return
+  theirs = shelf.find(mine.id) else return
+  if theirs.text != mine.text and is_readable(theirs.text) {
+    open(:own(theirs))
+    toasts.show("This is the record as another tab has since saved it.")
+  }
 }
 
 pub fn move_cursor(spot: Spot) { @moved_to = spot }

@@ -1,4 +1,4 @@
-import test_tabs { BrowserTab, css }
+import test_tabs { BrowserTab, css, wait }
 import ./page_helpers { open_page, owners, paste_record }
 
 with test_tabs
@@ -74,4 +74,16 @@ test "Undo brings back what was removed, with what another tab had added" {
   second.click("Remove this record")
   second.click("Undo")
   expect largest_owners_kept(second) == ["Eva 3/4"]
+}
+
+test "a deed that couldn't be saved isn't given up for the older text that was" {
+  tab = open_page()
+  paste_record(tab, plot)
+  tab.set_storage_full(true)
+  wait(1m)
+  add_deed(tab, "Eva")
+  tab.set_storage_full(false)
+  add_deed(tab, "Ivo")
+  expect tab.has_text(css(".caption h3"), "Draft 2")
+  expect largest_owners_kept(tab) == ["Ivo 3/4"]
 }

@@ -8,6 +8,7 @@ pub data Shelf { records: List<Kept> = [], last_opened: Text? = none }
 Shelf is Json
 
 // Keeps a record, and returns it as it's kept. `seen` is the one that the clerk changed to make it.
+// If another tab has changed that one since, the two are kept side by side.
 pub fn Shelf.keep(edit self, fresh: Kept, seen: Kept?) -> Kept {
   claim result.text == fresh.text and any kept in @records { identical(kept, result) }
 
@@ -17,7 +18,14 @@ pub fn Shelf.keep(edit self, fresh: Kept, seen: Kept?) -> Kept {
       or any kept in @records { identical(kept, earlier) }
   }
 
-  if @records.find_where(it => it.id == seen?.id) is some(at) {
+  // Nor does it leave a second copy, unless that text is no longer there.
+  spec is_there = any earlier in old @records {
+    earlier.id == seen?.id and earlier.text == seen?.text
+  }
+
+  claim @records.size == (old @records).size + if is_there { 0 } else { 1 }
+
+  if @records.find_where(it => it.id == seen?.id and it.text == seen?.text) is some(at) {
     @records[at] = Kept { ..fresh, id: @records[at].id }
     return @records[at]
   }

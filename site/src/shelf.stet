@@ -6,9 +6,9 @@ live slot = storage.slot("records", Shelf {})
 
 pub live records = @slot.value.records
 
-pub fn last_opened() -> Kept? {
-  @records.first_where(kept => kept.id == @slot.value.last_opened)
-}
+pub fn find(id: Text) -> Kept? { @records.first_where(kept => kept.id == id) }
+
+pub fn last_opened() -> Kept? { find(try @slot.value.last_opened) }
 
 pub fn note_opened(id: Text?) {
   if id != @slot.value.last_opened { @slot.change(it => it.last_opened = id) }

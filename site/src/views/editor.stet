@@ -26,7 +26,10 @@ pub fn edit_record(text: Str, kept: Kept?) {
   @draft = text
 }
 
-pub fn edit_open_record() { edit_record(desk.text, desk.own) }
+pub fn edit_open_record() {
+  desk.catch_up()
+  edit_record(desk.text, desk.own)
+}
 
 // Text that's pasted onto the page itself is taken to be a record.
 pub fn take_paste(event: TextEvent) {

@@ -31,8 +31,8 @@ pub view HistoryMenu() {
     <menus.MenuItem on.click={Files.download(File([desk.text], "{desk.opened.property}.txt"))}>
       "Download this record"
     </menus.MenuItem>
-    if desk.source is :own(kept) {
-      <menus.MenuItem on.click={remove(kept)}>"Remove this record"</menus.MenuItem>
+    if desk.own is not none {
+      <menus.MenuItem on.click={remove_open_record()}>"Remove this record"</menus.MenuItem>
     }
   </menus.Menu>
 }
@@ -50,12 +50,14 @@ fn open_kept(kept: Kept) {
   }
 }
 
-action remove(kept: Kept) {
+action remove_open_record() {
   overlap if running
 
+  desk.catch_up()
+  kept = desk.own else return
   shelf.remove(kept.id)
   desk.open(:sample(:santa_eulalia))
   if await toasts.show_with_button("{kept.property} is removed.", "Undo") {
-    desk.save(kept.text, kept)
+    desk.open(:own(shelf.keep(kept, none)))
   }
 }

@@ -11,6 +11,11 @@ import ./new_deed { NewDeed }
 pub view Masthead() {
   var is_drafting = false
 
+  fn begin_deed() {
+    desk.catch_up()
+    @is_drafting = true
+  }
+
   <header>
     <hgroup>
       <p class="eyebrow">
@@ -23,7 +28,7 @@ pub view Masthead() {
     <div class="actions">
       <HistoryMenu/>
       <button on.click={editor.edit_open_record()}><Icon name={icons.pencil}/>"Edit"</button>
-      <button on.click={@is_drafting = true}><Icon name={icons.feather}/>"New deed"</button>
+      <button on.click={begin_deed()}><Icon name={icons.feather}/>"New deed"</button>
       <button class="primary" on.click={editor.begin_record("")}>
         <Icon name={icons.clipboard_paste}/>"Paste deeds"
       </button>
