@@ -97,3 +97,23 @@ test "no text makes the reader panic" (anything: Text, cell: Text, position: u8)
   row[position % 6] = cell
   _ = read_record("Area: 9 ha\n{title}{row.join(";")}")
 }
+
+test "a deed isn't taken for a remark, or for part of the line before it" {
+  deed = "1/1/1950; sale; Ana; Rui; 1/2"
+  expect problems(each("{title}#REF!; {deed}", "{title}# 2; {deed}"))
+    == ["2: This is a deed, but its # makes it a remark. Take away the #, or the whole line."]
+
+  expect problems(
+    each(
+      "T-1; 1/1/1900; title; ; Ana; 1; Forest\rR-2; {deed}",
+      "T-1; 1/1/1900; title; ; Ana; 1; Forest R-2; {deed}",
+      "Place: Garça R-2; {deed}\n{title}",
+    )
+  ) == ["1: A deed has run onto the end of this line. Give it a line of its own."]
+}
+
+test "the later lines of a spreadsheet's cell aren't read as headings" {
+  text = "Area: 60 ha\n{title}R-2\t1/1/1950\tsale\tAna\tRui\t30 ha\t\"Livro 3\nÁrea: 30 ha\nLocal: Garça\""
+  expect problems(text)
+    == ["3: A cell's quotes aren't closed. If it goes on to the next line, join the two."]
+}

@@ -138,6 +138,17 @@ test "a file in Latin-1 is opened, and the record can be downloaded" {
   expect tab.downloads().map(file => (file.name, file.text())) == [("Chácara.txt", plot)]
 }
 
+test "every line of a file from an old Mac is read" {
+  tab = open_page()
+  text = "T-1;1/1/1950;title;;Ana;1;Forest\rR-2;1/1/1980;gift;Ana;Rui (2/3), Eva;1/2\r"
+  tab.add_file("plot.csv", "text/csv", text.bytes)
+  tab.click("Paste deeds")
+  tab.type(css("input[type=file]"), "plot.csv")
+  wait(1s)
+  tab.click("Draw the ribbons")
+  expect owners(tab) == plot_owners
+}
+
 test "a kept record that can't be read is opened for correcting" {
   tab = open_page()
   tab.store(
