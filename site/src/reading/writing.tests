@@ -13,6 +13,8 @@ const spellings: List<List<Text>> = [
   ["Luis Sá", "luis sa", "LUIS   SÁ"],
 ]
 
+const separators: List<Text> = ["; ", "\t", " | ", ","]
+
 type Choice = u8
 type Day = Int where -25_000 <= it <= 25_000
 type Percent = Int where 1 <= it <= 150
@@ -114,7 +116,7 @@ fn Line.text(self, reference: Str) -> Text {
     @share_cell(),
   ]
 
-  separator = pick(["; ", "\t", " | ", ","], @style.separator)
+  separator = pick(separators, @style.separator)
   cells.map(cell => if separator == "," { "\"{cell}\"" } else { cell }).join(separator)
 }
 
@@ -131,5 +133,29 @@ test "deeds are read as they were meant, however they're written" (lines: List<L
     expect (deed.kind, deed.giver, deed.amount)
       == (line.kind, line.giver % spellings.size, line.amount())
     expect deed.split.portions(fraction.one()).map(it => (Int(it.0), it.1)) == line.portions()
+  }
+}
+
+// What a spreadsheet, a PDF or an old file may put before a deed and after it.
+data Mishap { before: Choice, after: Choice }
+
+const beginnings: List<Text> = ["", "", "", "#", "# ", "#REF!", "Place: Garça ", "Property: "]
+const endings: List<Text> = ["\n", "\n", "\r\n", "\r", "\u{b}", "\u{2028}", " ", ""]
+
+type FewLines = List<(Line, Mishap)> where it.size <= 4
+
+test "a record is refused, or else every deed in it is read" (lines: FewLines, choice: Choice) {
+  separator = pick(separators, choice)
+  var text = "Area: 250 ha\nT; 1/1/1900; title; ; Ana\n"
+  for at, (line, mishap) in lines {
+    row = Line { ..line, style: Style { ..line.style, separator: choice } }.text("R-{at}")
+    text.add("{pick(beginnings, mishap.before)}{row}{separator}Paid{pick(endings, mishap.after)}")
+  }
+
+  match record.read_record(text) {
+    :read(found) => expect found.deeds.size == lines.size
+    :refused(_) => expect lines.any(
+      it => pick(beginnings, it.1.before) != "" or not pick(endings, it.1.after).has('\n')
+    )
   }
 }
