@@ -64,6 +64,8 @@ Where the brief was silent, these were decided.
   name have to be told apart, as by "Filho".
 - If a heading comes twice, the later one counts. So every share in hectares is of the last area.
 - A record with a line that can't be read isn't drawn, since a skipped deed would cause false breaks.
+  That goes for two deeds on one line, and for a cell that runs over several. A line that begins
+  with `#` and no digit is a remark, but it can't hold a deed.
 - When part of a merged holding is traced, it's put down to each source in proportion.
 - What a break would have conveyed is shown as owned "on paper only", and is never counted.
 - Each deed has some width of its own, so the years aren't evenly spaced.

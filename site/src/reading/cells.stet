@@ -27,16 +27,16 @@ pub fn tidy(text: Str) -> Text {
 pub fn plain(text: Str) -> Text { text_search.fold(tidy(text)) }
 
 pub fn date(cell: Str) -> time.Date {
-  parts = cell.replace("/", "-").replace(".", "-").split('-').list()
-  if parts is [first, month, last] {
-    (year, day) = if first.size == 4 { (first, last) } else { (last, first) }
-    if year.size == 4 and calendar_date(year, month, day) is some(found) { return found }
-  }
-
-  fail Unreadable { reason: "“{cell}” isn't a date. Write the day first, as in 31/12/1950." }
+  date_in(cell)
+    else fail Unreadable { reason: "“{cell}” isn't a date. Write the day first, as in 31/12/1950." }
 }
 
-fn calendar_date(year: Str, month: Str, day: Str) -> time.Date? {
+pub fn is_date(cell: Str) -> Bool { date_in(cell) is not none }
+
+fn date_in(cell: Str) -> time.Date? {
+  [first, month, last] = cell.replace("/", "-").replace(".", "-").split('-').list() else return none
+  (year, day) = if first.size == 4 { (first, last) } else { (last, first) }
+  if year.size != 4 { return none }
   time.Date.of(try year.parse_digits(10), try month.parse_digits(10), try day.parse_digits(10))
 }
 
@@ -51,6 +51,8 @@ table kind_named(word: Str) -> Kind? {
   "transfer" or "cessao" or "adjudicacao" or "dacao em pagamento" => :transfer
   else                             => none
 }
+
+pub fn is_kind(cell: Str) -> Bool { is_title(cell) or kind_named(plain(cell)) is not none }
 
 pub fn kind(cell: Str) -> Kind {
   kind_named(plain(cell)) else fail Unreadable {

@@ -1,9 +1,9 @@
 // Reads a pasted record, which has a line for each deed.
 import big { Nat }
-import csv
 import ../rules/deed { Deed, Entry, Person, Receiver, Split, Title }
 import ../rules/fraction { Fraction }
 import ./cells { Unreadable }
+import ./lines
 
 pub data Record {
   property: Text,
@@ -25,59 +25,25 @@ const padding = ascii_set(" \t;,|")
 
 pub fn read_record(text: Str) -> Reading {
   var reader = Reader {}
-  lines = (text.strip_prefix("\u{feff}") else text).lines()
 
   // The headings go first, since a deed in hectares needs the area wherever that's written.
   var rows = List<(Size, Text)>()
-  for at, line in lines {
-    is_heading = reader.read_heading(line) catch e {
+  for at, line in text.lines() {
+    is_row = reader.sift(line) catch e {
       reader.problems.push(Problem { line: at + 1, reason: e.reason })
-      true
+      false
     }
 
-    if not is_heading and not is_ignored(line) { rows.push((at + 1, line)) }
+    if is_row { rows.push((at + 1, line)) }
   }
 
   for (number, line) in rows {
-    reader.read_row(number, cells_of(line)) catch e {
+    reader.read_row(number, lines.cells_of(line)) catch e {
       reader.problems.push(Problem { line: number, reason: e.reason })
     }
   }
 
   reader.finish()
-}
-
-fn is_ignored(line: Str) -> Bool {
-  row = cells_of(line)
-  is_remark(line.trim())
-    or row.all(cell => cell.is_empty())
-    or (row.size > 1 and cells.plain(row[1]) is "date" | "data")
-}
-
-// A reference such as #12 doesn't make its line a remark.
-fn is_remark(line: Str) -> Bool {
-  line.starts_with("#") and not (line.size > 1 and line[1].is_digit())
-}
-
-// Cuts a line as a spreadsheet would have joined it. Commas are the last resort, since they also
-// come between receivers.
-fn cells_of(line: Str) -> List<Text> {
-  separator: csv.Separator = if line.has('\t') {
-    '\t'
-  } else if line.has(';') {
-    ';'
-  } else if line.has('|') {
-    '|'
-  } else {
-    ','
-  }
-
-  // A line that was typed by hand may have quotes that aren't CSV's.
-  row = (csv.rows(line, separator).first() else []) catch _ {
-    line.split(separator).map(cell => Text(cell))
-  }
-
-  row.map(cell => cells.tidy(cell))
 }
 
 type Reader {
@@ -90,6 +56,27 @@ type Reader {
   title: Title? = none,
   deeds: List<(Size, Deed)> = [],
   problems: List<Problem> = [],
+}
+
+// Takes in a heading, and returns true for a deed's row. No other deed may be anywhere in the line,
+// since it would be left out unnoticed.
+fn Reader.sift(edit self, line: Str) -> Bool {
+  deeds = lines.count_deeds(line)
+  if lines.is_remark(line) {
+    if deeds == 0 { return false }
+    fail Unreadable {
+      reason: "This is a deed, but its # makes it a remark. Take away the #, or the whole line.",
+    }
+  }
+
+  is_row = not @read_heading(line) and not lines.is_empty_or_column_names(line)
+  if deeds > if is_row { 1 } else { 0 } {
+    fail Unreadable {
+      reason: "A deed has run onto the end of this line. Give it a line of its own.",
+    }
+  }
+
+  is_row
 }
 
 // Returns false if the line isn't a heading.

@@ -66,7 +66,9 @@ action open_file(file: File) {
 
   // A spreadsheet in Brazil often saves its CSV as Latin-1.
   text = bytes.utf8().map(it => Text(it)) else bytes.map(byte => "{Char(byte)}").join("")
-  if @session is not none { @draft = text }
+
+  // An old Mac ends its lines in CR alone.
+  if @session is not none { @draft = text.replace("\r\n", "\n").replace("\r", "\n") }
 }
 
 pub view Editor() {
