@@ -117,3 +117,32 @@ test "the later lines of a spreadsheet's cell aren't read as headings" {
   expect problems(text)
     == ["3: A cell's quotes aren't closed. If it goes on to the next line, join the two."]
 }
+
+test "a note may have any of the other separators in it" {
+  line = each(
+    `R-2,1/2/1950,sale,Ana,Rui,1/2,"Livro 3; fl. 20"`,
+    "R-2 | 1/2/1950 | sale | Ana | Rui | 1/2 | Livro 3; fl. 20",
+    "R-2;\t1/2/1950;\tsale;\tAna;\tRui;\t1/2;\tLivro 3; fl. 20\t",
+  )
+
+  expect accepted("{title}{line}").deeds[0].entry.note == "Livro 3; fl. 20"
+}
+
+test "a cell's quotes aren't part of anyone's name" {
+  line = each(
+    `R-2; 1/2/1950; sale; Ana; "Rui, Eva"; 1/2`,
+    `R-2;1/2/1950;sale;Ana;"Rui, Eva";1/2;Paid 3 "contos"`,
+  )
+
+  expect accepted("{title}{line}").names == ["Ana", "Rui", "Eva"]
+}
+
+test "a spreadsheet may put a heading in quotes" {
+  record = accepted("\"Place: Garça, SP\",,,,,\n\"Area: 60,5 ha\",,,,,\n{title}")
+  expect (record.place, record.hectares) == ("Garça, SP", ratio(121, 2))
+}
+
+test "a row with a bad date is still cut at its own separator" {
+  line = each("R-2; 1950; gift; Ana; A, B, C, D, E, F, G; all", "R-2,1950,gift,Ana,Rui,all,a; b")
+  expect problems("{title}{line}")[0].starts_with("2: “1950” isn't a date.")
+}
