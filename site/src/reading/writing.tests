@@ -13,15 +13,26 @@ const spellings: List<List<Text>> = [
   ["Luis Sá", "luis sa", "LUIS   SÁ"],
 ]
 
-const separators: List<Text> = ["; ", "\t", " | ", ","]
+const separators: List<Text> = ["; ", "\t", " | ", ",", ";", ", ", ";\t"]
+
+// Notes are made of the very marks that come between cells.
+const note_parts: List<Text> = ["fl. 20", ";", ",", "|", "\"", ":", "#", " "]
 
 type Choice = u8
+type Note = List<Choice> where it.size <= 8
 type Day = Int where -25_000 <= it <= 25_000
 type Percent = Int where 1 <= it <= 150
 type Weight = u64 where 1 <= it <= 12
 
 // How a deed is put into words. Each number chooses among the ways to write that cell.
-data Style { names: Choice, date: Choice, share: Choice, separator: Choice, is_portuguese: Bool }
+data Style {
+  names: Choice,
+  date: Choice,
+  share: Choice,
+  separator: Choice,
+  is_portuguese: Bool,
+  quotes_all: Bool,
+}
 
 data Line {
   day: Day,
@@ -31,6 +42,7 @@ data Line {
   other_weights: (Weight?, Weight?),
   percent: Percent,
   is_of_holding: Bool,
+  note: Note,
   style: Style,
 }
 
@@ -106,6 +118,9 @@ fn Line.share_cell(self) -> Text {
   "{pick(ways, @style.share)}{ending}"
 }
 
+fn Line.note_cell(self) -> Text { "Livro{@note.map(it => pick(note_parts, it)).join("")}3" }
+
+// A cell needs quotes only if it has the line's own separator in it.
 fn Line.text(self, reference: Str) -> Text {
   cells: List<Text> = [
     reference,
@@ -114,11 +129,17 @@ fn Line.text(self, reference: Str) -> Text {
     pick(spellings[@giver % spellings.size], @style.names),
     @receivers_cell(),
     @share_cell(),
+    @note_cell(),
   ]
 
   separator = pick(separators, @style.separator)
-  cells.map(cell => if separator == "," { "\"{cell}\"" } else { cell }).join(separator)
+  mark = if separator.is_blank() { separator } else { separator.trim() }
+  cells
+    .map(cell => if @style.quotes_all or cell.contains(mark) { quoted(cell) } else { cell })
+    .join(separator)
 }
+
+fn quoted(cell: Str) -> Text { "\"{cell.replace("\"", "\"\"")}\"" }
 
 test "deeds are read as they were meant, however they're written" (lines: List<Line>) {
   everyone = spellings.map(ways => ways[0])
@@ -130,6 +151,7 @@ test "deeds are read as they were meant, however they're written" (lines: List<L
   for at, line in lines {
     deed = found.deeds[at]
     expect (deed.entry.reference, deed.entry.date.day_number()) == ("R-{at}", line.day)
+    expect deed.entry.note == line.note_cell().words().list().join(" ")
     expect (deed.kind, deed.giver, deed.amount)
       == (line.kind, line.giver % spellings.size, line.amount())
     expect deed.split.portions(fraction.one()).map(it => (Int(it.0), it.1)) == line.portions()
@@ -145,11 +167,10 @@ const endings: List<Text> = ["\n", "\n", "\r\n", "\r", "\u{b}", "\u{2028}", " ",
 type FewLines = List<(Line, Mishap)> where it.size <= 4
 
 test "a record is refused, or else every deed in it is read" (lines: FewLines, choice: Choice) {
-  separator = pick(separators, choice)
   var text = "Area: 250 ha\nT; 1/1/1900; title; ; Ana\n"
   for at, (line, mishap) in lines {
     row = Line { ..line, style: Style { ..line.style, separator: choice } }.text("R-{at}")
-    text.add("{pick(beginnings, mishap.before)}{row}{separator}Paid{pick(endings, mishap.after)}")
+    text.add("{pick(beginnings, mishap.before)}{row}{pick(endings, mishap.after)}")
   }
 
   match record.read_record(text) {
