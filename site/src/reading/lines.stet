@@ -3,32 +3,41 @@ import csv
 import ./cells { Unreadable }
 
 // Commas are the last resort, since they also come between receivers.
+const separators: List<csv.Separator> = ['\t', ';', '|', ',']
+
+// A name or a note may have any of them in it, so a line's own is the one that sets off its date.
 fn separator_of(line: Str) -> csv.Separator {
-  if line.has('\t') { return '\t' }
-  if line.has(';') { return ';' }
-  if line.has('|') { '|' } else { ',' }
+  separators.first_where(it => cells.is_date(pieces_at(line, it).get(1) else ""))
+    else separators.first_where(it => pieces_at(line, it).size >= 5)
+    else separators.first_where(it => line.has(it))
+    else ','
 }
+
+// Cuts at every separator, even between quotes. This is for sizing up a line, which may be prose.
+fn pieces_at(line: Str, separator: csv.Separator) -> List<Text> {
+  line.split(separator).map(piece => cells.tidy(piece.replace("\"", "")))
+}
+
+fn pieces_of(line: Str) -> List<Text> { pieces_at(line, separator_of(line)) }
+
+// A line that was typed by hand may have spaces around its quotes, and quotes that aren't CSV's.
+const as_typed = csv.Leniency { quotes: :allow_stray, trim_around_quotes: true }
 
 // Cuts a line as a spreadsheet would have joined it.
 pub fn cells_of(line: Str) -> List<Text> {
   separator = separator_of(line)
-  row = (csv.rows(line, separator).first() else []) catch e {
-    if e.kind == :unclosed_quote {
-      fail Unreadable {
-        reason: "A cell's quotes aren't closed. If it goes on to the next line, join the two.",
-      }
+  rows = csv.rows(csv.repair(line.replace("\r", " "), separator, as_typed), separator) catch _ {
+    fail Unreadable {
+      reason: "A cell's quotes aren't closed. If it goes on to the next line, join the two.",
     }
-
-    // A line that was typed by hand may have quotes that aren't CSV's.
-    line.split(separator).map(cell => Text(cell))
   }
 
-  row.map(cell => cells.tidy(cell))
+  (rows.first() else []).map(cell => cells.tidy(cell))
 }
 
-// Cuts at every separator, even between quotes. This is for sizing up a line, which may be prose.
-fn pieces_of(line: Str) -> List<Text> {
-  line.split(separator_of(line)).map(piece => cells.tidy(piece.replace("\"", "")))
+// A spreadsheet puts even a heading in quotes, if it has a separator in it.
+pub fn unquoted(line: Str) -> Text {
+  if line.starts_with("\"") { cells_of(line).join(" ") } else { line }
 }
 
 // A reference such as #12 doesn't make its line a remark.

@@ -81,7 +81,7 @@ fn Reader.sift(edit self, line: Str) -> Bool {
 
 // Returns false if the line isn't a heading.
 fn Reader.read_heading(edit self, line: Str) -> Bool {
-  (label, some(value)) = line.cut(':') else return false
+  (label, some(value)) = lines.unquoted(line).cut(':') else return false
 
   // A spreadsheet pads a short row with separators.
   words = cells.tidy(value.trim_chars(padding))
