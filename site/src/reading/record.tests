@@ -48,9 +48,12 @@ test "a spreadsheet's rows can be pasted" {
 
 expect accepted("{title}#2; 1/1/1950; sale; Ana; Rui; 1/2").deeds.size == 1
 
-test "of two areas the later counts, even for a deed that's above it" {
-  record = accepted("Area: 60 ha\n{title}R-2; 1/1/1950; sale; Ana; Rui; 20 ha\nArea: 80 ha")
-  expect record.deeds[0].amount == :of_property(ratio(1, 4))
+test "a second area is refused, unless it's the same as the first" {
+  text = "Area: 60 ha\n{title}R-2; 1/1/1950; sale; Ana; Rui; 30 ha\n"
+  expect accepted("{text}Área: 60,0 ha").deeds[0].amount == :of_property(ratio(1, 2))
+  expect problems("{text}Area: 80 ha") == [
+    "4: The area is already given as 60 ha. Keep one, and write the shares that were measured against the other as fractions.",
+  ]
 }
 
 test "only an inheritance can leave out its share" {
