@@ -180,3 +180,18 @@ test "a record is refused, or else every deed in it is read" (lines: FewLines, c
     )
   }
 }
+
+test "a heading never changes the deeds of a record that could be read without it" (
+  line: Line,
+  number: Percent,
+  is_above: Bool,
+) {
+  text = "Area: 250 ha\nT; 1/1/1900; title; ; Ana\n{line.text("R-2")}"
+  heading = "{each("Area", "Property", "Place")}: {number * 10} ha"
+  :read(before) = record.read_record(text) else panic("it was refused: {text}")
+  longer = if is_above { "{heading}\n{text}" } else { "{text}\n{heading}" }
+  match record.read_record(longer) {
+    :read(after) => expect after.deeds == before.deeds
+    :refused(_) => expect heading.starts_with("Area") and number != 25
+  }
+}
