@@ -62,7 +62,8 @@ Where the brief was silent, these were decided.
 - A deed has one giver. People who sell together get a line each, and each line is judged alone.
 - Names are the same person if they differ only in capitals, accents or spacing. Two people with one
   name have to be told apart, as by "Filho".
-- If a heading comes twice, the later one counts. So every share in hectares is of the last area.
+- A record has one area, and every share in hectares is of that. Of two Property or Place lines, the
+  later counts.
 - A record with a line that can't be read isn't drawn, since a skipped deed would cause false breaks.
   That goes for two deeds on one line, and for a cell that runs over several. A line that begins
   with `#` and no digit is a remark, but it can't hold a deed.

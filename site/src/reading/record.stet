@@ -88,11 +88,22 @@ fn Reader.read_heading(edit self, line: Str) -> Bool {
   match cells.plain(label) {
     "property" | "imovel" => if not words.is_empty() { @property = words }
     "place" | "local" => @place = words
-    "area" => @hectares = cells.hectares(words)
+    "area" => @read_area(cells.hectares(words))
     else => return false
   }
 
   true
+}
+
+// A farm may have been surveyed again, and nothing says which area a share in hectares is of.
+fn Reader.read_area(edit self, area: Fraction) {
+  if @hectares is some(first) and first != area {
+    fail Unreadable {
+      reason: "The area is already given as {first.decimal()} ha. Keep one, and write the shares that were measured against the other as fractions.",
+    }
+  }
+
+  @hectares = area
 }
 
 fn Reader.read_row(edit self, line: Size, row: [Text]) {

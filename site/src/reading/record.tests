@@ -115,10 +115,12 @@ test "a deed isn't taken for a remark, or for part of the line before it" {
   ) == ["1: A deed has run onto the end of this line. Give it a line of its own."]
 }
 
-test "the later lines of a spreadsheet's cell aren't read as headings" {
+test "a cell of several lines is refused, so its later lines can't pass for headings" {
   text = "Area: 60 ha\n{title}R-2\t1/1/1950\tsale\tAna\tRui\t30 ha\t\"Livro 3\nÁrea: 30 ha\nLocal: Garça\""
-  expect problems(text)
-    == ["3: A cell's quotes aren't closed. If it goes on to the next line, join the two."]
+  expect problems(text) == [
+    "3: A cell's quotes aren't closed. If it goes on to the next line, join the two.",
+    "4: The area is already given as 60 ha. Keep one, and write the shares that were measured against the other as fractions.",
+  ]
 }
 
 test "a note may have any of the other separators in it" {
