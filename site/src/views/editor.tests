@@ -1,4 +1,4 @@
-import test_tabs { css, wait }
+import test_tabs { BrowserTab, css, wait }
 import ../page_helpers { open_history, open_page, owners, paste_record }
 import ../samples { Sample }
 
@@ -62,6 +62,38 @@ test "closing the editor asks before it throws away what was pasted" {
   tab.click("Cancel")
   tab.click("Throw away")
   expect tab.count(css("dialog")) == 0 and tab.texts(css("h1")) == ["Fazenda Santa Eulália"]
+}
+
+fn choose_file(tab: BrowserTab, bytes: [u8]) {
+  tab.add_file("plot.csv", "text/csv", bytes)
+  tab.type(css("input[type=file]"), "plot.csv")
+  wait(1s)
+}
+
+test "a file takes the place of a kept record only if the clerk agrees" {
+  tab = open_page()
+  paste_record(tab, plot)
+  other = plot.replace("Chácara", "Quinta")
+  tab.click("Edit")
+  choose_file(tab, other)
+  tab.click("Keep editing")
+  expect tab.value("Record") == plot
+  choose_file(tab, other)
+  tab.click("Replace")
+  expect tab.value("Record") == other
+}
+
+test "the browser asks before a reload loses what was typed, and at no other time" {
+  tab = open_page()
+  paste_record(tab, plot)
+  tab.reload()
+  tab.click("Edit")
+  tab.reload()
+  expect tab.browser_messages().is_empty()
+  tab.click("Edit")
+  tab.type("Record", plot.replace("1/2", "1/4"))
+  tab.reload()
+  expect tab.browser_messages() == ["Leave site?"]
 }
 
 test "mending the break clears its flags, and leaves the invented history as it was" {
@@ -128,10 +160,8 @@ test "two tabs each keep their own record, and neither is changed under its curs
 
 test "a file in Latin-1 is opened, and the record can be downloaded" {
   tab = open_page()
-  tab.add_file("plot.csv", "text/csv", plot.chars.map(letter => u8(Int(letter))))
   tab.click("Paste deeds")
-  tab.type(css("input[type=file]"), "plot.csv")
-  wait(1s)
+  choose_file(tab, plot.chars.map(letter => u8(Int(letter))))
   tab.click("Draw the ribbons")
   tab.click("Histories")
   tab.click("Download this record")
@@ -140,11 +170,8 @@ test "a file in Latin-1 is opened, and the record can be downloaded" {
 
 test "every line of a file from an old Mac is read" {
   tab = open_page()
-  text = "T-1;1/1/1950;title;;Ana;1;Forest\rR-2;1/1/1980;gift;Ana;Rui (2/3), Eva;1/2\r"
-  tab.add_file("plot.csv", "text/csv", text.bytes)
   tab.click("Paste deeds")
-  tab.type(css("input[type=file]"), "plot.csv")
-  wait(1s)
+  choose_file(tab, "T-1;1/1/1950;title;;Ana;1;Forest\rR-2;1/1/1980;gift;Ana;Rui (2/3), Eva;1/2\r")
   tab.click("Draw the ribbons")
   expect owners(tab) == plot_owners
 }
