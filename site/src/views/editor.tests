@@ -96,6 +96,25 @@ test "the browser asks before a reload loses what was typed, and at no other tim
   expect tab.browser_messages() == ["Leave site?"]
 }
 
+type Accident = cancel | escape | paste_beside | file | reload
+
+test "whatever happens in the editor, what was typed is still there or the clerk is asked" {
+  set_time_limit(120s)
+  tab = open_page()
+  tab.click(each("Paste deeds", "Edit"))
+  tab.type("Record", "T-1")
+  match each(Accident.all) {
+    :cancel => tab.click("Cancel")
+    :escape => tab.press_in("Cancel", "escape")
+    :paste_beside => tab.paste(css(".editor h2"), "Something else")
+    :file => choose_file(tab, "Something else")
+    :reload => tab.reload()
+  }
+
+  if tab.is_visible("Keep editing") { tab.click("Keep editing") }
+  expect tab.browser_messages() == ["Leave site?"] or tab.value("Record") == "T-1"
+}
+
 test "mending the break clears its flags, and leaves the invented history as it was" {
   tab = open_page()
   tab.click("Edit")
