@@ -1,5 +1,6 @@
 // The dialog in which a record is pasted or corrected.
 import page
+import router
 import uploads
 import extra/code_view { CodeField, Mark }
 import widgets/dialog
@@ -15,6 +16,15 @@ data Session { heading: Text, original: Text, replacing: Kept? }
 
 var session: Session? = none
 var draft = ""
+
+live has_changes =
+  @session is some(current) and @draft != current.original and not @draft.is_blank()
+
+task guard_changes {
+  run while @has_changes
+
+  await router.ask_before_leaving("Throw away these changes?")
+}
 
 pub fn begin_record(pasted: Str) {
   @session = Session { heading: "Paste the recorded transfers", original: "", replacing: none }
@@ -41,7 +51,7 @@ pub fn take_paste(event: TextEvent) {
 action close() {
   skip if running
 
-  if @draft != @session?.original and not @draft.is_blank() {
+  if @has_changes {
     if not await dialog.confirm(
       "Throw away these changes?",
       accept: "Throw away",
@@ -62,6 +72,17 @@ action open_file(file: File) {
     else return toasts.show("That file couldn't be read.", kind: :error)
   if bytes.has(0) {
     return toasts.show("That isn't a text file. Save it as CSV, or copy its rows.", kind: :error)
+  }
+
+  if not @draft.is_blank() {
+    if not await dialog.confirm(
+      "Replace this text with the file's?",
+      accept: "Replace",
+      decline: "Keep editing",
+      is_destructive: true,
+    ) {
+      return
+    }
   }
 
   // A spreadsheet in Brazil often saves its CSV as Latin-1.
