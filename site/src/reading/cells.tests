@@ -3,6 +3,7 @@ fn portions(cell: Str) -> List<Text> { receivers(cell).map(it => "{it.0} {it.1.t
 expect plain("  JOSÉ\u{a0} da  Conceição ") == "jose da conceicao"
 expect plain("Jose\u{301}") == "jose"
 expect plain("\u{feff}Ana\u{202f} Prado\u{200b} \u{2009}Filha") == "ana prado filha"
+expect plain(each("\u{200e} Ana Prado", "Ana \u{2060}Prado")) == "ana prado"
 expect kind("Doação") == :gift
 expect kind("Compra e Venda") == :sale
 expect kind("mortgage") fails Unreadable { .. }
