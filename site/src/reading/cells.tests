@@ -1,3 +1,5 @@
+import unicode
+
 fn portions(cell: Str) -> List<Text> { receivers(cell).map(it => "{it.0} {it.1.text()}") }
 
 expect plain("  JOSÉ\u{a0} da  Conceição ") == "jose da conceicao"
@@ -7,6 +9,14 @@ expect plain(each("\u{200e} Ana Prado", "Ana \u{2060}Prado")) == "ana prado"
 expect kind("Doação") == :gift
 expect kind("Compra e Venda") == :sale
 expect kind("mortgage") fails Unreadable { .. }
+
+test "no character that can't be seen changes a name" {
+  for code in 0..=0xffff {
+    letter = Char.of(u32(code)) else continue
+    if not unicode.is_default_ignorable(letter) { continue }
+    expect plain("{letter}An{letter}a {letter} Prado{letter}") == "ana prado"
+  }
+}
 
 test "every word for a kind of deed is known" {
   expect kind(each("sale", "venda", "compra")) == :sale
