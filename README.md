@@ -60,8 +60,8 @@ Where the brief was silent, these were decided.
 - A record has one title, which is taken on trust, and no deed before it.
 - Deeds are taken by date, and those of one day from the top down. The day comes before the month.
 - A deed has one giver. People who sell together get a line each, and each line is judged alone.
-- Names are the same person if they differ only in capitals, accents or spacing. Two people with one
-  name have to be told apart, as by "Filho".
+- Names are the same person if they differ only in capitals, accents, invisible marks or how wide the
+  spaces are. Two people with one name have to be told apart, as by "Filho".
 - A record has one area, and every share in hectares is of that. Of two Property or Place lines, the
   later counts.
 - A record with a line that can't be read isn't drawn, since a skipped deed would cause false breaks.

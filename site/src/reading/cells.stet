@@ -2,6 +2,7 @@
 import big { Nat }
 import text_search
 import time
+import unicode
 import ../rules/deed { Amount, Kind }
 import ../rules/fraction { Fraction, ratio }
 
@@ -12,11 +13,11 @@ pub data Unreadable { reason: Text }
 const max_digits = 100
 
 // Puts single spaces between words. A paste from a PDF or a web page may have runs of them, spaces
-// of other widths, and some with no width at all.
+// of other widths, and marks that can't be seen at all.
 pub fn tidy(text: Str) -> Text {
   var spaced = ""
   for letter in text.chars {
-    if letter is '\u{200b}' | '\u{feff}' { continue }
+    if unicode.is_default_ignorable(letter) { continue }
     if letter.is_space() { spaced.push(' ') } else { spaced.push_char(letter) }
   }
 
