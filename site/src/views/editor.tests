@@ -187,6 +187,13 @@ test "a file in Latin-1 is opened, and the record can be downloaded" {
   expect tab.downloads().map(file => (file.name, file.text())) == [("Chácara.txt", plot)]
 }
 
+test "a file from Excel keeps its dashes and apostrophes" {
+  tab = open_page()
+  tab.click("Paste deeds")
+  choose_file(tab, concat(["T-1;1/1/1950;title;", [u8(0x96)], ";Ana D", [u8(0x92), 0xc1], "vila"]))
+  expect tab.value("Record") == "T-1;1/1/1950;title;–;Ana D’Ávila"
+}
+
 test "every line of a file from an old Mac is read" {
   tab = open_page()
   tab.click("Paste deeds")
