@@ -1,4 +1,5 @@
 // The dialog in which a record is pasted or corrected.
+import browser
 import page
 import router
 import uploads
@@ -85,8 +86,8 @@ action open_file(file: File) {
     }
   }
 
-  // A spreadsheet in Brazil often saves its CSV as Latin-1.
-  text = bytes.utf8().map(it => Text(it)) else bytes.map(byte => "{Char(byte)}").join("")
+  // A spreadsheet in Brazil often saves its CSV as Windows-1252.
+  text = bytes.utf8().map(it => Text(it)) else TextDecoder("windows-1252").decode(bytes)
 
   // An old Mac ends its lines in CR alone.
   if @session is not none { @draft = text.replace("\r\n", "\n").replace("\r", "\n") }
