@@ -103,3 +103,8 @@ test "a deed has one giver" {
   expect giver(" Ana  Prado ") == "Ana Prado"
   expect giver(each("", "Ana, Bento", "Ana (1/2)")) fails Unreadable { .. }
 }
+
+test "a name may be two people whatever its capitals, and whatever joins them" {
+  expect may_be_two_people("RUI{each(" e ", " E ", " and ", " AND ", "; ")}EVA")
+  expect not may_be_two_people(each("Rui E. Prado", "José Andrade", "Eva"))
+}

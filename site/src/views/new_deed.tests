@@ -67,3 +67,11 @@ test "a new deed is from today's owners wherever the cursor is, and names all it
   tab.type("Share", "1/2")
   expect outcome(tab)[0] == "This deed would be flagged, since it depends on the break at R-2."
 }
+
+test "two receivers who would be read as one are pointed out" {
+  tab = open_page()
+  tab.click("New deed")
+  tab.type("Receivers", "Rui e Eva, Ivo")
+  expect tab.texts(css(".caution"))
+    == ["“Rui e Eva” is read as one person. If it's two, put a comma between them."]
+}
