@@ -75,3 +75,13 @@ test "two receivers who would be read as one are pointed out" {
   expect tab.texts(css(".caution"))
     == ["“Rui e Eva” is read as one person. If it's two, put a comma between them."]
 }
+
+test "New deed has the same cautions as the editor has for the record with that deed" {
+  tab = open_page()
+  tab.click("New deed")
+  tab.type("Receivers", each("Rui", "RUI E EVA", "Rui and Eva (1/2), Ivo; Lia"))
+  cautions = tab.texts(css(".caution"))
+  tab.click("Add to the record")
+  tab.click("Edit")
+  expect tab.texts(css(".caution")) == cautions
+}
