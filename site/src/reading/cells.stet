@@ -144,7 +144,10 @@ fn listed(cell: Str) -> List<Text> {
 }
 
 // "Rui e Eva" is two people, but "Costa e Silva" is one, so only the clerk can tell.
-pub fn may_be_two_people(name: Str) -> Bool { name.contains(" e ") or name.contains(" and ") }
+pub fn may_be_two_people(name: Str) -> Bool {
+  words = plain(name)
+  words.contains(" e ") or words.contains(" and ") or words.has(';')
+}
 
 pub fn giver(cell: Str) -> Text {
   [name] = listed(cell) else fail Unreadable {

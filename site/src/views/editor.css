@@ -11,7 +11,6 @@ h2 { font-size: 1.4rem }
 .verdict p { margin: 0 0 0.2rem; overflow-wrap: anywhere }
 .ready { color: var(--sound); font-weight: 600 }
 .names { color: var(--faint-ink) }
-.caution { color: var(--doubt) }
 .problem { color: var(--break) }
 
 footer {

@@ -11,6 +11,7 @@ import ../keeping { Kept }
 import ../reading/cells
 import ../reading/record { Problem, Reading }
 import ./format_guide { FormatGuide }
+import ./name_cautions { NameCautions }
 
 // `original` is the text that would be left if the changes were thrown away.
 data Session { heading: Text, original: Text, replacing: Kept? }
@@ -150,11 +151,7 @@ view Verdict(reading: Reading, problems: [Problem]) {
       <p class="ready">
         "Read {(found.deeds.size + 1).with_noun("deed", "deeds")}, naming {found.names.size.with_noun("person", "people")}."
       </p>
-      for name in found.names.filter(it => cells.may_be_two_people(it)) {
-        <p class="caution">
-          "“{name}” is read as one person. If it's two, put a comma between them."
-        </p>
-      }
+      <NameCautions names={found.names}/>
       <p class="names">{found.names.sorted_by(name => cells.plain(name)).join(" · ")}</p>
     }
     for problem in problems key problem.line {

@@ -7,6 +7,7 @@ import ../drafting { Draft, Trial }
 import ../history { History }
 import ../rules/deed { Kind }
 import ../wording
+import ./name_cautions { NameCautions }
 
 pub view NewDeed(on.close) {
   live owners = desk.opened.owners_after(desk.opened.last_number())
@@ -96,6 +97,7 @@ view Outcome(after: History) {
       "Afterward, {wording.listed(@event.people().map(person => wording.holding(after, @event.number, person)))}."
     </p>
   }
+  <NameCautions names={@event.split.people().map(person => after.names[person])}/>
 }
 
 // Whoever is being traced is most likely the one who wants to convey.

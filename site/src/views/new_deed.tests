@@ -14,6 +14,7 @@ test "a sound deed is added to the record, and another can follow it" {
   expect outcome(tab) == [
     "This deed would be sound.",
     `Afterward, Pietro Bellini holds nothing, Hiro Nakamura holds 7/72 and Ana "Nina"; Paz holds 1/32.`,
+    `“Ana "Nina"; Paz” is read as one person. If it's two, put a comma between them.`,
   ]
 
   tab.click("Add to the record")
