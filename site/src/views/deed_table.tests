@@ -1,6 +1,6 @@
 import test_tabs { css, wait }
 import ../helpers
-import ../page_helpers { open_history, open_page, owners, ribbon }
+import ../page_helpers { open_history, open_page, owners, ribbon, paste_record }
 
 with test_tabs
 
@@ -40,4 +40,16 @@ test "the ribbons fit a window that was resized while the table was showing" {
   wait(1s)
   (frame, last) = (tab.bounding_box(css("#stage")), tab.bounding_box(ribbon("Marta Siqueira", 21)))
   expect (last.x + last.width - frame.x - frame.width).abs() < 1.0
+}
+
+test "a share or a reference isn't cut short" {
+  tab = open_page()
+  paste_record(tab, """
+    Area: 121,5432 ha
+    R-1/12.345; 1/1/1900; title; ; Ana
+    R-2/12.345; 1/1/1940; sale; Ana; Eva; 12,3457 ha
+    R-10/12.345; 1/1/1950; sale; Ana; Rui; 1/2 of share
+    """)
+  tab.click("Deeds")
+  expect not tab.overflows_horizontally(css("tbody tr:has(.date) > *"))
 }
