@@ -9,8 +9,8 @@
 }
 
 .rows { flex: 1; min-height: 0 }
-.people { white-space: normal }
-.date, .row-link { white-space: nowrap }
+.words, .row-link { overflow-wrap: anywhere; white-space: normal }
+.date { white-space: nowrap }
 
 @media (max-width: 900px) {
   .rows { flex: none; max-height: 26rem }

@@ -44,12 +44,12 @@ fn share_of(event: Event) -> Text {
 pub view DeedTable() {
   live rows = desk.opened.events.map(event => row_of(desk.opened, event))
   live columns = [
-    data_table.column("reference", "Record", width: 80),
+    data_table.column("reference", "Record", width: 110),
     data_table.column("date", "Date", width: 115),
     data_table.column("kind", "Kind", filter: true, width: 110),
     data_table.column("from", "From", width: 160),
     data_table.column("to", "To"),
-    data_table.column("share", "Share", sortable: false, width: 120, numeric: true),
+    data_table.column("share", "Share", sortable: false, width: 150, numeric: true),
     data_table.column("finding", "Finding", filter: true, width: 150),
   ]
   live table = data_table.table(@rows, row => "{row.number}", @columns, is_paged: false)
@@ -68,7 +68,7 @@ pub view DeedTable() {
             {row.reference}
           </button>
           "date" => <span class="date">{dates.written(row.date)}</span>
-          "from" | "to" => <span class="people">"{@table.cell_text(row, field)}"</span>
+          "from" | "to" | "share" => <span class="words">"{@table.cell_text(row, field)}"</span>
           "finding" => <VerdictBadge verdict={event.verdict}/>
           else => "{@table.cell_text(row, field)}"
         }

@@ -30,6 +30,10 @@ li { margin: 0 }
 .line { align-items: center; display: flex; gap: 0.75rem; justify-content: space-between }
 
 .name { font-weight: 500; overflow-wrap: anywhere }
+
+/* A name wraps before a share does, since 5/24 across two lines reads as 5/2. */
+.fraction { flex: none; max-width: 65% }
+
 .name .badge { margin-inline-start: 0.2rem }
 .owner .fraction, .owner small { text-align: end }
 .owner small { color: var(--faint-ink); font-variant-numeric: tabular-nums }
@@ -63,6 +67,7 @@ li { margin: 0 }
 .paper { margin: 0.8rem 0.5rem 0.2rem }
 
 .claims li {
+  align-items: center;
   color: var(--break);
   display: flex;
   font-style: italic;
