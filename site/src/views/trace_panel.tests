@@ -72,3 +72,16 @@ test "between two deeds of one day, a trace is of the share that's listed" {
   tab.click("Trace Kenji Nakamura, 5/72")
   expect tab.texts(css(".trace h2")) == ["Kenji Nakamura’s 5/72"]
 }
+
+test "a trace from between two deeds of one day says so, since the later one may be a break" {
+  tab = open_page()
+  paste_record(tab, """
+    T-1; 1/1/1900; title; ; Ana, Bia
+    R-2; 1/1/1950; sale; Ana; Rui; 1/4
+    R-3; 1/1/1950; sale; Rui; Eva; 1/2
+    """)
+  tab.click("Previous deed")
+  tab.click("Trace Rui, 1/4")
+  expect tab.texts(css(".conclusion"))
+    == ["On 1 Jan 1950, just after R-2, it depends on 2 deeds, with no break."]
+}
