@@ -97,3 +97,20 @@ test "a copied trace says what's wrong with each deed, and names every break" {
     R-4 · Sale · 1 Jan 1960. Bia conveys 1/3 of their share, 1/6, to Eva. It's applied, but it depends on the breaks at R-2 and R-3, and mending the record there could change it.
     """
 }
+
+// All of a generated history's deeds are on one day.
+test "a conclusion that gives only a date is true at the end of that day" (sketches: FewSketches) {
+  history = generated_history(sketches)
+  for event in history.events {
+    day = event.entry.day()
+    last = history.latest_on(day) else panic("no event is before the title")
+    for owner in history.owners_after(event.number) {
+      trace = Trace(history, owner.person, event.number, day)
+      if trace.conclusion(history).contains("just after") {
+        expect event.number < last
+      } else {
+        expect trace == Trace(history, owner.person, last, day)
+      }
+    }
+  }
+}
