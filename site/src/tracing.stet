@@ -13,6 +13,7 @@ part tracing_lemmas
 pub type Trace {
   pub readonly person: Person,
   pub readonly day: Int,
+  number: Size,  // The event that it's just after, which may not be the last of its day.
   pub readonly share: Fraction,
   pub readonly passages: List<Passage>,  // One for each event, from the title to the day.
   pub readonly links: List<Event>,       // From the latest back to the title.
@@ -54,6 +55,7 @@ pub fn Trace.new(history: History, person: Person, number: Size, day: Int) -> Tr
   Trace {
     person,
     day,
+    number,
     share: history.after(number).share(person),
     passages: sources.passages(history.chain, number, person),
     links,
@@ -120,7 +122,14 @@ pub fn Trace.conclusion(self, history: History) -> Text {
   claim result.ends_with("{@standing(history)}.")
 
   deeds = @links.size.with_noun("deed", "deeds")
-  "On {dates.written(dates.date_of(@day))} it depends on {deeds}, {@standing(history)}."
+  "On {@moment(history)} it depends on {deeds}, {@standing(history)}."
+}
+
+// A date alone means the end of that day.
+fn Trace.moment(self, history: History) -> Text {
+  date = dates.written(dates.date_of(@day))
+  if history.latest_on(@day) == @number { return date }
+  "{date}, just after {history.events[@number].entry.reference},"
 }
 
 // The words that the clerk relies on before a new deed.
