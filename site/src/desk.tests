@@ -87,3 +87,16 @@ test "a deed that couldn't be saved isn't given up for the older text that was" 
   expect tab.has_text(css(".caption h3"), "Draft 2")
   expect largest_owners_kept(tab) == ["Ivo 3/4"]
 }
+
+test "if two tabs both undo a removal, each copy can be opened and removed by itself" {
+  (first, second) = two_tabs_on_one_record()
+  for tab in [first, second] {
+    tab.click("Histories")
+    tab.click("Remove this record")
+  }
+
+  for tab in [first, second] { tab.click("Undo") }
+  second.click("Histories")
+  second.click("Remove this record")
+  expect largest_owners_kept(first) == ["Ana 3/4"]
+}
