@@ -10,6 +10,7 @@ Shelf is Json
 // Keeps a record, and returns it as it's kept. `seen` is the one that the clerk changed to make it.
 // If another tab has changed that one since, the two are kept side by side.
 pub fn Shelf.keep(edit self, fresh: Kept, seen: Kept?) -> Kept {
+  require not @records.any(it => it.id == fresh.id)
   claim result.text == fresh.text and any kept in @records { identical(kept, result) }
 
   // A save never erases anything but the very text that the clerk was changing.
