@@ -58,6 +58,6 @@ action remove_open_record() {
   shelf.remove(kept.id)
   desk.open(:sample(:santa_eulalia))
   if await toasts.show_with_button("{kept.property} is removed.", "Undo") {
-    desk.open(:own(shelf.keep(kept, none)))
+    desk.save(kept.text, none)
   }
 }
