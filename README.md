@@ -12,6 +12,26 @@ the arithmetic of a chain of title. It knows no law, such as who must inherit or
     stet prove
     stet release        # writes the site to site/dist
 
+## Open questions for the owner
+
+The brief doesn't settle these, and the proofs only hold the page to the rules further down. The
+first two can mislead a clerk, so they should be decided before a release.
+
+1. **Should a share be contested if its owner sold it before it came?** Rui sells 1/2 to Eva, which
+   is a break. He then buys 1/2 and sells it to Ivo. That last sale is sound, and Ivo's trace ends
+   "with no break", though Eva has a claim on paper to the same half. Had Rui held anything at all
+   at the break, it would be flagged. The break could instead contest whatever he gets next.
+2. **Should a trace warn that its owner also awaits a share?** It ends "with no break", while a new
+   deed for "all" of that share is flagged (rule 5). It could name the awaited break too.
+3. **Should rule 3 weigh the share that never came?** Someone who holds 1/2 and awaits 1/100 sells
+   9/10. That's marked as a break, but blamed on the earlier one and not counted as its own, though
+   mending that one wouldn't save it. And someone who has already sold on what they awaited still
+   awaits it, so their estate is flagged with no need.
+4. **Should the reader guess less?** The editor lists the people that it found, but doesn't warn of
+   these. "Agro Vale, Ltda." is two receivers. The row of column names is skipped, so columns in
+   another order aren't noticed. A line with no reference counts twice if it's pasted twice. Between
+   commas, `1,5 ha` with no quotes is a share of 1 and a note.
+
 ## Using it
 
 - **Open** one of three invented farms from Histories, or **paste** your own deeds. Yours are kept
@@ -40,11 +60,12 @@ giver holds. Receivers share equally, apart from a portion in brackets.
    deed for "all" from someone who held nothing.
 3. A later deed that depends on a break is **flagged**. There are two ways to depend on one.
    - *The share never came.* The giver was to receive from a break, and now either falls short, which
-     is a break too, or conveys "all" or a part "of share", which comes to less than it would have.
+     is a break too, or conveys "all" or a part "of share", which may come to less than it would have.
      Their receivers then await the share in turn. Selling a stated share that they hold anyway isn't
-     flagged.
-   - *The share was kept.* A break's giver still holds what they signed away. That holding is
-     **contested**, and every deed that passes any of it on is applied but flagged.
+     flagged. They await it, whatever its size, until a deed for "all" of theirs is applied.
+   - *The share was kept.* A break's giver still holds what they signed away. If they held anything
+     then, their holding is **contested** until it's all gone, and every deed that passes any of it
+     on is applied but flagged.
 
    A flag names every break that the deed depends on. A break that comes of earlier ones passes the
    blame back to them.
@@ -93,6 +114,10 @@ are given. The proofs are about calls that return, and rest on Stet's big intege
   break" if none of them is a break, and otherwise goes on "including the".
 - Rule 5 holds, and every break that contests a share is in its trace.
 
+One thing is proved about saving. A save keeps the new text, and erases no record but the very text
+that the tab began from. The browser has no lock on its storage, so of two saves within a few
+milliseconds, one could still be lost.
+
 The claims take rule 3 from rules/dependence.stet, and rule 4 from the top of rules/sources.stet.
 Those definitions never run, and call none of the code that they judge. No proof can show that they
 say what the rules above do, so tests also have answers that were worked out by hand.
@@ -103,15 +128,18 @@ the reader and again when the split is made.
 These are only tested.
 
 - Reading the text, including turning portions into weights and telling who is who. Generated deeds
-  are written in many forms, and have to be read as they were meant.
+  are written in many forms, and have to be read as they were meant. Run together or put behind a
+  `#`, they have to be read or refused, and never left out.
 - That fractions are in lowest terms, and how they're written, rounded and added up for display.
 - That a flag names each break once and in order, and the order of owners whose shares are equal.
 - The claims on paper.
 - How much of a share came by each deed, which is compared with a model that runs forward.
 - Adding a new deed to a record. On generated histories, one for an owner's stated share has to be
   sound unless that's contested, and to change nothing before it.
-- Which day and which owner the page asks about, the rest of its wording, and all that it shows,
-  draws and saves. Page tests read back its figures, its flags and the ribbons' thicknesses.
+- Which day and which owner the page asks about, the rest of its wording, and all that it shows and
+  draws. Page tests read back its figures, its flags and the ribbons' thicknesses.
+- The rest of saving: which text a tab begins from, removing and undoing, and asking before the
+  editor's text is lost.
 
 Generated histories also compare the chain with a plain list of fractions, and check that the first
 deed which mending a break would change is flagged, or is a break itself.
@@ -128,6 +156,7 @@ and one of 1,000 took eight seconds to open and was too dense to read.
 | history, tracing | The owners, breaks and traces that the page lists, with their claims |
 | drafting, clues, wording | What else the page says about a record |
 | drawing/ | The picture's geometry, as plain functions |
+| keeping | What a save may do to the kept records, with its claims |
 | desk, stage, shelf | The state: what's open, how it's zoomed, and what's saved |
 | views/ | The markup and its styles |
 
