@@ -28,3 +28,18 @@ pub fn generated_history(sketches: [Sketch]) -> History {
     deeds: sketched(sketches),
   })
 }
+
+// Rui sells a half before he has it, and again once he does. This follows halves_then's title.
+pub const sold_twice = """
+  R-2; 1/1/1940; sale; Rui; Eva; 1/2
+  R-3; 1/1/1950; sale; Ana; Rui; 1/2
+  R-4; 1/1/1960; sale; Rui; Ivo; 1/2
+  """
+
+// Here his first sale comes of an earlier break.
+pub const sold_while_awaited = """
+  R-2; 1/1/1940; sale; Ana; Rui; 3/4
+  R-3; 1/1/1945; sale; Rui; Eva; 1/4
+  R-4; 1/1/1950; sale; Bia; Rui; 1/2
+  R-5; 1/1/1960; sale; Rui; Ivo; 1/4
+  """

@@ -1,4 +1,4 @@
-import ./helpers { farm, halves_then, history_of }
+import ./helpers { farm, halves_then, history_of, sold_twice, sold_while_awaited }
 import ./samples { Sample }
 
 fn last_owners(history: History) -> List<Text> {
@@ -75,4 +75,17 @@ test "a deed that depends on two breaks names both, in order, and is listed unde
 
   expect troubles(history) == ["R-2 broken", "R-3 broken", "R-4 doubtful R-2 R-3"]
   expect history.dependents(each(1, 2)).map(event => event.entry.reference) == ["R-4"]
+}
+
+test "a break by someone who holds nothing contests their next holding, and no later one" {
+  history = halves_then("{sold_twice}\nR-5; 1/1/1970; sale; Bia; Rui; 1/4")
+  expect troubles(history) == ["R-2 broken", "R-4 doubtful R-2"]
+  expect history.events.map(event => event.contested.size) == [0, 0, 1, 1, 1]
+  expect last_owners(history) == ["Ivo 1/2 contested", "Bia 1/4", "Rui 1/4"]
+}
+
+test "such a break passes the blame back, if it comes of an earlier one" {
+  history = halves_then(sold_while_awaited)
+  expect troubles(history) == ["R-2 broken", "R-3 stranded R-2", "R-5 doubtful R-2"]
+  expect last_owners(history) == ["Ana 1/2 contested", "Rui 1/4 contested", "Ivo 1/4 contested"]
 }

@@ -46,6 +46,11 @@ pub fn paste_record(tab: BrowserTab, text: Str) {
   tab.click("Draw the ribbons")
 }
 
+// Ana and Bia start with a half each.
+pub fn paste_halves_then(tab: BrowserTab, deeds: Str) {
+  paste_record(tab, "T-1; 1/1/1930; title; ; Ana, Bia\n{deeds}")
+}
+
 // R-4 depends on two breaks, since Bia kept the share of R-2 and never got that of R-3.
 pub const twice_broken = """
   T-1; 1/1/1930; title; ; Ana, Bia

@@ -1,4 +1,6 @@
-import ./helpers { farm, generated_history, halves_then, history_of, person_named }
+import ./helpers {
+  farm, generated_history, halves_then, history_of, person_named, sold_twice, sold_while_awaited,
+}
 import ./rules/helpers as sketching { FewSketches }
 import ./samples { Sample }
 
@@ -14,6 +16,8 @@ fn latest(history: History, name: Str) -> Trace {
 fn roles(trace: Trace) -> List<Text> {
   trace.links.map(event => "{event.entry.reference} {trace.role(event)}")
 }
+
+fn references(trace: Trace) -> List<Text> { trace.links.map(event => event.entry.reference) }
 
 test "a short line of descent" {
   expect roles(latest(farm(), "Pietro Bellini")) == [
@@ -113,4 +117,18 @@ test "a conclusion that gives only a date is true at the end of that day" (sketc
       }
     }
   }
+}
+
+test "a share that was sold before it came is traced to that break, but the one after it isn't" {
+  history = halves_then("{sold_twice}\nR-5; 1/1/1970; sale; Bia; Rui; 1/4")
+  (ivo, rui) = (latest(history, "Ivo"), latest(history, "Rui"))
+  expect references(ivo) == ["R-4", "R-3", "R-2", "T-1"]
+  expect ivo.conclusion(history).ends_with("including the break at R-2.")
+  expect references(rui) == ["R-5", "T-1"]
+  expect rui.conclusion(history).ends_with("with no break.")
+}
+
+test "a share that was sold while it was awaited is traced to both breaks" {
+  expect references(latest(halves_then(sold_while_awaited), "Ivo"))
+    == ["R-5", "R-4", "R-3", "R-2", "T-1"]
 }

@@ -1,5 +1,8 @@
 import test_tabs { css }
-import ../page_helpers { open_history, open_page, owners, paste_record, pick_day, twice_broken }
+import ../helpers { sold_twice }
+import ../page_helpers {
+  open_history, open_page, owners, paste_halves_then, paste_record, pick_day, twice_broken,
+}
 
 with test_tabs
 
@@ -84,4 +87,17 @@ test "a trace from between two deeds of one day says so, since the later one may
   tab.click("Trace Rui, 1/4")
   expect tab.texts(css(".conclusion"))
     == ["On 1 Jan 1950, just after R-2, it depends on 2 deeds, with no break."]
+}
+
+test "a share that's sold twice is contested from the deed that brings it" {
+  tab = open_page()
+  paste_halves_then(tab, sold_twice)
+  expect tab.texts(css(".standing, .caption .badge"))
+    == ["1 break, 1 later deed flagged", "Flagged"]
+  expect owners(tab) == ["Bia 1/2", "Ivo contested 1/2"]
+  tab.click("Trace Ivo, 1/2, contested")
+  expect tab.texts(css(".conclusion"))
+    == ["On 1 Jan 1960 it depends on 4 deeds, including the break at R-2."]
+  pick_day(tab, "1955-01-01")
+  expect owners(tab) == ["Bia 1/2", "Rui contested 1/2"]
 }
