@@ -37,6 +37,15 @@ pub fn Trace.new(history: History, person: Person, number: Size, day: Int) -> Tr
   claim if history.events[number].contested.has(person) { not result.is_unbroken() }
   claim if any link in result.links { link.verdict != :sound } { not result.is_unbroken() }
 
+  // After a break, its giver's holding, or their next if they held nothing, is contested and is
+  // traced to it.
+  claim every at in 0..number {
+    if truth.parts_of(person) > 0 and safety.has_signed_away(history.chain, number, person, at) {
+      history.events[number].contested.has(person)
+        and any link in result.links { link.number == at + 1 }
+    }
+  }
+
   // Each break that a new deed for a stated part of this share would be flagged for is listed.
   claim every cause: Size {
     if kept_from(steps, number, person, cause) {

@@ -8,6 +8,18 @@ import ./fraction { Fraction }
 import ./holdings { Holdings }
 import ./sources { brings_in, is_traced, rests_on }
 
+// The deed at `at` is a break by this person, and no holding of theirs has come to an end between
+// it and the first `count` deeds. This goes by the holdings alone, and by neither rule.
+pub spec fn has_signed_away(chain: Chain, count: Int, person: Person, at: Int) -> Bool {
+  0 <= at < count <= chain.steps.size
+    and not chain.steps[at].is_applied
+    and chain.steps[at].deed.giver == person
+    and every later in at..count {
+      chain.holdings_after(later).parts_of(person) == 0
+        or chain.holdings_after(later + 1).parts_of(person) > 0
+    }
+}
+
 // A contested share always rests on a break.
 pub proof fn contested_rests_on_break(chain: Chain, count: Size, person: Person) {
   require count <= chain.steps.size and holds_kept_share(chain.steps, count, person)
