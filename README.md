@@ -14,13 +14,8 @@ the arithmetic of a chain of title. It knows no law, such as who must inherit or
 
 ## Open questions for the owner
 
-The brief doesn't settle these, and the proofs only hold the page to the rules further down. The
-first two can mislead a clerk, so they should be decided before a release.
+The brief doesn't settle these, and the proofs only hold the page to the rules further down.
 
-1. **Should a share be contested if its owner sold it before it came?** Rui sells 1/2 to Eva, which
-   is a break. He then buys 1/2 and sells it to Ivo. That last sale is sound, and Ivo's trace ends
-   "with no break", though Eva has a claim on paper to the same half. Had Rui held anything at all
-   at the break, it would be flagged. The break could instead contest whatever he gets next.
 2. **Should a trace warn that its owner also awaits a share?** It ends "with no break", while a new
    deed for "all" of that share is flagged (rule 5). It could name the awaited break too.
 3. **Should rule 3 weigh the share that never came?** Someone who holds 1/2 and awaits 1/100 sells
@@ -63,16 +58,18 @@ giver holds. Receivers share equally, apart from a portion in brackets.
      is a break too, or conveys "all" or a part "of share", which may come to less than it would have.
      Their receivers then await the share in turn. Selling a stated share that they hold anyway isn't
      flagged. They await it, whatever its size, until a deed for "all" of theirs is applied.
-   - *The share was kept.* A break's giver still holds what they signed away. If they held anything
-     then, their holding is **contested** until it's all gone, and every deed that passes any of it
-     on is applied but flagged.
+   - *The share was kept.* A break's giver has signed away a share that never left. Their holding is
+     **contested** until it's all gone, and every deed that passes any of it on is applied but
+     flagged. If they held nothing, that goes for their next holding, whatever the sizes, from the
+     deed that brings it. That deed isn't flagged for it, and a holding after that one is clear of it.
 
    A flag names every break that the deed depends on. A break that comes of earlier ones passes the
    blame back to them.
 4. A share depends on the deeds that added to it or took from it since its owner last held nothing,
-   on any break by which they signed it away in that time, and on whatever their givers' shares
+   on any break of theirs since their previous holding ended, and on whatever their givers' shares
    depended on. Its trace lists those, the title, and every break that one of them is flagged for.
 5. A share that's contested, or that depends on a flagged deed, is never traced "with no break".
+   So after a break, its giver's holding never is, or their next if they held nothing.
    Those words are about what the owner holds. If they also await a share, a new deed for "all" or a
    part "of share" is still flagged, as rule 3 says.
 

@@ -2,7 +2,7 @@
 import ./dates
 import ./history { Event, History }
 import ./rules/deed { Person }
-import ./rules/dependence { holds_kept_share, kept_from }
+import ./rules/dependence { owes_for }
 import ./rules/fraction { Fraction }
 import ./rules/safety
 import ./rules/sources { Passage, brings_in, is_traced }
@@ -48,7 +48,7 @@ pub fn Trace.new(history: History, person: Person, number: Size, day: Int) -> Tr
 
   // Each break that a new deed for a stated part of this share would be flagged for is listed.
   claim every cause: Size {
-    if kept_from(steps, number, person, cause) {
+    if owes_for(steps, number, person, cause) {
       any link in result.links { link.number == cause + 1 }
     }
   }

@@ -41,9 +41,23 @@ proof fn no_doubt_is_hidden(history: History, person: Person, count: Size, links
   }
 
   claim every cause: Size {
-    if kept_from(steps, count, person, cause) {
+    if owes_for(steps, count, person, cause) {
       any link in links { link.number == cause + 1 }
     }
+  }
+
+  claim every at in 0..count {
+    if safety.has_signed_away(history.chain, count, person, at) {
+      dependence.owes_share(steps, count, person) and any link in links { link.number == at + 1 }
+    }
+  }
+
+  prove every at in 0..count {
+    if safety.has_signed_away(history.chain, count, person, at) {
+      dependence.owes_share(steps, count, person) and is_traced(steps, count, person, at)
+    }
+  } by {
+    safety.signing_away_is_remembered(history.chain, count, person, at)
   }
 
   prove every at in 0..steps.size {
@@ -57,7 +71,7 @@ proof fn no_doubt_is_hidden(history: History, person: Person, count: Size, links
   }
 
   prove every cause: Size {
-    if kept_from(steps, count, person, cause) { is_traced(steps, count, person, cause) }
+    if owes_for(steps, count, person, cause) { is_traced(steps, count, person, cause) }
   } by {
     safety.contesting_break_is_traced(history.chain, count, person, cause)
   }

@@ -8,7 +8,7 @@ pub spec fn is_in_doubt(steps: [Step], at: Int) -> Bool {
   if not 0 <= at < steps.size { return false }
   step = steps[at]
   (leans_on_promise(step) and awaits_share(steps, at, step.deed.giver))
-    or (step.is_applied and holds_kept_share(steps, at, step.deed.giver))
+    or (step.is_applied and owes_share(steps, at, step.deed.giver))
 }
 
 // Whether it depends on the break at `cause`.
@@ -18,7 +18,7 @@ pub spec fn depends_on(steps: [Step], at: Int, cause: Int) -> Bool {
   if not 0 <= at < steps.size { return false }
   step = steps[at]
   (leans_on_promise(step) and awaits_from(steps, at, step.deed.giver, cause))
-    or (step.is_applied and kept_from(steps, at, step.deed.giver, cause))
+    or (step.is_applied and owes_for(steps, at, step.deed.giver, cause))
 }
 
 // A break that doesn't come of an earlier one.
@@ -45,22 +45,29 @@ pub spec fn awaits_share(steps: [Step], count: Int, person: Person) -> Bool {
       and not (person == giver and step.deed.amount.is_all()))
 }
 
-// After `count` deeds, a person holds a kept share if they held something when their own deed
-// broke, or have received from someone who held one. That lasts until they hold nothing.
-pub spec fn holds_kept_share(steps: [Step], count: Int, person: Person) -> Bool {
+// After `count` deeds, a person owes a share if their own deed broke, or they have received from
+// someone who owed one. That lasts until a deed of theirs is applied and leaves them nothing.
+pub spec fn owes_share(steps: [Step], count: Int, person: Person) -> Bool {
   if not 0 < count <= steps.size { return false }
   step = steps[count - 1]
   (giver, is_receiver) = (step.deed.giver, step.deed.split.gives_to(person))
   if not step.is_applied {
-    return (person == giver and step.held.top() > 0) or holds_kept_share(steps, count - 1, person)
+    return person == giver or owes_share(steps, count - 1, person)
   }
 
-  (is_receiver and holds_kept_share(steps, count - 1, giver))
-    or (holds_kept_share(steps, count - 1, person)
+  (is_receiver and owes_share(steps, count - 1, giver))
+    or (owes_share(steps, count - 1, person)
       and (person != giver or step.after.parts_of(giver) > 0))
 }
 
-// The next two follow one break as the last two follow any. A break that comes of earlier ones
+// Whatever a person holds while they owe a share is contested.
+pub spec fn holds_kept_share(steps: [Step], count: Int, person: Person) -> Bool {
+  0 < count <= steps.size
+    and steps[count - 1].after.parts_of(person) > 0
+    and owes_share(steps, count, person)
+}
+
+// The next two follow one break as `awaits_share` and `owes_share` follow any. A break that comes of earlier ones
 // passes the blame back to them.
 pub spec fn awaits_from(steps: [Step], count: Int, person: Person, cause: Int) -> Bool {
   claim if result { cause < count and is_first_break(steps, cause) }
@@ -79,7 +86,7 @@ pub spec fn awaits_from(steps: [Step], count: Int, person: Person, cause: Int) -
       and not (person == giver and step.deed.amount.is_all()))
 }
 
-pub spec fn kept_from(steps: [Step], count: Int, person: Person, cause: Int) -> Bool {
+pub spec fn owes_for(steps: [Step], count: Int, person: Person, cause: Int) -> Bool {
   claim if result { cause < count and is_first_break(steps, cause) }
 
   if not 0 < count <= steps.size { return false }
@@ -88,12 +95,12 @@ pub spec fn kept_from(steps: [Step], count: Int, person: Person, cause: Int) -> 
   if not step.is_applied {
     is_blamed = awaits_from(steps, count - 1, giver, cause)
       or (cause == count - 1 and is_first_break(steps, cause))
-    return (person == giver and step.held.top() > 0 and is_blamed)
-      or kept_from(steps, count - 1, person, cause)
+    return (person == giver and is_blamed)
+      or owes_for(steps, count - 1, person, cause)
   }
 
-  (is_receiver and kept_from(steps, count - 1, giver, cause))
-    or (kept_from(steps, count - 1, person, cause)
+  (is_receiver and owes_for(steps, count - 1, giver, cause))
+    or (owes_for(steps, count - 1, person, cause)
       and (person != giver or step.after.parts_of(giver) > 0))
 }
 

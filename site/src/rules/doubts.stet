@@ -1,14 +1,15 @@
 // Which deeds depend on a break.
 //
 // A break leaves two kinds of doubt behind it. Its receivers were *promised* a share that never
-// came, so they may be owed more than they hold. Its giver kept a share that they had signed away,
-// so what they hold is *contested*. Each doubt travels on with the later deeds that it could
-// change.
+// came, so they may be owed more than they hold. Its giver is left *owing* what they signed away,
+// so their holding is *contested*, or their next one if they have none. Each doubt travels on with
+// the later deeds that it could change.
 import ./chain { Step }
 import ./deed { Person }
 import ./dependence {
-  awaits_from, awaits_share, depends_on, holds_kept_share, is_in_doubt, kept_from,
+  awaits_from, awaits_share, depends_on, holds_kept_share, is_in_doubt, owes_for, owes_share,
 }
+import ./holdings { Holdings }
 import ./marks { Marks }
 
 part doubts_lemmas
@@ -45,7 +46,7 @@ pub fn examine(steps: [Step]) -> List<Finding> {
     every cause in finding.causes { cause < at and not steps[cause].is_applied }
   }
 
-  var doubts = Doubts { promised: Marks(), contested: Marks() }, findings = List<Finding>()
+  var doubts = Doubts { promised: Marks(), owing: Marks() }, findings = List<Finding>()
   for at in 0..steps.size {
     invariant findings.size == at
       and doubts.agrees_with(steps, at)
@@ -55,13 +56,21 @@ pub fn examine(steps: [Step]) -> List<Finding> {
     invariant every earlier, finding in findings { finding.is_right(steps, earlier) }
 
     causes = doubts.note(steps, at)
-    findings.push(Finding { causes, contested: doubts.contested.people() })
+    findings.push(Finding { causes, contested: doubts.contested(steps[at].after) })
   }
 
   findings
 }
 
-type Doubts { promised: Marks, contested: Marks }
+type Doubts { promised: Marks, owing: Marks }
+
+fn Doubts.contested(self, held: Holdings) -> Set<Person> {
+  claim every person: Person {
+    result.has(person) == (held.parts_of(person) > 0 and @owing.on(person).size > 0)
+  }
+
+  Set.of(@owing.people().filter(person => held.has_share(person)))
+}
 
 // Takes in the step at `at`, and returns the breaks that it depends on.
 fn Doubts.note(edit self, steps: [Step], at: Size) -> List<Size> {
@@ -80,14 +89,14 @@ fn Doubts.note(edit self, steps: [Step], at: Size) -> List<Size> {
     // A break that comes of earlier ones passes the blame back to them.
     blamed: List<Size> = if promised.is_empty() { [at] } else { promised }
     @promised.add(receivers, blamed)
-    if not step.held.is_zero() { @contested.add([giver], blamed) }
+    @owing.add([giver], blamed)
     return promised
   }
 
-  contested = @contested.of(giver)
+  owed = @owing.of(giver)
   if step.deed.amount.is_everything() { @promised.clear(giver) }
-  if not step.after.has_share(giver) { @contested.clear(giver) }
+  if not step.after.has_share(giver) { @owing.clear(giver) }
   @promised.add(receivers, promised)
-  @contested.add(receivers, contested)
-  marks.union(promised, contested)
+  @owing.add(receivers, owed)
+  marks.union(promised, owed)
 }

@@ -65,6 +65,18 @@ test "a doubt leaves with the share, and doesn't touch one that's bought later" 
     == [Set.of([0]), Set.of([3]), Set.of([3]), Set.of([3])]
 }
 
+test "breaks by someone with nothing contest all of their next holding, whatever the sizes" {
+  deeds = [
+    conveys(2, part(1, 100), [3]),
+    conveys(2, everything, [3]),
+    conveys(0, part(1, 2), [2]),
+    conveys(2, part(1, 4), [4]),
+    conveys(1, part(1, 4), [2]),
+    conveys(2, part(1, 2), [4]),
+  ]
+  expect causes(deeds) == [[], [], [], [0, 1], [], [0, 1]]
+}
+
 // This asks what "depends" means without using the rule: would the deed turn out differently?
 test "the first deed that mending a break would change is flagged, or is a break" (
   sketches: List<Sketch>,

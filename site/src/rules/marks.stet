@@ -21,10 +21,10 @@ pub fn Marks.of(self, person: Person) -> List<Size> {
   @by_person.get(person) else []
 }
 
-pub fn Marks.people(self) -> Set<Person> {
+pub fn Marks.people(self) -> List<Person> {
   claim every person: Person { result.has(person) == (@on(person).size > 0) }
 
-  Set.of(@by_person.keys())
+  @by_person.keys()
 }
 
 pub fn Marks.add(edit self, people: [Person], breaks: [Size]) {

@@ -3,7 +3,7 @@
 // other. None of this runs.
 import ./chain { Chain, Step }
 import ./deed { Person, weight_among }
-import ./dependence { holds_kept_share, kept_from }
+import ./dependence { owes_share, owes_for }
 import ./fraction { Fraction }
 import ./holdings { Holdings }
 import ./sources { brings_in, is_traced, rests_on }
@@ -20,34 +20,43 @@ pub spec fn has_signed_away(chain: Chain, count: Int, person: Person, at: Int) -
     }
 }
 
+// Both rules hold a person to what they have signed away.
+pub proof fn signing_away_is_remembered(chain: Chain, count: Size, person: Person, at: Int) {
+  require has_signed_away(chain, count, person, at)
+  claim owes_share(chain.steps, count, person) and rests_on(chain.steps, count, person, at)
+
+  if at < count - 1 {
+    signing_away_is_remembered(chain, count - 1, person, at)
+    holders_go_on_holding(chain.steps[count - 1], chain.holdings_after(count - 1), person)
+  }
+}
+
 // A contested share always rests on a break.
 pub proof fn contested_rests_on_break(chain: Chain, count: Size, person: Person) {
-  require count <= chain.steps.size and holds_kept_share(chain.steps, count, person)
-  claim chain.holdings_after(count).parts_of(person) > 0
+  require count <= chain.steps.size and owes_share(chain.steps, count, person)
   claim any at in 0..count {
     rests_on(chain.steps, count, person, at) and not chain.steps[at].is_applied
   }
 
   step = chain.steps[count - 1]
   holders_go_on_holding(step, chain.holdings_after(count - 1), person)
-  if holds_kept_share(chain.steps, count - 1, person) {
+  if owes_share(chain.steps, count - 1, person) {
     contested_rests_on_break(chain, count - 1, person)
   }
 
-  if holds_kept_share(chain.steps, count - 1, step.deed.giver) {
+  if owes_share(chain.steps, count - 1, step.deed.giver) {
     contested_rests_on_break(chain, count - 1, step.deed.giver)
   }
 }
 
 // Every break that contests a share is in its trace.
 pub proof fn contesting_break_is_traced(chain: Chain, count: Size, person: Person, cause: Size) {
-  require count <= chain.steps.size and kept_from(chain.steps, count, person, cause)
-  claim chain.holdings_after(count).parts_of(person) > 0
+  require count <= chain.steps.size and owes_for(chain.steps, count, person, cause)
   claim is_traced(chain.steps, count, person, cause)
 
   step = chain.steps[count - 1]
   holders_go_on_holding(step, chain.holdings_after(count - 1), person)
-  if kept_from(chain.steps, count - 1, person, cause) {
+  if owes_for(chain.steps, count - 1, person, cause) {
     contesting_break_is_traced(chain, count - 1, person, cause)
   }
 }

@@ -5,20 +5,21 @@ import ./dependence { depends_on }
 import ./fraction { Fraction }
 
 // After `count` deeds, a person's share rests on the deeds that added to it or took from it since
-// they last held nothing, on any break by which they signed it away in that time, and on whatever
-// their givers' shares rested on when they gave.
+// they last held nothing, on any break of theirs since their previous holding ended, and on
+// whatever their givers' shares rested on when they gave. While they hold nothing, only those
+// breaks are left, for their next share to rest on.
 pub spec fn rests_on(steps: [Step], count: Int, person: Person, position: Int) -> Bool {
   claim if result { 0 <= position < count }
 
   if not 0 < count <= steps.size { return false }
   step = steps[count - 1]
   if not step.is_applied {
-    return (position == count - 1 and person == step.deed.giver and step.after.parts_of(person) > 0)
+    return (position == count - 1 and person == step.deed.giver)
       or rests_on(steps, count - 1, person, position)
   }
 
   is_receiver = step.deed.split.gives_to(person)
-  step.after.parts_of(person) > 0
+  (person != step.deed.giver or step.after.parts_of(person) > 0)
     and ((position == count - 1 and (is_receiver or person == step.deed.giver))
       or rests_on(steps, count - 1, person, position)
       or (is_receiver and rests_on(steps, count - 1, step.deed.giver, position)))
@@ -71,12 +72,10 @@ fn step_back(steps: [Step], at: Size, holders: [Person]) -> (List<Person>, Bool)
   }
 
   step = steps[at]
-  if not step.is_applied {
-    return (holders, holders.has(step.deed.giver) and step.after.has_share(step.deed.giver))
-  }
+  if not step.is_applied { return (holders, holders.has(step.deed.giver)) }
 
   receivers = step.deed.split.people()
-  var earlier = holders.filter(holder => step.after.has_share(holder))
+  var earlier = holders.filter(holder => holder != step.deed.giver or step.after.has_share(holder))
   is_received = earlier.any(holder => receivers.has(holder))
   is_given = earlier.has(step.deed.giver)
   if is_received and not is_given { earlier.push(step.deed.giver) }

@@ -66,7 +66,15 @@ test "all of a share is found at every step, in hands that held it" (
     )
     if count == 0 { continue }
     step = chain.steps[count - 1]
-    is_involved = not passage.brought.is_empty() or passage.carried.has(step.deed.giver)
+    giver = step.deed.giver
+    is_involved = if step.is_applied {
+      not passage.brought.is_empty() or passage.carried.has(giver)
+    } else if chain.steps[count - 1..].find_where(it => it.after.has_share(giver)) is some(wait) {
+      traced[count + wait].carried.has(giver)
+    } else {
+      giver == person
+    }
+
     expect listed.has(count - 1) == is_involved
   }
 }
