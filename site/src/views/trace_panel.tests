@@ -101,3 +101,23 @@ test "a share that's sold twice is contested from the deed that brings it" {
   pick_day(tab, "1955-01-01")
   expect owners(tab) == ["Bia 1/2", "Rui contested 1/2"]
 }
+
+test "a trace says that its owner awaits a share, on the page and when it's copied" {
+  tab = open_page()
+  paste_halves_then(tab, "R-2; 1/1/1940; sale; Ana; Bia; 3/4")
+  tab.click("Trace Bia, 1/2")
+  sentences: List<Text> = [
+    "On 1 Jan 1940 it depends on 1 deed, with no break.",
+    "Bia also awaits a share from the break at R-2.",
+  ]
+  expect tab.texts(css(".trace > p")) == sentences
+  expect tab.texts(css(".trace .deed")) == ["T-1 · Title · 1 Jan 1930"]
+  tab.click("Copy the trace")
+  expect (tab.copied() else "").contains(sentences.join("\n"))
+
+  tab.click("Trace Ana, 1/2, contested")
+  expect not tab.has_text(css(".trace"), "awaits")
+  pick_day(tab, "1935-01-01")
+  tab.click("Trace Bia, 1/2")
+  expect not tab.has_text(css(".trace"), "awaits")
+}
