@@ -1,5 +1,6 @@
 import ./history { History }
 import ./reading/record { Record }
+import ./rules/deed { Deed }
 import ./rules/helpers { Sketch, chain_of, sketched }
 import ./samples { Sample }
 
@@ -18,14 +19,17 @@ pub fn halves_then(deeds: Str) -> History {
   history_of("T-1; 1/1/1930; title; ; Ana, Bia\n{deeds}")
 }
 
-pub fn generated_history(sketches: [Sketch]) -> History {
+pub fn generated_history(sketches: [Sketch]) -> History { history_with(sketched(sketches)) }
+
+pub fn history_with(take deeds: List<Deed>) -> History {
+  for at in 0..deeds.size { deeds[at].entry.reference = "R-{at + 2}" }
   History(Record {
     property: "",
     place: "",
     hectares: none,
     names: ["Ana", "Rui", "Eva", "Ivo", "Lia"],
     title: chain_of([]).title,
-    deeds: sketched(sketches),
+    deeds,
   })
 }
 

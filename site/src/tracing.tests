@@ -1,7 +1,8 @@
 import ./helpers {
-  farm, generated_history, halves_then, history_of, person_named, sold_twice, sold_while_awaited,
+  farm, generated_history, halves_then, history_of, history_with, person_named, sold_twice,
+  sold_while_awaited,
 }
-import ./rules/helpers as sketching { FewSketches }
+import ./rules/helpers as sketching { FewSketches, cast_size, conveys, part, sketched }
 import ./samples { Sample }
 
 fn latest(history: History, name: Str) -> Trace {
@@ -131,4 +132,20 @@ test "a share that was sold before it came is traced to that break, but the one 
 test "a share that was sold while it was awaited is traced to both breaks" {
   expect references(latest(halves_then(sold_while_awaited), "Ivo"))
     == ["R-5", "R-4", "R-3", "R-2", "T-1"]
+}
+
+// A deed for twice the property is always a break, and depends on just what its giver awaits.
+test "a trace names the awaited breaks that its owner's next deed could be flagged for" (
+  sketches: FewSketches,
+) {
+  history = generated_history(sketches)
+  for event in history.events {
+    for owner in history.owners_after(event.number) {
+      next = conveys(owner.person, part(2, 1), [(owner.person + 1) % cast_size])
+      causes = history_with(sketched(sketches[..event.number]) + [next]).last_event().causes
+      lines = Trace(history, owner.person, event.number, event.entry.day()).report(history).lines()
+      warning = "{owner.name} also awaits a share from the {wording.breaks_at(history, causes)}."
+      expect lines[2] == if causes.is_empty() { "" } else { warning }
+    }
+  }
 }
