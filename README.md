@@ -16,8 +16,6 @@ the arithmetic of a chain of title. It knows no law, such as who must inherit or
 
 The brief doesn't settle these, and the proofs only hold the page to the rules further down.
 
-2. **Should a trace warn that its owner also awaits a share?** It ends "with no break", while a new
-   deed for "all" of that share is flagged (rule 5). It could name the awaited break too.
 3. **Should rule 3 weigh the share that never came?** Someone who holds 1/2 and awaits 1/100 sells
    9/10. That's marked as a break, but blamed on the earlier one and not counted as its own, though
    mending that one wouldn't save it. And someone who has already sold on what they awaited still
@@ -70,8 +68,9 @@ giver holds. Receivers share equally, apart from a portion in brackets.
    depended on. Its trace lists those, the title, and every break that one of them is flagged for.
 5. A share that's contested, or that depends on a flagged deed, is never traced "with no break".
    So after a break, its giver's holding never is, or their next if they held nothing.
-   Those words are about what the owner holds. If they also await a share, a new deed for "all" or a
-   part "of share" is still flagged, as rule 3 says.
+   Those words are about what the owner holds. If they also await a share at that moment, the trace
+   goes on "Bia also awaits a share from the break at R-2.", and names every such break, with the blame
+   passed back as in rule 3. That adds no deed to its list.
 
 Where the brief was silent, these were decided.
 

@@ -2,7 +2,9 @@
 import ./reading/record { Record }
 import ./rules/chain { Chain, Step }
 import ./rules/deed { Amount, Entry, Person, Split, Title }
-import ./rules/dependence { depends_on, holds_kept_share, is_first_break, is_in_doubt }
+import ./rules/dependence {
+  awaits_from, awaits_share, depends_on, holds_kept_share, is_first_break, is_in_doubt,
+}
 import ./rules/doubts { Finding }
 import ./rules/fraction { Fraction }
 import ./rules/holdings { Holdings }
@@ -154,10 +156,20 @@ fn deed_event(steps: [Step], at: Size, finding: Finding, claims: Claims) -> Even
     held: step.held,
     amount: step.amount,
     verdict: verdict(step.is_applied, finding.is_flagged()),
-    causes: finding.causes.map(cause => Size(cause + 1)).sorted(),
+    causes: numbers_of(finding.causes),
     contested: finding.contested,
     claims,
   }
+}
+
+// The numbers of the events at these positions in the chain, in order.
+fn numbers_of(positions: [Size]) -> List<Size> {
+  claim result.size == positions.size
+  claim every number: Size {
+    result.has(number) == (number > 0 and positions.has(number - 1))
+  }
+
+  positions.map(at => Size(at + 1)).sorted()
 }
 
 table verdict(is_applied: Bool, is_flagged: Bool) -> Verdict {
@@ -219,6 +231,16 @@ pub fn History.dependents(self, number: Size) -> List<Event> {
   )
 
   @events.filter(event => event.causes.has(number))
+}
+
+// The breaks from which a person awaits a share, just after an event.
+pub fn History.awaited_by(self, person: Person, number: Size) -> List<Size> {
+  claim result.is_empty() != awaits_share(@chain.steps, number, person)
+  claim every cause: Size {
+    result.has(cause) == awaits_from(@chain.steps, number, person, cause - 1)
+  }
+
+  numbers_of(doubts.awaited(@chain.steps, number, person))
 }
 
 pub data Owner { key person: Person, name: Text, share: Fraction, is_contested: Bool }

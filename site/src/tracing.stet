@@ -2,7 +2,7 @@
 import ./dates
 import ./history { Event, History }
 import ./rules/deed { Person }
-import ./rules/dependence { owes_for }
+import ./rules/dependence { awaits_from, awaits_share, owes_for }
 import ./rules/fraction { Fraction }
 import ./rules/safety
 import ./rules/sources { Passage, brings_in, is_traced }
@@ -17,6 +17,7 @@ pub type Trace {
   pub readonly share: Fraction,
   pub readonly passages: List<Passage>,  // One for each event, from the title to the day.
   pub readonly links: List<Event>,       // From the latest back to the title.
+  awaited: List<Size>,                   // The breaks from which its owner awaits a share.
 }
 
 // Traces what a person holds after an event, which has to be something.
@@ -53,6 +54,12 @@ pub fn Trace.new(history: History, person: Person, number: Size, day: Int) -> Tr
     }
   }
 
+  // It knows each break from which the owner awaits a share, and no other.
+  claim result.awaited.is_empty() != awaits_share(steps, number, person)
+  claim every cause: Size {
+    result.awaited.has(cause) == awaits_from(steps, number, person, cause - 1)
+  }
+
   numbers = numbers_behind(history, person, number)
   links = history.events.filter(event => numbers.has(event.number)).reversed()
   proof links_are_events(history, numbers, links)
@@ -68,6 +75,7 @@ pub fn Trace.new(history: History, person: Person, number: Size, day: Int) -> Tr
     share: history.after(number).share(person),
     passages: sources.passages(history.chain, number, person),
     links,
+    awaited: history.awaited_by(person, number),
   }
 }
 
@@ -153,6 +161,14 @@ fn Trace.standing(self, history: History) -> Text {
   "including the {wording.breaks_at(history, @breaks())}"
 }
 
+// The conclusion is only about what the owner holds, so this follows it.
+pub fn Trace.awaiting(self, history: History) -> Text? {
+  claim (result is none) == @awaited.is_empty()
+
+  if @awaited.is_empty() { return none }
+  "{history.names[@person]} also awaits a share from the {wording.breaks_at(history, @awaited)}."
+}
+
 // Who passed the share to whom in one of the links.
 pub fn Trace.parties(self, history: History, event: Event) -> Text {
   brought = @passages[event.number].brought.keys()
@@ -173,7 +189,9 @@ pub fn Trace.role(self, event: Event) -> Text {
 
 // The trace as plain text, from the title on, to paste into a new deed or a letter.
 pub fn Trace.report(self, history: History) -> Text {
-  var lines: List<Text> = ["{history.property}: {@heading(history)}", @conclusion(history), ""]
+  var lines: List<Text> = ["{history.property}: {@heading(history)}", @conclusion(history)]
+  if @awaiting(history) is some(sentence) { lines.push(sentence) }
+  lines.push("")
   for event in reverse @links {
     lines.push(
       "{wording.heading(event)}. {wording.summary(history, event)} {wording.trouble(history, event)}".trim()

@@ -95,6 +95,7 @@ test "a copied trace says what's wrong with each deed, and names every break" {
   expect latest(history, "Eva").report(history) == """
     Unnamed property: Eva’s 1/6
     On 1 Jan 1960 it depends on 4 deeds, including the breaks at R-2 and R-3.
+    Eva also awaits a share from the break at R-3.
 
     T-1 · Title · 1 Jan 1930. The whole property is recorded for Ana (1/2) and Bia (1/2).
     R-2 · Sale · 1 Jan 1940. Bia would convey 3/4 to Rui. Bia held only 1/2, which is 1/4 short, so the deed is left unapplied.
@@ -148,4 +149,22 @@ test "a trace names the awaited breaks that its owner's next deed could be flagg
       expect lines[2] == if causes.is_empty() { "" } else { warning }
     }
   }
+}
+
+test "a share is awaited by the break's receiver, and not by one who buys a stated share of theirs" {
+  history = halves_then(sold_while_awaited)
+  expect latest(history, "Rui").awaiting(history)
+    == "Rui also awaits a share from the break at R-2."
+  expect latest(history, "Ivo").awaiting(history) is none
+}
+
+test "an heir awaits the estate's share as well as their own, and the breaks are named in order" {
+  history = halves_then("""
+    R-2; 1/1/1940; sale; Ana; Bia; 3/4
+    R-3; 1/1/1950; sale; Ana; Rui; 3/4
+    R-4; 1/1/1960; inheritance; Bia; Rui
+    """)
+
+  expect latest(history, "Rui").awaiting(history)
+    == "Rui also awaits a share from the breaks at R-2 and R-3."
 }

@@ -62,6 +62,22 @@ pub fn examine(steps: [Step]) -> List<Finding> {
   findings
 }
 
+// Returns the breaks from which a person awaits a share, after `count` deeds.
+pub fn awaited(steps: [Step], count: Size, person: Person) -> List<Size> {
+  require count <= steps.size
+  claim result.is_empty() != awaits_share(steps, count, person)
+  claim every cause: Size { result.has(cause) == awaits_from(steps, count, person, cause) }
+
+  var doubts = Doubts { promised: Marks(), owing: Marks() }
+  for at in 0..count {
+    invariant doubts.agrees_with(steps, at) and doubts.blames_rightly(steps, at)
+
+    _ = doubts.note(steps, at)
+  }
+
+  doubts.promised.of(person)
+}
+
 type Doubts { promised: Marks, owing: Marks }
 
 fn Doubts.contested(self, held: Holdings) -> Set<Person> {

@@ -31,6 +31,9 @@ pub view TracePanel(traced: Trace) {
     <p class="conclusion" class.has-break={not traced.breaks().is_empty()} role="status">
       {traced.conclusion(desk.opened)}
     </p>
+    if traced.awaiting(desk.opened) is some(sentence) {
+      <p class="awaiting" role="status">{sentence}</p>
+    }
     <ol key={(traced.person, traced.day)}>
       for event in traced.links { <Link traced={traced} event={event}/> }
     </ol>
