@@ -1,5 +1,7 @@
 import test_tabs { css }
-import ../page_helpers { open_history, open_page, paste_record, pick_day, twice_broken }
+import ../page_helpers {
+  open_history, open_page, paste_halves_then, paste_record, pick_day, twice_broken,
+}
 
 with test_tabs
 
@@ -55,4 +57,45 @@ test "a claim to a stranger's estate has no size" {
   tab = open_page()
   paste_record(tab, "T; 1/1/1900; title; ; Ana\nR; 1/1/1950; inheritance; Ivo; Rui")
   expect tab.texts(css(".claims li")) == ["Rui size unknown"]
+}
+
+// Bia holds 1/10 and awaits 1/50.
+fn bia_sells(share: Str) -> Text {
+  """
+    T-1; 1/1/1930; title; ; Ana (1/100), Bia (1/10), Caio
+    R-2; 1/1/1940; sale; Ana; Bia; 1/50
+    R-3; 1/1/1950; sale; Bia; Rui; {share}
+    """
+}
+
+test "a break says when the share that never came wouldn't have been enough" {
+  tab = open_page()
+  paste_record(tab, bia_sells("9/10"))
+  sentence = "Even with all that Bia had on paper, it would be 39/50 short."
+  expect tab.texts(css(".standing")) == ["1 break, 1 later deed flagged"]
+  expect tab.texts(css(".trouble"))[0].ends_with("It depends on the break at R-2. {sentence}")
+  expect tab.texts(css(".breaks .not-enough")) == ["Mending it won't be enough for R-3."]
+  tab.click("Trace Bia, 1/10, contested")
+  tab.click("Copy the trace")
+  expect (tab.copied() else "").ends_with(sentence)
+}
+
+test "it doesn't, if that share would have been just enough" {
+  tab = open_page()
+  paste_record(tab, bia_sells("3/25"))
+  expect tab.texts(css(".trouble"))[0].ends_with("unapplied. It depends on the break at R-2.")
+  expect not tab.has_text(css(".breaks"), "Mending")
+}
+
+test "a deed that would still fall short is named under each of its breaks, and no other" {
+  tab = open_page()
+  paste_halves_then(tab, """
+    R-2; 1/1/1940; sale; Ivo; Rui; 1/8
+    R-3; 1/1/1941; sale; Lia; Rui; 1/8
+    R-4; 1/1/1942; sale; Lia; Eva; 1/8
+    R-5; 1/1/1950; sale; Rui; Eva; 1/2
+    """)
+
+  warning = "Mending it won't be enough for R-5."
+  expect tab.texts(css(".breaks article")).map(it => it.contains(warning)) == [true, true, false]
 }
