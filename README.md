@@ -16,10 +16,6 @@ the arithmetic of a chain of title. It knows no law, such as who must inherit or
 
 The brief doesn't settle these, and the proofs only hold the page to the rules further down.
 
-3. **Should rule 3 weigh the share that never came?** Someone who holds 1/2 and awaits 1/100 sells
-   9/10. That's marked as a break, but blamed on the earlier one and not counted as its own, though
-   mending that one wouldn't save it. And someone who has already sold on what they awaited still
-   awaits it, so their estate is flagged with no need.
 4. **Should the reader guess less?** The editor lists the people that it found, but doesn't warn of
    these. "Agro Vale, Ltda." is two receivers. The row of column names is skipped, so columns in
    another order aren't noticed. A line with no reference counts twice if it's pasted twice. Between
@@ -71,6 +67,19 @@ giver holds. Receivers share equally, apart from a portion in brackets.
    Those words are about what the owner holds. If they also await a share at that moment, the trace
    goes on "Bia also awaits a share from the break at R-2.", and names every such break, with the blame
    passed back as in rule 3. That adds no deed to its list.
+6. What a break would have conveyed is a **claim on paper**, which is shown and never counted.
+   - A break for a stated share gives its receivers all of that share on paper, by their portions. It
+     takes as much from the giver's own claim, down to nothing, whatever the giver holds.
+   - A deed for "all" or a part "of share" passes on that part of the giver's claim. If it's a break,
+     it adds that part of their holding. If they had neither, the claim's size is unknown.
+   - A stated share that's applied moves no claim. One person's claims add up, even past the whole
+     property. A size that's unknown stays so when it's added to, divided or partly sold.
+7. Rule 3 ignores size, so a break that comes of earlier ones isn't counted as one of its own. But if
+   it's for a stated share, and its giver's holding and claim on paper just before it together fall
+   short of that, its reason ends "Even with all that Bia had on paper, it would be 39/50 short." Each
+   break that it depends on is then listed with "Mending it won't be enough for R-3." Neither is said
+   if the claim's size is unknown. Both take the earlier deeds' shares as written, and their absence
+   doesn't promise that mending will be enough.
 
 Where the brief was silent, these were decided.
 
@@ -85,7 +94,6 @@ Where the brief was silent, these were decided.
   That goes for two deeds on one line, and for a cell that runs over several. A line that begins
   with `#` and no digit is a remark, but it can't hold a deed.
 - When part of a merged holding is traced, it's put down to each source in proportion.
-- What a break would have conveyed is shown as owned "on paper only", and is never counted.
 - Each deed has some width of its own, so the years aren't evenly spaced.
 - Edit, New deed and Remove begin from a record's latest save, in whichever tab that was made. If two
   tabs change it at the same time, both versions are kept, and the page says so.

@@ -233,6 +233,15 @@ pub fn History.dependents(self, number: Size) -> List<Event> {
   @events.filter(event => event.causes.has(number))
 }
 
+// For a break that comes of earlier ones, how much of its stated share would still be missing if
+// its giver's claim on paper were made good. It's none if nothing would, or if that can't be known.
+pub fn History.short_on_paper(self, event: Event) -> Fraction? {
+  if event.verdict != :stranded or event.stated.is_relative() { return none }
+  :sized(on_paper) = paper.claim_of(@events[event.number - 1].claims, try event.giver) else return none
+  short = try event.amount.minus(event.held.plus(on_paper))
+  if short.is_zero() { none } else { short }
+}
+
 // The breaks from which a person awaits a share, just after an event.
 pub fn History.awaited_by(self, person: Person, number: Size) -> List<Size> {
   claim result.is_empty() != awaits_share(@chain.steps, number, person)

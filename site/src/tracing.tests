@@ -131,8 +131,9 @@ test "a share that was sold before it came is traced to that break, but the one 
 }
 
 test "a share that was sold while it was awaited is traced to both breaks" {
-  expect references(latest(halves_then(sold_while_awaited), "Ivo"))
-    == ["R-5", "R-4", "R-3", "R-2", "T-1"]
+  history = halves_then(sold_while_awaited)
+  expect references(latest(history, "Ivo")) == ["R-5", "R-4", "R-3", "R-2", "T-1"]
+  expect not latest(history, "Ivo").report(history).contains("Even with")
 }
 
 // A deed for twice the property is always a break, and depends on just what its giver awaits.

@@ -66,7 +66,7 @@ pub fn trouble(history: History, event: Event) -> Text {
   match event.verdict {
     :sound => ""
     :broken => "{shortfall(history, event)} {clues.clue(history, event) else ""}".trim()
-    :stranded => "{shortfall(history, event)} It depends on the {causes}."
+    :stranded => "{shortfall(history, event)} It depends on the {causes}. {second_fault(history, event) else ""}".trim()
     :doubtful =>
       "It's applied, but it depends on the {causes}, and mending the record there could change it."
   }
@@ -80,4 +80,10 @@ fn shortfall(history: History, event: Event) -> Text {
 
   excess = event.amount.minus(event.held) else panic("a break conveys more than was held")
   "{giver} held only {event.held.text()}, which is {excess.text()} short, so the deed is left unapplied."
+}
+
+fn second_fault(history: History, event: Event) -> Text? {
+  short = try history.short_on_paper(event)
+  giver = history.names[try event.giver]
+  "Even with all that {giver} had on paper, it would be {short.text()} short."
 }

@@ -9,9 +9,13 @@ pub type Claim = sized(Fraction) | unsized
 
 pub type Claims = Map<Person, Claim>
 
+pub fn claim_of(claims: Claims, person: Person) -> Claim {
+  claims.get(person) else Claim.sized(fraction.zero())
+}
+
 pub fn after(take claims: Claims, step: Step) -> Claims {
   giver = step.deed.giver
-  own = claims.get(giver) else Claim.sized(fraction.zero())
+  own = claim_of(claims, giver)
   (passed, left) = divide(own, step)
   if left.is_nothing() {
     claims.retain((person, _) => person != giver)
@@ -21,7 +25,7 @@ pub fn after(take claims: Claims, step: Step) -> Claims {
 
   if passed.is_nothing() { return claims }
   for (person, portion) in step.deed.split.portions(fraction.one()) {
-    earlier = claims.get(person) else Claim.sized(fraction.zero())
+    earlier = claim_of(claims, person)
     claims[person] = earlier.plus(passed.times(portion))
   }
 

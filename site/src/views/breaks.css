@@ -14,6 +14,7 @@ article { margin-top: 0.6rem }
 p { margin: 0.15rem 0 0 }
 .link { color: var(--ink); font-weight: 600; text-align: start; white-space: normal }
 .reason { color: var(--faint-ink); overflow-wrap: anywhere }
+.not-enough { color: var(--break); overflow-wrap: anywhere }
 
 .dependents {
   align-items: center;

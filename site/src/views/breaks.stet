@@ -45,5 +45,9 @@ view Break(event: Event) {
         }
       </p>
     }
+    for later in @dependents {
+      if desk.opened.short_on_paper(later) is none { continue }
+      <p class="not-enough">"Mending it won't be enough for {later.entry.reference}."</p>
+    }
   </article>
 }

@@ -1,5 +1,7 @@
 import test_tabs { BrowserTab, css }
-import ../page_helpers { open_page, owners, paste_record, pick_day, twice_broken }
+import ../page_helpers {
+  open_page, owners, paste_halves_then, paste_record, pick_day, twice_broken,
+}
 
 with test_tabs
 
@@ -67,6 +69,15 @@ test "a new deed is from today's owners wherever the cursor is, and names all it
     == "This deed would be flagged, since it depends on the breaks at R-2 and R-3."
   tab.type("Share", "1/2")
   expect outcome(tab)[0] == "This deed would be flagged, since it depends on the break at R-2."
+}
+
+test "a new deed says when even the share that its giver awaits wouldn't cover it" {
+  tab = open_page()
+  paste_halves_then(tab, "R-2; 1/1/1940; sale; Ivo; Ana; 1/8")
+  tab.click("New deed")
+  tab.type("Receivers", "Rui")
+  tab.type("Share", "2/3")
+  expect outcome(tab)[0].ends_with("Even with all that Ana had on paper, it would be 1/24 short.")
 }
 
 test "two receivers who would be read as one are pointed out" {
