@@ -151,3 +151,28 @@ test "a row with a bad date is still cut at its own separator" {
   line = each("R-2; 1950; gift; Ana; A, B, C, D, E, F, G; all", "R-2,1950,gift,Ana,Rui,all,a; b")
   expect problems("{title}{line}")[0].starts_with("2: “1950” isn't a date.")
 }
+
+const comma_sale = "Area: 60 ha\nT-1,1/1/1930,title,,Ana\nR-2,1/1/1950,sale,Ana,Rui,"
+
+test "between commas, a share with a decimal comma needs quotes" {
+  share = each("1,5 ha", "1,5%", "0,5", "12,5%", "1.000,5 ha")
+  expect problems("{comma_sale}{share}") == [
+    "3: “{share}” could be one share, or a share and a note. Put the share in quotes, as in \"1,5 ha\" or \"1\".",
+  ]
+}
+
+test "a share is clear if it has quotes, isn't a whole number or has no digit straight after it" {
+  (ending, share) = each(
+    (`"1,5 ha"`, ratio(1, 40)),
+    ("1,paid in cattle", ratio(1, 1)),
+    (`"1",2nd book`, ratio(1, 1)),
+    (`1,"2nd book"`, ratio(1, 1)),
+    ("1, 2nd book", ratio(1, 1)),
+    ("1/2,2nd book,3,4", ratio(1, 2)),
+    ("0.125,2nd book", ratio(1, 8)),
+  )
+
+  expect accepted("{comma_sale}{ending}").deeds[0].amount == :of_property(share)
+}
+
+expect problems("{title}R-2; 1/1/1950; sale; Ana; Rui; 1; Books 1,2,3,4,5,6,7").is_empty()
