@@ -158,6 +158,20 @@ test "deeds are read as they were meant, however they're written" (lines: List<L
   }
 }
 
+test "a share that has lost its quotes is read as it was meant, or the clerk is asked for them" (
+  line: Line,
+) {
+  row = line.text("R-2").replace(quoted(line.share_cell()), line.share_cell())
+  match record.read_record("Area: 250 ha\nT; 1/1/1900; title; ; Ana\n{row}") {
+    :read(found) => expect found.deeds[0].amount == line.amount()
+      and found.deeds[0].entry.note.starts_with("Livro")
+    :refused(problems) => {
+      expect line.share_cell().has(',') and pick(separators, line.style.separator).has(',')
+      expect problems[0].reason.contains("in quotes")
+    }
+  }
+}
+
 // What a spreadsheet, a PDF or an old file may put before a deed and after it.
 data Mishap { before: Choice, after: Choice }
 
