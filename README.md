@@ -18,8 +18,7 @@ The brief doesn't settle these, and the proofs only hold the page to the rules f
 
 4. **Should the reader guess less?** The editor lists the people that it found, but doesn't warn of
    these. "Agro Vale, Ltda." is two receivers. The row of column names is skipped, so columns in
-   another order aren't noticed. A line with no reference counts twice if it's pasted twice. Between
-   commas, `1,5 ha` with no quotes is a share of 1 and a note.
+   another order aren't noticed. A line with no reference counts twice if it's pasted twice.
 
 ## Using it
 
@@ -80,6 +79,11 @@ giver holds. Receivers share equally, apart from a portion in brackets.
    break that it depends on is then listed with "Mending it won't be enough for R-3." Neither is said
    if the claim's size is unknown. Both take the earlier deeds' shares as written, and their absence
    doesn't promise that mending will be enough.
+8. A line that could be misread is refused. A kept record that has one stays in Histories, and opens
+   from there in the editor, with the line marked.
+   - Between commas, a share can't be an unquoted whole number with a digit straight after its comma,
+     as in `1,5 ha` or `1.000,5 ha`. Write `"1,5 ha"`, or `"1",2nd book`. With a space, `1, 5 ha` is
+     still a share of 1 and a note.
 
 Where the brief was silent, these were decided.
 

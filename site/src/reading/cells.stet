@@ -63,6 +63,13 @@ pub fn kind(cell: Str) -> Kind {
 
 fn whole_number(digits: Str) -> Nat? { Nat.parse_decimal(digits, max_digits: max_digits) }
 
+// Brazil sets off thousands with dots, so 1.000 is one of these, though 0.125 isn't.
+pub fn is_whole_number(cell: Str) -> Bool {
+  not cell.starts_with("0.")
+    and cell.split('.').all(group => whole_number(group) is not none)
+    and cell.split('.').list()[1..].all(group => group.size == 3)
+}
+
 // Reads 12, 12.5 or 12,5 exactly.
 fn decimal(text: Str) -> Fraction? {
   written = text.trim().replace(",", ".")

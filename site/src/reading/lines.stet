@@ -35,6 +35,25 @@ pub fn cells_of(line: Str) -> List<Text> {
   (rows.first() else []).map(cell => cells.tidy(cell))
 }
 
+// The cells of a deed's line. Between commas, 1,5 ha could as well be a share of 1 and a note.
+pub fn deed_cells(line: Str) -> List<Text> {
+  row = cells_of(line)
+  if separator_of(line) != ',' or row.size < 7 { return row }
+
+  // The cells have lost their quotes, so the share is found in the line by counting commas.
+  written = cells.tidy(line)
+  pieces = written.split(',').list()
+  at = row[..5].join(",").split(',').list().size
+  (share, rest) = (pieces[at].trim(), pieces[at + 1])
+  if cells.is_whole_number(share) and rest.size > 0 and rest[0].is_digit() {
+    fail Unreadable {
+      reason: "“{share},{rest}” could be one share, or a share and a note. Put the share in quotes, as in \"1,5 ha\" or \"1\".",
+    }
+  }
+
+  row
+}
+
 // A spreadsheet puts even a heading in quotes, if it has a separator in it.
 pub fn unquoted(line: Str) -> Text {
   if line.starts_with("\"") { cells_of(line).join(" ") } else { line }

@@ -38,7 +38,7 @@ pub fn read_record(text: Str) -> Reading {
   }
 
   for (number, line) in rows {
-    reader.read_row(number, lines.cells_of(line)) catch e {
+    reader.read_row(number, lines.deed_cells(line)) catch e {
       reader.problems.push(Problem { line: number, reason: e.reason })
     }
   }
