@@ -176,3 +176,26 @@ test "a share is clear if it has quotes, isn't a whole number or has no digit st
 }
 
 expect problems("{title}R-2; 1/1/1950; sale; Ana; Rui; 1; Books 1,2,3,4,5,6,7").is_empty()
+
+test "column names in another order are refused" {
+  (names, misplaced) = each(
+    ("record; date; kind; to; from; share", "to"),
+    ("record; date; kind; from; to; note; share", "note"),
+    ("Registro; Data; Ato; Adquirente; Transmitente; Parte", "Adquirente"),
+    ("date; record; kind; from; to; share", "date"),
+  )
+
+  expect problems("{names}\n{title}R-2; 1/1/1940; sale; Ana; Bia; 1/4")
+    == ["1: “{misplaced}” is in another column's place. Put the columns in the order {columns}."]
+}
+
+test "other column names pass, even with a separator between their quotes" {
+  names = each(
+    "nº; data; ato; vendedor; comprador; parte",
+    `record,date,kind,"seller, or giver",to,share`,
+    `record; date; kind; from; to; "share`,
+  )
+
+  deeds = "{title}R-2; 1/1/1940; sale; Ana; Pará; 1/4"
+  expect accepted("{names}\n{deeds}") == accepted(deeds)
+}
