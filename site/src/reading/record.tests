@@ -199,3 +199,25 @@ test "other column names pass, even with a separator between their quotes" {
   deeds = "{title}R-2; 1/1/1940; sale; Ana; Pará; 1/4"
   expect accepted("{names}\n{deeds}") == accepted(deeds)
 }
+
+test "each known name passes in its own column, and in no other" {
+  known: List<Text> = [
+    "RECORD Registro", "Date DATA", "kind Ato", "From dé Transmitente", "TO Pará adquirente",
+    "share Parte", "Note nota",
+  ]
+
+  separator = each("; ", "\t", ",", "|")
+  for own, names in known {
+    for name in names.words() {
+      for place in 0..8 {
+        var row: List<Text> = ["nº", "data", "tipo", "vendedor", "comprador", "quota", "obs", "fl."]
+        row[place] = name
+        found = problems("{row.join(separator)}\n{title}")
+
+        // The note takes every cell from the seventh on.
+        expect found.map(it => it.starts_with("1: “{name}” is in another"))
+          == if min(place, 6) == own { [] } else { [true] }
+      }
+    }
+  }
+}
