@@ -17,8 +17,8 @@ the arithmetic of a chain of title. It knows no law, such as who must inherit or
 The brief doesn't settle these, and the proofs only hold the page to the rules further down.
 
 4. **Should the reader guess less?** The editor lists the people that it found, but doesn't warn of
-   these. "Agro Vale, Ltda." is two receivers. The row of column names is skipped, so columns in
-   another order aren't noticed. A line with no reference counts twice if it's pasted twice.
+   these. "Agro Vale, Ltda." is two receivers.
+   A line with no reference counts twice if it's pasted twice.
 
 ## Using it
 
@@ -84,6 +84,10 @@ giver holds. Receivers share equally, apart from a portion in brackets.
    - Between commas, a share can't be an unquoted whole number with a digit straight after its comma,
      as in `1,5 ha` or `1.000,5 ha`. Write `"1,5 ha"`, or `"1",2nd book`. With a space, `1, 5 ha` is
      still a share of 1 and a note.
+   - A row of column names can't have a known name in another's place. The known names are the seven
+     above, and registro, data, ato, de, transmitente, para, adquirente, parte and nota, whatever their
+     capitals and accents. Every place from the seventh on is the note's. Other names pass, so long as
+     the second is "date" or "data", and so nothing notices if "comprador" comes before "vendedor".
 
 Where the brief was silent, these were decided.
 

@@ -38,7 +38,7 @@ pub fn cells_of(line: Str) -> List<Text> {
 // The cells of a deed's line. Between commas, 1,5 ha could as well be a share of 1 and a note.
 pub fn deed_cells(line: Str) -> List<Text> {
   row = cells_of(line)
-  if separator_of(line) != ',' or row.size < 7 { return row }
+  if separator_of(line) != ',' or row.size <= note_column { return row }
 
   // The cells have lost their quotes, so the share is found in the line by counting commas.
   written = cells.tidy(line)
@@ -65,10 +65,43 @@ pub fn is_remark(line: Str) -> Bool {
   words.starts_with("#") and not (words.size > 1 and words[1].is_digit())
 }
 
+// The note takes this cell and all that follow it.
+pub const note_column = 6
+
+table column_named(name: Str) -> Int? {
+  "record" or "registro" => 0
+  "date" or "data" => 1
+  "kind" or "ato" => 2
+  "from" or "de" or "transmitente" => 3
+  "to" or "para" or "adquirente" => 4
+  "share" or "parte" => 5
+  "note" or "nota" => note_column
+  else => none
+}
+
+fn are_column_names(pieces: [Text]) -> Bool {
+  pieces.size > 1 and column_named(cells.plain(pieces[1])) == 1
+}
+
 pub fn is_empty_or_column_names(line: Str) -> Bool {
   pieces = pieces_of(line)
-  pieces.all(piece => piece.is_empty())
-    or (pieces.size > 1 and cells.plain(pieces[1]) is "date" | "data")
+  pieces.all(piece => piece.is_empty()) or are_column_names(pieces)
+}
+
+// In a row of column names, finds a known one that's in another's place.
+pub fn misplaced_name(line: Str) -> Text? {
+  // The date's name may be the one that has moved, and then the row just has nothing of a deed's.
+  pieces = pieces_of(line)
+  has_only_words = pieces.size >= 5 and not pieces.any(it => cells.is_date(it) or cells.is_kind(it))
+  if not are_column_names(pieces) and not has_only_words { return none }
+
+  // A quote that isn't closed does no harm in this row.
+  names = cells_of(line) catch _ { pieces }
+  for at, name in names {
+    if column_named(cells.plain(name)) is some(own) and own != min(at, note_column) { return name }
+  }
+
+  none
 }
 
 // A deed is known by its date and then its kind, which have a reference before them and at least

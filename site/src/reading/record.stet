@@ -69,10 +69,17 @@ fn Reader.sift(edit self, line: Str) -> Bool {
     }
   }
 
-  is_row = not @read_heading(line) and not lines.is_empty_or_column_names(line)
+  is_heading = @read_heading(line)
+  is_row = not is_heading and not lines.is_empty_or_column_names(line)
   if deeds > if is_row { 1 } else { 0 } {
     fail Unreadable {
       reason: "A deed has run onto the end of this line. Give it a line of its own.",
+    }
+  }
+
+  if not is_heading and lines.misplaced_name(line) is some(name) {
+    fail Unreadable {
+      reason: "“{name}” is in another column's place. Put the columns in the order {columns}.",
     }
   }
 
@@ -111,7 +118,7 @@ fn Reader.read_row(edit self, line: Size, row: [Text]) {
     else fail Unreadable { reason: "This line needs more cells, in the order {columns}." }
 
   share = row.get(5) else ""
-  note = row[min(6, row.size)..].filter(cell => not cell.is_empty()).join("; ")
+  note = row[min(lines.note_column, row.size)..].filter(cell => not cell.is_empty()).join("; ")
   entry = Entry { reference: @unused_reference(reference, line), date: cells.date(date), note }
   if cells.is_title(kind) { return @read_title(entry, from, to, share) }
 
