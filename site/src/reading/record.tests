@@ -221,3 +221,16 @@ test "each known name passes in its own column, and in no other" {
     }
   }
 }
+
+test "a line with no reference can't come twice" {
+  sale = "; 1/1/1940; sale; Ana; Rui; 1/4"
+  again = each(sale, "{sale}; ;", `,1/1/1940,sale,"Ana",Rui,1/4`)
+  reason = "This is the same as line 2. If both deeds are real, give each a reference."
+  expect problems("{title}{sale}\n{again}\n{again}") == ["3: {reason}", "4: {reason}"]
+}
+
+test "deeds that are alike are both read, if a reference or any cell tells them apart" {
+  sale = "; 1/1/1940; sale; Ana; Rui; 1/4"
+  deeds = each("R-2{sale}\nR-3{sale}", "R-2{sale}\n{sale}", "{sale}\n{sale}; The second lot")
+  expect accepted("{title}{deeds}").deeds.size == 2
+}
