@@ -172,6 +172,20 @@ test "a share that has lost its quotes is read as it was meant, or the clerk is 
   }
 }
 
+test "a line that's pasted again is refused, with or without a reference" (
+  line: Line,
+  between: Line,
+  separator: Choice,
+  quotes_all: Bool,
+) {
+  reference = each("R-2", "")
+  again = Line { ..line, style: Style { ..line.style, separator, quotes_all } }
+  rows = "{line.text(reference)}\n{between.text("R-3")}\n{again.text(reference)}"
+  :refused([problem]) = record.read_record("Area: 250 ha\nT; 1/1/1900; title; ; Ana\n{rows}")
+    else panic("just one line should be refused: {rows}")
+  expect problem.line == 5 and problem.reason.contains("line 3.")
+}
+
 // What a spreadsheet, a PDF or an old file may put before a deed and after it.
 data Mishap { before: Choice, after: Choice }
 
