@@ -18,7 +18,6 @@ The brief doesn't settle these, and the proofs only hold the page to the rules f
 
 4. **Should the reader guess less?** The editor lists the people that it found, but doesn't warn of
    these. "Agro Vale, Ltda." is two receivers.
-   A line with no reference counts twice if it's pasted twice.
 
 ## Using it
 
@@ -88,6 +87,9 @@ giver holds. Receivers share equally, apart from a portion in brackets.
      above, and registro, data, ato, de, transmitente, para, adquirente, parte and nota, whatever their
      capitals and accents. Every place from the seventh on is the note's. Other names pass, so long as
      the second is "date" or "data", and so nothing notices if "comprador" comes before "vendedor".
+   - A reference can't come twice, and nor can a line that has none. Such lines are the same if their
+     cells are, apart from separators, quotes, spacing and empty cells at the end. A deed that's typed
+     again with another spelling or note counts twice.
 
 Where the brief was silent, these were decided.
 

@@ -53,6 +53,7 @@ type Reader {
   names: List<Text> = [],
   people: Map<Text, Person> = Map(),
   lines_by_reference: Map<Text, Size> = Map(),
+  lines_by_cells: Map<List<Text>, Size> = Map(),  // Those that have no reference.
   title: Title? = none,
   deeds: List<(Size, Deed)> = [],
   problems: List<Problem> = [],
@@ -117,6 +118,7 @@ fn Reader.read_row(edit self, line: Size, row: [Text]) {
   [reference, date, kind, from, to, ..] = row
     else fail Unreadable { reason: "This line needs more cells, in the order {columns}." }
 
+  if reference.is_empty() { @refuse_repeat(row, line) }
   share = row.get(5) else ""
   note = row[min(lines.note_column, row.size)..].filter(cell => not cell.is_empty()).join("; ")
   entry = Entry { reference: @unused_reference(reference, line), date: cells.date(date), note }
@@ -165,6 +167,18 @@ fn Reader.unused_reference(edit self, written: Str, line: Size) -> Text {
   }
 
   reference
+}
+
+// If a line has no reference, only its cells can show that it was pasted twice.
+fn Reader.refuse_repeat(edit self, row: [Text], line: Size) {
+  var unpadded: List<Text> = row
+  while unpadded.last() == "" { _ = unpadded.pop() }
+  first = @lines_by_cells.get_or_insert(unpadded, line)
+  if first != line {
+    fail Unreadable {
+      reason: "This is the same as line {first}. If both deeds are real, give each a reference.",
+    }
+  }
 }
 
 fn Reader.person(edit self, name: Str) -> Person {
