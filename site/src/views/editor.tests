@@ -214,3 +214,30 @@ test "a kept record that can't be read is opened for correcting" {
   open_history(tab, "Odd")
   expect tab.value("Record") == "nonsense"
 }
+
+test "the end of a name that's read as a receiver is pointed out, and can still be drawn" {
+  tab = open_page()
+  text = "T-1; 1/1/1930; title; ; Ana, Bia\nR-2; 1/1/1940; sale; Ana; Agro Vale, Ltda.; 1/2"
+  caution = "“Ltda.” is read as a receiver by itself. If it's the end of a name, take away the comma before it."
+  tab.paste(css("h1"), text)
+  expect tab.texts(css(".caution")) == [caution]
+  tab.click("Draw the ribbons")
+  expect owners(tab) == ["Bia 1/2", "Agro Vale 1/4", "Ltda. 1/4"]
+  tab.click("New deed")
+  tab.type("Receivers", "Agro Vale, Ltda.")
+  expect tab.texts(css(".caution")) == [caution]
+  tab.type("Receivers", "Agro Vale Ltda.")
+  expect tab.count(css(".caution")) == 0
+}
+
+test "it isn't if it's part of a name, or is only a giver's" {
+  tab = open_page()
+  tab.paste(css("h1"), """
+    T-1; 1/1/1930; title; ; Ana, Bia
+    R-2; 1/1/1940; sale; Ana; Agro Vale Ltda.; 1/2
+    R-3; 1/1/1950; sale; Neto; Rui; 1/2
+    """)
+  expect tab.count(css(".caution")) == 0
+  tab.click("Draw the ribbons")
+  expect owners(tab) == ["Bia 1/2", "Agro Vale Ltda. 1/2"]
+}
