@@ -1,4 +1,5 @@
 import test_tabs { BrowserTab, css, wait }
+import unicode
 import ../page_helpers { open_history, open_page, owners, paste_record }
 import ../samples { Sample }
 
@@ -240,4 +241,18 @@ test "it isn't if it's part of a name, or is only a giver's" {
   expect tab.count(css(".caution")) == 0
   tab.click("Draw the ribbons")
   expect owners(tab) == ["Bia 1/2", "Agro Vale Ltda. 1/2"]
+}
+
+test "every ending is pointed out, whatever its capitals, accents and dots" {
+  endings = "Ltda SA S/A ME EPP Eireli Filho Neto Júnior Sobrinho".words().list()
+  names = endings.flat_map(ending => {
+    dotted = ending.chars.map(letter => "{letter}.")
+    spellings: List<Text> = [ending, "{unicode.upper(ending)}.", dotted.join(""), dotted.join(" ")]
+    spellings
+  })
+
+  tab = open_page()
+  tab.paste(css("h1"), "T-1; 1/1/1930; title; ; Ana Neto, Mesa, {names.join(", ")}")
+  expect tab.texts(css(".caution")).map(it => Text(it.cut_text(" is read").0))
+    == names.map(name => "“{name}”")
 }
