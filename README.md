@@ -12,13 +12,6 @@ the arithmetic of a chain of title. It knows no law, such as who must inherit or
     stet prove
     stet release        # writes the site to site/dist
 
-## Open questions for the owner
-
-The brief doesn't settle these, and the proofs only hold the page to the rules further down.
-
-4. **Should the reader guess less?** The editor lists the people that it found, but doesn't warn of
-   these. "Agro Vale, Ltda." is two receivers.
-
 ## Using it
 
 - **Open** one of three invented farms from Histories, or **paste** your own deeds. Yours are kept
@@ -90,6 +83,10 @@ giver holds. Receivers share equally, apart from a portion in brackets.
    - A reference can't come twice, and nor can a line that has none. Such lines are the same if their
      cells are, apart from separators, quotes, spacing and empty cells at the end. A deed that's typed
      again with another spelling or note counts twice.
+9. A comma always parts two receivers, so "Agro Vale, Ltda." is two. The editor and New deed caution
+   when a receiver's whole name is Ltda, SA, S/A, ME, EPP, Eireli, Filho, Neto, Júnior or Sobrinho,
+   whatever its capitals, accents and dots. It can still be drawn, and other endings, such as "Filha"
+   or "Jr.", get no caution.
 
 Where the brief was silent, these were decided.
 

@@ -156,6 +156,15 @@ pub fn may_be_two_people(name: Str) -> Bool {
   words.contains(" e ") or words.contains(" and ") or words.has(';')
 }
 
+const name_endings: List<Text> = [
+  "ltda", "sa", "s/a", "me", "epp", "eireli", "filho", "neto", "junior", "sobrinho",
+]
+
+// "Agro Vale, Ltda." is read as two receivers, though the second is most likely part of the first.
+pub fn may_be_end_of_name(name: Str) -> Bool {
+  name_endings.has(plain(name).split('.').map(piece => piece.trim()).join(""))
+}
+
 pub fn giver(cell: Str) -> Text {
   [name] = listed(cell) else fail Unreadable {
     reason: "A deed needs exactly one giver. If several convey together, give each a line.",

@@ -14,6 +14,12 @@ pub data Record {
   deeds: List<Deed>,
 }
 
+// The names of those who receive by the title or by a deed.
+pub fn Record.receivers(self) -> List<Text> {
+  people = Set.of(@title.owners.people() + @deeds.flat_map(deed => deed.split.people()))
+  people.map(person => @names[person])
+}
+
 pub data Problem { line: Size, reason: Text }
 
 // A skipped line would show up later as a false break, so a record is read whole or not at all.

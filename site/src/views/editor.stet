@@ -151,7 +151,7 @@ view Verdict(reading: Reading, problems: [Problem]) {
       <p class="ready">
         "Read {(found.deeds.size + 1).with_noun("deed", "deeds")}, naming {found.names.size.with_noun("person", "people")}."
       </p>
-      <NameCautions names={found.names}/>
+      <NameCautions names={found.names} receivers={found.receivers()}/>
       <p class="names">{found.names.sorted_by(name => cells.plain(name)).join(" · ")}</p>
     }
     for problem in problems key problem.line {

@@ -82,6 +82,7 @@ pub view NewDeed(on.close) {
 
 view Outcome(after: History) {
   live event = after.last_event()
+  live receivers = @event.split.people().map(person => after.names[person])
 
   match @event.verdict {
     :sound => <p class="sound">"This deed would be sound."</p>
@@ -97,7 +98,7 @@ view Outcome(after: History) {
       "Afterward, {wording.listed(@event.people().map(person => wording.holding(after, @event.number, person)))}."
     </p>
   }
-  <NameCautions names={@event.split.people().map(person => after.names[person])}/>
+  <NameCautions names={@receivers} receivers={@receivers}/>
 }
 
 // Whoever is being traced is most likely the one who wants to convey.
