@@ -1,4 +1,4 @@
-import test_tabs { css, wait }
+import test_tabs { BrowserTab, css, wait }
 import ../helpers
 import ../page_helpers { open_history, open_page, owners, ribbon, paste_record }
 
@@ -52,4 +52,18 @@ test "a share or a reference isn't cut short" {
     """)
   tab.click("Deeds")
   expect not tab.overflows_horizontally(css("tbody tr:has(.date) > *"))
+}
+
+fn found(tab: BrowserTab, search: Str) -> List<Text> {
+  tab.type(css(".deeds input[type=search]"), search)
+  wait(1s)
+  tab.texts(css("tbody .row-link"))
+}
+
+test "a search finds a date as the table shows it, and as the record has it" {
+  tab = open_page()
+  tab.click("Deeds")
+  expect found(tab, "Aug 1964") == ["R-7"]
+  expect found(tab, "22/09/1975") == ["R-9", "R-10"]
+  expect found(tab, "17/08/1964") == ["R-7"]
 }
