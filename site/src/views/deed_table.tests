@@ -67,3 +67,18 @@ test "a search finds a date as the table shows it, and as the record has it" {
   expect found(tab, "22/09/1975") == ["R-9", "R-10"]
   expect found(tab, "17/08/1964") == ["R-7"]
 }
+
+test "however a date is written, it's found by those words and by its usual forms" {
+  set_time_limit(120s)
+  written = "3/4/1950 03.04.1950 3.4.1950 3-04-1950 1950/04/03 1950.4.3".words().list()
+  var text = "T; 04/03/1950; title; ; Ana"
+  for at, date in written { text.add("\nR-{at}; {date}; sale; Ana; Rui; 1/8") }
+
+  tab = open_page()
+  paste_record(tab, text)
+  tab.click("Deeds")
+  for at, date in written { expect found(tab, date) == ["R-{at}"] }
+  for usual in ["03/04/1950", "1950-04-03", "3 Apr 1950"] {
+    expect found(tab, usual) == List.filled_by(written.size, at => "R-{at}")
+  }
+}
