@@ -19,6 +19,8 @@ the arithmetic of a chain of title. It knows no law, such as who must inherit or
 - **Drag the date,** type one, or step from deed to deed, to list the owners on any day.
 - **Zoom** with the wheel, a pinch, or + and −. Press a pin such as "5 deeds" to open a crowded year.
 - **Click an owner or a ribbon** to trace that share back to the title, and copy the trace as text.
+- **Search** the table under Deeds. A date is found as it's shown, as the record writes it, or as
+  `17/08/1964` or `1964-08-17`. Any part of one matches, so `1/4` also finds a deed dated `21/4/1950`.
 - **New deed** checks one more deed against the chain as you type it.
 
 A record has a line for each deed. Tabs, bars and CSV work too, and so do the Portuguese words.

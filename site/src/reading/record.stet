@@ -127,7 +127,13 @@ fn Reader.read_row(edit self, line: Size, row: [Text]) {
   if reference.is_empty() { @refuse_repeat(row, line) }
   share = row.get(5) else ""
   note = row[min(lines.note_column, row.size)..].filter(cell => not cell.is_empty()).join("; ")
-  entry = Entry { reference: @unused_reference(reference, line), date: cells.date(date), note }
+  entry = Entry {
+    reference: @unused_reference(reference, line),
+    date: cells.date(date),
+    date_as_written: date,
+    note,
+  }
+
   if cells.is_title(kind) { return @read_title(entry, from, to, share) }
 
   deed_kind = cells.kind(kind)

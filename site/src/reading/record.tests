@@ -43,7 +43,7 @@ test "a spreadsheet's rows can be pasted" {
   )
 
   expect accepted("\u{feff}{title}{line}")
-    == accepted("{title}R-2; 01/02/1950; sale; Ana; Rui, Eva; 1/2")
+    == accepted("{title}R-2; 1/2/1950; sale; Ana; Rui, Eva; 1/2")
 }
 
 expect accepted("{title}#2; 1/1/1950; sale; Ana; Rui; 1/2").deeds.size == 1

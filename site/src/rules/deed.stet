@@ -123,7 +123,7 @@ pub fn Split.portions(self, amount: Fraction) -> List<(Person, Fraction)> {
 }
 
 // Where a deed is found in the registry's books.
-pub data Entry { reference: Text, date: time.Date, note: Text = "" }
+pub data Entry { reference: Text, date: time.Date, date_as_written: Text = "", note: Text = "" }
 
 // The date as a count of days, which is how the rules compare dates.
 pub fn Entry.day(self) -> Int { @date.day_number() }

@@ -12,6 +12,7 @@ pub data Row {
   number: Size,
   reference: Text,
   date: time.Date,
+  date_spellings: Text,  // Only for the search.
   kind: Text,
   from: Text,
   to: Text,
@@ -26,6 +27,7 @@ fn row_of(history: History, event: Event) -> Row {
     number: event.number,
     reference: event.entry.reference,
     date: event.entry.date,
+    date_spellings: "{event.entry.date_as_written} {dates.in_figures(event.entry.date)}",
     kind: event.kind,
     from: event.giver.map(giver => history.names[giver]) else "",
     to: event.split.people().map(person => history.names[person]).join(", "),
@@ -45,7 +47,7 @@ pub view DeedTable() {
   live rows = desk.opened.events.map(event => row_of(desk.opened, event))
   live columns = [
     data_table.column("reference", "Record", width: 110),
-    data_table.column("date", "Date", width: 115),
+    data_table.column("date", "Date", width: 115, also_shows: ["date_spellings"]),
     data_table.column("kind", "Kind", filter: true, width: 110),
     data_table.column("from", "From", width: 160),
     data_table.column("to", "To"),
