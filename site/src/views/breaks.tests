@@ -1,4 +1,4 @@
-import test_tabs { css }
+import test_tabs { css, wait }
 import ../page_helpers {
   open_history, open_page, paste_halves_then, paste_record, pick_day, twice_broken,
 }
@@ -98,4 +98,15 @@ test "a deed that would still fall short is named under each of its breaks, and 
 
   warning = "Mending it won't be enough for R-5."
   expect tab.texts(css(".breaks article")).map(it => it.contains(warning)) == [true, true, false]
+}
+
+test "the caption has room for the whole of such a reason" {
+  tab = open_page()
+  paste_record(tab, bia_sells("9/10").replace("Bia", "Beatriz Nakamura"))
+  for width in [1440, 1100, 390] {
+    tab.resize(width, 800)
+    wait(1s)
+    (reason, room) = (tab.bounding_box(css(".trouble")), tab.bounding_box(css(".caption .words")))
+    expect reason.y + reason.height <= room.y + room.height
+  }
 }

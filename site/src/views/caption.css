@@ -7,7 +7,7 @@
 }
 
 /* The height is fixed, so that the ribbons above don't jump as the cursor moves. */
-.words { flex: 1; height: 5rem; min-width: 0; overflow-y: auto }
+.words { flex: 1; height: 5.4rem; min-width: 0; overflow-y: auto }
 
 h3 {
   align-items: baseline;
@@ -23,6 +23,10 @@ p { margin: 0 }
 .badge { font-family: var(--font-sans) }
 .trouble { color: var(--doubt) }
 .trouble.is-break { color: var(--break) }
+
+@media (max-width: 1300px) {
+  .words { height: 6.7rem }
+}
 
 @media (max-width: 900px) {
   .words { height: auto; min-height: 5rem }
