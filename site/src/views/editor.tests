@@ -216,6 +216,29 @@ test "a kept record that can't be read is opened for correcting" {
   expect tab.value("Record") == "nonsense"
 }
 
+test "a kept record that used to be misread has each such line marked, and can be corrected" {
+  tab = open_page()
+  sale = "; 1/1/1940; sale; Ana; Eva; 1/4"
+  rows: List<Text> = [
+    "record; date; kind; to; from; share",
+    "Area: 60 ha",
+    "T-1,1/1/1930,title,,Ana",
+    "R-2,1/1/1950,sale,Ana,Rui,1,5 ha",
+    sale,
+    sale,
+  ]
+
+  kept = `{"records":[{"id":"a","property":"Odd","text":"ROWS","saved":"2027-01-01T00:00:00Z"}],"last_opened":"a"}`
+  tab.store(:local, "records", kept.replace("ROWS", rows.join(`\n`)))
+  tab.reload()
+  open_history(tab, "Odd")
+  expect tab.texts(css(".problem b")) == ["Line 1:", "Line 4:", "Line 6:"]
+  tab.press_in("Record", "ctrl+a")
+  tab.paste("Record", rows[1..5].join("\n").replace("1,5 ha", `"1,5 ha"`))
+  tab.click("Draw the ribbons")
+  expect owners(tab) == ["Ana 29/40", "Eva 1/4", "Rui 1/40"]
+}
+
 test "the end of a name that's read as a receiver is pointed out, and can still be drawn" {
   tab = open_page()
   text = "T-1; 1/1/1930; title; ; Ana, Bia\nR-2; 1/1/1940; sale; Ana; Agro Vale, Ltda.; 1/2"
