@@ -99,6 +99,7 @@ test "no text makes the reader panic" (anything: Text, cell: Text, position: u8)
   var row: List<Text> = ["R-2", "1/1/1950", "sale", "Ana", "Rui", "1/2"]
   row[position % 6] = cell
   _ = read_record("Area: 9 ha\n{title}{row.join(";")}")
+  _ = read_record("Area: 9 ha\n{title}{row.join(",")},{anything}")
 }
 
 test "a deed isn't taken for a remark, or for part of the line before it" {
