@@ -125,7 +125,12 @@ are given. The proofs are about calls that return, and rest on Stet's big intege
   depend on it. It's empty only if every deed was applied.
 - A trace lists exactly the deeds of rule 4, from the latest back. Its conclusion ends "with no
   break" if none of them is a break, and otherwise goes on "including the".
-- Rule 5 holds, and every break that contests a share is in its trace.
+- A share that's contested, or that depends on a flagged deed, is never traced "with no break", and
+  every break that contests a share is in its trace.
+- After a break, its giver's holding, or their next if they held nothing, is contested until it's all
+  gone, and its trace lists that break.
+- A trace has a sentence about an awaited share exactly when its owner awaits one by rule 3, and finds
+  just the breaks that it's awaited from. Putting those into words is only tested.
 
 One thing is proved about saving. A save keeps the new text, and erases no record but the very text
 that the tab began from. The browser has no lock on its storage, so of two saves within a few
@@ -142,10 +147,11 @@ These are only tested.
 
 - Reading the text, including turning portions into weights and telling who is who. Generated deeds
   are written in many forms, and have to be read as they were meant. Run together or put behind a
-  `#`, they have to be read or refused, and never left out.
+  `#`, they have to be read or refused, and never left out. The refusals of rule 8 and the cautions
+  of rule 9 are part of this.
 - That fractions are in lowest terms, and how they're written, rounded and added up for display.
 - That a flag names each break once and in order, and the order of owners whose shares are equal.
-- The claims on paper.
+- The claims on paper, and what rule 7 says would still be short.
 - How much of a share came by each deed, which is compared with a model that runs forward.
 - Adding a new deed to a record. On generated histories, one for an owner's stated share has to be
   sound unless that's contested, and to change nothing before it.
