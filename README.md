@@ -73,8 +73,8 @@ giver holds. Receivers share equally, apart from a portion in brackets.
    break that it depends on is then listed with "Mending it won't be enough for R-3." Neither is said
    if the claim's size is unknown. Both take the earlier deeds' shares as written, and their absence
    doesn't promise that mending will be enough.
-8. A line that could be misread is refused. A kept record that has one stays in Histories, and opens
-   from there in the editor, with the line marked.
+8. These lines could be misread, and are refused. A kept record that has one stays in Histories, and
+   opens from there in the editor, with the line marked.
    - Between commas, a share can't be an unquoted whole number with a digit straight after its comma,
      as in `1,5 ha` or `1.000,5 ha`. Write `"1,5 ha"`, or `"1",2nd book`. With a space, `1, 5 ha` is
      still a share of 1 and a note.
@@ -85,7 +85,7 @@ giver holds. Receivers share equally, apart from a portion in brackets.
    - A reference can't come twice, and nor can a line that has none. Such lines are the same if their
      cells are, apart from separators, quotes, spacing and empty cells at the end. A deed that's typed
      again with another spelling or note counts twice.
-9. A comma always parts two receivers, so "Agro Vale, Ltda." is two. The editor and New deed caution
+9. A comma parts two receivers, so "Agro Vale, Ltda." is two. The editor and New deed caution
    when a receiver's whole name is Ltda, SA, S/A, ME, EPP, Eireli, Filho, Neto, Júnior or Sobrinho,
    whatever its capitals, accents and dots. It can still be drawn, and other endings, such as "Filha"
    or "Jr.", get no caution.

@@ -237,7 +237,8 @@ pub fn History.dependents(self, number: Size) -> List<Event> {
 // its giver's claim on paper were made good. It's none if nothing would, or if that can't be known.
 pub fn History.short_on_paper(self, event: Event) -> Fraction? {
   if event.verdict != :stranded or event.stated.is_relative() { return none }
-  :sized(on_paper) = paper.claim_of(@events[event.number - 1].claims, try event.giver) else return none
+  before = @events[event.number - 1]
+  :sized(on_paper) = paper.claim_of(before.claims, try event.giver) else return none
   short = try event.amount.minus(event.held.plus(on_paper))
   if short.is_zero() { none } else { short }
 }

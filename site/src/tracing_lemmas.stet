@@ -79,7 +79,6 @@ proof fn no_doubt_is_hidden(history: History, person: Person, count: Size, links
   if links.first_where(link => link.verdict == :doubtful) is some(flagged) {
     (event, at) = (history.events[flagged.number], flagged.number - 1)
     prove event.is_step(steps, at) and event.causes.has(event.causes[0])
-    prove dependence.depends_on(steps, at, event.causes[0] - 1)
     prove sources.rests_on(steps, count, person, at)
 
     // A flagged deed that's applied is only traced if the share rests on it, so its break is too.

@@ -43,7 +43,7 @@ pub fn deed_cells(line: Str) -> List<Text> {
   // The cells have lost their quotes, so the share is found in the line by counting commas.
   written = cells.tidy(line)
   pieces = written.split(',').list()
-  at = row[..5].join(",").split(',').list().size
+  at = row[..5].sum(cell => cell.bytes.count(byte => byte == ',') + 1)
   (share, rest) = (pieces[at].trim(), pieces[at + 1])
   if cells.is_whole_number(share) and rest.size > 0 and rest[0].is_digit() {
     fail Unreadable {
@@ -69,14 +69,14 @@ pub fn is_remark(line: Str) -> Bool {
 pub const note_column = 6
 
 table column_named(name: Str) -> Int? {
-  "record" or "registro" => 0
-  "date" or "data" => 1
-  "kind" or "ato" => 2
+  "record" or "registro"           => 0
+  "date" or "data"                 => 1
+  "kind" or "ato"                  => 2
   "from" or "de" or "transmitente" => 3
-  "to" or "para" or "adquirente" => 4
-  "share" or "parte" => 5
-  "note" or "nota" => note_column
-  else => none
+  "to" or "para" or "adquirente"   => 4
+  "share" or "parte"               => 5
+  "note" or "nota"                 => note_column
+  else                             => none
 }
 
 fn are_column_names(pieces: [Text]) -> Bool {

@@ -67,8 +67,8 @@ pub spec fn holds_kept_share(steps: [Step], count: Int, person: Person) -> Bool 
     and owes_share(steps, count, person)
 }
 
-// The next two follow one break as `awaits_share` and `owes_share` follow any. A break that comes of earlier ones
-// passes the blame back to them.
+// The next two follow one break as `awaits_share` and `owes_share` follow any. A break that comes
+// of earlier ones passes the blame back to them.
 pub spec fn awaits_from(steps: [Step], count: Int, person: Person, cause: Int) -> Bool {
   claim if result { cause < count and is_first_break(steps, cause) }
 
@@ -95,8 +95,7 @@ pub spec fn owes_for(steps: [Step], count: Int, person: Person, cause: Int) -> B
   if not step.is_applied {
     is_blamed = awaits_from(steps, count - 1, giver, cause)
       or (cause == count - 1 and is_first_break(steps, cause))
-    return (person == giver and is_blamed)
-      or owes_for(steps, count - 1, person, cause)
+    return (person == giver and is_blamed) or owes_for(steps, count - 1, person, cause)
   }
 
   (is_receiver and owes_for(steps, count - 1, giver, cause))

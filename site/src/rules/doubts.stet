@@ -66,10 +66,13 @@ pub fn examine(steps: [Step]) -> List<Finding> {
 pub fn awaited(steps: [Step], count: Size, person: Person) -> List<Size> {
   require count <= steps.size
   claim result.is_empty() != awaits_share(steps, count, person)
-  claim every cause: Size { result.has(cause) == awaits_from(steps, count, person, cause) }
+  claim every cause: Size {
+    result.has(cause) == awaits_from(steps, count, person, cause)
+  }
 
   var doubts = Doubts { promised: Marks(), owing: Marks() }
   for at in 0..count {
+    // These are the same doubts that `examine` has at this deed.
     invariant doubts.agrees_with(steps, at) and doubts.blames_rightly(steps, at)
 
     _ = doubts.note(steps, at)

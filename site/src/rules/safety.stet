@@ -3,7 +3,7 @@
 // other. None of this runs.
 import ./chain { Chain, Step }
 import ./deed { Person, weight_among }
-import ./dependence { owes_share, owes_for }
+import ./dependence { owes_for, owes_share }
 import ./fraction { Fraction }
 import ./holdings { Holdings }
 import ./sources { brings_in, is_traced, rests_on }

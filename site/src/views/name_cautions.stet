@@ -6,6 +6,8 @@ pub view NameCautions(names: [Text], receivers: [Text]) {
     <p class="caution">"“{name}” is read as one person. If it's two, put a comma between them."</p>
   }
   for name in receivers.filter(it => cells.may_be_end_of_name(it)) {
-    <p class="caution">"“{name}” is read as a receiver by itself. If it's the end of a name, take away the comma before it."</p>
+    <p class="caution">
+      "“{name}” is read as a receiver by itself. If it's the end of a name, take away the comma before it."
+    </p>
   }
 }
