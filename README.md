@@ -23,7 +23,8 @@ the arithmetic of a chain of title. It knows no law, such as who must inherit or
   `17/08/1964` or `1964-08-17`. Any part of one matches, so `1/4` also finds a deed dated `21/4/1950`.
 - **New deed** checks one more deed against the chain as you type it.
 
-A record has a line for each deed. Tabs, bars and CSV work too, and so do the Portuguese words.
+A record has a line for each deed, charge and release. Tabs, bars and CSV work too, and so do the
+Portuguese words.
 
     Property: Sítio Boa Vista
     Area: 60 ha
@@ -31,6 +32,8 @@ A record has a line for each deed. Tabs, bars and CSV work too, and so do the Po
     T-1;    14/03/1930; title;       ;          Ana Prado
     R-2;    02/05/1961; inheritance; Ana Prado; Rui Prado (2/3), Eva Prado; all
     R-3;    19/11/1984; sale;        Rui Prado; Davi Lima;                  1/4;   Paid in cattle
+    R-4;    01/03/1990; mortgage;    Eva Prado; Banco Sul;                  1/4
+    Av-5;   09/06/2001; release;     ;          ;                           R-4
 
 A share of `1/4`, `25%` or `15 ha` is of the whole property. `all` and `1/2 of share` are of what the
 giver holds. Receivers share equally, apart from a portion in brackets.
@@ -89,6 +92,29 @@ giver holds. Receivers share equally, apart from a portion in brackets.
    when a receiver's whole name is Ltda, SA, S/A, ME, EPP, Eireli, Filho, Neto, Júnior or Sobrinho,
    whatever its capitals, accents and dots. It can still be drawn, and other endings, such as "Filha"
    or "Jr.", get no caution.
+10. A **charge** is a mortgage, an attachment or a usufruct (hipoteca, penhora, usufruto). It lies on
+    the holding of its one giver, and its share is read as a sale's. With no giver, or a dash, it lies
+    on the whole property, and its share is read as a title's. The whole "to" cell is its holder, who is
+    required, may be the giver, and gets no caution.
+11. A **release** (cancelamento, baixa) ends the whole charge whose reference is in its share cell. It's
+    refused if it has a giver or a receiver, or if that charge isn't then in force.
+12. Charges and releases are taken in order among the deeds, under the same rules for references, dates
+    and remarks. So a kept record with one behind a `#` is refused, as in rule 8. They aren't counted as
+    deeds, and are never breaks or flagged. Taking them out changes no share, break, flag, claim on
+    paper or trace's list of deeds. A new deed can't be dated before the last of them.
+13. A charge is spread evenly over a holding. An applied deed for a third of that holding passes on a
+    third of each charge on it, divided by the receivers' portions. A break passes on none. So until
+    it's released, a charge's parts total exactly what it first lay on, and no owner's part of it
+    exceeds their share. A charged share is never listed, traced or passed on in New deed without
+    naming each of its charges, in the order taken.
+14. A charge for more than its giver holds, or from someone with nothing, lies on just what they hold,
+    and never grows. It's in force, with the warning "Ana held only 1/2, which is 1/4 short." or "Ana
+    held nothing." If they await a share then, the warning adds "It depends on the break at R-3.", and
+    names every such break. A charge that their holding covers has no warning, whatever they await.
+15. These are the limits of what the page knows about charges.
+    - Charges may overlap, so those on one share can add up to more than it. None ranks above another.
+    - Only a release ends one, even after an auction, a sale to its holder or a usufructuary's death.
+    - A charge can't be released in part, or pass to another holder.
 
 Where the brief was silent, these were decided.
 
