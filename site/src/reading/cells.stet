@@ -3,6 +3,7 @@ import big { Nat }
 import text_search
 import time
 import unicode
+import ../rules/charge { ChargeKind }
 import ../rules/deed { Amount, Kind }
 import ../rules/fraction { Fraction, ratio }
 
@@ -53,11 +54,26 @@ table kind_named(word: Str) -> Kind? {
   else                             => none
 }
 
-pub fn is_kind(cell: Str) -> Bool { is_title(cell) or kind_named(plain(cell)) is not none }
+table charge_named(word: Str) -> ChargeKind? {
+  "mortgage" or "hipoteca"  => :mortgage
+  "attachment" or "penhora" => :attachment
+  "usufruct" or "usufruto"  => :usufruct
+  else                      => none
+}
+
+pub fn charge_kind(cell: Str) -> ChargeKind? { charge_named(plain(cell)) }
+
+pub fn is_release(cell: Str) -> Bool { plain(cell) is "release" | "cancelamento" | "baixa" }
+
+pub fn is_annotation(cell: Str) -> Bool { charge_kind(cell) is not none or is_release(cell) }
+
+pub fn is_kind(cell: Str) -> Bool {
+  kind_named(plain(cell)) is not none or is_title(cell) or is_annotation(cell)
+}
 
 pub fn kind(cell: Str) -> Kind {
   kind_named(plain(cell)) else fail Unreadable {
-    reason: "“{cell}” isn't a kind of deed. Write sale, gift, inheritance, exchange, auction or transfer.",
+    reason: "“{cell}” isn't a kind of deed. Write sale, gift, inheritance, exchange, auction or transfer. For a charge, write mortgage, attachment, usufruct or release.",
   }
 }
 
@@ -134,6 +150,13 @@ pub fn amount(cell: Str, area: Fraction?) -> Amount {
   if relative is none { :of_property(part) } else { :of_holding(part) }
 }
 
+// A title's share may be left out, and otherwise has to come to everything.
+pub fn is_whole_property(cell: Str, area: Fraction?) -> Bool {
+  cell.is_empty() or amount(cell, area).given(fraction.one()).is_one()
+}
+
+pub fn is_nobody(cell: Str) -> Bool { cell is "" | "-" | "–" | "—" }
+
 // Cuts at commas, apart from one in brackets such as that of "(12,5%)".
 fn listed(cell: Str) -> List<Text> {
   var items = List<Text>(), item = "", is_in_brackets = false
@@ -165,11 +188,11 @@ pub fn may_be_end_of_name(name: Str) -> Bool {
   name_endings.has(plain(name).split('.').map(piece => piece.trim()).join(""))
 }
 
-pub fn giver(cell: Str) -> Text {
-  [name] = listed(cell) else fail Unreadable {
-    reason: "A deed needs exactly one giver. If several convey together, give each a line.",
-  }
+const one_giver_of_deed =
+  "A deed needs exactly one giver. If several convey together, give each a line."
 
+pub fn giver(cell: Str, if_not_one: Str = one_giver_of_deed) -> Text {
+  [name] = listed(cell) else fail Unreadable { reason: if_not_one }
   if name.has('(') {
     fail Unreadable { reason: "Put only the giver's name in “{name}”, and any remark in the note." }
   }

@@ -105,7 +105,7 @@ pub fn misplaced_name(line: Str) -> Text? {
 }
 
 // A deed is known by its date and then its kind, which have a reference before them and at least
-// a giver and a receiver after.
+// a giver and a receiver after. A charge or a release counts as one here.
 pub fn count_deeds(line: Str) -> Int {
   pieces = pieces_of(line)
   var count = 0

@@ -1,9 +1,12 @@
-// Reads a pasted record, which has a line for each deed.
+// Reads a pasted record, which has a line for each deed, charge and release.
 import big { Nat }
+import ../rules/charge { Annotation, Charge, ChargeKind, Reach }
 import ../rules/deed { Deed, Entry, Person, Receiver, Split, Title }
 import ../rules/fraction { Fraction }
 import ./cells { Unreadable }
 import ./lines
+
+part annotations
 
 pub data Record {
   property: Text,
@@ -12,6 +15,7 @@ pub data Record {
   names: List<Text>,  // Each person's name, as it was first spelled.
   title: Title,
   deeds: List<Deed>,
+  annotations: List<Annotation> = [],
 }
 
 // The names of those who receive by the title or by a deed.
@@ -49,6 +53,7 @@ pub fn read_record(text: Str) -> Reading {
     }
   }
 
+  reader.read_annotations()
   reader.finish()
 }
 
@@ -62,6 +67,9 @@ type Reader {
   lines_by_cells: Map<List<Text>, Size> = Map(),  // Those that have no reference.
   title: Title? = none,
   deeds: List<(Size, Deed)> = [],
+  waiting: List<WaitingRow> = [],
+  annotations: List<(Size, Annotation)> = [],
+  latest_by_charge: Map<Text, Annotation> = Map(),  // Each charge's own line, and then its release.
   problems: List<Problem> = [],
 }
 
@@ -135,6 +143,9 @@ fn Reader.read_row(edit self, line: Size, row: [Text]) {
   }
 
   if cells.is_title(kind) { return @read_title(entry, from, to, share) }
+  if cells.is_annotation(kind) {
+    return @waiting.push(WaitingRow { line, entry, kind, from, to, share })
+  }
 
   deed_kind = cells.kind(kind)
   giver = @person(cells.giver(from))
@@ -155,13 +166,13 @@ fn Reader.read_title(edit self, entry: Entry, from: Str, to: Str, share: Str) {
     fail Unreadable { reason: "There can be only one title, and that's {first.entry.reference}." }
   }
 
-  if from is not "" | "-" | "–" | "—" {
+  if not cells.is_nobody(from) {
     fail Unreadable {
       reason: "A title has no giver. Leave that cell empty, and name any earlier owner in the note.",
     }
   }
 
-  if not share.is_empty() and not cells.amount(share, @hectares).given(fraction.one()).is_one() {
+  if not cells.is_whole_property(share, @hectares) {
     fail Unreadable { reason: "A title has to be for the whole property." }
   }
 
@@ -239,12 +250,17 @@ fn Reader.finish(self) -> Reading {
     },
   ])
 
-  too_early = @deeds.filter(it => it.1.entry.date < title.entry.date).map(it => Problem {
-    line: it.0,
-    reason: "This deed is dated before the title, {title.entry.reference}.",
+  dated = @deeds.map(it => (it.0, it.1.entry.date, "deed"))
+    + @annotations.map(it => (it.0, it.1.entry.date, "line"))
+  too_early = dated.filter(it => it.1 < title.entry.date).map(((line, _, noun)) => Problem {
+    line,
+    reason: "This {noun} is dated before the title, {title.entry.reference}.",
   })
 
-  if not too_early.is_empty() { return :refused(too_early) }
+  if not too_early.is_empty() {
+    return :refused(too_early.sorted_by(problem => problem.line))
+  }
+
   :read(Record {
     property: @property,
     place: @place,
@@ -252,5 +268,6 @@ fn Reader.finish(self) -> Reading {
     names: @names,
     title,
     deeds: @deeds.map(it => it.1),
+    annotations: @annotations.map(it => it.1),
   })
 }

@@ -1,0 +1,78 @@
+// Reads the charges and the releases. They wait until every deed has been read, so that they can't
+// change how anyone is numbered or spelled.
+part of record
+
+data WaitingRow { line: Size, entry: Entry, kind: Text, from: Text, to: Text, share: Text }
+
+// They're read in the order that they're taken in, since a release needs a charge that's in force.
+fn Reader.read_annotations(edit self) {
+  for row in @waiting.sorted_by(it => it.entry.day()) {
+    _ = @read_annotation(row) catch e {
+      @problems.push(Problem { line: row.line, reason: e.reason })
+    }
+  }
+}
+
+fn Reader.read_annotation(edit self, row: WaitingRow) {
+  kind = cells.charge_kind(row.kind)
+  charge = if kind is some(laid) { @read_charge(row, laid) } else { @read_release(row) else return }
+  deeds_before =
+    @deeds.count(((line, deed)) => (deed.entry.day(), line) < (row.entry.day(), row.line))
+  annotation = Annotation { entry: row.entry, charge, is_release: kind is none, deeds_before }
+  @latest_by_charge[cells.plain(charge.reference)] = annotation
+  @annotations.push((row.line, annotation))
+}
+
+fn Reader.read_charge(edit self, row: WaitingRow, kind: ChargeKind) -> Charge {
+  if cells.is_nobody(row.to) {
+    fail Unreadable { reason: "A charge needs a holder. Name them in the “to” cell." }
+  }
+
+  Charge { reference: row.entry.reference, kind, holder: row.to, reach: @read_reach(row) }
+}
+
+fn Reader.read_reach(edit self, row: WaitingRow) -> Reach {
+  if not cells.is_nobody(row.from) {
+    giver = @person(cells.giver(row.from, if_not_one: one_giver_of_charge))
+    return :holding(giver, cells.amount(row.share, @hectares))
+  }
+
+  if not cells.is_whole_property(row.share, @hectares) {
+    fail Unreadable {
+      reason: "A charge with no giver lies on the whole property. Name its giver, or leave its share empty.",
+    }
+  }
+
+  :whole_property
+}
+
+const one_giver_of_charge = "A charge lies on one giver's holding. Give each a line, or name nobody if it's on the whole property."
+
+// Returns the charge that's released, or none if that one's own line has been refused.
+fn Reader.read_release(self, row: WaitingRow) -> Charge? {
+  if not cells.is_nobody(row.from) or not cells.is_nobody(row.to) {
+    fail Unreadable {
+      reason: "A release has no giver or receiver. Leave those cells empty, and put the charge's reference in the share cell.",
+    }
+  }
+
+  named = cells.plain(row.share)
+  if @latest_by_charge.get(named) is some(latest) {
+    if not latest.is_release { return latest.charge }
+    fail Unreadable {
+      reason: "{latest.charge.reference} is already released by {latest.entry.reference}. Correct the reference, or take away one of the releases.",
+    }
+  }
+
+  line = @lines_by_reference.get(named)
+  if @problems.any(problem => problem.line == line) { return none }
+  if @waiting.first_where(it => it.line == line and not cells.is_release(it.kind)) is some(later) {
+    fail Unreadable {
+      reason: "{later.entry.reference} isn't in force until {later.entry.date_as_written}. Date its release after that, or on that day and on a lower line.",
+    }
+  }
+
+  fail Unreadable {
+    reason: "This names no charge. Put the reference of a mortgage, attachment or usufruct in the share cell.",
+  }
+}

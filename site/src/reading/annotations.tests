@@ -1,0 +1,137 @@
+import ../rules/charge { Annotation, ChargeKind }
+import ../rules/fraction { ratio }
+import ./record { Record }
+
+const title = "T-1; 1/1/1930; title; ; Ana, Bia"
+const mortgage = "R-2; 1/1/1940; mortgage; Ana; Banco Sul; all"
+
+fn read_after_title(lines: Str) -> Record {
+  :read(found) = record.read_record("{title}\n{lines}") else panic("refused: {refusals(lines)}")
+  found
+}
+
+fn refusals(lines: Str) -> List<Text> {
+  :refused(found) = record.read_record("{title}\n{lines}") else return []
+  found.map(problem => "{problem.line}: {problem.reason}")
+}
+
+fn only_annotation(lines: Str) -> Annotation {
+  [annotation] = read_after_title(lines).annotations else panic("there should be one")
+  annotation
+}
+
+test "a charge is read in either language, and its whole to cell is its holder" {
+  (word, kind) = each(
+    ("mortgage", ChargeKind.mortgage),
+    ("HIPOTECA", ChargeKind.mortgage),
+    ("Attachment", ChargeKind.attachment),
+    ("penhora", ChargeKind.attachment),
+    ("usufruct", ChargeKind.usufruct),
+    ("usufruto", ChargeKind.usufruct),
+  )
+
+  holder = each("Banco Sul, S.A.", "Ana", "Caixa (Garça), Filho e Neto")
+  line = "R-2; 1/1/1940; {word}; BIA; {holder}; 1/4; Book 3"
+  read = only_annotation(line)
+  expect (read.charge.kind, read.charge.holder, read.entry.note) == (kind, holder, "Book 3")
+  expect read.charge.reach == :holding(1, :of_property(ratio(1, 4))) and not read.is_release
+  expect read_after_title(line).deeds.is_empty() and read_after_title(line).names == ["Ana", "Bia"]
+}
+
+test "a charge's share is read as a sale's, or with no giver as a title's" {
+  share = each("", "all", "1", "1/2", "100%", "60 ha", "15 ha", "1/2 da parte", "0", "3/2", "much")
+  rest = "{share}\nArea: 60 ha"
+  (charged, sold) =
+    ("R; 1/1/1940; penhora; Ana; Rui; {rest}", "R; 1/1/1940; sale; Ana; Rui; {rest}")
+  expect refusals(charged) == refusals(sold)
+  if refusals(sold).is_empty() {
+    expect only_annotation(charged).charge.reach
+      == :holding(0, read_after_title(sold).deeds[0].amount)
+  }
+
+  on_whole = "R; 1/1/1940; penhora; {each("", "—")}; Rui; {rest}"
+  if record.read_record("{title}; {rest}") is :read(_) {
+    expect only_annotation(on_whole).charge.reach == :whole_property
+  } else {
+    expect refusals(on_whole).size == 1
+  }
+}
+
+test "a line that's wrong after a mortgage is refused, with what to put right" {
+  no_charge = "This names no charge. Put the reference of a mortgage, attachment or usufruct in the share cell."
+  no_people = "A release has no giver or receiver. Leave those cells empty, and put the charge's reference in the share cell."
+  no_holder = "A charge needs a holder. Name them in the “to” cell."
+  cases: List<(Text, Text)> = [
+    ("Av-3; 1/1/1950; release; ; ; R-9", no_charge),
+    ("Av-3; 1/1/1950; release; ; ; T-1", no_charge),
+    ("Av-3; 1/1/1950; release; ; ; Av-3", no_charge),
+    ("Av-3; 1/1/1950; release; ;", no_charge),
+    (
+      "Av-3; 1/1/1939; release; ; ; R-2",
+      "R-2 isn't in force until 1/1/1940. Date its release after that, or on that day and on a lower line.",
+    ),
+    ("Av-3; 1/1/1950; release; Ana; ; R-2", no_people),
+    ("Av-3; 1/1/1950; release; ; Banco Sul; R-2", no_people),
+    ("R-3; 1/1/1950; mortgage; Ana; ; all", no_holder),
+    ("R-3; 1/1/1950; mortgage; Ana; -; all", no_holder),
+    (
+      "R-3; 1/1/1950; mortgage; Ana, Bia; Caio; all",
+      "A charge lies on one giver's holding. Give each a line, or name nobody if it's on the whole property.",
+    ),
+    (
+      "R-3; 1/1/1950; mortgage; ; Caio; 1/2",
+      "A charge with no giver lies on the whole property. Name its giver, or leave its share empty.",
+    ),
+    ("R-3; 1/1/1920; mortgage; Ana; Caio; all", "This line is dated before the title, T-1."),
+    (
+      "R-2; 1/1/1950; sale; Bia; Rui; all",
+      "R-2 is already on line 2. If it has two givers, write R-2a and R-2b.",
+    ),
+    (
+      "# R-3; 1/1/1950; penhora; Bia; Caio; all",
+      "This is a deed, but its # makes it a remark. Take away the #, or the whole line.",
+    ),
+    (
+      "# Av-3; 1/1/1950; baixa; ; ; R-2",
+      "This is a deed, but its # makes it a remark. Take away the #, or the whole line.",
+    ),
+    (
+      "R-3; 1/1/1950; sale; Bia; Rui; all; Paid Av-4; 1/1/1951; baixa; ; ; R-2",
+      "A deed has run onto the end of this line. Give it a line of its own.",
+    ),
+  ]
+
+  for (line, reason) in cases { expect refusals("{mortgage}\n{line}") == ["3: {reason}"] }
+}
+
+test "a release is read above its charge or below it, and only once" {
+  release = "Av-3; 1/1/1950; cancelamento; ; ; r-2"
+  lines = each("{mortgage}\n{release}", "{release}\n{mortgage}")
+  [laid, released] = read_after_title(lines).annotations else panic("there are two")
+  expect released.is_release and released.charge == laid.charge
+  expect refusals("{lines}\nAv-4; 1/1/1951; baixa; ; ; R-2") == [
+    "4: R-2 is already released by Av-3. Correct the reference, or take away one of the releases.",
+  ]
+}
+
+test "on its charge's own day, a release has to be below it" {
+  release = "Av-3; 1/1/1940; baixa; -; -; R-2"
+  expect refusals("{mortgage}\n{release}").is_empty()
+  expect refusals("{release}\n{mortgage}")[0].starts_with("2: R-2 isn't in force until")
+}
+
+test "a release isn't blamed for a mistake in its charge's line" {
+  wrong = each(mortgage.replace("all", "much"), mortgage.replace("1940", "40"))
+  expect refusals("{wrong}\nAv-3; 1/1/1950; release; ; ; R-2").map(it => it.cut(':').0) == ["2"]
+}
+
+test "a charge with no reference can't come twice" {
+  line = "; 1/1/1940; mortgage; Ana; Banco Sul; all"
+  expect refusals("{line}\n{line}")[0].starts_with("3: This is the same as line 2.")
+}
+
+test "a charge doesn't change how the people in the deeds are numbered or spelled" {
+  sale = "R-3; 1/1/1950; sale; Ana; Rui, Eva; all"
+  charged = read_after_title("R-2; 1/1/1940; mortgage; EVA; RUI; all\n{sale}")
+  expect Record { ..charged, annotations: [] } == read_after_title(sale)
+}
