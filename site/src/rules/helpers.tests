@@ -2,6 +2,7 @@
 import big { Nat }
 import time
 import ./chain { Chain }
+import ./charge { Charge, Reach }
 import ./deed { Amount, Deed, Entry, Person, Receiver, Split, Title }
 import ./fraction { ratio }
 
@@ -19,6 +20,10 @@ fn entry(day: Int) -> Entry {
 
 pub fn conveys(giver: Person, amount: Amount, to: [Person], day: Int = 1) -> Deed {
   Deed { entry: entry(day), kind: :sale, giver, split: equally(to), amount }
+}
+
+pub fn mortgage(reach: Reach, reference: Str = "M") -> Charge {
+  Charge { reference, kind: :mortgage, holder: "Banco Sul", reach }
 }
 
 // People 0 and 1 start with a half each, on day 0.

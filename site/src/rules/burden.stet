@@ -1,0 +1,54 @@
+// Whose shares a charge lies on, and how it follows them when they change hands.
+import big { Nat }
+import ./chain { Step }
+import ./charge { Charge }
+import ./deed { Person, Receiver, Split }
+import ./fraction { Fraction }
+import ./holdings { Holdings }
+
+// A charge that's in force.
+pub type Burden {
+  pub readonly charge: Charge,
+  pub readonly size: Fraction,   // How much of the property it first lay on, which may be nothing.
+  pub readonly short: Fraction,  // How much more than that it was for.
+  // It's divided among people as the property is, so its parts always total all of it.
+  spread: Holdings,
+}
+
+// Lays a charge on the holdings of that moment.
+pub fn Burden.new(charge: Charge, holdings: Holdings) -> Burden {
+  :holding(giver, amount) = charge.reach
+    else return Burden { charge, size: fraction.one(), short: fraction.zero(), spread: holdings }
+
+  held = holdings.share(giver)
+  asked = amount.given(held)
+  spread = Holdings(Split([Receiver { person: giver, weight: Nat.from_u64(1) }]))
+  if asked.minus(held) is some(short) { return Burden { charge, size: held, short, spread } }
+  Burden { charge, size: asked, short: fraction.zero(), spread }
+}
+
+pub fn Burden.lies_on(self, person: Person) -> Bool {
+  not @size.is_zero() and @spread.has_share(person)
+}
+
+// How much of the property a person holds under this charge.
+pub fn Burden.part(self, person: Person) -> Fraction { @size.times(@spread.share(person)) }
+
+fn Burden.is_moved_by(self, step: Step) -> Bool { step.is_applied and @lies_on(step.deed.giver) }
+
+// A deed for a third of its giver's holding takes a third of their part with it.
+fn Burden.leaving(self, step: Step) -> Fraction {
+  @spread.share(step.deed.giver).times(step.amount.divided_by(step.held))
+}
+
+// How much of the property goes to a deed's receivers with this charge on it, if any does.
+pub fn Burden.passed_by(self, step: Step) -> Fraction? {
+  if @is_moved_by(step) { @size.times(@leaving(step)) } else { none }
+}
+
+pub fn Burden.after(self, step: Step) -> Burden {
+  if not @is_moved_by(step) { return self }
+  spread = @spread.after(step.deed.giver, @leaving(step), step.deed.split)
+    else panic("a deed that's applied conveys no more than its giver held")
+  Burden { charge: @charge, size: @size, short: @short, spread }
+}
