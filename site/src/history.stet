@@ -9,6 +9,7 @@ import ./rules/doubts { Finding }
 import ./rules/fraction { Fraction }
 import ./rules/holdings { Holdings }
 import ./rules/paper { Claims }
+import ./rules/stops { Stop }
 
 pub table Verdict | label: Str       | is_applied: Bool | is_flagged: Bool {
   sound           | "Sound"          | true             | false
@@ -20,6 +21,7 @@ pub table Verdict | label: Str       | is_applied: Bool | is_flagged: Bool {
 // The title or a deed. Events are numbered in order of date, and the title is number 0.
 pub data Event {
   key number: Size,
+  stop: Size,  // Its number among the stops, which count charges and releases too.
   entry: Entry,
   kind: Text,
   giver: Person?,
@@ -49,6 +51,7 @@ pub type History {
   pub readonly names: List<Text>,
   pub readonly chain: Chain,
   pub readonly events: List<Event>,
+  pub readonly stops: List<Stop>,
 }
   claim @events.size == @chain.steps.size + 1
   claim every number, event in @events {
@@ -101,10 +104,12 @@ pub fn History.new(record: Record) -> History {
   claim result.names == record.names and identical(result.hectares, record.hectares)
 
   chain = Chain(record.title, record.deeds)
+  merged = stops.merge(chain, record.annotations)
+  deed_stops = merged.filter(stop => stop.act is :deed).map(stop => stop.number)
   var events: List<Event> = [opening_event(record.title)]
   for at, finding in doubts.examine(chain.steps) {
     claims = paper.after(events[at].claims, chain.steps[at])
-    events.push(deed_event(chain.steps, at, finding, claims))
+    events.push(deed_event(chain.steps, at, deed_stops[at + 1], finding, claims))
   }
 
   History {
@@ -114,6 +119,7 @@ pub fn History.new(record: Record) -> History {
     names: record.names,
     chain,
     events,
+    stops: merged,
   }
 }
 
@@ -126,6 +132,7 @@ fn opening_event(title: Title) -> Event {
   whole = fraction.one()
   Event {
     number: 0,
+    stop: 0,
     entry: title.entry,
     kind: "Title",
     giver: none,
@@ -140,7 +147,7 @@ fn opening_event(title: Title) -> Event {
   }
 }
 
-fn deed_event(steps: [Step], at: Size, finding: Finding, claims: Claims) -> Event {
+fn deed_event(steps: [Step], at: Size, stop: Size, finding: Finding, claims: Claims) -> Event {
   require at < steps.size
   proved require finding.is_right(steps, at)
   claim result.number == at + 1 and result.is_step(steps, at)
@@ -148,6 +155,7 @@ fn deed_event(steps: [Step], at: Size, finding: Finding, claims: Claims) -> Even
   step = steps[at]
   Event {
     number: at + 1,
+    stop,
     entry: step.deed.entry,
     kind: step.deed.kind.label,
     giver: step.deed.giver,

@@ -1,3 +1,4 @@
+import ./charge_model { FewLines, cast, modeled }
 import ./helpers { farm, halves_then, history_of, sold_twice, sold_while_awaited }
 import ./samples { Sample }
 
@@ -88,4 +89,47 @@ test "such a break passes the blame back, if it comes of an earlier one" {
   history = halves_then(sold_while_awaited)
   expect troubles(history) == ["R-2 broken", "R-3 stranded R-2", "R-5 doubtful R-2"]
   expect last_owners(history) == ["Ana 1/2 contested", "Rui 1/4 contested", "Ivo 1/4 contested"]
+}
+
+test "charges and releases are taken among the deeds, by date and then from the top down" {
+  history = halves_then("""
+    Av-7; 1/1/1960; release; ; ; R-4
+    R-3; 1/1/1950; sale; Ana; Rui; 1/8
+    R-4; 1/1/1950; mortgage; Ana; Banco Sul; all
+    R-5; 1/1/1950; sale; Ana; Eva; 1/8
+    R-6; 1/1/1950; usufruct; Eva; Ana; all
+    R-2; 1/1/1930; attachment; Bia; Caio; all
+    """)
+
+  expect history.stops.map(stop => "{stop.entry.reference} {stop.event} {stop.burdens.size}")
+    == ["T-1 0 0", "R-2 0 1", "R-3 1 1", "R-4 1 2", "R-5 2 2", "R-6 2 3", "Av-7 2 2"]
+  expect history.events.map(event => event.stop) == [0, 2, 4]
+}
+
+test "the charges agree with a plain list of fractions for each" (lines: FewLines) {
+  model = modeled(lines)
+  history = halves_then(model.text)
+  expect history.stops.map(stop => stop.entry.reference) == model.stops.map(it => it.reference)
+  for stop in history.stops {
+    plain = model.stops[stop.number].charges
+    expect stop.burdens.map(it => (it.charge.reference, it.size))
+      == plain.map(it => (it.reference, it.size))
+    for at, burden in stop.burdens {
+      parts = List.filled_by(history.names.size, person => burden.part(person))
+      expect fraction.total(parts) == burden.size
+      for person, part in parts {
+        expect part == plain[at].parts[cast.find(history.names[person]) else panic("who's that?")]
+        expect not part.exceeds(history.after(stop.event).share(person))
+      }
+    }
+  }
+}
+
+test "taking out the charges and releases changes no share, break, flag or claim on paper" (
+  lines: FewLines,
+) {
+  model = modeled(lines)
+  (charged, bare) = (halves_then(model.text), halves_then(model.deeds_only))
+  expect charged.chain == bare.chain and charged.names[..bare.names.size] == bare.names
+  expect charged.events.map(event => Event { ..event, stop: event.number }) == bare.events
 }

@@ -9,6 +9,7 @@ import ./holdings { Holdings }
 // A charge that's in force.
 pub type Burden {
   pub readonly charge: Charge,
+  pub readonly stop: Size,  // The number of the stop that laid it.
   pub readonly size: Fraction,   // How much of the property it first lay on, which may be nothing.
   pub readonly short: Fraction,  // How much more than that it was for.
   // It's divided among people as the property is, so its parts always total all of it.
@@ -16,15 +17,16 @@ pub type Burden {
 }
 
 // Lays a charge on the holdings of that moment.
-pub fn Burden.new(charge: Charge, holdings: Holdings) -> Burden {
-  :holding(giver, amount) = charge.reach
-    else return Burden { charge, size: fraction.one(), short: fraction.zero(), spread: holdings }
+pub fn Burden.new(charge: Charge, holdings: Holdings, stop: Size) -> Burden {
+  :holding(giver, amount) = charge.reach else {
+    return Burden { charge, stop, size: fraction.one(), short: fraction.zero(), spread: holdings }
+  }
 
   held = holdings.share(giver)
   asked = amount.given(held)
   spread = Holdings(Split([Receiver { person: giver, weight: Nat.from_u64(1) }]))
-  if asked.minus(held) is some(short) { return Burden { charge, size: held, short, spread } }
-  Burden { charge, size: asked, short: fraction.zero(), spread }
+  if asked.minus(held) is some(short) { return Burden { charge, stop, size: held, short, spread } }
+  Burden { charge, stop, size: asked, short: fraction.zero(), spread }
 }
 
 pub fn Burden.lies_on(self, person: Person) -> Bool {
@@ -50,5 +52,5 @@ pub fn Burden.after(self, step: Step) -> Burden {
   if not @is_moved_by(step) { return self }
   spread = @spread.after(step.deed.giver, @leaving(step), step.deed.split)
     else panic("a deed that's applied conveys no more than its giver held")
-  Burden { charge: @charge, size: @size, short: @short, spread }
+  Burden { ..self, spread }
 }

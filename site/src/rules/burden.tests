@@ -8,7 +8,7 @@ import ./helpers { cast_size, chain_of, conveys, everything, mortgage, part }
 // Lays a mortgage just after the title, and follows it through the deeds.
 fn followed(reach: Reach, deeds: [Deed]) -> Burden {
   chain = chain_of(deeds)
-  var burden = Burden(mortgage(reach), chain.opening)
+  var burden = Burden(mortgage(reach), chain.opening, 1)
   for step in chain.steps { burden = burden.after(step) }
   burden
 }

@@ -22,8 +22,8 @@ pub fn conveys(giver: Person, amount: Amount, to: [Person], day: Int = 1) -> Dee
   Deed { entry: entry(day), kind: :sale, giver, split: equally(to), amount }
 }
 
-pub fn mortgage(reach: Reach, reference: Str = "M") -> Charge {
-  Charge { reference, kind: :mortgage, holder: "Banco Sul", reach }
+pub fn mortgage(reach: Reach) -> Charge {
+  Charge { reference: "M", kind: :mortgage, holder: "Banco Sul", reach }
 }
 
 // People 0 and 1 start with a half each, on day 0.
