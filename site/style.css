@@ -13,6 +13,7 @@
   --break: light-dark(#b3261e, #ff8a7a);
   --doubt: light-dark(#8a5a00, #f0b94d);
   --sound: light-dark(#1f6b4f, #7fd1ac);
+  --charge: light-dark(#2a3f8f, #a9baff);
   --secondary: light-dark(#f3eddf, #2f2b25);
 }
 

@@ -18,12 +18,12 @@ pub data PlainStop { reference: Text, shares: List<Fraction>, charges: List<Plai
 pub data Modeled { text: Text, deeds_only: Text, stops: List<PlainStop> }
 
 table written(offer: Offer) -> Str {
-  :all => "all"
+  :all            => "all"
   :half_of_theirs => "1/2 of share"
-  :twelfth => "1/12"
-  :sixth => "1/6"
-  :quarter => "1/4"
-  :half => "1/2"
+  :twelfth        => "1/12"
+  :sixth          => "1/6"
+  :quarter        => "1/4"
+  :half           => "1/2"
 }
 
 fn worth(offer: Offer, held: Fraction) -> Fraction {

@@ -32,20 +32,20 @@ fn first_source() -> Source {
 
 pub fn is_readable(record_text: Str) -> Bool { record.read_record(record_text) is :read(_) }
 
-// Until it's moved, the cursor is on the last event.
+// Until it's moved, the cursor is on the last stop.
 var moved_to: Spot? = none
-pub live cursor = @moved_to else Spot.on_event(@opened.last_number())
+pub live cursor = @moved_to else Spot.on_stop(@opened.last_stop().number)
 
 pub live day = match @cursor {
   :on_day(chosen) => chosen
-  :on_event(number) => @opened.events[number].entry.day()
+  :on_stop(number) => @opened.stops[number].entry.day()
 }
 
-// The last event by the end of the cursor's day, which is none before the title.
+// The last stop by the end of the cursor's day, which is none before the title.
 pub live latest = @opened.latest_on(@day)
 
-// The event that the page is describing.
-pub live current: Size? = if @cursor is :on_event(number) { number } else { @latest }
+// The stop that the page is describing.
+pub live current: Size? = if @cursor is :on_stop(number) { number } else { @latest }
 
 pub var viewport = Viewport {}
 
@@ -57,7 +57,9 @@ pub var traced: Trace? = none
 // Traces what a person holds at the cursor.
 pub fn start_trace(person: Person) {
   number = @current else return
-  if @opened.after(number).has_share(person) { @traced = Trace(@opened, person, number, @day) }
+  if @opened.after(@opened.stops[number].event).has_share(person) {
+    @traced = Trace(@opened, person, number, @day)
+  }
 }
 
 pub fn end_trace() { @traced = none }
@@ -103,14 +105,14 @@ pub fn catch_up() {
 
 pub fn move_cursor(spot: Spot) { @moved_to = spot }
 
-pub live next_event: Size? = match @current {
+pub live next_stop: Size? = match @current {
   none => 0
-  some(number) => if number < @opened.last_number() { number + 1 } else { none }
+  some(number) => if number < @opened.last_stop().number { number + 1 } else { none }
 }
 
-// From a day between two events, going back stops at the earlier of them.
-pub live previous_event: Size? = match @current {
+// From a day between two stops, going back stops at the earlier of them.
+pub live previous_stop: Size? = match @current {
   none => none
-  some(number) if @opened.events[number].entry.day() < @day => number
+  some(number) if @opened.stops[number].entry.day() < @day => number
   some(number) => if number > 0 { number - 1 } else { none }
 }

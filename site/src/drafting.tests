@@ -22,7 +22,7 @@ test "a new deed for an owner's share is sound unless it's contested, and change
 ) {
   text = written(generated_history(sketches))
   before = history_of(text)
-  for owner in before.owners_after(before.last_number()) {
+  for owner in before.owners_at(before.last_number()) {
     draft = Draft {
       date: before.last_event().entry.date,
       kind: :gift,

@@ -194,16 +194,24 @@ pub fn History.after(self, number: Size) -> read Holdings {
   @chain.after(number)
 }
 
-// The number of the last event on or before a day, or none if that's before the title.
+// The number of the last stop on or before a day, or none if that's before the title.
 pub fn History.latest_on(self, day: Int) -> Size? {
   claim (result is none) == (day < @events[0].entry.date.day_number())
   claim if result is some(latest) {
-    latest < @events.size and every number, event in @events {
-      (number <= latest) == (event.entry.date.day_number() <= day)
+    latest < @stops.size and every number, event in @events {
+      (number <= @stops[latest].event) == (event.entry.date.day_number() <= day)
     }
   }
 
-  @chain.count_on(day)
+  if day < @chain.title.entry.day() { return none }
+  @stops[1..].partition_point(stop => stop.entry.day() <= day)
+}
+
+pub fn History.last_stop(self) -> read Stop { @stops[@stops.size - 1] }
+
+// The title or the deed that a stop is for, unless it's for a charge or a release.
+pub fn History.deed_at(self, stop: Stop) -> read Event? {
+  if stop.act is :deed { @events[stop.event] } else { none }
 }
 
 pub fn History.last_number(self) -> Size {
@@ -263,9 +271,9 @@ pub fn History.awaited_by(self, person: Person, number: Size) -> List<Size> {
 
 pub data Owner { key person: Person, name: Text, share: Fraction, is_contested: Bool }
 
-// The owners just after an event, from the largest share to the smallest.
-pub fn History.owners_after(self, number: Size) -> List<Owner> {
-  spec truth = @chain.holdings_after(number)
+// The owners just after a stop, from the largest share to the smallest.
+pub fn History.owners_at(self, stop: Size) -> List<Owner> {
+  spec truth = @chain.holdings_after(@stops[stop].event)
 
   // Everyone who holds something is listed once, and nobody else is.
   claim every person: Person {
@@ -279,7 +287,7 @@ pub fn History.owners_after(self, number: Size) -> List<Owner> {
   claim every owner in result {
     @names.get(owner.person) == owner.name
       and owner.share.equals(truth.parts_of(owner.person), truth.all_parts())
-      and owner.is_contested == holds_kept_share(@chain.steps, number, owner.person)
+      and owner.is_contested == holds_kept_share(@chain.steps, @stops[stop].event, owner.person)
   }
 
   // No share is lost between the chain and the list.
@@ -289,6 +297,7 @@ pub fn History.owners_after(self, number: Size) -> List<Owner> {
     truth.parts_of(result[at - 1].person) >= truth.parts_of(result[at].person)
   }
 
+  number = @stops[stop].event
   held = @after(number)
   people = held.owners_by_share()
   var owners = List<Owner>()

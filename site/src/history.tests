@@ -3,7 +3,7 @@ import ./helpers { farm, halves_then, history_of, sold_twice, sold_while_awaited
 import ./samples { Sample }
 
 fn last_owners(history: History) -> List<Text> {
-  history.owners_after(history.last_number()).map(owner => {
+  history.owners_at(history.last_number()).map(owner => {
     "{owner.name} {owner.share.text()}{if owner.is_contested { " contested" } else { "" }}"
   })
 }

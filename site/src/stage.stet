@@ -17,7 +17,7 @@ pub live short_names = labels.short_names(desk.opened.names)
 pub live layout = lanes.lay_out(desk.opened, @height)
 pub live stretches = shapes.stretches(desk.opened, @layout)
 
-live days = desk.opened.events.map(event => event.entry.day())
+live days = desk.opened.stops.map(stop => stop.entry.day())
 pub live line = Timeline(@days, @width, desk.viewport)
 pub live ticks = @line.ticks()
 
@@ -41,7 +41,7 @@ pub fn visit(spot: Spot) {
 // Moves the cursor to a point of the picture.
 pub fn point_at(x: F64) { desk.move_cursor(@line.spot_at(x.clamp(0.0, @width))) }
 
-// A part of a person's ribbon, from the event `first` until the one after `last`.
+// A part of a person's ribbon, from the stop `first` until the one after `last`.
 pub data Hold { person: Person, first: Size, last: Size }
 
 // Traces a ribbon from the day at `x`. A ribbon bends a little before its deed's day, so the cursor
@@ -50,7 +50,7 @@ pub fn trace_at(hold: Hold, x: F64) {
   point_at(x)
   number = desk.current else 0
   if not hold.first <= number <= hold.last {
-    desk.move_cursor(:on_event(number.clamp(hold.first, hold.last)))
+    desk.move_cursor(:on_stop(number.clamp(hold.first, hold.last)))
   }
 
   desk.start_trace(hold.person)
@@ -79,7 +79,7 @@ pub fn zoom_by(factor: F64) {
 }
 
 pub fn open_crowd(first: Size, last: Size) {
-  desk.move_cursor(:on_event(last))
+  desk.move_cursor(:on_stop(last))
   glide(@line.opened_at(first, last))
 }
 

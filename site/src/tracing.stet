@@ -13,17 +13,18 @@ part tracing_lemmas
 pub type Trace {
   pub readonly person: Person,
   pub readonly day: Int,
-  number: Size,  // The event that it's just after, which may not be the last of its day.
+  stop: Size,  // The stop that it's just after, which may not be the last of its day.
   pub readonly share: Fraction,
-  pub readonly passages: List<Passage>,  // One for each event, from the title to the day.
+  pub readonly passages: List<Passage>,  // One for each stop, from the title to the day.
   pub readonly links: List<Event>,       // From the latest back to the title.
   awaited: List<Size>,                   // The breaks from which its owner awaits a share.
 }
 
-// Traces what a person holds after an event, which has to be something.
-pub fn Trace.new(history: History, person: Person, number: Size, day: Int) -> Trace {
-  require number < history.events.size
+// Traces what a person holds after a stop, which has to be something.
+pub fn Trace.new(history: History, person: Person, stop: Size, day: Int) -> Trace {
+  require stop < history.stops.size
   spec steps = history.chain.steps
+  spec number = history.stops[stop].event
   spec truth = history.chain.holdings_after(number)
   claim result.person == person and result.day == day
   claim result.share.equals(truth.parts_of(person), truth.all_parts())
@@ -60,7 +61,8 @@ pub fn Trace.new(history: History, person: Person, number: Size, day: Int) -> Tr
     result.awaited.has(cause) == awaits_from(steps, number, person, cause - 1)
   }
 
-  numbers = numbers_behind(history, person, number)
+  count = history.stops[stop].event
+  numbers = numbers_behind(history, person, count)
   links = history.events.filter(event => numbers.has(event.number)).reversed()
   proof links_are_events(history, numbers, links)
   prove every at in 0..steps.size {
@@ -71,12 +73,21 @@ pub fn Trace.new(history: History, person: Person, number: Size, day: Int) -> Tr
   Trace {
     person,
     day,
-    number,
-    share: history.after(number).share(person),
-    passages: sources.passages(history.chain, number, person),
+    stop,
+    share: history.after(count).share(person),
+    passages: passages_to(history, stop, person),
     links,
-    awaited: history.awaited_by(person, number),
+    awaited: history.awaited_by(person, count),
   }
+}
+
+// A share runs straight through a charge or a release, which brings none of it.
+fn passages_to(history: History, last: Size, person: Person) -> List<Passage> {
+  by_event = sources.passages(history.chain, history.stops[last].event, person)
+  history.stops[..=last].map(stop => {
+    passage = by_event[stop.event]
+    if stop.act is :deed { passage } else { Passage { carried: passage.carried } }
+  })
 }
 
 fn numbers_behind(history: History, person: Person, count: Size) -> Set<Size> {
@@ -111,7 +122,7 @@ fn add_with_causes(edit numbers: Set<Size>, event: Event) {
 
 pub fn Trace.includes(self, number: Size) -> Bool { @links.any(event => event.number == number) }
 
-// Whether a person held any of the share from the event `first` to the event `last`.
+// Whether a person held any of the share from the stop `first` to the stop `last`.
 pub fn Trace.passes_through(self, person: Person, first: Size, last: Size) -> Bool {
   first < @passages.size
     and @passages[first..min(last + 1, @passages.size)].any(it => it.carried.has(person))
@@ -145,8 +156,8 @@ pub fn Trace.conclusion(self, history: History) -> Text {
 // A date alone means the end of that day.
 fn Trace.moment(self, history: History) -> Text {
   date = dates.written(dates.date_of(@day))
-  if history.latest_on(@day) == @number { return date }
-  "{date}, just after {history.events[@number].entry.reference},"
+  if history.latest_on(@day) == @stop { return date }
+  "{date}, just after {history.stops[@stop].entry.reference},"
 }
 
 // The words that the clerk relies on before a new deed.
@@ -171,7 +182,7 @@ pub fn Trace.awaiting(self, history: History) -> Text? {
 
 // Who passed the share to whom in one of the links.
 pub fn Trace.parties(self, history: History, event: Event) -> Text {
-  brought = @passages[event.number].brought.keys()
+  brought = @passages[event.stop].brought.keys()
   receivers = wording.listed(
     (if brought.is_empty() { event.split.people() } else { brought }).map(it => history.names[it])
   )
@@ -182,7 +193,7 @@ pub fn Trace.parties(self, history: History, event: Event) -> Text {
 // What one of the links has to do with the share.
 pub fn Trace.role(self, event: Event) -> Text {
   if not event.verdict.is_applied { return "Left unapplied" }
-  brought = fraction.total(@passages[event.number].brought.values())
+  brought = fraction.total(@passages[event.stop].brought.values())
   if brought.is_zero() { return "Took {event.amount.text()} from the holding" }
   if brought == @share { "Accounts for all of it" } else { "Accounts for {brought.text()}" }
 }

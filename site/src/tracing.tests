@@ -75,7 +75,7 @@ test "in any history, a trace lists each break that it speaks of, and no contest
 ) {
   history = generated_history(sketches)
   for event in history.events {
-    for owner in history.owners_after(event.number) {
+    for owner in history.owners_at(event.number) {
       trace = Trace(history, owner.person, event.number, event.entry.day())
       is_clear = trace.conclusion(history).contains("no break")
       expect is_clear == trace.links.all(link => link.verdict == :sound)
@@ -110,7 +110,7 @@ test "a conclusion that gives only a date is true at the end of that day" (sketc
   for event in history.events {
     day = event.entry.day()
     last = history.latest_on(day) else panic("no event is before the title")
-    for owner in history.owners_after(event.number) {
+    for owner in history.owners_at(event.number) {
       trace = Trace(history, owner.person, event.number, day)
       if trace.conclusion(history).contains("just after") {
         expect event.number < last
@@ -142,7 +142,7 @@ test "a trace names the awaited breaks that its owner's next deed could be flagg
 ) {
   history = generated_history(sketches)
   for event in history.events {
-    for owner in history.owners_after(event.number) {
+    for owner in history.owners_at(event.number) {
       next = conveys(owner.person, part(2, 1), [(owner.person + 1) % cast_size])
       causes = history_with(sketched(sketches[..event.number]) + [next]).last_event().causes
       lines = Trace(history, owner.person, event.number, event.entry.day()).report(history).lines()

@@ -1,8 +1,9 @@
-// The sentences in which the page explains a deed.
+// The sentences in which the page explains a deed, a charge or a release.
 import ./clues
 import ./dates
 import ./history { Event, History }
-import ./rules/deed { Person }
+import ./rules/deed { Entry, Person }
+import ./rules/stops { Stop }
 
 // "A", "A and B" or "A, B and C".
 pub fn listed(items: [Text]) -> Text {
@@ -16,13 +17,33 @@ pub fn breaks_at(history: History, numbers: [Size]) -> Text {
   "{if numbers.size == 1 { "break" } else { "breaks" }} at {references}"
 }
 
-pub fn heading(event: Event) -> Text {
-  "{event.entry.reference} · {event.kind} · {dates.written(event.entry.date)}"
+pub fn heading(event: Event) -> Text { heading_of(event.entry, event.kind) }
+
+pub fn stop_heading(history: History, stop: Stop) -> Text {
+  heading_of(stop.entry, kind(history, stop))
 }
 
-// "1975" or "1921–2021", for events that are in order.
-pub fn years(events: [Event]) -> Text {
-  (first, last) = (events[0].entry.date.year, events[events.size - 1].entry.date.year)
+fn heading_of(entry: Entry, label: Str) -> Text {
+  "{entry.reference} · {label} · {dates.written(entry.date)}"
+}
+
+pub fn kind(history: History, stop: Stop) -> Text {
+  match stop.act {
+    :deed => history.events[stop.event].kind
+    :charge(burden) => burden.charge.kind.label
+    :release(_) => "Release"
+  }
+}
+
+// "3 deeds", or "3 deeds, 1 charge and 1 release".
+pub fn tally(deeds: Int, charges: Int, releases: Int) -> Text {
+  counts: List<(Int, Text)> = [(deeds, "deed"), (charges, "charge"), (releases, "release")]
+  listed(counts.filter(it => it.0 > 0).map(((count, noun)) => count.with_noun(noun, "{noun}s")))
+}
+
+// "1975" or "1921–2021", from the first entry to the last.
+pub fn years(from: Entry, to: Entry) -> Text {
+  (first, last) = (from.date.year, to.date.year)
   if first == last { "{first}" } else { "{first}–{last}" }
 }
 

@@ -13,7 +13,7 @@ pub fn claim_line(stretch: Stretch, layout: Layout, line: Timeline) -> Text {
     }
 
     y = layout.columns[number].ghosts[stretch.person].top
-    points += [(line.event_x(number), y), (line.rest_end_x(number), y)]
+    points += [(line.stop_x(number), y), (line.rest_end_x(number), y)]
   }
 
   shapes.curve(points)
@@ -24,15 +24,15 @@ pub data Tear { x: F64, y: F64, lines: List<Text> }
 
 pub fn tear(event: Event, layout: Layout, line: Timeline) -> Tear? {
   if event.verdict.is_applied { return none }
-  targets = event.split.people().filter_map(person => layout.columns[event.number].place(person))
+  targets = event.split.people().filter_map(person => layout.columns[event.stop].place(person))
 
   // A cross on a ribbon would seem to be about its owner, so it goes on a dashed line if it can.
   crossed = try (targets.first_where(target => target.height == 0.0) else targets.first())
 
   // A giver who holds nothing has no ribbon for the deed to start from.
-  source = layout.columns[event.number - 1].place(try event.giver)
+  source = layout.columns[event.stop - 1].place(try event.giver)
     else Span { top: crossed.top, height: 0.0 }
-  (start_x, x) = (line.bend_x(event.number), line.event_x(event.number))
+  (start_x, x) = (line.bend_x(event.stop), line.stop_x(event.stop))
   start_y = nearest_edge(source, crossed.middle())
   lines =
     targets.map(target => shapes.curve([(start_x, start_y), (x, nearest_edge(target, start_y))]))

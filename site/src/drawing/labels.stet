@@ -35,8 +35,8 @@ pub fn labels(
     lane = layout.columns[number].place(stretch.person) else panic("a stretch has no gaps")
     room = room_on(lane, number, line)
     if room.right <= room.left { continue }
-    if number == history.last_number() {
-      chosen.push(Room { ..room, left: max(room.left, line.event_x(number) + 3.0) })
+    if number == history.last_stop().number {
+      chosen.push(Room { ..room, left: max(room.left, line.stop_x(number) + 3.0) })
     } else {
       join(edit rooms, room)
     }
@@ -115,7 +115,7 @@ fn join(edit rooms: List<Room>, next: Room) {
 
 // A bend begins and ends gently, so a label can reach a little way into the next one.
 fn room_on(lane: Span, number: Size, line: Timeline) -> Room {
-  (left, right) = (line.event_x(number), line.rest_end_x(number))
+  (left, right) = (line.stop_x(number), line.rest_end_x(number))
   reach = line.bend_width(number + 1) * 0.4
 
   // A dashed line may begin with a cross.

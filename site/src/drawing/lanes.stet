@@ -1,4 +1,4 @@
-// Where each owner's ribbon lies from top to bottom, after each event.
+// Where each owner's ribbon lies from top to bottom, after each stop.
 import ../history { Event, History }
 import ../rules/deed { Person }
 import ../rules/holdings { Holdings }
@@ -9,22 +9,29 @@ pub data Span { top: F64, height: F64 }
 pub fn Span.bottom(self) -> F64 { @top + @height }
 pub fn Span.middle(self) -> F64 { @top + @height / 2.0 }
 
-// A strip that bends from one span to another across an event.
+// A strip that bends from one span to another across a stop.
 pub data Bend { from: Span, to: Span }
 
 // What one receiver gets from a deed.
 pub data Flow { giver: Person, receiver: Person, bend: Bend }
 
-// One event's part of the picture.
+// One stop's part of the picture.
 pub data Column {
-  lanes: Map<Person, Span> = Map(),  // Each ribbon, once the event has taken effect.
-  kept: Map<Person, Bend> = Map(),   // What each owner carries across the event.
+  lanes: Map<Person, Span> = Map(),  // Each ribbon, once the stop has taken effect.
+  kept: Map<Person, Bend> = Map(),   // What each owner carries across the stop.
   flows: List<Flow> = [],
   // A line of no thickness, for each person who owns on paper only.
   ghosts: Map<Person, Span> = Map(),
 }
 
 pub fn Column.place(self, person: Person) -> Span? { @lanes.get(person) else @ghosts.get(person) }
+
+// At a charge or a release, everything runs straight on.
+fn Column.continued(self) -> Column {
+  var next = Column { lanes: @lanes, ghosts: @ghosts }
+  next.connect(self, none, [], [])
+  next
+}
 
 // `thickness` is that of the whole property, and `ranks` has each person's place from the top.
 pub data Layout { thickness: F64, gap: F64, ranks: List<Int>, columns: List<Column> }
@@ -40,8 +47,13 @@ pub fn lay_out(history: History, height: F64) -> Layout {
   frame = Frame { height, gap, thickness: min(height * 0.7, height - gap * gap_count), ranks }
 
   var columns = List<Column>()
-  for event in history.events {
+  for stop in history.stops {
     before = columns.last() else Column {}
+    event = history.deed_at(stop) else {
+      columns.push(before.continued())
+      continue
+    }
+
     var column = frame.stack(rows[event.number], history.after(event.number), event, before)
     gains = if event.verdict.is_applied { event.gains() } else { [] }
     column.connect(

@@ -1,7 +1,7 @@
 // The row of pins under the ribbons. Deeds that are too close to tell apart share one.
 import ./timeline { Timeline }
 
-// A pin for the events from `first` to `last`. `room` is how wide its label may be, without
+// A pin for the stops from `first` to `last`. `room` is how wide its label may be, without
 // meeting a neighbor's or the picture's edge.
 pub data Pin { key first: Size, last: Size, x: F64, width: F64, room: F64 }
 
@@ -16,14 +16,14 @@ const widest_crowd = 90.0
 pub fn pins(count: Size, line: Timeline) -> List<Pin> {
   var found = List<Pin>(), first: Size = 0
   for last in 0..count {
-    (left, right) = (line.event_x(first), line.event_x(last))
-    gap_after = if last + 1 < count { line.event_x(last + 1) - right } else { line.width }
+    (left, right) = (line.stop_x(first), line.stop_x(last))
+    gap_after = if last + 1 < count { line.stop_x(last + 1) - right } else { line.width }
     if gap_after < least_gap
         and (right - left < widest_crowd or is_last_of_run(last + 1, count, line)) {
       continue
     }
 
-    gap_before = if first > 0 { left - line.event_x(first - 1) } else { line.width }
+    gap_before = if first > 0 { left - line.stop_x(first - 1) } else { line.width }
     if right >= 0.0 and left <= line.width {
       margin = min(gap_before, gap_after)
       found.push(Pin {
@@ -41,7 +41,7 @@ pub fn pins(count: Size, line: Timeline) -> List<Pin> {
   found
 }
 
-// Such an event stays with its crowd, since it has no room for a pin of its own.
+// Such a stop stays with its crowd, since it has no room for a pin of its own.
 fn is_last_of_run(number: Size, count: Size, line: Timeline) -> Bool {
-  number + 1 == count or line.event_x(number + 1) - line.event_x(number) >= least_gap
+  number + 1 == count or line.stop_x(number + 1) - line.stop_x(number) >= least_gap
 }

@@ -6,20 +6,21 @@ import ./timeline { Timeline }
 
 pub type Standing = held | contested | on_paper
 
-// One stretch of a ribbon, through which its owner's share stays the same. It runs from the event
+// One stretch of a ribbon, through which its owner's share stays the same. It runs from the stop
 // `first` until the one after `last`.
 pub data Stretch { person: Person, first: Size, last: Size, standing: Standing, share: Text }
 
 pub fn stretches(history: History, layout: Layout) -> List<Stretch> {
   var found = List<Stretch>(), latest = Map<Person, Size>()
   for number, column in layout.columns {
-    event = history.events[number]
-    involved = event.people()
+    stop = history.stops[number]
+    event = history.events[stop.event]
+    involved = if stop.act is :deed { event.people() } else { [] }
     for person in column.lanes.keys() + column.ghosts.keys() {
       standing = standing_of(person, event, column)
       is_changed = involved.has(person) and (event.verdict.is_applied or standing == :on_paper)
       if not is_changed and latest.get(person) is some(at) and found[at].standing == standing {
-        found[at].last = event.number
+        found[at].last = number
         continue
       }
 
@@ -30,7 +31,7 @@ pub fn stretches(history: History, layout: Layout) -> List<Stretch> {
       }
 
       latest[person] = found.size
-      found.push(Stretch { person, first: event.number, last: event.number, standing, share })
+      found.push(Stretch { person, first: number, last: number, standing, share })
     }
   }
 
@@ -58,7 +59,7 @@ pub fn Stretch.numbers_in_sight(self, line: Timeline) -> List<Size> {
 // Where a strip crosses an upright line.
 pub data Post { x: F64, span: Span }
 
-// A stretch begins with whatever its owner carried across its first event.
+// A stretch begins with whatever its owner carried across its first stop.
 pub fn Stretch.outline(self, layout: Layout, line: Timeline) -> Text {
   var posts = List<Post>()
   for number in @numbers_in_sight(line) {
@@ -71,14 +72,11 @@ pub fn Stretch.outline(self, layout: Layout, line: Timeline) -> Text {
 }
 
 pub fn bend_posts(bend: Bend, number: Size, line: Timeline) -> List<Post> {
-  [
-    Post { x: line.bend_x(number), span: bend.from },
-    Post { x: line.event_x(number), span: bend.to },
-  ]
+  [Post { x: line.bend_x(number), span: bend.from }, Post { x: line.stop_x(number), span: bend.to }]
 }
 
 pub fn rest_posts(span: Span, number: Size, line: Timeline) -> List<Post> {
-  [Post { x: line.event_x(number), span }, Post { x: line.rest_end_x(number), span }]
+  [Post { x: line.stop_x(number), span }, Post { x: line.rest_end_x(number), span }]
 }
 
 pub fn bend_outline(bend: Bend, number: Size, line: Timeline) -> Text {
@@ -86,7 +84,7 @@ pub fn bend_outline(bend: Bend, number: Size, line: Timeline) -> Text {
 }
 
 pub fn is_bend_in_sight(number: Size, line: Timeline) -> Bool {
-  line.bend_x(number) <= line.width and line.event_x(number) >= 0.0
+  line.bend_x(number) <= line.width and line.stop_x(number) >= 0.0
 }
 
 // A strip runs along the tops of its posts, and back along their bottoms.

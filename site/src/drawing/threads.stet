@@ -22,13 +22,18 @@ pub fn lay_out(traced: Trace, history: History, whole: Layout) -> Layout {
     gains = traced.passages[number].brought.map(
       (person, amount) => (person, amount.to_float() * whole.thickness)
     )
-    columns[number].connect(before, history.events[number].giver, gains, whole.ranks)
+    columns[number].connect(
+      before,
+      history.deed_at(history.stops[number])?.giver,
+      gains,
+      whole.ranks,
+    )
   }
 
   Layout { ..whole, columns }
 }
 
-// The height at which a person's thread should meet the next event, if the trace goes that far.
+// The height at which a person's thread should meet the next stop, if the trace goes that far.
 fn way_out(person: Person, next: Size, traced: Trace, whole: Layout, columns: [Column]) -> F64? {
   if (try columns.get(next)).lanes.get(person) is some(thread)
       and whole.columns[next].kept.get(person) is some(bend) {

@@ -1,4 +1,5 @@
-import ../helpers { generated_history }
+import ../charge_model { FewLines, modeled }
+import ../helpers { generated_history, halves_then }
 import ../rules/helpers as sketching { Sketch }
 import ./ghosts
 import ./labels
@@ -10,7 +11,7 @@ test "any share of any history is drawn inside its holders' ribbons, at its own 
 ) {
   history = generated_history(sketches)
   whole = lanes.lay_out(history, 400.0)
-  for owner in history.owners_after(history.last_number()) {
+  for owner in history.owners_at(history.last_number()) {
     threads = lay_out(Trace(history, owner.person, history.last_number(), 1), history, whole)
     for number, column in threads.columns {
       expect (
@@ -44,6 +45,32 @@ test "any history can be outlined and labeled, with a cross for each break" (
     expect not stretch.outline(whole, line).is_empty()
     for number in stretch.first..=stretch.last {
       expect stretch.share == history.after(number).share(stretch.person).text()
+    }
+  }
+}
+
+test "ribbons and threads run straight through charges and releases, and lie as they would without" (
+  lines: FewLines,
+) {
+  model = modeled(lines)
+  (charged, bare) = (halves_then(model.text), halves_then(model.deeds_only))
+  (whole, bare_whole) = (lanes.lay_out(charged, 400.0), lanes.lay_out(bare, 400.0))
+  last = charged.last_stop()
+  owner = charged.owners_at(last.number)[0].person
+  threads = lay_out(Trace(charged, owner, last.number, 0), charged, whole)
+  bare_threads = lay_out(Trace(bare, owner, last.event, 0), bare, bare_whole)
+  for stop in charged.stops {
+    column = whole.columns[stop.number]
+    expect column.lanes == bare_whole.columns[stop.event].lanes
+    expect if stop.act is :deed {
+      column == bare_whole.columns[stop.event]
+    } else {
+      column.flows.is_empty() and column.kept.size == column.lanes.size
+    }
+
+    for person, span in bare_threads.columns[stop.event].lanes {
+      thread = threads.columns[stop.number].lanes[person]
+      expect (thread.top - span.top).abs() < 0.001 and thread.height == span.height
     }
   }
 }

@@ -1,13 +1,13 @@
 // Where days and deeds fall across the picture.
 //
-// Time runs evenly between events, and each event also gets a slot of its own, so that two deeds of
+// Time runs evenly between stops, and each stop also gets a slot of its own, so that two deeds of
 // one day are never on top of each other. Zooming widens the slots until there's room for a label,
 // and stretches the time between them.
 import time
 import ../dates
 
-// A place in the history. Several events can share a day, so it may name one of them.
-pub type Spot = on_day(Int) | on_event(Size)
+// A place in the history. Several stops can share a day, so it may name one of them.
+pub type Spot = on_day(Int) | on_stop(Size)
 
 // `left` is the part of the whole length that's out of sight on the left.
 pub data Viewport { zoom: F64 = 1.0, left: F64 = 0.0 }
@@ -19,7 +19,7 @@ const widest_day = 4.0
 const widest_bend = 110.0
 
 pub type Timeline {
-  days: List<Int>,  // Each event's day, in order.
+  days: List<Int>,  // Each stop's day, in order.
   pub readonly width: F64,
   pub readonly viewport: Viewport,
   pub readonly max_zoom: F64,
@@ -57,20 +57,20 @@ pub fn Timeline.end_x(self) -> F64 { (1.0 - @viewport.left) * @length }
 // The part of the whole length that's in sight.
 pub fn Timeline.shown_part(self) -> F64 { @width / @length }
 
-// Where an event has taken effect, which is the right side of its slot.
-pub fn Timeline.event_x(self, number: Size) -> F64 {
+// Where a stop has taken effect, which is the right side of its slot.
+pub fn Timeline.stop_x(self, number: Size) -> F64 {
   @x_at(F64(@days[number] - @days[0]), F64(number + 1))
 }
 
-// The ribbons bend on the way to an event, and borrow some of any quiet time before it.
+// The ribbons bend on the way to a stop, and borrow some of any quiet time before it.
 pub fn Timeline.bend_width(self, number: Size) -> F64 {
   if not 0 < number < @days.size { return 0.0 }
-  min((@event_x(number) - @event_x(number - 1)) * 0.62, widest_bend)
+  min((@stop_x(number) - @stop_x(number - 1)) * 0.62, widest_bend)
 }
 
-pub fn Timeline.bend_x(self, number: Size) -> F64 { @event_x(number) - @bend_width(number) }
+pub fn Timeline.bend_x(self, number: Size) -> F64 { @stop_x(number) - @bend_width(number) }
 
-// Where the holdings that an event left begin to change.
+// Where the holdings that a stop left begin to change.
 pub fn Timeline.rest_end_x(self, number: Size) -> F64 {
   if number + 1 < @days.size { @bend_x(number + 1) } else { @end_x() }
 }
@@ -78,7 +78,7 @@ pub fn Timeline.rest_end_x(self, number: Size) -> F64 {
 // A day before the title or long after the last deed is kept just inside the picture's ends.
 pub fn Timeline.x_of(self, spot: Spot) -> F64 {
   match spot {
-    :on_event(number) => @event_x(number)
+    :on_stop(number) => @stop_x(number)
     :on_day(day) => {
       x = @x_at(F64(day - @days[0]), F64(@days.partition_point(it => it <= day)))
       x.clamp(@x_at(0.0, 0.0) - lead / 2.0, max(@end_x() - lead / 2.0, @x_at(0.0, 0.0)))
@@ -89,7 +89,7 @@ pub fn Timeline.x_of(self, spot: Spot) -> F64 {
 // Splits the distance to `x` into the days and the slots that it takes to get there.
 fn Timeline.locate(self, x: F64) -> (F64, F64) {
   for number, day in @days {
-    start = @event_x(number) - @slot
+    start = @stop_x(number) - @slot
     days_in = F64(day - @days[0])
     if x < start { return (days_in - (start - x) / @per_day, F64(number)) }
     if x <= start + @slot { return (days_in, F64(number) + (x - start) / @slot) }
@@ -98,12 +98,12 @@ fn Timeline.locate(self, x: F64) -> (F64, F64) {
   ((x - @x_at(0.0, F64(@days.size))) / @per_day, F64(@days.size))
 }
 
-// What's drawn at `x`. Anything beyond the ends counts as the first or the last event.
+// What's drawn at `x`. Anything beyond the ends counts as the first or the last stop.
 pub fn Timeline.spot_at(self, x: F64) -> Spot {
   (days_in, slots) = @locate(x)
   number = Size(slots.ceil().to_int_clamped(1, @days.size) - 1)
   day = @days[0] + days_in.round().to_int_clamped(0, @days[@days.size - 1] - @days[0])
-  if day <= @days[number] or number + 1 == @days.size { return :on_event(number) }
+  if day <= @days[number] or number + 1 == @days.size { return :on_stop(number) }
   if day == @days[number + 1] { :on_day(day - 1) } else { :on_day(day) }
 }
 
@@ -121,15 +121,14 @@ pub fn Timeline.zoomed(self, factor: F64, x: F64) -> Viewport {
   next.panned(x - next.x_at(days_in, slots))
 }
 
-// A viewport in which the events from `first` to `last` are in the middle, and further apart.
+// A viewport in which the stops from `first` to `last` are in the middle, and further apart.
 pub fn Timeline.opened_at(self, first: Size, last: Size) -> Viewport {
   var next = @at_zoom(@viewport.zoom * 2.0)
-  while next.viewport.zoom < @max_zoom
-      and next.event_x(last) - next.event_x(first) < @width * 0.45 {
+  while next.viewport.zoom < @max_zoom and next.stop_x(last) - next.stop_x(first) < @width * 0.45 {
     next = @at_zoom(next.viewport.zoom * 1.2)
   }
 
-  next.panned((@width - next.event_x(first) - next.event_x(last)) / 2.0)
+  next.panned((@width - next.stop_x(first) - next.stop_x(last)) / 2.0)
 }
 
 // A viewport in which `spot` can be seen, which is this one if it already can.
@@ -179,6 +178,6 @@ pub fn Timeline.ticks(self) -> List<Tick> {
 fn Timeline.day_at(self, x: F64) -> Int {
   match @spot_at(x) {
     :on_day(day) => day
-    :on_event(number) => @days[number]
+    :on_stop(number) => @days[number]
   }
 }

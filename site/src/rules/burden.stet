@@ -9,7 +9,7 @@ import ./holdings { Holdings }
 // A charge that's in force.
 pub type Burden {
   pub readonly charge: Charge,
-  pub readonly stop: Size,  // The number of the stop that laid it.
+  pub readonly stop: Size,       // The number of the stop that laid it.
   pub readonly size: Fraction,   // How much of the property it first lay on, which may be nothing.
   pub readonly short: Fraction,  // How much more than that it was for.
   // It's divided among people as the property is, so its parts always total all of it.
@@ -18,8 +18,12 @@ pub type Burden {
 
 // Lays a charge on the holdings of that moment.
 pub fn Burden.new(charge: Charge, holdings: Holdings, stop: Size) -> Burden {
-  :holding(giver, amount) = charge.reach else {
-    return Burden { charge, stop, size: fraction.one(), short: fraction.zero(), spread: holdings }
+  :holding(giver, amount) = charge.reach else return Burden {
+    charge,
+    stop,
+    size: fraction.one(),
+    short: fraction.zero(),
+    spread: holdings,
   }
 
   held = holdings.share(giver)

@@ -1,5 +1,4 @@
 import big { Nat }
-import ./chain { Chain }
 import ./charge { Reach }
 import ./deed { Amount, Deed }
 import ./fraction { ratio }

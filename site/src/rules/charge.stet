@@ -18,5 +18,6 @@ pub data Annotation {
   entry: Entry,
   charge: Charge,
   is_release: Bool,
-  deeds_before: Size,  // How many deeds are taken before it, which places it among those of its day.
+  // How many deeds are taken before it, which places it among those of its day.
+  deeds_before: Size,
 }

@@ -45,7 +45,7 @@ view Ribbon(stretch: Stretch, outline: Str, on.press) {
 
 // A share fades from its giver's dye to its receiver's as it changes hands.
 view Passing(name: Literal, flow: Flow, number: Size, on.press) {
-  live reference = desk.opened.events[number].entry.reference
+  live reference = desk.opened.stops[number].entry.reference
   live outline = shapes.bend_outline(flow.bend, number, stage.line)
 
   <linearGradient id="{name}-{number}-{flow.receiver}">
@@ -63,7 +63,7 @@ view Passing(name: Literal, flow: Flow, number: Size, on.press) {
       "{@reference}: {desk.opened.names[flow.giver]} → {desk.opened.names[flow.receiver]}"
     </title>
   </path>
-  if desk.opened.events[number - 1].contested.has(flow.giver) {
+  if desk.opened.events[desk.opened.stops[number - 1].event].contested.has(flow.giver) {
     <path class="stripes" d={@outline} fill="url(#contested)"/>
   }
 }

@@ -26,7 +26,7 @@ view Break(event: Event) {
   live dependents = desk.opened.dependents(event.number)
 
   <article>
-    <button class="link" on.click={stage.visit(:on_event(event.number))}>
+    <button class="link" on.click={stage.visit(:on_stop(event.stop))}>
       {wording.heading(event)}
     </button>
     <p class="reason">{wording.trouble(desk.opened, event)}</p>
@@ -38,7 +38,7 @@ view Break(event: Event) {
             class="plain"
             class.is-break={not later.verdict.is_applied}
             data-tip="{wording.heading(later)}. {if later.verdict.is_applied { "Applied." } else { "Left unapplied." }}"
-            on.click={stage.visit(:on_event(later.number))}
+            on.click={stage.visit(:on_stop(later.stop))}
           >
             {later.entry.reference}
           </button>

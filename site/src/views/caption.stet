@@ -9,15 +9,15 @@ pub view Caption() {
   <section class="caption" aria-label="Deed at the cursor">
     <div class="words" aria-live="polite">
       if desk.current is some(number) {
-        <Description event={desk.opened.events[number]}/>
+        <Description event={desk.opened.events[desk.opened.stops[number].event]}/>
       } else {
         <p class="note">"Nothing has been recorded yet on this day."</p>
       }
     </div>
-    <Stepper label="Previous deed" to={desk.previous_event}>
+    <Stepper label="Previous deed" to={desk.previous_stop}>
       <Icon name={icons.chevron_left}/>
     </Stepper>
-    <Stepper label="Next deed" to={desk.next_event}><Icon name={icons.chevron_right}/></Stepper>
+    <Stepper label="Next deed" to={desk.next_stop}><Icon name={icons.chevron_right}/></Stepper>
   </section>
 }
 
@@ -26,7 +26,7 @@ view Stepper(label: Str, to: Size?, children: view()) {
     class="icon"
     aria-label={label}
     disabled={to is none}
-    on.click={if to is some(number) { stage.visit(:on_event(number)) }}
+    on.click={if to is some(number) { stage.visit(:on_stop(number)) }}
   >
     children()
   </button>

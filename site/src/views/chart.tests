@@ -1,5 +1,6 @@
 import test_tabs { BrowserTab, css, wait }
-import ../page_helpers { open_history, open_page, owners }
+import ../charge_cases { charged_and_broken, inherited_mortgage }
+import ../page_helpers { open_history, open_page, owners, paste_halves_then }
 
 with test_tabs
 
@@ -88,4 +89,54 @@ test "another history opens at its full length, even during a zoom" {
   open_history(tab, "Engenho Velho do Una")
   wait(1s)
   expect tab.is_disabled("All years") and day(tab) == "3 Mar 2010"
+}
+
+test "charges and releases have pins, and the cursor starts at the last and steps through them" {
+  tab = open_page()
+  paste_halves_then(tab, inherited_mortgage)
+  expect day(tab) == "1 Jan 1970" and tab.is_disabled("Next deed")
+  expect tab.texts(css(".facts, .standing")) == ["3 deeds, 1930–1960", "Unbroken"]
+  expect tab.count(css(".pin")) == 5 and tab.count(css(`.ribbon[data-owner="Banco Sul"]`)) == 0
+  for year in [1960, 1950, 1940] {
+    tab.click("Previous deed")
+    expect day(tab) == "1 Jan {year}"
+  }
+
+  expect owners(tab) == ["Ana 1/2", "Bia 1/2"]
+  expect tab.attribute(css(".pin.is-charge.is-current"), "aria-label")
+    == "R-2 · Mortgage · 1 Jan 1940"
+  tab.click("Av-5 · Release · 1 Jan 1970")
+  expect day(tab) == "1 Jan 1970"
+  tab.press_in("Cursor", "home")
+  tab.press_in("Cursor", "end")
+  expect day(tab) == "1 Jan 1970" and owners(tab) == ["Bia 7/12", "Rui 1/4", "Eva 1/6"]
+}
+
+test "after a charge, each way to a break or a flagged deed still leads to it" {
+  tab = open_page()
+  paste_halves_then(tab, charged_and_broken)
+  expect tab.texts(css(".pin.has-break .tag")) == ["R-3 · 1 Jan 1940"]
+  expect tab.texts(css(".pin.has-flag .tag")) == ["R-5 · 1 Jan 1950"]
+  expect (x_of(tab, css(".tear")) - x_of(tab, css(".pin.has-break"))).abs() < 1.0
+  for to_break in [css("button.standing"), css(".breaks .link")] {
+    tab.click(to_break)
+    expect day(tab) == "1 Jan 1940"
+    tab.click(css(".dependents button"))
+    expect day(tab) == "1 Jan 1950"
+  }
+
+  tab.click("Trace Eva, 1/4, contested")
+  tab.click(css(".trace .is-broken button"))
+  expect day(tab) == "1 Jan 1940"
+  expect tab.texts(css(`.trace [aria-current="true"] .deed`)) == ["R-3 · Sale · 1 Jan 1940"]
+}
+
+test "a crowd's pin doesn't count a charge or a release as a deed" {
+  tab = open_page()
+  paste_halves_then(
+    tab,
+    inherited_mortgage.replace("1940", "1950").replace("1960", "1950").replace("1970", "1950"),
+  )
+  expect tab.count("Open up 2 deeds, 1 charge and 1 release of 1950") == 1
+  expect not tab.has_text(css(".crowd"), "deeds")
 }

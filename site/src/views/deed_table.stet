@@ -64,8 +64,8 @@ pub view DeedTable() {
         match field {
           "reference" => <button
             class="link row-link"
-            aria-current={desk.current == row.number}
-            on.click={stage.visit(:on_event(row.number))}
+            aria-current={desk.current == event.stop}
+            on.click={stage.visit(:on_stop(event.stop))}
           >
             {row.reference}
           </button>

@@ -46,7 +46,7 @@ view Standing() {
     <button
       class="badge danger standing"
       data-tip="Go to the first break"
-      on.click={stage.visit(:on_event(first.number))}
+      on.click={stage.visit(:on_stop(first.stop))}
     >
       "{@breaks.size.with_noun("break", "breaks")}"
       if @flagged > 0 {
@@ -62,7 +62,7 @@ fn facts(history: History) -> Text {
   facts: List<Text> = [
     history.place,
     history.hectares.map(area => "{area.decimal()} ha") else "",
-    "{history.events.size.with_noun("deed", "deeds")}, {wording.years(history.events)}",
+    "{history.events.size.with_noun("deed", "deeds")}, {wording.years(history.chain.title.entry, history.last_event().entry)}",
   ]
 
   facts.filter(fact => not fact.is_empty()).join(" · ")

@@ -10,7 +10,7 @@ import ../wording
 import ./name_cautions { NameCautions }
 
 pub view NewDeed(on.close) {
-  live owners = desk.opened.owners_after(desk.opened.last_number())
+  live owners = desk.opened.owners_at(desk.opened.last_stop().number)
   var giver = first_giver()
   var kind = Kind.sale
   var receivers = ""
@@ -103,7 +103,7 @@ view Outcome(after: History) {
 
 // Whoever is being traced is most likely the one who wants to convey.
 fn first_giver() -> Text {
-  owners = desk.opened.owners_after(desk.opened.last_number())
+  owners = desk.opened.owners_at(desk.opened.last_stop().number)
   (owners.first_where(owner => owner.person == desk.traced?.person) else owners[0]).name
 }
 

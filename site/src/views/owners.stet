@@ -10,7 +10,7 @@ pub view Owners() {
   <section class="owners" class.is-brief={desk.traced is not none} aria-label="Owners">
     <DayPicker/>
     if desk.current is some(number) {
-      owners = desk.opened.owners_after(number)
+      owners = desk.opened.owners_at(number)
       <ul>
         for owner in owners { <OwnerRow owner={owner}/> }
       </ul>
@@ -22,7 +22,7 @@ pub view Owners() {
           {fraction.total(owners.map(owner => owner.share)).text()}" whole"
         </span>
       </p>
-      <PaperClaims claims={desk.opened.events[number].claims}/>
+      <PaperClaims claims={desk.opened.events[desk.opened.stops[number].event].claims}/>
     } else {
       <p class="nothing">
         "The record begins on {dates.written(desk.opened.chain.title.entry.date)}."
@@ -38,7 +38,7 @@ view DayPicker() {
     <hgroup>
       <p class="eyebrow">
         if desk.current != desk.latest and desk.current is some(number) {
-          "Owners after {desk.opened.events[number].entry.reference}, on"
+          "Owners after {desk.opened.stops[number].entry.reference}, on"
         } else {
           "Owners at the end of"
         }

@@ -11,7 +11,7 @@ pub view PaperTrail(in_sight: [Stretch]) {
       <path class="claim" d={ghosts.claim_line(stretch, stage.layout, stage.line)}/>
     }
     for event in desk.opened.events {
-      if not shapes.is_bend_in_sight(event.number, stage.line) { continue }
+      if not shapes.is_bend_in_sight(event.stop, stage.line) { continue }
       tear = ghosts.tear(event, stage.layout, stage.line) else continue
       for at, path in tear.lines key at { <path d={path}/> }
       <g

@@ -19,6 +19,7 @@
 
 .pin.has-flag { --tone: var(--doubt) }
 .pin.has-break { --tone: var(--break) }
+.pin.is-charge, .pin.is-release { --tone: var(--charge) }
 
 .head {
   background: var(--paper);
@@ -41,6 +42,11 @@
 
 /* A break that's the first of its line is solid, and one that follows from it is hollow. */
 .has-break:not(.has-flag) .head:not(.crowd) { background: var(--tone); color: var(--paper) }
+
+/* A charge is a solid square, and its release is a hollow one. */
+.is-charge .head, .is-release .head { border-radius: 2px }
+.is-charge .head { background: var(--tone) }
+
 .is-current .head, .pin:hover .head { outline: 2px solid var(--ink); outline-offset: 1px }
 .tag { color: var(--tone); font-size: 0.7rem; margin-top: 2px; white-space: nowrap }
 

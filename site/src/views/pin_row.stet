@@ -1,14 +1,15 @@
-// A pin for each deed, or for each crowd of them, which opens up when it's pressed.
+// A pin for each deed, charge and release, or for each crowd of them, which opens up when it's
+// pressed.
 import ../dates
 import ../desk
 import ../drawing/pins { Pin }
-import ../history { Event }
+import ../rules/stops { Stop }
 import ../stage
 import ../wording
 
 pub view PinRow() {
   <div class="pins" role="group" aria-label="Deeds">
-    for pin in pins.pins(desk.opened.events.size, stage.line) { <PinButton pin={pin}/> }
+    for pin in pins.pins(desk.opened.stops.size, stage.line) { <PinButton pin={pin}/> }
     if stage.line.viewport.zoom > 1.0 {
       <span
         class="shown"
@@ -20,17 +21,28 @@ pub view PinRow() {
 }
 
 view PinButton(pin: Pin) {
-  live events: List<Event> = desk.opened.events[pin.first..=pin.last]
-  live has_break = @events.any(event => not event.verdict.is_applied)
-  live name = if pin.count() == 1 { wording.heading(@events[0]) } else { crowd_name(@events) }
+  live stops: List<Stop> = desk.opened.stops[pin.first..=pin.last]
+  live verdicts = @stops.filter_map(stop => desk.opened.deed_at(stop)?.verdict)
+  live has_break = @verdicts.any(verdict => not verdict.is_applied)
+  live has_flag = @verdicts.any(verdict => verdict.is_flagged)
+  live name = if pin.count() == 1 {
+    wording.stop_heading(desk.opened, @stops[0])
+  } else {
+    crowd_name(@stops)
+  }
+
+  live noun = if @verdicts.size == pin.count() { " deeds" } else { " entries" }
 
   <button
     class="plain pin"
     class.has-break={@has_break}
-    class.has-flag={@events.any(event => event.verdict.is_flagged)}
+    class.has-flag={@has_flag}
+    class.is-charge={pin.count() == 1 and @stops[0].act is :charge(_)}
+    class.is-release={pin.count() == 1 and @stops[0].act is :release(_)}
     class.is-current={desk.current is some(number) and pin.first <= number <= pin.last}
     class.is-faded={
-      desk.traced is some(traced) and not @events.any(event => traced.includes(event.number))
+      desk.traced is some(traced)
+        and not @stops.any(stop => stop.act is :deed and traced.includes(stop.event))
     }
     style.left="{pin.x}px"
     style.width="{pin.width}px"
@@ -38,7 +50,7 @@ view PinButton(pin: Pin) {
     data-tip={@name}
     on.click={
       if pin.count() == 1 {
-        stage.visit(:on_event(pin.first))
+        stage.visit(:on_stop(pin.first))
       } else {
         stage.open_crowd(pin.first, pin.last)
       }
@@ -46,24 +58,34 @@ view PinButton(pin: Pin) {
   >
     <span class="head" class.crowd={pin.count() > 1}>
       if pin.count() > 1 {
-        "{pin.count()}{if pin.width > 62.0 { " deeds" } else { "" }}"
+        "{pin.count()}{if pin.width > 62.0 { @noun } else { "" }}"
       } else if @has_break {
         "✕"
-      } else if @events[0].verdict.is_flagged {
+      } else if @has_flag {
         "!"
       }
     </span>
-    <span class="tag">{tag(@events, pin.room)}</span>
+    <span class="tag">{tag(@stops, pin.room)}</span>
   </button>
 }
 
-fn crowd_name(events: [Event]) -> Text { "Open up {events.size} deeds of {wording.years(events)}" }
+fn crowd_name(crowd: [Stop]) -> Text {
+  counted = wording.tally(
+    crowd.count(stop => stop.act is :deed),
+    crowd.count(stop => stop.act is :charge(_)),
+    crowd.count(stop => stop.act is :release(_)),
+  )
+
+  "Open up {counted} of {years(crowd)}"
+}
+
+fn years(crowd: [Stop]) -> Text { wording.years(crowd[0].entry, crowd[crowd.size - 1].entry) }
 
 // As much about a pin as there's room for under it.
-fn tag(events: [Event], room: F64) -> Text {
-  entry = events[0].entry
-  choices: List<Text> = if events.size > 1 {
-    [wording.years(events)]
+fn tag(crowd: [Stop], room: F64) -> Text {
+  entry = crowd[0].entry
+  choices: List<Text> = if crowd.size > 1 {
+    [years(crowd)]
   } else {
     ["{entry.reference} · {dates.written(entry.date)}", entry.reference]
   }

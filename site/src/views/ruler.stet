@@ -18,7 +18,7 @@ pub view Ruler() {
     tabindex="0"
     aria-label="Cursor"
     aria-valuemin="0"
-    aria-valuemax={desk.opened.last_number()}
+    aria-valuemax={desk.opened.last_stop().number}
     aria-valuenow={desk.current else 0}
     aria-valuetext={@date}
     on.pointerdown={
@@ -53,13 +53,13 @@ pub view Ruler() {
 
 fn step(event: KeyEvent) {
   to: Size? = match event.key {
-    "ArrowLeft" | "ArrowDown" => desk.previous_event
-    "ArrowRight" | "ArrowUp" => desk.next_event
+    "ArrowLeft" | "ArrowDown" => desk.previous_stop
+    "ArrowRight" | "ArrowUp" => desk.next_stop
     "Home" => 0
-    "End" => desk.opened.last_number()
+    "End" => desk.opened.last_stop().number
     else => return stage.follow_key(event)
   }
 
   event.prevent_default()
-  if to is some(number) { stage.visit(:on_event(number)) }
+  if to is some(number) { stage.visit(:on_stop(number)) }
 }

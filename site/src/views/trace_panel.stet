@@ -41,13 +41,13 @@ pub view TracePanel(traced: Trace) {
 }
 
 view Link(traced: Trace, event: Event) {
-  live brings = not traced.passages[event.number].brought.is_empty()
+  live brings = not traced.passages[event.stop].brought.is_empty()
 
   <li class="is-{event.verdict.name}" class.brings={@brings}>
     <button
       class="plain"
-      aria-current={desk.current == event.number}
-      on.click={stage.visit(:on_event(event.number))}
+      aria-current={desk.current == event.stop}
+      on.click={stage.visit(:on_stop(event.stop))}
     >
       <span class="deed">{wording.heading(event)}</span>
       <span class="parties">{traced.parties(desk.opened, event)}</span>
