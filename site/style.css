@@ -34,6 +34,7 @@ body { background: var(--desk); color: var(--ink) }
 .dye-10 { --dye: #9db4c0 }
 
 .sheet { background: var(--paper); border: 1px solid var(--rule); border-radius: 0.75rem }
+.badge.charge { background: color-mix(in srgb, var(--charge) 14%, transparent); color: var(--charge) }
 .fraction { font-variant-numeric: tabular-nums; font-weight: 600; overflow-wrap: anywhere }
 
 .eyebrow {

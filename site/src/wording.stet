@@ -2,7 +2,10 @@
 import ./clues
 import ./dates
 import ./history { Event, History }
-import ./rules/deed { Entry, Person }
+import ./rules/burden { Burden }
+import ./rules/charge { Charge }
+import ./rules/deed { Amount, Entry, Person }
+import ./rules/fraction { Fraction }
 import ./rules/stops { Stop }
 
 // "A", "A and B" or "A, B and C".
@@ -47,9 +50,9 @@ pub fn years(from: Entry, to: Entry) -> Text {
   if first == last { "{first}" } else { "{first}–{last}" }
 }
 
-// What the deed says that it conveys.
-pub fn stated(event: Event) -> Text {
-  match event.stated {
+// What a deed says that it conveys, or a charge that it's for.
+fn stated(amount: Amount) -> Text {
+  match amount {
     :of_property(part) => if part.is_one() { "the whole" } else { part.text() }
     :of_holding(part) => if part.is_one() {
       "all their share"
@@ -73,7 +76,7 @@ pub fn summary(history: History, event: Event) -> Text {
     ""
   }
 
-  "{history.names[giver]} {verb} {stated(event)}{worth} to {receivers}."
+  "{history.names[giver]} {verb} {stated(event.stated)}{worth} to {receivers}."
 }
 
 pub fn holding(history: History, number: Size, person: Person) -> Text {
@@ -95,16 +98,40 @@ pub fn trouble(history: History, event: Event) -> Text {
 
 fn shortfall(history: History, event: Event) -> Text {
   giver = history.names[event.giver else panic("the title is never a break")]
-  if event.held.is_zero() {
-    return "{giver} held nothing, so the deed is left unapplied."
-  }
-
   excess = event.amount.minus(event.held) else panic("a break conveys more than was held")
-  "{giver} held only {event.held.text()}, which is {excess.text()} short, so the deed is left unapplied."
+  "{held_too_little(giver, event.held, excess)}, so the deed is left unapplied."
+}
+
+fn held_too_little(giver: Str, held: Fraction, short: Fraction) -> Text {
+  if held.is_zero() { return "{giver} held nothing" }
+  "{giver} held only {held.text()}, which is {short.text()} short"
 }
 
 fn second_fault(history: History, event: Event) -> Text? {
   short = try history.short_on_paper(event)
   giver = history.names[try event.giver]
   "Even with all that {giver} had on paper, it would be {short.text()} short."
+}
+
+// "mortgage R-2 to Banco Sul".
+fn charge_name(charge: Charge) -> Text {
+  "{charge.kind.name} {charge.reference} to {charge.holder}"
+}
+
+pub fn charge_summary(history: History, burden: Burden) -> Text {
+  taking = "{burden.charge.holder} takes a charge on"
+  :holding(giver, amount) = burden.charge.reach else return "{taking} the whole property."
+  worth = if amount.is_relative() and not burden.is_short() { ", {burden.size.text()}" } else { "" }
+  "{taking} {history.names[giver]}’s holding, for {stated(amount)}{worth}."
+}
+
+pub fn release_summary(charge: Charge) -> Text { "The {charge_name(charge)} is released." }
+
+// Says so if a charge lies on less than it was for.
+pub fn warning(history: History, burden: Burden) -> Text? {
+  :holding(giver, _) = burden.charge.reach else return none
+  if not burden.is_short() { return none }
+  held = "{held_too_little(history.names[giver], burden.size, burden.short)}."
+  awaited = history.awaited_by(giver, history.stops[burden.stop].event)
+  if awaited.is_empty() { held } else { "{held} It depends on the {breaks_at(history, awaited)}." }
 }

@@ -1,4 +1,5 @@
-import ./helpers { generated_history }
+import ./charge_cases { charged_and_broken }
+import ./helpers { generated_history, halves_then }
 import ./reading/cells
 import ./rules/fraction
 import ./rules/helpers as sketching { Sketch }
@@ -27,4 +28,32 @@ test "a stated share that's blamed on an earlier break is all accounted for" (
       expect ending is none
     }
   }
+}
+
+fn warnings(lines: Str) -> List<Text> {
+  history = halves_then(lines)
+  history.last_stop().burdens.map(burden => warning(history, burden) else "")
+}
+
+expect warnings(charged_and_broken) == ["", "Rui held nothing. It depends on the break at R-3."]
+
+test "a warning names every break that its giver awaited a share from at that time" {
+  expect warnings("""
+    R-2; 1/1/1940; mortgage; Bia; Caio; 2/3
+    R-3; 1/1/1940; sale; Ana; Bia; 3/4
+    R-4; 1/1/1940; mortgage; Bia; Caio; 3/2 of share
+    R-5; 1/1/1950; sale; Ivo; Bia; 1/4
+    R-6; 1/1/1960; mortgage; Bia; Caio; 1
+    R-7; 1/1/1960; mortgage; Bia; Caio; all
+    R-8; 1/1/1960; mortgage; Bia; Caio; 1/2
+    R-9; 1/1/1960; mortgage; Ivo; Caio; 1/2
+    """)
+    == [
+      "Bia held only 1/2, which is 1/6 short.",
+      "Bia held only 1/2, which is 1/4 short. It depends on the break at R-3.",
+      "Bia held only 1/2, which is 1/2 short. It depends on the breaks at R-3 and R-5.",
+      "",
+      "",
+      "Ivo held nothing.",
+    ]
 }

@@ -33,6 +33,9 @@ pub fn Burden.new(charge: Charge, holdings: Holdings, stop: Size) -> Burden {
   Burden { charge, stop, size: asked, short: fraction.zero(), spread }
 }
 
+// "All" from someone who holds nothing is short too, though not by any amount.
+pub fn Burden.is_short(self) -> Bool { @size.is_zero() or not @short.is_zero() }
+
 pub fn Burden.lies_on(self, person: Person) -> Bool {
   not @size.is_zero() and @spread.has_share(person)
 }

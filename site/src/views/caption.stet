@@ -1,7 +1,8 @@
-// The deed at the cursor, in words.
+// The deed, charge or release at the cursor, in words.
 import icons { Icon }
 import ../desk
 import ../history { Event, Verdict }
+import ../rules/stops { Stop }
 import ../stage
 import ../wording
 
@@ -9,7 +10,7 @@ pub view Caption() {
   <section class="caption" aria-label="Deed at the cursor">
     <div class="words" aria-live="polite">
       if desk.current is some(number) {
-        <Description event={desk.opened.events[desk.opened.stops[number].event]}/>
+        <Description stop={desk.opened.stops[number]}/>
       } else {
         <p class="note">"Nothing has been recorded yet on this day."</p>
       }
@@ -32,12 +33,25 @@ view Stepper(label: Str, to: Size?, children: view()) {
   </button>
 }
 
-view Description(event: Event) {
+view Description(stop: Stop) {
   <h3>
-    <span>{wording.heading(event)}</span>
-    if event.verdict != :sound { <VerdictBadge verdict={event.verdict}/> }
-    if not event.entry.note.is_empty() { <span class="note">{event.entry.note}</span> }
+    <span>{wording.stop_heading(desk.opened, stop)}</span>
+    if desk.opened.deed_at(stop) is some(event) and event.verdict != :sound {
+      <VerdictBadge verdict={event.verdict}/>
+    }
+    if not stop.entry.note.is_empty() { <span class="note">{stop.entry.note}</span> }
   </h3>
+  match stop.act {
+    :deed => <DeedSummary event={desk.opened.events[stop.event]}/>
+    :charge(burden) => {
+      <p class="summary">{wording.charge_summary(desk.opened, burden)}</p>
+      if wording.warning(desk.opened, burden) is some(warning) { <p class="trouble">{warning}</p> }
+    }
+    :release(charge) => <p class="summary">{wording.release_summary(charge)}</p>
+  }
+}
+
+view DeedSummary(event: Event) {
   <p class="summary">{wording.summary(desk.opened, event)}</p>
   if event.verdict != :sound {
     <p class="trouble" class.is-break={not event.verdict.is_applied}>

@@ -1,6 +1,7 @@
 import test_tabs { BrowserTab, css, wait }
+import ../charge_cases { charged_and_broken, inherited_mortgage }
 import ../helpers
-import ../page_helpers { open_history, open_page, owners, ribbon, paste_record }
+import ../page_helpers { open_history, open_page, owners, paste_halves_then, paste_record, ribbon }
 
 with test_tabs
 
@@ -18,7 +19,7 @@ test "the table lists each deed with its finding, and a row moves the cursor" {
 
 test "each deed's row has its finding, for the table to filter and sort by" {
   history = helpers.farm()
-  expect [1, 6, 12, 13].map(number => row_of(history, history.events[number]).finding)
+  expect [1, 6, 12, 13].map(number => row_of(history, history.stops[number]).finding)
     == ["Sound", "Break", "Break, flagged", "Flagged"]
 }
 
@@ -81,4 +82,33 @@ test "however a date is written, it's found by those words and by its usual form
   for usual in ["03/04/1950", "1950-04-03", "3 Apr 1950"] {
     expect found(tab, usual) == List.filled_by(written.size, at => "R-{at}")
   }
+}
+
+test "charges and releases have rows, which move the cursor and can be searched" {
+  tab = open_page()
+  paste_halves_then(tab, inherited_mortgage)
+  tab.click("Deeds")
+  expect tab.texts(css("tbody tr:has(.date)")) == [
+    "T-1 1 Jan 1930 Title Ana, Bia 1 Sound",
+    "R-2 1 Jan 1940 Mortgage Ana Banco Sul all = 1/2 Released",
+    "R-3 1 Jan 1950 Inheritance Ana Rui, Eva all = 1/2 Sound",
+    "R-4 1 Jan 1960 Sale Rui Bia 1/12 Sound",
+    "Av-5 1 Jan 1970 Release R-2 Release",
+  ]
+
+  tab.click("R-3")
+  expect owners(tab) == ["Bia 1/2", "Rui 1/3", "Eva 1/6"]
+  expect found(tab, "R-2") == ["R-2", "Av-5"]
+}
+
+test "a charge is never a break or flagged, whatever its giver holds or awaits" {
+  history = helpers.halves_then("{charged_and_broken}\nR-6; 1/1/1960; usufruct; ; Ana")
+  rows = history.stops[1..].map(stop => row_of(history, stop))
+  expect rows.map(row => "{row.from}: {row.share}, {row.finding}") == [
+    "Ana: 1/4, In force",
+    "Ana: 3/4, Break",
+    "Rui: all, In force",
+    "Ana: 1/2 of share = 1/4, Flagged",
+    ": 1, In force",
+  ]
 }

@@ -1,5 +1,6 @@
 import test_tabs { BrowserTab, css, wait }
 import unicode
+import ../charge_cases { inherited_mortgage, overlapping }
 import ../page_helpers { open_history, open_page, owners, paste_record }
 import ../samples { Sample }
 
@@ -278,4 +279,14 @@ test "every ending is pointed out, whatever its capitals, accents and dots" {
   tab.paste(css("h1"), "T-1; 1/1/1930; title; ; Ana Neto, Mesa, {names.join(", ")}")
   expect tab.texts(css(".caution")).map(it => Text(it.cut_text(" is read").0))
     == names.map(name => "“{name}”")
+}
+
+test "charges and releases are counted apart from deeds, and a holder's name gets no caution" {
+  tab = open_page()
+  tab.click("Paste deeds")
+  tab.type("Record", "T-1; 1/1/1930; title; ; Ana, Bia\n{overlapping}")
+  expect tab.texts(css(".verdict p"))
+    == ["Read 3 deeds and 2 charges, naming 3 people.", "Ana · Bia · Rui"]
+  tab.type("Record", "T-1; 1/1/1930; title; ; Ana, Bia\n{inherited_mortgage}")
+  expect tab.texts(css(".ready")) == ["Read 3 deeds, 1 charge and 1 release, naming 4 people."]
 }
