@@ -1,5 +1,6 @@
 // A record once it has been examined, in the form that the page draws from.
 import ./reading/record { Record }
+import ./rules/burden { Part }
 import ./rules/chain { Chain, Step }
 import ./rules/deed { Amount, Entry, Person, Split, Title }
 import ./rules/dependence {
@@ -269,7 +270,7 @@ pub fn History.awaited_by(self, person: Person, number: Size) -> List<Size> {
   numbers_of(doubts.awaited(@chain.steps, number, person))
 }
 
-pub data Owner { key person: Person, name: Text, share: Fraction, is_contested: Bool }
+pub data Owner { key person: Person, name: Text, share: Fraction, is_contested: Bool, charges: List<Part> }
 
 // The owners just after a stop, from the largest share to the smallest.
 pub fn History.owners_at(self, stop: Size) -> List<Owner> {
@@ -311,6 +312,7 @@ pub fn History.owners_at(self, stop: Size) -> List<Owner> {
       name: @names[person],
       share: held.share(person),
       is_contested: @events[number].contested.has(person),
+      charges: burden.parts_on(@stops[stop].burdens, person),
     })
   }
 

@@ -15,6 +15,11 @@ pub fn owners(tab: BrowserTab) -> List<Text> {
   rows
 }
 
+// Each owner's name and share, and then the charges that are listed under them.
+pub fn owners_and_charges(tab: BrowserTab) -> List<Text> {
+  tab.texts(css(".owner .name, .owner .fraction, .owners li .charge-line"))
+}
+
 pub fn pick_day(tab: BrowserTab, day: Str) {
   tab.type("Day", day)
   tab.press("enter")

@@ -2,7 +2,7 @@
 import ./clues
 import ./dates
 import ./history { Event, History }
-import ./rules/burden { Burden }
+import ./rules/burden { Burden, Part }
 import ./rules/charge { Charge }
 import ./rules/deed { Amount, Entry, Person }
 import ./rules/fraction { Fraction }
@@ -126,6 +126,20 @@ pub fn charge_summary(history: History, burden: Burden) -> Text {
 }
 
 pub fn release_summary(charge: Charge) -> Text { "The {charge_name(charge)} is released." }
+
+// Under an owner, as in "Mortgage R-2 to Banco Sul, on 1/12".
+pub fn charge_line(part: Part) -> Text {
+  charge = part.charge
+  "{charge.kind.label} {charge.reference} to {charge.holder}, on {part.size.text()}"
+}
+
+// Who holds a charge, and how much it lies on across all the owners.
+pub fn extent(burden: Burden) -> Text {
+  to = "To {burden.charge.holder}"
+  if burden.size.is_zero() { return "{to}, on no share." }
+  if burden.size.is_one() { return "{to}, on the whole property." }
+  "{to}, on {burden.size.text()} in all."
+}
 
 // Says so if a charge lies on less than it was for.
 pub fn warning(history: History, burden: Burden) -> Text? {

@@ -43,6 +43,16 @@ pub fn Burden.lies_on(self, person: Person) -> Bool {
 // How much of the property a person holds under this charge.
 pub fn Burden.part(self, person: Person) -> Fraction { @size.times(@spread.share(person)) }
 
+// One charge, and how much of the property it lies on in one owner's share or in one deed.
+pub data Part { key stop: Size, charge: Charge, size: Fraction }
+
+// The charges on a person's share.
+pub fn parts_on(burdens: [Burden], person: Person) -> List<Part> {
+  burdens
+    .filter(burden => burden.lies_on(person))
+    .map(burden => Part { stop: burden.stop, charge: burden.charge, size: burden.part(person) })
+}
+
 fn Burden.is_moved_by(self, step: Step) -> Bool { step.is_applied and @lies_on(step.deed.giver) }
 
 // A deed for a third of its giver's holding takes a third of their part with it.

@@ -41,6 +41,7 @@ pub view Masthead() {
 view Standing() {
   live breaks = desk.opened.first_breaks()
   live flagged = desk.opened.events.count(event => event.verdict.is_flagged)
+  live charges = desk.opened.last_stop().burdens.size
 
   if @breaks.first() is some(first) {
     <button
@@ -55,6 +56,9 @@ view Standing() {
     </button>
   } else {
     <span class="badge success standing">"Unbroken"</span>
+  }
+  if @charges > 0 {
+    <span class="badge charge standing">"{@charges.with_noun("charge", "charges")} in force"</span>
   }
 }
 

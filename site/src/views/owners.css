@@ -54,6 +54,16 @@ li { margin: 0 }
   transition: width 0.2s;
 }
 
+.charge-line {
+  border-inline-start: 3px dotted var(--charge);
+  color: var(--charge);
+  font-size: 0.85rem;
+  line-height: 1.3;
+  margin: 0 0.5rem 0.2rem;
+  overflow-wrap: anywhere;
+  padding-inline-start: 0.4rem;
+}
+
 .total {
   border-top: 3px double var(--rule);
   display: flex;

@@ -5,11 +5,14 @@ import ../history { Owner }
 import ../rules/fraction { Fraction }
 import ../rules/paper { Claims }
 import ../stage
+import ../wording
+import ./charges { Charges }
 
 pub view Owners() {
   <section class="owners" class.is-brief={desk.traced is not none} aria-label="Owners">
     <DayPicker/>
     if desk.current is some(number) {
+      stop = desk.opened.stops[number]
       owners = desk.opened.owners_at(number)
       <ul>
         for owner in owners { <OwnerRow owner={owner}/> }
@@ -22,7 +25,8 @@ pub view Owners() {
           {fraction.total(owners.map(owner => owner.share)).text()}" whole"
         </span>
       </p>
-      <PaperClaims claims={desk.opened.events[desk.opened.stops[number].event].claims}/>
+      <PaperClaims claims={desk.opened.events[stop.event].claims}/>
+      <Charges burdens={stop.burdens}/>
     } else {
       <p class="nothing">
         "The record begins on {dates.written(desk.opened.chain.title.entry.date)}."
@@ -82,6 +86,7 @@ view OwnerRow(owner: Owner) {
         <small>{measures(owner.share)}</small>
       </span>
     </button>
+    for part in owner.charges { <p class="charge-line">{wording.charge_line(part)}</p> }
   </li>
 }
 
