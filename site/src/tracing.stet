@@ -1,11 +1,13 @@
 // One owner's share on one day, with every deed that it depends on.
 import ./dates
 import ./history { Event, History }
+import ./rules/burden { Part }
 import ./rules/deed { Person }
 import ./rules/dependence { awaits_from, awaits_share, owes_for }
 import ./rules/fraction { Fraction }
 import ./rules/safety
 import ./rules/sources { Passage, brings_in, is_traced }
+import ./rules/stops { Stop }
 import ./wording
 
 part tracing_lemmas
@@ -15,6 +17,7 @@ pub type Trace {
   pub readonly day: Int,
   stop: Size,  // The stop that it's just after, which may not be the last of its day.
   pub readonly share: Fraction,
+  pub readonly charges: List<Part>,
   pub readonly passages: List<Passage>,  // One for each stop, from the title to the day.
   pub readonly links: List<Event>,       // From the latest back to the title.
   awaited: List<Size>,                   // The breaks from which its owner awaits a share.
@@ -75,6 +78,7 @@ pub fn Trace.new(history: History, person: Person, stop: Size, day: Int) -> Trac
     day,
     stop,
     share: history.after(count).share(person),
+    charges: burden.parts_on(history.stops[stop].burdens, person),
     passages: passages_to(history, stop, person),
     links,
     awaited: history.awaited_by(person, count),
@@ -121,6 +125,11 @@ fn add_with_causes(edit numbers: Set<Size>, event: Event) {
 }
 
 pub fn Trace.includes(self, number: Size) -> Bool { @links.any(event => event.number == number) }
+
+// Whether a stop is for one of its deeds, or laid one of its charges.
+pub fn Trace.mentions(self, stop: Stop) -> Bool {
+  if stop.act is :deed { @includes(stop.event) } else { @charges.any(it => it.stop == stop.number) }
+}
 
 // Whether a person held any of the share from the stop `first` to the stop `last`.
 pub fn Trace.passes_through(self, person: Person, first: Size, last: Size) -> Bool {
@@ -202,6 +211,7 @@ pub fn Trace.role(self, event: Event) -> Text {
 pub fn Trace.report(self, history: History) -> Text {
   var lines: List<Text> = ["{history.property}: {@heading(history)}", @conclusion(history)]
   if @awaiting(history) is some(sentence) { lines.push(sentence) }
+  lines += @charges.map(part => wording.carries(part))
   lines.push("")
   for event in reverse @links {
     lines.push(

@@ -1,3 +1,5 @@
+import ./charge_cases { overlapping }
+import ./charge_model { FewLines, cast, modeled }
 import ./helpers {
   farm, generated_history, halves_then, history_of, history_with, person_named, sold_twice,
   sold_while_awaited,
@@ -9,8 +11,8 @@ fn latest(history: History, name: Str) -> Trace {
   Trace(
     history,
     person_named(history, name),
-    history.last_number(),
-    history.last_event().entry.day(),
+    history.last_stop().number,
+    history.last_stop().entry.day(),
   )
 }
 
@@ -168,4 +170,49 @@ test "an heir awaits the estate's share as well as their own, and the breaks are
 
   expect latest(history, "Rui").awaiting(history)
     == "Rui also awaits a share from the breaks at R-2 and R-3."
+}
+
+test "a copied trace names each charge, after its conclusion and any awaited share" {
+  history = halves_then("{overlapping}\nR-6; 1/1/1970; sale; Bia; Rui; 1/2")
+  expect latest(history, "Rui").report(history).lines()[1..6] == [
+    "On 1 Jan 1970 it depends on 3 deeds, with no break.",
+    "Rui also awaits a share from the break at R-6.",
+    "It carries the mortgage R-2 to Banco Sul, S.A., on 1/12.",
+    "It carries the attachment R-4 to Fazenda Nacional, on 1/4.",
+    "",
+  ]
+}
+
+test "a trace from before a charge of the same day doesn't speak for the end of that day" {
+  history = halves_then("""
+    R-2; 1/1/1940; sale; Ana; Rui; 1/4
+    R-3; 1/1/1940; mortgage; Rui; Caio; all
+    R-4; 1/1/1940; attachment; Rui; Caio; all
+    """)
+
+  day = history.last_stop().entry.day()
+  traces = [1, 2, 3].map(stop => Trace(history, person_named(history, "Rui"), stop, day))
+  expect traces.map(trace => (trace.moment(history), trace.charges.size))
+    == [("1 Jan 1940, just after R-2,", 0), ("1 Jan 1940, just after R-3,", 1), ("1 Jan 1940", 2)]
+}
+
+test "each share is listed and traced with all its charges, and with the deeds that it has without" (
+  lines: FewLines,
+) {
+  model = modeled(lines)
+  (history, bare) = (halves_then(model.text), halves_then(model.deeds_only))
+  for stop in history.stops {
+    for owner in history.owners_at(stop.number) {
+      at = cast.find(owner.name) else panic("who's that?")
+      expected = model.stops[stop.number].charges
+        .filter(charge => not charge.parts[at].is_zero())
+        .map(it => "It carries the mortgage {it.reference} to Banco Sul, on {it.parts[at].text()}.")
+      trace = Trace(history, owner.person, stop.number, stop.entry.day())
+      report = trace.report(history)
+      expect report.lines().filter(it => it.starts_with("It carries")).map(it => copy it)
+        == expected
+      expect owner.charges == trace.charges
+      expect references(trace) == references(Trace(bare, owner.person, stop.event, 0))
+    }
+  }
 }

@@ -133,6 +133,10 @@ pub fn charge_line(part: Part) -> Text {
   "{charge.kind.label} {charge.reference} to {charge.holder}, on {part.size.text()}"
 }
 
+pub fn carries(part: Part) -> Text {
+  "It carries the {charge_name(part.charge)}, on {part.size.text()}."
+}
+
 // Who holds a charge, and how much it lies on across all the owners.
 pub fn extent(burden: Burden) -> Text {
   to = "To {burden.charge.holder}"

@@ -42,7 +42,7 @@ view PinButton(pin: Pin) {
     class.is-current={desk.current is some(number) and pin.first <= number <= pin.last}
     class.is-faded={
       desk.traced is some(traced)
-        and not @stops.any(stop => stop.act is :deed and traced.includes(stop.event))
+        and not @stops.any(stop => traced.mentions(stop))
     }
     style.left="{pin.x}px"
     style.width="{pin.width}px"

@@ -13,6 +13,7 @@ h2 { flex: 1; font-size: 1.2rem; margin: 0; overflow-wrap: anywhere }
 .conclusion { color: var(--sound); margin: 0 0 0.4rem }
 .conclusion.has-break { color: var(--break) }
 .awaiting { color: var(--doubt); margin: 0 0 0.4rem; overflow-wrap: anywhere }
+.carries { color: var(--charge); margin: 0 0 0.4rem; overflow-wrap: anywhere }
 
 ol { list-style: none; margin: 0; overflow-y: auto; padding: 0 }
 li { --tone: var(--faint-ink); margin: 0; padding-inline-start: 1.1rem; position: relative }

@@ -34,6 +34,9 @@ pub view TracePanel(traced: Trace) {
     if traced.awaiting(desk.opened) is some(sentence) {
       <p class="awaiting" role="status">{sentence}</p>
     }
+    for part in traced.charges {
+      <p class="carries" role="status">{wording.carries(part)}</p>
+    }
     <ol key={(traced.person, traced.day)}>
       for event in traced.links { <Link traced={traced} event={event}/> }
     </ol>

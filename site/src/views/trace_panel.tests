@@ -1,4 +1,5 @@
 import test_tabs { css }
+import ../charge_cases { inherited_mortgage }
 import ../helpers { sold_twice }
 import ../page_helpers {
   open_history, open_page, owners, paste_halves_then, paste_record, pick_day, twice_broken,
@@ -120,4 +121,27 @@ test "a trace says that its owner awaits a share, on the page and when it's copi
   pick_day(tab, "1935-01-01")
   tab.click("Trace Bia, 1/2")
   expect not tab.has_text(css(".trace"), "awaits")
+}
+
+test "a trace and its copied text say what the share carried on that day" {
+  tab = open_page()
+  paste_halves_then(tab, inherited_mortgage)
+  pick_day(tab, "1969-12-31")
+  tab.click("Trace Bia, 7/12")
+  sentences: List<Text> = [
+    "On 31 Dec 1969 it depends on 3 deeds, with no break.",
+    "It carries the mortgage R-2 to Banco Sul, on 1/12.",
+  ]
+
+  expect tab.texts(css(".trace > p")) == sentences
+  expect tab.texts(css(".trace .deed")).map(it => it.cut(' ').0) == ["R-4", "R-3", "T-1"]
+  expect tab.texts(css(".trace .role"))
+    == ["Accounts for 1/12", "Accounts for 1/12", "Accounts for all of it"]
+  expect tab.texts(css(".pin.is-faded .tag")) == ["Av-5 · 1 Jan 1970"]
+  tab.click("Copy the trace")
+  expect (tab.copied() else "").contains(sentences.join("\n"))
+  pick_day(tab, "1970-01-01")
+  expect tab.texts(css(".trace > p")) == sentences
+  tab.click("Trace Bia, 7/12")
+  expect tab.texts(css(".trace > p")) == ["On 1 Jan 1970 it depends on 3 deeds, with no break."]
 }
