@@ -9,15 +9,21 @@ import ./rules/deed { Kind }
 
 pub data Draft { date: time.Date, kind: Kind, giver: Text, receivers: Text, share: Text }
 
-// `text` is the record with the deed added, and the deed is the last event of `history`.
+// `text` is the record with the deed added, and the deed is the last stop of `history`.
 pub type Trial = unreadable(Text) | tried(text: Text, history: History)
 
 pub fn try_out(draft: Draft, text: Str, before: History) -> Trial {
-  // A backdated deed could take a share that a recorded one goes on to convey.
-  last = before.last_event().entry
-  if draft.date < last.date {
+  // A backdated deed could take a share that a recorded one goes on to convey, or to charge.
+  last = before.last_stop()
+  if draft.date < last.entry.date {
+    noun = match last.act {
+      :deed => "one"
+      :charge(_) => "charge"
+      :release(_) => "release"
+    }
+
     return :unreadable(
-      "A new deed can't be dated before the last one, of {dates.written(last.date)}."
+      "A new deed can't be dated before the last {noun}, of {dates.written(last.entry.date)}."
     )
   }
 
@@ -40,7 +46,7 @@ pub fn try_out(draft: Draft, text: Str, before: History) -> Trial {
 
 fn unused_reference(history: History) -> Text {
   var number = 1
-  while history.events.any(event => cells.plain(event.entry.reference) == "draft {number}") {
+  while history.stops.any(stop => cells.plain(stop.entry.reference) == "draft {number}") {
     number += 1
   }
 

@@ -1,4 +1,7 @@
+import ./charge_model { FewLines, modeled }
 import ./helpers { generated_history, history_of }
+import ./rules/burden { Part }
+import ./rules/fraction { Fraction, ratio }
 import ./rules/helpers as sketching { FewSketches }
 
 // The history as the clerk would have pasted it, with its last deeds on the day of the draft.
@@ -38,3 +41,28 @@ test "a new deed for an owner's share is sound unless it's contested, and change
     expect added.verdict == if owner.is_contested { :doubtful } else { :sound }
   }
 }
+
+test "a new deed for a third of a share names a third of each of its charges, and passes that on" (
+  lines: FewLines,
+) {
+  text = "T-1; 1/1/1930; title; ; Ana, Bia\n{modeled(lines).text}"
+  before = history_of(text)
+  last = before.last_stop()
+  for owner in before.owners_at(last.number) {
+    draft = Draft {
+      date: last.entry.date,
+      kind: :sale,
+      giver: owner.name,
+      receivers: "Newcomer",
+      share: "1/3 of share",
+    }
+
+    :tried(_, after) = try_out(draft, text, before) else panic("the draft was refused")
+    added = after.last_stop()
+    thirds = owner.charges.map(part => (part.stop, part.size.times(ratio(1, 3))))
+    expect sizes(after.passed_on_at(added.number)) == thirds
+    expect sizes(burden.parts_on(added.burdens, after.last_event().people()[1])) == thirds
+  }
+}
+
+fn sizes(parts: [Part]) -> List<(Size, Fraction)> { parts.map(it => (it.stop, it.size)) }

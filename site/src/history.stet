@@ -270,6 +270,14 @@ pub fn History.awaited_by(self, person: Person, number: Size) -> List<Size> {
   numbers_of(doubts.awaited(@chain.steps, number, person))
 }
 
+// The charges that go to the receivers of the deed at a stop.
+pub fn History.passed_on_at(self, stop: Size) -> List<Part> {
+  require 0 < stop < @stops.size and @stops[stop].act is :deed
+
+  before = @stops[stop - 1]
+  burden.parts_passed(before.burdens, @chain.steps[before.event])
+}
+
 pub data Owner { key person: Person, name: Text, share: Fraction, is_contested: Bool, charges: List<Part> }
 
 // The owners just after a stop, from the largest share to the smallest.

@@ -137,6 +137,10 @@ pub fn carries(part: Part) -> Text {
   "It carries the {charge_name(part.charge)}, on {part.size.text()}."
 }
 
+pub fn would_pass_on(part: Part) -> Text {
+  "It would pass on the {charge_name(part.charge)}, on {part.size.text()}."
+}
+
 // Who holds a charge, and how much it lies on across all the owners.
 pub fn extent(burden: Burden) -> Text {
   to = "To {burden.charge.holder}"

@@ -60,9 +60,13 @@ fn Burden.leaving(self, step: Step) -> Fraction {
   @spread.share(step.deed.giver).times(step.amount.divided_by(step.held))
 }
 
-// How much of the property goes to a deed's receivers with this charge on it, if any does.
-pub fn Burden.passed_by(self, step: Step) -> Fraction? {
-  if @is_moved_by(step) { @size.times(@leaving(step)) } else { none }
+// The charges that go to a deed's receivers, of those that are in force just before it.
+pub fn parts_passed(burdens: [Burden], step: Step) -> List<Part> {
+  burdens.filter(burden => burden.is_moved_by(step)).map(burden => Part {
+    stop: burden.stop,
+    charge: burden.charge,
+    size: burden.size.times(burden.leaving(step)),
+  })
 }
 
 pub fn Burden.after(self, step: Step) -> Burden {

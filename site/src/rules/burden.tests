@@ -41,7 +41,8 @@ test "a deed for a third of a holding passes on a third of a charge, by the rece
   sale = Deed { ..conveys(0, part(1, 6), [1]), split }
   reach = Reach.holding(0, part(1, 4))
   expect parts(followed(reach, [sale])) == "1/6 1/16 1/48 0 0"
-  expect followed(reach, []).passed_by(chain_of([sale]).steps[0]) == ratio(1, 12)
+  expect parts_passed([followed(reach, [])], chain_of([sale]).steps[0]).map(it => it.size)
+    == [ratio(1, 12)]
 }
 
 test "a charge is spread over what its giver gains later, and doesn't grow" {
@@ -57,5 +58,6 @@ test "a charge from someone with nothing never comes to lie on anything" {
 test "a break passes on nothing, and nor does someone else's deed" {
   deed = each(conveys(0, part(3, 4), [2]), conveys(1, everything, [2]))
   burden = followed(:holding(0, everything), [deed])
-  expect parts(burden) == "1/2 0 0 0 0" and burden.passed_by(chain_of([deed]).steps[0]) is none
+  expect parts(burden) == "1/2 0 0 0 0"
+  expect parts_passed([burden], chain_of([deed]).steps[0]).is_empty()
 }

@@ -13,4 +13,5 @@ form { display: grid; gap: 0.75rem; grid-template-columns: repeat(auto-fit, minm
 .outcome p { margin: 0 0 0.2rem; overflow-wrap: anywhere }
 .sound { color: var(--sound); font-weight: 600 }
 .doubtful { color: var(--doubt); font-weight: 600 }
+.passes-on { color: var(--charge) }
 .refused { color: var(--break) }

@@ -93,6 +93,9 @@ view Outcome(after: History) {
       "This deed would be a break. {wording.trouble(after, @event)}"
     </p>
   }
+  for part in after.passed_on_at(after.last_stop().number) {
+    <p class="passes-on">{wording.would_pass_on(part)}</p>
+  }
   if @event.verdict.is_applied {
     <p>
       "Afterward, {wording.listed(@event.people().map(person => wording.holding(after, @event.number, person)))}."
@@ -108,7 +111,7 @@ fn first_giver() -> Text {
 }
 
 fn first_date() -> time.Date {
-  last = desk.opened.last_event().entry.date
+  last = desk.opened.last_stop().entry.date
   today = locale.local_date(Clock.now()) else last
   if today < last { last } else { today }
 }

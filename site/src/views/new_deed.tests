@@ -1,6 +1,7 @@
 import test_tabs { BrowserTab, css }
+import ../charge_cases { inherited_mortgage, on_whole_property, overlapping }
 import ../page_helpers {
-  open_page, owners, paste_halves_then, paste_record, pick_day, twice_broken,
+  open_page, owners, owners_and_charges, paste_halves_then, paste_record, pick_day, twice_broken,
 }
 
 with test_tabs
@@ -96,4 +97,74 @@ test "New deed has the same cautions as the editor has for the record with that 
   tab.click("Add to the record")
   tab.click("Edit")
   expect tab.texts(css(".caution")) == cautions
+}
+
+test "a new deed names each charge that it would pass on, and a break or a clear share has none" {
+  tab = open_page()
+  paste_halves_then(tab, overlapping)
+  tab.click("New deed")
+  tab.type("Receivers", "Ivo")
+  tab.type("Share", "1/8")
+  expect outcome(tab) == [
+    "This deed would be sound.",
+    "It would pass on the mortgage R-2 to Banco Sul, S.A., on 1/24.",
+    "It would pass on the attachment R-4 to Fazenda Nacional, on 1/8.",
+    "Afterward, Ana holds 3/8 and Ivo holds 1/8.",
+  ]
+
+  tab.type("Share", "3/4")
+  expect outcome(tab) == [
+    "This deed would be a break. Ana held only 1/2, which is 1/4 short, so the deed is left unapplied.",
+  ]
+
+  tab.type("Giver", "Bia, who holds 1/4")
+  tab.type("Share", "1/8")
+  expect outcome(tab)
+    == ["This deed would be sound.", "Afterward, Bia holds 1/8 and Ivo holds 1/8."]
+}
+
+test "a deed for a charged share can be added, though not before the charge" {
+  tab = open_page()
+  paste_halves_then(tab, on_whole_property)
+  tab.click("New deed")
+  tab.type("Receivers", "Rui")
+  tab.type("Share", "1/8")
+  expect outcome(tab)[..2]
+    == ["This deed would be sound.", "It would pass on the mortgage R-2 to Banco Sul, on 1/8."]
+  today = tab.value("Date")
+  tab.type("Date", "1935-01-01")
+  expect outcome(tab) == ["A new deed can't be dated before the last charge, of 1 Jan 1940."]
+  expect tab.is_disabled("Add to the record")
+  tab.type("Date", today)
+  tab.click("Add to the record")
+  mortgage = "Mortgage R-2 to Banco Sul, on"
+  listed: List<Text> = [
+    "Bia",
+    "1/2",
+    "{mortgage} 1/2",
+    "Ana",
+    "3/8",
+    "{mortgage} 3/8",
+    "Rui",
+    "1/8",
+    "{mortgage} 1/8",
+  ]
+
+  expect owners_and_charges(tab) == listed
+  tab.reload()
+  expect owners_and_charges(tab) == listed
+}
+
+test "a new deed comes after the last release, and doesn't take its reference" {
+  tab = open_page()
+  paste_halves_then(tab, inherited_mortgage.replace("Av-5; 1/1/1970", "Draft 1; 1/1/2970"))
+  tab.click("New deed")
+  tab.type("Receivers", "Ivo")
+  expect tab.value("Date") == "2970-01-01"
+  tab.type("Date", "2969-12-31")
+  expect outcome(tab) == ["A new deed can't be dated before the last release, of 1 Jan 2970."]
+  tab.type("Date", "2970-01-01")
+  expect tab.count(css(".passes-on")) == 0
+  tab.click("Add to the record")
+  expect tab.has_text(css(".caption h3"), "Draft 2 · Sale")
 }
