@@ -210,6 +210,8 @@ pub fn History.latest_on(self, day: Int) -> Size? {
 
 pub fn History.last_stop(self) -> read Stop { @stops[@stops.size - 1] }
 
+pub fn History.has_charges(self) -> Bool { @stops.size > @events.size }
+
 // The title or the deed that a stop is for, unless it's for a charge or a release.
 pub fn History.deed_at(self, stop: Stop) -> read Event? {
   if stop.act is :deed { @events[stop.event] } else { none }

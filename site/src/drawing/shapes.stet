@@ -71,6 +71,26 @@ pub fn Stretch.outline(self, layout: Layout, line: Timeline) -> Text {
   strip(posts)
 }
 
+// The parts of a stretch that are charged. What's carried to a stop is as it was before that stop,
+// so a mark begins and ends right at a pin.
+pub fn Stretch.charged_outline(self, history: History, layout: Layout, line: Timeline) -> Text {
+  var path = "", posts = List<Post>()
+  for number in @numbers_in_sight(line) {
+    column = layout.columns[number]
+    if column.kept.get(@person) is some(bend) and history.stops[number - 1].is_charged(@person) {
+      posts += bend_posts(bend, number, line)
+    }
+
+    if history.stops[number].is_charged(@person) {
+      posts += rest_posts(column.lanes[@person], number, line)
+    } else if not posts.is_empty() {
+      path.add(strip(replace(edit posts, [])))
+    }
+  }
+
+  if posts.is_empty() { path } else { "{path}{strip(posts)}" }
+}
+
 pub fn bend_posts(bend: Bend, number: Size, line: Timeline) -> List<Post> {
   [Post { x: line.bend_x(number), span: bend.from }, Post { x: line.stop_x(number), span: bend.to }]
 }

@@ -3,7 +3,7 @@
 import ./burden { Burden }
 import ./chain { Chain }
 import ./charge { Annotation, Charge }
-import ./deed { Entry }
+import ./deed { Entry, Person }
 
 // The title counts as a deed.
 pub type Act = deed | charge(Burden) | release(Charge)
@@ -16,6 +16,8 @@ pub data Stop {
   event: Size,            // How many deeds have been taken, which is the latest event's number.
   burdens: List<Burden>,  // The charges in force after it, in the order taken.
 }
+
+pub fn Stop.is_charged(self, person: Person) -> Bool { @burdens.any(it => it.lies_on(person)) }
 
 pub fn merge(chain: Chain, annotations: [Annotation]) -> List<Stop> {
   in_order = annotations.sorted_by(annotation => annotation.entry.day())

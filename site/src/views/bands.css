@@ -3,4 +3,4 @@
 .ribbon { fill: var(--dye); stroke: var(--dye) }
 .ribbon:hover { filter: brightness(1.07) }
 stop { stop-color: var(--dye) }
-.stripes { pointer-events: none }
+.stripes, .dots { pointer-events: none }

@@ -14,6 +14,9 @@ pub view Bands(name: Literal, layout: Layout, stretches: [Stretch], on.press: Ho
       outline={stretch.outline(layout, stage.line)}
       on.press={on.press(Hold { person: stretch.person, first: stretch.first, last: stretch.last })}
     />
+    if desk.opened.has_charges() {
+      <Dots outline={stretch.charged_outline(desk.opened, layout, stage.line)}/>
+    }
   }
   for number, column in layout.columns key number {
     if not shapes.is_bend_in_sight(number, stage.line) { continue }
@@ -46,6 +49,7 @@ view Ribbon(stretch: Stretch, outline: Str, on.press) {
 // A share fades from its giver's dye to its receiver's as it changes hands.
 view Passing(name: Literal, flow: Flow, number: Size, on.press) {
   live reference = desk.opened.stops[number].entry.reference
+  live before = desk.opened.stops[number - 1]
   live outline = shapes.bend_outline(flow.bend, number, stage.line)
 
   <linearGradient id="{name}-{number}-{flow.receiver}">
@@ -63,7 +67,13 @@ view Passing(name: Literal, flow: Flow, number: Size, on.press) {
       "{@reference}: {desk.opened.names[flow.giver]} → {desk.opened.names[flow.receiver]}"
     </title>
   </path>
-  if desk.opened.events[desk.opened.stops[number - 1].event].contested.has(flow.giver) {
+  if desk.opened.events[@before.event].contested.has(flow.giver) {
     <path class="stripes" d={@outline} fill="url(#contested)"/>
   }
+  if @before.is_charged(flow.giver) { <Dots outline={@outline}/> }
+}
+
+// The mark of a charge, which shows through a contested share's stripes.
+view Dots(outline: Str) {
+  if not outline.is_empty() { <path class="dots" d={outline} fill="url(#charged)"/> }
 }

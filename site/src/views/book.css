@@ -47,6 +47,7 @@
   width: 22px;
 }
 
+.swatch.dotted { background: radial-gradient(circle, #2a3f8f 1.7px, #fbf7ee 2.2px, #cdbb8b 3px) 0 0 / 7.3px 11px }
 .dashes { border-top: 2px dashed var(--break); width: 22px }
 
 @media (max-width: 900px) {

@@ -46,6 +46,7 @@ view Legend() {
     <li><span class="sign break">"✕"</span>"break"</li>
     <li><span class="sign flag">"!"</span>"depends on one"</li>
     <li><span class="swatch"></span>"contested"</li>
+    if desk.opened.has_charges() { <li><span class="swatch dotted"></span>"charged"</li> }
     <li><span class="dashes"></span>"on paper only"</li>
   </ul>
 }

@@ -1,4 +1,5 @@
 .stripe { fill: #8a5a00; opacity: 0.33 }
+.dot { fill: #2a3f8f; stroke: #fbf7ee; stroke-width: 0.9 }
 .labels, .thread { pointer-events: none }
 .all, .label { transition: opacity 0.25s }
 .all.is-faded, .trail.is-faded { opacity: 0.2 }

@@ -21,6 +21,17 @@ pub view Ribbons(on.press: Hold) {
     >
       <rect class="stripe" width="2.2" height="7"/>
     </pattern>
+    // The dots fall between the stripes, and in no level rows that a thin ribbon could slip
+    // between.
+    <pattern
+      id="charged"
+      width="14"
+      height="17"
+      patternUnits="userSpaceOnUse"
+      patternTransform="rotate(45)"
+    >
+      <circle class="dot" cx="4.6" cy="8.5" r="2.2"/>
+    </pattern>
   </defs>
   <g class="all" class.is-faded={desk.traced is not none}>
     <Bands name="all" layout={stage.layout} stretches={@in_sight} on.press={on.press(value)}/>

@@ -1,5 +1,6 @@
-import test_tabs { css, wait }
-import ../page_helpers { open_page, owners, paste_record, ribbon, thickness }
+import test_tabs { BrowserTab, css, wait }
+import ../charge_cases { charged_and_broken, inherited_mortgage }
+import ../page_helpers { open_page, owners, paste_halves_then, paste_record, ribbon, thickness }
 
 with test_tabs
 
@@ -90,4 +91,37 @@ test "clicking a share as it changes hands traces its receiver, from the deed's 
   tab.click(css(".all .passing"))
   expect tab.texts(css(".trace h2, .conclusion"))
     == ["Rui’s 1/4", "On 1 Jan 2000 it depends on 2 deeds, with no break."]
+}
+
+fn is_at_pin(tab: BrowserTab, x: F64, reference: Str) -> Bool {
+  pin = tab.bounding_box(css(".pin[aria-label^=\"{reference} \"]"))
+  (pin.x + pin.width / 2.0 - x).abs() < 1.0
+}
+
+// How many stretches of Ana's, Bia's, Rui's and Eva's have these marks after them.
+fn count_by_owner(tab: BrowserTab, layer: Str, marks: Str) -> List<Int> {
+  ["Ana", "Bia", "Rui", "Eva"].map(name => tab.count(css("{layer} [data-owner={name}] {marks}")))
+}
+
+test "only charged stretches are dotted, from the pin that brings the charge to its release" {
+  tab = open_page()
+  paste_halves_then(tab, inherited_mortgage)
+  expect tab.texts(css(".legend li")).has("charged")
+  expect tab.count(css(".passing + .dots")) == 3
+  expect count_by_owner(tab, ".all", "+ .dots") == [1, 1, 2, 1]
+  expect tab.count(css(`[data-owner="Bia"][data-from="0"] + .dots`)) == 0
+  ana = tab.bounding_box(css(`[data-owner="Ana"] + .dots`))
+  bia = tab.bounding_box(css(`[data-owner="Bia"] + .dots`))
+  expect is_at_pin(tab, ana.x, "R-2")
+  expect is_at_pin(tab, bia.x, "R-4") and is_at_pin(tab, bia.x + bia.width, "Av-5")
+}
+
+test "a share that's contested and charged has both marks, in a trace too" {
+  tab = open_page()
+  paste_halves_then(tab, charged_and_broken)
+  tab.click("Trace Eva, 1/4, contested")
+  wait(1s)
+  expect count_by_owner(tab, ".all", "+ .stripes + .dots") == [2, 0, 0, 1]
+  expect count_by_owner(tab, ".thread", "+ .stripes + .dots") == [1, 0, 0, 1]
+  expect count_by_owner(tab, ".all", "+ .dots") == [1, 0, 0, 0]
 }
