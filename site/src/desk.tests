@@ -26,15 +26,15 @@ fn add_deed(tab: BrowserTab, receiver: Str) {
   tab.click("Add to the record")
 }
 
-// The largest owner in each of the clerk's own records, which come after the three invented ones.
+// The largest owner in each of the clerk's own records, which come after the four invented ones.
 fn largest_owners_kept(tab: BrowserTab) -> List<Text> {
   tab.reload()
   tab.click("Histories")
   count = tab.count(css(".choice"))
   tab.press("escape")
-  List.filled_by(count - 3, at => {
+  List.filled_by(count - 4, at => {
     tab.click("Histories")
-    tab.click(css("hr ~ [role=menuitemradio]:nth-of-type({at + 4})"))
+    tab.click(css("hr ~ [role=menuitemradio]:nth-of-type({at + 5})"))
     owners(tab)[0]
   })
 }

@@ -280,7 +280,13 @@ pub fn History.passed_on_at(self, stop: Size) -> List<Part> {
   burden.parts_passed(before.burdens, @chain.steps[before.event])
 }
 
-pub data Owner { key person: Person, name: Text, share: Fraction, is_contested: Bool, charges: List<Part> }
+pub data Owner {
+  key person: Person,
+  name: Text,
+  share: Fraction,
+  is_contested: Bool,
+  charges: List<Part>,
+}
 
 // The owners just after a stop, from the largest share to the smallest.
 pub fn History.owners_at(self, stop: Size) -> List<Owner> {

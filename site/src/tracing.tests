@@ -67,7 +67,7 @@ test "a share that's contested is never traced as having no break" {
   history = history_of(each(Sample.all).text)
   for event in history.events {
     for person in event.contested {
-      expect not Trace(history, person, event.number, event.entry.day()).breaks().is_empty()
+      expect not Trace(history, person, event.stop, event.entry.day()).breaks().is_empty()
     }
   }
 }

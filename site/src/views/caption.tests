@@ -24,7 +24,7 @@ test "a charge and its release each have a caption" {
 test "the caption of a charge for too much has its warning" {
   tab = open_page()
   paste_halves_then(tab, overcharged)
-  tab.click("R-2 · Mortgage · 1 Jan 1940")
+  tab.click(css(".pin.is-charge"))
   expect caption(tab)[1..] == [
     "Banco Sul takes a charge on Ana’s holding, for 3/4.",
     "Ana held only 1/2, which is 1/4 short.",

@@ -1,9 +1,11 @@
-import test_tabs { BrowserTab, css }
+import test_tabs { BrowserTab, css, wait }
 import ../charge_cases {
   charged_and_broken, inherited_mortgage, on_whole_property, overcharged, overlapping,
   reserved_usufruct, widows_gift,
 }
-import ../page_helpers { open_page, owners, owners_and_charges, paste_halves_then, pick_day }
+import ../page_helpers {
+  open_history, open_page, owners, owners_and_charges, paste_halves_then, pick_day,
+}
 
 with test_tabs
 
@@ -120,4 +122,58 @@ test "a break passes on no charge, and a flagged deed does" {
   expect tab.texts(css(".dependents button")) == ["R-5"]
   pick_day(tab, "1947-01-01")
   expect owners_and_charges(tab) == ["Ana contested", "1/2", "{mortgage} 1/4", "Bia", "1/2"]
+}
+
+test "the first three farms say nothing of charges, outside the editor's guide" {
+  tab = open_page()
+  open_history(tab, each("Fazenda Santa Eulália", "Sítio das Três Irmãs", "Engenho Velho do Una"))
+  var seen = tab.screen()
+  expect tab.count(css(".dots")) == 0
+  for step in [css(".owners li:first-child .owner"), "Deeds", "New deed"] {
+    tab.click(step)
+    seen.add(tab.screen())
+  }
+
+  for word in ["charge", "mortgage", "attachment", "usufruct", "release", "in force"] {
+    expect not seen.lower_ascii().contains(word)
+  }
+}
+
+test "the editor's guide has a charge and its release that can be read" {
+  tab = open_page()
+  tab.click("Edit")
+  lines = tab.texts(css(".guide dd code")).filter(example => example.has(';'))
+  tab.click("Cancel")
+  paste_halves_then(tab, lines.join("\n"))
+  expect tab.texts(css(".summary")) == ["The mortgage R-2 to Banco Sul is released."]
+}
+
+// Nelson's 90 ha are 1/4, which his heirs take as 1/8, 1/16 and 1/16. Tiago then sells half of his.
+test "the fourth farm's heirs still carry a mortgage, which can be read on a desk and on a phone" {
+  tab = open_page()
+  open_history(tab, "Fazenda Água Limpa")
+  tab.resize(each(1440, 360), 860)
+  wait(1s)
+  (mortgage, attachment) =
+    ("Mortgage R-9 to Banco do Cerrado, S.A., on", "Attachment R-12 to Fazenda Nacional, on")
+  expect standing(tab) == ["Unbroken", "2 charges in force"]
+  expect tab.texts(css(".owner .name, .charge-line")) == [
+    "Iracema Queiroz",
+    "Célia Fontes",
+    "{mortgage} 1/32",
+    "{attachment} 5/96",
+    "Sônia Queiroz",
+    "{mortgage} 1/8",
+    "Vera Queiroz",
+    "{mortgage} 1/16",
+    "Mauro Fontes",
+    "Tiago Queiroz",
+    "{mortgage} 1/32",
+    "{attachment} 5/96",
+  ]
+
+  tab.click("Trace Célia Fontes, 7/32")
+  expect not tab.overflows_horizontally(css("html, .charge-line, .in-force li, .carries"))
+  pick_day(tab, "1975-01-01")
+  expect tab.texts(css(".charge-line")) == List.filled(2, "Usufruct R-5 to Odete Queiroz, on 1/6")
 }

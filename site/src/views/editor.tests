@@ -142,7 +142,7 @@ test "editing a kept record replaces it, and removing it can be undone" {
   tab.type("Record", plot.replace("Chácara", "Quinta"))
   tab.click("Draw the ribbons")
   tab.click("Histories")
-  expect tab.texts(css(".choice span"))[3..] == ["Quinta"]
+  expect tab.texts(css(".choice span"))[4..] == ["Quinta"]
   tab.click("Remove this record")
   expect tab.texts(css("h1")) == ["Fazenda Santa Eulália"]
   tab.click("Undo")
@@ -159,13 +159,13 @@ test "editing or removing one record leaves the others as they were" {
   tab.type("Record", plot.replace("Chácara", "Roça"))
   tab.click("Draw the ribbons")
   tab.click("Histories")
-  expect tab.texts(css(".choice span"))[3..] == ["Chácara", "Roça"]
+  expect tab.texts(css(".choice span"))[4..] == ["Chácara", "Roça"]
   tab.click("Remove this record")
   open_history(tab, "Chácara")
   tab.click("Undo")
   tab.reload()
   tab.click("Histories")
-  expect tab.texts(css(".choice span"))[3..] == ["Chácara", "Roça"]
+  expect tab.texts(css(".choice span"))[4..] == ["Chácara", "Roça"]
 }
 
 test "two tabs each keep their own record, and neither is changed under its cursor" {

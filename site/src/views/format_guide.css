@@ -2,4 +2,5 @@
 p, dd { margin: 0 0 0.55rem }
 dl { display: block; margin: 0 }
 dt { color: var(--ink); font-weight: 600 }
+dd code { display: inline-block }
 code { color: var(--ink); font-size: 0.76rem }

@@ -14,7 +14,7 @@ pub view FormatGuide() {
       <dd>
         "One "
         <code>"title"</code>
-        ", with no giver, says who first held the whole. The rest are a sale, gift, inheritance, exchange, auction or transfer."
+        ", with no giver, says who first held the whole. Other deeds are a sale, gift, inheritance, exchange, auction or transfer."
       </dd>
       <dt>"To"</dt>
       <dd>
@@ -30,9 +30,18 @@ pub view FormatGuide() {
         " is of the whole property. "
         <code>"all"</code>" or "<code>"1/2 of share"</code>" is of what the giver holds."
       </dd>
+      <dt>"Charges"</dt>
+      <dd>
+        "A mortgage, attachment or usufruct lies on its one giver's holding, or with no giver on the whole property. Its holder goes under “to”: "
+        <code>"R-2; 1/3/1940; mortgage; Ana; Banco Sul; 1/4"</code>
+      </dd>
+      <dd>
+        "Only a release ends one. It names nobody, and has the charge's reference as its share: "
+        <code>"Av-5; 9/6/1970; release; ; ; R-2"</code>
+      </dd>
     </dl>
     <p>
-      "Portuguese works too: título, venda, doação, herança, tudo, 1/2 da parte. Nothing leaves this browser."
+      "Portuguese works too: título, venda, doação, herança, hipoteca, penhora, usufruto, cancelamento, baixa, tudo, 1/2 da parte. Nothing leaves this browser."
     </p>
   </div>
 }

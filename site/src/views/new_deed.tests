@@ -28,7 +28,7 @@ test "a sound deed is added to the record, and another can follow it" {
   tab.press("enter")
   expect owners(tab)[0] == "Rui 211/576" and tab.has_text(css(".caption h3"), "Draft 2")
   tab.click("Histories")
-  expect tab.count(css(".choice")) == 4
+  expect tab.count(css(".choice")) == 5
 }
 
 test "a deed for too much can't be added, and a contested one is flagged" {
