@@ -284,9 +284,24 @@ test "every ending is pointed out, whatever its capitals, accents and dots" {
 test "charges and releases are counted apart from deeds, and a holder's name gets no caution" {
   tab = open_page()
   tab.click("Paste deeds")
-  tab.type("Record", "T-1; 1/1/1930; title; ; Ana, Bia\n{overlapping}")
+  tab.paste("Record", "T-1; 1/1/1930; title; ; Ana, Bia\n{overlapping}")
   expect tab.texts(css(".verdict p"))
     == ["Read 3 deeds and 2 charges, naming 3 people.", "Ana · Bia · Rui"]
-  tab.type("Record", "T-1; 1/1/1930; title; ; Ana, Bia\n{inherited_mortgage}")
+  tab.press_in("Record", "ctrl+a")
+  tab.paste("Record", "T-1; 1/1/1930; title; ; Ana, Bia\n{inherited_mortgage}")
   expect tab.texts(css(".ready")) == ["Read 3 deeds, 1 charge and 1 release, naming 4 people."]
+}
+
+test "a kept record with a charge behind a # opens with that line marked, and can be corrected" {
+  tab = open_page()
+  text = `T-1; 1/1/1930; title; ; Ana\n# R-2; 1/1/1940; hipoteca; Ana; Banco Sul; 1/4`
+  kept = `{"records":[{"id":"a","property":"Odd","text":"ROWS","saved":"2027-01-01T00:00:00Z"}],"last_opened":"a"}`
+  tab.store(:local, "records", kept.replace("ROWS", text))
+  tab.reload()
+  open_history(tab, "Odd")
+  expect tab.texts(css(".problem b")) == ["Line 2:"]
+  tab.press_in("Record", "ctrl+a")
+  tab.paste("Record", text.replace(`\n# `, "\n"))
+  tab.click("Draw the ribbons")
+  expect tab.texts(css(".charge-line")) == ["Mortgage R-2 to Banco Sul, on 1/4"]
 }

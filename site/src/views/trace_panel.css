@@ -16,6 +16,7 @@ h2 { flex: 1; font-size: 1.2rem; margin: 0; overflow-wrap: anywhere }
 .carries { color: var(--charge); margin: 0 0 0.4rem; overflow-wrap: anywhere }
 
 ol { list-style: none; margin: 0; overflow-y: auto; padding: 0 }
+.carries + ol { min-height: 9rem }
 li { --tone: var(--faint-ink); margin: 0; padding-inline-start: 1.1rem; position: relative }
 .is-doubtful { --tone: var(--doubt) }
 .is-broken, .is-stranded { --tone: var(--break) }

@@ -145,3 +145,11 @@ test "a trace and its copied text say what the share carried on that day" {
   tab.click("Trace Bia, 7/12")
   expect tab.texts(css(".trace > p")) == ["On 1 Jan 1970 it depends on 3 deeds, with no break."]
 }
+
+test "many charges don't crowd a trace's deeds out" {
+  tab = open_page()
+  paste_halves_then(tab, List.filled_by(15, at => "R-{at}; 1/1/1940; penhora; ; Caio").join("\n"))
+  tab.click("Trace Ana, 1/2")
+  expect tab.count(css(".carries")) == 15
+  expect tab.bounding_box(css(".trace ol")).height >= tab.bounding_box(css(".trace li")).height
+}
