@@ -13,7 +13,8 @@ pub type Burden {
   pub readonly size: Fraction,   // How much of the property it first lay on, which may be nothing.
   pub readonly short: Fraction,  // How much more than that it was for.
   // It's divided among people as the property is, so its parts always total all of it.
-  spread: Holdings,
+  // It's frozen so that the stops between two of its moves can share it.
+  spread: Frozen<Holdings>,
 }
 
 // Lays a charge on the holdings of that moment.
@@ -23,12 +24,12 @@ pub fn Burden.new(charge: Charge, holdings: Holdings, stop: Size) -> Burden {
     stop,
     size: fraction.one(),
     short: fraction.zero(),
-    spread: holdings,
+    spread: Frozen.of(holdings),
   }
 
   held = holdings.share(giver)
   asked = amount.given(held)
-  spread = Holdings(Split([Receiver { person: giver, weight: Nat.from_u64(1) }]))
+  spread = Frozen.of(Holdings(Split([Receiver { person: giver, weight: Nat.from_u64(1) }])))
   if asked.minus(held) is some(short) { return Burden { charge, stop, size: held, short, spread } }
   Burden { charge, stop, size: asked, short: fraction.zero(), spread }
 }
@@ -73,5 +74,5 @@ pub fn Burden.after(self, step: Step) -> Burden {
   if not @is_moved_by(step) { return self }
   spread = @spread.after(step.deed.giver, @leaving(step), step.deed.split)
     else panic("a deed that's applied conveys no more than its giver held")
-  Burden { ..self, spread }
+  Burden { ..self, spread: Frozen.of(spread) }
 }
