@@ -54,6 +54,7 @@ pub type History {
   pub readonly events: List<Event>,
   pub readonly stops: List<Stop>,
 }
+  claim stops.are_right(@stops, @chain)
   claim @events.size == @chain.steps.size + 1
   claim every number, event in @events {
     event.number == number
@@ -102,6 +103,7 @@ pub spec fn Verdict.says(self, is_applied: Bool, is_flagged: Bool) -> Bool {
 
 pub fn History.new(record: Record) -> History {
   claim result.chain.is_of(record.title, record.deeds)
+  claim stops.take_each(result.stops, result.chain, record.annotations)
   claim result.names == record.names and identical(result.hectares, record.hectares)
 
   chain = Chain(record.title, record.deeds)
@@ -199,13 +201,17 @@ pub fn History.after(self, number: Size) -> read Holdings {
 pub fn History.latest_on(self, day: Int) -> Size? {
   claim (result is none) == (day < @events[0].entry.date.day_number())
   claim if result is some(latest) {
-    latest < @stops.size and every number, event in @events {
+    latest < @stops.size
+      and every number, stop in @stops { (number <= latest) == (stop.day() <= day) }
+  }
+
+  claim if result is some(latest) {
+    every number, event in @events {
       (number <= @stops[latest].event) == (event.entry.date.day_number() <= day)
     }
   }
 
-  if day < @chain.title.entry.day() { return none }
-  @stops[1..].partition_point(stop => stop.entry.day() <= day)
+  stops.latest_on(@stops, @chain, day)
 }
 
 pub fn History.last_stop(self) -> read Stop { @stops[@stops.size - 1] }
@@ -275,6 +281,11 @@ pub fn History.awaited_by(self, person: Person, number: Size) -> List<Size> {
 // The charges that go to the receivers of the deed at a stop.
 pub fn History.passed_on_at(self, stop: Size) -> List<Part> {
   require 0 < stop < @stops.size and @stops[stop].act is :deed
+  claim burden.are_parts_passed(
+    result,
+    @stops[stop - 1].burdens,
+    @chain.steps[@stops[stop].event - 1],
+  )
 
   before = @stops[stop - 1]
   burden.parts_passed(before.burdens, @chain.steps[before.event])
@@ -307,6 +318,19 @@ pub fn History.owners_at(self, stop: Size) -> List<Owner> {
       and owner.is_contested == holds_kept_share(@chain.steps, @stops[stop].event, owner.person)
   }
 
+  // A charged share is never listed without each of its charges.
+  claim every owner in result {
+    burden.are_parts_on(owner.charges, @stops[stop].burdens, owner.person)
+  }
+
+  // Between them they carry the whole of each charge, and none has more of it than their share.
+  claim every carried in @stops[stop].burdens {
+    carried.fits(truth)
+      and (carried.size.top() == 0
+        or result.map(owner => owner.person).sum(person => carried.weight_of(person))
+          == carried.total_weight())
+  }
+
   // No share is lost between the chain and the list.
   claim result.sum(owner => truth.parts_of(owner.person)) == truth.all_parts()
 
@@ -330,6 +354,14 @@ pub fn History.owners_at(self, stop: Size) -> List<Owner> {
       is_contested: @events[number].contested.has(person),
       charges: burden.parts_on(@stops[stop].burdens, person),
     })
+  }
+
+  prove owners.map(owner => owner.person) == people
+  prove every carried in @stops[stop].burdens {
+    carried.size.top() == 0
+      or people.sum(person => carried.weight_of(person)) == carried.total_weight()
+  } by {
+    burden.owners_carry_all(carried, held, people)
   }
 
   owners

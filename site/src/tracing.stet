@@ -58,6 +58,9 @@ pub fn Trace.new(history: History, person: Person, stop: Size, day: Int) -> Trac
     }
   }
 
+  // A charged share is never traced without each of its charges.
+  claim burden.are_parts_on(result.charges, history.stops[stop].burdens, person)
+
   // It knows each break from which the owner awaits a share, and no other.
   claim result.awaited.is_empty() != awaits_share(steps, number, person)
   claim every cause: Size {

@@ -93,14 +93,3 @@ pub fn Chain.after(self, count: Size) -> read Holdings {
 
   if count == 0 { @opening } else { @steps[count - 1].after }
 }
-
-// How many deeds have been taken by the end of `day`, or none if that's before the title.
-pub fn Chain.count_on(self, day: Int) -> Size? {
-  claim (result is none) == (day < @title.entry.date.day_number())
-  claim if result is some(count) {
-    count <= @steps.size and every i, step in @steps { (i < count) == (day_of(step.deed) <= day) }
-  }
-
-  if day < @title.entry.day() { return none }
-  @steps.partition_point(step => step.deed.entry.day() <= day)
-}

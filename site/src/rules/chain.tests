@@ -32,11 +32,6 @@ test "deeds are taken by date, and those of one day in the order given" {
     == [(0, true), (3, false), (2, true)]
 }
 
-test "a deed counts from its own day" {
-  chain = chain_of([conveys(0, everything, [2], day: 5), conveys(1, everything, [2], day: 5)])
-  expect [-1, 0, 4, 5, 99_999].map(day => chain.count_on(day)) == [none, 0, 0, 2, 2]
-}
-
 test "the chain agrees with a plain list of fractions" (sketches: List<Sketch>) {
   var plain = List.filled_by(cast_size, person => ratio(if person < 2 { 1 } else { 0 }, 2))
   for step in chain_of(sketched(sketches)).steps {

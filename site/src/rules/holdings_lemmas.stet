@@ -16,7 +16,7 @@ proof fn covered_after_cutting(
   order_is_kept(amount.top() * whole, held * amount.bottom(), worth.bottom())
 }
 
-proof fn order_is_kept(a: Int, b: Int, factor: Int) {
+pub proof fn order_is_kept(a: Int, b: Int, factor: Int) {
   require factor > 0
   claim (a <= b) == (a * factor <= b * factor)
 }
@@ -41,4 +41,50 @@ proof fn moved_after_cutting(
   }
 
   claim is_moved(before, after, giver, amount, split)
+}
+
+// Any list of different people that has every holder in it accounts for all the parts.
+pub proof fn all_are_counted(held: Holdings, people: [Person]) {
+  require every later, person in people {
+    every earlier in 0..later { people[earlier] != person }
+  }
+
+  require every person: Person { held.parts_of(person) == 0 or people.has(person) }
+  claim people.sum(person => held.parts_of(person)) == held.all_parts()
+
+  counted_up_to(held, people, held.parts.size)
+  prove every person in people {
+    part_below(held, person, held.parts.size) == held.parts_of(person)
+  }
+}
+
+spec fn part_below(held: Holdings, person: Int, limit: Int) -> Int {
+  if person < limit { held.parts_of(person) } else { 0 }
+}
+
+proof fn counted_up_to(held: Holdings, people: [Person], limit: Size) {
+  require limit <= held.parts.size
+  require every later, person in people {
+    every earlier in 0..later { people[earlier] != person }
+  }
+
+  require every person: Person { held.parts_of(person) == 0 or people.has(person) }
+  claim people.sum(person => part_below(held, person, limit)) == count_all(held.parts[..limit])
+
+  if limit > 0 {
+    counted_up_to(held, people, limit - 1)
+    one_more_is_counted(held, people, limit - 1)
+  }
+}
+
+proof fn one_more_is_counted(held: Holdings, people: [Person], next: Person) {
+  require every later, person in people {
+    every earlier in 0..later { people[earlier] != person }
+  }
+
+  claim people.sum(person => part_below(held, person, next + 1))
+    == people.sum(person => part_below(held, person, next))
+      + if people.has(next) { held.parts_of(next) } else { 0 }
+
+  if people.size > 0 { one_more_is_counted(held, people[..people.size - 1], next) }
 }
