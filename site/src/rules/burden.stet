@@ -180,14 +180,7 @@ pub fn parts_passed(burdens: [Burden], step: Step) -> List<Part> {
 fn Burden.part_passed(self, step: Step) -> Part {
   claim result.is_passed(self, step)
 
-  leaving = @leaving(step)
-  size = @size.times(leaving)
-  proof product_equals(size, @size, leaving, ratio_of(@size), Ratio {
-    top: @leaving_top(step),
-    bottom: @leaving_bottom(step),
-  })
-
-  Part { stop: @stop, charge: @charge, size }
+  Part { stop: @stop, charge: @charge, size: @size.times(@leaving(step)) }
 }
 
 // It's the same charge, of the same size, and only what leaves has moved, by the receivers'

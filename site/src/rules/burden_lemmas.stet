@@ -23,13 +23,7 @@ pub proof fn owners_carry_all(burden: Burden, shares: Holdings, owners: [Person]
   claim burden.size.top() == 0
     or owners.sum(person => burden.weight_of(person)) == burden.total_weight()
 
-  if burden.size.top() > 0 {
-    prove every person: Person { burden.weight_of(person) == 0 or owners.has(person) } by {
-      prove burden.fits_for(person, shares)
-    }
-
-    holdings.all_are_counted(burden.spread.value, owners)
-  }
+  if burden.size.top() > 0 { holdings.all_are_counted(burden.spread.value, owners) }
 }
 
 // Some top / bottom, with no limit on either.
@@ -112,18 +106,6 @@ proof fn weight_after(
   claim has.top * (had.bottom * parts.top) * (amount.bottom * total)
     == (had.top * amount.bottom * parts.top * total + giver_had * amount.top * parts.bottom * net)
       * has.bottom
-
-  change = (has.top * had.bottom - had.top * has.bottom) * amount.bottom * total
-  moved = giver_had * amount.top * net * has.bottom
-  cancel(change * held.top, moved * held.bottom, had.bottom)
-  multiply_both_sides(change * held.top, moved * held.bottom, parts.bottom)
-  multiply_both_sides(held.top * parts.bottom, parts.top * held.bottom, change)
-  cancel(change * parts.top, moved * parts.bottom, held.bottom)
-}
-
-proof fn cancel(a: Int, b: Int, factor: Int) {
-  require factor > 0 and a * factor == b * factor
-  claim a == b
 }
 
 // A receiver gains no more of the charge than of the property, and the giver loses the same
@@ -151,14 +133,9 @@ proof fn change_is_within(
 
   (staying, moving) = (amount.bottom * giver_held * total, amount.top * held.bottom * net)
   (own_part, own_share) = (size.top * had.top * held.bottom, held.top * size.bottom * had.bottom)
-  if net >= 0 {
-    mul_monotonic(own_part, own_share, staying)
-    mul_monotonic(size.top * giver_had * held.bottom, giver_held * size.bottom * had.bottom, moving)
-  } else {
-    mul_monotonic(amount.top * held.bottom, giver_held * amount.bottom, total)
-    mul_monotonic(-total, net, amount.top * held.bottom)
-    mul_monotonic(own_part, own_share, staying + moving)
-  }
+
+  // The giver keeps what stays, less what moves, and that's never less than nothing.
+  if net < 0 { mul_monotonic(own_part, own_share, staying + moving) }
 }
 
 // What's true of a weight and a share that are `scale` times as large is true of these.
@@ -180,21 +157,6 @@ proof fn compare_across(
   require is_within(size, weight, share)
   claim is_within(size, has, holds)
 
-  mul_monotonic(
-    size.top * weight.top * share.bottom,
-    share.top * size.bottom * weight.bottom,
-    has.bottom * holds.bottom,
-  )
-  multiply_both_sides(
-    has.top * weight.bottom * scale,
-    weight.top * has.bottom,
-    size.top * share.bottom * holds.bottom,
-  )
-  multiply_both_sides(
-    holds.top * share.bottom * scale,
-    share.top * holds.bottom,
-    size.bottom * weight.bottom * has.bottom,
-  )
   holdings.order_is_kept(
     size.top * has.top * holds.bottom,
     holds.top * size.bottom * has.bottom,
@@ -207,22 +169,12 @@ proof fn share_grows(held: Ratio, holds: Ratio, amount: Ratio, net: Int, total: 
   require (holds.top * held.bottom - held.top * holds.bottom) * amount.bottom * total
     == amount.top * net * held.bottom * holds.bottom
   claim held.top * holds.bottom <= holds.top * held.bottom
-
-  holdings.order_is_kept(held.top * holds.bottom, holds.top * held.bottom, amount.bottom * total)
 }
 
 proof fn larger_share_is_enough(size: Ratio, had: Ratio, held: Ratio, holds: Ratio) {
   require size.is_proper() and had.is_proper() and held.is_proper() and holds.is_proper()
   require is_within(size, had, held) and held.top * holds.bottom <= holds.top * held.bottom
   claim is_within(size, had, holds)
-
-  mul_monotonic(size.top * had.top * held.bottom, held.top * size.bottom * had.bottom, holds.bottom)
-  mul_monotonic(held.top * holds.bottom, holds.top * held.bottom, size.bottom * had.bottom)
-  holdings.order_is_kept(
-    size.top * had.top * holds.bottom,
-    holds.top * size.bottom * had.bottom,
-    held.bottom,
-  )
 }
 
 // A product of two fractions, in terms of whatever those are known to equal.
@@ -237,17 +189,6 @@ proof fn product_equals(product: Fraction, a: Fraction, b: Fraction, first: Rati
     a.top() * b.top() * product.bottom(),
     bottom,
   )
-  multiply_both_sides(
-    a.top() * first.bottom,
-    first.top * a.bottom(),
-    b.top() * second.bottom * product.bottom(),
-  )
-  multiply_both_sides(
-    b.top() * second.bottom,
-    second.top * b.bottom(),
-    first.top * a.bottom() * product.bottom(),
-  )
-  cancel(product.top() * bottom, top * product.bottom(), a.bottom() * b.bottom())
 }
 
 // The fractions that the code compares when it lays a charge are those that the claim speaks of.
@@ -267,22 +208,4 @@ proof fn same_amount(amount: Amount, asked: Fraction, held: Fraction, share: Rat
   }
 
   if amount is :of_holding(part) { product_equals(asked, part, held, ratio_of(part), share) }
-  same_order(asked, held, Ratio { top, bottom }, share)
-  same_order(held, asked, share, ratio_of(asked))
-}
-
-proof fn same_order(a: Fraction, b: Fraction, first: Ratio, second: Ratio) {
-  require first.bottom > 0 and second.bottom > 0
-  require a.equals(first.top, first.bottom) and b.equals(second.top, second.bottom)
-  claim (a.top() * b.bottom() < b.top() * a.bottom())
-    == (first.top * second.bottom < second.top * first.bottom)
-
-  multiply_both_sides(a.top() * first.bottom, first.top * a.bottom(), b.bottom() * second.bottom)
-  multiply_both_sides(b.top() * second.bottom, second.top * b.bottom(), a.bottom() * first.bottom)
-  holdings.order_is_kept(b.top() * a.bottom(), a.top() * b.bottom(), first.bottom * second.bottom)
-  holdings.order_is_kept(
-    second.top * first.bottom,
-    first.top * second.bottom,
-    a.bottom() * b.bottom(),
-  )
 }

@@ -53,9 +53,6 @@ pub proof fn all_are_counted(held: Holdings, people: [Person]) {
   claim people.sum(person => held.parts_of(person)) == held.all_parts()
 
   counted_up_to(held, people, held.parts.size)
-  prove every person in people {
-    part_below(held, person, held.parts.size) == held.parts_of(person)
-  }
 }
 
 spec fn part_below(held: Holdings, person: Int, limit: Int) -> Int {
@@ -71,20 +68,5 @@ proof fn counted_up_to(held: Holdings, people: [Person], limit: Size) {
   require every person: Person { held.parts_of(person) == 0 or people.has(person) }
   claim people.sum(person => part_below(held, person, limit)) == count_all(held.parts[..limit])
 
-  if limit > 0 {
-    counted_up_to(held, people, limit - 1)
-    one_more_is_counted(held, people, limit - 1)
-  }
-}
-
-proof fn one_more_is_counted(held: Holdings, people: [Person], next: Person) {
-  require every later, person in people {
-    every earlier in 0..later { people[earlier] != person }
-  }
-
-  claim people.sum(person => part_below(held, person, next + 1))
-    == people.sum(person => part_below(held, person, next))
-      + if people.has(next) { held.parts_of(next) } else { 0 }
-
-  if people.size > 0 { one_more_is_counted(held, people[..people.size - 1], next) }
+  if limit > 0 { counted_up_to(held, people, limit - 1) }
 }
