@@ -131,3 +131,21 @@ test "each owner's bar is as long as their share" {
     expect (bars[at].width - track * parts / 576.0).abs() < 0.5
   }
 }
+
+test "nothing that's pressed at random breaks a page with charges" {
+  set_time_limit(120s)
+  tab = open_page()
+  open_history(tab, "Fazenda Água Limpa")
+  tab.run_random_steps(60)
+}
+
+test "a shorter history can be opened while the cursor is on a charge that's being traced" {
+  tab = open_page()
+  open_history(tab, "Fazenda Água Limpa")
+  tab.click("Previous deed")
+  tab.click("Trace Tiago Queiroz, 5/48")
+  paste_record(tab, "T-1; 1/1/2000; title; ; Ana\nR-2; 1/1/2000; penhora; Rui; Caio; all")
+  expect owners(tab) == ["Ana 1"] and tab.count(css(".charge-line, .carries, .dots")) == 0
+  expect tab.texts(css(".trouble, .in-force .warning"))
+    == ["Rui held nothing.", "Rui held nothing."]
+}
