@@ -14,14 +14,15 @@ the arithmetic of a chain of title. It knows no law, such as who must inherit or
 
 ## Using it
 
-- **Open** one of three invented farms from Histories, or **paste** your own deeds. Yours are kept
+- **Open** one of four invented farms from Histories, or **paste** your own deeds. Yours are kept
   in this browser, and can be edited, downloaded and removed.
-- **Drag the date,** type one, or step from deed to deed, to list the owners on any day.
+- **Drag the date,** type one, or step from deed to deed, to list the owners on any day, with the
+  charges on each share and all that are in force. Charged stretches of ribbon are dotted.
 - **Zoom** with the wheel, a pinch, or + and −. Press a pin such as "5 deeds" to open a crowded year.
 - **Click an owner or a ribbon** to trace that share back to the title, and copy the trace as text.
 - **Search** the table under Deeds. A date is found as it's shown, as the record writes it, or as
   `17/08/1964` or `1964-08-17`. Any part of one matches, so `1/4` also finds a deed dated `21/4/1950`.
-- **New deed** checks one more deed against the chain as you type it.
+- **New deed** checks one more deed against the chain as you type it, and names the charges it passes on.
 
 A record has a line for each deed, charge and release. Tabs, bars and CSV work too, and so do the
 Portuguese words.
@@ -129,13 +130,17 @@ Where the brief was silent, these were decided.
   That goes for two deeds on one line, and for a cell that runs over several. A line that begins
   with `#` and no digit is a remark, but it can't hold a deed.
 - When part of a merged holding is traced, it's put down to each source in proportion.
+- A holder is shown as written, and isn't among the people that the editor counts. A name that's in a
+  deed is spelled as it is there, even if a charge has it first.
+- The years beside the count of deeds are the deeds' own. The table calls a charge "In force" or
+  "Released" as it is at the record's end, wherever the cursor is.
 - Each deed has some width of its own, so the years aren't evenly spaced.
 - Edit, New deed and Remove begin from a record's latest save, in whichever tab that was made. If two
   tabs change it at the same time, both versions are kept, and the page says so.
 
 ## What's proved, and what's only tested
 
-These are proved for every record, from the deeds that the reader found to the lists that the views
+These are proved for every record, from the lines that the reader found to the lists that the views
 are given. The proofs are about calls that return, and rest on Stet's big integers, dates and sorts.
 
 - The holdings total exactly one whole after every deed, and nobody's is negative.
@@ -157,6 +162,18 @@ are given. The proofs are about calls that return, and rest on Stet's big intege
   gone, and its trace lists that break.
 - A trace has a sentence about an awaited share exactly when its owner awaits one by rule 3, and finds
   just the breaks that it's awaited from. Putting those into words is only tested.
+- All of that goes by the deeds alone, so no charge or release changes it.
+- Every charge and release is taken once, in order of date, and a day's charges follow just the lines
+  up to that day.
+- A charge first lies on every share in full, or on its giver alone, for the lesser of what it's for
+  and what they hold. It keeps that size, and stays in force until a release with its reference.
+- An applied deed moves the same proportion of each charge as of its giver's holding, by the
+  receivers' portions. Nothing else moves one.
+- The listed owners' parts of a charge total exactly what it first lay on, and none exceeds its
+  owner's share.
+- Each owner in the list, and each trace, has just the charges on that share, in the order taken and
+  each with its exact part. A deed is found to pass on just the charges on its giver's share, each with
+  the exact part that goes, and a break none. Putting these into words is only tested.
 
 One thing is proved about saving. A save keeps the new text, and erases no record but the very text
 that the tab began from. The browser has no lock on its storage, so of two saves within a few
@@ -174,10 +191,14 @@ These are only tested.
 - Reading the text, including turning portions into weights and telling who is who. Generated deeds
   are written in many forms, and have to be read as they were meant. Run together or put behind a
   `#`, they have to be read or refused, and never left out. The refusals of rule 8 and the cautions
-  of rule 9 are part of this.
+  of rule 9 are part of this. So are the refusals of rules 10 to 12, finding the charge that a release
+  names, and that the deeds are read the same without the charges.
+- The order of a charge or a release among the other lines of its day.
+- A charge's warning: when it has one, how short it says the charge is, and which moment's breaks it
+  names.
 - That fractions are in lowest terms, and how they're written, rounded and added up for display.
 - That a flag names each break once and in order, and the order of owners whose shares are equal.
-- The claims on paper, and what rule 7 says would still be short.
+- The claims on paper, that charges leave them alone, and what rule 7 says would still be short.
 - How much of a share came by each deed, which is compared with a model that runs forward.
 - Adding a new deed to a record. On generated histories, one for an owner's stated share has to be
   sound unless that's contested, and to change nothing before it.
@@ -186,17 +207,18 @@ These are only tested.
 - The rest of saving: which text a tab begins from, removing and undoing, and asking before the
   editor's text is lost.
 
-Generated histories also compare the chain with a plain list of fractions, and check that the first
-deed which mending a break would change is flagged, or is a break itself.
+Generated histories also compare the chain and the charges with plain lists of fractions, and check
+that the first deed which mending a break would change is flagged, or is a break itself.
 
 Without a graphics card, a record of 100 deeds opened in under a second. One of 300 zoomed jerkily,
-and one of 1,000 took eight seconds to open and was too dense to read.
+and one of 1,000 took eight seconds to open and was too dense to read. Thirty charges added
+little to the one of 300, and a hundred that were never released doubled the time for 1,000.
 
 ## The code
 
 | In site/src | |
 |-|-|
-| rules/ | Fractions, holdings, the chain, flags and sources, with their claims |
+| rules/ | Fractions, holdings, the chain, flags, sources and charges, with their claims |
 | reading/ | From pasted text to deeds |
 | history, tracing | The owners, breaks and traces that the page lists, with their claims |
 | drafting, clues, wording | What else the page says about a record |
@@ -204,6 +226,9 @@ and one of 1,000 took eight seconds to open and was too dense to read.
 | keeping | What a save may do to the kept records, with its claims |
 | desk, stage, shelf | The state: what's open, how it's zoomed, and what's saved |
 | views/ | The markup and its styles |
+
+An *event* is the title or a deed. A *stop* is an event, a charge or a release. The rules for shares go
+by events, and the cursor, the picture and the table go by stops, so each has both numbers.
 
 It uses Stet's look, data_table, gestures, code_view's field, uploads' button, icons, dialog, menus,
 tabs, toasts and tooltips. These parts were left:
