@@ -22,7 +22,8 @@ the arithmetic of a chain of title. It knows no law, such as who must inherit or
 - **Click an owner or a ribbon** to trace that share back to the title, and copy the trace as text.
 - **Search** the table under Deeds. A date is found as it's shown, as the record writes it, or as
   `17/08/1964` or `1964-08-17`. Any part of one matches, so `1/4` also finds a deed dated `21/4/1950`.
-- **New deed** checks one more deed against the chain as you type it, and names the charges it passes on.
+- **New deed** checks one more deed against the chain as you type it, and names the charges that
+  it would pass on.
 
 A record has a line for each deed, charge and release. Tabs, bars and CSV work too, and so do the
 Portuguese words.
