@@ -18,6 +18,7 @@ the arithmetic of a chain of title. It knows no law, such as who must inherit or
   in this browser, and can be edited, downloaded and removed.
 - **Drag the date,** type one, or step from deed to deed, to list the owners on any day, with the
   charges on each share and all that are in force. Charged stretches of ribbon are dotted.
+- **Copy the owners** as text, with their shares over one denominator, to recite them in a new deed.
 - **Zoom** with the wheel, a pinch, or + and −. Press a pin such as "5 deeds" to open a crowded year.
 - **Click an owner or a ribbon** to trace that share back to the title, and copy the trace as text.
 - **Search** the table under Deeds. A date is found as it's shown, as the record writes it, or as
@@ -117,6 +118,19 @@ giver holds. Receivers share equally, apart from a portion in brackets.
     - Charges may overlap, so those on one share can add up to more than it. None ranks above another.
     - Only a release ends one, even after an auction, a sale to its holder or a usufructuary's death.
     - A charge can't be released in part, or pass to another holder.
+16. **Copy the owners** copies exactly the owners' shares at the cursor, even while a trace of another
+    moment is open. It changes neither the record, the cursor nor the trace. Before the title there's
+    no button.
+    - The first line names the property, and ends "owners at the end of 19 Nov 1984", or partway
+      through a day "owners after R-2, on 1 Jan 1950".
+    - Each owner has a line, in the page's order and spelling, as in "Eva Prado: 4/12, 20 ha". A
+      contested owner's ends " (contested)". Claims on paper and charges are left out.
+    - Every share is over the least denominator that they have in common, however large, and the
+      numerators add up to it, as in the last line, "Total: 12/12, 60 ha". A sole owner has 1/1. The
+      page itself shows fractions in lowest terms.
+    - Hectares are written as on the page, with ≈ where they're rounded, so they may not add up to the
+      total's. A record with no area has none.
+17. Dots and hatching keep clear of every name and fraction on the ribbons.
 
 Where the brief was silent, these were decided.
 
