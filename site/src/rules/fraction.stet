@@ -28,7 +28,7 @@ pub fn Fraction.new(numerator: Nat, denominator: Nat) -> Fraction {
   Fraction { numerator, denominator }
 }
 
-fn exact_quotient(number: Nat, divisor: Nat) -> Nat? {
+pub fn exact_quotient(number: Nat, divisor: Nat) -> Nat? {
   claim if result is some(quotient) {
     divisor.value() > 0 and quotient.value() * divisor.value() == number.value()
   }

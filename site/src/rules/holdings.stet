@@ -6,7 +6,7 @@ import ./fraction { Fraction }
 part holdings_lemmas
 
 // The property is cut into `whole` equal parts, and each person holds some number of them.
-pub type Holdings { parts: List<Nat>, whole: Nat }
+pub type Holdings { parts: List<Nat>, pub readonly whole: Nat }
   // The shares always total one whole property.
   claim @parts.sum(held => held.value()) == @whole.value()
   claim @whole.value() > 0
@@ -38,6 +38,27 @@ pub fn Holdings.share(self, person: Person) -> Fraction {
   claim result.equals(@parts_of(person), @all_parts())
 
   if person < @parts.size { Fraction(@parts[person], @whole) } else { Fraction(Nat.zero(), @whole) }
+}
+
+// A person's share is this many parts of `whole`.
+pub fn Holdings.numerator(self, person: Person) -> Nat {
+  claim result.value() == @parts_of(person)
+
+  if person < @parts.size { @parts[person] } else { Nat.zero() }
+}
+
+// The same shares, with the property cut into as few parts as they allow.
+pub fn Holdings.in_lowest_terms(self) -> Holdings {
+  claim every person: Person {
+    result.parts_of(person) * @all_parts() == @parts_of(person) * result.all_parts()
+  }
+
+  // The library's gcd isn't proved, so it only proposes a divisor.
+  var common = @whole
+  for held in @parts { common = common.gcd(held) }
+  whole = fraction.exact_quotient(@whole, common) else return self
+  parts = joined(@parts, common) else return self
+  Holdings { parts, whole }
 }
 
 pub fn Holdings.has_share(self, person: Person) -> Bool {
@@ -163,6 +184,26 @@ fn cut(parts: [Nat], pieces: Nat) -> List<Nat> {
   }
 
   smaller
+}
+
+// Undoes a cut, unless someone's parts can't be put together that many at a time.
+fn joined(parts: [Nat], pieces: Nat) -> List<Nat>? {
+  claim if result is some(larger) { count_all(larger) * pieces.value() == count_all(parts) }
+  claim if result is some(larger) {
+    every person: Person {
+      count_of(larger, person) * pieces.value() == count_of(parts, person)
+    }
+  }
+
+  var larger = List<Nat>()
+  for at, held in parts {
+    invariant larger.size == at and count_all(larger) * pieces.value() == count_all(parts[..at])
+    invariant every i in 0..at { larger[i].value() * pieces.value() == parts[i].value() }
+
+    larger.push(try fraction.exact_quotient(held, pieces))
+  }
+
+  larger
 }
 
 fn make_room(edit parts: List<Nat>, person: Person) {

@@ -1,0 +1,69 @@
+// The owners as a new deed recites them, over one denominator so that those who sign can add up.
+import big { Nat }
+import ./dates
+import ./history { History, Owner }
+import ./rules/deed { Person }
+import ./rules/dependence { holds_kept_share }
+import ./rules/fraction { Fraction }
+import ./rules/holdings
+
+data Line { owner: Owner, numerator: Nat }
+
+type Recital { lines: List<Line>, denominator: Nat }
+  // Those who sign find one whole property, with nothing missing and nothing over.
+  claim @lines.sum(line => line.numerator.value()) == @denominator.value()
+  claim @denominator.value() > 0
+
+// The owners just after a stop.
+fn Recital.new(history: History, stop: Size) -> Recital {
+  spec event = history.stops[stop].event
+  spec truth = history.chain.holdings_after(event)
+
+  // Everyone who holds something has one line, and nobody else has, whatever they own on paper.
+  claim every person: Person {
+    (any line in result.lines { line.owner.person == person }) == (truth.parts_of(person) > 0)
+  }
+
+  claim every later, line in result.lines {
+    every earlier in 0..later { result.lines[earlier].owner.person != line.owner.person }
+  }
+
+  // Each name stands beside exactly that person's share.
+  claim every line in result.lines {
+    history.names.get(line.owner.person) == line.owner.name
+      and line.numerator.value() * truth.all_parts()
+        == truth.parts_of(line.owner.person) * result.denominator.value()
+      and line.owner.is_contested == holds_kept_share(history.chain.steps, event, line.owner.person)
+  }
+
+  held = history.after(history.stops[stop].event).in_lowest_terms()
+  owners = history.owners_at(stop)
+  lines = owners.map(owner => Line { owner, numerator: held.numerator(owner.person) })
+  proof holdings.all_are_counted(held, owners.map(owner => owner.person))
+  Recital { lines, denominator: held.whole }
+}
+
+// The text to copy, for a stop that's on `day` or is the last before it.
+pub fn report(history: History, stop: Size, day: Int) -> Text {
+  recital = Recital(history, stop)
+  whole = recital.denominator.decimal()
+  var lines: List<Text> = ["{history.property}: owners {moment(history, stop, day)}"]
+  for Line { owner, numerator } in recital.lines {
+    mark = if owner.is_contested { " (contested)" } else { "" }
+    lines.push("{owner.name}: {numerator}/{whole}{hectares(history, owner.share)}{mark}")
+  }
+
+  lines.push("Total: {whole}/{whole}{hectares(history, fraction.one())}")
+  lines.join("\n")
+}
+
+fn moment(history: History, stop: Size, day: Int) -> Text {
+  date = dates.written(dates.date_of(day))
+  if history.latest_on(day) == stop { return "at the end of {date}" }
+  "after {history.stops[stop].entry.reference}, on {date}"
+}
+
+fn hectares(history: History, share: Fraction) -> Text {
+  area = history.hectares else return ""
+  ", {share.times(area).decimal()} ha"
+}
