@@ -1,15 +1,16 @@
 header {
-  align-items: end;
+  align-items: start;
   display: flex;
   flex-wrap: wrap;
   gap: 0.5rem;
   justify-content: space-between;
-  padding: 0 0.5rem 0.6rem;
+  padding: 0 0.5rem 0.3rem;
 }
 
 h2 { font-size: 1.55rem; margin: 0 }
 hgroup { gap: 0 }
 hgroup p { margin: 0 }
+.controls { align-items: end; display: flex; flex-direction: column; gap: 2px }
 input { width: auto }
 ul { list-style: none; margin: 0; padding: 0 }
 li { margin: 0 }
@@ -94,5 +95,10 @@ li { margin: 0 }
 
 /* Beside a trace the list keeps one height, so that the trace stays still as the cursor moves. */
 @media (min-width: 901px) {
-  .is-brief { flex: none; height: min(23.6rem, 48%); overflow-y: auto }
+  .is-brief { flex: none; height: min(24.5rem, 48%); overflow-y: auto }
+}
+
+@media (max-width: 600px) {
+  .controls { align-items: center; flex: 100%; flex-flow: row wrap; justify-content: space-between }
+  .controls button { padding-inline: 0.3rem }
 }

@@ -1,12 +1,15 @@
 // The list of who owns the property on the cursor's day.
+import icons { Icon }
 import ../dates
 import ../desk
 import ../history { Owner }
+import ../recital
 import ../rules/fraction { Fraction }
 import ../rules/paper { Claims }
 import ../stage
 import ../wording
 import ./charges { Charges }
+import ./copying
 
 pub view Owners() {
   <section class="owners" class.is-brief={desk.traced is not none} aria-label="Owners">
@@ -49,13 +52,30 @@ view DayPicker() {
       </p>
       <h2>{dates.written(@date)}</h2>
     </hgroup>
-    <input
-      type="date"
-      aria-label="Day"
-      value={@date}
-      on.change={stage.visit(:on_day(value.day_number()))}
-    />
+    <div class="controls">
+      <input
+        type="date"
+        aria-label="Day"
+        value={@date}
+        on.change={stage.visit(:on_day(value.day_number()))}
+      />
+      <CopyButton/>
+    </div>
   </header>
+}
+
+view CopyButton() {
+  number = desk.current else return
+
+  <button
+    class="ghost small"
+    on.click={copying.copy_text(
+      recital.report(desk.opened, number, desk.day),
+      "The owners are copied.",
+    )}
+  >
+    <Icon name={icons.clipboard_copy}/>"Copy the owners"
+  </button>
 }
 
 view OwnerRow(owner: Owner) {

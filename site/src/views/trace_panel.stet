@@ -1,11 +1,11 @@
 // The deeds that a traced share depends on, from the latest back to the title.
 import icons { Icon }
-import widgets/toasts
 import ../desk
 import ../history { Event }
 import ../stage
 import ../tracing { Trace }
 import ../wording
+import ./copying
 
 pub view TracePanel(traced: Trace) {
   <section class="trace" aria-label="Trace">
@@ -15,7 +15,7 @@ pub view TracePanel(traced: Trace) {
         class="ghost icon small"
         aria-label="Copy the trace"
         data-tip="Copy as text"
-        on.click={copy_text(traced.report(desk.opened))}
+        on.click={copying.copy_text(traced.report(desk.opened), "The trace is copied.")}
       >
         <Icon name={icons.clipboard_copy}/>
       </button>
@@ -60,14 +60,4 @@ view Link(traced: Trace, event: Event) {
       </span>
     </button>
   </li>
-}
-
-action copy_text(text: Text) {
-  skip if running
-
-  if await Clipboard.write(text) {
-    toasts.show("The trace is copied.", kind: :success)
-  } else {
-    toasts.show("This browser wouldn't copy it.", kind: :error)
-  }
 }
