@@ -43,7 +43,7 @@ view Ribbon(stretch: Stretch, outline: Str, on.press) {
   >
     <title>{@owner}</title>
   </path>
-  if stretch.standing == :contested { <path class="stripes" d={outline} fill="url(#contested)"/> }
+  if stretch.standing == :contested { <Stripes outline={outline}/> }
 }
 
 // A share fades from its giver's dye to its receiver's as it changes hands.
@@ -68,12 +68,19 @@ view Passing(name: Literal, flow: Flow, number: Size, on.press) {
     </title>
   </path>
   if desk.opened.events[@before.event].contested.has(flow.giver) {
-    <path class="stripes" d={@outline} fill="url(#contested)"/>
+    <Stripes outline={@outline}/>
   }
   if @before.is_charged(flow.giver) { <Dots outline={@outline}/> }
 }
 
+// The mark of a contested share.
+view Stripes(outline: Str) {
+  <path class="stripes" d={outline} fill="url(#contested)" mask="url(#clear-of-labels)"/>
+}
+
 // The mark of a charge, which shows through a contested share's stripes.
 view Dots(outline: Str) {
-  if not outline.is_empty() { <path class="dots" d={outline} fill="url(#charged)"/> }
+  if not outline.is_empty() {
+    <path class="dots" d={outline} fill="url(#charged)" mask="url(#clear-of-labels)"/>
+  }
 }

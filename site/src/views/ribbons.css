@@ -11,25 +11,17 @@
 
 @keyframes unroll { from { clip-path: inset(0 0 0 100%) } to { clip-path: inset(0) } }
 
-.label {
-  dominant-baseline: central;
-  fill: #1f1b15;
-  font-size: 12px;
-  paint-order: stroke;
-  stroke: var(--dye);
-  stroke-linejoin: round;
-  stroke-width: 4px;
-}
+text { dominant-baseline: central; font-size: 12px; stroke-linejoin: round }
+.label { fill: #1f1b15; paint-order: stroke; stroke: var(--dye); stroke-width: 4px }
+
+/* A thinner pen lets a mark pass for an accent, and a thicker one leaves a thin ribbon no marks. */
+.clearing { stroke: black; stroke-width: 11px }
 
 .share { font-weight: 700 }
 .upright { text-anchor: middle }
 
-.label.on-paper {
-  fill: var(--break);
-  font-style: italic;
-  stroke: var(--paper);
-  stroke-width: 5.5px;
-}
+.on-paper { font-style: italic }
+.label.on-paper { fill: var(--break); stroke: var(--paper); stroke-width: 5.5px }
 
 .over-trace .label:not(.on-paper) {
   fill: var(--ink);

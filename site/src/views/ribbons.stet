@@ -10,6 +10,10 @@ import ./paper_trail { PaperTrail }
 
 pub view Ribbons(on.press: Hold) {
   live in_sight = stage.stretches.filter(stretch => stretch.is_in_sight(stage.line))
+  live labeled = @in_sight.map(stretch => {
+    short = stage.short_names[stretch.person]
+    (stretch, labels.labels(stretch, short, desk.opened, stage.layout, stage.line))
+  })
 
   <defs>
     <pattern
@@ -32,6 +36,15 @@ pub view Ribbons(on.press: Hold) {
     >
       <circle class="dot" cx="4.6" cy="8.5" r="2.2"/>
     </pattern>
+    // Each label is drawn here again with a thick pen, so the marks keep clear of it in any font.
+    <mask id="clear-of-labels">
+      <rect width="100%" height="100%" fill="white"/>
+      for (stretch, found) in @labeled key (stretch.person, stretch.first) {
+        for at, label in found key at {
+          <Lettering class="clearing" label={label} stretch={stretch}/>
+        }
+      }
+    </mask>
   </defs>
   <g class="all" class.is-faded={desk.traced is not none}>
     <Bands name="all" layout={stage.layout} stretches={@in_sight} on.press={on.press(value)}/>
@@ -43,11 +56,8 @@ pub view Ribbons(on.press: Hold) {
     <PaperTrail in_sight={@in_sight}/>
   </g>
   <g class="labels" class.over-trace={desk.traced is not none}>
-    for stretch in @in_sight key (stretch.person, stretch.first) {
-      short = stage.short_names[stretch.person]
-      for at, label in labels.labels(stretch, short, desk.opened, stage.layout, stage.line) key at {
-        <Name label={label} stretch={stretch}/>
-      }
+    for (stretch, found) in @labeled key (stretch.person, stretch.first) {
+      for at, label in found key at { <Name label={label} stretch={stretch}/> }
     }
   </g>
 }
@@ -68,14 +78,23 @@ view Thread(traced: Trace) {
 }
 
 view Name(label: Label, stretch: Stretch) {
-  <text
-    class="label {label.form.name} dye-{stage.dyes[stretch.person]}"
-    class.on-paper={stretch.standing == :on_paper}
+  <Lettering
+    class="label dye-{stage.dyes[stretch.person]}"
     class.is-faded={
       desk.traced is some(traced)
         and not traced.passes_through(stretch.person, stretch.first, stretch.last)
     }
+    label={label}
+    stretch={stretch}
+  />
+}
+
+view Lettering(label: Label, stretch: Stretch, ...text) {
+  <text
+    class={label.form.name}
+    class.on-paper={stretch.standing == :on_paper}
     transform={placement(label)}
+    ...
   >
     if label.form == :two_lines {
       <tspan y="-7">"{label.name} "</tspan>

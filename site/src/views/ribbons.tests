@@ -1,6 +1,9 @@
 import test_tabs { BrowserTab, css, wait }
 import ../charge_cases { charged_and_broken, inherited_mortgage }
-import ../page_helpers { open_page, owners, paste_halves_then, paste_record, ribbon, thickness }
+import ../page_helpers {
+  open_history, open_page, owners, paste_halves_then, paste_record, ribbon, thickness,
+}
+import ../samples { Sample }
 
 with test_tabs
 
@@ -124,4 +127,39 @@ test "a share that's contested and charged has both marks, in a trace too" {
   expect count_by_owner(tab, ".all", "+ .stripes + .dots") == [2, 0, 0, 1]
   expect count_by_owner(tab, ".thread", "+ .stripes + .dots") == [1, 0, 0, 1]
   expect count_by_owner(tab, ".all", "+ .dots") == [1, 0, 0, 0]
+}
+
+// A test can't read a picture's pixels, so this checks the mask that holds the marks back.
+fn expect_marks_clear_of_labels(tab: BrowserTab) {
+  expect tab.count(css(`:is(.dots, .stripes):not([mask="url(#clear-of-labels)"])`)) == 0
+  names = tab.texts(css(".label"))
+  expect not names.is_empty() and tab.texts(css("#clear-of-labels .clearing")) == names
+  for at in 1..=names.size {
+    expect tab.attribute(css(".clearing:nth-of-type({at})"), "transform")
+      == tab.attribute(css(".label:nth-of-type({at})"), "transform")
+  }
+}
+
+test "dots and hatching keep clear of every label of each farm, on a desk and on a phone" {
+  set_time_limit(120s)
+  tab = open_page()
+  for sample in Sample.all {
+    open_history(tab, sample.label)
+    for width in [1440, 360] {
+      tab.resize(width, 860)
+      wait(100ms)
+      expect (tab.count(css(".dots, .stripes")) == 0) == (sample == :tres_irmas)
+      expect_marks_clear_of_labels(tab)
+    }
+  }
+}
+
+test "they keep clear in a trace too, and as the labels move in a zoom" {
+  tab = open_page()
+  paste_halves_then(tab, charged_and_broken)
+  tab.click("Trace Eva, 1/4, contested")
+  tab.click("Zoom in")
+  wait(1s)
+  expect tab.count(css(".thread .dots")) > 0 and tab.count(css(".thread .stripes")) > 0
+  expect_marks_clear_of_labels(tab)
 }
