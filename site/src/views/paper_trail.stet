@@ -5,10 +5,18 @@ import ../drawing/shapes { Stretch }
 import ../stage
 
 pub view PaperTrail(in_sight: [Stretch]) {
+  live claims = in_sight.filter(stretch => stretch.standing == :on_paper)
+
   <g class="paper-trail">
-    for stretch in in_sight key (stretch.person, stretch.first) {
-      if stretch.standing != :on_paper { continue }
-      <path class="claim" d={ghosts.claim_line(stretch, stage.layout, stage.line)}/>
+    // What showed of a dash between two words would look like a dot.
+    if not @claims.is_empty() {
+      <g mask="url(#clear-of-labels)">
+        // A mask reaches as far as its group does, and a level line alone has no height.
+        <rect width="100%" height="100%" fill="none"/>
+        for stretch in @claims key (stretch.person, stretch.first) {
+          <path class="claim" d={ghosts.claim_line(stretch, stage.layout, stage.line)}/>
+        }
+      </g>
     }
     for event in desk.opened.events {
       if not shapes.is_bend_in_sight(event.stop, stage.line) { continue }

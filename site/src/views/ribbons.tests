@@ -163,3 +163,9 @@ test "they keep clear in a trace too, and as the labels move in a zoom" {
   expect tab.count(css(".thread .dots")) > 0 and tab.count(css(".thread .stripes")) > 0
   expect_marks_clear_of_labels(tab)
 }
+
+test "a claim's dashes don't show between the words of its label" {
+  tab = open_page()
+  masked = tab.count(css(`[mask="url(#clear-of-labels)"] > .claim`))
+  expect masked > 0 and masked == tab.count(css(".claim"))
+}
