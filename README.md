@@ -130,7 +130,9 @@ giver holds. Receivers share equally, apart from a portion in brackets.
       page itself shows fractions in lowest terms.
     - Hectares are written as on the page, with ≈ where they're rounded, so they may not add up to the
       total's. A record with no area has none.
-17. Dots and hatching keep clear of every name and fraction on the ribbons.
+17. Dots, hatching and the dashes of a claim on paper keep about five pixels clear of every name and
+    fraction in the picture. So a stretch that's hardly larger than its label shows few marks or none,
+    until it's zoomed.
 
 Where the brief was silent, these were decided.
 
@@ -189,10 +191,16 @@ are given. The proofs are about calls that return, and rest on Stet's big intege
 - Each owner in the list, and each trace, has just the charges on that share, in the order taken and
   each with its exact part. A deed is found to pass on just the charges on its giver's share, each with
   the exact part that goes, and a break none. Putting these into words is only tested.
+- The owners to be copied are everyone who holds something, once each, and are marked as contested
+  exactly when rule 3 says. Each numerator, over the common denominator, is exactly that owner's share,
+  and the numerators add up to it. Writing them out is only tested.
 
 One thing is proved about saving. A save keeps the new text, and erases no record but the very text
 that the tab began from. The browser has no lock on its storage, so of two saves within a few
 milliseconds, one could still be lost.
+
+One is proved about the clipboard. Unless the browser has taken the text, the only message that copying
+can show is an error. That rests on Stet's experimental model of a page.
 
 The claims take rule 3 from rules/dependence.stet, and rule 4 from the top of rules/sources.stet.
 Those definitions never run, and call none of the code that they judge. No proof can show that they
@@ -212,13 +220,16 @@ These are only tested.
 - A charge's warning: when it has one, how short it says the charge is, and which moment's breaks it
   names.
 - That fractions are in lowest terms, and how they're written, rounded and added up for display.
+- That the copied denominator is the least, which is compared with a plain model. So are the copied
+  shares. Their order and hectares, and that copying changes nothing, are tested by examples.
 - That a flag names each break once and in order, and the order of owners whose shares are equal.
 - The claims on paper, that charges leave them alone, and what rule 7 says would still be short.
 - How much of a share came by each deed, which is compared with a model that runs forward.
 - Adding a new deed to a record. On generated histories, one for an owner's stated share has to be
   sound unless that's contested, and to change nothing before it.
 - Which day and which owner the page asks about, the rest of its wording, and all that it shows and
-  draws. Page tests read back its figures, its flags and the ribbons' thicknesses.
+  draws. Page tests read back its figures, its flags and the ribbons' thicknesses. They check that
+  a mask keeps the marks from each label, but how clear that leaves it was only measured by hand.
 - The rest of saving: which text a tab begins from, removing and undoing, and asking before the
   editor's text is lost.
 
@@ -236,6 +247,7 @@ little to the one of 300, and a hundred that were never released doubled the tim
 | rules/ | Fractions, holdings, the chain, flags, sources and charges, with their claims |
 | reading/ | From pasted text to deeds |
 | history, tracing | The owners, breaks and traces that the page lists, with their claims |
+| recital | The owners over one denominator, with its claims, and the text that's copied |
 | drafting, clues, wording | What else the page says about a record |
 | drawing/ | The picture's geometry, as plain functions |
 | keeping | What a save may do to the kept records, with its claims |
