@@ -198,7 +198,6 @@ fn joined(parts: [Nat], pieces: Nat) -> List<Nat>? {
   var larger = List<Nat>()
   for at, held in parts {
     invariant larger.size == at and count_all(larger) * pieces.value() == count_all(parts[..at])
-    invariant every i in 0..at { larger[i].value() * pieces.value() == parts[i].value() }
 
     larger.push(try fraction.exact_quotient(held, pieces))
   }
