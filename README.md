@@ -157,8 +157,12 @@ Where the brief was silent, these were decided.
 
 ## What's proved, and what's only tested
 
-These are proved for every record, from the lines that the reader found to the lists that the views
-are given. The proofs are about calls that return, and rest on Stet's big integers, dates and sorts.
+The proofs are about what's worked out from a record, and hold for every record. Reading the pasted
+text is only tested, and so is putting the answers into words and pictures. So a line that's misread or
+missed can still give wrong owners. The proofs take Stet's big integers, dates and sorts on trust, and
+don't promise that the page always reaches an answer.
+
+These are proved.
 
 - The holdings total exactly one whole after every deed, and nobody's is negative.
 - Every deed is taken once, in order of date, and those of one day in the order that they were read.
@@ -171,14 +175,14 @@ are given. The proofs are about calls that return, and rest on Stet's big intege
   has their exact share, and is marked as contested exactly when rule 3 says.
 - The list of breaks has those that don't come of an earlier one, each with just the deeds that
   depend on it. It's empty only if every deed was applied.
-- A trace lists exactly the deeds of rule 4, from the latest back. Its conclusion ends "with no
-  break" if none of them is a break, and otherwise goes on "including the".
+- A trace lists exactly the deeds of rule 4, from the latest back. It concludes "with no break" just
+  when none of them is a break.
 - A share that's contested, or that depends on a flagged deed, is never traced "with no break", and
   every break that contests a share is in its trace.
 - After a break, its giver's holding, or their next if they held nothing, is contested until it's all
   gone, and its trace lists that break.
 - A trace has a sentence about an awaited share exactly when its owner awaits one by rule 3, and finds
-  just the breaks that it's awaited from. Putting those into words is only tested.
+  just the breaks that it's awaited from.
 - All of that goes by the deeds alone, so no charge or release changes it.
 - Every charge and release is taken once, in order of date, and a day's charges follow just the lines
   up to that day.
@@ -189,15 +193,17 @@ are given. The proofs are about calls that return, and rest on Stet's big intege
 - The listed owners' parts of a charge total exactly what it first lay on, and none exceeds its
   owner's share.
 - Each owner in the list, and each trace, has just the charges on that share, in the order taken and
-  each with its exact part. A deed is found to pass on just the charges on its giver's share, each with
-  the exact part that goes, and a break none. Putting these into words is only tested.
+  each with its exact part.
+- The list of charges that a deed passes on has just those on its giver's share, each with the exact
+  part that goes. A break's is empty.
 - The owners to be copied are everyone who holds something, once each, and are marked as contested
   exactly when rule 3 says. Each numerator, over the common denominator, is exactly that owner's share,
-  and the numerators add up to it. Writing them out is only tested.
+  and the numerators add up to it.
 
-One thing is proved about saving. A save keeps the new text, and erases no record but the very text
-that the tab began from. The browser has no lock on its storage, so of two saves within a few
-milliseconds, one could still be lost.
+One thing is proved about saving. A save puts the new text in the list of your records, and replaces
+nothing there but the very text that you began to edit. That the browser then stores the list isn't
+proved. If its storage is full or blocked, the page says so, and the change is gone after a reload. If
+two tabs save within a few milliseconds, one save could be lost.
 
 One is proved about the clipboard. Unless the browser has taken the text, the only message that copying
 can show is an error. That rests on Stet's experimental model of a page.
@@ -206,17 +212,19 @@ The claims take rule 3 from rules/dependence.stet, and rule 4 from the top of ru
 Those definitions never run, and call none of the code that they judge. No proof can show that they
 say what the rules above do, so tests also have answers that were worked out by hand.
 
-That a deed's receivers are different people who each get something is checked at run time, once by
-the reader and again when the split is made.
+That a deed's receivers are different people who each get something is checked each time that a record
+is read.
 
 These are only tested.
 
 - Reading the text, including turning portions into weights and telling who is who. Generated deeds
   are written in many forms, and have to be read as they were meant. Run together or put behind a
-  `#`, they have to be read or refused, and never left out. The refusals of rule 8 and the cautions
-  of rule 9 are part of this. So are the refusals of rules 10 to 12, finding the charge that a release
-  names, and that the deeds are read the same without the charges.
-- The order of a charge or a release among the other lines of its day.
+  `#`, they have to be read or refused, and never left out. That's only tried with well-formed deeds
+  that all have the same separator, and otherwise one can be lost (see REVIEWS.md).
+- The refusals and cautions of rules 8 to 12, finding the charge that a release names, and that the
+  deeds are read the same without the charges.
+- The order of a charge or a release among the other lines of its day, which decides whether a sale
+  of that day passes the charge on.
 - A charge's warning: when it has one, how short it says the charge is, and which moment's breaks it
   names.
 - That fractions are in lowest terms, and how they're written, rounded and added up for display.
