@@ -82,6 +82,45 @@ test "a charge can be the moment partway through a day, and is otherwise left ou
     """
 }
 
+test "each owner has their own part of each charge, in lowest terms and in the order taken" {
+  history = history_of("""
+    Area: 90 ha
+    T-1; 1/1/1930; title; ; Ana, Bia
+    R-2; 1/1/1935; usufruct; ; Olga; all
+    R-3; 1/1/1940; sale; Ana; Rui; 5/7
+    R-4; 1/1/1945; mortgage; Ana; Banco Sul; 1/7
+    R-5; 1/1/1950; gift; Ana; Eva; 1/8
+    """)
+
+  expect last_report(history) == """
+    Unnamed property: owners at the end of 1 Jan 1950
+    Bia: 4/8, 45 ha
+      Usufruct R-2 to Olga, on 1/2 of the property
+    Ana: 3/8, 33.75 ha (contested)
+      Usufruct R-2 to Olga, on 3/8 of the property
+      Mortgage R-4 to Banco Sul, on 3/28 of the property
+    Eva: 1/8, 11.25 ha (contested)
+      Usufruct R-2 to Olga, on 1/8 of the property
+      Mortgage R-4 to Banco Sul, on 1/28 of the property
+    Total: 8/8, 90 ha
+    """
+}
+
+test "a part of 1 is on the whole property, and a charge that lies on no share has no line" {
+  history = history_of("""
+    T-1; 1/1/1930; title; ; Ana
+    R-2; 1/1/1940; mortgage; ; Banco Sul; all
+    R-3; 1/1/1941; attachment; Rui; Caio; all
+    """)
+
+  expect last_report(history) == """
+    Unnamed property: owners at the end of 1 Jan 1941
+    Ana: 1/1
+      Mortgage R-2 to Banco Sul, on the whole property
+    Total: 1/1
+    """
+}
+
 // The first multiple of each denominator in turn that the next one goes into.
 fn least_denominator(shares: [Fraction]) -> Nat {
   var least = Nat.from_u64(1)

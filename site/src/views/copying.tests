@@ -67,6 +67,26 @@ test "the text is for the cursor's day, and before the title there's no button" 
   expect not tab.is_visible("Copy the owners") and tab.bounding_box("Day") == field
 }
 
+test "a mortgage is copied under its owner, from its own day until its release" {
+  tab = open_page()
+  mortgaged = "{boa_vista}\nR-4; 01/03/1990; mortgage; Eva Prado; Banco Sul; 1/4"
+  paste_record(tab, mortgaged)
+  expect copy_owners(tab) == """
+    Sítio Boa Vista: owners at the end of 1 Mar 1990
+    Rui Prado: 5/12, 25 ha
+    Eva Prado: 4/12, 20 ha
+      Mortgage R-4 to Banco Sul, on 1/4 of the property
+    Davi Lima: 3/12, 15 ha
+    Total: 12/12, 60 ha
+    """
+
+  paste_record(tab, "{mortgaged}\nAv-5; 09/06/2001; release; ; ; R-4")
+  for (day, is_charged) in [("1990-02-28", false), ("2001-06-08", true), ("2001-06-09", false)] {
+    pick_day(tab, day)
+    expect copy_owners(tab)?.contains("Mortgage R-4") == is_charged
+  }
+}
+
 test "copying follows the cursor and not an open trace, and changes neither, nor the record" {
   tab = open_page()
   paste_halves_then(tab, "R-2; 1/1/1950; sale; Ana; Rui; 1/8\nR-3; 1/1/1950; sale; Bia; Rui; all")
