@@ -2,6 +2,7 @@
 import big { Nat }
 import ./dates
 import ./history { History, Owner }
+import ./rules/burden
 import ./rules/deed { Person }
 import ./rules/dependence { holds_kept_share }
 import ./rules/fraction { Fraction }
@@ -34,6 +35,11 @@ fn Recital.new(history: History, stop: Size) -> Recital {
       and line.numerator.value() * truth.all_parts()
         == truth.parts_of(line.owner.person) * result.denominator.value()
       and line.owner.is_contested == holds_kept_share(history.chain.steps, event, line.owner.person)
+  }
+
+  // A charged share is never recited without each of its charges.
+  claim every line in result.lines {
+    burden.are_parts_on(line.owner.charges, history.stops[stop].burdens, line.owner.person)
   }
 
   held = history.after(history.stops[stop].event).in_lowest_terms()

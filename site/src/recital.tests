@@ -132,19 +132,26 @@ fn least_denominator(shares: [Fraction]) -> Nat {
   least
 }
 
-test "at every stop, the text has a plain model's shares over their least denominator" (
+test "at every stop, the text has a plain model's shares and charges, over the least denominator" (
   lines: FewLines,
 ) {
   model = modeled(lines)
   history = halves_then(model.text)
   for stop in history.stops {
-    shares = model.stops[stop.number].shares
-    least = least_denominator(shares)
-    var expected = history.owners_at(stop.number).map(owner => {
-      share = shares[cast.find(owner.name) else panic("who's that?")]
-      numerator = share.times(Fraction(least, Nat.from_u64(1))).text()
-      "{owner.name}: {numerator}/{least}{if owner.is_contested { " (contested)" } else { "" }}"
-    })
+    plain = model.stops[stop.number]
+    least = least_denominator(plain.shares)
+    var expected = List<Text>()
+    for owner in history.owners_at(stop.number) {
+      person = cast.find(owner.name) else panic("who's that?")
+      numerator = plain.shares[person].times(Fraction(least, Nat.from_u64(1))).text()
+      mark = if owner.is_contested { " (contested)" } else { "" }
+      expected.push("{owner.name}: {numerator}/{least}{mark}")
+      for charge in plain.charges.filter(it => not it.parts[person].is_zero()) {
+        part = charge.parts[person].text()
+        extent = if part == "1" { "the whole property" } else { "{part} of the property" }
+        expected.push("  Mortgage {charge.reference} to Banco Sul, on {extent}")
+      }
+    }
 
     expected.push("Total: {least}/{least}")
     expect report(history, stop.number, stop.entry.day()).lines()[1..].join("\n")
