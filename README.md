@@ -18,7 +18,8 @@ the arithmetic of a chain of title. It knows no law, such as who must inherit or
   in this browser, and can be edited, downloaded and removed.
 - **Drag the date,** type one, or step from deed to deed, to list the owners on any day, with the
   charges on each share and all that are in force. Charged stretches of ribbon are dotted.
-- **Copy the owners** as text, with their shares over one denominator, to recite them in a new deed.
+- **Copy the owners** as text, with their shares over one denominator and the charges on each, to
+  recite them in a new deed.
 - **Zoom** with the wheel, a pinch, or + and −. Press a pin such as "5 deeds" to open a crowded year.
 - **Click an owner or a ribbon** to trace that share back to the title, and copy the trace as text.
 - **Search** the table under Deeds. A date is found as it's shown, as the record writes it, or as
@@ -108,8 +109,8 @@ giver holds. Receivers share equally, apart from a portion in brackets.
 13. A charge is spread evenly over a holding. An applied deed for a third of that holding passes on a
     third of each charge on it, divided by the receivers' portions. A break passes on none. So until
     it's released, a charge's parts total exactly what it first lay on, and no owner's part of it
-    exceeds their share. A charged share is never listed, traced or passed on in New deed without
-    naming each of its charges, in the order taken.
+    exceeds their share. A charged share is never listed, copied, traced or passed on in New deed
+    without naming each of its charges, in the order taken.
 14. A charge for more than its giver holds, or from someone with nothing, lies on just what they hold,
     and never grows. It's in force, with the warning "Ana held only 1/2, which is 1/4 short." or "Ana
     held nothing." If they await a share then, the warning adds "It depends on the break at R-3.", and
@@ -124,7 +125,10 @@ giver holds. Receivers share equally, apart from a portion in brackets.
     - The first line names the property, and ends "owners at the end of 19 Nov 1984", or partway
       through a day "owners after R-2, on 1 Jan 1950".
     - Each owner has a line, in the page's order and spelling, as in "Eva Prado: 4/12, 20 ha". A
-      contested owner's ends " (contested)". Claims on paper and charges are left out.
+      contested owner's ends " (contested)". Claims on paper are left out.
+    - Each charge on an owner's share has a line under theirs, indented by two spaces and in the page's
+      order, as in "Mortgage R-4 to Banco Sul, on 1/4 of the property". Its part is in lowest terms, and
+      a part of 1 reads "on the whole property". Charges don't affect the owners' denominator.
     - Every share is over the least denominator that they have in common, however large, and the
       numerators add up to it, as in the last line, "Total: 12/12, 60 ha". A sole owner has 1/1. The
       page itself shows fractions in lowest terms.
@@ -198,7 +202,8 @@ These are proved.
   part that goes. A break's is empty.
 - The owners to be copied are everyone who holds something, once each, and are marked as contested
   exactly when rule 3 says. Each numerator, over the common denominator, is exactly that owner's share,
-  and the numerators add up to it.
+  and the numerators add up to it. Each comes with just the charges on that share. Writing them out is
+  only tested.
 
 One thing is proved about saving. A save puts the new text in the list of your records, and replaces
 nothing there but the very text that you began to edit. That the browser then stores the list isn't
@@ -229,7 +234,8 @@ These are only tested.
   names.
 - That fractions are in lowest terms, and how they're written, rounded and added up for display.
 - That the copied denominator is the least, which is compared with a plain model. So are the copied
-  shares. Their order and hectares, and that copying changes nothing, are tested by examples.
+  shares and charges. The owners' order and hectares, and that copying changes nothing, are tested by
+  examples.
 - That a flag names each break once and in order, and the order of owners whose shares are equal.
 - The claims on paper, that charges leave them alone, and what rule 7 says would still be short.
 - How much of a share came by each deed, which is compared with a model that runs forward.

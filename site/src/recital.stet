@@ -7,6 +7,7 @@ import ./rules/deed { Person }
 import ./rules/dependence { holds_kept_share }
 import ./rules/fraction { Fraction }
 import ./rules/holdings
+import ./wording
 
 data Line { owner: Owner, numerator: Nat }
 
@@ -57,6 +58,7 @@ pub fn report(history: History, stop: Size, day: Int) -> Text {
   for Line { owner, numerator } in recital.lines {
     mark = if owner.is_contested { " (contested)" } else { "" }
     lines.push("{owner.name}: {numerator}/{whole}{hectares(history, owner.share)}{mark}")
+    lines += owner.charges.map(part => "  {wording.recited_charge(part)}")
   }
 
   lines.push("Total: {whole}/{whole}{hectares(history, fraction.one())}")

@@ -67,7 +67,7 @@ test "the denominator falls again when shares are gathered, and a rounded area s
     """
 }
 
-test "a charge can be the moment partway through a day, and is otherwise left out" {
+test "a charge can be the moment partway through a day" {
   history = halves_then("""
     R-2; 1/1/1940; sale; Bia; Rui; 3/4
     R-3; 1/1/1940; mortgage; Ana; Banco Sul; 1/7
@@ -77,6 +77,7 @@ test "a charge can be the moment partway through a day, and is otherwise left ou
   expect report(history, 2, history.stops[2].entry.day()) == """
     Unnamed property: owners after R-3, on 1 Jan 1940
     Ana: 1/2
+      Mortgage R-3 to Banco Sul, on 1/7 of the property
     Bia: 1/2 (contested)
     Total: 2/2
     """

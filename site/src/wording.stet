@@ -128,9 +128,16 @@ pub fn charge_summary(history: History, burden: Burden) -> Text {
 pub fn release_summary(charge: Charge) -> Text { "The {charge_name(charge)} is released." }
 
 // Under an owner, as in "Mortgage R-2 to Banco Sul, on 1/12".
-pub fn charge_line(part: Part) -> Text {
-  charge = part.charge
-  "{charge.kind.label} {charge.reference} to {charge.holder}, on {part.size.text()}"
+pub fn charge_line(part: Part) -> Text { charge_on(part.charge, part.size.text()) }
+
+// In a deed, "on 1/4" alone could be taken for a quarter of the owner's share.
+pub fn recited_charge(part: Part) -> Text {
+  size = if part.size.is_one() { "the whole" } else { "{part.size.text()} of the" }
+  charge_on(part.charge, "{size} property")
+}
+
+fn charge_on(charge: Charge, size: Str) -> Text {
+  "{charge.kind.label} {charge.reference} to {charge.holder}, on {size}"
 }
 
 pub fn carries(part: Part) -> Text {
