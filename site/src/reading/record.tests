@@ -1,6 +1,7 @@
 import ../rules/fraction { ratio }
 
 const title = "T-1; 01/01/1900; title; ; Ana\n"
+const run_on = "A deed has run onto the end of this line. Give it a line of its own."
 
 fn accepted(text: Str) -> Record {
   :read(record) = read_record(text) else panic("it was refused: {problems(text)}")
@@ -113,7 +114,25 @@ test "a deed isn't taken for a remark, or for part of the line before it" {
       "T-1; 1/1/1900; title; ; Ana; 1; Forest R-2; {deed}",
       "Place: Garça R-2; {deed}\n{title}",
     )
-  ) == ["1: A deed has run onto the end of this line. Give it a line of its own."]
+  ) == ["1: {run_on}"]
+}
+
+test "a deed or a charge that runs on is refused, whichever separators the two have" {
+  first = "R-2;1/1/1940;sale;Ana;Rui;1/8;Paid".replace(";", each("\t", "; ", "|", ","))
+  second =
+    "R-3;1/1/1950;{each("sale", "mortgage")};Ana;Eva;1/4".replace(";", each("\t", "; ", "|", ","))
+  expect problems("{title}{first}{second}") == ["2: {run_on}"]
+}
+
+test "a note that has a date among its separators is still a note" {
+  (line, note) = each(
+    ("R-2\t1/1/1940\tsale\tAna\tRui\t1/8\t", "Livro 2; 12/03/1940; fls 3"),
+    ("R-2; 1/1/1940; sale; Ana; Rui; 1/8; ", "Livro 2; 12/03/1940; fls 3"),
+    ("R-2; 1/1/1940; sale; Ana; Rui; 1/8; ", "Escritura, 12/03/1940, livro 2, fls 3, Recife"),
+  )
+
+  expect accepted("{title}{line}{note}").deeds.map(deed => (deed.amount, deed.entry.note))
+    == [(:of_property(ratio(1, 8)), note)]
 }
 
 test "a cell of several lines is refused, so its later lines can't pass for headings" {

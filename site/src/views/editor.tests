@@ -204,6 +204,23 @@ test "every line of a file from an old Mac is read" {
   expect owners(tab) == plot_owners
 }
 
+test "a spreadsheet's row that's pasted at the very end of the example is refused" {
+  tab = open_page()
+  row = "R-4\t01/03/1990\tsale\tEva Prado\tCaio Reis\t1/8"
+  tab.click("Paste deeds")
+  tab.click("Start from the example")
+  example = tab.value("Record")
+  tab.press_in("Record", "ctrl+end")
+  tab.paste("Record", row)
+  expect tab.value("Record") == "{example}{row}"
+  expect tab.texts(css(".problem b")) == ["Line 6:"] and tab.is_disabled("Draw the ribbons")
+
+  tab.press_in("Record", "ctrl+a")
+  tab.paste("Record", "{example}\n{row}")
+  tab.click("Draw the ribbons")
+  expect owners(tab) == ["Eva Prado 3/8", "Rui Prado 1/4", "Davi Lima 1/4", "Caio Reis 1/8"]
+}
+
 test "a kept record that can't be read is opened for correcting" {
   tab = open_page()
   tab.store(
