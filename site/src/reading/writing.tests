@@ -120,9 +120,8 @@ fn Line.share_cell(self) -> Text {
 
 fn Line.note_cell(self) -> Text { "Livro{@note.map(it => pick(note_parts, it)).join("")}3" }
 
-// A cell needs quotes only if it has the line's own separator in it.
-fn Line.text(self, reference: Str) -> Text {
-  cells: List<Text> = [
+fn Line.cells(self, reference: Str) -> List<Text> {
+  [
     reference,
     @date_cell(),
     if @style.is_portuguese { in_portuguese(@kind) } else { @kind.label },
@@ -131,11 +130,16 @@ fn Line.text(self, reference: Str) -> Text {
     @share_cell(),
     @note_cell(),
   ]
+}
 
-  separator = pick(separators, @style.separator)
+fn Line.text(self, reference: Str) -> Text { @style.joined(@cells(reference)) }
+
+// A cell needs quotes only if it has the line's own separator in it.
+fn Style.joined(self, cells: [Text]) -> Text {
+  separator = pick(separators, @separator)
   mark = if separator.is_blank() { separator } else { separator.trim() }
   cells
-    .map(cell => if @style.quotes_all or cell.contains(mark) { quoted(cell) } else { cell })
+    .map(cell => if @quotes_all or cell.contains(mark) { quoted(cell) } else { cell })
     .join(separator)
 }
 
@@ -194,10 +198,10 @@ const endings: List<Text> = ["\n", "\n", "\r\n", "\r", "\u{b}", "\u{2028}", " ",
 
 type FewLines = List<(Line, Mishap)> where it.size <= 4
 
-test "a record is refused, or else every deed in it is read" (lines: FewLines, choice: Choice) {
+test "a record is refused, or else every deed in it is read" (lines: FewLines) {
   var text = "Area: 250 ha\nT; 1/1/1900; title; ; Ana\n"
   for at, (line, mishap) in lines {
-    row = Line { ..line, style: Style { ..line.style, separator: choice } }.text("R-{at}")
+    row = line.text("R-{at}")
     text.add("{pick(beginnings, mishap.before)}{row}{pick(endings, mishap.after)}")
   }
 
@@ -206,6 +210,60 @@ test "a record is refused, or else every deed in it is read" (lines: FewLines, c
     :refused(_) => expect lines.any(
       it => pick(beginnings, it.1.before) != "" or not pick(endings, it.1.after).has('\n')
     )
+  }
+}
+
+// An estate's line is the shortest that can be read, since it needs no share.
+type Form = deed | estate | charge | release
+data Row { line: Line, form: Form, has_note: Bool, has_reference: Bool }
+
+// A release is of the charge with its number in `charged`.
+fn Row.cells(self, number: Int) -> List<Text> {
+  var cells = @line.cells(if @has_reference { "R-{number}" } else { "" })
+  if not @has_note { cells.truncate(6) }
+  match @form {
+    :deed => cells
+    :estate => cells[..2] + ["herança"] + cells[3..5]
+    :charge => cells[..2] + ["mortgage"] + cells[3..]
+    :release => cells[..2] + ["baixa", "", "", "M-{number}"] + cells[6..]
+  }
+}
+
+fn Row.text(self, number: Int) -> Text { @line.style.joined(@cells(number)) }
+
+const charged = """
+  Area: 250 ha
+  T; 1/1/1900; title; ; Ana
+  M-1; 1/1/1900; mortgage; ; Banco A
+  M-2; 1/1/1900; mortgage; ; Banco B
+  """
+
+fn refused_lines(rows: Str) -> List<Int> {
+  :refused(problems) = record.read_record("{charged}\n{rows}") else return []
+  problems.map(problem => Int(problem.line))
+}
+
+const joints: List<Text> = ["", " ", "\t", ";", ",", "|", "\r", "\u{2028}"]
+
+test "two rows that are each read on a line of their own are refused on one" (
+  first: Row,
+  second: Row,
+  joint: Choice,
+) {
+  expect refused_lines(first.text(1)).is_empty() and refused_lines(second.text(2)).is_empty()
+  expect refused_lines("{first.text(1)}{pick(joints, joint)}{second.text(2)}") == [5]
+}
+
+test "a row is never taken for part of a remark, a heading or the column names" (row: Row) {
+  before = each(
+    "# Books 1, 2; 3; 4; 5; 6 | 7\t8 ",
+    "Place: Garça, SP; 1; 2; 3; 4 ",
+    "record; date; kind; from; to; share; note, if any ",
+  )
+
+  match record.read_record("{charged}\n{before}{row.text(1)}") {
+    :read(found) => expect found.deeds.size + found.annotations.size == 3
+    :refused(problems) => expect problems.map(problem => problem.line) == [5]
   }
 }
 
