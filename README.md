@@ -148,8 +148,9 @@ Where the brief was silent, these were decided.
 - A record has one area, and every share in hectares is of that. Of two Property or Place lines, the
   later counts.
 - A record with a line that can't be read isn't drawn, since a skipped deed would cause false breaks.
-  That goes for two deeds on one line, and for a cell that runs over several. A line that begins
-  with `#` and no digit is a remark, but it can't hold a deed.
+  That goes for two deeds, charges or releases on one line, whichever separators they have, and for a
+  cell that runs over several. A line that begins with `#` and no digit is a remark, but it can't hold
+  a deed.
 - When part of a merged holding is traced, it's put down to each source in proportion.
 - A holder is shown as written, and isn't among the people that the editor counts. A name that's in a
   deed is spelled as it is there, even if a charge has it first.
@@ -224,8 +225,8 @@ These are only tested.
 
 - Reading the text, including turning portions into weights and telling who is who. Generated deeds
   are written in many forms, and have to be read as they were meant. Run together or put behind a
-  `#`, they have to be read or refused, and never left out. That's only tried with well-formed deeds
-  that all have the same separator, and otherwise one can be lost (see REVIEWS.md).
+  `#`, they have to be read or refused, and never left out. That's tried with charges and releases
+  too, and with each line's own separator.
 - The refusals and cautions of rules 8 to 12, finding the charge that a release names, and that the
   deeds are read the same without the charges.
 - The order of a charge or a release among the other lines of its day, which decides whether a sale

@@ -105,12 +105,15 @@ pub fn misplaced_name(line: Str) -> Text? {
 }
 
 // A deed is known by its date and then its kind, which have a reference before them and at least
-// a giver and a receiver after. A charge or a release counts as one here.
+// a giver and a receiver after. A charge or a release counts as one here. Deeds that have run
+// together needn't have the same separator, so each is tried.
 pub fn count_deeds(line: Str) -> Int {
-  pieces = pieces_of(line)
   var count = 0
-  for at in 1..pieces.size - 3 {
-    if cells.is_date(pieces[at]) and cells.is_kind(pieces[at + 1]) { count += 1 }
+  for separator in separators.filter(it => line.has(it)) {
+    pieces = pieces_at(line, separator)
+    for at in 1..pieces.size - 3 {
+      if cells.is_date(pieces[at]) and cells.is_kind(pieces[at + 1]) { count += 1 }
+    }
   }
 
   count
