@@ -124,6 +124,12 @@ test "a deed or a charge that runs on is refused, whichever separators the two h
   expect problems("{title}{first}{second}") == ["2: {run_on}"]
 }
 
+test "a deed that runs on is refused, even if its date or its kind can't be read" {
+  second = each("1/1/50; sale", "1/1/1950; escritura", "1/1/50; escritura", "May 1950; sale")
+  expect problems("{title}R-2; 1/1/1940; sale; Ana; Rui; 1/8; PaidR-3; {second}; Ana; Eva; 1/4")
+    == ["2: {run_on}"]
+}
+
 test "a note that has a date among its separators is still a note" {
   (line, note) = each(
     ("R-2\t1/1/1940\tsale\tAna\tRui\t1/8\t", "Livro 2; 12/03/1940; fls 3"),
