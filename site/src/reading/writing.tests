@@ -254,6 +254,40 @@ test "two rows that are each read on a line of their own are refused on one" (
   expect refused_lines("{first.text(1)}{pick(joints, joint)}{second.text(2)}") == [5]
 }
 
+type Slip = short_year | no_such_day | date_in_words | unknown_kind | short_year_and_kind
+
+fn Row.with_slip(self, number: Int, slip: Slip) -> Text {
+  var cells = @cells(number)
+  match slip {
+    :short_year | :short_year_and_kind => cells[1] = "1/1/50"
+    :no_such_day => cells[1] = "1950-02-30"
+    :date_in_words => cells[1] = "May 1950"
+    :unknown_kind => {}
+  }
+
+  if slip is :unknown_kind | :short_year_and_kind { cells[2] = "escritura" }
+  @line.style.joined(cells)
+}
+
+test "a row with a slip is refused beside another too, if it has two of a date, a kind and a share" (
+  sound: Row,
+  other: Row,
+  slip: Slip,
+  joint: Choice,
+) {
+  slipped = other.with_slip(2, slip)
+  expect refused_lines(slipped) == [5]
+  has_share = other.form is :deed | :charge
+  if has_share or slip is :short_year | :no_such_day {
+    expect refused_lines("{sound.text(1)}{pick(joints, joint)}{slipped}") == [5]
+  }
+
+  // Here the share would be run into the next row's reference, unless a note comes between.
+  if (has_share and other.has_note) or slip is :short_year | :no_such_day {
+    expect refused_lines("{slipped}{pick(joints, joint)}{sound.text(1)}") == [5]
+  }
+}
+
 test "a row is never taken for part of a remark, a heading or the column names" (row: Row) {
   before = each(
     "# Books 1, 2; 3; 4; 5; 6 | 7\t8 ",
