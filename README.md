@@ -150,7 +150,12 @@ Where the brief was silent, these were decided.
 - A record with a line that can't be read isn't drawn, since a skipped deed would cause false breaks.
   That goes for two deeds, charges or releases on one line, whichever separators they have, and for a
   cell that runs over several. A line that begins with `#` and no digit is a remark, but it can't hold
-  a deed.
+  a deed that could be read.
+- Outside a remark, cells that run on count as a deed if they have two of these three: a date in
+  figures, even one such as `1/1/50`; a known kind in the next cell; and a share, after two more cells
+  or any further on. That has a limit either way. A deed with only one of them, such as
+  `R-3; 1/1/1950; escritura; Ana; Eva`, is taken for part of the note. A note with two, such as
+  `Escritura, 12/03/1940, livro 2, fls 3, Recife, 15 ha`, is refused until it's reworded.
 - When part of a merged holding is traced, it's put down to each source in proportion.
 - A holder is shown as written, and isn't among the people that the editor counts. A name that's in a
   deed is spelled as it is there, even if a charge has it first.
@@ -226,7 +231,7 @@ These are only tested.
 - Reading the text, including turning portions into weights and telling who is who. Generated deeds
   are written in many forms, and have to be read as they were meant. Run together or put behind a
   `#`, they have to be read or refused, and never left out. That's tried with charges and releases
-  too, and with each line's own separator.
+  too, with each line's own separator, and with a slip in a date or a kind.
 - The refusals and cautions of rules 8 to 12, finding the charge that a release names, and that the
   deeds are read the same without the charges.
 - The order of a charge or a release among the other lines of its day, which decides whether a sale

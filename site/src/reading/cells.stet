@@ -35,8 +35,18 @@ pub fn date(cell: Str) -> time.Date {
 
 pub fn is_date(cell: Str) -> Bool { date_in(cell) is not none }
 
+// This takes in 1/1/50 and 30/02/1950 too.
+pub fn looks_like_date(cell: Str) -> Bool {
+  parts = date_parts(cell)
+  parts.size == 3 and parts.all(part => part.parse_digits(10) is not none)
+}
+
+fn date_parts(cell: Str) -> List<Text> {
+  cell.replace("/", "-").replace(".", "-").split('-').map(part => Text(part))
+}
+
 fn date_in(cell: Str) -> time.Date? {
-  [first, month, last] = cell.replace("/", "-").replace(".", "-").split('-').list() else return none
+  [first, month, last] = date_parts(cell) else return none
   (year, day) = if first.size == 4 { (first, last) } else { (last, first) }
   if year.size != 4 { return none }
   time.Date.of(try year.parse_digits(10), try month.parse_digits(10), try day.parse_digits(10))
@@ -148,6 +158,12 @@ pub fn amount(cell: Str, area: Fraction?) -> Amount {
   }
 
   if relative is none { :of_property(part) } else { :of_holding(part) }
+}
+
+// A share in hectares is one, whatever the property's area.
+pub fn is_share(cell: Str) -> Bool {
+  _ = amount(cell, fraction.one()) catch _ { return false }
+  true
 }
 
 // A title's share may be left out, and otherwise has to come to everything.

@@ -104,17 +104,45 @@ pub fn misplaced_name(line: Str) -> Text? {
   none
 }
 
+// Deeds that have run together needn't have the same separator, so the line is cut by each.
+fn cuttings(line: Str) -> List<List<Text>> {
+  separators.filter(it => line.has(it)).map(it => pieces_at(line, it))
+}
+
 // A deed is known by its date and then its kind, which have a reference before them and at least
-// a giver and a receiver after. A charge or a release counts as one here. Deeds that have run
-// together needn't have the same separator, so each is tried.
-pub fn count_deeds(line: Str) -> Int {
-  var count = 0
-  for separator in separators.filter(it => line.has(it)) {
-    pieces = pieces_at(line, separator)
+// a giver and a receiver after. A charge or a release counts as one here.
+pub fn has_deed(line: Str) -> Bool {
+  for pieces in cuttings(line) {
     for at in 1..pieces.size - 3 {
-      if cells.is_date(pieces[at]) and cells.is_kind(pieces[at + 1]) { count += 1 }
+      if cells.is_date(pieces[at]) and cells.is_kind(pieces[at + 1]) { return true }
+    }
+  }
+
+  false
+}
+
+// Counts those with a slip in them too, so any two of a date, a kind and a share will do. A date
+// alone won't, since a note may well have one.
+pub fn count_likely_deeds(line: Str) -> Int {
+  var count = 0
+  for pieces in cuttings(line) {
+    for at in 1..pieces.size - 3 {
+      (has_date, has_kind) = (cells.looks_like_date(pieces[at]), cells.is_kind(pieces[at + 1]))
+      if (has_date and has_kind) or ((has_date or has_kind) and has_share(pieces[at + 4..])) {
+        count += 1
+      }
     }
   }
 
   count
+}
+
+// Commas between quotes have been cut at too, so "Rui, Eva" moves a share on, and "12,0%" is in two.
+fn has_share(pieces: [Text]) -> Bool {
+  for at, piece in pieces {
+    if cells.is_share(piece) { return true }
+    if at > 0 and cells.is_share("{pieces[at - 1]},{piece}") { return true }
+  }
+
+  false
 }

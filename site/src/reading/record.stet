@@ -76,9 +76,8 @@ type Reader {
 // Takes in a heading, and returns true for a deed's row. No other deed may be anywhere in the line,
 // since it would be left out unnoticed.
 fn Reader.sift(edit self, line: Str) -> Bool {
-  deeds = lines.count_deeds(line)
   if lines.is_remark(line) {
-    if deeds == 0 { return false }
+    if not lines.has_deed(line) { return false }
     fail Unreadable {
       reason: "This is a deed, but its # makes it a remark. Take away the #, or the whole line.",
     }
@@ -86,7 +85,7 @@ fn Reader.sift(edit self, line: Str) -> Bool {
 
   is_heading = @read_heading(line)
   is_row = not is_heading and not lines.is_empty_or_column_names(line)
-  if deeds > if is_row { 1 } else { 0 } {
+  if lines.count_likely_deeds(line) > if is_row { 1 } else { 0 } {
     fail Unreadable {
       reason: "A deed has run onto the end of this line. Give it a line of its own.",
     }

@@ -130,6 +130,18 @@ test "a deed that runs on is refused, even if its date or its kind can't be read
     == ["2: {run_on}"]
 }
 
+test "such a deed is refused if it has commas between quotes too" {
+  second = `R-3,1/1/1950,escritura,Ana,"Eva, Ivo","12,0%"`
+  expect problems("{title}R-2; 1/1/1940; sale; Ana; Rui; 1/8; Paid{second}") == ["2: {run_on}"]
+}
+
+test "a deed with only one of a date, a kind and a share can't be told from a note" {
+  note = each("R-3; 1/1/1950; escritura; Ana; Eva", "Av-3; May 1950; release; -; -; R-1")
+  expect accepted("{title}R-2; 1/1/1940; sale; Ana; Rui; 1/8; {note}").deeds[0].entry.note == note
+}
+
+expect problems("{title}# R-2; 1/1/50; sale; Ana; Rui; 1/8").is_empty()
+
 test "a note that has a date among its separators is still a note" {
   (line, note) = each(
     ("R-2\t1/1/1940\tsale\tAna\tRui\t1/8\t", "Livro 2; 12/03/1940; fls 3"),
