@@ -1,6 +1,7 @@
+import ../helpers { history_of }
 import ../rules/charge { Annotation, ChargeKind }
 import ../rules/fraction { ratio }
-import ./record { Record }
+import ./record { Problem, Record }
 
 const title = "T-1; 1/1/1930; title; ; Ana, Bia"
 const mortgage = "R-2; 1/1/1940; mortgage; Ana; Banco Sul; all"
@@ -128,6 +129,30 @@ test "a release isn't blamed for a mistake in its charge's line" {
 test "a charge with no reference can't come twice" {
   line = "; 1/1/1940; mortgage; Ana; Banco Sul; all"
   expect refusals("{line}\n{line}")[0].starts_with("3: This is the same as line 2.")
+}
+
+const needs_reference = "A release can't go by a line's number. The charge needs a reference in its first cell, such as R-2, for the release to name."
+
+test "a release can't name a charge by its line's number, wherever that line is" {
+  above = each("{title}\n", "Property: X\n{title}\n")
+  mortgages = "; 1/1/1940; mortgage; Ana; Banco A; all\n; 1/1/1941; mortgage; Bia; Banco B; all"
+  expect record.read_record("{above}{mortgages}\n; 1/1/1950; release; ; ; Line 3")
+    == :refused([Problem { line: above.lines().size + 3, reason: needs_reference }])
+
+  :read(found) = record.read_record("{above}{mortgages}") else panic("they need no references")
+  expect found.annotations.map(it => it.charge.reference)
+    == [1, 2].map(it => "Line {above.lines().size + it}")
+}
+
+test "a release ends the charge with its reference, with or without a heading" {
+  text = """
+    {each("", "Property: X\n")}{title}
+    R-2; 1/1/1940; mortgage; Ana; Banco A; all
+    R-3; 1/1/1941; mortgage; Bia; Banco B; all
+    ; 1/1/1950; release; ; ; R-3
+    """
+
+  expect history_of(text).last_stop().burdens.map(it => it.charge.holder) == ["Banco A"]
 }
 
 test "a charge doesn't change how the people in the deeds are numbered or spelled" {

@@ -322,3 +322,15 @@ test "a kept record with a charge behind a # opens with that line marked, and ca
   tab.click("Draw the ribbons")
   expect tab.texts(css(".charge-line")) == ["Mortgage R-2 to Banco Sul, on 1/4"]
 }
+
+test "a kept record with a release by a line's number opens with that line marked" {
+  tab = open_page()
+  text = `T-1; 1/1/1930; title; ; Ana\n; 1/1/1940; mortgage; Ana; Caio; all\n; 1/1/1950; release; ; ; Line 2`
+  kept = `{"records":[{"id":"a","property":"Odd","text":"ROWS","saved":"2027-01-01T00:00:00Z"}],"last_opened":"a"}`
+  tab.store(:local, "records", kept.replace("ROWS", text))
+  tab.reload()
+  expect tab.texts(css("h1")) == ["Fazenda Santa Eulália"]
+  open_history(tab, "Odd")
+  expect tab.texts(css(".problem b")) == ["Line 3:"]
+  expect tab.has_text(css(".problem"), "The charge needs a reference")
+}
