@@ -160,3 +160,36 @@ test "a charge doesn't change how the people in the deeds are numbered or spelle
   charged = read_after_title("R-2; 1/1/1940; mortgage; EVA; RUI; all\n{sale}")
   expect Record { ..charged, annotations: [] } == read_after_title(sale)
 }
+
+// Lines that say nothing about a charge.
+const asides: List<Text> = ["", "# Checked", "Property: X", "Place: Garça", record.columns]
+
+type Aside = Int where 0 <= it < 5
+type FewAsides = List<Aside> where it.size <= 2
+data Mortgage { asides_above: FewAsides, has_reference: Bool }
+type Mortgages = List<Mortgage> where 1 <= it.size <= 4
+
+test "a release ends the charge whose first cell it names and no other, whatever is put between" (
+  mortgages: Mortgages,
+) {
+  var rows = List<Text>(), written = List<Text>()
+  for at, charge in mortgages {
+    written.push(if charge.has_reference { "R-{at}" } else { "" })
+    rows += charge.asides_above.map(it => asides[it])
+    rows.push("{written[at]}; 1/1/1940; mortgage; Ana; Banco {at}; all")
+  }
+
+  // Whatever the page calls a charge is tried, as a clerk might.
+  shown = read_after_title(rows.join("\n")).annotations.map(it => it.charge.reference)
+  for named in shown + [""] {
+    text = "{rows.join("\n")}\n; 1/1/1950; release; ; ; {named}"
+    if not named.is_empty() and written.find(named) is some(at) {
+      in_force = history_of("{title}\n{text}").last_stop().burdens.map(it => it.charge.holder)
+      expect in_force == List
+        .filled_by(mortgages.size, it => "Banco {it}")
+        .filter(holder => holder != "Banco {at}")
+    } else {
+      expect refusals(text).map(it => it.cut(':').0) == ["{rows.size + 2}"]
+    }
+  }
+}
