@@ -101,7 +101,10 @@ giver holds. Receivers share equally, apart from a portion in brackets.
     on the whole property, and its share is read as a title's. The whole "to" cell is its holder, who is
     required, may be the giver, and gets no caution.
 11. A **release** (cancelamento, baixa) ends the whole charge whose reference is in its share cell. It's
-    refused if it has a giver or a receiver, or if that charge isn't then in force.
+    refused if it has a giver or a receiver, or if that charge isn't then in force. The reference has to
+    be written in the charge's own first cell. A charge with none is shown as "Line 3", but a release
+    that goes by that is refused, and a kept record with one is treated as in rule 8. So adding a
+    heading, a remark or an empty line never changes which charge a release ends.
 12. Charges and releases are taken in order among the deeds, under the same rules for references, dates
     and remarks. So a kept record with one behind a `#` is refused, as in rule 8. They aren't counted as
     deeds, and are never breaks or flagged. Taking them out changes no share, break, flag, claim on
@@ -233,7 +236,8 @@ These are only tested.
   `#`, they have to be read or refused, and never left out. That's tried with charges and releases
   too, with each line's own separator, and with a slip in a date or a kind.
 - The refusals and cautions of rules 8 to 12, finding the charge that a release names, and that the
-  deeds are read the same without the charges.
+  deeds are read the same without the charges. Releases are tried on generated records, with headings,
+  remarks and empty lines among the charges.
 - The order of a charge or a release among the other lines of its day, which decides whether a sale
   of that day passes the charge on.
 - A charge's warning: when it has one, how short it says the charge is, and which moment's breaks it

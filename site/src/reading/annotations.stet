@@ -56,7 +56,14 @@ fn Reader.read_release(self, row: WaitingRow) -> Charge? {
     }
   }
 
+  // A charge with no reference is shown as "Line 3", but a heading could give that name to another.
   named = cells.plain(row.share)
+  if named.strip_prefix("line ")?.to_int() is not none and not @written_references.has(named) {
+    fail Unreadable {
+      reason: "A release can't go by a line's number. The charge needs a reference in its first cell, such as R-2, for the release to name.",
+    }
+  }
+
   if @latest_by_charge.get(named) is some(latest) {
     if not latest.is_release { return latest.charge }
     fail Unreadable {

@@ -144,6 +144,11 @@ test "a release can't name a charge by its line's number, wherever that line is"
     == [1, 2].map(it => "Line {above.lines().size + it}")
 }
 
+test "a reference that's written as Line 9 is a reference like any other" {
+  lines = "{mortgage}\nAv-3; 1/1/1950; release; ; ; R-2".replace("R-2", "Line 9")
+  expect read_after_title(lines).annotations.map(it => it.is_release) == [false, true]
+}
+
 test "a release ends the charge with its reference, with or without a heading" {
   text = """
     {each("", "Property: X\n")}{title}

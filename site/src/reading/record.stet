@@ -64,6 +64,7 @@ type Reader {
   names: List<Text> = [],
   people: Map<Text, Person> = Map(),
   lines_by_reference: Map<Text, Size> = Map(),
+  written_references: Set<Text> = Set(),
   lines_by_cells: Map<List<Text>, Size> = Map(),  // Those that have no reference.
   title: Title? = none,
   deeds: List<(Size, Deed)> = [],
@@ -131,7 +132,12 @@ fn Reader.read_row(edit self, line: Size, row: [Text]) {
   [reference, date, kind, from, to, ..] = row
     else fail Unreadable { reason: "This line needs more cells, in the order {columns}." }
 
-  if reference.is_empty() { @refuse_repeat(row, line) }
+  if reference.is_empty() {
+    @refuse_repeat(row, line)
+  } else {
+    @written_references.add(cells.plain(reference))
+  }
+
   share = row.get(5) else ""
   note = row[min(lines.note_column, row.size)..].filter(cell => not cell.is_empty()).join("; ")
   entry = Entry {
