@@ -140,6 +140,9 @@ giver holds. Receivers share equally, apart from a portion in brackets.
 17. Dots, hatching and the dashes of a claim on paper keep about five pixels clear of every name and
     fraction in the picture. So a stretch that's hardly larger than its label shows few marks or none,
     until it's zoomed.
+18. A swipe on the ribbons that scrolls the page leaves the cursor, the zoom and any trace as they were.
+    So one finger moves nothing until it has gone 20 pixels, more across than up or down, or is lifted
+    without having scrolled.
 
 Where the brief was silent, these were decided.
 
@@ -254,6 +257,7 @@ These are only tested.
 - Which day and which owner the page asks about, the rest of its wording, and all that it shows and
   draws. Page tests read back its figures, its flags and the ribbons' thicknesses. They check that
   a mask keeps the marks from each label, but how clear that leaves it was only measured by hand.
+- That scrolling changes nothing, which is tried with Chromium's emulated touch and on no real phone.
 - The rest of saving: which text a tab begins from, removing and undoing, and asking before the
   editor's text is lost.
 
