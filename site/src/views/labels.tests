@@ -1,0 +1,42 @@
+// The names and fractions on the ribbons, as the browser really draws them.
+import test_tabs { BrowserTab, css, wait }
+import ../page_helpers { open_page, paste_record }
+
+with test_tabs
+
+// The labels that reach past an edge of the picture.
+fn cut_labels(tab: BrowserTab) -> List<Text> {
+  frame = tab.bounding_box(css("#stage"))
+  texts = tab.texts(css(".label"))
+  var cut = List<Text>()
+  for at, box in tab.bounding_boxes(css(".label")) {
+    is_inside = frame.x <= box.x
+      and box.x + box.width <= frame.x + frame.width
+      and frame.y <= box.y
+      and box.y + box.height <= frame.y + frame.height
+    if not is_inside { cut.push(texts[at]) }
+  }
+
+  cut
+}
+
+fn shares_beside(tab: BrowserTab, name: Str) -> List<Text> {
+  tab.texts(css(".label")).filter(it => it.starts_with(name)).map(it => it.cut_last(' ').1 else "")
+}
+
+const ana = "T-1; 1/1/1930; title; ; ANA PRADO"
+
+test "a buyer's name in capitals leaves room for the whole fraction" {
+  tab = open_page()
+  paste_record(tab, "{ana}\nR-2; 1/1/1980; sale; ANA PRADO; JOÃO GOMES MORAES; 1/24")
+  expect cut_labels(tab) == [] and shares_beside(tab, "JOÃO") == ["1/24"]
+}
+
+test "so do the names of heirs" {
+  tab = open_page()
+  heirs = "RAIMUNDO MORAES (5/12), MANOEL CAMARGO (7/24), EDMUNDO WANDERLEY"
+  paste_record(tab, "{ana}\nR-2; 1/1/1990; inheritance; ANA PRADO; {heirs}; all")
+  expect cut_labels(tab) == []
+  expect ["RAIMUNDO", "MANOEL", "EDMUNDO"].flat_map(name => shares_beside(tab, name))
+    == ["5/12", "7/24", "7/24"]
+}
