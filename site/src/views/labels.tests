@@ -1,6 +1,8 @@
 // The names and fractions on the ribbons, as the browser really draws them.
 import test_tabs { BrowserTab, css, wait }
+import unicode
 import ../page_helpers { open_page, paste_record }
+import ../samples { Sample }
 
 with test_tabs
 
@@ -39,4 +41,39 @@ test "so do the names of heirs" {
   expect cut_labels(tab) == []
   expect ["RAIMUNDO", "MANOEL", "EDMUNDO"].flat_map(name => shares_beside(tab, name))
     == ["5/12", "7/24", "7/24"]
+}
+
+// Looks at the whole picture, and then zooms in and pans back through the years.
+fn expect_none_cut(tab: BrowserTab, width: Int) {
+  tab.resize(width, 860)
+  wait(100ms)
+  for key in ["0", "+", "+", "left", "left", "+", "+", "left", "left", "left"] {
+    tab.press_in(css("#stage"), key)
+    expect cut_labels(tab) == []
+  }
+}
+
+test "no label of any farm is cut, in capitals or not, at any width, zoomed or panned" {
+  set_time_limit(120s)
+  (sample, is_in_capitals) = (each(Sample.all), each(false, true))
+  tab = open_page()
+  paste_record(tab, if is_in_capitals { unicode.upper(sample.text) } else { sample.text })
+  for width in [360, 768, 1280, 1440] { expect_none_cut(tab, width) }
+}
+
+test "nor is one of any length, however wide its letters and its fraction are" {
+  set_time_limit(120s)
+  letter = each("W", "m", "Ç", "i", "Ж", "田")
+  var text: Text = ana
+  for size in 1..=12 {
+    // Every third sale is a break, whose buyer is named in italics.
+    share = if size % 3 == 0 { "9/8" } else { "{size}/{size * 16 + 1}" }
+    text.add(
+      "\n; 1/1/{1930 + size}; sale; ANA PRADO; {letter.repeat(size)} {letter.repeat(size)}; {share}"
+    )
+  }
+
+  tab = open_page()
+  paste_record(tab, text)
+  for width in [360, 1440] { expect_none_cut(tab, width) }
 }
