@@ -143,6 +143,9 @@ giver holds. Receivers share equally, apart from a portion in brackets.
 18. A swipe on the ribbons that scrolls the page leaves the cursor, the zoom and any trace as they were.
     So one finger moves nothing until it has gone 20 pixels, more across than up or down, or is lifted
     without having scrolled.
+19. A label shows its whole fraction or none, and no edge of the picture cuts it. Names are measured in
+    the device's own font. Where there's little room, a label has just a first name, and then no
+    fraction, and then it's left out.
 
 Where the brief was silent, these were decided.
 
@@ -257,6 +260,7 @@ These are only tested.
 - Which day and which owner the page asks about, the rest of its wording, and all that it shows and
   draws. Page tests read back its figures, its flags and the ribbons' thicknesses. They check that
   a mask keeps the marks from each label, but how clear that leaves it was only measured by hand.
+- That no label is cut, which is tried in one font, at several widths and zooms.
 - That scrolling changes nothing, which is tried with Chromium's emulated touch and on no real phone.
 - The rest of saving: which text a tab begins from, removing and undoing, and asking before the
   editor's text is lost.

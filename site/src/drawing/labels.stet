@@ -9,11 +9,18 @@ pub type Form = one_line | two_lines | upright
 
 pub data Label { x: F64, y: F64, form: Form, name: Text, share: Text }
 
+// How wide the browser draws each name, and each of the figures.
+pub data Widths { names: Map<Text, F64> = Map(), figures: Map<Char, F64> = Map() }
+
+// All that a share is written with, and the space before it.
+pub const figures = "0123456789/? "
+
 // These suit the size of the labels in ribbons.css.
-const letter_width = 6.4
+pub const font_size = "12px"
 const line_height = 14.0
 const least_pitch = 11.5
 const margin = 5.0
+const edge_margin = 3.0
 
 // A part of a ribbon in which a level line can run anywhere from `top` to `bottom`.
 data Room { left: F64, right: F64, top: F64, bottom: F64 }
@@ -25,6 +32,7 @@ pub fn labels(
   history: History,
   layout: Layout,
   line: Timeline,
+  widths: Widths,
 ) -> List<Label> {
   // A label may spill into the gaps beside a thin ribbon, but not onto its neighbor's.
   first_lane = layout.columns[stretch.first].place(stretch.person) else return []
@@ -48,12 +56,12 @@ pub fn labels(
   }
 
   name = history.names[stretch.person]
-  chosen.filter_map(room => fullest_label(room, name, short, stretch.share))
+  chosen.filter_map(room => fullest_label(room, name, short, stretch.share, widths))
 }
 
 fn Room.width(self) -> F64 { @right - @left }
 
-fn fullest_label(room: Room, name: Str, short: Str, share: Str) -> Label? {
+fn fullest_label(room: Room, name: Str, short: Str, share: Str, widths: Widths) -> Label? {
   choices: List<(Form, Text, Text)> = [
     (:one_line, name, share),
     (:two_lines, name, share),
@@ -72,20 +80,22 @@ fn fullest_label(room: Room, name: Str, short: Str, share: Str) -> Label? {
       name: it.1,
       share: it.2,
     })
-    .first_where(label => label.fits(room))
+    .first_where(label => label.fits(room, widths))
 }
 
-fn Label.fits(self, room: Room) -> Bool {
+// A name isn't drawn until it has been measured, since a fraction that's cut short is another one.
+fn Label.fits(self, room: Room, widths: Widths) -> Bool {
+  bare_name = widths.names.get(@name) else return false
+  name = if @share.is_empty() { bare_name } else { bare_name + widths.figures[' '] }
+  var share = 0.0
+  for figure in @share.chars { share += widths.figures[figure] }
   (across, down) = (room.width() - margin, room.bottom - room.top)
-  whole = length("{@name} {@share}".trim())
   match @form {
-    :one_line => whole <= across
-    :two_lines => max(length(@name), length(@share)) <= across and 2.0 * line_height <= down
-    :upright => line_height <= across and whole <= down
+    :one_line => name + share <= across
+    :two_lines => max(name, share) <= across and 2.0 * line_height <= down
+    :upright => line_height <= across and name + share <= down
   }
 }
-
-fn length(text: Str) -> F64 { F64(text.char_count()) * letter_width }
 
 // Each person's first name, or their whole name if someone else has that first name too.
 pub fn short_names(names: [Text]) -> List<Text> {
@@ -122,7 +132,7 @@ fn room_on(lane: Span, number: Size, line: Timeline) -> Room {
   inset = if lane.height == 0.0 { 8.0 } else { -min(line.bend_width(number) * 0.2, 2.0) }
   Room {
     left: max(left + inset, 0.0),
-    right: min(right + reach, line.width),
+    right: min(right + reach, line.width - edge_margin),
     top: lane.top,
     bottom: lane.bottom(),
   }

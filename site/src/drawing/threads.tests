@@ -35,8 +35,10 @@ test "any history can be outlined and labeled, with a cross for each break" (
     expect (ghosts.tear(event, whole, line) is none) == event.verdict.is_applied
   }
 
+  var widths = labels.Widths { names: Map.of(history.names + ["A"], it => (it, 30.0)) }
+  for figure in labels.figures.chars { widths.figures[figure] = 7.0 }
   for stretch in shapes.stretches(history, whole) {
-    _ = labels.labels(stretch, "A", history, whole, line)
+    _ = labels.labels(stretch, "A", history, whole, line, widths)
     if stretch.standing == :on_paper {
       expect not ghosts.claim_line(stretch, whole, line).is_empty()
       continue

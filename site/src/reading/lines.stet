@@ -137,8 +137,7 @@ pub fn count_likely_deeds(line: Str) -> Int {
   count
 }
 
-// Commas between quotes have been cut at too, so "Rui, Eva" moves a share on, and "12,0%" is in
-// two.
+// Quotes keep nothing together here, so "Rui, Eva" moves a share on, and "12,0%" is two pieces.
 fn has_share(pieces: [Text]) -> Bool {
   for at, piece in pieces {
     if cells.is_share(piece) { return true }

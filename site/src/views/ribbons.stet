@@ -12,7 +12,8 @@ pub view Ribbons(on.press: Hold) {
   live in_sight = stage.stretches.filter(stretch => stretch.is_in_sight(stage.line))
   live labeled = @in_sight.map(stretch => {
     short = stage.short_names[stretch.person]
-    (stretch, labels.labels(stretch, short, desk.opened, stage.layout, stage.line))
+    widths = stage.label_widths
+    (stretch, labels.labels(stretch, short, desk.opened, stage.layout, stage.line, widths))
   })
 
   <defs>
