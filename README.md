@@ -104,7 +104,8 @@ giver holds. Receivers share equally, apart from a portion in brackets.
     refused if it has a giver or a receiver, or if that charge isn't then in force. The reference has to
     be written in the charge's own first cell. A charge with none is shown as "Line 3", but a release
     that goes by that is refused, and a kept record with one is treated as in rule 8. So adding a
-    heading, a remark or an empty line never changes which charge a release ends.
+    heading, a remark or an empty line never changes which charge a release ends. At most it gets a
+    line refused, if it gives an unnamed line a name such as "Line 3" that another has in writing.
 12. Charges and releases are taken in order among the deeds, under the same rules for references, dates
     and remarks. So a kept record with one behind a `#` is refused, as in rule 8. They aren't counted as
     deeds, and are never breaks or flagged. Taking them out changes no share, break, flag, claim on
@@ -240,7 +241,8 @@ These are only tested.
 - Reading the text, including turning portions into weights and telling who is who. Generated deeds
   are written in many forms, and have to be read as they were meant. Run together or put behind a
   `#`, they have to be read or refused, and never left out. That's tried with charges and releases
-  too, with each line's own separator, and with a slip in a date or a kind.
+  too, and with a separator of its own for each. One with a slip in its date or kind has to be refused
+  when it's run into another, within the limit above.
 - The refusals and cautions of rules 8 to 12, finding the charge that a release names, and that the
   deeds are read the same without the charges. Releases are tried on generated records, with headings,
   remarks and empty lines among the charges.
