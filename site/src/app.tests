@@ -149,3 +149,19 @@ test "a shorter history can be opened while the cursor is on a charge that's bei
   expect tab.texts(css(".trouble, .in-force .warning"))
     == ["Rui held nothing.", "Rui held nothing."]
 }
+
+test "the later headings name the property, and its sole owner has nothing before the title" {
+  tab = open_page()
+  paste_record(tab, """
+    Property: Sítio Velho
+    Place: Garça
+    T-1; 1/1/1930; title; ; Ana
+    Imóvel: Sítio Novo
+    Local: Marília
+    """)
+
+  expect tab.texts(css("h1, .facts")) == ["Sítio Novo", "Marília · 1 deed, 1930"]
+  expect tab.texts(css(".total span")) == ["Sole owner", "1 whole"]
+  pick_day(tab, "1929-12-31")
+  expect tab.texts(css(".caption .words")) == ["Nothing has been recorded yet on this day."]
+}

@@ -1,5 +1,5 @@
 import test_tabs { BrowserTab, css, wait }
-import ./page_helpers { open_page, owners, paste_record }
+import ./page_helpers { open_page, owners, paste_halves_then, paste_record }
 
 with test_tabs
 
@@ -54,6 +54,16 @@ test "Edit begins with what another tab saved" {
   add_deed(first, "Eva")
   second.click("Edit")
   expect second.value("Record").contains("Ana;Eva;all")
+}
+
+test "the page says so when it takes up what another tab saved" {
+  first = open_page()
+  paste_halves_then(first, "")
+  add_deed(open_page(), "Rui")
+  first.click("Edit")
+  expect first.is_visible("This is the record as another tab has since saved it.")
+  [_, added] = first.value("Record").lines() else panic("there's the title and one deed")
+  expect added.starts_with("Draft 1;") and added.ends_with(";sale;Ana;Rui;all")
 }
 
 test "when two tabs change a record at the same time, both versions are kept" {

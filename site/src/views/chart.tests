@@ -140,3 +140,27 @@ test "a crowd's pin doesn't count a charge or a release as a deed" {
   expect tab.count("Open up 2 deeds, 1 charge and 1 release of 1950") == 1
   expect not tab.has_text(css(".crowd"), "deeds")
 }
+
+test "a crowd with a charge in it is counted in entries" {
+  tab = open_page()
+  paste_halves_then(tab, """
+    R-2; 1/1/1950; sale; Ana; Rui; 1/16
+    R-3; 1/1/1950; sale; Ana; Rui; 1/16
+    R-4; 1/1/1950; mortgage; Ana; Rui; 1/16
+    R-5; 1/1/1950; sale; Ana; Rui; 1/16
+    R-6; 1/1/1950; sale; Ana; Rui; 1/16
+    """)
+
+  expect tab.count(css(".pin")) == 2 and tab.texts(css(".crowd")) == ["5 entries"]
+}
+
+test "a sideways turn of the wheel pans, and changes neither the zoom nor the day" {
+  tab = open_page()
+  tab.click("Zoom in")
+  marks = [css(".cursor"), css(`.pin[aria-label^="R-20 "]`), css(`.pin[aria-label^="R-18 "]`)]
+  before = marks.map(mark => x_of(tab, mark))
+  shown = tab.bounding_box(css(".shown")).width
+  tab.scroll_by(stage_area, -100.0, 0.0)
+  for at, mark in marks { expect (x_of(tab, mark) - before[at] - 100.0).abs() < 0.1 }
+  expect tab.bounding_box(css(".shown")).width == shown and day(tab) == "18 Jun 2021"
+}

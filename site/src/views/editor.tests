@@ -85,6 +85,15 @@ test "a file takes the place of a kept record only if the clerk agrees" {
   expect tab.value("Record") == other
 }
 
+test "a file that isn't text is refused, and leaves what was typed" {
+  tab = open_page()
+  tab.click("Paste deeds")
+  tab.type("Record", "T-1")
+  choose_file(tab, [84, 0, 45, 0])
+  expect tab.is_visible("That isn't a text file. Save it as CSV, or copy its rows.")
+  expect tab.value("Record") == "T-1"
+}
+
 test "the browser asks before a reload loses what was typed, and at no other time" {
   tab = open_page()
   paste_record(tab, plot)

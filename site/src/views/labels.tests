@@ -77,3 +77,18 @@ test "nor is one of any length, however wide its letters and its fraction are" {
   paste_record(tab, text)
   for width in [360, 1440] { expect_none_cut(tab, width) }
 }
+
+test "a long name is cut to its first, unless that could be someone else's" {
+  tab = open_page()
+  family = "Albuquerque de Vasconcelos Prado"
+  estate = """
+    T-1; 1/1/1930; title; ; Ana Prado
+    R-2; 1/1/1980; inheritance; Ana Prado; Rui {family}, Eva {family}; all
+    """
+
+  paste_record(tab, estate)
+  expect tab.texts(css(".label")) == ["Ana Prado 1", "Rui 1/2", "Eva 1/2"]
+  paste_record(tab, estate.replace("Eva {family}", "Rui Lima"))
+  labels = tab.texts(css(".label"))
+  expect labels.has("Rui Lima 1/2") and not labels.has("Rui 1/2")
+}

@@ -168,3 +168,35 @@ test "a new deed comes after the last release, and doesn't take its reference" {
   tab.click("Add to the record")
   expect tab.has_text(css(".caption h3"), "Draft 2 · Sale")
 }
+
+test "a deed that would be flagged still names the charge that it would pass on" {
+  tab = open_page()
+  paste_halves_then(tab, """
+    R-2; 1/1/1935; mortgage; Ana; Banco Sul; 1/4
+    R-3; 1/1/1940; sale; Ana; Rui; 3/4
+    """)
+
+  tab.click("New deed")
+  tab.type("Giver", "Ana, who holds 1/2")
+  tab.type("Receivers", "Eva")
+  tab.type("Share", "1/8")
+  expect outcome(tab) == [
+    "This deed would be flagged, since it depends on the break at R-3.",
+    "It would pass on the mortgage R-2 to Banco Sul, on 1/16.",
+    "Afterward, Ana holds 3/8 and Eva holds 1/8.",
+  ]
+}
+
+test "a deed is added with the kind and the date that were chosen" {
+  tab = open_page()
+  paste_halves_then(tab, "")
+  tab.click("New deed")
+  tab.type("Giver", "Ana, who holds 1/2")
+  tab.type("Receivers", "Eva")
+  tab.type("Kind", "Gift")
+  tab.type("Share", "all")
+  tab.type("Date", "1950-01-01")
+  tab.click("Add to the record")
+  expect tab.texts(css(".caption h3, .caption p"))
+    == ["Draft 1 · Gift · 1 Jan 1950", "Ana conveys all their share, 1/2, to Eva."]
+}
