@@ -6,18 +6,19 @@ import ./reading/cells
 pub fn clue(history: History, event: Event) -> Text? {
   if event.verdict != :broken or not event.held.is_zero() { return none }
   giver = try event.giver
-  if history.events[..event.number].last_where(it => it.giver == giver and it.verdict.is_applied)
-      is some(earlier) {
+  if history.events[..Size(event.number)].last_where(
+    it => it.giver == giver and it.verdict.is_applied
+  ) is some(earlier) {
     return "Their share had already gone by {earlier.entry.reference}."
   }
 
   name = cells.plain(history.names[giver])
-  owners = history.after(event.number).owners().map(person => history.names[person])
+  owners = history.holdings_after(event.number).owners().map(person => history.names[person])
   if owners.first_where(owner => is_one_letter_off(name, cells.plain(owner))) is some(owner) {
     return "Could this be {owner}, who was an owner then?"
   }
 
-  later = try history.events[event.number..].first_where(
+  later = try history.events[Size(event.number)..].first_where(
     it => it.verdict.is_applied and it.split.people().has(giver)
   )
   "They first receive a share afterward, by {later.entry.reference}."

@@ -56,10 +56,8 @@ pub var traced: Trace? = none
 
 // Traces what a person holds at the cursor.
 pub fn start_trace(person: Person) {
-  number = @current else return
-  if @opened.after(@opened.stops[number].event).has_share(person) {
-    @traced = Trace(@opened, person, number, @day)
-  }
+  stop = @current else return
+  if @opened.holdings_at(stop).has_share(person) { @traced = Trace(@opened, person, stop, @day) }
 }
 
 pub fn end_trace() { @traced = none }

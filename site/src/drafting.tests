@@ -25,7 +25,7 @@ test "a new deed for an owner's share is sound unless it's contested, and change
 ) {
   text = written(generated_history(sketches))
   before = history_of(text)
-  for owner in before.owners_at(before.last_number()) {
+  for owner in before.owners_at(before.last_stop().number) {
     draft = Draft {
       date: before.last_event().entry.date,
       kind: :gift,
@@ -35,7 +35,7 @@ test "a new deed for an owner's share is sound unless it's contested, and change
     }
 
     :tried(longer, after) = try_out(draft, text, before) else panic("the draft was refused")
-    expect longer.starts_with(text) and after.events[..after.last_number()] == before.events
+    expect longer.starts_with(text) and after.events[..after.events.size - 1] == before.events
     added = after.last_event()
     expect (added.giver, added.amount, added.kind) == (owner.person, owner.share, "Gift")
     expect added.verdict == if owner.is_contested { :doubtful } else { :sound }

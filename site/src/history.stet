@@ -9,6 +9,7 @@ import ./rules/dependence {
 import ./rules/doubts { Finding }
 import ./rules/fraction { Fraction }
 import ./rules/holdings { Holdings }
+import ./rules/numbering { EventNumber, StopNumber }
 import ./rules/paper { Claims }
 import ./rules/stops { Stop }
 
@@ -19,10 +20,10 @@ pub table Verdict | label: Str       | is_applied: Bool | is_flagged: Bool {
   doubtful        | "Flagged"        | true             | true
 }
 
-// The title or a deed. Events are numbered in order of date, and the title is number 0.
+// The title or a deed.
 pub data Event {
-  key number: Size,
-  stop: Size,  // Its number among the stops, which count charges and releases too.
+  key number: EventNumber,
+  stop: StopNumber,
   entry: Entry,
   kind: Text,
   giver: Person?,
@@ -31,9 +32,9 @@ pub data Event {
   held: Fraction,  // What the giver held just before.
   amount: Fraction,
   verdict: Verdict,
-  causes: List<Size>,      // The numbers of the breaks that it depends on.
-  contested: Set<Person>,  // Those whose share is contested after it.
-  claims: Claims,          // What's owned on paper only after it.
+  causes: List<EventNumber>,  // The breaks that it depends on.
+  contested: Set<Person>,     // Those whose share is contested after it.
+  claims: Claims,             // What's owned on paper only after it.
 }
 
 // What each receiver gets, if the event is applied.
@@ -56,13 +57,9 @@ pub type History {
 }
   claim stops.are_right(@stops, @chain)
   claim @events.size == @chain.steps.size + 1
-  claim every number, event in @events {
-    event.number == number
-      and if number == 0 {
-        event.is_title(@chain.title)
-      } else {
-        event.is_step(@chain.steps, number - 1)
-      }
+  claim every at, event in @events {
+    Int(event.number) == at
+      and if at == 0 { event.is_title(@chain.title) } else { event.is_step(@chain.steps, at - 1) }
   }
 
 pub spec fn Event.is_title(self, title: Title) -> Bool {
@@ -87,7 +84,9 @@ pub spec fn Event.is_step(self, steps: [Step], at: Int) -> Bool {
     and identical(@amount, step.amount)
     and @verdict.says(step.is_applied, is_in_doubt(steps, at))
     and (@causes.size > 0) == is_in_doubt(steps, at)
-    and (every cause: Size { @causes.has(cause) == depends_on(steps, at, cause - 1) })
+    and (every cause: EventNumber {
+      @causes.has(cause) == depends_on(steps, at, cause.position())
+    })
     and every person: Person {
       @contested.has(person) == holds_kept_share(steps, at + 1, person)
     }
@@ -150,14 +149,20 @@ fn opening_event(title: Title) -> Event {
   }
 }
 
-fn deed_event(steps: [Step], at: Size, stop: Size, finding: Finding, claims: Claims) -> Event {
+fn deed_event(
+  steps: [Step],
+  at: Size,
+  stop: StopNumber,
+  finding: Finding,
+  claims: Claims,
+) -> Event {
   require at < steps.size
   proved require finding.is_right(steps, at)
-  claim result.number == at + 1 and result.is_step(steps, at)
+  claim result.number.position() == at and result.is_step(steps, at)
 
   step = steps[at]
   Event {
-    number: at + 1,
+    number: EventNumber(at + 1),
     stop,
     entry: step.deed.entry,
     kind: step.deed.kind.label,
@@ -167,20 +172,20 @@ fn deed_event(steps: [Step], at: Size, stop: Size, finding: Finding, claims: Cla
     held: step.held,
     amount: step.amount,
     verdict: verdict(step.is_applied, finding.is_flagged()),
-    causes: numbers_of(finding.causes),
+    causes: events_of(finding.causes),
     contested: finding.contested,
     claims,
   }
 }
 
-// The numbers of the events at these positions in the chain, in order.
-fn numbers_of(positions: [Size]) -> List<Size> {
+// The events whose deeds are at these positions in the chain, in order.
+fn events_of(positions: [Size]) -> List<EventNumber> {
   claim result.size == positions.size
-  claim every number: Size {
-    result.has(number) == (number > 0 and positions.has(number - 1))
+  claim every event: EventNumber {
+    result.has(event) == (event > 0 and positions.has(event.position()))
   }
 
-  positions.map(at => Size(at + 1)).sorted()
+  positions.map(at => EventNumber(at + 1)).sorted()
 }
 
 table verdict(is_applied: Bool, is_flagged: Bool) -> Verdict {
@@ -190,15 +195,27 @@ table verdict(is_applied: Bool, is_flagged: Bool) -> Verdict {
   false | true  => :stranded
 }
 
-// The holdings just after an event.
-pub fn History.after(self, number: Size) -> read Holdings {
-  claim identical(result, @chain.holdings_after(number))
+pub fn History.event(self, number: EventNumber) -> read Event { @events[Size(number)] }
 
-  @chain.after(number)
+// The latest event at a stop, which is the stop's own unless that's a charge or a release.
+pub fn History.event_at(self, stop: Stop) -> read Event { @events[stop.deeds_taken] }
+
+// The holdings just after an event.
+pub fn History.holdings_after(self, event: EventNumber) -> read Holdings {
+  claim identical(result, @chain.holdings_after(Int(event)))
+
+  @chain.after(Size(event))
+}
+
+// The holdings just after a stop.
+pub fn History.holdings_at(self, stop: StopNumber) -> read Holdings {
+  claim identical(result, @chain.holdings_after(@stops[stop].deeds_taken))
+
+  @chain.after(@stops[stop].deeds_taken)
 }
 
 // The number of the last stop on or before a day, or none if that's before the title.
-pub fn History.latest_on(self, day: Int) -> Size? {
+pub fn History.latest_on(self, day: Int) -> StopNumber? {
   claim (result is none) == (day < @events[0].entry.date.day_number())
   claim if result is some(latest) {
     latest < @stops.size
@@ -206,8 +223,8 @@ pub fn History.latest_on(self, day: Int) -> Size? {
   }
 
   claim if result is some(latest) {
-    every number, event in @events {
-      (number <= @stops[latest].event) == (event.entry.date.day_number() <= day)
+    every taken, event in @events {
+      (taken <= @stops[latest].deeds_taken) == (event.entry.date.day_number() <= day)
     }
   }
 
@@ -220,20 +237,21 @@ pub fn History.has_charges(self) -> Bool { @stops.size > @events.size }
 
 // The title or the deed that a stop is for, unless it's for a charge or a release.
 pub fn History.deed_at(self, stop: Stop) -> read Event? {
-  if stop.act is :deed { @events[stop.event] } else { none }
+  if stop.act is :deed { @event_at(stop) } else { none }
 }
 
-pub fn History.last_number(self) -> Size {
-  claim result == @events.size - 1
+pub fn History.last_event(self) -> read Event {
+  claim Int(result.number) == @events.size - 1
 
-  @chain.steps.size
+  @events[@chain.steps.size]
 }
-
-pub fn History.last_event(self) -> read Event { @events[@last_number()] }
 
 // The breaks that don't come of an earlier one.
 pub fn History.first_breaks(self) -> List<Event> {
-  claim identical(result, @events.filter(event => is_first_break(@chain.steps, event.number - 1)))
+  claim identical(
+    result,
+    @events.filter(event => is_first_break(@chain.steps, event.number.position())),
+  )
 
   // The page calls the chain unbroken if there are none, so that has to mean no break of any kind.
   claim result.is_empty() == every step in @chain.steps { step.is_applied }
@@ -249,46 +267,47 @@ pub fn History.first_breaks(self) -> List<Event> {
 }
 
 // The later deeds that depend on a break.
-pub fn History.dependents(self, number: Size) -> List<Event> {
+pub fn History.dependents(self, cause: EventNumber) -> List<Event> {
   claim identical(
     result,
-    @events.filter(event => depends_on(@chain.steps, event.number - 1, number - 1)),
+    @events.filter(event => depends_on(@chain.steps, event.number.position(), cause.position())),
   )
 
-  @events.filter(event => event.causes.has(number))
+  @events.filter(event => event.causes.has(cause))
 }
 
 // For a break that comes of earlier ones, how much of its stated share would still be missing if
 // its giver's claim on paper were made good. It's none if nothing would, or if that can't be known.
 pub fn History.short_on_paper(self, event: Event) -> Fraction? {
   if event.verdict != :stranded or event.stated.is_relative() { return none }
-  before = @events[event.number - 1]
+  before = @event(event.number - 1)
   :sized(on_paper) = paper.claim_of(before.claims, try event.giver) else return none
   short = try event.amount.minus(event.held.plus(on_paper))
   if short.is_zero() { none } else { short }
 }
 
-// The breaks from which a person awaits a share, just after an event.
-pub fn History.awaited_by(self, person: Person, number: Size) -> List<Size> {
-  claim result.is_empty() != awaits_share(@chain.steps, number, person)
-  claim every cause: Size {
-    result.has(cause) == awaits_from(@chain.steps, number, person, cause - 1)
+// The breaks from which a person awaits a share, just after a stop.
+pub fn History.awaited_at(self, stop: StopNumber, person: Person) -> List<EventNumber> {
+  spec taken = @stops[stop].deeds_taken
+  claim result.is_empty() != awaits_share(@chain.steps, taken, person)
+  claim every cause: EventNumber {
+    result.has(cause) == awaits_from(@chain.steps, taken, person, cause.position())
   }
 
-  numbers_of(doubts.awaited(@chain.steps, number, person))
+  events_of(doubts.awaited(@chain.steps, @stops[stop].deeds_taken, person))
 }
 
 // The charges that go to the receivers of the deed at a stop.
-pub fn History.passed_on_at(self, stop: Size) -> List<Part> {
+pub fn History.passed_on_at(self, stop: StopNumber) -> List<Part> {
   require 0 < stop < @stops.size and @stops[stop].act is :deed
   claim burden.are_parts_passed(
     result,
     @stops[stop - 1].burdens,
-    @chain.steps[@stops[stop].event - 1],
+    @chain.steps[@stops[stop].deeds_taken - 1],
   )
 
   before = @stops[stop - 1]
-  burden.parts_passed(before.burdens, @chain.steps[before.event])
+  burden.parts_passed(before.burdens, @chain.steps[before.deeds_taken])
 }
 
 pub data Owner {
@@ -300,8 +319,8 @@ pub data Owner {
 }
 
 // The owners just after a stop, from the largest share to the smallest.
-pub fn History.owners_at(self, stop: Size) -> List<Owner> {
-  spec truth = @chain.holdings_after(@stops[stop].event)
+pub fn History.owners_at(self, stop: StopNumber) -> List<Owner> {
+  spec truth = @chain.holdings_after(@stops[stop].deeds_taken)
 
   // Everyone who holds something is listed once, and nobody else is.
   claim every person: Person {
@@ -315,7 +334,8 @@ pub fn History.owners_at(self, stop: Size) -> List<Owner> {
   claim every owner in result {
     @names.get(owner.person) == owner.name
       and owner.share.equals(truth.parts_of(owner.person), truth.all_parts())
-      and owner.is_contested == holds_kept_share(@chain.steps, @stops[stop].event, owner.person)
+      and owner.is_contested
+        == holds_kept_share(@chain.steps, @stops[stop].deeds_taken, owner.person)
   }
 
   // A charged share is never listed without each of its charges.
@@ -338,8 +358,7 @@ pub fn History.owners_at(self, stop: Size) -> List<Owner> {
     truth.parts_of(result[at - 1].person) >= truth.parts_of(result[at].person)
   }
 
-  number = @stops[stop].event
-  held = @after(number)
+  held = @holdings_at(stop)
   people = held.owners_by_share()
   var owners = List<Owner>()
   for at, person in people {
@@ -351,7 +370,7 @@ pub fn History.owners_at(self, stop: Size) -> List<Owner> {
       person,
       name: @names[person],
       share: held.share(person),
-      is_contested: @events[number].contested.has(person),
+      is_contested: @event_at(@stops[stop]).contested.has(person),
       charges: burden.parts_on(@stops[stop].burdens, person),
     })
   }

@@ -3,14 +3,14 @@ import ./helpers { farm, halves_then, history_of, sold_twice, sold_while_awaited
 import ./samples { Sample }
 
 fn last_owners(history: History) -> List<Text> {
-  history.owners_at(history.last_number()).map(owner => {
+  history.owners_at(history.last_stop().number).map(owner => {
     "{owner.name} {owner.share.text()}{if owner.is_contested { " contested" } else { "" }}"
   })
 }
 
 fn troubles(history: History) -> List<Text> {
   history.events.filter(event => event.verdict != :sound).map(event => {
-    causes = event.causes.map(cause => " {history.events[cause].entry.reference}").join("")
+    causes = event.causes.map(cause => " {history.event(cause).entry.reference}").join("")
     "{event.entry.reference} {event.verdict.name}{causes}"
   })
 }
@@ -101,7 +101,7 @@ test "charges and releases are taken among the deeds, by date and then from the 
     R-2; 1/1/1930; attachment; Bia; Caio; all
     """)
 
-  expect history.stops.map(stop => "{stop.entry.reference} {stop.event} {stop.burdens.size}")
+  expect history.stops.map(stop => "{stop.entry.reference} {stop.deeds_taken} {stop.burdens.size}")
     == ["T-1 0 0", "R-2 0 1", "R-3 1 1", "R-4 1 2", "R-5 2 2", "R-6 2 3", "Av-7 2 2"]
   expect history.events.map(event => event.stop) == [0, 2, 4]
 }
@@ -119,7 +119,7 @@ test "the charges agree with a plain list of fractions for each" (lines: FewLine
       expect fraction.total(parts) == burden.size
       for person, part in parts {
         expect part == plain[at].parts[cast.find(history.names[person]) else panic("who's that?")]
-        expect not part.exceeds(history.after(stop.event).share(person))
+        expect not part.exceeds(history.holdings_at(stop.number).share(person))
       }
     }
   }
@@ -131,5 +131,6 @@ test "taking out the charges and releases changes no share, break, flag or claim
   model = modeled(lines)
   (charged, bare) = (halves_then(model.text), halves_then(model.deeds_only))
   expect charged.chain == bare.chain and charged.names[..bare.names.size] == bare.names
-  expect charged.events.map(event => Event { ..event, stop: event.number }) == bare.events
+  expect charged.events.map(event => Event { ..event, stop: StopNumber(event.number) })
+    == bare.events
 }

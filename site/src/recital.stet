@@ -7,6 +7,7 @@ import ./rules/deed { Person }
 import ./rules/dependence { holds_kept_share }
 import ./rules/fraction { Fraction }
 import ./rules/holdings
+import ./rules/numbering { StopNumber }
 import ./wording
 
 data Line { owner: Owner, numerator: Nat }
@@ -17,9 +18,9 @@ type Recital { lines: List<Line>, denominator: Nat }
   claim @denominator.value() > 0
 
 // The owners just after a stop.
-fn Recital.new(history: History, stop: Size) -> Recital {
-  spec event = history.stops[stop].event
-  spec truth = history.chain.holdings_after(event)
+fn Recital.new(history: History, stop: StopNumber) -> Recital {
+  spec taken = history.stops[stop].deeds_taken
+  spec truth = history.chain.holdings_after(taken)
 
   // Everyone who holds something has one line, and nobody else has, whatever they own on paper.
   claim every person: Person {
@@ -35,7 +36,7 @@ fn Recital.new(history: History, stop: Size) -> Recital {
     history.names.get(line.owner.person) == line.owner.name
       and line.numerator.value() * truth.all_parts()
         == truth.parts_of(line.owner.person) * result.denominator.value()
-      and line.owner.is_contested == holds_kept_share(history.chain.steps, event, line.owner.person)
+      and line.owner.is_contested == holds_kept_share(history.chain.steps, taken, line.owner.person)
   }
 
   // A charged share is never recited without each of its charges.
@@ -43,7 +44,7 @@ fn Recital.new(history: History, stop: Size) -> Recital {
     burden.are_parts_on(line.owner.charges, history.stops[stop].burdens, line.owner.person)
   }
 
-  held = history.after(history.stops[stop].event).in_lowest_terms()
+  held = history.holdings_at(stop).in_lowest_terms()
   owners = history.owners_at(stop)
   lines = owners.map(owner => Line { owner, numerator: held.numerator(owner.person) })
   proof holdings.all_are_counted(held, owners.map(owner => owner.person))
@@ -51,7 +52,7 @@ fn Recital.new(history: History, stop: Size) -> Recital {
 }
 
 // The text to copy, for a stop that's on `day` or is the last before it.
-pub fn report(history: History, stop: Size, day: Int) -> Text {
+pub fn report(history: History, stop: StopNumber, day: Int) -> Text {
   recital = Recital(history, stop)
   whole = recital.denominator.decimal()
   var lines: List<Text> = ["{history.property}: owners {moment(history, stop, day)}"]
@@ -65,7 +66,7 @@ pub fn report(history: History, stop: Size, day: Int) -> Text {
   lines.join("\n")
 }
 
-fn moment(history: History, stop: Size, day: Int) -> Text {
+fn moment(history: History, stop: StopNumber, day: Int) -> Text {
   date = dates.written(dates.date_of(day))
   if history.latest_on(day) == stop { return "at the end of {date}" }
   "after {history.stops[stop].entry.reference}, on {date}"

@@ -5,6 +5,7 @@ import ./rules/burden { Part }
 import ./rules/deed { Person }
 import ./rules/dependence { awaits_from, awaits_share, owes_for }
 import ./rules/fraction { Fraction }
+import ./rules/numbering { EventNumber, StopNumber }
 import ./rules/safety
 import ./rules/sources { Passage, brings_in, is_traced }
 import ./rules/stops { Stop }
@@ -15,46 +16,48 @@ part tracing_lemmas
 pub type Trace {
   pub readonly person: Person,
   pub readonly day: Int,
-  stop: Size,  // The stop that it's just after, which may not be the last of its day.
+  stop: StopNumber,  // The stop that it's just after, which may not be the last of its day.
   pub readonly share: Fraction,
   pub readonly charges: List<Part>,
   pub readonly passages: List<Passage>,  // One for each stop, from the title to the day.
   pub readonly links: List<Event>,       // From the latest back to the title.
-  awaited: List<Size>,                   // The breaks from which its owner awaits a share.
+  awaited: List<EventNumber>,            // The breaks from which its owner awaits a share.
 }
 
 // Traces what a person holds after a stop, which has to be something.
-pub fn Trace.new(history: History, person: Person, stop: Size, day: Int) -> Trace {
+pub fn Trace.new(history: History, person: Person, stop: StopNumber, day: Int) -> Trace {
   require stop < history.stops.size
   spec steps = history.chain.steps
-  spec number = history.stops[stop].event
-  spec truth = history.chain.holdings_after(number)
+  spec taken = history.stops[stop].deeds_taken
+  spec truth = history.chain.holdings_after(taken)
   claim result.person == person and result.day == day
   claim result.share.equals(truth.parts_of(person), truth.all_parts())
   claim identical(
     result.links,
     history.events
-      .filter(event => event.number == 0 or is_traced(steps, number, person, event.number - 1))
+      .filter(
+        event => event.number == 0 or is_traced(steps, taken, person, event.number.position())
+      )
       .reversed(),
   )
 
   // A contested share, or one that came by a flagged deed, is never said to have no break.
-  claim if history.events[number].contested.has(person) { not result.is_unbroken() }
+  claim if history.events[taken].contested.has(person) { not result.is_unbroken() }
   claim if any link in result.links { link.verdict != :sound } { not result.is_unbroken() }
 
   // After a break, its giver's holding, or their next if they held nothing, is contested and is
   // traced to it.
-  claim every at in 0..number {
-    if truth.parts_of(person) > 0 and safety.has_signed_away(history.chain, number, person, at) {
-      history.events[number].contested.has(person)
-        and any link in result.links { link.number == at + 1 }
+  claim every at in 0..taken {
+    if truth.parts_of(person) > 0 and safety.has_signed_away(history.chain, taken, person, at) {
+      history.events[taken].contested.has(person)
+        and any link in result.links { link.number.position() == at }
     }
   }
 
   // Each break that a new deed for a stated part of this share would be flagged for is listed.
   claim every cause: Size {
-    if owes_for(steps, number, person, cause) {
-      any link in result.links { link.number == cause + 1 }
+    if owes_for(steps, taken, person, cause) {
+      any link in result.links { link.number.position() == cause }
     }
   }
 
@@ -62,80 +65,79 @@ pub fn Trace.new(history: History, person: Person, stop: Size, day: Int) -> Trac
   claim burden.are_parts_on(result.charges, history.stops[stop].burdens, person)
 
   // It knows each break from which the owner awaits a share, and no other.
-  claim result.awaited.is_empty() != awaits_share(steps, number, person)
-  claim every cause: Size {
-    result.awaited.has(cause) == awaits_from(steps, number, person, cause - 1)
+  claim result.awaited.is_empty() != awaits_share(steps, taken, person)
+  claim every cause: EventNumber {
+    result.awaited.has(cause) == awaits_from(steps, taken, person, cause.position())
   }
 
-  count = history.stops[stop].event
-  numbers = numbers_behind(history, person, count)
-  links = history.events.filter(event => numbers.has(event.number)).reversed()
-  proof links_are_events(history, numbers, links)
+  traced = events_behind(history, person, stop)
+  links = history.events.filter(event => traced.has(event.number)).reversed()
+  proof links_are_events(history, traced, links)
   prove every at in 0..steps.size {
-    if is_traced(steps, number, person, at) { numbers.has(at + 1) }
+    if is_traced(steps, taken, person, at) { traced.has(EventNumber(at + 1)) }
   }
 
-  proof no_doubt_is_hidden(history, person, number, links)
+  proof no_doubt_is_hidden(history, person, taken, links)
   Trace {
     person,
     day,
     stop,
-    share: history.after(count).share(person),
+    share: history.holdings_at(stop).share(person),
     charges: burden.parts_on(history.stops[stop].burdens, person),
     passages: passages_to(history, stop, person),
     links,
-    awaited: history.awaited_by(person, count),
+    awaited: history.awaited_at(stop, person),
   }
 }
 
 // A share runs straight through a charge or a release, which brings none of it.
-fn passages_to(history: History, last: Size, person: Person) -> List<Passage> {
-  by_event = sources.passages(history.chain, history.stops[last].event, person)
+fn passages_to(history: History, last: StopNumber, person: Person) -> List<Passage> {
+  by_event = sources.passages(history.chain, history.stops[last].deeds_taken, person)
   history.stops[..=last].map(stop => {
-    passage = by_event[stop.event]
+    passage = by_event[stop.deeds_taken]
     if stop.act is :deed { passage } else { Passage { carried: passage.carried } }
   })
 }
 
-fn numbers_behind(history: History, person: Person, count: Size) -> Set<Size> {
-  claim every number: Size {
-    result.has(number) == (number == 0 or is_traced(history.chain.steps, count, person, number - 1))
+// The events that a person's share depends on, just after a stop.
+fn events_behind(history: History, person: Person, stop: StopNumber) -> Set<EventNumber> {
+  spec steps = history.chain.steps
+  claim every event: EventNumber {
+    result.has(event)
+      == (event == 0 or is_traced(steps, history.stops[stop].deeds_taken, person, event.position()))
   }
 
-  behind = sources.deeds_behind(history.chain.steps, count, person)
-  var numbers = Set<Size>.of([0])
+  behind = sources.deeds_behind(history.chain.steps, history.stops[stop].deeds_taken, person)
+  var traced = Set<EventNumber>.of([0])
   for at, position in behind {
-    invariant every number: Size {
-      numbers.has(number)
-        == (number == 0
-          or any done in behind[..at] { brings_in(history.chain.steps, done, number - 1) })
+    invariant every event: EventNumber {
+      traced.has(event)
+        == (event == 0 or any done in behind[..at] { brings_in(steps, done, event.position()) })
     }
 
-    add_with_causes(edit numbers, history.events[position + 1])
+    add_with_causes(edit traced, history.events[position + 1])
   }
 
-  numbers
+  traced
 }
 
-fn add_with_causes(edit numbers: Set<Size>, event: Event) {
-  claim every number: Size {
-    numbers.has(number)
-      == ((old numbers).has(number) or number == event.number or event.causes.has(number))
+fn add_with_causes(edit traced: Set<EventNumber>, event: Event) {
+  claim every other: EventNumber {
+    traced.has(other)
+      == ((old traced).has(other) or other == event.number or event.causes.has(other))
   }
 
-  numbers.add(event.number)
-  for cause in event.causes { numbers.add(cause) }
+  traced.add(event.number)
+  for cause in event.causes { traced.add(cause) }
 }
-
-pub fn Trace.includes(self, number: Size) -> Bool { @links.any(event => event.number == number) }
 
 // Whether a stop is for one of its deeds, or laid one of its charges.
 pub fn Trace.mentions(self, stop: Stop) -> Bool {
-  if stop.act is :deed { @includes(stop.event) } else { @charges.any(it => it.stop == stop.number) }
+  @links.any(link => link.stop == stop.number) or @charges.any(part => part.stop == stop.number)
 }
 
 // Whether a person held any of the share from the stop `first` to the stop `last`.
-pub fn Trace.passes_through(self, person: Person, first: Size, last: Size) -> Bool {
+pub fn Trace.passes_through(self, person: Person, first: StopNumber, last: StopNumber) -> Bool {
   first < @passages.size
     and @passages[first..min(last + 1, @passages.size)].any(it => it.carried.has(person))
 }
@@ -144,11 +146,10 @@ pub spec fn Trace.is_unbroken(self) -> Bool {
   every link in @links { link.verdict.is_applied }
 }
 
-pub fn Trace.breaks(self) -> List<Size> {
+pub fn Trace.breaks(self) -> List<EventNumber> {
   claim result.is_empty() == @is_unbroken()
-  claim every number: Size {
-    result.has(number)
-      == any link in @links { link.number == number and not link.verdict.is_applied }
+  claim every event: EventNumber {
+    result.has(event) == any link in @links { link.number == event and not link.verdict.is_applied }
   }
 
   @links.filter(event => not event.verdict.is_applied).map(event => event.number).reversed()

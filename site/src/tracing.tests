@@ -77,12 +77,14 @@ test "in any history, a trace lists each break that it speaks of, and no contest
 ) {
   history = generated_history(sketches)
   for event in history.events {
-    for owner in history.owners_at(event.number) {
-      trace = Trace(history, owner.person, event.number, event.entry.day())
+    for owner in history.owners_at(event.stop) {
+      trace = Trace(history, owner.person, event.stop, event.entry.day())
       is_clear = trace.conclusion(history).contains("no break")
       expect is_clear == trace.links.all(link => link.verdict == :sound)
       expect not (is_clear and owner.is_contested)
-      expect trace.links.all(link => link.causes.all(cause => trace.includes(cause)))
+      expect trace.links.all(
+        link => link.causes.all(cause => trace.links.any(it => it.number == cause))
+      )
     }
   }
 }
@@ -112,10 +114,10 @@ test "a conclusion that gives only a date is true at the end of that day" (sketc
   for event in history.events {
     day = event.entry.day()
     last = history.latest_on(day) else panic("no event is before the title")
-    for owner in history.owners_at(event.number) {
-      trace = Trace(history, owner.person, event.number, day)
+    for owner in history.owners_at(event.stop) {
+      trace = Trace(history, owner.person, event.stop, day)
       if trace.conclusion(history).contains("just after") {
-        expect event.number < last
+        expect event.stop < last
       } else {
         expect trace == Trace(history, owner.person, last, day)
       }
@@ -144,10 +146,10 @@ test "a trace names the awaited breaks that its owner's next deed could be flagg
 ) {
   history = generated_history(sketches)
   for event in history.events {
-    for owner in history.owners_at(event.number) {
+    for owner in history.owners_at(event.stop) {
       next = conveys(owner.person, part(2, 1), [(owner.person + 1) % cast_size])
-      causes = history_with(sketched(sketches[..event.number]) + [next]).last_event().causes
-      lines = Trace(history, owner.person, event.number, event.entry.day()).report(history).lines()
+      causes = history_with(sketched(sketches[..Size(event.number)]) + [next]).last_event().causes
+      lines = Trace(history, owner.person, event.stop, event.entry.day()).report(history).lines()
       warning = "{owner.name} also awaits a share from the {wording.breaks_at(history, causes)}."
       expect lines[2] == if causes.is_empty() { "" } else { warning }
     }
@@ -212,7 +214,7 @@ test "each share is listed and traced with all its charges, and with the deeds t
       expect report.lines().filter(it => it.starts_with("It carries")).map(it => copy it)
         == expected
       expect owner.charges == trace.charges
-      expect references(trace) == references(Trace(bare, owner.person, stop.event, 0))
+      expect references(trace) == references(Trace(bare, owner.person, bare.event_at(stop).stop, 0))
     }
   }
 }

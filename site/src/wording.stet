@@ -6,6 +6,7 @@ import ./rules/burden { Burden, Part }
 import ./rules/charge { Charge }
 import ./rules/deed { Amount, Entry, Person }
 import ./rules/fraction { Fraction }
+import ./rules/numbering { EventNumber }
 import ./rules/stops { Stop }
 
 // "A", "A and B" or "A, B and C".
@@ -15,9 +16,9 @@ pub fn listed(items: [Text]) -> Text {
 }
 
 // "break at R-7" or "breaks at R-4 and R-7".
-pub fn breaks_at(history: History, numbers: [Size]) -> Text {
-  references = listed(numbers.map(number => history.events[number].entry.reference))
-  "{if numbers.size == 1 { "break" } else { "breaks" }} at {references}"
+pub fn breaks_at(history: History, breaks: [EventNumber]) -> Text {
+  references = listed(breaks.map(event => history.event(event).entry.reference))
+  "{if breaks.size == 1 { "break" } else { "breaks" }} at {references}"
 }
 
 pub fn heading(event: Event) -> Text { heading_of(event.entry, event.kind) }
@@ -32,7 +33,7 @@ fn heading_of(entry: Entry, label: Str) -> Text {
 
 pub fn kind(history: History, stop: Stop) -> Text {
   match stop.act {
-    :deed => history.events[stop.event].kind
+    :deed => history.event_at(stop).kind
     :charge(burden) => burden.charge.kind.label
     :release(_) => "Release"
   }
@@ -79,8 +80,8 @@ pub fn summary(history: History, event: Event) -> Text {
   "{history.names[giver]} {verb} {stated(event.stated)}{worth} to {receivers}."
 }
 
-pub fn holding(history: History, number: Size, person: Person) -> Text {
-  share = history.after(number).share(person)
+pub fn holding(history: History, event: EventNumber, person: Person) -> Text {
+  share = history.holdings_after(event).share(person)
   "{history.names[person]} holds {if share.is_zero() { "nothing" } else { share.text() }}"
 }
 
@@ -161,6 +162,6 @@ pub fn warning(history: History, burden: Burden) -> Text? {
   :holding(giver, _) = burden.charge.reach else return none
   if not burden.is_short() { return none }
   held = "{held_too_little(history.names[giver], burden.size, burden.short)}."
-  awaited = history.awaited_by(giver, history.stops[burden.stop].event)
+  awaited = history.awaited_at(burden.stop, giver)
   if awaited.is_empty() { held } else { "{held} It depends on the {breaks_at(history, awaited)}." }
 }

@@ -15,11 +15,11 @@ test "a stated share that's blamed on an earlier break is all accounted for" (
     reason = trouble(history, event)
     (_, ending) =
       reason.cut_text(" Even with all that {history.names[giver]} had on paper, it would be ")
-    on_paper = history.events[event.number - 1].claims.get(giver) else Claim.sized(fraction.zero())
+    on_paper = history.event(event.number - 1).claims.get(giver) else Claim.sized(fraction.zero())
     if event.verdict == :stranded
         and event.stated is :of_property(share)
         and on_paper is :sized(size) {
-      had = history.after(event.number - 1).share(giver).plus(size)
+      had = history.holdings_after(event.number - 1).share(giver).plus(size)
       expect (ending is not none) == share.exceeds(had)
       if ending is some(words) {
         expect had.plus(cells.amount(words.replace(" short.", ""), none).given(had)) == share

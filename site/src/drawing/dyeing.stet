@@ -8,7 +8,9 @@ const dye_count = 11
 pub fn dyes(history: History) -> List<Int> {
   var last_seen = List.filled(history.names.size, 0)
   for event in history.events {
-    for person in history.after(event.number).owners() { last_seen[person] = event.number }
+    for person in history.holdings_after(event.number).owners() {
+      last_seen[person] = Int(event.number)
+    }
   }
 
   var busy_until = List.filled(dye_count, -1)
@@ -19,7 +21,7 @@ pub fn dyes(history: History) -> List<Int> {
       if chosen[person] >= 0 { continue }
       dye = List
           .filled_by(dye_count, it => it)
-          .min_by(it => (min(busy_until[it], event.number), uses[it]))
+          .min_by(it => (min(busy_until[it], Int(event.number)), uses[it]))
         else panic("there are dyes")
       chosen[person] = dye
       uses[dye] += 1

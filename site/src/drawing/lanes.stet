@@ -54,7 +54,8 @@ pub fn lay_out(history: History, height: F64) -> Layout {
       continue
     }
 
-    var column = frame.stack(rows[event.number], history.after(event.number), event, before)
+    var column =
+      frame.stack(rows[Size(event.number)], history.holdings_after(event.number), event, before)
     gains = if event.verdict.is_applied { event.gains() } else { [] }
     column.connect(
       before,
@@ -69,7 +70,7 @@ pub fn lay_out(history: History, height: F64) -> Layout {
 }
 
 fn people_drawn(history: History, event: Event) -> List<Person> {
-  held = history.after(event.number)
+  held = history.holdings_after(event.number)
   held.owners() + event.claims.keys().filter(person => not held.has_share(person))
 }
 

@@ -14,7 +14,7 @@ pub fn stretches(history: History, layout: Layout) -> List<Stretch> {
   var found = List<Stretch>(), latest = Map<Person, Size>()
   for number, column in layout.columns {
     stop = history.stops[number]
-    event = history.events[stop.event]
+    event = history.event_at(stop)
     involved = if stop.act is :deed { event.people() } else { [] }
     for person in column.lanes.keys() + column.ghosts.keys() {
       standing = standing_of(person, event, column)
@@ -27,7 +27,7 @@ pub fn stretches(history: History, layout: Layout) -> List<Stretch> {
       share = if standing == :on_paper {
         event.claims[person].text()
       } else {
-        history.after(event.number).share(person).text()
+        history.holdings_after(event.number).share(person).text()
       }
 
       latest[person] = found.size

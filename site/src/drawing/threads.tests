@@ -11,8 +11,8 @@ test "any share of any history is drawn inside its holders' ribbons, at its own 
 ) {
   history = generated_history(sketches)
   whole = lanes.lay_out(history, 400.0)
-  for owner in history.owners_at(history.last_number()) {
-    threads = lay_out(Trace(history, owner.person, history.last_number(), 1), history, whole)
+  for owner in history.owners_at(history.last_stop().number) {
+    threads = lay_out(Trace(history, owner.person, history.last_stop().number, 1), history, whole)
     for number, column in threads.columns {
       expect (
         column.lanes.values().sum(span => span.height) - owner.share.to_float() * whole.thickness
@@ -30,7 +30,7 @@ test "any history can be outlined and labeled, with a cross for each break" (
 ) {
   history = generated_history(sketches)
   whole = lanes.lay_out(history, 400.0)
-  line = Timeline(history.events.map(event => event.entry.day()), 900.0, Viewport {})
+  line = Timeline(history.stops.map(stop => stop.entry.day()), 900.0, Viewport {})
   for event in history.events {
     expect (ghosts.tear(event, whole, line) is none) == event.verdict.is_applied
   }
@@ -46,7 +46,7 @@ test "any history can be outlined and labeled, with a cross for each break" (
 
     expect not stretch.outline(whole, line).is_empty()
     for number in stretch.first..=stretch.last {
-      expect stretch.share == history.after(number).share(stretch.person).text()
+      expect stretch.share == history.holdings_at(number).share(stretch.person).text()
     }
   }
 }
@@ -60,17 +60,17 @@ test "ribbons and threads run straight through charges and releases, and lie as 
   last = charged.last_stop()
   owner = charged.owners_at(last.number)[0].person
   threads = lay_out(Trace(charged, owner, last.number, 0), charged, whole)
-  bare_threads = lay_out(Trace(bare, owner, last.event, 0), bare, bare_whole)
+  bare_threads = lay_out(Trace(bare, owner, bare.last_stop().number, 0), bare, bare_whole)
   for stop in charged.stops {
-    column = whole.columns[stop.number]
-    expect column.lanes == bare_whole.columns[stop.event].lanes
+    (column, bare_stop) = (whole.columns[stop.number], bare.event_at(stop).stop)
+    expect column.lanes == bare_whole.columns[bare_stop].lanes
     expect if stop.act is :deed {
-      column == bare_whole.columns[stop.event]
+      column == bare_whole.columns[bare_stop]
     } else {
       column.flows.is_empty() and column.kept.size == column.lanes.size
     }
 
-    for person, span in bare_threads.columns[stop.event].lanes {
+    for person, span in bare_threads.columns[bare_stop].lanes {
       thread = threads.columns[stop.number].lanes[person]
       expect (thread.top - span.top).abs() < 0.001 and thread.height == span.height
     }

@@ -4,22 +4,23 @@ import ./burden { Burden }
 import ./chain { Chain, day_of }
 import ./charge { Annotation, Charge }
 import ./deed { Entry, Person }
+import ./numbering { StopNumber }
 
 // The title counts as a deed.
 pub type Act = deed | charge(Burden) | release(Charge)
 
-// A place at which the cursor stops. Stops are numbered in order, and the title is number 0.
+// A place at which the cursor stops.
 pub data Stop {
-  key number: Size,
+  key number: StopNumber,
   entry: Entry,
   act: Act,
-  event: Size,            // How many deeds have been taken, which is the latest event's number.
+  deeds_taken: Size,      // How many of the chain's steps have been taken by then.
   burdens: List<Burden>,  // The charges in force after it, in the order taken.
 }
 
 // The stops begin with the title and take every deed, and no charge ever exceeds a share.
 pub spec fn are_right(stops: [Stop], chain: Chain) -> Bool {
-  are_right_so_far(stops, chain) and stops[stops.size - 1].event == chain.steps.size
+  are_right_so_far(stops, chain) and stops[stops.size - 1].deeds_taken == chain.steps.size
 }
 
 spec fn are_right_so_far(stops: [Stop], chain: Chain) -> Bool {
@@ -28,41 +29,48 @@ spec fn are_right_so_far(stops: [Stop], chain: Chain) -> Bool {
     and (every number in 1..stops.size { stops[number].follows(stops[number - 1], chain) })
     and (every number in 2..stops.size { stops[number - 1].day() <= stops[number].day() })
     and every number, stop in stops {
-      stop.number == number and stop.event <= min(number, chain.steps.size) and stop.fits(chain)
+      stop.number == number
+        and stop.deeds_taken <= min(number, chain.steps.size)
+        and stop.fits(chain)
     }
 }
 
 pub spec fn Stop.day(self) -> Int { @entry.date.day_number() }
 
 spec fn Stop.is_title(self, chain: Chain) -> Bool {
-  identical(@entry, chain.title.entry) and @act is :deed and @event == 0 and @burdens.is_empty()
+  identical(@entry, chain.title.entry)
+    and @act is :deed
+    and @deeds_taken == 0
+    and @burdens.is_empty()
 }
 
 pub spec fn Stop.fits(self, chain: Chain) -> Bool {
-  every burden in @burdens { burden.fits(chain.holdings_after(@event)) }
+  every burden in @burdens { burden.fits(chain.holdings_after(@deeds_taken)) }
 }
 
 // A deed moves the charges, a charge is added after them, and only a release takes one away.
 pub spec fn Stop.follows(self, last: Stop, chain: Chain) -> Bool {
   @is_between_deeds(chain) and match @act {
-    :deed => @event == last.event + 1
-      and @event <= chain.steps.size
-      and identical(@entry, chain.steps[last.event].deed.entry)
+    :deed => @deeds_taken == last.deeds_taken + 1
+      and @deeds_taken <= chain.steps.size
+      and identical(@entry, chain.steps[last.deeds_taken].deed.entry)
       and @burdens.size == last.burdens.size
-      and every at, burden in @burdens { burden.follows(last.burdens[at], chain.steps[last.event]) }
-    :charge(laid) => @event == last.event
+      and every at, burden in @burdens {
+        burden.follows(last.burdens[at], chain.steps[last.deeds_taken])
+      }
+    :charge(laid) => @deeds_taken == last.deeds_taken
       and laid.stop == @number
-      and laid.is_laid_on(chain.holdings_after(@event))
+      and laid.is_laid_on(chain.holdings_after(@deeds_taken))
       and identical(@burdens, last.burdens + [laid])
-    :release(charge) => @event == last.event
+    :release(charge) => @deeds_taken == last.deeds_taken
       and identical(@burdens, last.burdens.filter(it => it.charge.reference != charge.reference))
   }
 }
 
 // It's dated no earlier than the deed before it, and no later than the next.
 spec fn Stop.is_between_deeds(self, chain: Chain) -> Bool {
-  (if 0 < @event <= chain.steps.size { day_of(chain.steps[@event - 1].deed) <= @day() })
-    and if @event < chain.steps.size { @day() <= day_of(chain.steps[@event].deed) }
+  (if 0 < @deeds_taken <= chain.steps.size { day_of(chain.steps[@deeds_taken - 1].deed) <= @day() })
+    and if @deeds_taken < chain.steps.size { @day() <= day_of(chain.steps[@deeds_taken].deed) }
 }
 
 // The stops that aren't deeds are just these annotations, each taken once, in order of date.
@@ -72,7 +80,7 @@ pub spec fn take_each(stops: [Stop], chain: Chain, annotations: [Annotation]) ->
 
 spec fn are_for(stops: [Stop], in_order: [Annotation]) -> Bool {
   every stop in stops {
-    at = stop.number - stop.event - 1
+    at = stop.number - stop.deeds_taken - 1
     stop.act is :deed or (0 <= at < in_order.size and stop.is_for(in_order[at]))
   }
 }
@@ -92,20 +100,21 @@ pub fn merge(chain: Chain, annotations: [Annotation]) -> List<Stop> {
 
   in_order = by_date(annotations)
   var stops: List<Stop> = [
-    Stop { number: 0, entry: chain.title.entry, act: :deed, event: 0, burdens: [] },
+    Stop { number: 0, entry: chain.title.entry, act: :deed, deeds_taken: 0, burdens: [] },
   ]
 
   for taken in 0..chain.steps.size + in_order.size {
     invariant stops.size == taken + 1
       and are_right_so_far(stops, chain)
       and are_for(stops, in_order)
-    invariant taken - stops[taken].event <= in_order.size
-    invariant if taken > 0 and in_order.get(taken - stops[taken].event) is some(next) {
+    invariant taken - stops[taken].deeds_taken <= in_order.size
+    invariant if taken > 0 and in_order.get(taken - stops[taken].deeds_taken) is some(next) {
       stops[taken].day() <= next.entry.day()
     }
 
     last = stops[taken]
-    stop = if in_order.get(taken - last.event) is some(next) and is_due(next, chain, last.event) {
+    stop = if in_order.get(taken - last.deeds_taken) is some(next)
+        and is_due(next, chain, last.deeds_taken) {
       after_annotation(last, next, chain)
     } else {
       after_deed(last, chain)
@@ -131,38 +140,44 @@ fn is_due(annotation: Annotation, chain: Chain, count: Size) -> Bool {
 }
 
 fn after_deed(last: Stop, chain: Chain) -> Stop {
-  proved require last.event < chain.steps.size and last.fits(chain)
+  proved require last.deeds_taken < chain.steps.size and last.fits(chain)
   claim result.number == last.number + 1 and result.act is :deed
   claim result.follows(last, chain) and result.fits(chain)
 
-  step = chain.steps[last.event]
+  step = chain.steps[last.deeds_taken]
   burdens = last.burdens.map(it => it.after(step))
   prove every at in 0..burdens.size { burdens[at].fits(step.after) } by {
-    burden.still_fits(last.burdens[at], burdens[at], chain.holdings_after(last.event), step)
+    burden.still_fits(last.burdens[at], burdens[at], chain.holdings_after(last.deeds_taken), step)
   }
 
   Stop {
     number: last.number + 1,
     entry: step.deed.entry,
     act: :deed,
-    event: last.event + 1,
+    deeds_taken: last.deeds_taken + 1,
     burdens,
   }
 }
 
 fn after_annotation(last: Stop, annotation: Annotation, chain: Chain) -> Stop {
-  (number, entry, charge) = (Size(last.number + 1), annotation.entry, annotation.charge)
+  (number, entry, charge) = (StopNumber(last.number + 1), annotation.entry, annotation.charge)
   if annotation.is_release {
     burdens = last.burdens.filter(burden => burden.charge.reference != charge.reference)
-    return Stop { number, entry, act: :release(charge), event: last.event, burdens }
+    return Stop { number, entry, act: :release(charge), deeds_taken: last.deeds_taken, burdens }
   }
 
-  laid = Burden(charge, chain.after(last.event), number)
-  Stop { number, entry, act: :charge(laid), event: last.event, burdens: last.burdens + [laid] }
+  laid = Burden(charge, chain.after(last.deeds_taken), number)
+  Stop {
+    number,
+    entry,
+    act: :charge(laid),
+    deeds_taken: last.deeds_taken,
+    burdens: last.burdens + [laid],
+  }
 }
 
 // The number of the last stop on or before a day, or none if that's before the title.
-pub fn latest_on(stops: [Stop], chain: Chain, day: Int) -> Size? {
+pub fn latest_on(stops: [Stop], chain: Chain, day: Int) -> StopNumber? {
   proved require are_right(stops, chain)
   claim (result is none) == (day < chain.title.entry.date.day_number())
   claim if result is some(latest) {
@@ -171,7 +186,9 @@ pub fn latest_on(stops: [Stop], chain: Chain, day: Int) -> Size? {
   }
 
   claim if result is some(latest) {
-    every at, step in chain.steps { (at < stops[latest].event) == (day_of(step.deed) <= day) }
+    every at, step in chain.steps {
+      (at < stops[latest].deeds_taken) == (day_of(step.deed) <= day)
+    }
   }
 
   if day < chain.title.entry.day() { return none }
@@ -179,7 +196,7 @@ pub fn latest_on(stops: [Stop], chain: Chain, day: Int) -> Size? {
   prove every at in 1..later.size { later[at - 1].day() <= later[at].day() }
   latest = later.partition_point(stop => stop.entry.day() <= day)
   prove every at, stop in later { (at < latest) == (stop.day() <= day) }
-  spec count = stops[latest].event
+  spec count = stops[latest].deeds_taken
   prove count == 0 or day_of(chain.steps[count - 1].deed) <= day
   prove if latest + 1 < stops.size {
     stops[latest + 1].follows(stops[latest], chain) and later[latest].day() > day

@@ -67,7 +67,7 @@ view Passing(name: Literal, flow: Flow, number: Size, on.press) {
       "{@reference}: {desk.opened.names[flow.giver]} → {desk.opened.names[flow.receiver]}"
     </title>
   </path>
-  if desk.opened.events[@before.event].contested.has(flow.giver) {
+  if desk.opened.event_at(@before).contested.has(flow.giver) {
     <Stripes outline={@outline}/>
   }
   if @before.is_charged(flow.giver) { <Dots outline={@outline}/> }

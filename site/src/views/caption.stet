@@ -42,7 +42,7 @@ view Description(stop: Stop) {
     if not stop.entry.note.is_empty() { <span class="note">{stop.entry.note}</span> }
   </h3>
   match stop.act {
-    :deed => <DeedSummary event={desk.opened.events[stop.event]}/>
+    :deed => <DeedSummary event={desk.opened.event_at(stop)}/>
     :charge(burden) => {
       <p class="summary">{wording.charge_summary(desk.opened, burden)}</p>
       if wording.warning(desk.opened, burden) is some(warning) { <p class="trouble">{warning}</p> }

@@ -37,7 +37,7 @@ fn row_of(history: History, stop: Stop) -> Row {
   }
 
   match stop.act {
-    :deed => row.with_deed(history, history.events[stop.event])
+    :deed => row.with_deed(history, history.event_at(stop))
     :charge(burden) => row.with_charge(history, burden)
     :release(charge) => Row { ..row, share: charge.reference, finding: "Release" }
   }

@@ -28,7 +28,7 @@ pub view Owners() {
           {fraction.total(owners.map(owner => owner.share)).text()}" whole"
         </span>
       </p>
-      <PaperClaims claims={desk.opened.events[stop.event].claims}/>
+      <PaperClaims claims={desk.opened.event_at(stop).claims}/>
       <Charges burdens={stop.burdens}/>
     } else {
       <p class="nothing">
