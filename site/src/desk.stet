@@ -6,6 +6,7 @@ import ./history { History }
 import ./keeping { Kept }
 import ./reading/record
 import ./rules/deed { Person }
+import ./rules/numbering { StopNumber }
 import ./samples { Sample }
 import ./shelf
 import ./tracing { Trace }
@@ -38,14 +39,14 @@ pub live cursor = @moved_to else Spot.on_stop(@opened.last_stop().number)
 
 pub live day = match @cursor {
   :on_day(chosen) => chosen
-  :on_stop(number) => @opened.stops[number].entry.day()
+  :on_stop(stop) => @opened.stops[stop].entry.day()
 }
 
 // The last stop by the end of the cursor's day, which is none before the title.
 pub live latest = @opened.latest_on(@day)
 
 // The stop that the page is describing.
-pub live current: Size? = if @cursor is :on_stop(number) { number } else { @latest }
+pub live current: StopNumber? = if @cursor is :on_stop(stop) { stop } else { @latest }
 
 pub var viewport = Viewport {}
 
@@ -103,14 +104,14 @@ pub fn catch_up() {
 
 pub fn move_cursor(spot: Spot) { @moved_to = spot }
 
-pub live next_stop: Size? = match @current {
+pub live next_stop: StopNumber? = match @current {
   none => 0
-  some(number) => if number < @opened.last_stop().number { number + 1 } else { none }
+  some(stop) => if stop < @opened.last_stop().number { stop + 1 } else { none }
 }
 
 // From a day between two stops, going back stops at the earlier of them.
-pub live previous_stop: Size? = match @current {
+pub live previous_stop: StopNumber? = match @current {
   none => none
-  some(number) if @opened.stops[number].entry.day() < @day => number
-  some(number) => if number > 0 { number - 1 } else { none }
+  some(stop) if @opened.stops[stop].entry.day() < @day => stop
+  some(stop) => if stop > 0 { stop - 1 } else { none }
 }

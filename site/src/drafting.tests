@@ -3,6 +3,7 @@ import ./helpers { generated_history, history_of }
 import ./rules/burden { Part }
 import ./rules/fraction { Fraction, ratio }
 import ./rules/helpers as sketching { FewSketches }
+import ./rules/numbering { StopNumber }
 
 // The history as the clerk would have pasted it, with its last deeds on the day of the draft.
 fn written(history: History) -> Text {
@@ -65,4 +66,4 @@ test "a new deed for a third of a share names a third of each of its charges, an
   }
 }
 
-fn sizes(parts: [Part]) -> List<(Size, Fraction)> { parts.map(it => (it.stop, it.size)) }
+fn sizes(parts: [Part]) -> List<(StopNumber, Fraction)> { parts.map(it => (it.stop, it.size)) }

@@ -218,8 +218,7 @@ pub fn History.holdings_at(self, stop: StopNumber) -> read Holdings {
 pub fn History.latest_on(self, day: Int) -> StopNumber? {
   claim (result is none) == (day < @events[0].entry.date.day_number())
   claim if result is some(latest) {
-    latest < @stops.size
-      and every number, stop in @stops { (number <= latest) == (stop.day() <= day) }
+    latest < @stops.size and every at, stop in @stops { (at <= latest) == (stop.day() <= day) }
   }
 
   claim if result is some(latest) {

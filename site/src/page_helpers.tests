@@ -1,4 +1,5 @@
 import test_tabs { BrowserTab, css }
+import ./rules/numbering { StopNumber }
 
 pub fn open_page() -> BrowserTab {
   tab = test_tabs.open_blank_tab()
@@ -25,8 +26,8 @@ pub fn pick_day(tab: BrowserTab, day: Str) {
   tab.press("enter")
 }
 
-// The stretch of a ribbon that begins at an event.
-pub fn ribbon(name: Str, from: Int, layer: Str = "all") -> Text {
+// The stretch of a ribbon that begins at a stop.
+pub fn ribbon(name: Str, from: StopNumber, layer: Str = "all") -> Text {
   css(".{layer} .ribbon[data-owner=\"{name}\"][data-from=\"{from}\"]")
 }
 

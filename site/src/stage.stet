@@ -8,6 +8,7 @@ import ./drawing/lanes
 import ./drawing/shapes
 import ./drawing/timeline { Spot, Timeline, Viewport }
 import ./rules/deed { Person }
+import ./rules/numbering { StopNumber }
 
 pub var width = 1000.0
 pub var height = 480.0
@@ -68,15 +69,15 @@ pub fn visit(spot: Spot) {
 pub fn point_at(x: F64) { desk.move_cursor(@line.spot_at(x.clamp(0.0, @width))) }
 
 // A part of a person's ribbon, from the stop `first` until the one after `last`.
-pub data Hold { person: Person, first: Size, last: Size }
+pub data Hold { person: Person, first: StopNumber, last: StopNumber }
 
 // Traces a ribbon from the day at `x`. A ribbon bends a little before its deed's day, so the cursor
 // is kept to the time in which the share was really held.
 pub fn trace_at(hold: Hold, x: F64) {
   point_at(x)
-  number = desk.current else 0
-  if not hold.first <= number <= hold.last {
-    desk.move_cursor(:on_stop(number.clamp(hold.first, hold.last)))
+  stop = desk.current else 0
+  if not hold.first <= stop <= hold.last {
+    desk.move_cursor(:on_stop(stop.clamp(hold.first, hold.last)))
   }
 
   desk.start_trace(hold.person)
@@ -104,7 +105,7 @@ pub fn zoom_by(factor: F64) {
   desk.look_through(@line.zoomed(factor, x))
 }
 
-pub fn open_crowd(first: Size, last: Size) {
+pub fn open_crowd(first: StopNumber, last: StopNumber) {
   desk.move_cursor(:on_stop(last))
   glide(@line.opened_at(first, last))
 }

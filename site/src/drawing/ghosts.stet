@@ -7,13 +7,13 @@ import ./timeline { Timeline }
 // The line of someone who owns on paper only.
 pub fn claim_line(stretch: Stretch, layout: Layout, line: Timeline) -> Text {
   var points = List<(F64, F64)>()
-  for number in stretch.first..=stretch.last {
-    if number > 0 and layout.columns[number - 1].place(stretch.person) is some(before) {
-      points.push((line.bend_x(number), before.middle()))
+  for stop in stretch.first..=stretch.last {
+    if stop > 0 and layout.columns[stop - 1].place(stretch.person) is some(before) {
+      points.push((line.bend_x(stop), before.middle()))
     }
 
-    y = layout.columns[number].ghosts[stretch.person].top
-    points += [(line.stop_x(number), y), (line.rest_end_x(number), y)]
+    y = layout.columns[stop].ghosts[stretch.person].top
+    points += [(line.stop_x(stop), y), (line.rest_end_x(stop), y)]
   }
 
   shapes.curve(points)

@@ -1,5 +1,6 @@
 // Finds room on the ribbons for their owners' names and shares.
 import ../history { History }
+import ../rules/numbering { StopNumber }
 import ./lanes { Layout, Span }
 import ./shapes { Stretch }
 import ./timeline { Timeline }
@@ -39,12 +40,12 @@ pub fn labels(
   if first_lane.height + layout.gap < least_pitch { return [] }
 
   var rooms = List<Room>(), chosen = List<Room>()
-  for number in stretch.numbers_in_sight(line) {
-    lane = layout.columns[number].place(stretch.person) else panic("a stretch has no gaps")
-    room = room_on(lane, number, line)
+  for stop in stretch.stops_in_sight(line) {
+    lane = layout.columns[stop].place(stretch.person) else panic("a stretch has no gaps")
+    room = room_on(lane, stop, line)
     if room.right <= room.left { continue }
-    if number == history.last_stop().number {
-      chosen.push(Room { ..room, left: max(room.left, line.stop_x(number) + 3.0) })
+    if stop == history.last_stop().number {
+      chosen.push(Room { ..room, left: max(room.left, line.stop_x(stop) + 3.0) })
     } else {
       join(edit rooms, room)
     }
@@ -124,12 +125,12 @@ fn join(edit rooms: List<Room>, next: Room) {
 }
 
 // A bend begins and ends gently, so a label can reach a little way into the next one.
-fn room_on(lane: Span, number: Size, line: Timeline) -> Room {
-  (left, right) = (line.stop_x(number), line.rest_end_x(number))
-  reach = line.bend_width(number + 1) * 0.4
+fn room_on(lane: Span, stop: StopNumber, line: Timeline) -> Room {
+  (left, right) = (line.stop_x(stop), line.rest_end_x(stop))
+  reach = line.bend_width(stop + 1) * 0.4
 
   // A dashed line may begin with a cross.
-  inset = if lane.height == 0.0 { 8.0 } else { -min(line.bend_width(number) * 0.2, 2.0) }
+  inset = if lane.height == 0.0 { 8.0 } else { -min(line.bend_width(stop) * 0.2, 2.0) }
   Room {
     left: max(left + inset, 0.0),
     right: min(right + reach, line.width - edge_margin),

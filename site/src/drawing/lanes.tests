@@ -37,9 +37,9 @@ test "ribbons stay apart and inside the picture, and total the same thickness" {
 
 test "what leaves each ribbon and what joins it fit exactly" {
   columns = lay_out(history_of(each(Sample.all).text), 500.0).columns
-  for number in 1..columns.size {
-    column = columns[number]
-    for person, lane in columns[number - 1].lanes {
+  for stop in 1..columns.size {
+    column = columns[stop]
+    for person, lane in columns[stop - 1].lanes {
       var leaving = column.flows.filter(flow => flow.giver == person).map(flow => flow.bend.from)
       if column.kept.get(person) is some(bend) { leaving.push(bend.from) }
       expect fills(lane, leaving)

@@ -1,9 +1,10 @@
 // The row of pins under the ribbons. Deeds that are too close to tell apart share one.
+import ../rules/numbering { StopNumber }
 import ./timeline { Timeline }
 
 // A pin for the stops from `first` to `last`. `room` is how wide its label may be, without
 // meeting a neighbor's or the picture's edge.
-pub data Pin { key first: Size, last: Size, x: F64, width: F64, room: F64 }
+pub data Pin { key first: StopNumber, last: StopNumber, x: F64, width: F64, room: F64 }
 
 pub fn Pin.count(self) -> Int { @last - @first + 1 }
 
@@ -13,13 +14,13 @@ const least_gap = 24.0
 const widest_crowd = 90.0
 
 // Returns the pins that are in sight.
-pub fn pins(count: Size, line: Timeline) -> List<Pin> {
-  var found = List<Pin>(), first: Size = 0
-  for last in 0..count {
+pub fn pins(stop_count: Size, line: Timeline) -> List<Pin> {
+  var found = List<Pin>(), first: StopNumber = 0
+  for last in 0..stop_count {
     (left, right) = (line.stop_x(first), line.stop_x(last))
-    gap_after = if last + 1 < count { line.stop_x(last + 1) - right } else { line.width }
+    gap_after = if last + 1 < stop_count { line.stop_x(last + 1) - right } else { line.width }
     if gap_after < least_gap
-        and (right - left < widest_crowd or is_last_of_run(last + 1, count, line)) {
+        and (right - left < widest_crowd or is_last_of_run(last + 1, stop_count, line)) {
       continue
     }
 
@@ -42,6 +43,6 @@ pub fn pins(count: Size, line: Timeline) -> List<Pin> {
 }
 
 // Such a stop stays with its crowd, since it has no room for a pin of its own.
-fn is_last_of_run(number: Size, count: Size, line: Timeline) -> Bool {
-  number + 1 == count or line.stop_x(number + 1) - line.stop_x(number) >= least_gap
+fn is_last_of_run(stop: StopNumber, stop_count: Size, line: Timeline) -> Bool {
+  stop + 1 == stop_count or line.stop_x(stop + 1) - line.stop_x(stop) >= least_gap
 }

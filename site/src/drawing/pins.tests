@@ -1,6 +1,6 @@
 import ./timeline { Viewport }
 
-test "every event has exactly one pin, and pins don't overlap" (gaps: List<u8>) {
+test "every stop has exactly one pin, and pins don't overlap" (gaps: List<u8>) {
   var days: List<Int> = [0]
   for gap in gaps { days.push(days[days.size - 1] + Int(gap % 16).pow(3)) }
   var next = 0, right = 0.0

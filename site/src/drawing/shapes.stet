@@ -1,6 +1,7 @@
 // The outlines of the ribbons that are in sight, as SVG paths.
 import ../history { Event, History }
 import ../rules/deed { Person }
+import ../rules/numbering { StopNumber }
 import ./lanes { Bend, Column, Layout, Span }
 import ./timeline { Timeline }
 
@@ -8,19 +9,24 @@ pub type Standing = held | contested | on_paper
 
 // One stretch of a ribbon, through which its owner's share stays the same. It runs from the stop
 // `first` until the one after `last`.
-pub data Stretch { person: Person, first: Size, last: Size, standing: Standing, share: Text }
+pub data Stretch {
+  person: Person,
+  first: StopNumber,
+  last: StopNumber,
+  standing: Standing,
+  share: Text,
+}
 
 pub fn stretches(history: History, layout: Layout) -> List<Stretch> {
   var found = List<Stretch>(), latest = Map<Person, Size>()
-  for number, column in layout.columns {
-    stop = history.stops[number]
-    event = history.event_at(stop)
-    involved = if stop.act is :deed { event.people() } else { [] }
+  for stop, column in layout.columns {
+    event = history.event_at(history.stops[stop])
+    involved = if event.stop == stop { event.people() } else { [] }
     for person in column.lanes.keys() + column.ghosts.keys() {
       standing = standing_of(person, event, column)
       is_changed = involved.has(person) and (event.verdict.is_applied or standing == :on_paper)
       if not is_changed and latest.get(person) is some(at) and found[at].standing == standing {
-        found[at].last = number
+        found[at].last = stop
         continue
       }
 
@@ -31,7 +37,7 @@ pub fn stretches(history: History, layout: Layout) -> List<Stretch> {
       }
 
       latest[person] = found.size
-      found.push(Stretch { person, first: number, last: number, standing, share })
+      found.push(Stretch { person, first: stop, last: stop, standing, share })
     }
   }
 
@@ -47,13 +53,13 @@ pub fn Stretch.is_in_sight(self, line: Timeline) -> Bool {
   line.bend_x(@first) <= line.width and line.rest_end_x(@last) >= 0.0
 }
 
-pub fn Stretch.numbers_in_sight(self, line: Timeline) -> List<Size> {
-  var numbers = List<Size>()
-  for number in @first..=@last {
-    if line.bend_x(number) <= line.width and line.rest_end_x(number) >= 0.0 { numbers.push(number) }
+pub fn Stretch.stops_in_sight(self, line: Timeline) -> List<StopNumber> {
+  var stops = List<StopNumber>()
+  for stop in @first..=@last {
+    if line.bend_x(stop) <= line.width and line.rest_end_x(stop) >= 0.0 { stops.push(stop) }
   }
 
-  numbers
+  stops
 }
 
 // Where a strip crosses an upright line.
@@ -62,10 +68,10 @@ pub data Post { x: F64, span: Span }
 // A stretch begins with whatever its owner carried across its first stop.
 pub fn Stretch.outline(self, layout: Layout, line: Timeline) -> Text {
   var posts = List<Post>()
-  for number in @numbers_in_sight(line) {
-    column = layout.columns[number]
-    if column.kept.get(@person) is some(bend) { posts += bend_posts(bend, number, line) }
-    posts += rest_posts(column.lanes[@person], number, line)
+  for stop in @stops_in_sight(line) {
+    column = layout.columns[stop]
+    if column.kept.get(@person) is some(bend) { posts += bend_posts(bend, stop, line) }
+    posts += rest_posts(column.lanes[@person], stop, line)
   }
 
   strip(posts)
@@ -75,14 +81,14 @@ pub fn Stretch.outline(self, layout: Layout, line: Timeline) -> Text {
 // so a mark begins and ends right at a pin.
 pub fn Stretch.charged_outline(self, history: History, layout: Layout, line: Timeline) -> Text {
   var path = "", posts = List<Post>()
-  for number in @numbers_in_sight(line) {
-    column = layout.columns[number]
-    if column.kept.get(@person) is some(bend) and history.stops[number - 1].is_charged(@person) {
-      posts += bend_posts(bend, number, line)
+  for stop in @stops_in_sight(line) {
+    column = layout.columns[stop]
+    if column.kept.get(@person) is some(bend) and history.stops[stop - 1].is_charged(@person) {
+      posts += bend_posts(bend, stop, line)
     }
 
-    if history.stops[number].is_charged(@person) {
-      posts += rest_posts(column.lanes[@person], number, line)
+    if history.stops[stop].is_charged(@person) {
+      posts += rest_posts(column.lanes[@person], stop, line)
     } else if not posts.is_empty() {
       path.add(strip(replace(edit posts, [])))
     }
@@ -91,20 +97,20 @@ pub fn Stretch.charged_outline(self, history: History, layout: Layout, line: Tim
   if posts.is_empty() { path } else { "{path}{strip(posts)}" }
 }
 
-pub fn bend_posts(bend: Bend, number: Size, line: Timeline) -> List<Post> {
-  [Post { x: line.bend_x(number), span: bend.from }, Post { x: line.stop_x(number), span: bend.to }]
+pub fn bend_posts(bend: Bend, stop: StopNumber, line: Timeline) -> List<Post> {
+  [Post { x: line.bend_x(stop), span: bend.from }, Post { x: line.stop_x(stop), span: bend.to }]
 }
 
-pub fn rest_posts(span: Span, number: Size, line: Timeline) -> List<Post> {
-  [Post { x: line.stop_x(number), span }, Post { x: line.rest_end_x(number), span }]
+pub fn rest_posts(span: Span, stop: StopNumber, line: Timeline) -> List<Post> {
+  [Post { x: line.stop_x(stop), span }, Post { x: line.rest_end_x(stop), span }]
 }
 
-pub fn bend_outline(bend: Bend, number: Size, line: Timeline) -> Text {
-  strip(bend_posts(bend, number, line))
+pub fn bend_outline(bend: Bend, stop: StopNumber, line: Timeline) -> Text {
+  strip(bend_posts(bend, stop, line))
 }
 
-pub fn is_bend_in_sight(number: Size, line: Timeline) -> Bool {
-  line.bend_x(number) <= line.width and line.stop_x(number) >= 0.0
+pub fn is_bend_in_sight(stop: StopNumber, line: Timeline) -> Bool {
+  line.bend_x(stop) <= line.width and line.stop_x(stop) >= 0.0
 }
 
 // A strip runs along the tops of its posts, and back along their bottoms.

@@ -1,40 +1,42 @@
 // Lays out a traced share as thinner ribbons, inside those of the people that it passed through.
 import ../history { History }
 import ../rules/deed { Person }
+import ../rules/numbering { StopNumber }
 import ../tracing { Trace }
 import ./lanes { Column, Layout, Span }
 
 pub fn lay_out(traced: Trace, history: History, whole: Layout) -> Layout {
   // This works backward, so that each thread lies toward the side on which it's going to leave.
   var columns = List.filled(traced.passages.size, Column {})
-  for number in reverse 0..columns.size {
-    for person, amount in traced.passages[number].carried {
-      lane = whole.columns[number].lanes[person]
+  for stop in reverse 0..columns.size {
+    for person, amount in traced.passages[stop].carried {
+      lane = whole.columns[stop].lanes[person]
       height = min(amount.to_float() * whole.thickness, lane.height)
-      middle = way_out(person, number + 1, traced, whole, columns) else lane.middle()
+      middle = way_out(person, stop + 1, traced, whole, columns) else lane.middle()
       top = (middle - height / 2.0).clamp(lane.top, max(lane.bottom() - height, lane.top))
-      columns[number].lanes[person] = Span { top, height }
+      columns[stop].lanes[person] = Span { top, height }
     }
   }
 
-  for number in 1..columns.size {
-    before = copy columns[number - 1]
-    gains = traced.passages[number].brought.map(
+  for stop in 1..columns.size {
+    before = copy columns[stop - 1]
+    gains = traced.passages[stop].brought.map(
       (person, amount) => (person, amount.to_float() * whole.thickness)
     )
-    columns[number].connect(
-      before,
-      history.deed_at(history.stops[number])?.giver,
-      gains,
-      whole.ranks,
-    )
+    columns[stop].connect(before, history.deed_at(history.stops[stop])?.giver, gains, whole.ranks)
   }
 
   Layout { ..whole, columns }
 }
 
 // The height at which a person's thread should meet the next stop, if the trace goes that far.
-fn way_out(person: Person, next: Size, traced: Trace, whole: Layout, columns: [Column]) -> F64? {
+fn way_out(
+  person: Person,
+  next: StopNumber,
+  traced: Trace,
+  whole: Layout,
+  columns: [Column],
+) -> F64? {
   if (try columns.get(next)).lanes.get(person) is some(thread)
       and whole.columns[next].kept.get(person) is some(bend) {
     return thread.middle() + bend.from.middle() - bend.to.middle()

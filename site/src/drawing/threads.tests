@@ -13,12 +13,12 @@ test "any share of any history is drawn inside its holders' ribbons, at its own 
   whole = lanes.lay_out(history, 400.0)
   for owner in history.owners_at(history.last_stop().number) {
     threads = lay_out(Trace(history, owner.person, history.last_stop().number, 1), history, whole)
-    for number, column in threads.columns {
+    for stop, column in threads.columns {
       expect (
         column.lanes.values().sum(span => span.height) - owner.share.to_float() * whole.thickness
       ).abs() < 0.001
       for person, span in column.lanes {
-        lane = whole.columns[number].lanes[person]
+        lane = whole.columns[stop].lanes[person]
         expect lane.top <= span.top and span.bottom() <= lane.bottom() + 0.001
       }
     }
@@ -45,8 +45,8 @@ test "any history can be outlined and labeled, with a cross for each break" (
     }
 
     expect not stretch.outline(whole, line).is_empty()
-    for number in stretch.first..=stretch.last {
-      expect stretch.share == history.holdings_at(number).share(stretch.person).text()
+    for stop in stretch.first..=stretch.last {
+      expect stretch.share == history.holdings_at(stop).share(stretch.person).text()
     }
   }
 }

@@ -5,9 +5,10 @@
 // and stretches the time between them.
 import time
 import ../dates
+import ../rules/numbering { StopNumber }
 
 // A place in the history. Several stops can share a day, so it may name one of them.
-pub type Spot = on_day(Int) | on_stop(Size)
+pub type Spot = on_day(Int) | on_stop(StopNumber)
 
 // `left` is the part of the whole length that's out of sight on the left.
 pub data Viewport { zoom: F64 = 1.0, left: F64 = 0.0 }
@@ -58,27 +59,27 @@ pub fn Timeline.end_x(self) -> F64 { (1.0 - @viewport.left) * @length }
 pub fn Timeline.shown_part(self) -> F64 { @width / @length }
 
 // Where a stop has taken effect, which is the right side of its slot.
-pub fn Timeline.stop_x(self, number: Size) -> F64 {
-  @x_at(F64(@days[number] - @days[0]), F64(number + 1))
+pub fn Timeline.stop_x(self, stop: StopNumber) -> F64 {
+  @x_at(F64(@days[stop] - @days[0]), F64(stop + 1))
 }
 
 // The ribbons bend on the way to a stop, and borrow some of any quiet time before it.
-pub fn Timeline.bend_width(self, number: Size) -> F64 {
-  if not 0 < number < @days.size { return 0.0 }
-  min((@stop_x(number) - @stop_x(number - 1)) * 0.62, widest_bend)
+pub fn Timeline.bend_width(self, stop: StopNumber) -> F64 {
+  if not 0 < stop < @days.size { return 0.0 }
+  min((@stop_x(stop) - @stop_x(stop - 1)) * 0.62, widest_bend)
 }
 
-pub fn Timeline.bend_x(self, number: Size) -> F64 { @stop_x(number) - @bend_width(number) }
+pub fn Timeline.bend_x(self, stop: StopNumber) -> F64 { @stop_x(stop) - @bend_width(stop) }
 
 // Where the holdings that a stop left begin to change.
-pub fn Timeline.rest_end_x(self, number: Size) -> F64 {
-  if number + 1 < @days.size { @bend_x(number + 1) } else { @end_x() }
+pub fn Timeline.rest_end_x(self, stop: StopNumber) -> F64 {
+  if stop + 1 < @days.size { @bend_x(stop + 1) } else { @end_x() }
 }
 
 // A day before the title or long after the last deed is kept just inside the picture's ends.
 pub fn Timeline.x_of(self, spot: Spot) -> F64 {
   match spot {
-    :on_stop(number) => @stop_x(number)
+    :on_stop(stop) => @stop_x(stop)
     :on_day(day) => {
       x = @x_at(F64(day - @days[0]), F64(@days.partition_point(it => it <= day)))
       x.clamp(@x_at(0.0, 0.0) - lead / 2.0, max(@end_x() - lead / 2.0, @x_at(0.0, 0.0)))
@@ -88,11 +89,11 @@ pub fn Timeline.x_of(self, spot: Spot) -> F64 {
 
 // Splits the distance to `x` into the days and the slots that it takes to get there.
 fn Timeline.locate(self, x: F64) -> (F64, F64) {
-  for number, day in @days {
-    start = @stop_x(number) - @slot
+  for stop, day in @days {
+    start = @stop_x(stop) - @slot
     days_in = F64(day - @days[0])
-    if x < start { return (days_in - (start - x) / @per_day, F64(number)) }
-    if x <= start + @slot { return (days_in, F64(number) + (x - start) / @slot) }
+    if x < start { return (days_in - (start - x) / @per_day, F64(stop)) }
+    if x <= start + @slot { return (days_in, F64(stop) + (x - start) / @slot) }
   }
 
   ((x - @x_at(0.0, F64(@days.size))) / @per_day, F64(@days.size))
@@ -101,10 +102,10 @@ fn Timeline.locate(self, x: F64) -> (F64, F64) {
 // What's drawn at `x`. Anything beyond the ends counts as the first or the last stop.
 pub fn Timeline.spot_at(self, x: F64) -> Spot {
   (days_in, slots) = @locate(x)
-  number = Size(slots.ceil().to_int_clamped(1, @days.size) - 1)
+  stop = StopNumber(slots.ceil().to_int_clamped(1, @days.size) - 1)
   day = @days[0] + days_in.round().to_int_clamped(0, @days[@days.size - 1] - @days[0])
-  if day <= @days[number] or number + 1 == @days.size { return :on_stop(number) }
-  if day == @days[number + 1] { :on_day(day - 1) } else { :on_day(day) }
+  if day <= @days[stop] or stop + 1 == @days.size { return :on_stop(stop) }
+  if day == @days[stop + 1] { :on_day(day - 1) } else { :on_day(day) }
 }
 
 fn Timeline.at_zoom(self, zoom: F64) -> Timeline { Timeline(@days, @width, Viewport { zoom }) }
@@ -122,7 +123,7 @@ pub fn Timeline.zoomed(self, factor: F64, x: F64) -> Viewport {
 }
 
 // A viewport in which the stops from `first` to `last` are in the middle, and further apart.
-pub fn Timeline.opened_at(self, first: Size, last: Size) -> Viewport {
+pub fn Timeline.opened_at(self, first: StopNumber, last: StopNumber) -> Viewport {
   var next = @at_zoom(@viewport.zoom * 2.0)
   while next.viewport.zoom < @max_zoom and next.stop_x(last) - next.stop_x(first) < @width * 0.45 {
     next = @at_zoom(next.viewport.zoom * 1.2)
@@ -178,6 +179,6 @@ pub fn Timeline.ticks(self) -> List<Tick> {
 fn Timeline.day_at(self, x: F64) -> Int {
   match @spot_at(x) {
     :on_day(day) => day
-    :on_stop(number) => @days[number]
+    :on_stop(stop) => @days[stop]
   }
 }

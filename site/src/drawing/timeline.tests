@@ -4,7 +4,7 @@ const days: List<Int> = [0, 3700, 3701, 3702, 3702, 36_525]
 fn at(viewport: Viewport) -> Timeline { Timeline(days, 1000.0, viewport) }
 fn is_near(a: F64, b: F64) -> Bool { (a - b).abs() < 0.01 }
 
-test "the whole history fits at first, and no two events share a place" (
+test "the whole history fits at first, and no two stops share a place" (
   gaps: List<u16>,
   width: u8,
 ) {
@@ -15,9 +15,9 @@ test "the whole history fits at first, and no two events share a place" (
 
   line = Timeline(any_days, 280.0 + F64(width) * 8.0, Viewport {})
   expect line.stop_x(0) > 0.0 and is_near(line.end_x(), line.width)
-  for number in 1..any_days.size {
-    expect line.stop_x(number - 1) < line.bend_x(number) < line.stop_x(number) < line.width
-    expect line.spot_at(line.stop_x(number) - 0.001) == :on_stop(number)
+  for stop in 1..any_days.size {
+    expect line.stop_x(stop - 1) < line.bend_x(stop) < line.stop_x(stop) < line.width
+    expect line.spot_at(line.stop_x(stop) - 0.001) == :on_stop(stop)
   }
 }
 
@@ -32,7 +32,7 @@ test "a day with deeds is drawn after the last of them" {
   expect line.x_of(:on_day(3702)) == line.stop_x(4)
 }
 
-test "beyond the ends are the first and last events" {
+test "beyond the ends are the first and last stops" {
   line = at(Viewport {})
   expect line.spot_at(-500.0) == :on_stop(0) and line.spot_at(5000.0) == :on_stop(5)
   expect 0.0 < line.x_of(:on_day(-90_000)) < line.stop_x(0)

@@ -5,15 +5,16 @@ import ./charge { Charge }
 import ./deed { Amount, Person, Receiver, Split }
 import ./fraction { Fraction }
 import ./holdings { Holdings }
+import ./numbering { StopNumber }
 
 part burden_lemmas
 
 // A charge that's in force.
 pub type Burden {
   pub readonly charge: Charge,
-  pub readonly stop: Size,       // The number of the stop that laid it.
-  pub readonly size: Fraction,   // How much of the property it first lay on, which may be nothing.
-  pub readonly short: Fraction,  // How much more than that it was for.
+  pub readonly stop: StopNumber,  // The stop that laid it.
+  pub readonly size: Fraction,    // How much of the property it first lay on, which may be nothing.
+  pub readonly short: Fraction,   // How much more than that it was for.
   // It's divided among people as the property is, so its parts always total all of it.
   // It's frozen so that the stops between two of its moves can share it.
   spread: Frozen<Holdings>,
@@ -66,7 +67,7 @@ spec fn meant(amount: Amount, held: Int, whole: Int) -> (Int, Int) {
 }
 
 // Lays a charge on the holdings of that moment.
-pub fn Burden.new(charge: Charge, shares: Holdings, stop: Size) -> Burden {
+pub fn Burden.new(charge: Charge, shares: Holdings, stop: StopNumber) -> Burden {
   claim identical(result.charge, charge) and result.stop == stop
   claim result.is_laid_on(shares)
   claim result.fits(shares)
@@ -108,7 +109,7 @@ pub fn Burden.part(self, person: Person) -> Fraction {
 }
 
 // One charge, and how much of the property it lies on in one owner's share or in one deed.
-pub data Part { key stop: Size, charge: Charge, size: Fraction }
+pub data Part { key stop: StopNumber, charge: Charge, size: Fraction }
 
 pub spec fn Part.names(self, burden: Burden) -> Bool {
   @stop == burden.stop and identical(@charge, burden.charge)

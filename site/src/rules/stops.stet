@@ -26,12 +26,10 @@ pub spec fn are_right(stops: [Stop], chain: Chain) -> Bool {
 spec fn are_right_so_far(stops: [Stop], chain: Chain) -> Bool {
   stops.size > 0
     and stops[0].is_title(chain)
-    and (every number in 1..stops.size { stops[number].follows(stops[number - 1], chain) })
-    and (every number in 2..stops.size { stops[number - 1].day() <= stops[number].day() })
-    and every number, stop in stops {
-      stop.number == number
-        and stop.deeds_taken <= min(number, chain.steps.size)
-        and stop.fits(chain)
+    and (every at in 1..stops.size { stops[at].follows(stops[at - 1], chain) })
+    and (every at in 2..stops.size { stops[at - 1].day() <= stops[at].day() })
+    and every at, stop in stops {
+      stop.number == at and stop.deeds_taken <= min(at, chain.steps.size) and stop.fits(chain)
     }
 }
 
@@ -181,8 +179,7 @@ pub fn latest_on(stops: [Stop], chain: Chain, day: Int) -> StopNumber? {
   proved require are_right(stops, chain)
   claim (result is none) == (day < chain.title.entry.date.day_number())
   claim if result is some(latest) {
-    latest < stops.size
-      and every number, stop in stops { (number <= latest) == (stop.day() <= day) }
+    latest < stops.size and every at, stop in stops { (at <= latest) == (stop.day() <= day) }
   }
 
   claim if result is some(latest) {

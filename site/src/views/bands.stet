@@ -3,6 +3,7 @@ import markup
 import ../desk
 import ../drawing/lanes { Flow, Layout }
 import ../drawing/shapes { Stretch }
+import ../rules/numbering { StopNumber }
 import ../stage { Hold }
 
 // `name` keeps one layout's gradients apart from another's.
@@ -18,14 +19,14 @@ pub view Bands(name: Literal, layout: Layout, stretches: [Stretch], on.press: Ho
       <Dots outline={stretch.charged_outline(desk.opened, layout, stage.line)}/>
     }
   }
-  for number, column in layout.columns key number {
-    if not shapes.is_bend_in_sight(number, stage.line) { continue }
+  for stop, column in layout.columns key stop {
+    if not shapes.is_bend_in_sight(stop, stage.line) { continue }
     for flow in column.flows key flow.receiver {
       <Passing
         name={name}
         flow={flow}
-        number={number}
-        on.press={on.press(Hold { person: flow.receiver, first: number, last: number })}
+        stop={stop}
+        on.press={on.press(Hold { person: flow.receiver, first: stop, last: stop })}
       />
     }
   }
@@ -47,20 +48,20 @@ view Ribbon(stretch: Stretch, outline: Str, on.press) {
 }
 
 // A share fades from its giver's dye to its receiver's as it changes hands.
-view Passing(name: Literal, flow: Flow, number: Size, on.press) {
-  live reference = desk.opened.stops[number].entry.reference
-  live before = desk.opened.stops[number - 1]
-  live outline = shapes.bend_outline(flow.bend, number, stage.line)
+view Passing(name: Literal, flow: Flow, stop: StopNumber, on.press) {
+  live reference = desk.opened.stops[stop].entry.reference
+  live before = desk.opened.stops[stop - 1]
+  live outline = shapes.bend_outline(flow.bend, stop, stage.line)
 
-  <linearGradient id="{name}-{number}-{flow.receiver}">
+  <linearGradient id="{name}-{stop}-{flow.receiver}">
     <stop class="dye-{stage.dyes[flow.giver]}" offset="0.1"/>
     <stop class="dye-{stage.dyes[flow.receiver]}" offset="0.9"/>
   </linearGradient>
   <path
     class="passing"
     d={@outline}
-    fill="url(#{name}-{number}-{flow.receiver})"
-    stroke="url(#{name}-{number}-{flow.receiver})"
+    fill="url(#{name}-{stop}-{flow.receiver})"
+    stroke="url(#{name}-{stop}-{flow.receiver})"
     on.pointerdown={on.press()}
   >
     <title>

@@ -2,6 +2,7 @@
 import icons { Icon }
 import ../desk
 import ../history { Event, Verdict }
+import ../rules/numbering { StopNumber }
 import ../rules/stops { Stop }
 import ../stage
 import ../wording
@@ -9,8 +10,8 @@ import ../wording
 pub view Caption() {
   <section class="caption" aria-label="Deed at the cursor">
     <div class="words" aria-live="polite">
-      if desk.current is some(number) {
-        <Description stop={desk.opened.stops[number]}/>
+      if desk.current is some(stop) {
+        <Description stop={desk.opened.stops[stop]}/>
       } else {
         <p class="note">"Nothing has been recorded yet on this day."</p>
       }
@@ -22,12 +23,12 @@ pub view Caption() {
   </section>
 }
 
-view Stepper(label: Str, to: Size?, children: view()) {
+view Stepper(label: Str, to: StopNumber?, children: view()) {
   <button
     class="icon"
     aria-label={label}
     disabled={to is none}
-    on.click={if to is some(number) { stage.visit(:on_stop(number)) }}
+    on.click={if to is some(stop) { stage.visit(:on_stop(stop)) }}
   >
     children()
   </button>

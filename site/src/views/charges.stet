@@ -1,6 +1,7 @@
 // Every charge that's in force at the cursor, even one that lies on no share.
 import ../desk
 import ../rules/burden { Burden }
+import ../rules/numbering { StopNumber }
 import ../stage
 import ../wording
 
@@ -9,19 +10,19 @@ pub view Charges(burdens: [Burden]) {
   <section class="in-force" aria-label="Charges in force">
     <h3 class="eyebrow">"Charges in force"</h3>
     <ul>
-      for burden in burdens key burden.stop { <ChargeRow number={burden.stop}/> }
+      for burden in burdens key burden.stop { <ChargeRow stop={burden.stop}/> }
     </ul>
   </section>
 }
 
 // This goes by the stop that laid the charge, since nothing that it says changes afterward.
-view ChargeRow(number: Size) {
-  stop = desk.opened.stops.get(number) else return
-  :charge(burden) = stop.act else return
+view ChargeRow(stop: StopNumber) {
+  laying = desk.opened.stops.get(stop) else return
+  :charge(burden) = laying.act else return
 
   <li>
-    <button class="link" on.click={stage.visit(:on_stop(number))}>
-      {wording.stop_heading(desk.opened, stop)}
+    <button class="link" on.click={stage.visit(:on_stop(stop))}>
+      {wording.stop_heading(desk.opened, laying)}
     </button>
     <p>{wording.extent(burden)}</p>
     if wording.warning(desk.opened, burden) is some(warning) { <p class="warning">{warning}</p> }

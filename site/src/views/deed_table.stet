@@ -8,13 +8,14 @@ import ../history { Event, History }
 import ../rules/burden { Burden }
 import ../rules/deed { Amount }
 import ../rules/fraction { Fraction }
+import ../rules/numbering { StopNumber }
 import ../rules/stops { Stop }
 import ../stage
 import ../wording
 import ./caption { VerdictBadge }
 
 pub data Row {
-  number: Size,
+  stop: StopNumber,
   reference: Text,
   date: time.Date,
   date_spellings: Text,  // Only for the search.
@@ -29,7 +30,7 @@ pub Row is fields.Fields
 
 fn row_of(history: History, stop: Stop) -> Row {
   row = Row {
-    number: stop.number,
+    stop: stop.number,
     reference: stop.entry.reference,
     date: stop.entry.date,
     date_spellings: "{stop.entry.date_as_written} {dates.in_figures(stop.entry.date)}",
@@ -89,18 +90,18 @@ pub view DeedTable() {
     data_table.column("share", "Share", sortable: false, width: 150, numeric: true),
     data_table.column("finding", "Finding", filter: true, width: 150),
   ]
-  live table = data_table.table(@rows, row => "{row.number}", @columns, is_paged: false)
+  live table = data_table.table(@rows, row => "{row.stop}", @columns, is_paged: false)
 
   <div class="deeds">
     <data_table.Toolbar table={@table}/>
     <data_table.Table table={@table} label="Deeds" class="rows">
       view cell(row, field) {
-        stop = desk.opened.stops.get(row.number) else return
+        stop = desk.opened.stops.get(row.stop) else return
         match field {
           "reference" => <button
             class="link row-link"
-            aria-current={desk.current == row.number}
-            on.click={stage.visit(:on_stop(row.number))}
+            aria-current={desk.current == row.stop}
+            on.click={stage.visit(:on_stop(row.stop))}
           >
             {row.reference}
           </button>

@@ -19,7 +19,7 @@ test "the table lists each deed with its finding, and a row moves the cursor" {
 
 test "each deed's row has its finding, for the table to filter and sort by" {
   history = helpers.farm()
-  expect [1, 6, 12, 13].map(number => row_of(history, history.stops[number]).finding)
+  expect [1, 6, 12, 13].map(stop => row_of(history, history.stops[stop]).finding)
     == ["Sound", "Break", "Break, flagged", "Flagged"]
 }
 

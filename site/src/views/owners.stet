@@ -14,9 +14,9 @@ import ./copying
 pub view Owners() {
   <section class="owners" class.is-brief={desk.traced is not none} aria-label="Owners">
     <DayPicker/>
-    if desk.current is some(number) {
-      stop = desk.opened.stops[number]
-      owners = desk.opened.owners_at(number)
+    if desk.current is some(current) {
+      stop = desk.opened.stops[current]
+      owners = desk.opened.owners_at(current)
       <ul>
         for owner in owners { <OwnerRow owner={owner}/> }
       </ul>
@@ -44,8 +44,8 @@ view DayPicker() {
   <header>
     <hgroup>
       <p class="eyebrow">
-        if desk.current != desk.latest and desk.current is some(number) {
-          "Owners after {desk.opened.stops[number].entry.reference}, on"
+        if desk.current != desk.latest and desk.current is some(stop) {
+          "Owners after {desk.opened.stops[stop].entry.reference}, on"
         } else {
           "Owners at the end of"
         }
@@ -65,12 +65,12 @@ view DayPicker() {
 }
 
 view CopyButton() {
-  number = desk.current else return
+  stop = desk.current else return
 
   <button
     class="ghost small"
     on.click={copying.copy_text(
-      recital.report(desk.opened, number, desk.day),
+      recital.report(desk.opened, stop, desk.day),
       "The owners are copied.",
     )}
   >

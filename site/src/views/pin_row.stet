@@ -39,7 +39,7 @@ view PinButton(pin: Pin) {
     class.has-flag={@has_flag}
     class.is-charge={pin.count() == 1 and @stops[0].act is :charge(_)}
     class.is-release={pin.count() == 1 and @stops[0].act is :release(_)}
-    class.is-current={desk.current is some(number) and pin.first <= number <= pin.last}
+    class.is-current={desk.current is some(current) and pin.first <= current <= pin.last}
     class.is-faded={desk.traced is some(traced) and not @stops.any(stop => traced.mentions(stop))}
     style.left="{pin.x}px"
     style.width="{pin.width}px"

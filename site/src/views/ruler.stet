@@ -1,6 +1,7 @@
 // The years along the top, on which the cursor is dragged.
 import ../dates
 import ../desk
+import ../rules/numbering { StopNumber }
 import ../stage
 
 // Half of the handle's width, by which it's kept inside the ruler.
@@ -52,7 +53,7 @@ pub view Ruler() {
 }
 
 fn step(event: KeyEvent) {
-  to: Size? = match event.key {
+  to: StopNumber? = match event.key {
     "ArrowLeft" | "ArrowDown" => desk.previous_stop
     "ArrowRight" | "ArrowUp" => desk.next_stop
     "Home" => 0
@@ -61,5 +62,5 @@ fn step(event: KeyEvent) {
   }
 
   event.prevent_default()
-  if to is some(number) { stage.visit(:on_stop(number)) }
+  if to is some(stop) { stage.visit(:on_stop(stop)) }
 }
