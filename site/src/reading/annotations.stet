@@ -7,9 +7,7 @@ data WaitingRow { line: Size, entry: Entry, kind: Text, from: Text, to: Text, sh
 // They're read in the order that they're taken in, since a release needs a charge that's in force.
 fn Reader.read_annotations(edit self) {
   for row in @waiting.sorted_by(it => it.entry.day()) {
-    _ = @read_annotation(row) catch e {
-      @problems.push(Problem { line: row.line, reason: e.reason })
-    }
+    _ = @read_annotation(row) catch e { @refuse(row.line, e) }
   }
 }
 

@@ -1,6 +1,7 @@
 import ../helpers { history_of }
 import ../rules/charge { Annotation, ChargeKind }
 import ../rules/fraction { ratio }
+import ./columns
 import ./record { Problem, Record }
 
 const title = "T-1; 1/1/1930; title; ; Ana, Bia"
@@ -167,7 +168,7 @@ test "a charge doesn't change how the people in the deeds are numbered or spelle
 }
 
 // Lines that say nothing about a charge.
-const asides: List<Text> = ["", "# Checked", "Property: X", "Place: Garça", record.columns]
+const asides: List<Text> = ["", "# Checked", "Property: X", "Place: Garça", columns.order]
 
 type Aside = Int where 0 <= it < 5
 type FewAsides = List<Aside> where it.size <= 2

@@ -4,6 +4,8 @@ import ../rules/charge { Annotation, Charge, ChargeKind, Reach }
 import ../rules/deed { Deed, Entry, Person, Receiver, Split, Title }
 import ../rules/fraction { Fraction }
 import ./cells { Unreadable }
+import ./columns
+import ./cutting
 import ./lines
 
 part annotations
@@ -29,30 +31,13 @@ pub data Problem { line: Size, reason: Text }
 // A skipped line would show up later as a false break, so a record is read whole or not at all.
 pub type Reading = read(Record) | refused(List<Problem>)
 
-pub const columns = "record; date; kind; from; to; share; note"
-
-const padding = ascii_set(" \t;,|")
-
 pub fn read_record(text: Str) -> Reading {
   var reader = Reader {}
-
-  // The headings go first, since a deed in hectares needs the area wherever that's written.
-  var rows = List<(Size, Text)>()
-  for at, line in text.lines() {
-    is_row = reader.sift(line) catch e {
-      reader.problems.push(Problem { line: at + 1, reason: e.reason })
-      false
-    }
-
-    if is_row { rows.push((at + 1, line)) }
+  for at, written in text.lines() {
+    reader.read_line(at + 1, written) catch e { reader.refuse(at + 1, e) }
   }
 
-  for (number, line) in rows {
-    reader.read_row(number, lines.deed_cells(line)) catch e {
-      reader.problems.push(Problem { line: number, reason: e.reason })
-    }
-  }
-
+  reader.read_rows()
   reader.read_annotations()
   reader.finish()
 }
@@ -61,6 +46,7 @@ type Reader {
   property: Text = "Unnamed property",
   place: Text = "",
   hectares: Fraction? = none,
+  unread_rows: List<(Size, Text)> = [],
   names: List<Text> = [],
   people: Map<Text, Person> = Map(),
   lines_by_reference: Map<Text, Size> = Map(),
@@ -74,47 +60,19 @@ type Reader {
   problems: List<Problem> = [],
 }
 
-// Takes in a heading, and returns true for a deed's row. No other deed may be anywhere in the line,
-// since it would be left out unnoticed.
-fn Reader.sift(edit self, line: Str) -> Bool {
-  if lines.is_remark(line) {
-    if not lines.has_deed(line) { return false }
-    fail Unreadable {
-      reason: "This is a deed, but its # makes it a remark. Take away the #, or the whole line.",
-    }
-  }
-
-  is_heading = @read_heading(line)
-  is_row = not is_heading and not lines.is_empty_or_column_names(line)
-  if lines.count_likely_deeds(line) > if is_row { 1 } else { 0 } {
-    fail Unreadable {
-      reason: "A deed has run onto the end of this line. Give it a line of its own.",
-    }
-  }
-
-  if not is_heading and lines.misplaced_name(line) is some(name) {
-    fail Unreadable {
-      reason: "“{name}” is in another column's place. Put the columns in the order {columns}.",
-    }
-  }
-
-  is_row
+fn Reader.refuse(edit self, line: Size, fault: Unreadable) {
+  @problems.push(Problem { line, reason: fault.reason })
 }
 
-// Returns false if the line isn't a heading.
-fn Reader.read_heading(edit self, line: Str) -> Bool {
-  (label, some(value)) = lines.unquoted(line).cut(':') else return false
-
-  // A spreadsheet pads a short row with separators.
-  words = cells.tidy(value.trim_chars(padding))
-  match cells.plain(label) {
-    "property" | "imovel" => if not words.is_empty() { @property = words }
-    "place" | "local" => @place = words
-    "area" => @read_area(cells.hectares(words))
-    else => return false
+// A row waits for the headings, since a deed in hectares needs the area wherever that's written.
+fn Reader.read_line(edit self, line: Size, written: Str) {
+  match lines.checked_kind(written) {
+    :heading(:property(name)) => if not name.is_empty() { @property = name }
+    :heading(:place(name)) => @place = name
+    :heading(:area(area)) => @read_area(area)
+    :row => @unread_rows.push((line, written))
+    :remark | :empty | :column_names => {}
   }
-
-  true
 }
 
 // A farm may have been surveyed again, and nothing says which area a share in hectares is of.
@@ -128,9 +86,18 @@ fn Reader.read_area(edit self, area: Fraction) {
   @hectares = area
 }
 
-fn Reader.read_row(edit self, line: Size, row: [Text]) {
+fn Reader.read_rows(edit self) {
+  for (line, written) in replace(edit @unread_rows, []) {
+    @read_row(line, written) catch e { @refuse(line, e) }
+  }
+}
+
+fn Reader.read_row(edit self, line: Size, text: Str) {
+  separator = cutting.separator_of(text)
+  row = cutting.as_csv(text, separator)
+  if separator == ',' { lines.refuse_unclear_share(text, row) }
   [reference, date, kind, from, to, ..] = row
-    else fail Unreadable { reason: "This line needs more cells, in the order {columns}." }
+    else fail Unreadable { reason: "This line needs more cells, in the order {columns.order}." }
 
   if reference.is_empty() {
     @refuse_repeat(row, line)
@@ -138,8 +105,8 @@ fn Reader.read_row(edit self, line: Size, row: [Text]) {
     @written_references.add(cells.plain(reference))
   }
 
-  share = row.get(5) else ""
-  note = row[min(lines.note_column, row.size)..].filter(cell => not cell.is_empty()).join("; ")
+  share = row.get(columns.share) else ""
+  note = row[min(columns.note, row.size)..].filter(cell => not cell.is_empty()).join("; ")
   entry = Entry {
     reference: @unused_reference(reference, line),
     date: cells.date(date),

@@ -18,7 +18,7 @@ test "a record has headings, a title and deeds" {
     Imóvel: Sítio Alto
     Place: Ouro Fino, MG
     # A remark; which is left out
-    {columns}
+    {columns.order}
 
     T-1; 01/01/1900; title; ; José (2/3), Ana
     R-2; 02/01/1900; sale; JOSE; Ana (1/2), Rui (1/3), Eva; 20 ha; Paid: 3 "contos"; in cash
@@ -77,7 +77,7 @@ test "every bad line is reported, with its number" {
       "3: Ana is both the giver and a receiver. Convey only the part that changes hands.",
       "4: r-3 is already on line 3. If it has two givers, write r-3a and r-3b.",
       "5: RUI is listed twice. Write the name once, with its portion in brackets.",
-      "6: This line needs more cells, in the order {columns}.",
+      "6: This line needs more cells, in the order {columns.order}.",
       "7: There can be only one title, and that's T-1.",
       "8: “large” isn't an area. Write it in hectares, as in 480 ha.",
     ]
@@ -223,8 +223,9 @@ test "column names in another order are refused" {
     ("date; record; kind; from; to; share", "date"),
   )
 
-  expect problems("{names}\n{title}R-2; 1/1/1940; sale; Ana; Bia; 1/4")
-    == ["1: “{misplaced}” is in another column's place. Put the columns in the order {columns}."]
+  expect problems("{names}\n{title}R-2; 1/1/1940; sale; Ana; Bia; 1/4") == [
+    "1: “{misplaced}” is in another column's place. Put the columns in the order {columns.order}.",
+  ]
 }
 
 test "other column names pass, even with a separator between their quotes" {

@@ -1,10 +1,10 @@
 // How a record is written.
-import ../reading/record
+import ../reading/columns
 
 pub view FormatGuide() {
   <div class="guide">
     <p>"Write a line for each deed, in any order, or copy the rows of a spreadsheet:"</p>
-    <p><code>{record.columns}</code></p>
+    <p><code>{columns.order}</code></p>
     <dl>
       <dt>"Date"</dt>
       <dd>
