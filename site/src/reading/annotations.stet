@@ -2,16 +2,14 @@
 // change how anyone is numbered or spelled.
 part of record
 
-data WaitingRow { line: Size, entry: Entry, kind: Text, from: Text, to: Text, share: Text }
-
 // They're read in the order that they're taken in, since a release needs a charge that's in force.
 fn Reader.read_annotations(edit self) {
-  for row in @waiting.sorted_by(it => it.entry.day()) {
+  for row in @unread_annotations.sorted_by(it => it.entry.day()) {
     _ = @read_annotation(row) catch e { @refuse(row.line, e) }
   }
 }
 
-fn Reader.read_annotation(edit self, row: WaitingRow) {
+fn Reader.read_annotation(edit self, row: Row) {
   kind = cells.charge_kind(row.kind)
   charge = if kind is some(laid) { @read_charge(row, laid) } else { @read_release(row) else return }
   deeds_before =
@@ -21,7 +19,7 @@ fn Reader.read_annotation(edit self, row: WaitingRow) {
   @annotations.push((row.line, annotation))
 }
 
-fn Reader.read_charge(edit self, row: WaitingRow, kind: ChargeKind) -> Charge {
+fn Reader.read_charge(edit self, row: Row, kind: ChargeKind) -> Charge {
   if cells.is_nobody(row.to) {
     fail Unreadable { reason: "A charge needs a holder. Name them in the “to” cell." }
   }
@@ -29,7 +27,7 @@ fn Reader.read_charge(edit self, row: WaitingRow, kind: ChargeKind) -> Charge {
   Charge { reference: row.entry.reference, kind, holder: row.to, reach: @read_reach(row) }
 }
 
-fn Reader.read_reach(edit self, row: WaitingRow) -> Reach {
+fn Reader.read_reach(edit self, row: Row) -> Reach {
   if not cells.is_nobody(row.from) {
     giver = @person(cells.giver(row.from, if_not_one: one_giver_of_charge))
     return :holding(giver, cells.amount(row.share, @hectares))
@@ -47,37 +45,36 @@ fn Reader.read_reach(edit self, row: WaitingRow) -> Reach {
 const one_giver_of_charge = "A charge lies on one giver's holding. Give each a line, or name nobody if it's on the whole property."
 
 // Returns the charge that's released, or none if that one's own line has been refused.
-fn Reader.read_release(self, row: WaitingRow) -> Charge? {
+fn Reader.read_release(self, row: Row) -> Charge? {
   if not cells.is_nobody(row.from) or not cells.is_nobody(row.to) {
     fail Unreadable {
       reason: "A release has no giver or receiver. Leave those cells empty, and put the charge's reference in the share cell.",
     }
   }
 
-  // A charge with no reference is shown as "Line 3", but a heading could give that name to another.
-  named = cells.plain(row.share)
-  if named.strip_prefix("line ")?.to_int() is not none and not @written_references.has(named) {
-    fail Unreadable {
-      reason: "A release can't go by a line's number. The charge needs a reference in its first cell, such as R-2, for the release to name.",
-    }
+  line = @references.line_of(row.share) else fail Unreadable {
+    reason: if references.looks_invented(row.share) { names_line_number } else { names_no_charge },
   }
 
-  if @latest_by_charge.get(named) is some(latest) {
+  if @latest_by_charge.get(cells.plain(row.share)) is some(latest) {
     if not latest.is_release { return latest.charge }
     fail Unreadable {
       reason: "{latest.charge.reference} is already released by {latest.entry.reference}. Correct the reference, or take away one of the releases.",
     }
   }
 
-  line = @lines_by_reference.get(named)
   if @problems.any(problem => problem.line == line) { return none }
-  if @waiting.first_where(it => it.line == line and not cells.is_release(it.kind)) is some(later) {
+  if @unread_annotations.first_where(it => it.line == line and not cells.is_release(it.kind))
+      is some(later) {
     fail Unreadable {
       reason: "{later.entry.reference} isn't in force until {later.entry.date_as_written}. Date its release after that, or on that day and on a lower line.",
     }
   }
 
-  fail Unreadable {
-    reason: "This names no charge. Put the reference of a mortgage, attachment or usufruct in the share cell.",
-  }
+  fail Unreadable { reason: names_no_charge }
 }
+
+const names_no_charge =
+  "This names no charge. Put the reference of a mortgage, attachment or usufruct in the share cell."
+
+const names_line_number = "A release can't go by a line's number. The charge needs a reference in its first cell, such as R-2, for the release to name."

@@ -150,6 +150,14 @@ test "a reference that's written as Line 9 is a reference like any other" {
   expect read_after_title(lines).annotations.map(it => it.is_release) == [false, true]
 }
 
+test "a written reference and a line's invented name can't be the same, whichever comes first" {
+  unnamed = mortgage.replace("R-2", "")
+  expect refusals("line 3{unnamed}\n{unnamed}")
+    == ["3: Line 3 is already on line 2. If it has two givers, write Line 3a and Line 3b."]
+  expect refusals("{unnamed}\nLINE 2{unnamed}")
+    == ["3: LINE 2 is already on line 2. If it has two givers, write LINE 2a and LINE 2b."]
+}
+
 test "a release ends the charge with its reference, with or without a heading" {
   text = """
     {each("", "Property: X\n")}{title}

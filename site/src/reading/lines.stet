@@ -85,19 +85,3 @@ fn refuse_misplaced_name(line: Str) {
     reason: "“{name}” is in another column's place. Put the columns in the order {columns.order}.",
   }
 }
-
-// Between commas, 1,5 ha could as well be a share of 1 and a note.
-pub fn refuse_unclear_share(line: Str, row: [Text]) {
-  if row.size <= columns.note { return }
-
-  // The cells have lost their quotes, so the share is found in the line by counting commas.
-  written = cells.tidy(line)
-  pieces = written.split(',').list()
-  at = row[..columns.share].sum(cell => cell.bytes.count(byte => byte == ',') + 1)
-  (share, rest) = (pieces[at].trim(), pieces[at + 1])
-  if cells.is_whole_number(share) and rest.size > 0 and rest[0].is_digit() {
-    fail Unreadable {
-      reason: "“{share},{rest}” could be one share, or a share and a note. Put the share in quotes, as in \"1,5 ha\" or \"1\".",
-    }
-  }
-}

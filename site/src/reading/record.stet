@@ -1,12 +1,12 @@
 // Reads a pasted record, which has a line for each deed, charge and release.
 import big { Nat }
 import ../rules/charge { Annotation, Charge, ChargeKind, Reach }
-import ../rules/deed { Deed, Entry, Person, Receiver, Split, Title }
+import ../rules/deed { Deed, Person, Receiver, Split, Title }
 import ../rules/fraction { Fraction }
 import ./cells { Unreadable }
-import ./columns
-import ./cutting
 import ./lines
+import ./references { References }
+import ./rows { Row }
 
 part annotations
 
@@ -49,12 +49,10 @@ type Reader {
   unread_rows: List<(Size, Text)> = [],
   names: List<Text> = [],
   people: Map<Text, Person> = Map(),
-  lines_by_reference: Map<Text, Size> = Map(),
-  written_references: Set<Text> = Set(),
-  lines_by_cells: Map<List<Text>, Size> = Map(),  // Those that have no reference.
+  references: References = References(),
   title: Title? = none,
   deeds: List<(Size, Deed)> = [],
-  waiting: List<WaitingRow> = [],
+  unread_annotations: List<Row> = [],
   annotations: List<(Size, Annotation)> = [],
   latest_by_charge: Map<Text, Annotation> = Map(),  // Each charge's own line, and then its release.
   problems: List<Problem> = [],
@@ -88,92 +86,52 @@ fn Reader.read_area(edit self, area: Fraction) {
 
 fn Reader.read_rows(edit self) {
   for (line, written) in replace(edit @unread_rows, []) {
-    @read_row(line, written) catch e { @refuse(line, e) }
+    @read_row(Row(line, written, edit @references)) catch e { @refuse(line, e) }
   }
 }
 
-fn Reader.read_row(edit self, line: Size, text: Str) {
-  separator = cutting.separator_of(text)
-  row = cutting.as_csv(text, separator)
-  if separator == ',' { lines.refuse_unclear_share(text, row) }
-  [reference, date, kind, from, to, ..] = row
-    else fail Unreadable { reason: "This line needs more cells, in the order {columns.order}." }
-
-  if reference.is_empty() {
-    @refuse_repeat(row, line)
+fn Reader.read_row(edit self, take row: Row) {
+  if cells.is_title(row.kind) {
+    @title = @read_title(row)
+  } else if cells.is_annotation(row.kind) {
+    @unread_annotations.push(row)
   } else {
-    @written_references.add(cells.plain(reference))
+    deed = @read_deed(row)
+    @deeds.push((row.line, deed))
   }
+}
 
-  share = row.get(columns.share) else ""
-  note = row[min(columns.note, row.size)..].filter(cell => not cell.is_empty()).join("; ")
-  entry = Entry {
-    reference: @unused_reference(reference, line),
-    date: cells.date(date),
-    date_as_written: date,
-    note,
-  }
-
-  if cells.is_title(kind) { return @read_title(entry, from, to, share) }
-  if cells.is_annotation(kind) {
-    return @waiting.push(WaitingRow { line, entry, kind, from, to, share })
-  }
-
-  deed_kind = cells.kind(kind)
-  giver = @person(cells.giver(from))
-  split = @split(to)
+fn Reader.read_deed(edit self, row: Row) -> Deed {
+  kind = cells.kind(row.kind)
+  giver = @person(cells.giver(row.from))
+  split = @split(row.to)
   if split.people().has(giver) {
     fail Unreadable {
       reason: "{@names[giver]} is both the giver and a receiver. Convey only the part that changes hands.",
     }
   }
 
-  is_estate = share.is_empty() and deed_kind == :inheritance
-  amount = cells.amount(if is_estate { "all" } else { share }, @hectares)
-  @deeds.push((line, Deed { entry, kind: deed_kind, giver, split, amount }))
+  is_estate = row.share.is_empty() and kind == :inheritance
+  amount = cells.amount(if is_estate { "all" } else { row.share }, @hectares)
+  Deed { entry: row.entry, kind, giver, split, amount }
 }
 
-fn Reader.read_title(edit self, entry: Entry, from: Str, to: Str, share: Str) {
+fn Reader.read_title(edit self, row: Row) -> Title {
   if @title is some(first) {
     fail Unreadable { reason: "There can be only one title, and that's {first.entry.reference}." }
   }
 
-  if not cells.is_nobody(from) {
+  if not cells.is_nobody(row.from) {
     fail Unreadable {
       reason: "A title has no giver. Leave that cell empty, and name any earlier owner in the note.",
     }
   }
 
-  if not cells.is_whole_property(share, @hectares) {
+  if not cells.is_whole_property(row.share, @hectares) {
     fail Unreadable { reason: "A title has to be for the whole property." }
   }
 
-  @title = Title { entry, owners: @split(to) }
-}
-
-// A reference that comes twice is most likely a line that was pasted twice.
-fn Reader.unused_reference(edit self, written: Str, line: Size) -> Text {
-  reference = if written.is_empty() { "Line {line}" } else { Text(written) }
-  first = @lines_by_reference.get_or_insert(cells.plain(reference), line)
-  if first != line {
-    fail Unreadable {
-      reason: "{reference} is already on line {first}. If it has two givers, write {reference}a and {reference}b.",
-    }
-  }
-
-  reference
-}
-
-// If a line has no reference, only its cells can show that it was pasted twice.
-fn Reader.refuse_repeat(edit self, row: [Text], line: Size) {
-  var unpadded: List<Text> = row
-  while unpadded.last() == "" { _ = unpadded.pop() }
-  first = @lines_by_cells.get_or_insert(unpadded, line)
-  if first != line {
-    fail Unreadable {
-      reason: "This is the same as line {first}. If both deeds are real, give each a reference.",
-    }
-  }
+  Title { entry: row.entry, owners: @split(row.to) }
 }
 
 fn Reader.person(edit self, name: Str) -> Person {

@@ -1,4 +1,5 @@
 import ../rules/fraction { ratio }
+import ./columns
 
 const title = "T-1; 01/01/1900; title; ; Ana\n"
 const run_on = "A deed has run onto the end of this line. Give it a line of its own."
