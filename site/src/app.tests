@@ -8,7 +8,7 @@ test "the page opens on the latest owners of an invented farm" {
   expect tab.texts(css("h1")) == ["Fazenda Santa Eulália"]
   expect tab.has_text(css("main > header"), "an invented history")
   expect tab.texts(css(".facts")) == ["Garça, São Paulo · 480 ha · 22 deeds, 1921–2021"]
-  expect tab.texts(css(".owners h2")) == ["18 Jun 2021"]
+  expect tab.texts(css(".owners hgroup > *")) == ["Owners at the end of", "18 Jun 2021"]
   expect owners(tab)[..2] == ["Marta Siqueira 211/576", "Helena Prado contested 5/24"]
   expect tab.texts(css(".owner small"))[5] == "6.25% · 30 ha"
   expect tab.texts(css(".total span")) == ["6 owners, together", "1 whole"]

@@ -42,11 +42,12 @@ pub live day = match @cursor {
   :on_stop(stop) => @opened.stops[stop].entry.day()
 }
 
-// The last stop by the end of the cursor's day, which is none before the title.
-pub live latest = @opened.latest_on(@day)
-
-// The stop that the page is describing.
-pub live current: StopNumber? = if @cursor is :on_stop(stop) { stop } else { @latest }
+// The stop that the page is describing. For a day, that's the last by its end, and there's none
+// before the title.
+pub live current: StopNumber? = match @cursor {
+  :on_day(chosen) => @opened.latest_on(chosen)
+  :on_stop(stop) => stop
+}
 
 pub var viewport = Viewport {}
 

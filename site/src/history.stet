@@ -230,6 +230,11 @@ pub fn History.latest_on(self, day: Int) -> StopNumber? {
   stops.latest_on(@stops, @chain, day)
 }
 
+// The reference that places a stop within a day, or none if that day's last stop is this one.
+pub fn History.partway_through(self, day: Int, stop: StopNumber) -> Text? {
+  if @latest_on(day) == stop { none } else { @stops[stop].entry.reference }
+}
+
 pub fn History.last_stop(self) -> read Stop { @stops[@stops.size - 1] }
 
 pub fn History.has_charges(self) -> Bool { @stops.size > @events.size }

@@ -55,24 +55,18 @@ fn Recital.new(history: History, stop: StopNumber) -> Recital {
 pub fn report(history: History, stop: StopNumber, day: Int) -> Text {
   recital = Recital(history, stop)
   whole = recital.denominator.decimal()
-  var lines: List<Text> = ["{history.property}: owners {moment(history, stop, day)}"]
+  moment = "{wording.moment_of_day(history, day, stop)} {dates.written(dates.date_of(day))}"
+  var lines: List<Text> = ["{history.property}: owners {moment}"]
   for Line { owner, numerator } in recital.lines {
     mark = if owner.is_contested { " (contested)" } else { "" }
-    lines.push("{owner.name}: {numerator}/{whole}{hectares(history, owner.share)}{mark}")
+    lines.push("{owner.name}: {numerator}/{whole}{area_of(history, owner.share)}{mark}")
     lines += owner.charges.map(part => "  {wording.recited_charge(part)}")
   }
 
-  lines.push("Total: {whole}/{whole}{hectares(history, fraction.one())}")
+  lines.push("Total: {whole}/{whole}{area_of(history, fraction.one())}")
   lines.join("\n")
 }
 
-fn moment(history: History, stop: StopNumber, day: Int) -> Text {
-  date = dates.written(dates.date_of(day))
-  if history.latest_on(day) == stop { return "at the end of {date}" }
-  "after {history.stops[stop].entry.reference}, on {date}"
-}
-
-fn hectares(history: History, share: Fraction) -> Text {
-  area = history.hectares else return ""
-  ", {share.times(area).decimal()} ha"
+fn area_of(history: History, share: Fraction) -> Text {
+  wording.hectares(history, share).map(area => ", {area}") else ""
 }

@@ -169,8 +169,8 @@ pub fn Trace.conclusion(self, history: History) -> Text {
 // A date alone means the end of that day.
 fn Trace.moment(self, history: History) -> Text {
   date = dates.written(dates.date_of(@day))
-  if history.latest_on(@day) == @stop { return date }
-  "{date}, just after {history.stops[@stop].entry.reference},"
+  reference = history.partway_through(@day, @stop) else return date
+  "{date}, just after {reference},"
 }
 
 // The words that the clerk relies on before a new deed.
@@ -219,7 +219,7 @@ pub fn Trace.report(self, history: History) -> Text {
   lines.push("")
   for event in reverse @links {
     lines.push(
-      "{wording.heading(event)}. {wording.summary(history, event)} {wording.trouble(history, event)}".trim()
+      "{wording.deed_heading(event)}. {wording.deed_summary(history, event)} {wording.deed_trouble(history, event)}".trim()
     )
   }
 

@@ -6,7 +6,7 @@ import ./rules/burden { Burden, Part }
 import ./rules/charge { Charge }
 import ./rules/deed { Amount, Entry, Person }
 import ./rules/fraction { Fraction }
-import ./rules/numbering { EventNumber }
+import ./rules/numbering { EventNumber, StopNumber }
 import ./rules/stops { Stop }
 
 // "A", "A and B" or "A, B and C".
@@ -21,17 +21,17 @@ pub fn breaks_at(history: History, breaks: [EventNumber]) -> Text {
   "{if breaks.size == 1 { "break" } else { "breaks" }} at {references}"
 }
 
-pub fn heading(event: Event) -> Text { heading_of(event.entry, event.kind) }
+pub fn deed_heading(event: Event) -> Text { heading_of(event.entry, event.kind) }
 
 pub fn stop_heading(history: History, stop: Stop) -> Text {
-  heading_of(stop.entry, kind(history, stop))
+  heading_of(stop.entry, stop_kind(history, stop))
 }
 
 fn heading_of(entry: Entry, label: Str) -> Text {
   "{entry.reference} · {label} · {dates.written(entry.date)}"
 }
 
-pub fn kind(history: History, stop: Stop) -> Text {
+pub fn stop_kind(history: History, stop: Stop) -> Text {
   match stop.act {
     :deed => history.event_at(stop).kind
     :charge(burden) => burden.charge.kind.label
@@ -51,6 +51,20 @@ pub fn years(from: Entry, to: Entry) -> Text {
   if first == last { "{first}" } else { "{first}–{last}" }
 }
 
+// Which of a day's owners are meant, as in "at the end of" or "after R-2, on". The date follows.
+pub fn moment_of_day(history: History, day: Int, stop: StopNumber?) -> Text {
+  if stop is some(current) and history.partway_through(day, current) is some(reference) {
+    "after {reference}, on"
+  } else {
+    "at the end of"
+  }
+}
+
+// "20 ha" or "≈66.67 ha", if the record has an area.
+pub fn hectares(history: History, share: Fraction) -> Text? {
+  "{share.times(try history.hectares).decimal()} ha"
+}
+
 // What a deed says that it conveys, or a charge that it's for.
 fn stated(amount: Amount) -> Text {
   match amount {
@@ -63,7 +77,7 @@ fn stated(amount: Amount) -> Text {
   }
 }
 
-pub fn summary(history: History, event: Event) -> Text {
+pub fn deed_summary(history: History, event: Event) -> Text {
   shows_gains = event.verdict.is_applied and event.split.receivers.size > 1
   receivers = listed(event.gains().map(((person, gain)) => {
     if shows_gains { "{history.names[person]} ({gain.text()})" } else { history.names[person] }
@@ -86,7 +100,7 @@ pub fn holding(history: History, event: EventNumber, person: Person) -> Text {
 }
 
 // Why a deed is a break, or is flagged. It's empty for one that's sound.
-pub fn trouble(history: History, event: Event) -> Text {
+pub fn deed_trouble(history: History, event: Event) -> Text {
   causes = breaks_at(history, event.causes)
   match event.verdict {
     :sound => ""
@@ -150,7 +164,7 @@ pub fn would_pass_on(part: Part) -> Text {
 }
 
 // Who holds a charge, and how much it lies on across all the owners.
-pub fn extent(burden: Burden) -> Text {
+pub fn charge_extent(burden: Burden) -> Text {
   to = "To {burden.charge.holder}"
   if burden.size.is_zero() { return "{to}, on no share." }
   if burden.size.is_one() { return "{to}, on the whole property." }
@@ -158,7 +172,7 @@ pub fn extent(burden: Burden) -> Text {
 }
 
 // Says so if a charge lies on less than it was for.
-pub fn warning(history: History, burden: Burden) -> Text? {
+pub fn charge_warning(history: History, burden: Burden) -> Text? {
   :holding(giver, _) = burden.charge.reach else return none
   if not burden.is_short() { return none }
   held = "{held_too_little(history.names[giver], burden.size, burden.short)}."

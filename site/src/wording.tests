@@ -12,7 +12,7 @@ test "a stated share that's blamed on an earlier break is all accounted for" (
   history = generated_history(sketches)
   for event in history.events {
     giver = event.giver else continue
-    reason = trouble(history, event)
+    reason = deed_trouble(history, event)
     (_, ending) =
       reason.cut_text(" Even with all that {history.names[giver]} had on paper, it would be ")
     on_paper = history.event(event.number - 1).claims.get(giver) else Claim.sized(fraction.zero())
@@ -32,7 +32,7 @@ test "a stated share that's blamed on an earlier break is all accounted for" (
 
 fn warnings(lines: Str) -> List<Text> {
   history = halves_then(lines)
-  history.last_stop().burdens.map(burden => warning(history, burden) else "")
+  history.last_stop().burdens.map(burden => charge_warning(history, burden) else "")
 }
 
 expect warnings(charged_and_broken) == ["", "Rui held nothing. It depends on the break at R-3."]

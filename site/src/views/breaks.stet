@@ -27,9 +27,9 @@ view Break(event: Event) {
 
   <article>
     <button class="link" on.click={stage.visit(:on_stop(event.stop))}>
-      {wording.heading(event)}
+      {wording.deed_heading(event)}
     </button>
-    <p class="reason">{wording.trouble(desk.opened, event)}</p>
+    <p class="reason">{wording.deed_trouble(desk.opened, event)}</p>
     if not @dependents.is_empty() {
       <p class="dependents">
         <span>"Flagged after it:"</span>
@@ -37,7 +37,7 @@ view Break(event: Event) {
           <button
             class="plain"
             class.is-break={not later.verdict.is_applied}
-            data-tip="{wording.heading(later)}. {if later.verdict.is_applied { "Applied." } else { "Left unapplied." }}"
+            data-tip="{wording.deed_heading(later)}. {if later.verdict.is_applied { "Applied." } else { "Left unapplied." }}"
             on.click={stage.visit(:on_stop(later.stop))}
           >
             {later.entry.reference}

@@ -46,17 +46,19 @@ view Description(stop: Stop) {
     :deed => <DeedSummary event={desk.opened.event_at(stop)}/>
     :charge(burden) => {
       <p class="summary">{wording.charge_summary(desk.opened, burden)}</p>
-      if wording.warning(desk.opened, burden) is some(warning) { <p class="trouble">{warning}</p> }
+      if wording.charge_warning(desk.opened, burden) is some(warning) {
+        <p class="trouble">{warning}</p>
+      }
     }
     :release(charge) => <p class="summary">{wording.release_summary(charge)}</p>
   }
 }
 
 view DeedSummary(event: Event) {
-  <p class="summary">{wording.summary(desk.opened, event)}</p>
+  <p class="summary">{wording.deed_summary(desk.opened, event)}</p>
   if event.verdict != :sound {
     <p class="trouble" class.is-break={not event.verdict.is_applied}>
-      {wording.trouble(desk.opened, event)}
+      {wording.deed_trouble(desk.opened, event)}
     </p>
   }
 }

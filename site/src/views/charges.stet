@@ -24,7 +24,9 @@ view ChargeRow(stop: StopNumber) {
     <button class="link" on.click={stage.visit(:on_stop(stop))}>
       {wording.stop_heading(desk.opened, laying)}
     </button>
-    <p>{wording.extent(burden)}</p>
-    if wording.warning(desk.opened, burden) is some(warning) { <p class="warning">{warning}</p> }
+    <p>{wording.charge_extent(burden)}</p>
+    if wording.charge_warning(desk.opened, burden) is some(warning) {
+      <p class="warning">{warning}</p>
+    }
   </li>
 }

@@ -34,7 +34,7 @@ fn row_of(history: History, stop: Stop) -> Row {
     reference: stop.entry.reference,
     date: stop.entry.date,
     date_spellings: "{stop.entry.date_as_written} {dates.in_figures(stop.entry.date)}",
-    kind: wording.kind(history, stop),
+    kind: wording.stop_kind(history, stop),
   }
 
   match stop.act {

@@ -2,6 +2,7 @@
 import icons { Icon }
 import ../desk
 import ../history { History }
+import ../rules/fraction
 import ../stage
 import ../wording
 import ./editor
@@ -65,7 +66,7 @@ view Standing() {
 fn facts(history: History) -> Text {
   facts: List<Text> = [
     history.place,
-    history.hectares.map(area => "{area.decimal()} ha") else "",
+    wording.hectares(history, fraction.one()) else "",
     "{history.events.size.with_noun("deed", "deeds")}, {wording.years(history.chain.title.entry, history.last_event().entry)}",
   ]
 

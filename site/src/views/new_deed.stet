@@ -90,7 +90,7 @@ view Outcome(after: History) {
       "This deed would be flagged, since it depends on the {wording.breaks_at(after, @event.causes)}."
     </p>
     :broken | :stranded => <p class="refused">
-      "This deed would be a break. {wording.trouble(after, @event)}"
+      "This deed would be a break. {wording.deed_trouble(after, @event)}"
     </p>
   }
   for part in after.passed_on_at(after.last_stop().number) {

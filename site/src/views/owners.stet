@@ -43,13 +43,7 @@ view DayPicker() {
 
   <header>
     <hgroup>
-      <p class="eyebrow">
-        if desk.current != desk.latest and desk.current is some(stop) {
-          "Owners after {desk.opened.stops[stop].entry.reference}, on"
-        } else {
-          "Owners at the end of"
-        }
-      </p>
+      <p class="eyebrow">"Owners {wording.moment_of_day(desk.opened, desk.day, desk.current)}"</p>
       <h2>{dates.written(@date)}</h2>
     </hgroup>
     <div class="controls">
@@ -126,6 +120,6 @@ view PaperClaims(claims: Claims) {
 }
 
 fn measures(share: Fraction) -> Text {
-  area = desk.opened.hectares else return share.percent()
-  "{share.percent()} · {share.times(area).decimal()} ha"
+  area = wording.hectares(desk.opened, share) else return share.percent()
+  "{share.percent()} · {area}"
 }

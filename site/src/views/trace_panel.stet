@@ -52,7 +52,7 @@ view Link(traced: Trace, event: Event) {
       aria-current={desk.current == event.stop}
       on.click={stage.visit(:on_stop(event.stop))}
     >
-      <span class="deed">{wording.heading(event)}</span>
+      <span class="deed">{wording.deed_heading(event)}</span>
       <span class="parties">{traced.parties(desk.opened, event)}</span>
       <span class="role">
         {traced.role(event)}

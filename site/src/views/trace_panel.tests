@@ -85,6 +85,7 @@ test "a trace from between two deeds of one day says so, since the later one may
     R-3; 1/1/1950; sale; Rui; Eva; 1/2
     """)
   tab.click("Previous deed")
+  expect tab.texts(css(".owners header .eyebrow")) == ["Owners after R-2, on"]
   tab.click("Trace Rui, 1/4")
   expect tab.texts(css(".conclusion"))
     == ["On 1 Jan 1950, just after R-2, it depends on 2 deeds, with no break."]
