@@ -3,7 +3,7 @@ import ./clues
 import ./dates
 import ./history { Event, History }
 import ./rules/burden { Burden, Part }
-import ./rules/charge { Charge }
+import ./rules/charge { ActKind, Charge }
 import ./rules/deed { Amount, Entry, Person }
 import ./rules/fraction { Fraction }
 import ./rules/numbering { EventNumber, StopNumber }
@@ -40,9 +40,10 @@ pub fn stop_kind(history: History, stop: Stop) -> Text {
 }
 
 // "3 deeds", or "3 deeds, 1 charge and 1 release".
-pub fn tally(deeds: Int, charges: Int, releases: Int) -> Text {
-  counts: List<(Int, Text)> = [(deeds, "deed"), (charges, "charge"), (releases, "release")]
-  listed(counts.filter(it => it.0 > 0).map(((count, noun)) => count.with_noun(noun, "{noun}s")))
+pub fn tally(acts: [ActKind]) -> Text {
+  listed(ActKind.all.filter(kind => acts.has(kind)).map(kind => {
+    acts.count(act => act == kind).with_noun(kind.name, "{kind.name}s")
+  }))
 }
 
 // "1975" or "1921–2021", from the first entry to the last.

@@ -14,7 +14,8 @@ fn Reader.read_annotation(edit self, row: Row) {
   charge = if kind is some(laid) { @read_charge(row, laid) } else { @read_release(row) else return }
   deeds_before =
     @deeds.count(((line, deed)) => (deed.entry.day(), line) < (row.entry.day(), row.line))
-  annotation = Annotation { entry: row.entry, charge, is_release: kind is none, deeds_before }
+  act: ActKind = if kind is none { :release } else { :charge }
+  annotation = Annotation { entry: row.entry, charge, act, deeds_before }
   @latest_by_charge[cells.plain(charge.reference)] = annotation
   @annotations.push((row.line, annotation))
 }
@@ -57,7 +58,7 @@ fn Reader.read_release(self, row: Row) -> Charge? {
   }
 
   if @latest_by_charge.get(cells.plain(row.share)) is some(latest) {
-    if not latest.is_release { return latest.charge }
+    if latest.act == :charge { return latest.charge }
     fail Unreadable {
       reason: "{latest.charge.reference} is already released by {latest.entry.reference}. Correct the reference, or take away one of the releases.",
     }

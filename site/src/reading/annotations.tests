@@ -36,7 +36,7 @@ test "a charge is read in either language, and its whole to cell is its holder" 
   line = "R-2; 1/1/1940; {word}; BIA; {holder}; 1/4; Book 3"
   read = only_annotation(line)
   expect (read.charge.kind, read.charge.holder, read.entry.note) == (kind, holder, "Book 3")
-  expect read.charge.reach == :holding(1, :of_property(ratio(1, 4))) and not read.is_release
+  expect read.charge.reach == :holding(1, :of_property(ratio(1, 4))) and read.act == :charge
   expect read_after_title(line).deeds.is_empty() and read_after_title(line).names == ["Ana", "Bia"]
 }
 
@@ -110,7 +110,7 @@ test "a release is read above its charge or below it, and only once" {
   release = "Av-3; 1/1/1950; cancelamento; ; ; r-2"
   lines = each("{mortgage}\n{release}", "{release}\n{mortgage}")
   [laid, released] = read_after_title(lines).annotations else panic("there are two")
-  expect released.is_release and released.charge == laid.charge
+  expect released.act == :release and released.charge == laid.charge
   expect refusals("{lines}\nAv-4; 1/1/1951; baixa; ; ; R-2") == [
     "4: R-2 is already released by Av-3. Correct the reference, or take away one of the releases.",
   ]
@@ -147,7 +147,7 @@ test "a release can't name a charge by its line's number, wherever that line is"
 
 test "a reference that's written as Line 9 is a reference like any other" {
   lines = "{mortgage}\nAv-3; 1/1/1950; release; ; ; R-2".replace("R-2", "Line 9")
-  expect read_after_title(lines).annotations.map(it => it.is_release) == [false, true]
+  expect read_after_title(lines).annotations.map(it => it.act) == [:charge, :release]
 }
 
 test "a written reference and a line's invented name can't be the same, whichever comes first" {

@@ -1,6 +1,6 @@
 // Reads a pasted record, which has a line for each deed, charge and release.
 import big { Nat }
-import ../rules/charge { Annotation, Charge, ChargeKind, Reach }
+import ../rules/charge { ActKind, Annotation, Charge, ChargeKind, Reach }
 import ../rules/deed { Deed, Person, Receiver, Split, Title }
 import ../rules/fraction { Fraction }
 import ./cells { Unreadable }
@@ -24,6 +24,11 @@ pub data Record {
 pub fn Record.receivers(self) -> List<Text> {
   people = Set.of(@title.owners.people() + @deeds.flat_map(deed => deed.split.people()))
   people.map(person => @names[person])
+}
+
+// What each of its rows does, with the title's and the deeds' first.
+pub fn Record.acts(self) -> List<ActKind> {
+  List.filled(@deeds.size + 1, ActKind.deed) + @annotations.map(annotation => annotation.act)
 }
 
 pub data Problem { line: Size, reason: Text }

@@ -13,11 +13,14 @@ pub type Reach = whole_property | holding(giver: Person, amount: Amount)
 // Its holder owns nothing by it, so they're only a name, and not one of the record's people.
 pub data Charge { reference: Text, kind: ChargeKind, holder: Text, reach: Reach }
 
+// What a line does. The title counts as a deed.
+pub type ActKind = deed | charge | release
+
 // A line that lays a charge, or releases it.
 pub data Annotation {
   entry: Entry,
   charge: Charge,
-  is_release: Bool,
+  act: ActKind,
   // How many deeds are taken before it, which places it among those of its day.
   deeds_before: Size,
-}
+} where act != :deed

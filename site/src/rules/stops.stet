@@ -2,12 +2,20 @@
 // among them. The chain is finished before this begins, so no charge can change it.
 import ./burden { Burden }
 import ./chain { Chain, day_of }
-import ./charge { Annotation, Charge }
+import ./charge { ActKind, Annotation, Charge }
 import ./deed { Entry, Person }
 import ./numbering { StopNumber }
 
-// The title counts as a deed.
+// What a stop did, with the charge that it laid or released.
 pub type Act = deed | charge(Burden) | release(Charge)
+
+pub fn Act.kind(self) -> ActKind {
+  match self {
+    :deed => :deed
+    :charge(_) => :charge
+    :release(_) => :release
+  }
+}
 
 // A place at which the cursor stops.
 pub data Stop {
@@ -86,8 +94,8 @@ spec fn are_for(stops: [Stop], in_order: [Annotation]) -> Bool {
 spec fn Stop.is_for(self, annotation: Annotation) -> Bool {
   identical(@entry, annotation.entry) and match @act {
     :deed => false
-    :charge(laid) => not annotation.is_release and identical(laid.charge, annotation.charge)
-    :release(charge) => annotation.is_release and identical(charge, annotation.charge)
+    :charge(laid) => annotation.act == :charge and identical(laid.charge, annotation.charge)
+    :release(charge) => annotation.act == :release and identical(charge, annotation.charge)
   }
 }
 
@@ -159,7 +167,7 @@ fn after_deed(last: Stop, chain: Chain) -> Stop {
 
 fn after_annotation(last: Stop, annotation: Annotation, chain: Chain) -> Stop {
   (number, entry, charge) = (StopNumber(last.number + 1), annotation.entry, annotation.charge)
-  if annotation.is_release {
+  if annotation.act == :release {
     burdens = last.burdens.filter(burden => burden.charge.reference != charge.reference)
     return Stop { number, entry, act: :release(charge), deeds_taken: last.deeds_taken, burdens }
   }

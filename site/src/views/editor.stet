@@ -9,7 +9,7 @@ import widgets/toasts
 import ../desk
 import ../keeping { Kept }
 import ../reading/cells
-import ../reading/record { Problem, Reading, Record }
+import ../reading/record { Problem, Reading }
 import ../wording
 import ./format_guide { FormatGuide }
 import ./name_cautions { NameCautions }
@@ -150,7 +150,7 @@ view Verdict(reading: Reading, problems: [Problem]) {
   <div class="verdict" role="status">
     if reading is :read(found) {
       <p class="ready">
-        "Read {tally(found)}, naming {found.names.size.with_noun("person", "people")}."
+        "Read {wording.tally(found.acts())}, naming {found.names.size.with_noun("person", "people")}."
       </p>
       <NameCautions names={found.names} receivers={found.receivers()}/>
       <p class="names">{found.names.sorted_by(name => cells.plain(name)).join(" · ")}</p>
@@ -159,11 +159,6 @@ view Verdict(reading: Reading, problems: [Problem]) {
       <p class="problem"><b>"Line {problem.line}: "</b>{problem.reason}</p>
     }
   </div>
-}
-
-fn tally(found: Record) -> Text {
-  releases = found.annotations.count(annotation => annotation.is_release)
-  wording.tally(found.deeds.size + 1, found.annotations.size - releases, releases)
 }
 
 fn marks(text: Str, problems: [Problem]) -> List<Mark> {

@@ -67,13 +67,7 @@ view PinButton(pin: Pin) {
 }
 
 fn crowd_name(crowd: [Stop]) -> Text {
-  counted = wording.tally(
-    crowd.count(stop => stop.act is :deed),
-    crowd.count(stop => stop.act is :charge(_)),
-    crowd.count(stop => stop.act is :release(_)),
-  )
-
-  "Open up {counted} of {years(crowd)}"
+  "Open up {wording.tally(crowd.map(stop => stop.act.kind()))} of {years(crowd)}"
 }
 
 fn years(crowd: [Stop]) -> Text { wording.years(crowd[0].entry, crowd[crowd.size - 1].entry) }
