@@ -7,7 +7,7 @@ import ./drawing/labels { Widths }
 import ./drawing/lanes
 import ./drawing/shapes
 import ./drawing/timeline { Spot, Timeline, Viewport }
-import ./rules/deed { Person }
+import ./pointing { Gesture, Hold }
 import ./rules/numbering { StopNumber }
 
 pub var width = 1000.0
@@ -21,6 +21,7 @@ pub live stretches = shapes.stretches(desk.opened, @layout)
 live days = desk.opened.stops.map(stop => stop.entry.day())
 pub live line = Timeline(@days, @width, desk.viewport)
 pub live ticks = @line.ticks()
+pub live is_zoomed = @line.viewport.zoom > 1.0
 
 // Follows the size of the element that the ribbons are drawn in, for as long as that's there.
 pub fn measure(element: HTMLElement) {
@@ -68,12 +69,19 @@ pub fn visit(spot: Spot) {
 // Moves the cursor to a point of the picture.
 pub fn point_at(x: F64) { desk.move_cursor(@line.spot_at(x.clamp(0.0, @width))) }
 
-// A part of a person's ribbon, from the stop `first` until the one after `last`.
-pub data Hold { person: Person, first: StopNumber, last: StopNumber }
+pub fn obey(gesture: Gesture) {
+  match gesture {
+    :tap(x) => point_at(x)
+    :tap_on_ribbon(hold, x) => trace_at(hold, x)
+    // While the whole history is in sight there's nothing to pan, so a drag moves the cursor.
+    :drag(motion) if not @is_zoomed and motion.pointer_count <= 1 => point_at(motion.x)
+    :drag(motion) => follow(motion)
+  }
+}
 
 // Traces a ribbon from the day at `x`. A ribbon bends a little before its deed's day, so the cursor
 // is kept to the time in which the share was really held.
-pub fn trace_at(hold: Hold, x: F64) {
+fn trace_at(hold: Hold, x: F64) {
   point_at(x)
   stop = desk.current else 0
   if not hold.first <= stop <= hold.last {

@@ -3,8 +3,9 @@ import markup
 import ../desk
 import ../drawing/lanes { Flow, Layout }
 import ../drawing/shapes { Stretch }
+import ../pointing { Hold }
 import ../rules/numbering { StopNumber }
-import ../stage { Hold }
+import ../stage
 
 // `name` keeps one layout's gradients apart from another's.
 pub view Bands(name: Literal, layout: Layout, stretches: [Stretch], on.press: Hold) {

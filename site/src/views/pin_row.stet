@@ -10,7 +10,7 @@ import ../wording
 pub view PinRow() {
   <div class="pins" role="group" aria-label="Deeds">
     for pin in pins.pins(desk.opened.stops.size, stage.line) { <PinButton pin={pin}/> }
-    if stage.line.viewport.zoom > 1.0 {
+    if stage.is_zoomed {
       <span
         class="shown"
         style.left="{stage.line.viewport.left * 100.0}%"

@@ -3,7 +3,8 @@ import ../desk
 import ../drawing/labels { Label }
 import ../drawing/shapes { Stretch }
 import ../drawing/threads
-import ../stage { Hold }
+import ../pointing { Hold }
+import ../stage
 import ../tracing { Trace }
 import ./bands { Bands }
 import ./paper_trail { PaperTrail }
