@@ -3,10 +3,11 @@ import browser
 import extra/gestures { Motion }
 import ./desk
 import ./drawing/dyeing
-import ./drawing/labels { Widths }
+import ./drawing/labels
 import ./drawing/lanes
 import ./drawing/shapes
 import ./drawing/timeline { Spot, Timeline, Viewport }
+import ./lettering { Widths }
 import ./pointing { Gesture, Hold }
 import ./rules/numbering { StopNumber }
 
@@ -36,28 +37,10 @@ fn note_size(element: HTMLElement) {
 
 pub var label_widths = Widths {}
 
-// The font is the device's own, so only the browser knows how much room a label takes.
 task measure_labels {
   restart on desk.opened.names
 
-  pen = OffscreenCanvas(1, 1).get_context("2d") else panic("a new canvas has a 2D context")
-  family = window.get_computed_style(document.body).get_property_value("font-family")
-  font = "{labels.font_size} {family}"
-  var widths = Widths {}
-  for name in desk.opened.names + @short_names { widths.names[name] = width_of(name, font, pen) }
-  for figure in labels.figures.chars {
-    widths.figures[figure] = width_of("{figure}", "bold {font}", pen)
-  }
-
-  @label_widths = widths
-}
-
-// A claim on paper is in italics, which may be the wider of the two.
-fn width_of(text: Str, font: Str, pen: OffscreenCanvasRenderingContext2D) -> F64 {
-  pen.font = font
-  upright = pen.measure_text(text).width
-  pen.font = "italic {font}"
-  max(upright, pen.measure_text(text).width)
+  @label_widths = lettering.measure(desk.opened.names + @short_names)
 }
 
 // Moves the cursor, and the picture too if the cursor would be out of sight.

@@ -1,5 +1,6 @@
 // Finds room on the ribbons for their owners' names and shares.
 import ../history { History }
+import ../lettering { Widths, line_height }
 import ../rules/numbering { StopNumber }
 import ./lanes { Layout, Span }
 import ./shapes { Stretch }
@@ -10,15 +11,7 @@ pub type Form = one_line | two_lines | upright
 
 pub data Label { x: F64, y: F64, form: Form, name: Text, share: Text }
 
-// How wide the browser draws each name, and each of the figures.
-pub data Widths { names: Map<Text, F64> = Map(), figures: Map<Char, F64> = Map() }
-
-// All that a share is written with, and the space before it.
-pub const figures = "0123456789/? "
-
-// These suit the size of the labels in ribbons.css.
-pub const font_size = "12px"
-const line_height = 14.0
+// The least room from one ribbon's label to the next's.
 const least_pitch = 11.5
 const margin = 5.0
 const edge_margin = 3.0
@@ -86,10 +79,7 @@ fn fullest_label(room: Room, name: Str, short: Str, share: Str, widths: Widths) 
 
 // A name isn't drawn until it has been measured, since a fraction that's cut short is another one.
 fn Label.fits(self, room: Room, widths: Widths) -> Bool {
-  bare_name = widths.names.get(@name) else return false
-  name = if @share.is_empty() { bare_name } else { bare_name + widths.figures[' '] }
-  var share = 0.0
-  for figure in @share.chars { share += widths.figures[figure] }
+  (name, share) = widths.of_label(@name, @share) else return false
   (across, down) = (room.width() - margin, room.bottom - room.top)
   match @form {
     :one_line => name + share <= across

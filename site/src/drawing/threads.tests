@@ -1,5 +1,6 @@
 import ../charge_model { FewLines, modeled }
 import ../helpers { generated_history, halves_then }
+import ../lettering
 import ../rules/helpers as sketching { Sketch }
 import ./ghosts
 import ./labels
@@ -35,8 +36,8 @@ test "any history can be outlined and labeled, with a cross for each break" (
     expect (ghosts.tear(event, whole, line) is none) == event.verdict.is_applied
   }
 
-  var widths = labels.Widths { names: Map.of(history.names + ["A"], it => (it, 30.0)) }
-  for figure in labels.figures.chars { widths.figures[figure] = 7.0 }
+  var widths = lettering.Widths { names: Map.of(history.names + ["A"], it => (it, 30.0)) }
+  for figure in lettering.figures.chars { widths.figures[figure] = 7.0 }
   for stretch in shapes.stretches(history, whole) {
     _ = labels.labels(stretch, "A", history, whole, line, widths)
     if stretch.standing == :on_paper {

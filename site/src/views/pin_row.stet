@@ -7,6 +7,18 @@ import ../rules/stops { Stop }
 import ../stage
 import ../wording
 
+// These widths are guessed in pixels, for the sizes in pin_row.css. A ribbon's label is measured,
+// since a fraction that's cut short is another one, but a pin has no fraction to be misread.
+
+// A crowd's pin that's wider than this has room for words such as "5 entries".
+const room_for_noun = 62.0
+
+// About what a figure or a small letter takes. Capitals are wider, so their tags can overlap.
+const tag_letter_width = 6.0
+
+// What's kept clear between one tag and the next.
+const tag_gap = 3.0
+
 pub view PinRow() {
   <div class="pins" role="group" aria-label="Deeds">
     for pin in pins.pins(desk.opened.stops.size, stage.line) { <PinButton pin={pin}/> }
@@ -55,7 +67,7 @@ view PinButton(pin: Pin) {
   >
     <span class="head" class.crowd={pin.count() > 1}>
       if pin.count() > 1 {
-        "{pin.count()}{if pin.width > 62.0 { @noun } else { "" }}"
+        "{pin.count()}{if pin.width > room_for_noun { @noun } else { "" }}"
       } else if @has_break {
         "✕"
       } else if @has_flag {
@@ -81,5 +93,5 @@ fn tag(crowd: [Stop], room: F64) -> Text {
     ["{entry.reference} · {dates.written(entry.date)}", entry.reference]
   }
 
-  choices.first_where(text => F64(text.char_count()) * 6.0 + 3.0 <= room) else ""
+  choices.first_where(text => F64(text.char_count()) * tag_letter_width + tag_gap <= room) else ""
 }

@@ -11,13 +11,12 @@
 
 @keyframes unroll { from { clip-path: inset(0 0 0 100%) } to { clip-path: inset(0) } }
 
-text { dominant-baseline: central; font-size: 12px; stroke-linejoin: round }
+text { dominant-baseline: central; stroke-linejoin: round }
 .label { fill: #1f1b15; paint-order: stroke; stroke: var(--dye); stroke-width: 4px }
 
 /* A thinner pen lets a mark pass for an accent, and a thicker one leaves a thin ribbon no marks. */
 .clearing { stroke: black; stroke-width: 11px }
 
-.share { font-weight: 700 }
 .upright { text-anchor: middle }
 
 .on-paper { font-style: italic }

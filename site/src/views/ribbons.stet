@@ -3,6 +3,7 @@ import ../desk
 import ../drawing/labels { Label }
 import ../drawing/shapes { Stretch }
 import ../drawing/threads
+import ../lettering
 import ../pointing { Hold }
 import ../stage
 import ../tracing { Trace }
@@ -91,24 +92,30 @@ view Name(label: Label, stretch: Stretch) {
   />
 }
 
+const half_line = lettering.line_height / 2.0
+
 view Lettering(label: Label, stretch: Stretch, ...text) {
   <text
     class={label.form.name}
     class.on-paper={stretch.standing == :on_paper}
+    style.font-size={lettering.size}
     transform={placement(label)}
     ...
   >
     if label.form == :two_lines {
-      <tspan y="-7">"{label.name} "</tspan>
-      <tspan class="share" x="0" y="7">{label.share}</tspan>
+      <tspan y={-half_line}>"{label.name} "</tspan>
+      <tspan style.font-weight={lettering.share_weight} x="0" y={half_line}>{label.share}</tspan>
     } else {
       "{label.name} "
-      <tspan class="share">{label.share}</tspan>
+      <tspan style.font-weight={lettering.share_weight}>{label.share}</tspan>
     }
   </text>
 }
 
 fn placement(label: Label) -> Text {
-  if label.form == :upright { return "translate({label.x + 7.0} {label.y}) rotate(-90)" }
+  if label.form == :upright {
+    return "translate({label.x + half_line} {label.y}) rotate(-90)"
+  }
+
   "translate({label.x} {label.y})"
 }
