@@ -7,8 +7,8 @@ pub const cast: List<Text> = ["Ana", "Bia", "Rui", "Eva", "Ivo"]
 
 type Doing = sale | divided_sale | charge | whole_charge | release
 type Year = Int where 1930 <= it <= 1933
-pub data Line { year: Year, doing: Doing, giver: Someone, offer: Offer, other: Someone }
-pub type FewLines = List<Line> where it.size <= 14
+pub data PlannedLine { year: Year, doing: Doing, giver: Someone, offer: Offer, other: Someone }
+pub type FewPlannedLines = List<PlannedLine> where it.size <= 14
 
 pub data PlainCharge { reference: Text, size: Fraction, parts: List<Fraction> }
 
@@ -39,7 +39,7 @@ fn worth(offer: Offer, held: Fraction) -> Fraction {
 
 // Writes the lines as they come, and works through them by year. A release with nothing to end is
 // left blank.
-pub fn modeled(lines: [Line]) -> Modeled {
+pub fn modeled(lines: [PlannedLine]) -> Modeled {
   halves = List.filled_by(cast_size, person => ratio(if person < 2 { 1 } else { 0 }, 2))
   var now = PlainStop { reference: "T-1", shares: halves, charges: [] }
   var stops: List<PlainStop> = [now], rows = List.filled(lines.size, Text(""))
@@ -56,7 +56,7 @@ pub fn modeled(lines: [Line]) -> Modeled {
 }
 
 // Returns the line's cells, from its kind on.
-fn PlainStop.follow(edit self, line: Line) -> Text {
+fn PlainStop.follow(edit self, line: PlannedLine) -> Text {
   held = copy @shares[line.giver]
   amount = worth(line.offer, held)
   match line.doing {
@@ -86,7 +86,7 @@ fn PlainStop.follow(edit self, line: Line) -> Text {
   }
 }
 
-fn receivers(line: Line) -> List<(Int, Fraction)> {
+fn receivers(line: PlannedLine) -> List<(Int, Fraction)> {
   first = (line.giver + 1 + line.other % 3) % cast_size
   if line.doing == :sale { return [(first, ratio(1, 1))] }
   [(first, ratio(2, 3)), ((first + 1) % cast_size, ratio(1, 3))]

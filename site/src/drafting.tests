@@ -1,5 +1,5 @@
-import ./charge_model { FewLines, modeled }
-import ./helpers { generated_history, history_of }
+import ./charge_model { FewPlannedLines, modeled }
+import ./helpers { after_halves, generated_history, history_of }
 import ./rules/burden { Part }
 import ./rules/fraction { Fraction, ratio }
 import ./rules/helpers as sketching { FewSketches }
@@ -44,9 +44,9 @@ test "a new deed for an owner's share is sound unless it's contested, and change
 }
 
 test "a new deed for a third of a share names a third of each of its charges, and passes that on" (
-  lines: FewLines,
+  lines: FewPlannedLines,
 ) {
-  text = "T-1; 1/1/1930; title; ; Ana, Bia\n{modeled(lines).text}"
+  text = after_halves(modeled(lines).text)
   before = history_of(text)
   last = before.last_stop()
   for owner in before.owners_at(last.number) {

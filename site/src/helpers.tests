@@ -1,12 +1,25 @@
 import ./history { History }
-import ./reading/record { Record }
+import ./reading/record { Problem, Record }
 import ./rules/deed { Deed }
 import ./rules/helpers { Sketch, chain_of, sketched }
 import ./samples { Sample }
 
-pub fn history_of(text: Str) -> History {
-  history.read_history(text) else panic("the record couldn't be read")
+pub fn accepted(text: Str) -> Record {
+  :read(found) = record.read_record(text) else panic("it was refused: {refusals(text)}\n{text}")
+  found
 }
+
+fn problems_in(text: Str) -> List<Problem> {
+  :refused(found) = record.read_record(text) else return []
+  found
+}
+
+// Each is a line's number and its reason, as in "3: This names no charge."
+pub fn refusals(text: Str) -> List<Text> { problems_in(text).map(it => "{it.line}: {it.reason}") }
+
+pub fn refused_lines(text: Str) -> List<Size> { problems_in(text).map(it => it.line) }
+
+pub fn history_of(text: Str) -> History { History(accepted(text)) }
 
 pub fn farm() -> History { history_of(Sample.santa_eulalia.text) }
 
@@ -15,9 +28,11 @@ pub fn person_named(history: History, name: Str) -> Size {
 }
 
 // Ana and Bia start with a half each.
-pub fn halves_then(deeds: Str) -> History {
-  history_of("T-1; 1/1/1930; title; ; Ana, Bia\n{deeds}")
-}
+pub const halves = "T-1; 1/1/1930; title; ; Ana, Bia"
+
+pub fn after_halves(lines: Str) -> Text { "{halves}\n{lines}" }
+
+pub fn halves_then(lines: Str) -> History { history_of(after_halves(lines)) }
 
 pub fn generated_history(sketches: [Sketch]) -> History { history_with(sketched(sketches)) }
 
@@ -33,7 +48,7 @@ pub fn history_with(take deeds: List<Deed>) -> History {
   })
 }
 
-// Rui sells a half before he has it, and again once he does. This follows halves_then's title.
+// Rui sells a half before he has it, and again once he does. This follows the halves.
 pub const sold_twice = """
   R-2; 1/1/1940; sale; Rui; Eva; 1/2
   R-3; 1/1/1950; sale; Ana; Rui; 1/2
@@ -46,4 +61,11 @@ pub const sold_while_awaited = """
   R-3; 1/1/1945; sale; Rui; Eva; 1/4
   R-4; 1/1/1950; sale; Bia; Rui; 1/2
   R-5; 1/1/1960; sale; Rui; Ivo; 1/4
+  """
+
+// R-4 depends on two breaks, since Bia kept the share of R-2 and never got that of R-3.
+pub const twice_broken = """
+  R-2; 1/1/1940; sale; Bia; Rui; 3/4
+  R-3; 1/1/1950; sale; Ana; Bia; 3/4
+  R-4; 1/1/1960; sale; Bia; Eva; all
   """

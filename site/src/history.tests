@@ -1,5 +1,5 @@
-import ./charge_model { FewLines, cast, modeled }
-import ./helpers { farm, halves_then, history_of, sold_twice, sold_while_awaited }
+import ./charge_model { FewPlannedLines, cast, modeled }
+import ./helpers { farm, halves_then, history_of, sold_twice, sold_while_awaited, twice_broken }
 import ./samples { Sample }
 
 fn last_owners(history: History) -> List<Text> {
@@ -68,12 +68,7 @@ test "someone who awaits a share is still flagged after giving half of theirs aw
 }
 
 test "a deed that depends on two breaks names both, in order, and is listed under each" {
-  history = halves_then("""
-    R-2; 1/1/1940; sale; Bia; Rui; 3/4
-    R-3; 1/1/1950; sale; Ana; Bia; 3/4
-    R-4; 1/1/1960; sale; Bia; Eva; all
-    """)
-
+  history = halves_then(twice_broken)
   expect troubles(history) == ["R-2 broken", "R-3 broken", "R-4 doubtful R-2 R-3"]
   expect history.dependents(each(1, 2)).map(event => event.entry.reference) == ["R-4"]
 }
@@ -106,7 +101,7 @@ test "charges and releases are taken among the deeds, by date and then from the 
   expect history.events.map(event => event.stop) == [0, 2, 4]
 }
 
-test "the charges agree with a plain list of fractions for each" (lines: FewLines) {
+test "the charges agree with a plain list of fractions for each" (lines: FewPlannedLines) {
   model = modeled(lines)
   history = halves_then(model.text)
   expect history.stops.map(stop => stop.entry.reference) == model.stops.map(it => it.reference)
@@ -126,7 +121,7 @@ test "the charges agree with a plain list of fractions for each" (lines: FewLine
 }
 
 test "taking out the charges and releases changes no share, break, flag or claim on paper" (
-  lines: FewLines,
+  lines: FewPlannedLines,
 ) {
   model = modeled(lines)
   (charged, bare) = (halves_then(model.text), halves_then(model.deeds_only))

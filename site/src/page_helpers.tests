@@ -1,4 +1,5 @@
 import test_tabs { BrowserTab, css }
+import ./helpers { after_halves }
 import ./rules/numbering { StopNumber }
 
 pub fn open_page() -> BrowserTab {
@@ -52,15 +53,4 @@ pub fn paste_record(tab: BrowserTab, text: Str) {
   tab.click("Draw the ribbons")
 }
 
-// Ana and Bia start with a half each.
-pub fn paste_halves_then(tab: BrowserTab, deeds: Str) {
-  paste_record(tab, "T-1; 1/1/1930; title; ; Ana, Bia\n{deeds}")
-}
-
-// R-4 depends on two breaks, since Bia kept the share of R-2 and never got that of R-3.
-pub const twice_broken = """
-  T-1; 1/1/1930; title; ; Ana, Bia
-  R-2; 1/1/1940; sale; Bia; Rui; 3/4
-  R-3; 1/1/1950; sale; Ana; Bia; 3/4
-  R-4; 1/1/1960; sale; Bia; Eva; all
-  """
+pub fn paste_halves_then(tab: BrowserTab, lines: Str) { paste_record(tab, after_halves(lines)) }

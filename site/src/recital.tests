@@ -1,5 +1,5 @@
-import ./charge_model { FewLines, cast, modeled }
-import ./helpers { halves_then, history_of }
+import ./charge_model { FewPlannedLines, cast, modeled }
+import ./helpers { halves, halves_then, history_of }
 
 fn last_report(history: History) -> Text {
   last = history.last_stop()
@@ -22,7 +22,7 @@ test "the denominator may be larger than any one share's, and hectares are round
 test "contested owners are marked, and a claim on paper is in neither the list nor the denominator" {
   history = history_of("""
     Area: 90 ha
-    T-1; 1/1/1930; title; ; Ana, Bia
+    {halves}
     R-2; 1/1/1940; sale; Ana; Rui; 5/7
     R-3; 1/1/1950; gift; Ana; Eva; 1/8
     """)
@@ -86,7 +86,7 @@ test "a charge can be the moment partway through a day" {
 test "each owner has their own part of each charge, in lowest terms and in the order taken" {
   history = history_of("""
     Area: 90 ha
-    T-1; 1/1/1930; title; ; Ana, Bia
+    {halves}
     R-2; 1/1/1935; usufruct; ; Olga; all
     R-3; 1/1/1940; sale; Ana; Rui; 5/7
     R-4; 1/1/1945; mortgage; Ana; Banco Sul; 1/7
@@ -134,7 +134,7 @@ fn least_denominator(shares: [Fraction]) -> Nat {
 }
 
 test "at every stop, the text has a plain model's shares and charges, over the least denominator" (
-  lines: FewLines,
+  lines: FewPlannedLines,
 ) {
   model = modeled(lines)
   history = halves_then(model.text)

@@ -1,5 +1,5 @@
 import ./charge_cases { overlapping }
-import ./charge_model { FewLines, cast, modeled }
+import ./charge_model { FewPlannedLines, cast, modeled }
 import ./helpers {
   farm, generated_history, halves_then, history_of, history_with, person_named, sold_twice,
   sold_while_awaited,
@@ -199,7 +199,7 @@ test "a trace from before a charge of the same day doesn't speak for the end of 
 }
 
 test "each share is listed and traced with all its charges, and with the deeds that it has without" (
-  lines: FewLines,
+  lines: FewPlannedLines,
 ) {
   model = modeled(lines)
   (history, bare) = (halves_then(model.text), halves_then(model.deeds_only))

@@ -1,4 +1,4 @@
-import ../charge_model { FewLines, modeled }
+import ../charge_model { FewPlannedLines, modeled }
 import ../helpers { generated_history, halves_then }
 import ../lettering
 import ../rules/helpers as sketching { Sketch }
@@ -53,7 +53,7 @@ test "any history can be outlined and labeled, with a cross for each break" (
 }
 
 test "ribbons and threads run straight through charges and releases, and lie as they would without" (
-  lines: FewLines,
+  lines: FewPlannedLines,
 ) {
   model = modeled(lines)
   (charged, bare) = (halves_then(model.text), halves_then(model.deeds_only))

@@ -1,24 +1,15 @@
-import ../helpers { history_of }
+import ../helpers {
+  accepted, after_halves, halves, halves_then, history_of, refusals, refused_lines,
+}
 import ../rules/charge { Annotation, ChargeKind }
 import ../rules/fraction { ratio }
 import ./columns
 import ./record { Problem, Record }
 
-const title = "T-1; 1/1/1930; title; ; Ana, Bia"
 const mortgage = "R-2; 1/1/1940; mortgage; Ana; Banco Sul; all"
 
-fn read_after_title(lines: Str) -> Record {
-  :read(found) = record.read_record("{title}\n{lines}") else panic("refused: {refusals(lines)}")
-  found
-}
-
-fn refusals(lines: Str) -> List<Text> {
-  :refused(found) = record.read_record("{title}\n{lines}") else return []
-  found.map(problem => "{problem.line}: {problem.reason}")
-}
-
 fn only_annotation(lines: Str) -> Annotation {
-  [annotation] = read_after_title(lines).annotations else panic("there should be one")
+  [annotation] = accepted(after_halves(lines)).annotations else panic("there should be one")
   annotation
 }
 
@@ -37,25 +28,25 @@ test "a charge is read in either language, and its whole to cell is its holder" 
   read = only_annotation(line)
   expect (read.charge.kind, read.charge.holder, read.entry.note) == (kind, holder, "Book 3")
   expect read.charge.reach == :holding(1, :of_property(ratio(1, 4))) and read.act == :charge
-  expect read_after_title(line).deeds.is_empty() and read_after_title(line).names == ["Ana", "Bia"]
+  expect accepted(after_halves(line)).deeds.is_empty()
+    and accepted(after_halves(line)).names == ["Ana", "Bia"]
 }
 
 test "a charge's share is read as a sale's, or with no giver as a title's" {
   share = each("", "all", "1", "1/2", "100%", "60 ha", "15 ha", "1/2 da parte", "0", "3/2", "much")
   rest = "{share}\nArea: 60 ha"
-  (charged, sold) =
-    ("R; 1/1/1940; penhora; Ana; Rui; {rest}", "R; 1/1/1940; sale; Ana; Rui; {rest}")
-  expect refusals(charged) == refusals(sold)
+  charged = "R; 1/1/1940; penhora; Ana; Rui; {rest}"
+  sold = after_halves("R; 1/1/1940; sale; Ana; Rui; {rest}")
+  expect refusals(after_halves(charged)) == refusals(sold)
   if refusals(sold).is_empty() {
-    expect only_annotation(charged).charge.reach
-      == :holding(0, read_after_title(sold).deeds[0].amount)
+    expect only_annotation(charged).charge.reach == :holding(0, accepted(sold).deeds[0].amount)
   }
 
   on_whole = "R; 1/1/1940; penhora; {each("", "—")}; Rui; {rest}"
-  if record.read_record("{title}; {rest}") is :read(_) {
+  if record.read_record("{halves}; {rest}") is :read(_) {
     expect only_annotation(on_whole).charge.reach == :whole_property
   } else {
-    expect refusals(on_whole).size == 1
+    expect refusals(after_halves(on_whole)).size == 1
   }
 }
 
@@ -103,64 +94,66 @@ test "a line that's wrong after a mortgage is refused, with what to put right" {
     ),
   ]
 
-  for (line, reason) in cases { expect refusals("{mortgage}\n{line}") == ["3: {reason}"] }
+  for (line, reason) in cases {
+    expect refusals(after_halves("{mortgage}\n{line}")) == ["3: {reason}"]
+  }
 }
 
 test "a release is read above its charge or below it, and only once" {
   release = "Av-3; 1/1/1950; cancelamento; ; ; r-2"
   lines = each("{mortgage}\n{release}", "{release}\n{mortgage}")
-  [laid, released] = read_after_title(lines).annotations else panic("there are two")
+  [laid, released] = accepted(after_halves(lines)).annotations else panic("there are two")
   expect released.act == :release and released.charge == laid.charge
-  expect refusals("{lines}\nAv-4; 1/1/1951; baixa; ; ; R-2") == [
+  expect refusals(after_halves("{lines}\nAv-4; 1/1/1951; baixa; ; ; R-2")) == [
     "4: R-2 is already released by Av-3. Correct the reference, or take away one of the releases.",
   ]
 }
 
 test "on its charge's own day, a release has to be below it" {
   release = "Av-3; 1/1/1940; baixa; -; -; R-2"
-  expect refusals("{mortgage}\n{release}").is_empty()
-  expect refusals("{release}\n{mortgage}")[0].starts_with("2: R-2 isn't in force until")
+  expect refusals(after_halves("{mortgage}\n{release}")).is_empty()
+  expect refusals(after_halves("{release}\n{mortgage}"))[0]
+    .starts_with("2: R-2 isn't in force until")
 }
 
 test "a release isn't blamed for a mistake in its charge's line" {
   wrong = each(mortgage.replace("all", "much"), mortgage.replace("1940", "40"))
-  expect refusals("{wrong}\nAv-3; 1/1/1950; release; ; ; R-2").map(it => it.cut(':').0) == ["2"]
+  expect refused_lines(after_halves("{wrong}\nAv-3; 1/1/1950; release; ; ; R-2")) == [2]
 }
 
 test "a charge with no reference can't come twice" {
   line = "; 1/1/1940; mortgage; Ana; Banco Sul; all"
-  expect refusals("{line}\n{line}")[0].starts_with("3: This is the same as line 2.")
+  expect refusals(after_halves("{line}\n{line}"))[0].starts_with("3: This is the same as line 2.")
 }
 
 const needs_reference = "A release can't go by a line's number. The charge needs a reference in its first cell, such as R-2, for the release to name."
 
 test "a release can't name a charge by its line's number, wherever that line is" {
-  above = each("{title}\n", "Property: X\n{title}\n")
+  above = each("{halves}\n", "Property: X\n{halves}\n")
   mortgages = "; 1/1/1940; mortgage; Ana; Banco A; all\n; 1/1/1941; mortgage; Bia; Banco B; all"
   expect record.read_record("{above}{mortgages}\n; 1/1/1950; release; ; ; Line 3")
     == :refused([Problem { line: above.lines().size + 3, reason: needs_reference }])
 
-  :read(found) = record.read_record("{above}{mortgages}") else panic("they need no references")
-  expect found.annotations.map(it => it.charge.reference)
+  expect accepted("{above}{mortgages}").annotations.map(it => it.charge.reference)
     == [1, 2].map(it => "Line {above.lines().size + it}")
 }
 
 test "a reference that's written as Line 9 is a reference like any other" {
   lines = "{mortgage}\nAv-3; 1/1/1950; release; ; ; R-2".replace("R-2", "Line 9")
-  expect read_after_title(lines).annotations.map(it => it.act) == [:charge, :release]
+  expect accepted(after_halves(lines)).annotations.map(it => it.act) == [:charge, :release]
 }
 
 test "a written reference and a line's invented name can't be the same, whichever comes first" {
   unnamed = mortgage.replace("R-2", "")
-  expect refusals("line 3{unnamed}\n{unnamed}")
+  expect refusals(after_halves("line 3{unnamed}\n{unnamed}"))
     == ["3: Line 3 is already on line 2. If it has two givers, write Line 3a and Line 3b."]
-  expect refusals("{unnamed}\nLINE 2{unnamed}")
+  expect refusals(after_halves("{unnamed}\nLINE 2{unnamed}"))
     == ["3: LINE 2 is already on line 2. If it has two givers, write LINE 2a and LINE 2b."]
 }
 
 test "a release ends the charge with its reference, with or without a heading" {
   text = """
-    {each("", "Property: X\n")}{title}
+    {each("", "Property: X\n")}{halves}
     R-2; 1/1/1940; mortgage; Ana; Banco A; all
     R-3; 1/1/1941; mortgage; Bia; Banco B; all
     ; 1/1/1950; release; ; ; R-3
@@ -171,8 +164,8 @@ test "a release ends the charge with its reference, with or without a heading" {
 
 test "a charge doesn't change how the people in the deeds are numbered or spelled" {
   sale = "R-3; 1/1/1950; sale; Ana; Rui, Eva; all"
-  charged = read_after_title("R-2; 1/1/1940; mortgage; EVA; RUI; all\n{sale}")
-  expect Record { ..charged, annotations: [] } == read_after_title(sale)
+  charged = accepted(after_halves("R-2; 1/1/1940; mortgage; EVA; RUI; all\n{sale}"))
+  expect Record { ..charged, annotations: [] } == accepted(after_halves(sale))
 }
 
 // Lines that say nothing about a charge.
@@ -194,16 +187,16 @@ test "a release ends the charge whose first cell it names and no other, whatever
   }
 
   // Whatever the page calls a charge is tried, as a clerk might.
-  shown = read_after_title(rows.join("\n")).annotations.map(it => it.charge.reference)
+  shown = accepted(after_halves(rows.join("\n"))).annotations.map(it => it.charge.reference)
   for named in shown + [""] {
     text = "{rows.join("\n")}\n; 1/1/1950; release; ; ; {named}"
     if not named.is_empty() and written.find(named) is some(at) {
-      in_force = history_of("{title}\n{text}").last_stop().burdens.map(it => it.charge.holder)
+      in_force = halves_then(text).last_stop().burdens.map(it => it.charge.holder)
       expect in_force == List
         .filled_by(mortgages.size, it => "Banco {it}")
         .filter(holder => holder != "Banco {at}")
     } else {
-      expect refusals(text).map(it => it.cut(':').0) == ["{rows.size + 2}"]
+      expect refused_lines(after_halves(text)) == [rows.size + 2]
     }
   }
 }

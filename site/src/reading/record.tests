@@ -1,18 +1,9 @@
+import ../helpers { accepted, refusals }
 import ../rules/fraction { ratio }
 import ./columns
 
 const title = "T-1; 01/01/1900; title; ; Ana\n"
 const run_on = "A deed has run onto the end of this line. Give it a line of its own."
-
-fn accepted(text: Str) -> Record {
-  :read(record) = read_record(text) else panic("it was refused: {problems(text)}")
-  record
-}
-
-fn problems(text: Str) -> List<Text> {
-  :refused(found) = read_record(text) else return []
-  found.map(problem => "{problem.line}: {problem.reason}")
-}
 
 test "a record has headings, a title and deeds" {
   record = accepted("""
@@ -53,18 +44,18 @@ expect accepted("{title}#2; 1/1/1950; sale; Ana; Rui; 1/2").deeds.size == 1
 test "a second area is refused, unless it's the same as the first" {
   text = "Area: 60 ha\n{title}R-2; 1/1/1950; sale; Ana; Rui; 30 ha\n"
   expect accepted("{text}Área: 60,0 ha").deeds[0].amount == :of_property(ratio(1, 2))
-  expect problems("{text}Area: 80 ha") == [
+  expect refusals("{text}Area: 80 ha") == [
     "4: The area is already given as 60 ha. Keep one, and write the shares that were measured against the other as fractions.",
   ]
 }
 
 test "only an inheritance can leave out its share" {
   expect accepted("{title}; 1/1/1950; herança; Ana; Rui").deeds[0].amount.is_everything()
-  expect problems("{title}; 1/1/1950; sale; Ana; Rui").size == 1
+  expect refusals("{title}; 1/1/1950; sale; Ana; Rui").size == 1
 }
 
 test "every bad line is reported, with its number" {
-  expect problems("""
+  expect refusals("""
     {title}R-2; 30/02/1950; sale; Ana; Rui; 1/2
     R-3; 1/1/1950; sale; Ana; Rui, ana; 1/2
     r-3; 1/1/1950; sale; Ana; Rui; 1/2
@@ -85,15 +76,15 @@ test "every bad line is reported, with its number" {
 }
 
 test "the title comes first, and is for the whole property" {
-  expect problems("")[0].starts_with("1: Begin with who first held")
-  expect problems("\nR-2; 1/1/1950; sale; Ana; Rui; 1")[0]
+  expect refusals("")[0].starts_with("1: Begin with who first held")
+  expect refusals("\nR-2; 1/1/1950; sale; Ana; Rui; 1")[0]
     .starts_with("2: Begin with who first held")
-  expect problems("{title}R-2; 31/12/1899; sale; Ana; Rui; 1")
+  expect refusals("{title}R-2; 31/12/1899; sale; Ana; Rui; 1")
     == ["2: This deed is dated before the title, T-1."]
-  expect problems("T-1; 1/1/1900; title; ; Ana; 1/2")
+  expect refusals("T-1; 1/1/1900; title; ; Ana; 1/2")
     == ["1: A title has to be for the whole property."]
-  expect problems("T-1; 1/1/1900; title; Rui; Ana")[0].starts_with("1: A title has no giver.")
-  expect problems("T-1; 1/1/1900; title; —; Ana; 100%").is_empty()
+  expect refusals("T-1; 1/1/1900; title; Rui; Ana")[0].starts_with("1: A title has no giver.")
+  expect refusals("T-1; 1/1/1900; title; —; Ana; 100%").is_empty()
 }
 
 test "no text makes the reader panic" (anything: Text, cell: Text, position: u8) {
@@ -106,10 +97,10 @@ test "no text makes the reader panic" (anything: Text, cell: Text, position: u8)
 
 test "a deed isn't taken for a remark, or for part of the line before it" {
   deed = "1/1/1950; sale; Ana; Rui; 1/2"
-  expect problems(each("{title}#REF!; {deed}", "{title}# 2; {deed}"))
+  expect refusals(each("{title}#REF!; {deed}", "{title}# 2; {deed}"))
     == ["2: This is a deed, but its # makes it a remark. Take away the #, or the whole line."]
 
-  expect problems(
+  expect refusals(
     each(
       "T-1; 1/1/1900; title; ; Ana; 1; Forest\rR-2; {deed}",
       "T-1; 1/1/1900; title; ; Ana; 1; Forest R-2; {deed}",
@@ -122,18 +113,18 @@ test "a deed or a charge that runs on is refused, whichever separators the two h
   first = "R-2;1/1/1940;sale;Ana;Rui;1/8;Paid".replace(";", each("\t", "; ", "|", ","))
   second =
     "R-3;1/1/1950;{each("sale", "mortgage")};Ana;Eva;1/4".replace(";", each("\t", "; ", "|", ","))
-  expect problems("{title}{first}{second}") == ["2: {run_on}"]
+  expect refusals("{title}{first}{second}") == ["2: {run_on}"]
 }
 
 test "a deed that runs on is refused, even if its date or its kind can't be read" {
   second = each("1/1/50; sale", "1/1/1950; escritura", "1/1/50; escritura", "May 1950; sale")
-  expect problems("{title}R-2; 1/1/1940; sale; Ana; Rui; 1/8; PaidR-3; {second}; Ana; Eva; 1/4")
+  expect refusals("{title}R-2; 1/1/1940; sale; Ana; Rui; 1/8; PaidR-3; {second}; Ana; Eva; 1/4")
     == ["2: {run_on}"]
 }
 
 test "such a deed is refused if it has commas between quotes too" {
   second = `R-3,1/1/1950,escritura,Ana,"Eva, Ivo","12,0%"`
-  expect problems("{title}R-2; 1/1/1940; sale; Ana; Rui; 1/8; Paid{second}") == ["2: {run_on}"]
+  expect refusals("{title}R-2; 1/1/1940; sale; Ana; Rui; 1/8; Paid{second}") == ["2: {run_on}"]
 }
 
 test "a deed with only one of a date, a kind and a share can't be told from a note" {
@@ -141,7 +132,7 @@ test "a deed with only one of a date, a kind and a share can't be told from a no
   expect accepted("{title}R-2; 1/1/1940; sale; Ana; Rui; 1/8; {note}").deeds[0].entry.note == note
 }
 
-expect problems("{title}# R-2; 1/1/50; sale; Ana; Rui; 1/8").is_empty()
+expect refusals("{title}# R-2; 1/1/50; sale; Ana; Rui; 1/8").is_empty()
 
 test "a note that has a date among its separators is still a note" {
   (line, note) = each(
@@ -156,7 +147,7 @@ test "a note that has a date among its separators is still a note" {
 
 test "a cell of several lines is refused, so its later lines can't pass for headings" {
   text = "Area: 60 ha\n{title}R-2\t1/1/1950\tsale\tAna\tRui\t30 ha\t\"Livro 3\nÁrea: 30 ha\nLocal: Garça\""
-  expect problems(text) == [
+  expect refusals(text) == [
     "3: A cell's quotes aren't closed. If it goes on to the next line, join the two.",
     "4: The area is already given as 60 ha. Keep one, and write the shares that were measured against the other as fractions.",
   ]
@@ -188,14 +179,14 @@ test "a spreadsheet may put a heading in quotes" {
 
 test "a row with a bad date is still cut at its own separator" {
   line = each("R-2; 1950; gift; Ana; A, B, C, D, E, F, G; all", "R-2,1950,gift,Ana,Rui,all,a; b")
-  expect problems("{title}{line}")[0].starts_with("2: “1950” isn't a date.")
+  expect refusals("{title}{line}")[0].starts_with("2: “1950” isn't a date.")
 }
 
 const comma_sale = "Area: 60 ha\nT-1,1/1/1930,title,,Ana\nR-2,1/1/1950,sale,Ana,Rui,"
 
 test "between commas, a share with a decimal comma needs quotes" {
   share = each("1,5 ha", "1,5%", "0,5", "12,5%", "1.000,5 ha")
-  expect problems("{comma_sale}{share}") == [
+  expect refusals("{comma_sale}{share}") == [
     "3: “{share}” could be one share, or a share and a note. Put the share in quotes, as in \"1,5 ha\" or \"1\".",
   ]
 }
@@ -214,7 +205,7 @@ test "a share is clear if it has quotes, isn't a whole number or has no digit st
   expect accepted("{comma_sale}{ending}").deeds[0].amount == :of_property(share)
 }
 
-expect problems("{title}R-2; 1/1/1950; sale; Ana; Rui; 1; Books 1,2,3,4,5,6,7").is_empty()
+expect refusals("{title}R-2; 1/1/1950; sale; Ana; Rui; 1; Books 1,2,3,4,5,6,7").is_empty()
 
 test "column names in another order are refused" {
   (names, misplaced) = each(
@@ -224,7 +215,7 @@ test "column names in another order are refused" {
     ("date; record; kind; from; to; share", "date"),
   )
 
-  expect problems("{names}\n{title}R-2; 1/1/1940; sale; Ana; Bia; 1/4") == [
+  expect refusals("{names}\n{title}R-2; 1/1/1940; sale; Ana; Bia; 1/4") == [
     "1: “{misplaced}” is in another column's place. Put the columns in the order {columns.order}.",
   ]
 }
@@ -252,7 +243,7 @@ test "each known name passes in its own column, and in no other" {
       for place in 0..8 {
         var row: List<Text> = ["nº", "data", "tipo", "vendedor", "comprador", "quota", "obs", "fl."]
         row[place] = name
-        found = problems("{row.join(separator)}\n{title}")
+        found = refusals("{row.join(separator)}\n{title}")
 
         // The note takes every cell from the seventh on.
         expect found.map(it => it.starts_with("1: “{name}” is in another"))
@@ -266,7 +257,7 @@ test "a line with no reference can't come twice" {
   sale = "; 1/1/1940; sale; Ana; Rui; 1/4"
   again = each(sale, "{sale}; ;", `,1/1/1940,sale,"Ana",Rui,1/4`)
   reason = "This is the same as line 2. If both deeds are real, give each a reference."
-  expect problems("{title}{sale}\n{again}\n{again}") == ["3: {reason}", "4: {reason}"]
+  expect refusals("{title}{sale}\n{again}\n{again}") == ["3: {reason}", "4: {reason}"]
 }
 
 test "deeds that are alike are both read, if a reference or any cell tells them apart" {

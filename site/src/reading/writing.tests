@@ -1,5 +1,6 @@
 // Writes generated deeds in each of the ways that a clerk might, and expects to read them back.
 import time
+import ../helpers { accepted, refused_lines }
 import ../rules/deed { Amount, Kind }
 import ../rules/fraction { Fraction, ratio }
 import ./record
@@ -34,7 +35,7 @@ data Style {
   quotes_all: Bool,
 }
 
-data Line {
+data WrittenDeed {
   day: Day,
   kind: Kind,
   giver: Choice,
@@ -48,13 +49,13 @@ data Line {
 
 fn pick(ways: [Text], choice: Int) -> Text { ways[choice % ways.size] }
 
-fn Line.amount(self) -> Amount {
+fn WrittenDeed.amount(self) -> Amount {
   part = ratio(u64(@percent), 100)
   if @is_of_holding { :of_holding(part) } else { :of_property(part) }
 }
 
 // The receivers are the people who come after the giver.
-fn Line.portions(self) -> List<(Int, Fraction)> {
+fn WrittenDeed.portions(self) -> List<(Int, Fraction)> {
   weights: List<u64> = [u64(@first_weight)]
     + [@other_weights.0, @other_weights.1].filter_map(it => it.map(weight => u64(weight)))
   List.filled_by(
@@ -72,7 +73,7 @@ table in_portuguese(kind: Kind) -> Str {
   :transfer    => "Cessão"
 }
 
-fn Line.date_cell(self) -> Text {
+fn WrittenDeed.date_cell(self) -> Text {
   date = time.Date.from_day_number(@day)
   pick(
     [
@@ -85,7 +86,7 @@ fn Line.date_cell(self) -> Text {
 }
 
 // The last receiver's portion is left for the reader to work out.
-fn Line.receivers_cell(self) -> Text {
+fn WrittenDeed.receivers_cell(self) -> Text {
   portions = @portions()
   List
     .filled_by(portions.size, at => {
@@ -96,7 +97,7 @@ fn Line.receivers_cell(self) -> Text {
 }
 
 // The property has 250 hectares.
-fn Line.share_cell(self) -> Text {
+fn WrittenDeed.share_cell(self) -> Text {
   point = if @style.is_portuguese { "," } else { "." }
   var ways: List<Text> = ["{@percent}%", "{@percent * 3}/300", "{@percent}{point}00 %"]
   if @percent <= 100 {
@@ -118,9 +119,9 @@ fn Line.share_cell(self) -> Text {
   "{pick(ways, @style.share)}{ending}"
 }
 
-fn Line.note_cell(self) -> Text { "Livro{@note.map(it => pick(note_parts, it)).join("")}3" }
+fn WrittenDeed.note_cell(self) -> Text { "Livro{@note.map(it => pick(note_parts, it)).join("")}3" }
 
-fn Line.cells(self, reference: Str) -> List<Text> {
+fn WrittenDeed.cells(self, reference: Str) -> List<Text> {
   [
     reference,
     @date_cell(),
@@ -132,7 +133,7 @@ fn Line.cells(self, reference: Str) -> List<Text> {
   ]
 }
 
-fn Line.text(self, reference: Str) -> Text { @style.joined(@cells(reference)) }
+fn WrittenDeed.text(self, reference: Str) -> Text { @style.joined(@cells(reference)) }
 
 // A cell needs quotes only if it has the line's own separator in it.
 fn Style.joined(self, cells: [Text]) -> Text {
@@ -145,12 +146,12 @@ fn Style.joined(self, cells: [Text]) -> Text {
 
 fn quoted(cell: Str) -> Text { "\"{cell.replace("\"", "\"\"")}\"" }
 
-test "deeds are read as they were meant, however they're written" (lines: List<Line>) {
+test "deeds are read as they were meant, however they're written" (lines: List<WrittenDeed>) {
   everyone = spellings.map(ways => ways[0])
   var text = "Area: 250 ha\nT; 1/1/1900; title; ; {everyone.join(", ")}\n"
   for at, line in lines { text.add("{line.text("R-{at}")}\n") }
 
-  :read(found) = record.read_record(text) else panic("it was refused: {text}")
+  found = accepted(text)
   expect found.names == everyone and found.deeds.size == lines.size
   for at, line in lines {
     deed = found.deeds[at]
@@ -163,7 +164,7 @@ test "deeds are read as they were meant, however they're written" (lines: List<L
 }
 
 test "a share that has lost its quotes is read as it was meant, or the clerk is asked for them" (
-  line: Line,
+  line: WrittenDeed,
 ) {
   row = line.text("R-2").replace(quoted(line.share_cell()), line.share_cell())
   match record.read_record("Area: 250 ha\nT; 1/1/1900; title; ; Ana\n{row}") {
@@ -177,13 +178,13 @@ test "a share that has lost its quotes is read as it was meant, or the clerk is 
 }
 
 test "a line that's pasted again is refused, with or without a reference" (
-  line: Line,
-  between: Line,
+  line: WrittenDeed,
+  between: WrittenDeed,
   separator: Choice,
   quotes_all: Bool,
 ) {
   reference = each("R-2", "")
-  again = Line { ..line, style: Style { ..line.style, separator, quotes_all } }
+  again = WrittenDeed { ..line, style: Style { ..line.style, separator, quotes_all } }
   rows = "{line.text(reference)}\n{between.text("R-3")}\n{again.text(reference)}"
   :refused([problem]) = record.read_record("Area: 250 ha\nT; 1/1/1900; title; ; Ana\n{rows}")
     else panic("just one line should be refused: {rows}")
@@ -196,9 +197,9 @@ data Mishap { before: Choice, after: Choice }
 const beginnings: List<Text> = ["", "", "", "#", "# ", "#REF!", "Place: Garça ", "Property: "]
 const endings: List<Text> = ["\n", "\n", "\r\n", "\r", "\u{b}", "\u{2028}", " ", ""]
 
-type FewLines = List<(Line, Mishap)> where it.size <= 4
+type FewMishaps = List<(WrittenDeed, Mishap)> where it.size <= 4
 
-test "a record is refused, or else every deed in it is read" (lines: FewLines) {
+test "a record is refused, or else every deed in it is read" (lines: FewMishaps) {
   var text = "Area: 250 ha\nT; 1/1/1900; title; ; Ana\n"
   for at, (line, mishap) in lines {
     row = line.text("R-{at}")
@@ -215,10 +216,10 @@ test "a record is refused, or else every deed in it is read" (lines: FewLines) {
 
 // An estate's line is the shortest that can be read, since it needs no share.
 type Form = deed | estate | charge | release
-data Row { line: Line, form: Form, has_note: Bool, has_reference: Bool }
+data WrittenRow { line: WrittenDeed, form: Form, has_note: Bool, has_reference: Bool }
 
 // A release is of the charge with its number in `charged`.
-fn Row.cells(self, number: Int) -> List<Text> {
+fn WrittenRow.cells(self, number: Int) -> List<Text> {
   var cells = @line.cells(if @has_reference { "R-{number}" } else { "" })
   if not @has_note { cells.truncate(6) }
   match @form {
@@ -229,7 +230,7 @@ fn Row.cells(self, number: Int) -> List<Text> {
   }
 }
 
-fn Row.text(self, number: Int) -> Text { @line.style.joined(@cells(number)) }
+fn WrittenRow.text(self, number: Int) -> Text { @line.style.joined(@cells(number)) }
 
 const charged = """
   Area: 250 ha
@@ -238,25 +239,23 @@ const charged = """
   M-2; 1/1/1900; mortgage; ; Banco B
   """
 
-fn refused_lines(rows: Str) -> List<Int> {
-  :refused(problems) = record.read_record("{charged}\n{rows}") else return []
-  problems.map(problem => Int(problem.line))
-}
+fn after_charges(rows: Str) -> Text { "{charged}\n{rows}" }
 
 const joints: List<Text> = ["", " ", "\t", ";", ",", "|", "\r", "\u{2028}"]
 
 test "two rows that are each read on a line of their own are refused on one" (
-  first: Row,
-  second: Row,
+  first: WrittenRow,
+  second: WrittenRow,
   joint: Choice,
 ) {
-  expect refused_lines(first.text(1)).is_empty() and refused_lines(second.text(2)).is_empty()
-  expect refused_lines("{first.text(1)}{pick(joints, joint)}{second.text(2)}") == [5]
+  expect refused_lines(after_charges(first.text(1))).is_empty()
+    and refused_lines(after_charges(second.text(2))).is_empty()
+  expect refused_lines(after_charges("{first.text(1)}{pick(joints, joint)}{second.text(2)}")) == [5]
 }
 
 type Slip = short_year | no_such_day | date_in_words | unknown_kind | short_year_and_kind
 
-fn Row.with_slip(self, number: Int, slip: Slip) -> Text {
+fn WrittenRow.with_slip(self, number: Int, slip: Slip) -> Text {
   var cells = @cells(number)
   match slip {
     :short_year | :short_year_and_kind => cells[1] = "1/1/50"
@@ -270,45 +269,45 @@ fn Row.with_slip(self, number: Int, slip: Slip) -> Text {
 }
 
 test "a row with a slip is refused beside another too, if it has two of a date, a kind and a share" (
-  sound: Row,
-  other: Row,
+  sound: WrittenRow,
+  other: WrittenRow,
   slip: Slip,
   joint: Choice,
 ) {
   slipped = other.with_slip(2, slip)
-  expect refused_lines(slipped) == [5]
+  expect refused_lines(after_charges(slipped)) == [5]
   has_share = other.form is :deed | :charge
   if has_share or slip is :short_year | :no_such_day {
-    expect refused_lines("{sound.text(1)}{pick(joints, joint)}{slipped}") == [5]
+    expect refused_lines(after_charges("{sound.text(1)}{pick(joints, joint)}{slipped}")) == [5]
   }
 
   // Here the share would be run into the next row's reference, unless a note comes between.
   if (has_share and other.has_note) or slip is :short_year | :no_such_day {
-    expect refused_lines("{slipped}{pick(joints, joint)}{sound.text(1)}") == [5]
+    expect refused_lines(after_charges("{slipped}{pick(joints, joint)}{sound.text(1)}")) == [5]
   }
 }
 
-test "a row is never taken for part of a remark, a heading or the column names" (row: Row) {
+test "a row is never taken for part of a remark, a heading or the column names" (row: WrittenRow) {
   before = each(
     "# Books 1, 2; 3; 4; 5; 6 | 7\t8 ",
     "Place: Garça, SP; 1; 2; 3; 4 ",
     "record; date; kind; from; to; share; note, if any ",
   )
 
-  match record.read_record("{charged}\n{before}{row.text(1)}") {
+  match record.read_record(after_charges("{before}{row.text(1)}")) {
     :read(found) => expect found.deeds.size + found.annotations.size == 3
     :refused(problems) => expect problems.map(problem => problem.line) == [5]
   }
 }
 
 test "a heading never changes the deeds of a record that could be read without it" (
-  line: Line,
+  line: WrittenDeed,
   number: Percent,
   is_above: Bool,
 ) {
   text = "Area: 250 ha\nT; 1/1/1900; title; ; Ana\n{line.text("R-2")}"
   heading = "{each("Area", "Property", "Place")}: {number * 10} ha"
-  :read(before) = record.read_record(text) else panic("it was refused: {text}")
+  before = accepted(text)
   longer = if is_above { "{heading}\n{text}" } else { "{text}\n{heading}" }
   match record.read_record(longer) {
     :read(after) => expect after.deeds == before.deeds

@@ -1,9 +1,5 @@
 import ./fraction { ratio }
-import ./helpers { Sketch, cast_size, chain_of, conveys, everything, part, sketched }
-
-fn shares(held: Holdings) -> List<Text> {
-  held.owners().map(person => "{person}: {held.share(person).text()}")
-}
+import ./helpers { Sketch, cast_size, chain_of, conveys, everything, part, shares, sketched }
 
 test "an estate is divided, and the shares merge again" {
   chain = chain_of([conveys(0, everything, [2, 3, 4]), conveys(2, part(1, 6), [1])])

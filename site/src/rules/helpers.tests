@@ -5,6 +5,7 @@ import ./chain { Chain }
 import ./charge { Charge, Reach }
 import ./deed { Amount, Deed, Entry, Person, Receiver, Split, Title }
 import ./fraction { ratio }
+import ./holdings { Holdings }
 
 pub const everything = Amount.of_holding(fraction.one())
 
@@ -61,4 +62,9 @@ pub fn sketched(sketches: [Sketch]) -> List<Deed> {
 
     conveys(sketch.giver, amount, to)
   })
+}
+
+// Each owner's number and share, as in "1: 2/3".
+pub fn shares(held: Holdings) -> List<Text> {
+  held.owners().map(person => "{person}: {held.share(person).text()}")
 }

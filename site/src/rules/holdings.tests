@@ -1,12 +1,9 @@
 import ./deed { Receiver }
 import ./fraction { ratio }
+import ./helpers { shares }
 
 fn split(weights: [(Person, u64)]) -> Split {
   Split(weights.map(((person, weight)) => Receiver { person, weight: Nat.from_u64(weight) }))
-}
-
-fn shares(holdings: Holdings) -> List<Text> {
-  holdings.owners().map(person => "{person}: {holdings.share(person).text()}")
 }
 
 test "a title is divided by its weights" {

@@ -1,7 +1,6 @@
 import test_tabs { css, wait }
-import ../page_helpers {
-  open_history, open_page, paste_halves_then, paste_record, pick_day, twice_broken,
-}
+import ../helpers { twice_broken }
+import ../page_helpers { open_history, open_page, paste_halves_then, paste_record, pick_day }
 
 with test_tabs
 
@@ -46,7 +45,7 @@ test "claims on paper are listed apart from the owners, for the cursor's day" {
 
 test "a deed that depends on two breaks is listed under both, and is shown as flagged" {
   tab = open_page()
-  paste_record(tab, twice_broken)
+  paste_halves_then(tab, twice_broken)
   expect tab.texts(css(".breaks .link, .dependents button"))
     == ["R-2 · Sale · 1 Jan 1940", "R-4", "R-3 · Sale · 1 Jan 1950", "R-4"]
   expect tab.texts(css(".standing, .caption .badge"))

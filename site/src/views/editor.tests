@@ -1,6 +1,7 @@
 import test_tabs { BrowserTab, css, wait }
 import unicode
 import ../charge_cases { inherited_mortgage, overlapping }
+import ../helpers { after_halves, halves }
 import ../page_helpers { open_history, open_page, owners, paste_record }
 import ../samples { Sample }
 
@@ -268,7 +269,7 @@ test "a kept record that used to be misread has each such line marked, and can b
 
 test "the end of a name that's read as a receiver is pointed out, and can still be drawn" {
   tab = open_page()
-  text = "T-1; 1/1/1930; title; ; Ana, Bia\nR-2; 1/1/1940; sale; Ana; Agro Vale, Ltda.; 1/2"
+  text = after_halves("R-2; 1/1/1940; sale; Ana; Agro Vale, Ltda.; 1/2")
   caution = "“Ltda.” is read as a receiver by itself. If it's the end of a name, take away the comma before it."
   tab.paste(css("h1"), text)
   expect tab.texts(css(".caution")) == [caution]
@@ -284,7 +285,7 @@ test "the end of a name that's read as a receiver is pointed out, and can still 
 test "it isn't if it's part of a name, or is only a giver's" {
   tab = open_page()
   tab.paste(css("h1"), """
-    T-1; 1/1/1930; title; ; Ana, Bia
+    {halves}
     R-2; 1/1/1940; sale; Ana; Agro Vale Ltda.; 1/2
     R-3; 1/1/1950; sale; Neto; Rui; 1/2
     """)
@@ -310,11 +311,11 @@ test "every ending is pointed out, whatever its capitals, accents and dots" {
 test "charges and releases are counted apart from deeds, and a holder's name gets no caution" {
   tab = open_page()
   tab.click("Paste deeds")
-  tab.paste("Record", "T-1; 1/1/1930; title; ; Ana, Bia\n{overlapping}")
+  tab.paste("Record", after_halves(overlapping))
   expect tab.texts(css(".verdict p"))
     == ["Read 3 deeds and 2 charges, naming 3 people.", "Ana · Bia · Rui"]
   tab.press_in("Record", "ctrl+a")
-  tab.paste("Record", "T-1; 1/1/1930; title; ; Ana, Bia\n{inherited_mortgage}")
+  tab.paste("Record", after_halves(inherited_mortgage))
   expect tab.texts(css(".ready")) == ["Read 3 deeds, 1 charge and 1 release, naming 4 people."]
 }
 

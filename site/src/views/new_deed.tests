@@ -1,8 +1,7 @@
 import test_tabs { BrowserTab, css }
 import ../charge_cases { inherited_mortgage, on_whole_property, overlapping }
-import ../page_helpers {
-  open_page, owners, owners_and_charges, paste_halves_then, paste_record, pick_day, twice_broken,
-}
+import ../helpers { twice_broken }
+import ../page_helpers { open_page, owners, owners_and_charges, paste_halves_then, pick_day }
 
 with test_tabs
 
@@ -61,7 +60,7 @@ test "a backdated or unreadable deed says what's wrong, and Cancel changes nothi
 
 test "a new deed is from today's owners wherever the cursor is, and names all its breaks" {
   tab = open_page()
-  paste_record(tab, twice_broken)
+  paste_halves_then(tab, twice_broken)
   pick_day(tab, "1935-01-01")
   tab.click("New deed")
   tab.type("Giver", "Eva, who holds 1/2")

@@ -1,8 +1,8 @@
 import test_tabs { css }
 import ../charge_cases { inherited_mortgage }
-import ../helpers { sold_twice }
+import ../helpers { sold_twice, twice_broken }
 import ../page_helpers {
-  open_history, open_page, owners, paste_halves_then, paste_record, pick_day, twice_broken,
+  open_history, open_page, owners, paste_halves_then, paste_record, pick_day,
 }
 
 with test_tabs
@@ -57,7 +57,7 @@ test "a trace that has breaks is marked, and so are its flagged deeds" {
   tab = open_page()
   tab.click("Trace Pietro Bellini, 1/16")
   expect tab.count(css(".conclusion.has-break")) == 0
-  paste_record(tab, twice_broken)
+  paste_halves_then(tab, twice_broken)
   tab.click("Trace Eva, 1/2, contested")
   expect tab.texts(css(".conclusion.has-break"))
     == ["On 1 Jan 1960 it depends on 4 deeds, including the breaks at R-2 and R-3."]
