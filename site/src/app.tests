@@ -1,5 +1,5 @@
 import test_tabs { css, wait }
-import ./page_helpers { open_history, open_page, owners, paste_record, pick_day }
+import ./page_helpers { open_history, open_page, owners, paste_record, pick_day, stage_area }
 
 with test_tabs
 
@@ -94,7 +94,7 @@ test "a title with no deeds can be drawn, zoomed and traced" {
   tab = open_page()
   paste_record(tab, "T-1; 1/1/2000; title; ; Ana")
   expect tab.texts(css(".facts")) == ["1 deed, 2000"] and owners(tab) == ["Ana 1"]
-  tab.scroll_by(css("#stage"), 0.0, -900.0)
+  tab.scroll_by(stage_area, 0.0, -900.0)
   tab.click(css(".ribbon"))
   expect tab.texts(css(".trace h2, .conclusion"))
     == ["Ana’s whole property", "On 1 Jan 2000 it depends on 1 deed, with no break."]

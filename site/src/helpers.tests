@@ -69,3 +69,11 @@ pub const twice_broken = """
   R-3; 1/1/1950; sale; Ana; Bia; 3/4
   R-4; 1/1/1960; sale; Bia; Eva; all
   """
+
+pub const divided_gift = """
+  Property: Chácara
+  T-1; 01/01/1950; title; ; Ana
+  R-2; 01/01/1980; gift; Ana; Rui (2/3), Eva; 1/2
+  """
+
+pub const divided_gift_owners: List<Text> = ["Ana 1/2", "Rui 1/3", "Eva 1/6"]

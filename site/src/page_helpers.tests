@@ -10,6 +10,20 @@ pub fn open_page() -> BrowserTab {
   tab
 }
 
+pub fn open_phone(width: Int = 390, height: Int = 800) -> BrowserTab {
+  tab = test_tabs.open_blank_tab()
+  tab.add_touch_screen()
+  tab.resize(width, height)
+  tab.visit("/")
+  test_tabs.wait(100ms)
+  tab
+}
+
+pub const stage_area = css("#stage")
+
+// The day that the owners are listed for.
+pub fn day(tab: BrowserTab) -> Text { tab.texts(css(".owners h2"))[0] }
+
 pub fn owners(tab: BrowserTab) -> List<Text> {
   shares = tab.texts(css(".owner .fraction"))
   var rows = List<Text>()
@@ -22,8 +36,8 @@ pub fn owners_and_charges(tab: BrowserTab) -> List<Text> {
   tab.texts(css(".owner .name, .owner .fraction, .owners li .charge-line"))
 }
 
-pub fn pick_day(tab: BrowserTab, day: Str) {
-  tab.type("Day", day)
+pub fn pick_day(tab: BrowserTab, date: Str) {
+  tab.type("Day", date)
   tab.press("enter")
 }
 

@@ -1,10 +1,9 @@
 import test_tabs { BrowserTab, css, wait }
 import ../charge_cases { charged_and_broken, inherited_mortgage }
-import ../page_helpers { open_history, open_page, owners, paste_halves_then }
+import ../page_helpers { day, open_history, open_page, owners, paste_halves_then, stage_area }
 
 with test_tabs
 
-const stage_area = css("#stage")
 const crowd = "Open up 5 deeds of 1975"
 const sale_of_1964 = css(`.pin[aria-label^="R-7 "]`)
 
@@ -13,8 +12,6 @@ fn x_of(tab: BrowserTab, target: Str) -> F64 {
   box = tab.bounding_box(target)
   box.x + box.width / 2.0 - tab.bounding_box(stage_area).x
 }
-
-fn day(tab: BrowserTab) -> Text { tab.texts(css(".owners h2"))[0] }
 
 test "a crowded year opens up when its pin is pressed" {
   tab = open_page()

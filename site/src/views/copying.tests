@@ -1,5 +1,5 @@
-import test_tabs { BrowserTab, css, wait }
-import ../page_helpers { open_page, owners, paste_halves_then, paste_record, pick_day }
+import test_tabs { BrowserTab, css }
+import ../page_helpers { open_page, open_phone, owners, paste_halves_then, paste_record, pick_day }
 
 with test_tabs
 
@@ -128,11 +128,7 @@ test "the keyboard reaches the button" {
 }
 
 test "a finger reaches it on a phone" {
-  tab = test_tabs.open_blank_tab()
-  tab.add_touch_screen()
-  tab.resize(360, 740)
-  tab.visit("/")
-  wait(1s)
+  tab = open_phone(width: 360, height: 740)
   tab.tap("Copy the owners")
   expect tab.copied() == santa_eulalia_owners
   expect not tab.overflows_horizontally(css("html"))

@@ -1,7 +1,9 @@
 import test_tabs { BrowserTab, css, wait }
 import ../charge_cases { charged_and_broken, inherited_mortgage }
 import ../helpers
-import ../page_helpers { open_history, open_page, owners, paste_halves_then, paste_record, ribbon }
+import ../page_helpers {
+  open_history, open_page, owners, paste_halves_then, paste_record, ribbon, stage_area,
+}
 
 with test_tabs
 
@@ -39,7 +41,7 @@ test "the ribbons fit a window that was resized while the table was showing" {
   tab.resize(1100, 700)
   tab.click("Ribbons")
   wait(1s)
-  (frame, last) = (tab.bounding_box(css("#stage")), tab.bounding_box(ribbon("Marta Siqueira", 21)))
+  (frame, last) = (tab.bounding_box(stage_area), tab.bounding_box(ribbon("Marta Siqueira", 21)))
   expect (last.x + last.width - frame.x - frame.width).abs() < 1.0
 }
 

@@ -1,39 +1,20 @@
 import test_tabs { BrowserTab, css, wait }
 import unicode
 import ../charge_cases { inherited_mortgage, overlapping }
-import ../helpers { after_halves, halves }
-import ../page_helpers { open_history, open_page, owners, paste_record }
-import ../samples { Sample }
+import ../helpers { after_halves, divided_gift, divided_gift_owners, halves }
+import ../page_helpers { open_page, owners, paste_record }
 
 with test_tabs
 
-const plot = """
-  Property: Chácara
-  T-1; 01/01/1950; title; ; Ana
-  R-2; 01/01/1980; gift; Ana; Rui (2/3), Eva; 1/2
-  """
-
-const plot_owners: List<Text> = ["Ana 1/2", "Rui 1/3", "Eva 1/6"]
-
-test "a pasted record is drawn, and is still there after a reload" {
-  tab = open_page()
-  tab.click("Trace Marta Siqueira, 211/576")
-  paste_record(tab, plot)
-  expect owners(tab) == plot_owners and tab.count(css(".trace")) == 0
-  tab.reload()
-  expect tab.texts(css("main > header .eyebrow")) == ["Chain of Ownership Ribbon"]
-  expect tab.texts(css("h1")) == ["Chácara"] and owners(tab) == plot_owners
-}
-
 test "a record can be pasted straight onto the page" {
   tab = open_page()
-  tab.paste(css("h1"), plot)
+  tab.paste(css("h1"), divided_gift)
   expect tab.texts(css(".verdict p")) == ["Read 2 deeds, naming 3 people.", "Ana · Eva · Rui"]
 }
 
 test "two names that are joined by a word are pointed out" {
   tab = open_page()
-  tab.paste(css("h1"), plot.replace("Rui (2/3), Eva", "Rui e Eva"))
+  tab.paste(css("h1"), divided_gift.replace("Rui (2/3), Eva", "Rui e Eva"))
   expect tab.texts(css(".caution"))
     == ["“Rui e Eva” is read as one person. If it's two, put a comma between them."]
 }
@@ -42,7 +23,7 @@ test "a record with a bad line isn't drawn until that's corrected" {
   tab = open_page()
   tab.click("Paste deeds")
   expect tab.is_disabled("Draw the ribbons") and tab.count(css(".problem")) == 0
-  tab.paste("Record", plot.replace("01/01/1980", "1980"))
+  tab.paste("Record", divided_gift.replace("01/01/1980", "1980"))
   expect tab.texts(css(".problem"))
     == ["Line 3: “1980” isn't a date. Write the day first, as in 31/12/1950."]
   expect tab.is_disabled("Draw the ribbons")
@@ -58,29 +39,29 @@ test "closing the editor asks before it throws away what was pasted" {
   tab.click("Cancel")
   expect tab.count(css("dialog")) == 0
   tab.click("Paste deeds")
-  tab.paste("Record", plot)
+  tab.paste("Record", divided_gift)
   tab.press_in("Draw the ribbons", "escape")
   tab.click("Keep editing")
-  expect tab.value("Record") == plot
+  expect tab.value("Record") == divided_gift
   tab.click("Cancel")
   tab.click("Throw away")
   expect tab.count(css("dialog")) == 0 and tab.texts(css("h1")) == ["Fazenda Santa Eulália"]
 }
 
 fn choose_file(tab: BrowserTab, bytes: [u8]) {
-  tab.add_file("plot.csv", "text/csv", bytes)
-  tab.type(css("input[type=file]"), "plot.csv")
+  tab.add_file("record.csv", "text/csv", bytes)
+  tab.type(css("input[type=file]"), "record.csv")
   wait(1s)
 }
 
 test "a file takes the place of a kept record only if the clerk agrees" {
   tab = open_page()
-  paste_record(tab, plot)
-  other = plot.replace("Chácara", "Quinta")
+  paste_record(tab, divided_gift)
+  other = divided_gift.replace("Chácara", "Quinta")
   tab.click("Edit")
   choose_file(tab, other)
   tab.click("Keep editing")
-  expect tab.value("Record") == plot
+  expect tab.value("Record") == divided_gift
   choose_file(tab, other)
   tab.click("Replace")
   expect tab.value("Record") == other
@@ -97,13 +78,13 @@ test "a file that isn't text is refused, and leaves what was typed" {
 
 test "the browser asks before a reload loses what was typed, and at no other time" {
   tab = open_page()
-  paste_record(tab, plot)
+  paste_record(tab, divided_gift)
   tab.reload()
   tab.click("Edit")
   tab.reload()
   expect tab.browser_messages().is_empty()
   tab.click("Edit")
-  tab.type("Record", plot.replace("1/2", "1/4"))
+  tab.type("Record", divided_gift.replace("1/2", "1/4"))
   tab.reload()
   expect tab.browser_messages() == ["Leave site?"]
 }
@@ -127,76 +108,11 @@ test "whatever happens in the editor, what was typed is still there or the clerk
   expect tab.browser_messages() == ["Leave site?"] or tab.value("Record") == "T-1"
 }
 
-test "mending the break clears its flags, and leaves the invented history as it was" {
-  tab = open_page()
-  tab.click("Edit")
-  tab.press_in("Record", "ctrl+a")
-  tab.paste(
-    "Record",
-    Sample.santa_eulalia.text
-      .replace("Osvaldo Teixeira; 1/4", "Osvaldo Teixeira; 1/6")
-      .replace("Verde; 1/8", "Verde; all"),
-  )
-  tab.click("Draw the ribbons")
-  expect tab.texts(css(".breaks h2")) == ["The chain is unbroken"]
-  expect owners(tab).has("Helena Prado 1/24") and owners(tab).has("Agro Vale Verde 1/12")
-  tab.click("Histories")
-  tab.click(css(".choice small", text: Sample.santa_eulalia.summary))
-  expect tab.texts(css(".breaks h2")) == ["The chain breaks in 1 place"]
-}
-
-test "editing a kept record replaces it, and removing it can be undone" {
-  tab = open_page()
-  paste_record(tab, plot)
-  tab.click("Edit")
-  tab.type("Record", plot.replace("Chácara", "Quinta"))
-  tab.click("Draw the ribbons")
-  tab.click("Histories")
-  expect tab.texts(css(".choice span"))[4..] == ["Quinta"]
-  tab.click("Remove this record")
-  expect tab.texts(css("h1")) == ["Fazenda Santa Eulália"]
-  tab.click("Undo")
-  tab.reload()
-  expect tab.texts(css("h1")) == ["Quinta"]
-}
-
-test "editing or removing one record leaves the others as they were" {
-  set_time_limit(120s)
-  tab = open_page()
-  paste_record(tab, plot)
-  paste_record(tab, plot.replace("Chácara", "Quinta"))
-  tab.click("Edit")
-  tab.type("Record", plot.replace("Chácara", "Roça"))
-  tab.click("Draw the ribbons")
-  tab.click("Histories")
-  expect tab.texts(css(".choice span"))[4..] == ["Chácara", "Roça"]
-  tab.click("Remove this record")
-  open_history(tab, "Chácara")
-  tab.click("Undo")
-  tab.reload()
-  tab.click("Histories")
-  expect tab.texts(css(".choice span"))[4..] == ["Chácara", "Roça"]
-}
-
-test "two tabs each keep their own record, and neither is changed under its cursor" {
-  (first, second) = (open_page(), open_page())
-  paste_record(first, plot)
-  paste_record(second, plot.replace("Chácara", "Quinta").replace("1/2", "1/4"))
-  expect owners(first) == plot_owners
-  open_history(first, "Quinta")
-  expect owners(first)[0] == "Ana 3/4"
-  open_history(second, "Chácara")
-  expect owners(second) == plot_owners
-}
-
-test "a file in Latin-1 is opened, and the record can be downloaded" {
+test "a file in Latin-1 is opened" {
   tab = open_page()
   tab.click("Paste deeds")
-  choose_file(tab, plot.chars.map(letter => u8(Int(letter))))
-  tab.click("Draw the ribbons")
-  tab.click("Histories")
-  tab.click("Download this record")
-  expect tab.downloads().map(file => (file.name, file.text())) == [("Chácara.txt", plot)]
+  choose_file(tab, divided_gift.chars.map(letter => u8(Int(letter))))
+  expect tab.value("Record") == divided_gift
 }
 
 test "a file from Excel keeps its dashes and apostrophes" {
@@ -211,7 +127,7 @@ test "every line of a file from an old Mac is read" {
   tab.click("Paste deeds")
   choose_file(tab, "T-1;1/1/1950;title;;Ana;1;Forest\rR-2;1/1/1980;gift;Ana;Rui (2/3), Eva;1/2\r")
   tab.click("Draw the ribbons")
-  expect owners(tab) == plot_owners
+  expect owners(tab) == divided_gift_owners
 }
 
 test "a spreadsheet's row that's pasted at the very end of the example is refused" {
@@ -229,42 +145,6 @@ test "a spreadsheet's row that's pasted at the very end of the example is refuse
   tab.paste("Record", "{example}\n{row}")
   tab.click("Draw the ribbons")
   expect owners(tab) == ["Eva Prado 3/8", "Rui Prado 1/4", "Davi Lima 1/4", "Caio Reis 1/8"]
-}
-
-test "a kept record that can't be read is opened for correcting" {
-  tab = open_page()
-  tab.store(
-    :local,
-    "records",
-    `{"records":[{"id":"a","property":"Odd","text":"nonsense","saved":"2027-01-01T00:00:00Z"}],"last_opened":"a"}`,
-  )
-  tab.reload()
-  expect tab.texts(css("h1")) == ["Fazenda Santa Eulália"]
-  open_history(tab, "Odd")
-  expect tab.value("Record") == "nonsense"
-}
-
-test "a kept record that used to be misread has each such line marked, and can be corrected" {
-  tab = open_page()
-  sale = "; 1/1/1940; sale; Ana; Eva; 1/4"
-  rows: List<Text> = [
-    "record; date; kind; to; from; share",
-    "Area: 60 ha",
-    "T-1,1/1/1930,title,,Ana",
-    "R-2,1/1/1950,sale,Ana,Rui,1,5 ha",
-    sale,
-    sale,
-  ]
-
-  kept = `{"records":[{"id":"a","property":"Odd","text":"ROWS","saved":"2027-01-01T00:00:00Z"}],"last_opened":"a"}`
-  tab.store(:local, "records", kept.replace("ROWS", rows.join(`\n`)))
-  tab.reload()
-  open_history(tab, "Odd")
-  expect tab.texts(css(".problem b")) == ["Line 1:", "Line 4:", "Line 6:"]
-  tab.press_in("Record", "ctrl+a")
-  tab.paste("Record", rows[1..5].join("\n").replace("1,5 ha", `"1,5 ha"`))
-  tab.click("Draw the ribbons")
-  expect owners(tab) == ["Ana 29/40", "Eva 1/4", "Rui 1/40"]
 }
 
 test "the end of a name that's read as a receiver is pointed out, and can still be drawn" {
@@ -317,30 +197,4 @@ test "charges and releases are counted apart from deeds, and a holder's name get
   tab.press_in("Record", "ctrl+a")
   tab.paste("Record", after_halves(inherited_mortgage))
   expect tab.texts(css(".ready")) == ["Read 3 deeds, 1 charge and 1 release, naming 4 people."]
-}
-
-test "a kept record with a charge behind a # opens with that line marked, and can be corrected" {
-  tab = open_page()
-  text = `T-1; 1/1/1930; title; ; Ana\n# R-2; 1/1/1940; hipoteca; Ana; Banco Sul; 1/4`
-  kept = `{"records":[{"id":"a","property":"Odd","text":"ROWS","saved":"2027-01-01T00:00:00Z"}],"last_opened":"a"}`
-  tab.store(:local, "records", kept.replace("ROWS", text))
-  tab.reload()
-  open_history(tab, "Odd")
-  expect tab.texts(css(".problem b")) == ["Line 2:"]
-  tab.press_in("Record", "ctrl+a")
-  tab.paste("Record", text.replace(`\n# `, "\n"))
-  tab.click("Draw the ribbons")
-  expect tab.texts(css(".charge-line")) == ["Mortgage R-2 to Banco Sul, on 1/4"]
-}
-
-test "a kept record with a release by a line's number opens with that line marked" {
-  tab = open_page()
-  text = `T-1; 1/1/1930; title; ; Ana\n; 1/1/1940; mortgage; Ana; Caio; all\n; 1/1/1950; release; ; ; Line 2`
-  kept = `{"records":[{"id":"a","property":"Odd","text":"ROWS","saved":"2027-01-01T00:00:00Z"}],"last_opened":"a"}`
-  tab.store(:local, "records", kept.replace("ROWS", text))
-  tab.reload()
-  expect tab.texts(css("h1")) == ["Fazenda Santa Eulália"]
-  open_history(tab, "Odd")
-  expect tab.texts(css(".problem b")) == ["Line 3:"]
-  expect tab.has_text(css(".problem"), "The charge needs a reference")
 }

@@ -1,14 +1,14 @@
 // The names and fractions on the ribbons, as the browser really draws them.
 import test_tabs { BrowserTab, css, wait }
 import unicode
-import ../page_helpers { open_page, paste_record }
+import ../page_helpers { open_page, paste_record, stage_area }
 import ../samples { Sample }
 
 with test_tabs
 
 // The labels that reach past an edge of the picture.
 fn cut_labels(tab: BrowserTab) -> List<Text> {
-  frame = tab.bounding_box(css("#stage"))
+  frame = tab.bounding_box(stage_area)
   texts = tab.texts(css(".label"))
   var cut = List<Text>()
   for at, box in tab.bounding_boxes(css(".label")) {
@@ -48,7 +48,7 @@ fn expect_none_cut(tab: BrowserTab, width: Int) {
   tab.resize(width, 860)
   wait(100ms)
   for key in ["0", "+", "+", "left", "left", "+", "+", "left", "left", "left"] {
-    tab.press_in(css("#stage"), key)
+    tab.press_in(stage_area, key)
     expect cut_labels(tab) == []
   }
 }

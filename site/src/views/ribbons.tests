@@ -1,7 +1,7 @@
 import test_tabs { BrowserTab, css, wait }
 import ../charge_cases { charged_and_broken, inherited_mortgage }
 import ../page_helpers {
-  open_history, open_page, owners, paste_halves_then, paste_record, ribbon, thickness,
+  open_history, open_page, owners, paste_halves_then, paste_record, ribbon, stage_area, thickness,
 }
 import ../samples { Sample }
 
@@ -74,9 +74,9 @@ test "a drag that starts on a ribbon traces nothing, and nor does the next click
   tab = open_page()
   tab.hover(ribbon("Kenji Nakamura", 10))
   tab.pointer_down()
-  tab.point_at(css("#stage"), 300.0, 5.0)
+  tab.point_at(stage_area, 300.0, 5.0)
   tab.pointer_up()
-  tab.point_at(css("#stage"), 600.0, 3.0)
+  tab.point_at(stage_area, 600.0, 3.0)
   tab.pointer_down()
   tab.pointer_up()
   expect tab.count(css(".trace")) == 0

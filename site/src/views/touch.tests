@@ -1,18 +1,8 @@
 // A finger on the picture, on a phone, where the page scrolls.
-import test_tabs { BrowserTab, css, wait }
+import test_tabs { BrowserTab, css }
+import ../page_helpers { day, open_phone, stage_area }
 
 with test_tabs
-
-const stage_area = css("#stage")
-
-fn open_phone() -> BrowserTab {
-  tab = test_tabs.open_blank_tab()
-  tab.add_touch_screen()
-  tab.resize(390, 800)
-  tab.visit("/")
-  wait(100ms)
-  tab
-}
 
 // Goes from the point (120, 250) of the picture through each of these, and says whether the page
 // scrolled.
@@ -23,8 +13,6 @@ fn swipe(tab: BrowserTab, path: [(F64, F64)]) -> Bool {
   tab.finger_up()
   tab.bounding_box(stage_area).y != top
 }
-
-fn day(tab: BrowserTab) -> Text { tab.texts(css(".owners h2"))[0] }
 
 test "a swipe up to the owners leaves them on their day" {
   tab = open_phone()
