@@ -133,7 +133,8 @@ fn add_with_causes(edit traced: Set<EventNumber>, event: Event) {
 
 // Whether a stop is for one of its deeds, or laid one of its charges.
 pub fn Trace.mentions(self, stop: Stop) -> Bool {
-  @links.any(link => link.stop == stop.number) or @charges.any(part => part.stop == stop.number)
+  if stop.act is :deed { return @links.any(link => link.stop == stop.number) }
+  @charges.any(part => part.stop == stop.number)
 }
 
 // Whether a person held any of the share from the stop `first` to the stop `last`.
