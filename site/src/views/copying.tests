@@ -42,6 +42,30 @@ test "the owners are copied over one denominator, and still listed in lowest ter
   expect owners(tab) == ["Rui Prado 5/12", "Eva Prado 1/3", "Davi Lima 1/4"]
 }
 
+test "README.md's example gives its answer" {
+  tab = open_page()
+  paste_record(tab, """
+    Property: Sítio Boa Vista
+    Area: 60 ha
+    record; date;       kind;        from;      to;                         share; note
+    T-1;    14/03/1930; title;       ;          Ana Prado
+    R-2;    02/05/1961; inheritance; Ana Prado; Rui Prado (2/3), Eva Prado; all
+    R-3;    19/11/1984; sale;        Rui Prado; Davi Lima;                  1/4;   Paid in cattle
+    R-4;    01/03/1990; mortgage;    Eva Prado; Banco Sul;                  1/4
+    Av-5;   09/06/2001; release;     ;          ;                           R-4
+    """)
+
+  pick_day(tab, "1995-01-01")
+  expect copy_owners(tab) == """
+    Sítio Boa Vista: owners at the end of 1 Jan 1995
+    Rui Prado: 5/12, 25 ha
+    Eva Prado: 4/12, 20 ha
+      Mortgage R-4 to Banco Sul, on 1/4 of the property
+    Davi Lima: 3/12, 15 ha
+    Total: 12/12, 60 ha
+    """
+}
+
 test "the text is for the cursor's day, and before the title there's no button" {
   tab = open_page()
   paste_record(tab, boa_vista)
