@@ -1,4 +1,4 @@
-// Records with charges whose answers were worked out by hand. Each follows the title of helpers.halves.
+// Records with charges whose answers were worked out by hand. Each follows helpers.halves.
 
 pub const inherited_mortgage = """
   R-2; 1/1/1940; mortgage; Ana; Banco Sul; all

@@ -10,7 +10,7 @@ pub type References {
 
 pub fn References.new() -> References { References {} }
 
-// Returns what a row is called. A name that comes twice is most likely a line that was pasted twice.
+// Returns what a row is called. A name that comes twice most likely means a line pasted twice.
 pub fn References.add(edit self, line: Size, row: [Text]) -> Text {
   if row[0].is_empty() { @add_unnamed(line, row) } else { @add_written(line, row[0]) }
 }

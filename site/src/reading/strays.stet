@@ -5,7 +5,8 @@ import ./columns
 import ./cutting
 
 pub fn has_readable_deed(line: Str) -> Bool {
-  count_deeds(line, row => cells.is_date(row[columns.date]) and cells.is_kind(row[columns.kind])) > 0
+  count_deeds(line, row => cells.is_date(row[columns.date]) and cells.is_kind(row[columns.kind]))
+    > 0
 }
 
 // Counts those with a slip in them too, so any two of a date, a kind and a share will do. A date
